@@ -13,13 +13,31 @@ pub data Pair { first: Block, second: Block? }
 // entry for every block. The search is breadth first, so each block is as few steps as it can be
 // from the stored ones.
 pub fn work_along_chains(edit origins: [Origin]) {
+  claim is_finished(origins)
+  claim every block in 0..origins.size {
+    if (old origins)[block] is not :missing { origins[block] == (old origins)[block] }
+  }
+
   var queue = List<Block>()
   for link in 0..origins.size {
+    invariant every seen in 0..link {
+      if has_one_gap(origins, seen) { queue.has(seen) }
+    }
+
     if only_gap(origins, link) is not none { queue.push(link) }
   }
 
   var done: Size = 0
   while done < queue.size {
+    invariant done <= queue.size
+    invariant every link in 0..origins.size {
+      if has_one_gap(origins, link) { queue[done..].has(link) }
+    }
+
+    invariant every block in 0..origins.size {
+      if (old origins)[block] is not :missing { origins[block] == (old origins)[block] }
+    }
+
     link = queue[done]
     done += 1
     block = only_gap(origins, link) else continue
@@ -46,6 +64,9 @@ pub fn pair_for(origins: [Origin], block: Block) -> Pair? {
 
 // Returns a link's missing block, if there's such a link and it lacks exactly one.
 fn only_gap(origins: [Origin], link: Block) -> Block? {
+  claim (result is not none) == has_one_gap(origins, link)
+  claim if result is some(block) { is_in_link(block, link) and is_gap(origins, block) }
+
   if link >= origins.size or not lattice.is_parity(link) { return none }
   data = lattice.data_of(link)
   lacks_link = origins[link] is :missing
@@ -63,5 +84,68 @@ fn links_with(block: Block) -> [Block; 3] {
     [block, block, lattice.next(block)]
   } else {
     [block + 1, block + 2, block + 3]
+  }
+}
+
+// The rest of this file states the rule that a block is never left missing while a chain of
+// available pairs can rebuild it. It describes the braid afresh, without the code's helpers.
+
+// The parity before this one. That's negative at the start of a chain, where it stands for zeros.
+spec fn parity_before(link: Int) -> Int {
+  link - if link % 4 == 1 { 4 } else if link % 4 == 2 { 8 } else { 20 }
+}
+
+spec fn is_link(origins: [Origin], link: Int) -> Bool { 0 <= link < origins.size and link % 4 != 0 }
+
+spec fn is_in_link(block: Int, link: Int) -> Bool {
+  block == link or block == link - link % 4 or block == parity_before(link)
+}
+
+spec fn is_gap(origins: [Origin], block: Int) -> Bool {
+  0 <= block < origins.size and origins[block] is :missing
+}
+
+spec fn has_one_gap(origins: [Origin], link: Int) -> Bool {
+  is_link(origins, link)
+    and Int(is_gap(origins, link))
+        + Int(is_gap(origins, link - link % 4))
+        + Int(is_gap(origins, parity_before(link)))
+      == 1
+}
+
+spec fn is_finished(origins: [Origin]) -> Bool {
+  every link in 0..origins.size { not has_one_gap(origins, link) }
+}
+
+// Whether a block is available, or can be had by XORing pairs in the links that are listed, in
+// order.
+spec fn can_be_had(origins: [Origin], links: [Int], block: Int) -> Bool {
+  link = links.last() else return not is_gap(origins, block)
+  earlier = links[..links.size - 1]
+  can_be_had(origins, earlier, block)
+    or (is_link(origins, link)
+      and is_in_link(block, link)
+      and (block == link or can_be_had(origins, earlier, link))
+      and (block == link - link % 4 or can_be_had(origins, earlier, link - link % 4))
+      and (block == parity_before(link) or can_be_had(origins, earlier, parity_before(link))))
+}
+
+// Whatever series of pairs would rebuild a block, `work_along_chains` doesn't leave it missing. The
+// `require` lines are what that function claims.
+pub proof fn no_chain_is_overlooked(start: [Origin], end: [Origin], links: [Int], block: Int) {
+  require start.size == end.size, is_finished(end)
+  require every each in 0..end.size {
+    if start[each] is not :missing { end[each] == start[each] }
+  }
+
+  claim if can_be_had(start, links, block) { not is_gap(end, block) }
+
+  if links.last() is some(link) {
+    earlier = links[..links.size - 1]
+    no_chain_is_overlooked(start, end, earlier, block)
+    no_chain_is_overlooked(start, end, earlier, link)
+    no_chain_is_overlooked(start, end, earlier, link - link % 4)
+    no_chain_is_overlooked(start, end, earlier, parity_before(link))
+    prove not has_one_gap(end, link)
   }
 }
