@@ -1,0 +1,81 @@
+// What a collection holds, and which card each block is on.
+import bytes { Bytes }
+import xxh
+import ./lattice { Block, Lane }
+import ./weave { Ends }
+
+// A batch is held in memory while it's woven, so a block can't be larger than one.
+pub const max_batch_bytes = 16 << 20
+
+pub type BlockSize = Int where 1 <= it <= max_batch_bytes
+pub type CardNumber = Int where 1 <= it
+
+pub data Card { lane: Lane, number: CardNumber }
+
+// A run of knots from one recording. It has one file in each lane, on the card with the number in
+// `cards`. The tag is a hash of the collection's id and of all the data up to the batch's end.
+pub data Batch { first: Size, end: Size, tag: u64, cards: [CardNumber; lattice.lanes] }
+
+// A recording has the knots `first..end`. The last one's data is padded with zeros.
+pub data Recording { name: Text, size: Size, digest: u64, first: Size, end: Size }
+
+pub data Catalog {
+  id: u64,
+  block_size: BlockSize,
+  card_size: Size,
+  recordings: List<Recording> = [],
+  batches: List<Batch> = [],
+}
+
+// What a catalog file holds. The copies on cards leave out the chain ends.
+pub data Saved { catalog: Catalog, ends: Ends? }
+
+Saved is Bytes { is_saved = true }
+
+const lane_letters = "ABCDEFG"
+const file_header = "braid catalog 1\n"
+
+pub fn Card.name(self) -> Text { "{Char(lane_letters[@lane])}{@number}" }
+
+pub fn Batch.card(self, lane: Lane) -> Card { Card { lane, number: @cards[lane] } }
+
+pub fn Catalog.knots(self) -> Size { @batches.last()?.end else 0 }
+
+pub fn Catalog.find(self, name: Str) -> read Recording? {
+  @recordings.first_where(recording => recording.name == name)
+}
+
+pub fn Catalog.batch_of(self, block: Block) -> Batch {
+  @batches[@batches.partition_point(batch => batch.end <= lattice.knot_of(block))]
+}
+
+pub fn Catalog.card_of(self, block: Block) -> Card {
+  // So blocks in different lanes are on different cards.
+  claim result.lane == lattice.lane_of(block)
+
+  @batch_of(block).card(lattice.lane_of(block))
+}
+
+// Returns every card that has been used, oldest first.
+pub fn Catalog.cards(self) -> List<Card> {
+  var cards = Set<Card>()
+  for batch in @batches {
+    for lane in 0..lattice.lanes { cards.add(batch.card(lane)) }
+  }
+
+  cards.keys()
+}
+
+pub fn Saved.encode(self) -> List<u8> {
+  var file = concat([file_header, bytes.encode(self)])
+  file.put_le64(xxh.xxh64(file))
+  file
+}
+
+// Returns none if the file is damaged.
+pub fn decode(file: [u8]) -> Saved? {
+  checksum = try file.le64(file.size - 8)
+  body = file[..file.size - 8]
+  if xxh.xxh64(body) != checksum { return none }
+  bytes.try_decode<Saved>(try body.strip_prefix(file_header))
+}

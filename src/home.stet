@@ -1,0 +1,32 @@
+// The collection's own folder, which has the catalog and the chain ends.
+import io
+import ./catalog { BlockSize, Catalog, Saved }
+import ./weave { Ends }
+
+// A command can't go on, for a reason that its user can mend.
+pub data Refused { message: Text }
+
+pub fn create(home: Path, block_size: BlockSize, card_size: Size) {
+  io.make_folders(home)
+  _lock = lock(home)
+  if io.exists("{home}/catalog") or io.exists("{home}/cards") {
+    fail Refused { message: "there's already a collection in that folder" }
+  }
+
+  id = Random.bytes(8).load_le64(0)
+  save(home, Saved { catalog: Catalog { id, block_size, card_size }, ends: Ends.new(block_size) })
+}
+
+// Waits until no other command is working on the collection.
+pub fn lock(home: Path) -> io.Lock { io.lock("{home}/") }
+
+pub fn load(home: Path) -> Saved {
+  file = io.read("{home}/catalog") catch io.Error { reason: :missing, .. } {
+    fail Refused { message: "that folder has no catalog" }
+  }
+
+  catalog.decode(file) else fail Refused { message: "the catalog is damaged" }
+}
+
+// Replaces the catalog file in the collection's folder or on a card, in one step.
+pub fn save(folder: Path, saved: Saved) { io.save("{folder}/catalog", saved.encode()) }
