@@ -37,6 +37,8 @@ const file_header = "braid catalog 1\n"
 
 pub fn Card.name(self) -> Text { "{Char(lane_letters[@lane])}{@number}" }
 
+pub fn Card.next(self) -> Card { Card { lane: @lane, number: @number + 1 } }
+
 pub fn Batch.card(self, lane: Lane) -> Card { Card { lane, number: @cards[lane] } }
 
 pub fn Catalog.knots(self) -> Size { @batches.last()?.end else 0 }

@@ -4,20 +4,30 @@ import io
 import printf
 import settings
 import system
+import ./add
+import ./block_file
 import ./catalog { BlockSize }
 import ./home { Refused }
 
 // Protects a growing collection of recordings with three chains of parity, spread over cards.
 type Command =
-  | init(folder: cli.File, Init)  // start a collection
-  | list(folder: cli.File)        // list the recordings
+  | init(folder: cli.File, Init)              // start a collection
+  | add(folder: cli.File, files: Files, Add)  // add recordings
+  | list(folder: cli.File)                    // list the recordings
 
 data Init {
   card_size: Text = "30G",    // how many bytes of blocks to put on each card
   block_size: Text = "64Ki",  // how many bytes of a recording go in each block
 }
 
+type Files = List<cli.File> where it.size > 0
+
+data Add {
+  name: Text?,  // the recording's name, in place of its file's
+}
+
 Command is cli.Cli
+Add is cli.Cli { name as "--as NAME" }
 
 Init is cli.Cli {
   card_size as "--card-size SIZE", block_size as "--block-size SIZE"
@@ -40,13 +50,36 @@ fn init(folder: Path, options: Init) -> Exit {
     else fail BadUsage { message: "--card-size has to be a size, such as 30G" }
   checked = BlockSize.of(block_size)
     else fail BadUsage { message: "--block-size has to be from 1 to 16Mi" }
-  if card_size < block_size + 8 {
+  if card_size < block_size + block_file.checksum_size {
     fail BadUsage { message: "--card-size has to hold a block and its 8-byte checksum" }
   }
 
   home.create(folder, checked, card_size)
   :done
 }
+
+fn add_recordings(folder: Path, files: Files, options: Add) -> Exit {
+  if options.name is some(name) and (name.is_empty() or files.size > 1) {
+    fail BadUsage { message: "--as takes a name for just one recording" }
+  }
+
+  _lock = home.lock(folder)
+  for file in files {
+    name = options.name else file_name(file.text())
+    for event in add.add(folder, file.path(), name) {
+      Console.print(match event {
+        :added => "added {printf.replace_control_chars(name)}"
+        :already_added => "{printf.replace_control_chars(name)} was already added"
+        :full(card) => "card {card.name()} is full, and can be put away"
+        :away(card) => "card {card.name()} isn't here, so {card.next().name()} takes over"
+      })
+    }
+  }
+
+  :done
+}
+
+fn file_name(path: Str) -> Str { path.cut_last('/').1 else path }
 
 fn list(folder: Path) -> Exit {
   for recording in home.load(folder).catalog.recordings {
@@ -59,6 +92,7 @@ fn list(folder: Path) -> Exit {
 fn run(command: Command) -> Exit {
   match command {
     :init(folder, options) => init(folder.path(), options)
+    :add(folder, files, options) => add_recordings(folder.path(), files, options)
     :list(folder) => list(folder.path())
   }
 }

@@ -1,0 +1,51 @@
+// Helpers for the tests that run the real main on a simulated machine. The collection is always q.
+import io
+import random
+import server/scenarios { CommandResult, main_host, run_command, write_file }
+
+pub fn refusal(message: Str, exit_code: Int = 1) -> CommandResult {
+  CommandResult { exit_code, stderr: "braid: {message}\n" }
+}
+
+// Runs a command that has to succeed, and returns what it printed.
+pub fn ok(arguments: Str) -> Text {
+  result = run_command(arguments)
+  expect (result.exit_code, result.stderr) == (0, "")
+  result.stdout
+}
+
+// Each card holds 16 blocks of 8 bytes, which is a lane's share of 28 knots.
+pub fn start_collection() { _ = ok("init q --block-size 8 --card-size 256") }
+
+pub fn noise(size: Size, seed: Int = 0) -> List<u8> {
+  var rng = random.new(u64(seed * 1000 + size))
+  List.filled_by(size, _ => u8(rng.below(256)))
+}
+
+pub fn add_noise(name: Str, size: Size, seed: Int = 0) -> Text {
+  write_file(name, noise(size, seed))
+  ok("add q {name}")
+}
+
+pub fn files_in(prefix: Str) -> Map<Text, List<u8>> {
+  main_host().edit_disk(disk => {
+    var found = Map<Text, List<u8>>()
+    for path, bytes in disk.files {
+      if path.starts_with(prefix) { found[path] = bytes }
+    }
+
+    found
+  })
+}
+
+pub fn cards_at_hand() -> List<Text> { main_host().run_function(() => io.list_names("q/cards")) }
+
+pub fn put_away(cards: [Text]) { move_cards(cards, "q/cards", "away") }
+pub fn fetch(cards: [Text]) { move_cards(cards, "away", "q/cards") }
+
+fn move_cards(cards: [Text], from: Path, to: Path) {
+  main_host().run_function(() => {
+    io.make_folders(to)
+    for card in cards { io.rename("{from}/{card}", "{to}/{card}") }
+  })
+}
