@@ -41,6 +41,12 @@ pub fn Card.next(self) -> Card { Card { lane: @lane, number: @number + 1 } }
 
 pub fn Batch.card(self, lane: Lane) -> Card { Card { lane, number: @cards[lane] } }
 
+pub fn Batch.blocks_in(self, lane: Lane) -> List<Block> {
+  var blocks = List<Block>()
+  lattice.each_in_lane(lane, @first, @end, block => blocks.push(block))
+  blocks
+}
+
 pub fn Catalog.knots(self) -> Size { @batches.last()?.end else 0 }
 
 pub fn Catalog.find(self, name: Str) -> read Recording? {
@@ -66,6 +72,14 @@ pub fn Catalog.cards(self) -> List<Card> {
   }
 
   cards.keys()
+}
+
+pub fn Catalog.batches_on(self, card: Card) -> List<Batch> {
+  @batches.filter(batch => batch.card(card.lane) == card)
+}
+
+pub fn Catalog.blocks_on(self, card: Card) -> List<Block> {
+  @batches_on(card).flat_map(batch => batch.blocks_in(card.lane))
 }
 
 pub fn Saved.encode(self) -> List<u8> {

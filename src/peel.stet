@@ -6,9 +6,6 @@ import ./lattice { Block }
 // own number, which keeps an Origin to two bytes.
 pub type Origin = stored | missing | rebuilt(u8)
 
-// The two blocks whose XOR is a third. At the start of a chain there's only one, which is a copy.
-pub data Pair { first: Block, second: Block? }
-
 // Marks each missing block that can be rebuilt, using each one to unlock others. `origins` has an
 // entry for every block. The search is breadth first, so each block is as few steps as it can be
 // from the stored ones.
@@ -48,18 +45,14 @@ pub fn work_along_chains(edit origins: [Origin]) {
   }
 }
 
-// Returns the pair that a block is rebuilt from, or none if it's stored or missing.
-pub fn pair_for(origins: [Origin], block: Block) -> Pair? {
+// Returns the pair whose XOR is this block, or none if it's stored or missing. At the start of a
+// chain the pair has only one block, since the other is zeros.
+pub fn pair_for(origins: [Origin], block: Block) -> List<Block>? {
   :rebuilt(distance) = origins[block] else return none
   link = block + distance
-  data = lattice.data_of(link)
-  if block == data {
-    Pair { first: link, second: lattice.previous(link) }
-  } else if block == link {
-    Pair { first: data, second: lattice.previous(link) }
-  } else {
-    Pair { first: data, second: link }
-  }
+  var members: List<Block> = [lattice.data_of(link), link]
+  if lattice.previous(link) is some(before) { members.push(before) }
+  members.filter(member => member != block)
 }
 
 // Returns a link's missing block, if there's such a link and it lacks exactly one.

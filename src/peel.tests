@@ -1,24 +1,6 @@
 import random
+import ./model { plain_known }
 import ./weave
-
-// The plain version goes over every link again and again, until it learns nothing more.
-fn plain_known(stored: [Bool]) -> List<Bool> {
-  var known = copy stored, has_learned = true
-  while has_learned {
-    has_learned = false
-    for knot in 0..known.size / 4 {
-      for chain, back in [1, 2, 5] {
-        var link: List<Int> = [4 * knot, 4 * knot + chain + 1]
-        if knot >= back { link.push(4 * (knot - back) + chain + 1) }
-        if link.count(block => not known[block]) != 1 { continue }
-        for block in link { known[block] = true }
-        has_learned = true
-      }
-    }
-  }
-
-  known
-}
 
 fn peeled(stored: [Bool]) -> List<Origin> {
   var origins = stored.map(is_stored => if is_stored { Origin.stored } else { Origin.missing })
@@ -30,8 +12,9 @@ fn peeled(stored: [Bool]) -> List<Origin> {
 fn byte_of(origins: [Origin], bytes: [u8], block: Block) -> u8 {
   expect origins[block] is not :missing
   pair = pair_for(origins, block) else return bytes[block]
-  other = if pair.second is some(second) { byte_of(origins, bytes, second) } else { 0 }
-  byte_of(origins, bytes, pair.first) ^ other
+  var byte = u8(0)
+  for part in pair { byte ^= byte_of(origins, bytes, part) }
+  byte
 }
 
 type Knots = Int where 0 <= it <= 30
