@@ -1,5 +1,6 @@
 // The format of the files on a card. Each has the blocks that one batch has in the card's lane, in
 // order, and each block is followed by a checksum.
+import io
 import xxh
 import ./catalog { Batch }
 import ./lattice { Block }
@@ -13,6 +14,23 @@ pub fn name(batch: Batch) -> Text { "{batch.first.zero_pad(10)}-{batch.tag.hex(1
 pub inline fn append(edit file: List<u8>, batch: Batch, block: Block, bytes: [u8]) {
   file.extend(bytes)
   file.put_le64(checksum(batch, block, bytes))
+}
+
+// Returns where a block's checksum ends in its file.
+pub fn end_of(batch: Batch, block: Block, block_size: Size) -> Size {
+  lane = lattice.lane_of(block)
+  earlier =
+    lattice.count_in_lane(lane, lattice.knot_of(block)) - lattice.count_in_lane(lane, batch.first)
+  (earlier + 1) * (block_size + checksum_size)
+}
+
+// Returns none if the file ends too soon, or the block doesn't match its checksum.
+pub fn read_block(file: io.File, batch: Batch, block: Block, block_size: Size) -> List<u8>? {
+  size = block_size + checksum_size
+  var bytes = try file.read_exact(end_of(batch, block, block_size) - size, size)
+  if bytes.load_le64(block_size) != checksum(batch, block, bytes[..block_size]) { return none }
+  bytes.truncate(block_size)
+  bytes
 }
 
 // A sound block that's in the wrong place, or from another collection, fails this checksum too.

@@ -74,6 +74,12 @@ pub fn Catalog.cards(self) -> List<Card> {
   cards.keys()
 }
 
+// Returns the card that each lane is filling.
+pub fn Catalog.open_cards(self) -> List<Card> {
+  last = @batches.last() else return []
+  List.filled_by(lattice.lanes, lane => last.card(lane))
+}
+
 pub fn Catalog.batches_on(self, card: Card) -> List<Batch> {
   @batches.filter(batch => batch.card(card.lane) == card)
 }

@@ -8,12 +8,15 @@ import ./add
 import ./block_file
 import ./catalog { BlockSize }
 import ./home { Refused }
+import ./shelf
 
 // Protects a growing collection of recordings with three chains of parity, spread over cards.
 type Command =
   | init(folder: cli.File, Init)              // start a collection
   | add(folder: cli.File, files: Files, Add)  // add recordings
   | list(folder: cli.File)                    // list the recordings
+  | cards(folder: cli.File)                   // list the cards, and say which are here
+  | check(folder: cli.File)                   // read every card that's here, and look for damage
 
 data Init {
   card_size: Text = "30G",    // how many bytes of blocks to put on each card
@@ -37,6 +40,7 @@ table Exit  | code: u8 {
   done      | 0
   failed    | 1
   bad_usage | 2
+  damaged   | 5
 }
 
 data BadUsage { message: Text }
@@ -89,11 +93,42 @@ fn list(folder: Path) -> Exit {
   :done
 }
 
+fn list_cards(folder: Path) -> Exit {
+  cards = shelf.survey(folder, home.load(folder).catalog)
+  for card in cards.catalog.cards() {
+    place = if cards.at_hand.has(card) { "here" } else { "away" }
+    stage = if cards.catalog.open_cards().has(card) { "filling" } else { "finished" }
+    Console.print("{card.name()}\t{place}\t{stage}")
+  }
+
+  :done
+}
+
+fn check(folder: Path) -> Exit {
+  var cards = shelf.survey(folder, home.load(folder).catalog), exit = Exit.done
+  for card in cards.catalog.cards().filter(each => cards.at_hand.has(each)) {
+    blocks = cards.catalog.blocks_on(card)
+    damaged = cards.count_damaged(blocks)
+    if damaged == 0 {
+      Console.print("{card.name()} is sound")
+    } else {
+      Console.print(
+        "{card.name()} is damaged: {damaged} of {blocks.size.with_noun("block", "blocks")} can't be read"
+      )
+      exit = :damaged
+    }
+  }
+
+  exit
+}
+
 fn run(command: Command) -> Exit {
   match command {
     :init(folder, options) => init(folder.path(), options)
     :add(folder, files, options) => add_recordings(folder.path(), files, options)
     :list(folder) => list(folder.path())
+    :cards(folder) => list_cards(folder.path())
+    :check(folder) => check(folder.path())
   }
 }
 

@@ -1,6 +1,9 @@
 // These tests run the real main on a simulated machine.
-import server/scenarios { CommandResult, read_file_bytes, run_command, write_file }
-import ./scenes { add_noise, cards_at_hand, files_in, ok, put_away, refusal, start_collection }
+import server/scenarios { CommandResult, read_file_bytes, remove_file, run_command, write_file }
+import ./scenes {
+  add_noise, block_files, cards_at_hand, contents, files_in, flip_a_bit, ok, put_away, refusal,
+  start_collection,
+}
 
 fn with_tool(scene: fn()) { scenarios.run(main, autostart: false, scene) }
 
@@ -89,5 +92,77 @@ test "adding says which cards have filled, and needs none that are away" with sc
     expect add_noise("c", 20).lines()[..3]
       == ["added c", "card A2 isn't here, so A3 takes over", "card B1 isn't here, so B2 takes over"]
     expect cards_at_hand().join(" ") == "A3 B2 C3 D2 E3 F3 G2"
+  })
+}
+
+test "cards says where each card is" with scenarios {
+  with_tool(() => {
+    start_collection()
+    _ = add_noise("a", 28 * 8 + 1)
+    put_away(["A1", "B1"])
+    write_file("q/cards/A1/.empty_mount_point", "")
+    lines = ok("cards q").lines()
+    expect lines[..3] == ["A1\taway\tfinished", "B1\taway\tfilling", "C1\there\tfinished"]
+    expect lines.size == 11 and lines[7] == "A2\there\tfilling"
+  })
+}
+
+test "check finds blocks that are changed, cut off, removed or misplaced" with scenarios {
+  with_tool(() => {
+    start_collection()
+    _ = add_noise("a", 28 * 8)
+    expect ok("check q").count("is sound") == 7
+
+    flip_a_bit(block_files("A1")[0], 0)
+    flip_a_bit(block_files("B1")[0], 15)
+    write_file(block_files("C1")[0], contents(block_files("C1")[0])[..15])
+    remove_file(block_files("D1")[0])
+    write_file(block_files("E1")[1], contents(block_files("F1")[1]))
+    put_away(["F1"])
+    expect run_command("check q") == CommandResult {
+      exit_code: 5,
+      stdout: """
+        A1 is damaged: 1 of 16 blocks can't be read
+        B1 is damaged: 1 of 16 blocks can't be read
+        C1 is damaged: 1 of 16 blocks can't be read
+        D1 is damaged: 1 of 16 blocks can't be read
+        E1 is damaged: 1 of 16 blocks can't be read
+        G1 is sound
+
+        """,
+    }
+  })
+}
+
+// This finds each block on the cards by its bytes alone, without the catalog or the lanes.
+test "a block and its parity neighbors are on different cards" (sizes: [u8; 3]) with scenarios {
+  with_tool(() => {
+    start_collection()
+    var data = List<u64>()
+    for day, size in sizes {
+      knots = Int(size) % 30 + 6
+      _ = add_noise("day{day}", knots * 8, day)
+      for knot in 0..knots { data.push(contents("day{day}").load_le64(knot * 8)) }
+    }
+
+    var card_with = Map<u64, Text>()
+    for card in cards_at_hand() {
+      for path in block_files(card) {
+        bytes = contents(path)
+        for at in 0..bytes.size by 16 { card_with[bytes.load_le64(at)] = card }
+      }
+    }
+
+    // The first parities are copies of data, so their bytes don't tell them apart.
+    for knot in 10..data.size {
+      var cards = Set.of([card_with[data[knot]]])
+      for stride in [1, 2, 5] {
+        var parity = u64(0)
+        for earlier in knot % stride..knot by stride { parity ^= data[earlier] }
+        cards.extend([card_with[parity], card_with[parity ^ data[knot]]])
+      }
+
+      expect cards.size == 7
+    }
   })
 }

@@ -1,7 +1,7 @@
 // Helpers for the tests that run the real main on a simulated machine. The collection is always q.
 import io
 import random
-import server/scenarios { CommandResult, main_host, run_command, write_file }
+import server/scenarios { CommandResult, main_host, read_file_bytes, run_command, write_file }
 
 pub fn refusal(message: Str, exit_code: Int = 1) -> CommandResult {
   CommandResult { exit_code, stderr: "braid: {message}\n" }
@@ -48,4 +48,17 @@ fn move_cards(cards: [Text], from: Path, to: Path) {
     io.make_folders(to)
     for card in cards { io.rename("{from}/{card}", "{to}/{card}") }
   })
+}
+
+// Returns the paths of a card's files of blocks, oldest first.
+pub fn block_files(card: Str) -> List<Text> {
+  files_in("q/cards/{card}/").keys().filter(path => path.ends_with(".blocks")).sorted()
+}
+
+pub fn contents(path: Str) -> List<u8> { read_file_bytes(path) else panic("there's no {path}") }
+
+pub fn flip_a_bit(path: Str, at: Int) {
+  var bytes = contents(path)
+  bytes[at] ^= 1
+  write_file(path, bytes)
 }
