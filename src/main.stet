@@ -6,17 +6,20 @@ import settings
 import system
 import ./add
 import ./block_file
-import ./catalog { BlockSize }
+import ./catalog { BlockSize, Card, Catalog }
+import ./get
 import ./home { Refused }
+import ./rebuild { Lost, NeedsCards }
 import ./shelf
 
 // Protects a growing collection of recordings with three chains of parity, spread over cards.
 type Command =
-  | init(folder: cli.File, Init)              // start a collection
+  | init(folder: cli.File, Init)  // start a collection
   | add(folder: cli.File, files: Files, Add)  // add recordings
-  | list(folder: cli.File)                    // list the recordings
-  | cards(folder: cli.File)                   // list the cards, and say which are here
-  | check(folder: cli.File)                   // read every card that's here, and look for damage
+  | get(folder: cli.File, name: Text, out: cli.File, Get)  // write a recording to a new file
+  | list(folder: cli.File)  // list the recordings
+  | cards(folder: cli.File)  // list the cards, and say which are here
+  | check(folder: cli.File)  // read every card that's here, and look for damage
 
 data Init {
   card_size: Text = "30G",    // how many bytes of blocks to put on each card
@@ -29,18 +32,26 @@ data Add {
   name: Text?,  // the recording's name, in place of its file's
 }
 
+data Get {
+  lost: List<Text>,  // a card that can't be fetched
+  partial: Bool,     // write zeros for any blocks that are lost
+}
+
 Command is cli.Cli
+Get is cli.Cli { lost as "--lost CARD" }
 Add is cli.Cli { name as "--as NAME" }
 
 Init is cli.Cli {
   card_size as "--card-size SIZE", block_size as "--block-size SIZE"
 }
 
-table Exit  | code: u8 {
-  done      | 0
-  failed    | 1
-  bad_usage | 2
-  damaged   | 5
+table Exit    | code: u8 {
+  done        | 0
+  failed      | 1
+  bad_usage   | 2
+  needs_cards | 3
+  lost        | 4
+  damaged     | 5
 }
 
 data BadUsage { message: Text }
@@ -85,6 +96,36 @@ fn add_recordings(folder: Path, files: Files, options: Add) -> Exit {
 
 fn file_name(path: Str) -> Str { path.cut_last('/').1 else path }
 
+fn get_recording(folder: Path, name: Str, out: Path, options: Get) -> Exit {
+  _lock = home.lock(folder)
+  saved = home.load(folder)
+  recording = copy saved.catalog.find(name)
+    else fail Refused { message: "no recording is called {name}" }
+  var sources = rebuild.gather(folder, saved, named_cards(saved.catalog, options.lost))
+  gaps = get.write(edit sources, recording, out, options.partial) catch Lost(lost) {
+    Console.print("{count_blocks(lost.count)} can't be rebuilt. --partial writes the rest")
+    return :lost
+  }
+
+  if gaps == 0 { return :done }
+  Console.print("{count_blocks(gaps)} can't be rebuilt, so there are zeros there")
+  :lost
+}
+
+fn named_cards(collection: Catalog, names: [Text]) -> List<Card> {
+  cards = collection.cards()
+  var named = List<Card>()
+  for name in names {
+    card = cards.first_where(each => each.name() == name.upper_ascii())
+      else fail Refused { message: "no card is called {name}" }
+    named.push_unique(card)
+  }
+
+  named
+}
+
+fn count_blocks(count: Size) -> Text { count.with_noun("block", "blocks") }
+
 fn list(folder: Path) -> Exit {
   for recording in home.load(folder).catalog.recordings {
     Console.print("{recording.size}\t{printf.replace_control_chars(recording.name)}")
@@ -113,7 +154,7 @@ fn check(folder: Path) -> Exit {
       Console.print("{card.name()} is sound")
     } else {
       Console.print(
-        "{card.name()} is damaged: {damaged} of {blocks.size.with_noun("block", "blocks")} can't be read"
+        "{card.name()} is damaged: {damaged} of {count_blocks(blocks.size)} can't be read"
       )
       exit = :damaged
     }
@@ -126,6 +167,7 @@ fn run(command: Command) -> Exit {
   match command {
     :init(folder, options) => init(folder.path(), options)
     :add(folder, files, options) => add_recordings(folder.path(), files, options)
+    :get(folder, name, out, options) => get_recording(folder.path(), name, out.path(), options)
     :list(folder) => list(folder.path())
     :cards(folder) => list_cards(folder.path())
     :check(folder) => check(folder.path())
@@ -141,6 +183,10 @@ fn main() -> u8 {
   exit = run(command) catch e {
     return match e {
       BadUsage(usage) => report(:bad_usage, usage.message)
+      NeedsCards(needs) => {
+        Console.print("fetch {needs.cards.map(card => card.name()).join(" ")}")
+        Exit.needs_cards.code
+      }
       Refused(refusal) => report(:failed, refusal.message)
       io.Error(error) => report(:failed, error.unquoted())
     }

@@ -1,0 +1,65 @@
+// Holds each rebuilt block until its last use. A repair that runs backward along the chains can
+// need as many as a card has, so those that don't fit in memory go to a scratch file.
+import io
+import ./lattice { Block }
+
+pub const usual_memory = 256 << 20
+
+pub type Holding {
+  home: Path,
+  block_size: Size,
+  memory: Size,
+  uses_left: Map<Block, Int>,
+  in_memory: Map<Block, List<u8>> = Map(),
+  offsets: Map<Block, Size> = Map(),
+  free_offsets: List<Size> = [],
+  scratch: io.File? = none,
+}
+
+// `use_counts` says how many times each block will be asked for.
+pub fn Holding.new(
+  home: Path,
+  block_size: Size,
+  memory: Size,
+  take use_counts: Map<Block, Int>,
+) -> Holding {
+  Holding { home, block_size, memory, uses_left: use_counts }
+}
+
+pub fn Holding.keep(edit self, block: Block, take bytes: List<u8>) {
+  if (@in_memory.size + 1) * @block_size <= @memory {
+    @in_memory[block] = bytes
+    return
+  }
+
+  if @scratch is none { @scratch = open_scratch(@home) }
+  offset = @free_offsets.pop() else @offsets.size * @block_size
+  @scratch_file().write_at(offset, bytes)
+  @offsets[block] = offset
+}
+
+pub fn Holding.use(edit self, block: Block) -> List<u8> {
+  @uses_left[block] -= 1
+  is_last = @uses_left[block] == 0
+  offset = @offsets.get(block) else {
+    if not is_last { return @in_memory[block] }
+    return @in_memory.swap_remove(block) else panic("a block is kept before it's used")
+  }
+
+  bytes = @scratch_file().read_exact(offset, @block_size) else fail @scratch_file().error(:changed)
+  if is_last {
+    @free_offsets.push(offset)
+    _ = @offsets.swap_remove(block)
+  }
+
+  bytes
+}
+
+fn Holding.scratch_file(self) -> read io.File { @scratch else panic("the scratch file is open") }
+
+// The name is removed at once, so the space comes back however the program ends.
+fn open_scratch(home: Path) -> io.File {
+  file = io.open_to_write("{home}/scratch", durable: false)
+  io.remove("{home}/scratch", durable: false)
+  file
+}
