@@ -3,7 +3,7 @@
 import io
 import xxh
 import ./catalog { Batch }
-import ./lattice { Block }
+import ./lattice { Block, Lane }
 
 pub const checksum_size = 8
 pub const extension = ".blocks"
@@ -16,12 +16,25 @@ pub inline fn append(edit file: List<u8>, batch: Batch, block: Block, bytes: [u8
   file.put_le64(checksum(batch, block, bytes))
 }
 
+// Fills the place of a block that's lost, with a checksum that can't match.
+pub fn append_gap(edit file: List<u8>, batch: Batch, block: Block, block_size: Size) {
+  zeros = List.filled(block_size, u8(0))
+  file.extend(zeros)
+  file.put_le64(~checksum(batch, block, zeros))
+}
+
+pub fn size_of(batch: Batch, lane: Lane, block_size: Size) -> Size {
+  size_before(batch, lane, batch.end, block_size)
+}
+
 // Returns where a block's checksum ends in its file.
 pub fn end_of(batch: Batch, block: Block, block_size: Size) -> Size {
-  lane = lattice.lane_of(block)
-  earlier =
-    lattice.count_in_lane(lane, lattice.knot_of(block)) - lattice.count_in_lane(lane, batch.first)
-  (earlier + 1) * (block_size + checksum_size)
+  size_before(batch, lattice.lane_of(block), lattice.knot_of(block) + 1, block_size)
+}
+
+fn size_before(batch: Batch, lane: Lane, knot: Size, block_size: Size) -> Size {
+  count = lattice.count_in_lane(lane, knot) - lattice.count_in_lane(lane, batch.first)
+  count * (block_size + checksum_size)
 }
 
 // Returns none if the file ends too soon, or the block doesn't match its checksum.

@@ -88,6 +88,14 @@ pub fn Catalog.blocks_on(self, card: Card) -> List<Block> {
   @batches_on(card).flat_map(batch => batch.blocks_in(card.lane))
 }
 
+// Returns the blocks that have the recording's bytes.
+pub fn Catalog.blocks_of(self, recording: Recording) -> List<Block> {
+  List.filled_by(
+    recording.size.ceil_div(@block_size),
+    i => lattice.block_at(recording.first + i, 0),
+  )
+}
+
 pub fn Saved.encode(self) -> List<u8> {
   var file = concat([file_header, bytes.encode(self)])
   file.put_le64(xxh.xxh64(file))

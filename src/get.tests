@@ -1,17 +1,8 @@
 import random
 import server/scenarios { CommandResult, read_file_bytes, remove_file, run_command, write_file }
-import ./main
 import ./scenes {
-  add_noise, block_files, cards_at_hand, contents, fetch, flip_a_bit, noise, ok, put_away, refusal,
-  start_collection,
-}
-
-fn with_tool(scene: fn()) { scenarios.run(main.main, autostart: false, scene) }
-
-fn expect_back(name: Str, options: Str = "") {
-  expect ok("get q {name} out {options}".trim()) == ""
-  expect contents("out") == contents(name)
-  remove_file("out")
+  add_noise, expect_back, with_tool, block_files, cards_at_hand, contents, fetch, flip_a_bit, noise,
+  ok, put_away, refusal, start_collection,
 }
 
 fn as_lost(cards: [Text]) -> Text { cards.map(card => "--lost {card}").join(" ") }

@@ -7,9 +7,10 @@ import system
 import ./add
 import ./block_file
 import ./catalog { BlockSize, Card, Catalog }
-import ./get
+import ./get { Lost }
 import ./home { Refused }
-import ./rebuild { Lost, NeedsCards }
+import ./rebuild { NeedsCards }
+import ./repair
 import ./shelf
 
 // Protects a growing collection of recordings with three chains of parity, spread over cards.
@@ -20,12 +21,14 @@ type Command =
   | list(folder: cli.File)  // list the recordings
   | cards(folder: cli.File)  // list the cards, and say which are here
   | check(folder: cli.File)  // read every card that's here, and look for damage
+  | repair(folder: cli.File, cards: CardNames)  // rebuild cards that are lost or damaged
 
 data Init {
   card_size: Text = "30G",    // how many bytes of blocks to put on each card
   block_size: Text = "64Ki",  // how many bytes of a recording go in each block
 }
 
+type CardNames = List<Text> where it.size > 0
 type Files = List<cli.File> where it.size > 0
 
 data Add {
@@ -163,6 +166,29 @@ fn check(folder: Path) -> Exit {
   exit
 }
 
+fn repair_cards(folder: Path, names: [Text]) -> Exit {
+  _lock = home.lock(folder)
+  saved = home.load(folder)
+  cards = named_cards(saved.catalog, names)
+  var sources = rebuild.gather(folder, saved, cards), exit = Exit.done
+  repair.repair(edit sources, cards, (card, outcome) => {
+    if outcome is not :sound | :rebuilt(0) { exit = :lost }
+    Console.print(match outcome {
+      :sound => "{card.name()} is sound"
+      :rebuilt(0) => "rebuilt {card.name()}"
+      :rebuilt(gaps) => "rebuilt {card.name()}, but for {count_blocks(gaps)}"
+      :beyond_repair => "nothing more of {card.name()} can be rebuilt"
+    })
+  })
+
+  if exit is :done { return exit }
+  for (recording, count) in sources.losses() {
+    Console.print("lost {count_blocks(count)} of {printf.replace_control_chars(recording.name)}")
+  }
+
+  exit
+}
+
 fn run(command: Command) -> Exit {
   match command {
     :init(folder, options) => init(folder.path(), options)
@@ -171,6 +197,7 @@ fn run(command: Command) -> Exit {
     :list(folder) => list(folder.path())
     :cards(folder) => list_cards(folder.path())
     :check(folder) => check(folder.path())
+    :repair(folder, cards) => repair_cards(folder.path(), cards)
   }
 }
 

@@ -13,8 +13,7 @@ pub type Step = rebuild(Block) | deliver(Block)
 // `available` says of each block whether it can be read now, and `away` has the cards that could be
 // fetched.
 pub fn make(collection: Catalog, available: [Bool], away: [Card], wanted: [Block]) -> Plan {
-  var here =
-    available.map(is_available => if is_available { Origin.stored } else { Origin.missing })
+  var here = origins_of(available)
   if not has_all(here, wanted) { peel.work_along_chains(edit here) }
   if has_all(here, wanted) { return Plan { origins: here } }
 
@@ -30,6 +29,11 @@ pub fn make(collection: Catalog, available: [Bool], away: [Card], wanted: [Block
   }
 
   Plan { origins: here, fetch: fetch.sorted_by(card => (card.number, card.lane)), lost }
+}
+
+// Says of each block whether it's out of reach even with every card that's away.
+pub fn find_lost(collection: Catalog, available: [Bool], away: [Card]) -> List<Bool> {
+  with_cards(collection, origins_of(available), away).map(origin => origin is :missing)
 }
 
 // Returns the steps that deliver the wanted blocks in order. Each block is rebuilt only once, after
@@ -56,6 +60,10 @@ pub fn schedule(origins: [Origin], wanted: [Block]) -> List<Step> {
   }
 
   steps
+}
+
+fn origins_of(available: [Bool]) -> List<Origin> {
+  available.map(is_available => if is_available { Origin.stored } else { Origin.missing })
 }
 
 fn has_all(origins: [Origin], blocks: [Block]) -> Bool {

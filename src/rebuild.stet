@@ -1,6 +1,6 @@
 // Delivers the bytes of any blocks, reading those that are at hand and rebuilding the others.
 import io
-import ./catalog { Card, Saved }
+import ./catalog { Card, Recording, Saved }
 import ./holding { Holding }
 import ./lattice { Block }
 import ./peel { Origin }
@@ -10,9 +10,6 @@ import ./weave { Ends }
 
 // The work can go on once these cards are at hand.
 pub data NeedsCards { cards: List<Card> }
-
-// This many of the wanted blocks can't be rebuilt, whatever is fetched.
-pub data Lost { count: Size }
 
 // A block that the plan counted on turned out to be damaged.
 data Damaged { block: Block }
@@ -27,19 +24,22 @@ pub fn gather(home: Path, take saved: Saved, lost_cards: [Card]) -> Sources {
   Sources { shelf: cards, ends: saved.ends, away }
 }
 
-// Passes each wanted block to `deliver` in turn. One that's lost is passed as none if
-// `allows_gaps`, and otherwise the call fails with `Lost`. It may fail with `NeedsCards` after it
-// has begun, if it finds damage.
-pub fn Sources.each_block(
+// Passes each wanted block to `deliver` in turn, or none for one that's lost. `on_lost` hears first
+// how many are lost, and can call the work off before any cards are asked for. If damage turns up,
+// that can happen part of the way through, and so can a failure with `NeedsCards`.
+pub fn Sources.each_block<E>(
   edit self,
   wanted: [Block],
-  allows_gaps: Bool,
+  on_lost: fn(Size) fails E,
   deliver: fn(Block, [u8]?) fails io.Error,
 ) {
   var delivered: Size = 0
   while delivered < wanted.size {
     rest = wanted[delivered..]
-    @follow(@plan_for(rest, allows_gaps), rest, (block, bytes) => {
+    made = @plan_for(rest)
+    if not made.lost.is_empty() { on_lost(made.lost.size) }
+    if not made.fetch.is_empty() { fail NeedsCards { cards: made.fetch } }
+    @follow(made, rest, (block, bytes) => {
       deliver(block, bytes)
       delivered += 1
     }) catch Damaged(damage) {
@@ -48,12 +48,17 @@ pub fn Sources.each_block(
   }
 }
 
-// Fails unless the plan can be followed with the cards at hand.
-pub fn Sources.plan_for(self, wanted: [Block], allows_gaps: Bool) -> Plan {
-  made = plan.make(@shelf.catalog, @available(), @away, wanted)
-  if not allows_gaps and not made.lost.is_empty() { fail Lost { count: made.lost.size } }
-  if not made.fetch.is_empty() { fail NeedsCards { cards: made.fetch } }
-  made
+pub fn Sources.plan_for(self, wanted: [Block]) -> Plan {
+  plan.make(@shelf.catalog, @available(), @away, wanted)
+}
+
+// Returns each recording that can't be rebuilt in full, and how many of its blocks are lost.
+pub fn Sources.losses(self) -> List<(Recording, Size)> {
+  is_lost = plan.find_lost(@shelf.catalog, @available(), @away)
+  @shelf.catalog.recordings.filter_map(recording => {
+    count = @shelf.catalog.blocks_of(recording).count(block => is_lost[block])
+    if count > 0 { (copy recording, count) } else { none }
+  })
 }
 
 fn Sources.available(self) -> List<Bool> {

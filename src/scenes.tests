@@ -1,7 +1,10 @@
 // Helpers for the tests that run the real main on a simulated machine. The collection is always q.
 import io
 import random
-import server/scenarios { CommandResult, main_host, read_file_bytes, run_command, write_file }
+import server/scenarios {
+  CommandResult, main_host, read_file_bytes, remove_file, run_command, write_file,
+}
+import ./main
 
 pub fn refusal(message: Str, exit_code: Int = 1) -> CommandResult {
   CommandResult { exit_code, stderr: "braid: {message}\n" }
@@ -61,4 +64,12 @@ pub fn flip_a_bit(path: Str, at: Int) {
   var bytes = contents(path)
   bytes[at] ^= 1
   write_file(path, bytes)
+}
+
+pub fn with_tool(scene: fn()) { scenarios.run(main.main, autostart: false, scene) }
+
+pub fn expect_back(name: Str, options: Str = "") {
+  expect ok("get q {name} out {options}".trim()) == ""
+  expect contents("out") == contents(name)
+  remove_file("out")
 }

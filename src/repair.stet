@@ -1,0 +1,104 @@
+// Makes new cards in place of those that are lost or damaged. It never writes to an old one.
+import io
+import ./block_file
+import ./catalog { Card }
+import ./lattice { Block }
+import ./rebuild { NeedsCards, Sources }
+import ./shelf
+
+// `rebuilt` has the number of blocks that are lost, whose places on the new card are left as gaps.
+pub type Outcome = sound | rebuilt(gaps: Size) | beyond_repair
+
+// Calls `report` as each card is finished. If cards have to be fetched, they're named before
+// anything is written, unless it takes damage that's found later to make them necessary.
+pub fn repair(edit sources: Sources, cards: [Card], report: fn(Card, Outcome)) {
+  collection = copy sources.shelf.catalog
+  for card in cards { _ = sources.shelf.count_damaged(collection.blocks_on(card)) }
+  missing = cards.flat_map(card => missing_from(sources, card))
+  plan = sources.plan_for(missing)
+  if not plan.fetch.is_empty() { fail NeedsCards { cards: plan.fetch } }
+  lost = Set.of(plan.lost)
+
+  for card in cards {
+    absent = missing_from(sources, card)
+    if absent.is_empty() and sources.shelf.at_hand.has(card) {
+      report(card, :sound)
+    } else if not absent.is_empty() and absent.all(block => lost.has(block)) {
+      report(card, :beyond_repair)
+    } else {
+      report(card, replace_card(edit sources, card, absent.size))
+    }
+  }
+}
+
+fn missing_from(sources: Sources, card: Card) -> List<Block> {
+  sources.shelf.catalog.blocks_on(card).filter(block => not sources.shelf.on_card[block])
+}
+
+// The new card is written to one side, so that a half-made one is never taken for the real one.
+fn replace_card(edit sources: Sources, card: Card, absent: Size) -> Outcome {
+  home = copy sources.shelf.home
+  draft: Path = "{home}/draft"
+  io.remove_tree(draft)
+  io.make_folders(draft)
+  gaps = write_blocks(edit sources, card, draft) catch e {
+    io.remove_tree(draft)
+    fail e
+  }
+
+  // Damage on other cards, which is only found as they're read, may have left nothing to gain.
+  if gaps > 0 and gaps >= absent {
+    io.remove_tree(draft)
+    return :beyond_repair
+  }
+
+  io.sync_tree(draft)
+  put_in_place(home, draft, card)
+  :rebuilt(gaps)
+}
+
+fn write_blocks(edit sources: Sources, card: Card, folder: Path) -> Size {
+  collection = copy sources.shelf.catalog
+  var file = List<u8>(), gaps = 0
+  for batch in collection.batches_on(card) {
+    if batch.blocks_in(card.lane).is_empty() {
+      io.save("{folder}/{block_file.name(batch)}", [], durable: false)
+    }
+  }
+
+  sources.each_block(
+    collection.blocks_on(card),
+    _ => {},
+    (block, found) => {
+      batch = collection.batch_of(block)
+      if found is some(bytes) {
+        block_file.append(edit file, batch, block, bytes)
+      } else {
+        block_file.append_gap(edit file, batch, block, collection.block_size)
+        gaps += 1
+      }
+
+      if file.size == block_file.size_of(batch, card.lane, collection.block_size) {
+        io.save("{folder}/{block_file.name(batch)}", file, durable: false)
+        file.clear()
+      }
+    },
+  )
+
+  gaps
+}
+
+// A folder that's already there is kept, in damaged/.
+fn put_in_place(home: Path, draft: Path, card: Card) {
+  place = shelf.folder(home, card)
+  io.make_folders("{home}/cards")
+  if not io.exists(place) { return io.rename_new(draft, place) }
+
+  io.make_folders("{home}/damaged")
+  var number = 1
+  while io.exists("{home}/damaged/{card.name()}-{number}") { number += 1 }
+  aside: Path = "{home}/damaged/{card.name()}-{number}"
+  if io.swap(draft, place) { return io.rename_new(draft, aside) }
+  io.rename_new(place, aside)
+  io.rename_new(draft, place)
+}

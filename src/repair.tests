@@ -1,0 +1,102 @@
+import random
+import server/scenarios { CommandResult, run_command, write_file }
+import ./scenes {
+  add_noise, block_files, cards_at_hand, contents, expect_back, fetch, files_in, flip_a_bit, ok,
+  put_away, start_collection, with_tool,
+}
+
+fn blocks_at_hand() -> Map<Text, List<u8>> {
+  var files = files_in("q/cards/")
+  files.retain((path, _) => path.ends_with(".blocks"))
+  files
+}
+
+// Fills the cards A1 to G3, with one recording on each seven.
+fn fill_three_sets() {
+  start_collection()
+  for name in ["a", "b", "c"] { _ = add_noise(name, 28 * 8, name[0]) }
+}
+
+test "any five lost cards are rebuilt byte for byte, from the cards that repair asks for" (
+  seed: u32,
+  sizes: [u8; 3],
+) with scenarios {
+  with_tool(() => {
+    start_collection()
+    for day, size in sizes { _ = add_noise("day{day}", size, day) }
+    before = blocks_at_hand()
+    var cards = cards_at_hand(), rng = random.new(seed)
+    rng.shuffle(edit cards)
+    put_away(cards[..5 + rng.below(cards.size - 4)])
+
+    command = "repair q {cards[..5].join(" ")}"
+    var result = run_command(command)
+    if result.exit_code == 3 {
+      fetch(result.stdout.words().map(word => "{word}")[1..])
+      result = run_command(command)
+    }
+
+    expect result == CommandResult { stdout: cards[..5].map(card => "rebuilt {card}\n").join("") }
+    fetch(cards.filter(card => not cards_at_hand().has(card)))
+    expect blocks_at_hand() == before
+  })
+}
+
+test "one old card needs only a few others, and nothing is written until they're here"
+    with scenarios {
+  with_tool(() => {
+    fill_three_sets()
+    put_away(cards_at_hand())
+    before = files_in("q/")
+    expect run_command("repair q C2") == CommandResult { exit_code: 3, stdout: "fetch B2 E2 F2\n" }
+    expect files_in("q/") == before
+    fetch(["B2", "E2", "F2"])
+    expect ok("repair q C2") == "rebuilt C2\n"
+  })
+}
+
+test "a damaged card is set aside as it was, and a sound one is left alone" with scenarios {
+  with_tool(() => {
+    fill_three_sets()
+    before = blocks_at_hand()
+    for turn in [1, 2] {
+      path = block_files("B2")[turn]
+      flip_a_bit(path, 0)
+      damaged = contents(path)
+      expect ok("repair q b2 A1 B2") == "rebuilt B2\nA1 is sound\n"
+      expect blocks_at_hand() == before
+      expect contents(path.replace("cards/B2", "damaged/B2-{turn}")) == damaged
+    }
+  })
+}
+
+test "the sound blocks of damaged cards are used, even if all seven are damaged" with scenarios {
+  with_tool(() => {
+    fill_three_sets()
+    before = blocks_at_hand()
+    cards = cards_at_hand().filter(card => card.ends_with("2"))
+    for at, card in cards { flip_a_bit(block_files(card)[at], 0) }
+    expect ok("repair q {cards.join(" ")}").count("rebuilt") == 7
+    expect blocks_at_hand() == before
+  })
+}
+
+test "repair names the recordings that are hurt, and finishes if a card turns up" with scenarios {
+  with_tool(() => {
+    fill_three_sets()
+    before = blocks_at_hand()
+    put_away(["B2", "C2", "D2", "E2", "F2", "G2"])
+    first = run_command("repair q B2 C2 D2 E2 F2 G2")
+    expect first.exit_code == 4 and first.stdout.starts_with("rebuilt B2, but for ")
+    expect first.stdout.lines().filter(line => line.starts_with("lost ")).size == 1
+    expect first.stdout.ends_with(" blocks of b\n")
+    expect run_command("check q").exit_code == 5
+    expect run_command("get q b out").exit_code == 4
+    expect run_command("repair q B2").stdout.starts_with("nothing more of B2 can be rebuilt\nlost ")
+
+    for path in block_files("G2") { write_file(path, before[path]) }
+    expect ok("repair q B2 C2 D2 E2 F2").count("rebuilt") == 5
+    expect blocks_at_hand() == before
+    expect_back("b")
+  })
+}
