@@ -27,19 +27,20 @@ pub fn add(folder: Path, source: Path, name: Str) -> List<Event> {
     }
 
     io.sync(folder)  // The run that added it may have been killed before it could.
+    copy_catalog(folder, before)
     return [:already_added]
   }
 
   var after = before, events: List<Event> = [:added]
-  var new_ends = ends else fail Refused { message: "the chain ends are missing" }
+  var new_ends = ends else fail Refused { message: "the chain ends are missing. Run recover" }
   var cards = List<OpenCard>()
-  for lane in 0..lattice.lanes { cards.push(open_lane(folder, after, lane, edit events)) }
-  card_size = after.card_size
+  for lane in 0..lattice.lanes { cards.push(open_lane(folder, before, lane, edit events)) }
+  card_size = before.card_size
   file.fail_if_changed(
     () => weave_recording(edit after, edit new_ends, file, name, (lane, file_name, bytes) => {
       while not cards[lane].store(folder, file_name, bytes, card_size) {
         events.push(:full(cards[lane].card))
-        cards[lane] = open_card(folder, cards[lane].card.next())
+        cards[lane] = open_card(folder, before, cards[lane].card.next())
       }
 
       cards[lane].card
@@ -47,7 +48,34 @@ pub fn add(folder: Path, source: Path, name: Str) -> List<Event> {
   )
 
   home.save(folder, Saved { catalog: after, ends: new_ends })
+  copy_catalog(folder, after)
   events
+}
+
+// Leaves a copy of the catalog on each card that the newest recording went to. The chain ends stay
+// behind, since they'd be on the same card as their neighbors.
+fn copy_catalog(folder: Path, collection: Catalog) {
+  newest = collection.recordings.last() else return
+  var file_on = Map<Card, Text>()
+  for batch in collection.batches.filter(each => each.first >= newest.first) {
+    for lane in 0..lattice.lanes { file_on[batch.card(lane)] = block_file.name(batch) }
+  }
+
+  saved = Saved { catalog: collection, ends: none }
+  for card, file_name in file_on {
+    card_folder = shelf.folder(folder, card)
+    if not io.exists("{card_folder}/{file_name}") { continue }
+    if is_behind(home.load_if_sound(card_folder), collection) {
+      home.save(card_folder, saved)
+    } else {
+      io.sync(card_folder)
+    }
+  }
+}
+
+fn is_behind(on_card: Saved?, collection: Catalog) -> Bool {
+  saved = on_card else return true
+  collection.continues(saved.catalog) and collection != saved.catalog
 }
 
 fn digest_of(file: io.File) -> u64 {
@@ -113,14 +141,22 @@ fn open_lane(
   lane: lattice.Lane,
   edit events: List<Event>,
 ) -> OpenCard {
-  last = collection.batches.last() else return open_card(folder, Card { lane, number: 1 })
-  newest = open_card(folder, last.card(lane))
+  last =
+    collection.batches.last() else return open_card(folder, collection, Card { lane, number: 1 })
+  newest = open_card(folder, collection, last.card(lane))
   if newest.files.has(block_file.name(last)) { return newest }
   events.push(:away(newest.card))
-  open_card(folder, newest.card.next())
+  open_card(folder, collection, newest.card.next())
 }
 
-fn open_card(folder: Path, card: Card) -> OpenCard {
+fn open_card(folder: Path, collection: Catalog, card: Card) -> OpenCard {
+  on_card = home.load_if_sound(shelf.folder(folder, card))
+  if on_card is some(saved) and not collection.continues(saved.catalog) {
+    fail Refused {
+      message: "card {card.name()} has recordings that the catalog doesn't. Run recover",
+    }
+  }
+
   files = shelf.block_files(folder, card)
   OpenCard { card, used: files.values().sum(), files }
 }

@@ -53,6 +53,13 @@ pub fn Catalog.find(self, name: Str) -> read Recording? {
   @recordings.first_where(recording => recording.name == name)
 }
 
+// Whether this is the same catalog as the other, or one that has grown from it.
+pub fn Catalog.continues(self, earlier: Catalog) -> Bool {
+  @id == earlier.id
+    and @recordings.first_items(earlier.recordings.size) == earlier.recordings
+    and @batches.first_items(earlier.batches.size) == earlier.batches
+}
+
 pub fn Catalog.batch_of(self, block: Block) -> Batch {
   @batches[@batches.partition_point(batch => batch.end <= lattice.knot_of(block))]
 }

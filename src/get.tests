@@ -1,8 +1,8 @@
 import random
 import server/scenarios { CommandResult, read_file_bytes, remove_file, run_command, write_file }
 import ./scenes {
-  add_noise, expect_back, with_tool, block_files, cards_at_hand, contents, fetch, flip_a_bit, noise,
-  ok, put_away, refusal, start_collection,
+  add_noise, expect_back, with_tool, block_files, cards_at_hand, contents, fetch, fill_three_sets,
+  flip_a_bit, noise, ok, put_away, refusal, start_collection,
 }
 
 fn as_lost(cards: [Text]) -> Text { cards.map(card => "--lost {card}").join(" ") }
@@ -41,8 +41,7 @@ test "a recording comes back with any five lanes lost" (seed: u32, size: u8) wit
 
 test "get names a few cards to fetch, and others if those are lost" with scenarios {
   with_tool(() => {
-    start_collection()
-    for name in ["a", "b", "c"] { _ = add_noise(name, 28 * 8, name[0]) }
+    fill_three_sets()
     put_away(cards_at_hand())
 
     var lost = List<Text>()
@@ -73,8 +72,7 @@ test "damage that's found on the way is worked around" with scenarios {
 
 test "what's lost is said to be, and the rest can still be had" with scenarios {
   with_tool(() => {
-    start_collection()
-    for name in ["a", "b", "c"] { _ = add_noise(name, 28 * 8, name[0]) }
+    fill_three_sets()
     lost = cards_at_hand().filter(card => card.ends_with("2") and card != "A2")
     put_away(lost)
     expect_back("a", as_lost(lost))

@@ -22,10 +22,19 @@ pub fn lock(home: Path) -> io.Lock { io.lock("{home}/") }
 
 pub fn load(home: Path) -> Saved {
   file = io.read("{home}/catalog") catch io.Error { reason: :missing, .. } {
-    fail Refused { message: "that folder has no catalog" }
+    fail Refused { message: "that folder has no catalog. If it has cards, run recover" }
   }
 
-  catalog.decode(file) else fail Refused { message: "the catalog is damaged" }
+  catalog.decode(file) else fail Refused { message: "the catalog is damaged. Run recover" }
+}
+
+// Returns the catalog file in the collection's folder or on a card, unless it's missing or damaged.
+pub fn load_if_sound(folder: Path) -> Saved? {
+  file = io.read("{folder}/catalog") catch io.Error { reason: :missing | :not_folder, .. } {
+    return none
+  }
+
+  catalog.decode(file)
 }
 
 // Replaces the catalog file in the collection's folder or on a card, in one step.

@@ -10,6 +10,7 @@ import ./catalog { BlockSize, Card, Catalog }
 import ./get { Lost }
 import ./home { Refused }
 import ./rebuild { NeedsCards }
+import ./recover
 import ./repair
 import ./shelf
 
@@ -22,6 +23,7 @@ type Command =
   | cards(folder: cli.File)  // list the cards, and say which are here
   | check(folder: cli.File)  // read every card that's here, and look for damage
   | repair(folder: cli.File, cards: CardNames)  // rebuild cards that are lost or damaged
+  | recover(folder: cli.File, Recover)  // restore the catalog and the chain ends from cards
 
 data Init {
   card_size: Text = "30G",    // how many bytes of blocks to put on each card
@@ -40,7 +42,12 @@ data Get {
   partial: Bool,     // write zeros for any blocks that are lost
 }
 
+data Recover {
+  lost: List<Text>,  // a card that can't be fetched
+}
+
 Command is cli.Cli
+Recover is cli.Cli { lost as "--lost CARD" }
 Get is cli.Cli { lost as "--lost CARD" }
 Add is cli.Cli { name as "--as NAME" }
 
@@ -189,6 +196,18 @@ fn repair_cards(folder: Path, names: [Text]) -> Exit {
   exit
 }
 
+fn recover_collection(folder: Path, options: Recover) -> Exit {
+  _lock = home.lock(folder)
+  saved = recover.restore_catalog(folder)
+  if saved.catalog.recordings.last() is some(newest) {
+    Console.print("the catalog goes up to {printf.replace_control_chars(newest.name)}")
+  }
+
+  if recover.restore_ends(folder, saved, named_cards(saved.catalog, options.lost)) { return :done }
+  Console.print("the chain ends are lost, so start a new collection for new recordings")
+  :lost
+}
+
 fn run(command: Command) -> Exit {
   match command {
     :init(folder, options) => init(folder.path(), options)
@@ -198,6 +217,7 @@ fn run(command: Command) -> Exit {
     :cards(folder) => list_cards(folder.path())
     :check(folder) => check(folder.path())
     :repair(folder, cards) => repair_cards(folder.path(), cards)
+    :recover(folder, options) => recover_collection(folder.path(), options)
   }
 }
 

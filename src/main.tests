@@ -9,12 +9,13 @@ fn with_tool(scene: fn()) { scenarios.run(main, autostart: false, scene) }
 
 test "a collection is started only once" with scenarios {
   with_tool(() => {
-    expect run_command("list q") == refusal("that folder has no catalog")
+    expect run_command("list q")
+      == refusal("that folder has no catalog. If it has cards, run recover")
     expect run_command("init q") == CommandResult {}
     expect run_command("list q") == CommandResult {}
     expect run_command("init q") == refusal("there's already a collection in that folder")
     write_file("q/catalog", "junk")
-    expect run_command("list q") == refusal("the catalog is damaged")
+    expect run_command("list q") == refusal("the catalog is damaged. Run recover")
   })
 }
 

@@ -1,7 +1,8 @@
 // Makes new cards in place of those that are lost or damaged. It never writes to an old one.
 import io
 import ./block_file
-import ./catalog { Card }
+import ./catalog { Card, Saved }
+import ./home
 import ./lattice { Block }
 import ./rebuild { NeedsCards, Sources }
 import ./shelf
@@ -37,8 +38,8 @@ fn missing_from(sources: Sources, card: Card) -> List<Block> {
 
 // The new card is written to one side, so that a half-made one is never taken for the real one.
 fn replace_card(edit sources: Sources, card: Card, absent: Size) -> Outcome {
-  home = copy sources.shelf.home
-  draft: Path = "{home}/draft"
+  folder = copy sources.shelf.home
+  draft: Path = "{folder}/draft"
   io.remove_tree(draft)
   io.make_folders(draft)
   gaps = write_blocks(edit sources, card, draft) catch e {
@@ -52,8 +53,9 @@ fn replace_card(edit sources: Sources, card: Card, absent: Size) -> Outcome {
     return :beyond_repair
   }
 
+  home.save(draft, Saved { catalog: sources.shelf.catalog, ends: none })
   io.sync_tree(draft)
-  put_in_place(home, draft, card)
+  put_in_place(folder, draft, card)
   :rebuilt(gaps)
 }
 
@@ -89,15 +91,15 @@ fn write_blocks(edit sources: Sources, card: Card, folder: Path) -> Size {
 }
 
 // A folder that's already there is kept, in damaged/.
-fn put_in_place(home: Path, draft: Path, card: Card) {
-  place = shelf.folder(home, card)
-  io.make_folders("{home}/cards")
+fn put_in_place(folder: Path, draft: Path, card: Card) {
+  place = shelf.folder(folder, card)
+  io.make_folders("{folder}/cards")
   if not io.exists(place) { return io.rename_new(draft, place) }
 
-  io.make_folders("{home}/damaged")
+  io.make_folders("{folder}/damaged")
   var number = 1
-  while io.exists("{home}/damaged/{card.name()}-{number}") { number += 1 }
-  aside: Path = "{home}/damaged/{card.name()}-{number}"
+  while io.exists("{folder}/damaged/{card.name()}-{number}") { number += 1 }
+  aside: Path = "{folder}/damaged/{card.name()}-{number}"
   if io.swap(draft, place) { return io.rename_new(draft, aside) }
   io.rename_new(place, aside)
   io.rename_new(draft, place)

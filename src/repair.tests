@@ -1,20 +1,14 @@
 import random
 import server/scenarios { CommandResult, run_command, write_file }
 import ./scenes {
-  add_noise, block_files, cards_at_hand, contents, expect_back, fetch, files_in, flip_a_bit, ok,
-  put_away, start_collection, with_tool,
+  add_noise, block_files, cards_at_hand, contents, expect_back, fetch, files_in, fill_three_sets,
+  flip_a_bit, ok, put_away, start_collection, with_tool,
 }
 
 fn blocks_at_hand() -> Map<Text, List<u8>> {
   var files = files_in("q/cards/")
   files.retain((path, _) => path.ends_with(".blocks"))
   files
-}
-
-// Fills the cards A1 to G3, with one recording on each seven.
-fn fill_three_sets() {
-  start_collection()
-  for name in ["a", "b", "c"] { _ = add_noise(name, 28 * 8, name[0]) }
 }
 
 test "any five lost cards are rebuilt byte for byte, from the cards that repair asks for" (

@@ -73,3 +73,9 @@ pub fn expect_back(name: Str, options: Str = "") {
   expect contents("out") == contents(name)
   remove_file("out")
 }
+
+// Fills the cards A1 to G3, with one recording on each seven.
+pub fn fill_three_sets() {
+  start_collection()
+  for name in ["a", "b", "c"] { _ = add_noise(name, 28 * 8, name[0]) }
+}

@@ -1,0 +1,49 @@
+// Brings back a collection's catalog from the copies on its cards, and then its chain ends.
+import io
+import ./catalog { Card, Saved }
+import ./home { Refused }
+import ./lattice
+import ./rebuild
+import ./weave { Ends }
+
+// Saves the newest catalog that's at hand, if that isn't the collection's own, and returns it.
+pub fn restore_catalog(folder: Path) -> Saved {
+  var newest = home.load_if_sound(folder), is_copy = false
+  names = io.list_names("{folder}/cards") catch io.Error { reason: :missing, .. } { [] }
+  for name in names {
+    found = home.load_if_sound("{folder}/cards/{name}") else continue
+    if newest is some(best) {
+      if best.catalog.continues(found.catalog) { continue }
+      if not found.catalog.continues(best.catalog) {
+        fail Refused { message: "the catalog on card {name} doesn't belong with the others" }
+      }
+    }
+
+    (newest, is_copy) = (found, true)
+  }
+
+  saved = newest else fail Refused { message: "no card that's here has a catalog" }
+  if is_copy { home.save(folder, saved) } else { io.sync(folder) }
+  saved
+}
+
+// Returns false if the ends are lost, so that nothing more can be added.
+pub fn restore_ends(folder: Path, saved: Saved, lost_cards: [Card]) -> Bool {
+  if saved.ends is not none { return true }
+  var sources = rebuild.gather(folder, saved, lost_cards), ends = Ends.new(saved.catalog.block_size)
+  wanted = lattice.end_blocks(saved.catalog.knots())
+  sources.each_block(
+    wanted,
+    _ => fail EndsLost {},
+    (block, bytes) => {
+      ends.strands[weave.strand_of(block)] = bytes else panic("a loss has ended the work by now")
+    },
+  ) catch EndsLost(_) {
+    return false
+  }
+
+  home.save(folder, Saved { catalog: saved.catalog, ends })
+  true
+}
+
+data EndsLost {}

@@ -1,0 +1,115 @@
+import server/scenarios { CommandResult, remove_file, run_command, write_file }
+import ./scenes {
+  add_noise, cards_at_hand, contents, expect_back, fetch, files_in, fill_three_sets, flip_a_bit, ok,
+  put_away, refusal, start_collection, with_tool,
+}
+
+test "a catalog that's gone or damaged comes back exactly, with its chain ends" (size: u8)
+    with scenarios {
+  with_tool(() => {
+    start_collection()
+    _ = add_noise("a", size)
+    before = contents("q/catalog")
+    write_file("q/cards/.DS_Store", "")
+    if size % 2 == 0 { remove_file("q/catalog") } else { flip_a_bit("q/catalog", 20) }
+    put_away(cards_at_hand().filter(card => card[0] is 'B' | 'C' | 'F'))
+
+    expect ok("recover q") == "the catalog goes up to a\n"
+    expect contents("q/catalog") == before
+  })
+}
+
+test "one card restores the catalog, and adding waits for the ends" with scenarios {
+  with_tool(() => {
+    fill_three_sets()
+    remove_file("q/catalog")
+    put_away(cards_at_hand())
+    expect run_command("recover q") == refusal("no card that's here has a catalog")
+    expect run_command("init q") == refusal("there's already a collection in that folder")
+
+    fetch(["A3"])
+    asked = run_command("recover q")
+    expect asked.exit_code == 3 and ok("list q").lines().size == 3
+    expect run_command("add q a --as d") == refusal("the chain ends are missing. Run recover")
+
+    fetch(asked.stdout.lines()[1].words().map(word => "{word}")[1..])
+    _ = ok("recover q")
+    _ = add_noise("d", 100)
+    put_away(cards_at_hand().filter(card => card.ends_with("4") and card[0] < 'E'))
+    expect_back("d")
+  })
+}
+
+test "with the ends lost for good, older recordings can still be had" with scenarios {
+  with_tool(() => {
+    fill_three_sets()
+    remove_file("q/catalog")
+    lost: List<Text> = ["B3", "C3", "D3", "E3", "F3", "G3"]
+    put_away(lost)
+    expect run_command("recover q --lost {lost.join(" --lost ")}") == CommandResult {
+      exit_code: 4,
+      stdout: """
+        the catalog goes up to c
+        the chain ends are lost, so start a new collection for new recordings
+
+        """,
+    }
+
+    expect_back("b")
+  })
+}
+
+test "a catalog from an old backup isn't added to until it's brought up to date" with scenarios {
+  with_tool(() => {
+    start_collection()
+    _ = add_noise("a", 20)
+    backup = contents("q/catalog")
+    _ = add_noise("b", 30)
+    write_file("q/catalog", backup)
+
+    before = files_in("q/")
+    expect run_command("add q a --as c")
+      == refusal("card A1 has recordings that the catalog doesn't. Run recover")
+    expect ok("add q a") == "a was already added\n"
+    expect files_in("q/") == before
+
+    expect ok("recover q") == "the catalog goes up to b\n"
+    _ = ok("add q a --as c")
+    expect_back("b")
+  })
+}
+
+test "a card from another collection is never mixed in" with scenarios {
+  with_tool(() => {
+    start_collection()
+    _ = add_noise("a", 20)
+    _ = ok("init other --block-size 8 --card-size 256")
+    _ = ok("add other a")
+    put_away(["B1"])
+    for path, bytes in files_in("other/cards/B1/") {
+      write_file(path.replace("other/", "q/"), bytes)
+    }
+
+    before = files_in("q/")
+    expect run_command("recover q")
+      == refusal("the catalog on card B1 doesn't belong with the others")
+    expect run_command("add q a --as b").exit_code == 1
+    expect ok("cards q").contains("B1\taway")
+    expect files_in("q/") == before
+    expect_back("a")
+  })
+}
+
+test "a full card is never written to again, even when it's back at hand" with scenarios {
+  with_tool(() => {
+    fill_three_sets()
+    put_away(["A3"])
+    _ = add_noise("d", 20)
+    fetch(["A3"])
+    before = files_in("q/cards/")
+    _ = add_noise("e", 20)
+    for path, bytes in before {
+      if not path.contains("4/") { expect contents(path) == bytes }
+    }
+  })
+}
