@@ -47,6 +47,7 @@ pub fn add(folder: Path, source: Path, name: Str) -> List<Event> {
     })
   )
 
+  shelf.sync(folder)
   home.save(folder, Saved { catalog: after, ends: new_ends })
   copy_catalog(folder, after)
   events

@@ -23,6 +23,7 @@ pub fn repair(edit sources: Sources, cards: [Card], report: fn(Card, Outcome)) {
   for card in cards {
     absent = missing_from(sources, card)
     if absent.is_empty() and sources.shelf.at_hand.has(card) {
+      shelf.sync(sources.shelf.home)
       report(card, :sound)
     } else if not absent.is_empty() and absent.all(block => lost.has(block)) {
       report(card, :beyond_repair)
@@ -100,7 +101,14 @@ fn put_in_place(folder: Path, draft: Path, card: Card) {
   var number = 1
   while io.exists("{folder}/damaged/{card.name()}-{number}") { number += 1 }
   aside: Path = "{folder}/damaged/{card.name()}-{number}"
-  if io.swap(draft, place) { return io.rename_new(draft, aside) }
+
+  // The old card must never be at the draft's name, where the next run would remove it. The worst
+  // that a crash can leave this way is a spare copy of the new card in damaged/.
+  io.rename_new(draft, aside)
+  if io.swap(aside, place) { return }
+
+  // This disk can't swap two folders in one step.
+  io.rename_new(aside, draft)
   io.rename_new(place, aside)
   io.rename_new(draft, place)
 }

@@ -19,6 +19,9 @@ pub type Shelf {
 
 pub fn folder(home: Path, card: Card) -> Path { "{home}/cards/{card.name()}" }
 
+// A repair that was killed may have put a card in place without making that durable.
+pub fn sync(home: Path) { io.sync("{home}/cards") }
+
 // Returns the name and size of each file of blocks on a card. There are none if it isn't at hand.
 pub fn block_files(home: Path, card: Card) -> Map<Text, Int> {
   var files = Map<Text, Int>()

@@ -1,0 +1,109 @@
+// What happens when the power or a disk fails during a command, or two commands run at once.
+import server/scenarios {
+  check_all_or_nothing, check_concurrent, remove_file, run_command, write_file,
+}
+import ./scenes {
+  add_noise, block_files, cards_at_hand, contents, expect_back, files_in, flip_a_bit, noise, ok,
+  put_away, start_collection, with_tool,
+}
+
+// The next recording will fill some of the cards.
+fn nearly_fill_cards() {
+  start_collection()
+  _ = add_noise("a", 26 * 8)
+  write_file("b", noise(3 * 8))
+  write_file("c", noise(5))
+}
+
+test "a recording is added completely or not at all" with scenarios {
+  set_time_limit(300s)
+  with_tool(() => {
+    nearly_fill_cards()
+    check_all_or_nothing("add q b", reads: ["list q", "check q"])
+    expect_back("a")
+  })
+}
+
+test "a lost card is rebuilt completely or not at all" with scenarios {
+  set_time_limit(300s)
+  with_tool(() => {
+    start_collection()
+    _ = add_noise("a", 4 * 8)
+    put_away(["C1"])
+    check_all_or_nothing("repair q C1", reads: ["check q"])
+  })
+}
+
+test "a damaged card is replaced completely or not at all, and is never thrown away"
+    with scenarios {
+  set_time_limit(300s)
+  with_tool(() => {
+    start_collection()
+    _ = add_noise("a", 4 * 8)
+    flip_a_bit(block_files("C1")[0], 0)
+    damaged = contents(block_files("C1")[0])
+
+    // A crash may leave a spare copy of the new card, so the old one's number isn't fixed.
+    var set_aside = List<Text>()
+    for path in files_in("q/cards/C1/").keys() {
+      for number in 1..=3 {
+        set_aside.push(path.replace("cards/C1", "damaged/C1-{number}"))
+      }
+    }
+
+    check_all_or_nothing("repair q C1", reads: ["check q"], ignored_files: set_aside)
+    expect files_in("q/").values().has(damaged)
+  })
+}
+
+test "a catalog is recovered even if the first try is interrupted" with scenarios {
+  set_time_limit(300s)
+  with_tool(() => {
+    start_collection()
+    _ = add_noise("a", 4 * 8)
+    remove_file("q/catalog")
+    check_all_or_nothing("recover q", reads: ["list q"])
+  })
+}
+
+test "what an interrupted add left behind doesn't disturb a different recording" with scenarios {
+  with_tool(() => {
+    nearly_fill_cards()
+    catalogs = files_in("q/").filter((path, _) => path.ends_with("catalog"))
+    _ = ok("add q b")
+    for path, _ in files_in("q/") {
+      if path.ends_with("catalog") { remove_file(path) }
+    }
+
+    for path, bytes in catalogs { write_file(path, bytes) }
+    if each(true, false) { _ = ok("add q c") } else { flip_a_bit(block_files("A2")[0], 0) }
+    _ = ok("add q b")
+
+    expect run_command("check q").exit_code == 0
+    put_away(cards_at_hand().filter(card => card[0] > 'B'))
+    for name in ["a", "b"] { expect_back(name) }
+  })
+}
+
+table Concurrent | arguments: Str {
+  add_other      | "add q c"
+  add_same       | "add q b"
+  get            | "get q a out"
+  repair         | "repair q C1"
+  recover        | "recover q"
+  check          | "check q"
+  cards          | "cards q"
+}
+
+test "two commands at once act as if one ran after the other" with scenarios {
+  set_time_limit(300s)
+  other = each(Concurrent.all)
+  with_tool(() => {
+    start_collection()
+    _ = add_noise("a", 8)
+    write_file("b", noise(9))
+    write_file("c", noise(10))
+    put_away(["C1"])
+    check_concurrent(other.arguments, "add q b", reads: ["list q", "check q"])
+  })
+}
