@@ -17,6 +17,13 @@ type OpenCard { card: Card, files: Map<Text, Int>, used: Int }
 
 // The caller holds the collection's lock.
 pub fn add(folder: Path, source: Path, name: Str) -> List<Event> {
+  // No stored block is changed: `save_new` can't replace a file, and `home.save` only a catalog.
+  claim never uses files except [files.read, io.save_new, io.make_folders, io.sync, home.save]
+
+  // A recording's blocks are all stored before any catalog lists it.
+  claim before io.save_new(_, _, _) { home.save never called }
+  claim before home.save(_, _) { io.save_new never failed }
+
   Saved { catalog: before, ends } = home.load(folder)
   file = io.open(source)
   if before.find(name) is some(recording) {

@@ -9,7 +9,7 @@ pub data Refused { message: Text }
 pub fn create(home: Path, block_size: BlockSize, card_size: Size) {
   io.make_folders(home)
   _lock = lock(home)
-  if io.exists("{home}/catalog") or io.exists("{home}/cards") {
+  if io.exists(catalog_path(home)) or io.exists("{home}/cards") {
     fail Refused { message: "there's already a collection in that folder" }
   }
 
@@ -21,7 +21,7 @@ pub fn create(home: Path, block_size: BlockSize, card_size: Size) {
 pub fn lock(home: Path) -> io.Lock { io.lock("{home}/") }
 
 pub fn load(home: Path) -> Saved {
-  file = io.read("{home}/catalog") catch io.Error { reason: :missing, .. } {
+  file = io.read(catalog_path(home)) catch io.Error { reason: :missing, .. } {
     fail Refused { message: "that folder has no catalog. If it has cards, run recover" }
   }
 
@@ -30,7 +30,7 @@ pub fn load(home: Path) -> Saved {
 
 // Returns the catalog file in the collection's folder or on a card, unless it's missing or damaged.
 pub fn load_if_sound(folder: Path) -> Saved? {
-  file = io.read("{folder}/catalog") catch io.Error { reason: :missing | :not_folder, .. } {
+  file = io.read(catalog_path(folder)) catch io.Error { reason: :missing | :not_folder, .. } {
     return none
   }
 
@@ -38,4 +38,11 @@ pub fn load_if_sound(folder: Path) -> Saved? {
 }
 
 // Replaces the catalog file in the collection's folder or on a card, in one step.
-pub fn save(folder: Path, saved: Saved) { io.save("{folder}/catalog", saved.encode()) }
+pub fn save(folder: Path, saved: Saved) {
+  claim never uses files except [io.save]
+  claim before io.save(path, _, _) { path == catalog_path(folder) }
+
+  io.save(catalog_path(folder), saved.encode())
+}
+
+fn catalog_path(folder: Path) -> Path { "{folder}/catalog" }
