@@ -49,7 +49,7 @@ recordings, so don't keep them all in one bag.
 
 ## What's proved
 - Adding can only create files and folders, and replace files named `catalog`. So it never changes a
-  stored block. It saves no catalog until it has finished writing blocks, or if a write has failed.
+  stored block. It writes no block after it has saved a catalog, and saves none after a failed write.
 - The search never leaves a block missing if some series of available pairs would rebuild it. Finding
   out which blocks are available, and rebuilding their bytes, are only tested.
 - A data block and its six parity neighbors are assigned to seven different series, and the catalog

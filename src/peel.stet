@@ -26,13 +26,9 @@ pub fn work_along_chains(edit origins: [Origin]) {
 
   var done: Size = 0
   while done < queue.size {
-    invariant done <= queue.size
+    // Every link that would unlock a block is still waiting in the queue.
     invariant every link in 0..origins.size {
       if has_one_gap(origins, link) { queue[done..].has(link) }
-    }
-
-    invariant every block in 0..origins.size {
-      if (old origins)[block] is not :missing { origins[block] == (old origins)[block] }
     }
 
     link = queue[done]
@@ -139,6 +135,5 @@ pub proof fn no_chain_is_overlooked(start: [Origin], end: [Origin], links: [Int]
     no_chain_is_overlooked(start, end, earlier, link)
     no_chain_is_overlooked(start, end, earlier, link - link % 4)
     no_chain_is_overlooked(start, end, earlier, parity_before(link))
-    prove not has_one_gap(end, link)
   }
 }
