@@ -53,6 +53,17 @@ fn move_cards(cards: [Text], from: Path, to: Path) {
   })
 }
 
+// Moves the card in one folder of q/cards to another, which has to be free.
+pub fn move_card(from: Str, to: Str) {
+  main_host().run_function(() => io.rename_new("q/cards/{from}", "q/cards/{to}"))
+}
+
+pub fn swap_cards(one: Str, other: Str) {
+  move_card(one, "spare")
+  move_card(other, one)
+  move_card("spare", other)
+}
+
 // Returns the paths of a card's files of blocks, oldest first.
 pub fn block_files(card: Str) -> List<Text> {
   files_in("q/cards/{card}/").keys().filter(path => path.ends_with(".blocks")).sorted()
