@@ -1,8 +1,10 @@
 // What happens when cards are plugged in at each other's folders.
-import server/scenarios { remove_file, run_command, write_file }
+import io
+import random
+import server/scenarios { main_host, remove_file, run_command, write_file }
 import ./scenes {
-  add_noise, files_in, move_card, noise, ok, put_away, refusal, start_collection, swap_cards,
-  with_tool,
+  add_noise, block_files, cards_at_hand, contents, files_in, move_card, noise, ok, put_away,
+  refusal, start_collection, swap_cards, with_tool,
 }
 
 test "add refuses two cards that are in each other's places" with scenarios {
@@ -57,5 +59,70 @@ test "adding a recording again leaves no catalog on a wrong card" with scenarios
     before = files_in("q/")
     expect ok("add q monday") == "monday was already added\n"
     expect files_in("q/") == before
+  })
+}
+
+// Deals some of the cards that have blocks out again, among their own folders and the unused ones
+// that come next, and leaves a few away. Returns the card in each folder that isn't its own.
+fn mix_up_cards(edit rng: random.Rng) -> Map<Text, Text> {
+  used = cards_at_hand()
+  with_blocks = used.filter(card => block_files(card).any(path => not contents(path).is_empty()))
+  unused = used.map(card => "{card[..1]}{number_of(card) + 1}").filter(card => not used.has(card))
+  var places = with_blocks + unused
+  rng.shuffle(edit places)
+  places.truncate(2 + rng.below(places.size - 1))
+
+  moved = places.filter(place => used.has(place))
+  put_away(moved)
+  rng.shuffle(edit places)
+  var wrong = Map<Text, Text>()
+  for at, card in moved {
+    if rng.below(8) == 0 { continue }
+    main_host().run_function(() => io.rename_new("away/{card}", "q/cards/{places[at]}"))
+    if places[at] != card { wrong[places[at]] = card }
+  }
+
+  wrong
+}
+
+fn number_of(card: Str) -> Int { card[1..].to_int() else panic("{card} isn't a card's name") }
+
+fn notice(folder: Str, card: Str) -> Text { "the folder {folder} holds card {card}" }
+
+test "wherever the cards are plugged in, add changes none that's in another's place" (
+  seed: u32,
+  sizes: [u8; 3],
+  is_repeat: Bool,
+) with scenarios {
+  with_tool(() => {
+    start_collection()
+    for day in 0..2 { _ = add_noise("day{day}", sizes[day], day) }
+    write_file("day2", noise(sizes[2], 2))
+    listed = ok("list q")
+    filling = ok("cards q")
+      .lines()
+      .filter(line => line.ends_with("filling"))
+      .map(line => "{line.cut('\t').0}")
+
+    var rng = random.new(seed)
+    for card in cards_at_hand() {
+      if rng.below(2) == 0 { remove_file("q/cards/{card}/catalog") }
+    }
+
+    wrong = mix_up_cards(edit rng)
+    before = wrong.map((folder, _) => files_in("q/cards/{folder}/"))
+    result = run_command(if is_repeat { "add q day1" } else { "add q day2" })
+    expect wrong.map((folder, _) => files_in("q/cards/{folder}/")) == before
+
+    if result.exit_code == 0 {
+      expect is_repeat or not filling.any(card => wrong.has(card))
+    } else {
+      // Only a folder that a series is filling, or will fill, is a reason to refuse.
+      expect not is_repeat and ok("list q") == listed
+      expect wrong.any((folder, card) => {
+        result == refusal(notice(folder, card))
+          and filling.any(open => open[0] == folder[0] and number_of(open) <= number_of(folder))
+      })
+    }
   })
 }
