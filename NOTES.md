@@ -11,6 +11,7 @@
 7. If the power fails while I add a recording, it's either all there or not there, and the earlier
    ones are safe.
 8. A card that isn't here is away, and may be asked for, until I name it as lost.
+9. Wherever I plug in a card with sound blocks, no other card's are written to it.
 
 ## Other rules
 - If the card that a series is filling isn't here, `add` says so and starts the next one. The old one

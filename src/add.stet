@@ -6,7 +6,7 @@ import ./block_file
 import ./catalog { Batch, Card, Catalog, Recording, Saved }
 import ./home { Refused }
 import ./lattice
-import ./shelf
+import ./shelf { WrongCards }
 import ./weave { Ends }
 
 // What the user should hear about, once the recording is safe.
@@ -73,10 +73,10 @@ fn copy_catalog(folder: Path, collection: Catalog) {
   for card, file_name in file_on {
     card_folder = shelf.folder(folder, card)
     if not io.exists("{card_folder}/{file_name}") { continue }
-    if is_behind(home.load_if_sound(card_folder), collection) {
-      home.save(card_folder, saved)
-    } else {
+    if not is_behind(home.load_if_sound(card_folder), collection) {
       io.sync(card_folder)
+    } else if shelf.find_mixup(folder, collection, card, shelf.block_files(folder, card)) is none {
+      home.save(card_folder, saved)
     }
   }
 }
@@ -158,6 +158,11 @@ fn open_lane(
 }
 
 fn open_card(folder: Path, collection: Catalog, card: Card) -> OpenCard {
+  files = shelf.block_files(folder, card)
+  if shelf.find_mixup(folder, collection, card, files) is some(mixup) {
+    fail WrongCards { mixups: [mixup] }
+  }
+
   on_card = home.load_if_sound(shelf.folder(folder, card))
   if on_card is some(saved) and not collection.continues(saved.catalog) {
     fail Refused {
@@ -165,7 +170,6 @@ fn open_card(folder: Path, collection: Catalog, card: Card) -> OpenCard {
     }
   }
 
-  files = shelf.block_files(folder, card)
   OpenCard { card, used: files.values().sum(), files }
 }
 

@@ -12,7 +12,7 @@ import ./home { Refused }
 import ./rebuild { NeedsCards }
 import ./recover
 import ./repair
-import ./shelf
+import ./shelf { WrongCards }
 
 // Protects a growing collection of recordings with three chains of parity, spread over cards.
 type Command =
@@ -235,6 +235,10 @@ fn main() -> u8 {
         Exit.needs_cards.code
       }
       Refused(refusal) => report(:failed, refusal.message)
+      WrongCards(wrong) => {
+        for mixup in wrong.mixups { _ = report(:failed, mixup.notice()) }
+        Exit.failed.code
+      }
       io.Error(error) => report(:failed, error.unquoted())
     }
   }

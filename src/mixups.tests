@@ -62,6 +62,21 @@ test "adding a recording again leaves no catalog on a wrong card" with scenarios
   })
 }
 
+test "a wrong card isn't taken for a blank one when the disk fails to read it" with scenarios {
+  with_tool(() => {
+    start_collection()
+    _ = add_noise("monday", 8)
+    write_file("tuesday", noise(8, 1))
+    swap_cards("A1", "B1")  // A1 has the only block that could tell them apart.
+    before = files_in("q/")
+    for call in 0..100 {
+      main_host().edit_disk(disk => disk.failing_calls = [call])
+      expect run_command("add q tuesday").exit_code == 1
+      expect files_in("q/") == before
+    }
+  })
+}
+
 // Deals some of the cards that have blocks out again, among their own folders and the unused ones
 // that come next, and leaves a few away. Returns the card in each folder that isn't its own.
 fn mix_up_cards(edit rng: random.Rng) -> Map<Text, Text> {

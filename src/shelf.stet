@@ -1,7 +1,7 @@
 // The cards that are at hand, which are the folders in the collection's cards/.
 import io
 import ./block_file
-import ./catalog { Card, Catalog }
+import ./catalog { Batch, Card, Catalog }
 import ./lattice { Block }
 
 // Reading goes through a few files at a time, so this many save nearly every open.
@@ -17,6 +17,14 @@ pub type Shelf {
   open_files: Map<(Card, Size), io.File>,
 }
 
+// The folder that's named for `place` has a sound block of the card `holds`, and none of its own.
+pub data Mixup { place: Card, holds: Card }
+
+// A command would have changed these folders.
+pub data WrongCards { mixups: List<Mixup> }
+
+pub fn Mixup.notice(self) -> Text { "the folder {@place.name()} holds card {@holds.name()}" }
+
 pub fn folder(home: Path, card: Card) -> Path { "{home}/cards/{card.name()}" }
 
 // A repair that was killed may have put a card in place without making that durable.
@@ -31,6 +39,55 @@ pub fn block_files(home: Path, card: Card) -> Map<Text, Int> {
   }
 
   files
+}
+
+// Finds out whether a folder with these `files` holds the wrong card. Only the blocks can tell,
+// since a batch's file has the same name in every lane. The right card usually takes one read.
+//
+// If no block is sound and the disk failed to read some, it could be any card, so this fails.
+pub fn find_mixup(home: Path, collection: Catalog, place: Card, files: Map<Text, Int>) -> Mixup? {
+  if files.is_empty() { return none }
+  var probe = Probe { folder: folder(home, place), block_size: collection.block_size }
+  for batch in collection.batches_on(place) {
+    if files.has(block_file.name(batch)) and probe.finds_block(batch, place.lane) { return none }
+  }
+
+  for batch in collection.batches.filter(each => files.has(block_file.name(each))) {
+    for lane in 0..lattice.lanes {
+      holds = batch.card(lane)
+      if holds != place and probe.finds_block(batch, lane) { return Mixup { place, holds } }
+    }
+  }
+
+  if probe.disk_failure is some(failure) { fail failure }
+  none
+}
+
+type Probe { folder: Path, block_size: Size, disk_failure: io.Error? = none }
+
+// Whether the folder's file for this batch has any sound block of this lane.
+fn Probe.finds_block(edit self, batch: Batch, lane: lattice.Lane) -> Bool {
+  file = io.open("{@folder}/{block_file.name(batch)}") catch e {
+    @note(e)
+    return false
+  }
+
+  for block in batch.blocks_in(lane) {
+    bytes = block_file.read_block(file, batch, block, @block_size) catch e {
+      @note(e)
+      continue
+    }
+
+    if bytes is not none { return true }
+  }
+
+  false
+}
+
+// As in `Shelf.read`, a failing disk is damage, and any other failure is passed on.
+fn Probe.note(edit self, failure: io.Error) {
+  if failure.reason is not :other | :missing { fail failure }
+  @disk_failure = failure
 }
 
 // A folder with none of a card's files, such as a mount point, doesn't count as that card.
