@@ -1,10 +1,12 @@
 // What happens when cards are plugged in at each other's folders.
 import io
 import random
-import server/scenarios { main_host, remove_file, run_command, write_file }
+import server/scenarios {
+  CommandResult, main_host, read_file_bytes, remove_file, run_command, write_file,
+}
 import ./scenes {
-  add_noise, block_files, cards_at_hand, contents, files_in, move_card, noise, ok, put_away,
-  refusal, start_collection, swap_cards, with_tool,
+  add_noise, block_files, cards_at_hand, contents, expect_back, files_in, move_card, noise, ok,
+  put_away, refusal, start_collection, swap_cards, with_tool,
 }
 
 test "add refuses two cards that are in each other's places" with scenarios {
@@ -74,6 +76,102 @@ test "a wrong card isn't taken for a blank one when the disk fails to read it" w
       expect run_command("add q tuesday").exit_code == 1
       expect files_in("q/") == before
     }
+  })
+}
+
+test "two swapped cards count as away, and check and repair say why" with scenarios {
+  with_tool(() => {
+    start_collection()
+    _ = add_noise("monday", 16 * 8)
+    swap_cards("A1", "B1")
+    before = files_in("q/")
+    expect run_command("check q") == CommandResult {
+      exit_code: 5,
+      stdout: """
+        the folder A1 holds card B1
+        the folder B1 holds card A1
+        C1 is sound
+        D1 is sound
+        E1 is sound
+        F1 is sound
+        G1 is sound
+
+        """,
+    }
+
+    expect ok("cards q").lines()[..3]
+      == ["A1\taway\tfilling", "B1\taway\tfilling", "C1\there\tfilling"]
+    expect_back("monday")
+    expect run_command("repair q A1") == refusal("the folder A1 holds card B1")
+    expect run_command("repair q B1 C1 A1") == CommandResult {
+      exit_code: 1,
+      stderr: "braid: the folder A1 holds card B1\nbraid: the folder B1 holds card A1\n",
+    }
+
+    expect files_in("q/") == before
+  })
+}
+
+test "with every card one place along, nothing is lost, even if they're named as lost"
+    with scenarios {
+  with_tool(() => {
+    start_collection()
+    _ = add_noise("monday", 16 * 8)
+    cards = cards_at_hand()
+    for at in 0..6 { swap_cards(cards[at], cards[at + 1]) }
+    notices = List.filled_by(7, at => notice(cards[at], cards[(at + 1) % 7]))
+
+    options = each("", " --partial", " --lost A1", " --lost {cards.join(" --lost ")}")
+    asked = run_command("get q monday out{options}")
+    expect asked.exit_code == 3 and read_file_bytes("out") is none
+    expect asked.stdout.lines()[..7].join("\n") == notices.join("\n")
+    [fetch_line] = asked.stdout.lines()[7..] else panic("one line follows the notices")
+    expect fetch_line.starts_with("fetch ")
+    if options == " --lost A1" { expect not fetch_line.contains("A1") }
+  })
+}
+
+test "repair doesn't give up on a card that's plugged in at another's folder" with scenarios {
+  with_tool(() => {
+    start_collection()
+    _ = add_noise("monday", 28 * 8)
+    put_away(["A1", "C1", "D1", "E1", "F1", "G1"])
+    move_card("B1", "A1")
+    asked = run_command("repair q B1 C1 D1 E1 F1 G1")
+    expect asked
+      == CommandResult { exit_code: 3, stdout: "the folder A1 holds card B1\nfetch A1 B1\n" }
+  })
+}
+
+test "one sound block tells which card is in a folder, and one of its own comes first"
+    with scenarios {
+  with_tool(() => {
+    _ = ok("init q --block-size 8")
+    _ = add_noise("monday", 7 * 8)  // Each card has one file, with four blocks of 16 bytes.
+    path = block_files("A1")[0]
+    (own, other, junk) = (contents(path), contents(block_files("B1")[0]), noise(64))
+
+    write_file(path, concat([junk[..48], other[48..]]))
+    expect run_command("check q").stdout.starts_with("the folder A1 holds card B1\n")
+    write_file(path, concat([other[..48], own[48..]]))
+    expect run_command("check q").stdout.starts_with("A1 is damaged: 3 of 4 blocks can't be read\n")
+    write_file(path, junk)
+    expect run_command("check q").stdout.starts_with("A1 is damaged: 4 of 4 blocks can't be read\n")
+    expect ok("repair q A1") == "rebuilt A1\n"
+  })
+}
+
+test "cards that already have each other's blocks are repaired as damaged" with scenarios {
+  with_tool(() => {
+    _ = ok("init q --block-size 8")
+    for day, name in ["monday", "tuesday"] { _ = add_noise(name, 7 * 8, day) }
+    before = files_in("q/cards/")
+    (on_a, on_b) = (block_files("A1")[1], block_files("B1")[1])
+    write_file(on_a, before[on_b])
+    write_file(on_b, before[on_a])
+    expect run_command("check q").stdout.count("is damaged: 4 of 8 blocks can't be read") == 2
+    expect ok("repair q A1 B1") == "rebuilt A1\nrebuilt B1\n"
+    expect files_in("q/cards/") == before
   })
 }
 
