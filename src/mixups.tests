@@ -5,8 +5,8 @@ import server/scenarios {
   CommandResult, main_host, read_file_bytes, remove_file, run_command, write_file,
 }
 import ./scenes {
-  add_noise, block_files, cards_at_hand, contents, expect_back, files_in, move_card, noise, ok,
-  put_away, refusal, start_collection, swap_cards, with_tool,
+  add_noise, block_files, cards_at_hand, contents, expect_back, fetch, files_in, move_card, noise,
+  ok, put_away, refusal, start_collection, swap_cards, with_tool,
 }
 
 test "add refuses two cards that are in each other's places" with scenarios {
@@ -237,5 +237,71 @@ test "wherever the cards are plugged in, add changes none that's in another's pl
           and filling.any(open => open[0] == folder[0] and number_of(open) <= number_of(folder))
       })
     }
+  })
+}
+
+type Reading = get | repair | recover
+
+test "wherever the cards are plugged in, nothing is lost, and the cards to fetch are enough" (
+  seed: u32,
+  size: u8,
+  reading: Reading,
+) with scenarios {
+  with_tool(() => {
+    start_collection()
+    _ = add_noise("a", Int(size) * 2)
+    cards = ok("cards q").lines().map(line => "{line.cut('\t').0}")
+    var rng = random.new(seed)
+    wrong = mix_up_cards(edit rng)
+    here = cards_at_hand().filter(card => not wrong.has(card))
+
+    var notices = "", checked = "", in_sight = List<Text>()
+    for card in cards {
+      if here.has(card) { checked.add("{card} is sound\n") }
+      other = wrong.get(card) else continue
+      notices.add("{notice(card, other)}\n")
+      checked.add("{notice(card, other)}\n")
+      in_sight.push(other)
+    }
+
+    expect run_command("check q")
+      == CommandResult { exit_code: if notices.is_empty() { 0 } else { 5 }, stdout: checked }
+    expect ok("cards q").lines().map(line => line.contains("here"))
+      == cards.map(card => here.has(card))
+
+    // A card that's plugged in at another's folder isn't lost, whatever the user believes.
+    lost = in_sight.filter(_ => rng.below(2) == 0).map(card => " --lost {card}").join("")
+    named = cards[rng.below(cards.size)]
+    command = match reading {
+      :get => "get q a out{lost}"
+      :repair => "repair q {named}"
+      :recover => "recover q{lost}"
+    }
+
+    if reading is :recover {
+      if cards_at_hand().is_empty() { return }
+      remove_file("q/catalog")
+    }
+
+    before = files_in("q/cards/")
+    var result = run_command(command)
+    if reading is :repair and wrong.get(named) is some(other) {
+      expect result == refusal(notice(named, other)) and files_in("q/cards/") == before
+      return
+    }
+
+    if result.exit_code == 3 {
+      (printed, some(asked)) = result.stdout.cut_text("fetch ") else panic("no cards are named")
+      expect printed.trim_prefix("the catalog goes up to a\n") == notices
+      for folder, card in wrong {
+        main_host().run_function(() => io.rename_new("q/cards/{folder}", "away/{card}"))
+      }
+
+      fetch(asked.words().map(word => "{word}"))
+      result = run_command(command)
+    }
+
+    expect result.exit_code == 0 and not result.stdout.contains("holds")
+    if reading is :get { expect contents("out") == contents("a") }
   })
 }
