@@ -157,7 +157,13 @@ fn list_cards(folder: Path) -> Exit {
 
 fn check(folder: Path) -> Exit {
   var cards = shelf.survey(folder, home.load(folder).catalog), exit = Exit.done
-  for card in cards.catalog.cards().filter(each => cards.at_hand.has(each)) {
+  for card in cards.catalog.cards() {
+    if cards.mixup_at(card) is some(mixup) {
+      Console.print(mixup.notice())
+      exit = :damaged
+    }
+
+    if not cards.at_hand.has(card) { continue }
     blocks = cards.catalog.blocks_on(card)
     damaged = cards.count_damaged(blocks)
     if damaged == 0 {
@@ -231,6 +237,7 @@ fn main() -> u8 {
     return match e {
       BadUsage(usage) => report(:bad_usage, usage.message)
       NeedsCards(needs) => {
+        for mixup in needs.mixups { Console.print(mixup.notice()) }
         Console.print("fetch {needs.cards.map(card => card.name()).join(" ")}")
         Exit.needs_cards.code
       }

@@ -5,11 +5,11 @@ import ./holding { Holding }
 import ./lattice { Block }
 import ./peel { Origin }
 import ./plan { Plan }
-import ./shelf { Shelf }
+import ./shelf { Mixup, Shelf }
 import ./weave { Ends }
 
-// The work can go on once these cards are at hand.
-pub data NeedsCards { cards: List<Card> }
+// The work can go on once these cards are at hand. Some may be in the folders of `mixups`.
+pub data NeedsCards { cards: List<Card>, mixups: List<Mixup> }
 
 // A block that the plan counted on turned out to be damaged.
 data Damaged { block: Block }
@@ -38,7 +38,7 @@ pub fn Sources.each_block<E>(
     rest = wanted[delivered..]
     made = @plan_for(rest)
     if not made.lost.is_empty() { on_lost(made.lost.size) }
-    if not made.fetch.is_empty() { fail NeedsCards { cards: made.fetch } }
+    if not made.fetch.is_empty() { fail NeedsCards { cards: made.fetch, mixups: @shelf.mixups } }
     @follow(made, rest, (block, bytes) => {
       deliver(block, bytes)
       delivered += 1
@@ -48,18 +48,24 @@ pub fn Sources.each_block<E>(
   }
 }
 
+// A card that was named as lost is asked for only if it's in another's folder, and nothing else
+// will do.
 pub fn Sources.plan_for(self, wanted: [Block]) -> Plan {
-  plan.make(@shelf.catalog, @available(), @away, wanted)
+  made = plan.make(@shelf.catalog, @available(), @away, wanted)
+  if made.lost.is_empty() or @shelf.mixups.is_empty() { return made }
+  plan.make(@shelf.catalog, @available(), @away_or_misplaced(), wanted)
 }
 
 // Returns each recording that can't be rebuilt in full, and how many of its blocks are lost.
 pub fn Sources.losses(self) -> List<(Recording, Size)> {
-  is_lost = plan.find_lost(@shelf.catalog, @available(), @away)
+  is_lost = plan.find_lost(@shelf.catalog, @available(), @away_or_misplaced())
   @shelf.catalog.recordings.filter_map(recording => {
     count = @shelf.catalog.blocks_of(recording).count(block => is_lost[block])
     if count > 0 { (copy recording, count) } else { none }
   })
 }
+
+fn Sources.away_or_misplaced(self) -> List<Card> { @away + @shelf.mixups.map(mixup => mixup.holds) }
 
 fn Sources.available(self) -> List<Bool> {
   var available = copy @shelf.on_card

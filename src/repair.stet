@@ -5,7 +5,7 @@ import ./catalog { Card, Saved }
 import ./home
 import ./lattice { Block }
 import ./rebuild { NeedsCards, Sources }
-import ./shelf
+import ./shelf { WrongCards }
 
 // `rebuilt` has the number of blocks that are lost, whose places on the new card are left as gaps.
 pub type Outcome = sound | rebuilt(gaps: Size) | beyond_repair
@@ -13,11 +13,17 @@ pub type Outcome = sound | rebuilt(gaps: Size) | beyond_repair
 // Calls `report` as each card is finished. If cards have to be fetched, they're named before
 // anything is written, unless it takes damage that's found later to make them necessary.
 pub fn repair(edit sources: Sources, cards: [Card], report: fn(Card, Outcome)) {
+  mixups = sources.shelf.mixups.filter(mixup => cards.has(mixup.place))
+  if not mixups.is_empty() { fail WrongCards { mixups } }
+
   collection = copy sources.shelf.catalog
   for card in cards { _ = sources.shelf.count_damaged(collection.blocks_on(card)) }
   missing = cards.flat_map(card => missing_from(sources, card))
   plan = sources.plan_for(missing)
-  if not plan.fetch.is_empty() { fail NeedsCards { cards: plan.fetch } }
+  if not plan.fetch.is_empty() {
+    fail NeedsCards { cards: plan.fetch, mixups: sources.shelf.mixups }
+  }
+
   lost = Set.of(plan.lost)
 
   for card in cards {

@@ -8,11 +8,13 @@ import ./lattice { Block }
 const max_open_files = 32
 
 // `on_card` says of each block whether a card at hand has it. It starts from the files' sizes, and
-// a block is crossed off when it turns out to be damaged.
+// a block is crossed off when it turns out to be damaged. `mixups` is in the order of the catalog's
+// cards.
 pub type Shelf {
   pub readonly home: Path,
   pub readonly catalog: Catalog,
   pub readonly at_hand: Set<Card>,
+  pub readonly mixups: List<Mixup>,
   pub readonly on_card: List<Bool>,
   open_files: Map<(Card, Size), io.File>,
 }
@@ -84,18 +86,32 @@ fn Probe.finds_block(edit self, batch: Batch, lane: lattice.Lane) -> Bool {
   false
 }
 
-// As in `Shelf.read`, a failing disk is damage, and any other failure is passed on.
 fn Probe.note(edit self, failure: io.Error) {
-  if failure.reason is not :other | :missing { fail failure }
+  if not is_damage(failure) { fail failure }
   @disk_failure = failure
 }
 
-// A folder with none of a card's files, such as a mount point, doesn't count as that card.
+// Any other failure, such as a lack of permission, says nothing about a block, and is passed on.
+fn is_damage(failure: io.Error) -> Bool { failure.reason is :other | :missing }
+
+// A folder with none of a card's files, such as a mount point, doesn't count as that card. Nor does
+// one that holds the wrong card.
 pub fn survey(home: Path, take collection: Catalog) -> Shelf {
   var at_hand = Set<Card>(), on_card = List.filled(collection.knots() * lattice.roles, false)
+  var mixups = List<Mixup>()
   for card in collection.cards() {
     files = block_files(home, card)
     if files.is_empty() { continue }
+    found = find_mixup(home, collection, card, files) catch e {
+      if not is_damage(e) { fail e }
+      none
+    }
+
+    if found is some(mixup) {
+      mixups.push(mixup)
+      continue
+    }
+
     for batch in collection.batches_on(card) {
       size = files.get(block_file.name(batch)) else continue
       at_hand.add(card)
@@ -105,14 +121,21 @@ pub fn survey(home: Path, take collection: Catalog) -> Shelf {
     }
   }
 
-  Shelf { home, catalog: collection, at_hand, on_card, open_files: Map() }
+  Shelf { home, catalog: collection, at_hand, mixups, on_card, open_files: Map() }
 }
 
-// Returns none, and crosses the block off, if it's damaged. Any other failure, such as a lack of
-// permission, says nothing about the block, and is passed on.
+pub fn Shelf.mixup_at(self, place: Card) -> Mixup? {
+  @mixups.first_where(mixup => mixup.place == place)
+}
+
+// Returns none, and crosses the block off, if it's damaged.
 pub fn Shelf.read(edit self, block: Block) -> List<u8>? {
   if not @on_card[block] { return none }
-  bytes = @read_from_file(block) catch io.Error { reason: :other | :missing, .. } { none }
+  bytes = @read_from_file(block) catch e {
+    if not is_damage(e) { fail e }
+    none
+  }
+
   if bytes is none { @on_card[block] = false }
   bytes
 }
