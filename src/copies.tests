@@ -1,0 +1,87 @@
+// What happens when the copy of the catalog on a card is spoiled.
+import server/scenarios { CommandResult, run_command, write_file }
+import ./scenes {
+  block_files, cards_at_hand, contents, expect_back, files_in, fill_three_sets, flip_a_bit, ok,
+  put_away, with_tool,
+}
+
+fn spoiled_line(card: Str) -> Text { "{card} is damaged: its copy of the catalog can't be read\n" }
+
+test "a spoiled copy is reported and mended, and the catalog can be recovered from it"
+    with scenarios {
+  with_tool(() => {
+    write_file("monday.txt", "allin p'unchay, wayqey\n")
+    expect ok("init q --block-size 4") == ""
+    expect ok("add q monday.txt") == "added monday.txt\n"
+    write_file("q/cards/C1/catalog", "junk\n")
+    expect run_command("check q") == CommandResult {
+      exit_code: 5,
+      stdout: """
+        A1 is sound
+        B1 is sound
+        C1 is damaged: its copy of the catalog can't be read
+        D1 is sound
+        E1 is sound
+        F1 is sound
+        G1 is sound
+
+        """,
+    }
+
+    expect_back("monday.txt")
+    expect ok("repair q C1") == "rebuilt C1\n"
+    write_file("q/cards/A1/catalog", "")
+    write_file("q/cards/G1/catalog", "junk\n")
+    expect ok("repair q A1 B1 G1") == "rebuilt A1\nB1 is sound\nrebuilt G1\n"
+
+    write_file("q/catalog", "junk\n")
+    for card in ["B1", "D1", "E1", "F1"] { write_file("q/cards/{card}/catalog", "junk\n") }
+    expect ok("recover q") == "the catalog goes up to monday.txt\n"
+    expect run_command("check q") == CommandResult {
+      exit_code: 5,
+      stdout: """
+        A1 is sound
+        B1 is damaged: its copy of the catalog can't be read
+        C1 is sound
+        D1 is damaged: its copy of the catalog can't be read
+        E1 is damaged: its copy of the catalog can't be read
+        F1 is damaged: its copy of the catalog can't be read
+        G1 is sound
+
+        """,
+    }
+  })
+}
+
+test "a card with only its copy spoiled is rebuilt with no other card here" with scenarios {
+  with_tool(() => {
+    fill_three_sets()
+    put_away(cards_at_hand().filter(card => card != "C2"))
+    write_file("q/cards/C2/catalog", "junk")
+    before = files_in("q/cards/C2/")
+    expect run_command("check q") == CommandResult { exit_code: 5, stdout: spoiled_line("C2") }
+    expect ok("repair q C2") == "rebuilt C2\n"
+    expect ok("check q") == "C2 is sound\n"
+    for path in block_files("C2") { expect contents(path) == before[path] }
+    for path, bytes in before {
+      expect contents(path.replace("cards/C2", "damaged/C2-1")) == bytes
+    }
+  })
+}
+
+test "a spoiled copy is mended even if the card's damaged blocks can't be" with scenarios {
+  with_tool(() => {
+    fill_three_sets()
+    others = cards_at_hand().filter(card => card != "C2")
+    for card in others {
+      for path in block_files(card) { write_file(path, "") }
+    }
+
+    flip_a_bit(block_files("C2")[3], 0)
+    write_file("q/cards/C2/catalog", "junk")
+    mended = run_command("repair q C2")
+    expect mended.exit_code == 4 and mended.stdout.starts_with("rebuilt C2, but for 1 block\n")
+    expect contents("q/cards/C2/catalog") == contents("q/cards/C3/catalog")
+    expect run_command("repair q C2").stdout.starts_with("nothing more of C2 can be rebuilt\n")
+  })
+}
