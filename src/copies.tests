@@ -1,8 +1,8 @@
 // What happens when the copy of the catalog on a card is spoiled.
-import server/scenarios { CommandResult, run_command, write_file }
+import server/scenarios { CommandResult, remove_file, run_command, write_file }
 import ./scenes {
-  block_files, cards_at_hand, contents, expect_back, files_in, fill_three_sets, flip_a_bit, ok,
-  put_away, with_tool,
+  add_noise, block_files, cards_at_hand, contents, expect_back, files_in, fill_three_sets,
+  flip_a_bit, ok, put_away, with_tool,
 }
 
 fn spoiled_line(card: Str) -> Text { "{card} is damaged: its copy of the catalog can't be read\n" }
@@ -83,5 +83,61 @@ test "a spoiled copy is mended even if the card's damaged blocks can't be" with 
     expect mended.exit_code == 4 and mended.stdout.starts_with("rebuilt C2, but for 1 block\n")
     expect contents("q/cards/C2/catalog") == contents("q/cards/C3/catalog")
     expect run_command("repair q C2").stdout.starts_with("nothing more of C2 can be rebuilt\n")
+  })
+}
+
+type CopyFate = current | older | absent | flipped(at: u16) | cut(at: u16) | extended(u8) | foreign
+data Fate { catalog: CopyFate, loses_block: Bool }
+
+test "a card is called sound just if nothing on it is spoiled, and repair makes it so" (
+  fates: [Fate; 3],
+) with scenarios {
+  with_tool(() => {
+    _ = ok("init q --block-size 8")
+    _ = add_noise("a", 7 * 8)
+    older = contents("q/cards/A1/catalog")
+    _ = add_noise("b", 7 * 8, 1)
+    current = contents("q/cards/A1/catalog")
+    _ = ok("init other --block-size 8")
+    _ = ok("add other a b")
+
+    cards: List<Text> = ["A1", "B1", "C1"]
+    var checked = "", repaired = "", damaged = List<Text>()
+    for at, fate in fates {
+      card = cards[at]
+      path = "q/cards/{card}/catalog"
+      match fate.catalog {
+        :current => {}
+        :older => write_file(path, older)
+        :absent => remove_file(path)
+        :flipped(offset) => flip_a_bit(path, Int(offset) % current.size)
+        :cut(size) => write_file(path, current[..Int(size) % current.size])
+        :extended(byte) => write_file(path, concat([current, [byte]]))
+        :foreign => write_file(path, contents("other/cards/{card}/catalog"))
+      }
+
+      if fate.loses_block { flip_a_bit(block_files(card)[0], 0) }
+      is_sound = not fate.loses_block and fate.catalog is :current | :older | :absent
+      if not is_sound { damaged.push(card) }
+      repaired.add(if is_sound { "{card} is sound\n" } else { "rebuilt {card}\n" })
+      checked.add(
+        if is_sound {
+          "{card} is sound\n"
+        } else if fate.loses_block {
+          "{card} is damaged: 1 of 8 blocks can't be read\n"
+        } else {
+          spoiled_line(card)
+        }
+      )
+    }
+
+    expect run_command("check q") == CommandResult {
+      exit_code: if damaged.is_empty() { 0 } else { 5 },
+      stdout: "{checked}D1 is sound\nE1 is sound\nF1 is sound\nG1 is sound\n",
+    }
+
+    expect ok("repair q A1 B1 C1") == repaired
+    expect ok("check q").count("is sound") == 7
+    for card in damaged { expect contents("q/cards/{card}/catalog") == current }
   })
 }
