@@ -13,6 +13,7 @@
 8. A card that isn't here is away, and may be asked for, until I name it as lost.
 9. Wherever I plug in a card with sound blocks, no other card's are written to it.
 10. Nothing is called lost because sound cards are in the wrong places.
+11. A card that's called sound has no spoiled block or catalog.
 
 ## Other rules
 - If the card that a series is filling isn't here, `add` says so and starts the next one. The old one

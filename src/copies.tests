@@ -1,8 +1,9 @@
 // What happens when the copy of the catalog on a card is spoiled.
-import server/scenarios { CommandResult, remove_file, run_command, write_file }
+import file_details
+import server/scenarios { CommandResult, main_host, remove_file, run_command, write_file }
 import ./scenes {
   add_noise, block_files, cards_at_hand, contents, expect_back, files_in, fill_three_sets,
-  flip_a_bit, ok, put_away, with_tool,
+  flip_a_bit, ok, put_away, refusal, with_tool,
 }
 
 fn spoiled_line(card: Str) -> Text { "{card} is damaged: its copy of the catalog can't be read\n" }
@@ -83,6 +84,25 @@ test "a spoiled copy is mended even if the card's damaged blocks can't be" with 
     expect mended.exit_code == 4 and mended.stdout.starts_with("rebuilt C2, but for 1 block\n")
     expect contents("q/cards/C2/catalog") == contents("q/cards/C3/catalog")
     expect run_command("repair q C2").stdout.starts_with("nothing more of C2 can be rebuilt\n")
+  })
+}
+
+test "a copy that the disk fails to read is damage, but one that's denied is an error"
+    with scenarios {
+  with_tool(() => {
+    _ = ok("init q --block-size 8")
+    _ = add_noise("a", 8)
+    put_away(cards_at_hand()[1..])
+    var results = List<CommandResult>()
+    for call in 0..60 {
+      main_host().edit_disk(disk => disk.failing_calls = [call])
+      results.push(run_command("check q"))
+    }
+
+    expect results.has(CommandResult { exit_code: 5, stdout: spoiled_line("A1") })
+    main_host().edit_disk(disk => disk.failing_calls = [])
+    main_host().run_function(() => file_details.chmod("q/cards/A1/catalog", 0))
+    expect run_command("check q") == refusal("q/cards/A1/catalog: access is denied")
   })
 }
 

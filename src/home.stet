@@ -37,6 +37,18 @@ pub fn load_if_sound(folder: Path) -> Saved? {
   catalog.decode(file)
 }
 
+// Whether a card has a catalog file that's of no use to this collection. An interrupted add can
+// leave one that's older, or none, so neither is damage.
+pub fn has_spoiled_copy(card_folder: Path, collection: Catalog) -> Bool {
+  file = io.read(catalog_path(card_folder)) catch e {
+    if e.reason is not :other | :missing { fail e }
+    return e.reason is :other
+  }
+
+  saved = catalog.decode(file) else return true
+  saved.catalog.id != collection.id
+}
+
 // Replaces the catalog file in the collection's folder or on a card, in one step.
 pub fn save(folder: Path, saved: Saved) {
   claim never uses files except [io.save]

@@ -166,13 +166,16 @@ fn check(folder: Path) -> Exit {
     if not cards.at_hand.has(card) { continue }
     blocks = cards.catalog.blocks_on(card)
     damaged = cards.count_damaged(blocks)
-    if damaged == 0 {
-      Console.print("{card.name()} is sound")
-    } else {
+    if damaged > 0 {
       Console.print(
         "{card.name()} is damaged: {damaged} of {count_blocks(blocks.size)} can't be read"
       )
       exit = :damaged
+    } else if home.has_spoiled_copy(shelf.folder(folder, card), cards.catalog) {
+      Console.print("{card.name()} is damaged: its copy of the catalog can't be read")
+      exit = :damaged
+    } else {
+      Console.print("{card.name()} is sound")
     }
   }
 

@@ -28,13 +28,17 @@ pub fn repair(edit sources: Sources, cards: [Card], report: fn(Card, Outcome)) {
 
   for card in cards {
     absent = missing_from(sources, card)
-    if absent.is_empty() and sources.shelf.at_hand.has(card) {
+    is_here = sources.shelf.at_hand.has(card)
+    is_spoiled =
+      is_here and home.has_spoiled_copy(shelf.folder(sources.shelf.home, card), collection)
+    flaws = absent.size + Int(is_spoiled)
+    if flaws == 0 and is_here {
       shelf.sync(sources.shelf.home)
       report(card, :sound)
-    } else if not absent.is_empty() and absent.all(block => lost.has(block)) {
+    } else if flaws > 0 and absent.count(block => lost.has(block)) == flaws {
       report(card, :beyond_repair)
     } else {
-      report(card, replace_card(edit sources, card, absent.size))
+      report(card, replace_card(edit sources, card, flaws))
     }
   }
 }
@@ -44,7 +48,8 @@ fn missing_from(sources: Sources, card: Card) -> List<Block> {
 }
 
 // The new card is written to one side, so that a half-made one is never taken for the real one.
-fn replace_card(edit sources: Sources, card: Card, absent: Size) -> Outcome {
+// `flaws` counts the old one's missing blocks, and its copy of the catalog if that's spoiled.
+fn replace_card(edit sources: Sources, card: Card, flaws: Size) -> Outcome {
   folder = copy sources.shelf.home
   draft: Path = "{folder}/draft"
   io.remove_tree(draft)
@@ -55,7 +60,7 @@ fn replace_card(edit sources: Sources, card: Card, absent: Size) -> Outcome {
   }
 
   // Damage on other cards, which is only found as they're read, may have left nothing to gain.
-  if gaps > 0 and gaps >= absent {
+  if gaps > 0 and gaps >= flaws {
     io.remove_tree(draft)
     return :beyond_repair
   }
