@@ -1,5 +1,15 @@
 # Notes
 
+## Open questions
+- **Should `add` go on with a card that already has another's blocks as well as its own?** It does,
+  since such a card is an ordinary damaged one. But the stray blocks may be neighbors of the new ones
+  until it's repaired.
+- **Do an interrupted add's files make a folder the wrong card?** Not while the catalog doesn't list
+  them. But say that they're left on the unused A2, and the recording is then added to A1. They're now
+  sound blocks of A1, so `add` will refuse the folder A2 until it's emptied.
+- **Is a card that's named as lost still lost if it's in another's folder?** It's asked for, but only
+  if blocks would otherwise be called lost. That puts rule 10 ahead of `--lost`.
+
 ## What must always hold
 1. Adding a recording never changes a block that's already stored.
 2. A missing block is never declared lost while a chain of available pairs can rebuild it.
@@ -16,20 +26,32 @@
 11. A card that's called sound has no spoiled block or catalog.
 
 ## Other rules
+- A folder holds the wrong card if it has a sound block of another card of this collection, and none of
+  its own. A card with no sound blocks is never the wrong one, even if that's because the recordings
+  were too short to give it any. If a folder has blocks of several others, the oldest names the card.
+- `add` fails where it would use such a folder, and doesn't start the next card instead. If it only
+  gets there when a card fills, it leaves files like an interrupted `add`. It also fails if the disk
+  can't read some of a folder's blocks and none is sound, since that could be any card.
+- `repair` fails before it changes anything, with a notice for each named card that has such a folder.
+- `get`, `repair` and `recover` print the notices only just before a `fetch` line. Notices come in the
+  order of `cards`, and only `add` looks at the folder of a card that it doesn't list.
 - If the card that a series is filling isn't here, `add` says so and starts the next one. The old one
   is never added to again.
-- Adding a name again with the same bytes succeeds, and stores no more blocks. With other bytes it's
-  refused.
+- Adding a name again with the same bytes succeeds, and stores no more blocks. It passes over a folder
+  with the wrong card. With other bytes it's refused.
 - `add` takes regular files, one at a time, and stops at the first that fails. The earlier ones stay.
 - An interrupted `add` may leave files on cards. Adding the same recording next uses them. Otherwise
   they take up room, and are never removed.
 - Each card has a copy of the catalog, without the chain ends. `add` replaces it on the cards that it
   writes to, and refuses a card whose copy has recordings that the collection's catalog lacks.
+- A copy is spoiled if it's there but can't be read, or is another collection's. One that's older,
+  newer or absent isn't. If blocks are damaged too, `check` reports only those.
+- `repair` rebuilds a card with a spoiled copy even if none of its damaged blocks can be rebuilt.
 - `repair` never writes to an old card. It uses a damaged card's sound blocks, and moves its folder to
   FOLDER/damaged. It builds the new card in FOLDER, so that needs room for one.
 - A card that can only be partly rebuilt has gaps, which `check` reports as damage. Repairing it again
   fills them if more cards have turned up.
-- A block that can't be read because its disk fails counts as damaged. Any other failure, such as a
-  lack of permission, ends the command, and nothing is declared lost.
+- A block or a copy that can't be read because its disk fails counts as damaged. Any other failure,
+  such as a lack of permission, ends the command, and nothing is declared lost.
 - If the chain ends are lost for good, the collection can still be read and repaired, but not added to.
 - `add`, `get`, `repair` and `recover` wait for each other.

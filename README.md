@@ -34,14 +34,19 @@ If one is lost, `repair` says which cards to fetch, and rebuilds it once they're
 |-|-|
 | `init FOLDER` | Starts a collection. `--card-size` counts only blocks, so leave room to spare. `--block-size` is 64Ki by default. |
 | `add FOLDER FILE...` | Adds recordings under their files' names, or one under `--as NAME`. |
-| `get FOLDER NAME OUT` | Writes a recording to a new file. It won't ask for a card that's given as `--lost CARD`. `--partial` writes zeros for lost blocks. |
+| `get FOLDER NAME OUT` | Writes a recording to a new file. It won't ask for a card that's given as `--lost CARD`, unless it has to and sees that card in another's folder. `--partial` writes zeros for lost blocks. |
 | `list FOLDER`, `cards FOLDER` | List the recordings with their sizes, and the cards. |
-| `check FOLDER` | Reads every card that's here, and reports damage. |
+| `check FOLDER` | Reads every card that's here, and reports damaged blocks, spoiled copies of the catalog and cards in the wrong folder. |
 | `repair FOLDER CARD...` | Rebuilds lost or damaged cards. Name all that are lost, so that it doesn't ask for them. |
 | `recover FOLDER` | Restores FOLDER/catalog, with the chain ends, from the cards in FOLDER/cards. Bring the newest cards, and see that it names your last recording before you add another. It takes `--lost` too. |
 
 The exit code is 1 for a failure, 2 for a wrong command line, 3 if cards have to be fetched, 4 if
-something is lost for good, and 5 if `check` finds damage.
+something is lost for good, and 5 if `check` finds damage or a wrong card.
+
+If cards are plugged in at each other's folders, you'll see a notice such as `the folder A1 holds card
+B1`. `add` and `repair` refuse to touch that folder, and otherwise A1 counts as away. Put the cards back
+in their places, and try again. While two are swapped, commands can be slow, since it takes reading
+all of a card to be sure that none of its blocks belongs there.
 
 A card's folder may be a link to a real card, if the variable `BRAID_MEDIA` names the folder that the
 card is mounted under. The seven cards that are being filled hold the only copies of the newest
@@ -60,6 +65,9 @@ recordings, so don't keep them all in one bag.
 - Every choice of five series can be lost, or of three along with the chain ends. That's tried for
   each collection of up to 70 blocks, and the first also for one of 1,000.
 - The cards to fetch are enough, and none could be left out. A shorter list may exist.
+- With cards in the wrong folders, `add` changes none of them and nothing is called lost. That's for
+  cards with at least one sound block, since a card is known only by its blocks.
+- A card is called sound only if no block is damaged and its copy of the catalog isn't spoiled.
 - `add`, `repair` and `recover` survive a kill, a power cut or a failing disk, in simulation, and
   other commands can run during an `add`.
 
