@@ -80,7 +80,7 @@ fn links_with(block: Block) -> [Block; 3] {
 // available pairs can rebuild it. It describes the braid afresh, without the code's helpers.
 
 // The parity before this one. That's negative at the start of a chain, where it stands for zeros.
-spec fn parity_before(link: Int) -> Int {
+pub spec fn parity_before(link: Int) -> Int {
   link - if link % 4 == 1 { 4 } else if link % 4 == 2 { 8 } else { 20 }
 }
 
@@ -90,19 +90,21 @@ spec fn is_in_link(block: Int, link: Int) -> Bool {
   block == link or block == link - link % 4 or block == parity_before(link)
 }
 
-spec fn is_gap(origins: [Origin], block: Int) -> Bool {
+pub spec fn is_gap(origins: [Origin], block: Int) -> Bool {
   0 <= block < origins.size and origins[block] is :missing
 }
 
-spec fn has_one_gap(origins: [Origin], link: Int) -> Bool {
-  is_link(origins, link)
-    and Int(is_gap(origins, link))
-        + Int(is_gap(origins, link - link % 4))
-        + Int(is_gap(origins, parity_before(link)))
-      == 1
+pub spec fn count_gaps(origins: [Origin], link: Int) -> Int {
+  Int(is_gap(origins, link))
+    + Int(is_gap(origins, link - link % 4))
+    + Int(is_gap(origins, parity_before(link)))
 }
 
-spec fn is_finished(origins: [Origin]) -> Bool {
+pub spec fn has_one_gap(origins: [Origin], link: Int) -> Bool {
+  is_link(origins, link) and count_gaps(origins, link) == 1
+}
+
+pub spec fn is_finished(origins: [Origin]) -> Bool {
   every link in 0..origins.size { not has_one_gap(origins, link) }
 }
 
