@@ -42,12 +42,17 @@ pub fn Card.next(self) -> Card { Card { lane: @lane, number: @number + 1 } }
 pub fn Batch.card(self, lane: Lane) -> Card { Card { lane, number: @cards[lane] } }
 
 pub fn Batch.blocks_in(self, lane: Lane) -> List<Block> {
-  var blocks = List<Block>()
-  lattice.each_in_lane(lane, @first, @end, block => blocks.push(block))
-  blocks
+  lattice.blocks_in_lane(lane, @first, @end)
 }
 
 pub fn Catalog.knots(self) -> Size { @batches.last()?.end else 0 }
+
+// Whether each batch has a knot, and starts where the one before it ends.
+pub fn Catalog.is_in_order(self) -> Bool {
+  every at, batch in @batches {
+    batch.first < batch.end and batch.first == if at == 0 { 0 } else { @batches[at - 1].end }
+  }
+}
 
 pub fn Catalog.find(self, name: Str) -> read Recording? {
   @recordings.first_where(recording => recording.name == name)
@@ -61,20 +66,35 @@ pub fn Catalog.continues(self, earlier: Catalog) -> Bool {
 }
 
 pub fn Catalog.batch_of(self, block: Block) -> Batch {
+  claim @batches.has(result)
+  claim if @is_in_order() { result.spans(block) }
+
   @batches[@batches.partition_point(batch => batch.end <= lattice.knot_of(block))]
 }
 
 pub fn Catalog.card_of(self, block: Block) -> Card {
   // So blocks in different lanes are on different cards.
   claim result.lane == lattice.lane_of(block)
+  claim if @is_in_order() {
+    every card: Card { @puts_on(card, block) == (card == result) }
+  }
 
+  proof batches_are_in_order(self)
   @batch_of(block).card(lattice.lane_of(block))
 }
 
 // Returns every card that has been used, oldest first.
 pub fn Catalog.cards(self) -> List<Card> {
+  claim every card: Card {
+    result.has(card) == any batch in @batches { batch.card(card.lane) == card }
+  }
+
   var cards = Set<Card>()
-  for batch in @batches {
+  for at, batch in @batches {
+    invariant every card: Card {
+      cards.has(card) == any earlier in @batches[..at] { earlier.card(card.lane) == card }
+    }
+
     for lane in 0..lattice.lanes { cards.add(batch.card(lane)) }
   }
 
@@ -92,6 +112,8 @@ pub fn Catalog.batches_on(self, card: Card) -> List<Batch> {
 }
 
 pub fn Catalog.blocks_on(self, card: Card) -> List<Block> {
+  claim every block: Block { result.has(block) == @puts_on(card, block) }
+
   @batches_on(card).flat_map(batch => batch.blocks_in(card.lane))
 }
 
@@ -111,8 +133,29 @@ pub fn Saved.encode(self) -> List<u8> {
 
 // Returns none if the file is damaged.
 pub fn decode(file: [u8]) -> Saved? {
+  claim if result is some(saved) { saved.catalog.is_in_order() }
+
   checksum = try file.le64(file.size - 8)
   body = file[..file.size - 8]
   if xxh.xxh64(body) != checksum { return none }
-  bytes.try_decode<Saved>(try body.strip_prefix(file_header))
+  saved = try bytes.try_decode<Saved>(try body.strip_prefix(file_header))
+  if saved.catalog.is_in_order() { saved } else { none }
+}
+
+pub spec fn Batch.spans(self, block: Int) -> Bool { 4 * @first <= block < 4 * @end }
+
+// Whether this is the card that a block belongs on.
+pub spec fn Catalog.puts_on(self, card: Card, block: Block) -> Bool {
+  lattice.lane_of(block) == card.lane
+    and any batch in @batches { batch.spans(block) and batch.cards[card.lane] == card.number }
+}
+
+pub proof fn batches_are_in_order(collection: Catalog) {
+  claim if collection.is_in_order() {
+    every later in 0..collection.batches.size {
+      every earlier in 0..later {
+        collection.batches[earlier].end <= collection.batches[later].first
+      }
+    }
+  }
 }

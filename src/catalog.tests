@@ -27,3 +27,10 @@ test "a catalog file reads back, but not once it's changed or cut anywhere" {
     expect decode(changed) is none and decode(file[..at]) is none
   }
 }
+
+test "a catalog whose batches overlap, are empty or leave a hole counts as damaged" {
+  var collection = sample()
+  (first, end) = each((2, 5), (3, 3), (4, 5))
+  collection.batches[1] = Batch { ..collection.batches[1], first, end }
+  expect decode(Saved { catalog: collection, ends: none }.encode()) is none
+}

@@ -70,13 +70,28 @@ pub fn count_in_lane(lane: Lane, knot: Size) -> Size {
   count
 }
 
-// Calls `visit` with each block that the knots `first..end` have in a lane, in order.
-pub inline fn each_in_lane<E>(lane: Lane, first: Size, end: Size, visit: fn(Block) fails E) {
+// Returns the blocks that the knots `first..end` have in a lane, in order.
+pub fn blocks_in_lane(lane: Lane, first: Size, end: Size) -> List<Block> {
+  claim every block: Block {
+    result.has(block) == (4 * first <= block < 4 * end and lane_of(block) == lane)
+  }
+
+  var blocks = List<Block>()
   for knot in first..end {
+    invariant every block: Block {
+      blocks.has(block) == (4 * first <= block < 4 * knot and lane_of(block) == lane)
+    }
+
     for role in 0..roles {
-      if lane_of(block_at(knot, role)) == lane { visit(block_at(knot, role)) }
+      invariant every block: Block {
+        blocks.has(block) == (4 * first <= block < 4 * knot + role and lane_of(block) == lane)
+      }
+
+      if lane_of(block_at(knot, role)) == lane { blocks.push(block_at(knot, role)) }
     }
   }
+
+  blocks
 }
 
 // Returns the parities that no later one has been made from yet, in a braid of this many knots.

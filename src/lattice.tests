@@ -8,8 +8,7 @@ test "the neighbors of a block, worked by hand" {
 
 test "counting a lane's blocks agrees with listing them" (lane: Lane, first: u8, count: u8) {
   end = Int(first) + count
-  var listed = List<Int>()
-  each_in_lane(lane, first, end, block => listed.push(block))
+  listed = blocks_in_lane(lane, first, end)
   expect listed.size == count_in_lane(lane, end) - count_in_lane(lane, first)
   expect listed.all(block => lane_of(block) == lane)
 }
