@@ -15,6 +15,14 @@ pub fn work_along_chains(edit origins: [Origin]) {
     if (old origins)[block] is not :missing { origins[block] == (old origins)[block] }
   }
 
+  // It marks no block that it can't rebuild.
+  claim every block in 0..origins.size {
+    (origins[block] is :stored) == ((old origins)[block] is :stored)
+  }
+
+  claim if is_grounded(old origins) { is_grounded(origins) }
+  claim is_forced(old origins, origins)
+
   var queue = List<Block>()
   for link in 0..origins.size {
     invariant every seen in 0..link {
@@ -31,10 +39,15 @@ pub fn work_along_chains(edit origins: [Origin]) {
       if has_one_gap(origins, link) { queue[done..].has(link) }
     }
 
+    invariant if is_grounded(old origins) { is_grounded(origins) }
+    invariant is_forced(old origins, origins)
+
     link = queue[done]
     done += 1
     block = only_gap(origins, link) else continue
+    spec before = origins
     origins[block] = :rebuilt(u8(link - block))
+    proof one_step_is_right(old origins, before, origins, link, block)
     for other in links_with(block) {
       if only_gap(origins, other) is not none { queue.push(other) }
     }
@@ -44,6 +57,11 @@ pub fn work_along_chains(edit origins: [Origin]) {
 // Returns the pair whose XOR is this block, or none if it's stored or missing. At the start of a
 // chain the pair has only one block, since the other is zeros.
 pub fn pair_for(origins: [Origin], block: Block) -> List<Block>? {
+  claim (result is not none) == is_rebuilt(origins, block)
+  claim if result is some(pair) {
+    every part: Block { pair.has(part) == is_in_pair(origins, block, part) }
+  }
+
   :rebuilt(distance) = origins[block] else return none
   link = block + distance
   var members: List<Block> = [lattice.data_of(link), link]
@@ -106,6 +124,99 @@ pub spec fn has_one_gap(origins: [Origin], link: Int) -> Bool {
 
 pub spec fn is_finished(origins: [Origin]) -> Bool {
   every link in 0..origins.size { not has_one_gap(origins, link) }
+}
+
+pub spec fn is_rebuilt(origins: [Origin], block: Int) -> Bool {
+  0 <= block < origins.size and origins[block] is :rebuilt(_)
+}
+
+// The link that a rebuilt block comes from.
+pub spec fn link_for(origins: [Origin], block: Int) -> Int {
+  if origins.get(block) is some(:rebuilt(distance)) { block + distance } else { -1 }
+}
+
+pub spec fn is_in_pair(origins: [Origin], block: Int, part: Int) -> Bool {
+  part >= 0 and part != block and is_in_link(part, link_for(origins, block))
+}
+
+// Whether each rebuilt block comes from a link that it's in, and whose other blocks aren't missing.
+pub spec fn has_pairs(origins: [Origin]) -> Bool {
+  every block in 0..origins.size {
+    link = link_for(origins, block)
+    if is_rebuilt(origins, block) {
+      is_link(origins, link) and is_in_link(block, link) and count_gaps(origins, link) == 0
+    }
+  }
+}
+
+// A height for each block, in the order that they could be rebuilt.
+pub spec data Heights { of: List<Int> }
+
+pub spec fn has_lower_pairs(origins: [Origin], heights: Heights) -> Bool {
+  heights.of.size == origins.size and every block in 0..origins.size {
+    every part in 0..origins.size {
+      if is_rebuilt(origins, block) and is_in_pair(origins, block, part) {
+        heights.of[part] < heights.of[block]
+      }
+    }
+  }
+}
+
+// Whether following pairs from any rebuilt block leads down to stored ones, and never in a circle.
+pub spec fn is_grounded(origins: [Origin]) -> Bool {
+  has_pairs(origins) and any heights: Heights { has_lower_pairs(origins, heights) }
+}
+
+spec fn raised(heights: Heights, block: Int, link: Int) -> Heights {
+  require 0 <= block < heights.of.size
+
+  highest = max(
+    max(heights.of.get(link) else 0, heights.of.get(link - link % 4) else 0),
+    heights.of.get(parity_before(link)) else 0,
+  )
+  Heights { of: heights.of.with_item_at(block, highest + 1) }
+}
+
+// Whether `more` lacks no block that `fewer` has.
+pub spec fn covers(more: [Origin], fewer: [Origin]) -> Bool {
+  more.size == fewer.size and every block in 0..more.size {
+    if is_gap(more, block) { is_gap(fewer, block) }
+  }
+}
+
+// Whether every finished search from `start` has all of these blocks.
+pub spec fn is_forced(start: [Origin], origins: [Origin]) -> Bool {
+  every end: List<Origin> {
+    if is_finished(end) and covers(end, start) { covers(end, origins) }
+  }
+}
+
+proof fn one_step_is_right(
+  start: [Origin],
+  before: [Origin],
+  after: [Origin],
+  link: Block,
+  block: Block,
+) {
+  require has_one_gap(before, link), is_in_link(block, link), is_gap(before, block)
+  require after.size == before.size, link_for(after, block) == link
+  require every other in 0..after.size { other == block or after[other] == before[other] }
+
+  claim if is_grounded(before) { is_grounded(after) }
+  claim if is_forced(start, before) { is_forced(start, after) }
+
+  prove if has_pairs(before) { has_pairs(after) }
+  prove every heights: Heights {
+    if has_pairs(before) and has_lower_pairs(before, heights) {
+      has_lower_pairs(after, raised(heights, block, link))
+    }
+  }
+
+  prove every end: List<Origin> {
+    if is_finished(end) and covers(end, before) { covers(end, after) }
+  } by {
+    prove not has_one_gap(end, link)
+  }
 }
 
 // Whether a block is available, or can be had by XORing pairs in the links that are listed, in

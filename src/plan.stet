@@ -1,7 +1,7 @@
 // Decides how to get some blocks: from what's at hand, after fetching some cards, or not at all.
 import ./catalog { Card, Catalog }
 import ./lattice { Block }
-import ./peel { Origin }
+import ./peel { Origin, is_gap, is_rebuilt }
 
 // - `origins`: where each block comes from, using only what's at hand.
 // - `fetch`: the cards that the wanted blocks need besides. None of them could be left out.
@@ -39,10 +39,31 @@ pub fn find_lost(collection: Catalog, available: [Bool], away: [Card]) -> List<B
 // Returns the steps that deliver the wanted blocks in order. Each block is rebuilt only once, after
 // its pair and as late as it can be, so that few have to be held at a time.
 pub fn schedule(origins: [Origin], wanted: [Block]) -> List<Step> {
+  claim rebuilds_before_use(origins, result)
+  claim deliveries(result) == wanted
+
   var steps = List<Step>(), is_done = List.filled(origins.size, false), stack = List<Block>()
-  for block in wanted {
+  for at, block in wanted {
+    invariant rebuilds_before_use(origins, steps) and deliveries(steps) == wanted[..at]
+    invariant every done in 0..origins.size {
+      if is_done[done] and is_rebuilt(origins, done) { steps.has(:rebuild(done)) }
+    }
+
+    invariant stack.is_empty()
+
     stack.push(block)
     while stack.last() is some(top) {
+      invariant rebuilds_before_use(origins, steps) and deliveries(steps) == wanted[..at]
+      invariant every done in 0..origins.size {
+        if is_done[done] and is_rebuilt(origins, done) { steps.has(:rebuild(done)) }
+      }
+
+      invariant if stack.is_empty() {
+        block < is_done.size and is_done[block]
+      } else {
+        stack[0] == block
+      }
+
       if not is_done[top] and peel.pair_for(origins, top) is some(pair) {
         if pair.first_where(part => not is_done[part]) is some(part) {
           stack.push(part)
@@ -104,8 +125,32 @@ fn cards_used(
 
 // Returns the blocks whose bytes this step takes.
 pub fn Step.inputs(self, origins: [Origin]) -> List<Block> {
+  claim every block: Block { result.has(block) == @takes(origins, block) }
+
   match self {
     :rebuild(block) => peel.pair_for(origins, block) else panic("only a rebuilt block is scheduled")
     :deliver(block) => [block]
   }
+}
+
+pub spec fn Step.takes(self, origins: [Origin], input: Int) -> Bool {
+  match self {
+    :rebuild(block) => peel.is_in_pair(origins, block, input)
+    :deliver(block) => input == block
+  }
+}
+
+// Whether a step takes a rebuilt block only after the step that rebuilds it.
+pub spec fn rebuilds_before_use(origins: [Origin], steps: [Step]) -> Bool {
+  every at, step in steps {
+    (if step is :rebuild(block) { is_rebuilt(origins, block) }) and every input in 0..origins.size {
+      if step.takes(origins, input) and is_rebuilt(origins, input) {
+        steps[..at].has(:rebuild(input))
+      }
+    }
+  }
+}
+
+pub spec fn deliveries(steps: [Step]) -> [Block] {
+  steps.filter_map(step => if step is :deliver(block) { block } else { none })
 }
