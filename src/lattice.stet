@@ -96,12 +96,30 @@ pub fn blocks_in_lane(lane: Lane, first: Size, end: Size) -> List<Block> {
 
 // Returns the parities that no later one has been made from yet, in a braid of this many knots.
 pub fn end_blocks(knots: Size) -> List<Block> {
+  claim every block: Block { result.has(block) == is_end(block, knots) }
+
   var blocks = List<Block>()
   for chain in 1..roles {
-    for knot in max(knots - stride(chain), 0)..knots { blocks.push(block_at(knot, chain)) }
+    invariant every block: Block {
+      blocks.has(block) == (is_end(block, knots) and block % 4 < chain)
+    }
+
+    for knot in max(knots - stride(chain), 0)..knots {
+      invariant every block: Block {
+        blocks.has(block)
+          == (is_end(block, knots)
+            and (block % 4 < chain or (block % 4 == chain and block / 4 < knot)))
+      }
+
+      blocks.push(block_at(knot, chain))
+    }
   }
 
   blocks
+}
+
+pub spec fn is_end(block: Int, knots: Int) -> Bool {
+  0 <= block < 4 * knots and block % 4 != 0 and block / 4 + stride(block % 4) >= knots
 }
 
 // Whether this is the knot's data, one of its parities, or a parity that one of those was made

@@ -1,19 +1,56 @@
-// Proves how many lanes a braid of any length can lose. There's no code here.
+// Proves how many cards a collection of any size can lose. There's no code here.
 //
 // Both proofs go forward a knot at a time. The parities that lead into a knot are known by then, so
 // any one of its four blocks gives the other three.
+import ./catalog { Card, Catalog }
+import ./plan { is_in_reach, is_on_any, is_settled }
 import ./lattice { Lane }
 import ./peel { Origin, count_gaps, has_one_gap, is_finished, is_gap, parity_before }
 
+// Every block is in reach if the chain ends are available, and no more than five cards are lost or
+// damaged. Without the ends, it's three.
+pub proof fn five_cards_can_be_lost(
+  collection: Catalog,
+  available: [Bool],
+  away: [Card],
+  lost: [Card],
+) {
+  require available.size == 4 * collection.knots()
+  require every block in 0..available.size {
+    available[block] or is_on_any(collection, away, block) or is_on_any(collection, lost, block)
+  }
+
+  require lost.size <= 3
+    or (lost.size <= 5 and every block in 0..available.size {
+      if lattice.is_end(block, collection.knots()) { available[block] }
+    })
+
+  claim every block in 0..available.size { is_in_reach(collection, available, away, block) }
+
+  lanes = lost.map(card => card.lane)
+  prove every end: List<Origin> {
+    if is_settled(end, collection, available, away) {
+      every block in 0..end.size { not is_gap(end, block) }
+    }
+  } by {
+    prove lacks_only(end, lanes)
+    if lost.size <= 3 {
+      three_lanes_can_be_lost(end, lanes)
+    } else {
+      five_lanes_can_be_lost(end, lanes)
+    }
+  }
+}
+
 // Whether every missing block is in one of these lanes.
-pub spec fn lacks_only(origins: [Origin], lanes: [Lane]) -> Bool {
+spec fn lacks_only(origins: [Origin], lanes: [Lane]) -> Bool {
   every block in 0..origins.size {
     if is_gap(origins, block) { lanes.has(lattice.lane_of(block)) }
   }
 }
 
 // Whether the last parity of every strand can be had.
-pub spec fn has_ends(origins: [Origin]) -> Bool {
+spec fn has_ends(origins: [Origin]) -> Bool {
   every link in origins.size..origins.size + 20 {
     if link % 4 != 0 { not is_gap(origins, parity_before(link)) }
   }

@@ -221,7 +221,7 @@ proof fn one_step_is_right(
 
 // Whether a block is available, or can be had by XORing pairs in the links that are listed, in
 // order.
-spec fn can_be_had(origins: [Origin], links: [Int], block: Int) -> Bool {
+pub spec fn can_be_had(origins: [Origin], links: [Int], block: Int) -> Bool {
   link = links.last() else return not is_gap(origins, block)
   earlier = links[..links.size - 1]
   can_be_had(origins, earlier, block)
@@ -233,12 +233,9 @@ spec fn can_be_had(origins: [Origin], links: [Int], block: Int) -> Bool {
 }
 
 // Whatever series of pairs would rebuild a block, `work_along_chains` doesn't leave it missing. The
-// `require` lines are what that function claims.
+// `require` line follows from what that function claims.
 pub proof fn no_chain_is_overlooked(start: [Origin], end: [Origin], links: [Int], block: Int) {
-  require start.size == end.size, is_finished(end)
-  require every each in 0..end.size {
-    if start[each] is not :missing { end[each] == start[each] }
-  }
+  require is_finished(end), covers(end, start)
 
   claim if can_be_had(start, links, block) { not is_gap(end, block) }
 

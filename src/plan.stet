@@ -13,8 +13,17 @@ pub type Step = rebuild(Block) | deliver(Block)
 // `available` says of each block whether it can be read now, and `away` has the cards that could be
 // fetched.
 pub fn make(collection: Catalog, available: [Bool], away: [Card], wanted: [Block]) -> Plan {
+  // A block is called lost just if no chain of pairs leads to it, even with every card that's away.
+  claim every block: Block {
+    result.lost.has(block)
+      == (wanted.has(block) and not is_in_reach(collection, available, away, block))
+  }
+
+  claim peel.is_grounded(result.origins)
+
   var here = origins_of(available)
   if not has_all(here, wanted) { peel.work_along_chains(edit here) }
+  prove is_partway(here, available)
   if has_all(here, wanted) { return Plan { origins: here } }
 
   everywhere = with_cards(collection, here, away)
@@ -33,7 +42,14 @@ pub fn make(collection: Catalog, available: [Bool], away: [Card], wanted: [Block
 
 // Says of each block whether it's out of reach even with every card that's away.
 pub fn find_lost(collection: Catalog, available: [Bool], away: [Card]) -> List<Bool> {
-  with_cards(collection, origins_of(available), away).map(origin => origin is :missing)
+  claim result.size == available.size
+  claim every block in 0..available.size {
+    result[block] == not is_in_reach(collection, available, away, block)
+  }
+
+  here = origins_of(available)
+  prove is_partway(here, available)
+  with_cards(collection, here, away).map(origin => origin is :missing)
 }
 
 // Returns the steps that deliver the wanted blocks in order. Each block is rebuilt only once, after
@@ -84,7 +100,16 @@ pub fn schedule(origins: [Origin], wanted: [Block]) -> List<Step> {
 }
 
 fn origins_of(available: [Bool]) -> List<Origin> {
-  available.map(is_available => if is_available { Origin.stored } else { Origin.missing })
+  claim result.size == available.size
+  claim every block in 0..available.size {
+    result[block] == if available[block] { Origin.stored } else { Origin.missing }
+  }
+
+  claim peel.is_grounded(result)
+
+  origins = available.map(is_available => if is_available { Origin.stored } else { Origin.missing })
+  prove peel.has_lower_pairs(origins, peel.Heights { of: range_list(0, origins.size) })
+  origins
 }
 
 fn has_all(origins: [Origin], blocks: [Block]) -> Bool {
@@ -93,14 +118,62 @@ fn has_all(origins: [Origin], blocks: [Block]) -> Bool {
 
 // Returns where each block would come from if these cards were at hand too.
 fn with_cards(collection: Catalog, here: [Origin], cards: [Card]) -> List<Origin> {
+  claim result.size == here.size
+  claim every available: List<Bool> {
+    if is_partway(here, available) {
+      every block in 0..here.size {
+        is_gap(result, block) == not is_in_reach(collection, available, cards, block)
+      }
+    }
+  }
+
   var origins = copy here
-  for card in cards {
-    for block in collection.blocks_on(card) {
+  for at, card in cards {
+    invariant origins.size == here.size
+    invariant every block in 0..here.size {
+      origins[block]
+        == if is_gap(here, block) and is_on_any(collection, cards[..at], block) {
+          Origin.stored
+        } else {
+          here[block]
+        }
+    }
+
+    blocks = collection.blocks_on(card)
+    for done, block in blocks {
+      invariant origins.size == here.size
+      invariant every other in 0..here.size {
+        origins[other]
+          == if is_gap(here, other)
+              and (is_on_any(collection, cards[..at], other) or blocks[..done].has(other)) {
+                Origin.stored
+              } else {
+                here[other]
+              }
+      }
+
       if origins[block] is :missing { origins[block] = :stored }
     }
   }
 
+  spec start = origins
   peel.work_along_chains(edit origins)
+  prove every available: List<Bool> {
+    if is_partway(here, available) {
+      every block in 0..here.size {
+        is_gap(origins, block) == not is_in_reach(collection, available, cards, block)
+      }
+    }
+  } by {
+    prove is_settled(origins, collection, available, cards)
+    prove every end: List<Origin> {
+      if is_settled(end, collection, available, cards) { peel.covers(end, origins) }
+    } by {
+      prove peel.covers(end, here)
+      prove peel.covers(end, start)
+    }
+  }
+
   origins
 }
 
@@ -153,4 +226,68 @@ pub spec fn rebuilds_before_use(origins: [Origin], steps: [Step]) -> Bool {
 
 pub spec fn deliveries(steps: [Step]) -> [Block] {
   steps.filter_map(step => if step is :deliver(block) { block } else { none })
+}
+
+// Whether a block can be had from the available blocks and those on some cards, by XORing pairs
+// as often as it takes. Those are the blocks that every finished search has.
+pub spec fn is_in_reach(collection: Catalog, available: [Bool], cards: [Card], block: Int) -> Bool {
+  every end: List<Origin> {
+    if is_settled(end, collection, available, cards) { not is_gap(end, block) }
+  }
+}
+
+// So a block that any chain of pairs would rebuild is in reach, and is never called lost.
+pub proof fn a_chain_puts_a_block_in_reach(
+  collection: Catalog,
+  available: [Bool],
+  cards: [Card],
+  start: [Origin],
+  links: [Int],
+  block: Int,
+) {
+  require start.size == available.size
+  require every each in 0..start.size {
+    is_gap(start, each) == not (available[each] or is_on_any(collection, cards, each))
+  }
+
+  claim if peel.can_be_had(start, links, block) { is_in_reach(collection, available, cards, block) }
+
+  prove every end: List<Origin> {
+    if is_settled(end, collection, available, cards) and peel.can_be_had(start, links, block) {
+      not is_gap(end, block)
+    }
+  } by {
+    peel.no_chain_is_overlooked(start, end, links, block)
+  }
+}
+
+// Whether a search has the available blocks and those on the cards, and no pair gives it more.
+pub spec fn is_settled(
+  origins: [Origin],
+  collection: Catalog,
+  available: [Bool],
+  cards: [Card],
+) -> Bool {
+  peel.is_finished(origins)
+    and has_available(origins, available)
+    and every block in 0..origins.size {
+      if is_on_any(collection, cards, block) { not is_gap(origins, block) }
+    }
+}
+
+pub spec fn is_on_any(collection: Catalog, cards: [Card], block: Block) -> Bool {
+  any card in cards { collection.puts_on(card, block) }
+}
+
+spec fn has_available(origins: [Origin], available: [Bool]) -> Bool {
+  origins.size == available.size and every block in 0..origins.size {
+    if available[block] { not is_gap(origins, block) }
+  }
+}
+
+// Whether a search has the available blocks, and only what follows from them.
+spec fn is_partway(origins: [Origin], available: [Bool]) -> Bool {
+  has_available(origins, available) and every end: List<Origin> {
+    if peel.is_finished(end) and has_available(end, available) { peel.covers(end, origins) }
+  }
 }
