@@ -21,6 +21,8 @@ pub fn create(home: Path, block_size: BlockSize, card_size: Size) {
 pub fn lock(home: Path) -> io.Lock { io.lock("{home}/") }
 
 pub fn load(home: Path) -> Saved {
+  claim if succeeds { result.catalog.is_in_order() }
+
   file = io.read(catalog_path(home)) catch io.Error { reason: :missing, .. } {
     fail Refused { message: "that folder has no catalog. If it has cards, run recover" }
   }

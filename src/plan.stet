@@ -1,4 +1,6 @@
 // Decides how to get some blocks: from what's at hand, after fetching some cards, or not at all.
+part proofs/plan
+
 import ./catalog { Card, Catalog }
 import ./lattice { Block }
 import ./peel { Origin, is_gap, is_rebuilt }
@@ -13,10 +15,29 @@ pub type Step = rebuild(Block) | deliver(Block)
 // `available` says of each block whether it can be read now, and `away` has the cards that could be
 // fetched.
 pub fn make(collection: Catalog, available: [Bool], away: [Card], wanted: [Block]) -> Plan {
+  proved require collection.is_in_order()
+
   // A block is called lost just if no chain of pairs leads to it, even with every card that's away.
   claim every block: Block {
     result.lost.has(block)
       == (wanted.has(block) and not is_in_reach(collection, available, away, block))
+  }
+
+  // The cards to fetch are away, they're enough for all the rest, and each one is needed.
+  claim every card in result.fetch { away.has(card) }
+  claim every block in wanted {
+    result.lost.has(block) or is_in_reach(collection, available, result.fetch, block)
+  }
+
+  claim every card in result.fetch {
+    any block in wanted {
+      not result.lost.has(block) and needs_card(collection, available, result.fetch, card, block)
+    }
+  }
+
+  // With nothing to fetch, it says how to get every block that isn't lost.
+  claim if result.fetch.is_empty() {
+    every block in wanted { is_gap(result.origins, block) == result.lost.has(block) }
   }
 
   claim peel.is_grounded(result.origins)
@@ -31,13 +52,53 @@ pub fn make(collection: Catalog, available: [Bool], away: [Card], wanted: [Block
   far = wanted.filter(block => here[block] is :missing and everywhere[block] is not :missing)
 
   // Start from the cards of the shortest repair, and drop each that the others can do without.
-  var fetch = cards_used(collection, here, everywhere, far)
-  for card in copy fetch {
-    others = fetch.filter(other => other != card)
-    if has_all(with_cards(collection, here, others), far) { fetch = others }
+  used = cards_used(collection, here, everywhere, far)
+  prove every card in used { away.has(card) } by { catalog.batches_are_in_order(collection) }
+  prove every block in far { is_in_reach(collection, available, used, block) }
+  var fetch = drop_spare_cards(collection, proof_only(available), here, used, far)
+  spec needed = fetch
+  fetch.sort_by(card => (card.number, card.lane))
+  proof more_cards_reach_more(collection, available, needed, fetch)
+  proof a_needed_card_stays_needed(collection, available, fetch, needed)
+  prove every card in fetch { needed.has(card) }
+  prove if fetch.is_empty() { is_settled(here, collection, available, fetch) }
+  Plan { origins: here, fetch, lost }
+}
+
+fn drop_spare_cards(
+  collection: Catalog,
+  available: ProofOnly<List<Bool>>,
+  here: [Origin],
+  cards: [Card],
+  wanted: [Block],
+) -> List<Card> {
+  proved require is_partway(here, available)
+  proved require every block in wanted {
+    block < here.size and is_in_reach(collection, available, cards, block)
   }
 
-  Plan { origins: here, fetch: fetch.sorted_by(card => (card.number, card.lane)), lost }
+  claim every card in result { cards.has(card) }
+  claim every block in wanted { is_in_reach(collection, available, result, block) }
+  claim every card in result {
+    any block in wanted { needs_card(collection, available, result, card, block) }
+  }
+
+  var kept = copy cards
+  for at, card in cards {
+    invariant every each in kept { cards.has(each) }
+    invariant every block in wanted { is_in_reach(collection, available, kept, block) }
+    invariant every tried in cards[..at] {
+      if kept.has(tried) {
+        any block in wanted { needs_card(collection, available, kept, tried, block) }
+      }
+    }
+
+    others = kept.filter(other => other != card)
+    proof a_needed_card_stays_needed(collection, available, others, kept)
+    if has_all(with_cards(collection, here, others), wanted) { kept = others }
+  }
+
+  kept
 }
 
 // Says of each block whether it's out of reach even with every card that's away.
@@ -119,6 +180,11 @@ fn has_all(origins: [Origin], blocks: [Block]) -> Bool {
 // Returns where each block would come from if these cards were at hand too.
 fn with_cards(collection: Catalog, here: [Origin], cards: [Card]) -> List<Origin> {
   claim result.size == here.size
+  claim if peel.is_grounded(here) { peel.is_grounded(result) }
+  claim every block in 0..here.size {
+    if is_gap(here, block) and result[block] is :stored { is_on_any(collection, cards, block) }
+  }
+
   claim every available: List<Bool> {
     if is_partway(here, available) {
       every block in 0..here.size {
@@ -157,6 +223,11 @@ fn with_cards(collection: Catalog, here: [Origin], cards: [Card]) -> List<Origin
   }
 
   spec start = origins
+  prove if peel.has_pairs(here) { peel.has_pairs(start) }
+  prove every heights: peel.Heights {
+    if peel.has_lower_pairs(here, heights) { peel.has_lower_pairs(start, heights) }
+  }
+
   peel.work_along_chains(edit origins)
   prove every available: List<Bool> {
     if is_partway(here, available) {
@@ -184,16 +255,70 @@ fn cards_used(
   everywhere: [Origin],
   wanted: [Block],
 ) -> List<Card> {
+  proved require collection.is_in_order(), here.size == everywhere.size, peel.has_pairs(everywhere)
+  proved require every block in wanted { not is_gap(everywhere, block) }
+
+  claim every card in result {
+    any block in 0..here.size {
+      is_fetched(here, everywhere, block) and collection.puts_on(card, block)
+    }
+  }
+
+  claim every end: List<Origin> {
+    if peel.is_finished(end) and peel.covers(end, here) and has_cards(end, collection, result) {
+      every block in wanted { not is_gap(end, block) }
+    }
+  }
+
   var reads = Map<Card, Int>()
-  for step in schedule(everywhere, wanted) {
-    for block in step.inputs(everywhere) {
+  steps = schedule(everywhere, wanted)
+  for at, step in steps {
+    invariant every card, _ in reads {
+      any block in 0..here.size {
+        is_fetched(here, everywhere, block) and collection.puts_on(card, block)
+      }
+    }
+
+    invariant every block in 0..here.size {
+      if is_fetched(here, everywhere, block)
+          and any earlier in steps[..at] { earlier.takes(everywhere, block) } {
+        is_counted(collection, reads, block)
+      }
+    }
+
+    inputs = step.inputs(everywhere)
+    for done, block in inputs {
+      invariant every card, _ in reads {
+        any other in 0..here.size {
+          is_fetched(here, everywhere, other) and collection.puts_on(card, other)
+        }
+      }
+
+      invariant every other in 0..here.size {
+        if is_fetched(here, everywhere, other)
+            and (inputs[..done].has(other)
+              or any earlier in steps[..at] { earlier.takes(everywhere, other) }) {
+          is_counted(collection, reads, other)
+        }
+      }
+
       if here[block] is :missing and everywhere[block] is :stored {
         reads.increment(collection.card_of(block))
       }
     }
   }
 
-  reads.keys().sorted_by(card => reads[card])
+  cards = reads.keys().sorted_by(card => reads[card])
+  prove every end: List<Origin> {
+    if peel.is_finished(end) and peel.covers(end, here) and has_cards(end, collection, cards) {
+      every block in wanted { not is_gap(end, block) }
+    }
+  } by {
+    a_schedule_needs_only_what_it_reads(everywhere, steps, end)
+    prove every block in wanted { steps.has(:deliver(block)) }
+  }
+
+  cards
 }
 
 // Returns the blocks whose bytes this step takes.
@@ -270,9 +395,13 @@ pub spec fn is_settled(
 ) -> Bool {
   peel.is_finished(origins)
     and has_available(origins, available)
-    and every block in 0..origins.size {
-      if is_on_any(collection, cards, block) { not is_gap(origins, block) }
-    }
+    and has_cards(origins, collection, cards)
+}
+
+spec fn has_cards(origins: [Origin], collection: Catalog, cards: [Card]) -> Bool {
+  every block in 0..origins.size {
+    if is_on_any(collection, cards, block) { not is_gap(origins, block) }
+  }
 }
 
 pub spec fn is_on_any(collection: Catalog, cards: [Card], block: Block) -> Bool {
@@ -285,9 +414,21 @@ spec fn has_available(origins: [Origin], available: [Bool]) -> Bool {
   }
 }
 
-// Whether a search has the available blocks, and only what follows from them.
-spec fn is_partway(origins: [Origin], available: [Bool]) -> Bool {
-  has_available(origins, available) and every end: List<Origin> {
-    if peel.is_finished(end) and has_available(end, available) { peel.covers(end, origins) }
+// Whether the other cards wouldn't be enough for this block.
+pub spec fn needs_card(
+  collection: Catalog,
+  available: [Bool],
+  cards: [Card],
+  card: Card,
+  block: Int,
+) -> Bool {
+  not is_in_reach(collection, available, without(cards, card), block)
+}
+
+spec fn without(cards: [Card], card: Card) -> [Card] { cards.filter(other => other != card) }
+
+pub spec fn Step.block(self) -> Block {
+  match self {
+    :rebuild(block) | :deliver(block) => block
   }
 }

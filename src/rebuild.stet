@@ -18,6 +18,8 @@ pub type Sources { pub shelf: Shelf, ends: Ends?, away: List<Card>, suspects: Se
 
 // Any card that's neither at hand nor among `lost_cards` may be asked for.
 pub fn gather(home: Path, take saved: Saved, lost_cards: [Card]) -> Sources {
+  proved require saved.catalog.is_in_order()
+
   cards = shelf.survey(home, saved.catalog)
   away =
     cards.catalog.cards().filter(card => not cards.at_hand.has(card) and not lost_cards.has(card))

@@ -8,6 +8,8 @@ import ./weave { Ends }
 
 // Saves the newest catalog that's at hand, if that isn't the collection's own, and returns it.
 pub fn restore_catalog(folder: Path) -> Saved {
+  claim if succeeds { result.catalog.is_in_order() }
+
   var newest = home.load_if_sound(folder), is_copy = false
   names = io.list_names("{folder}/cards") catch io.Error { reason: :missing, .. } { [] }
   for name in names {
@@ -29,6 +31,8 @@ pub fn restore_catalog(folder: Path) -> Saved {
 
 // Returns false if the ends are lost, so that nothing more can be added.
 pub fn restore_ends(folder: Path, saved: Saved, lost_cards: [Card]) -> Bool {
+  proved require saved.catalog.is_in_order()
+
   if saved.ends is not none { return true }
   var sources = rebuild.gather(folder, saved, lost_cards), ends = Ends.new(saved.catalog.block_size)
   wanted = lattice.end_blocks(saved.catalog.knots())

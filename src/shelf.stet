@@ -18,6 +18,8 @@ pub type Shelf {
   pub readonly on_card: List<Bool>,
   open_files: Map<(Card, Size), io.File>,
 }
+  claim @catalog.is_in_order()
+  claim @on_card.size == 4 * @catalog.knots()
 
 // The folder that's named for `place` has a sound block of the card `holds`, and none of its own.
 pub data Mixup { place: Card, holds: Card }
@@ -97,6 +99,8 @@ fn is_damage(failure: io.Error) -> Bool { failure.reason is :other | :missing }
 // A folder with none of a card's files, such as a mount point, doesn't count as that card. Nor does
 // one that holds the wrong card.
 pub fn survey(home: Path, take collection: Catalog) -> Shelf {
+  proved require collection.is_in_order()
+
   var at_hand = Set<Card>(), on_card = List.filled(collection.knots() * lattice.roles, false)
   var mixups = List<Mixup>()
   for card in collection.cards() {
