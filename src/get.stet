@@ -11,6 +11,8 @@ pub data Lost { count: Size }
 // Returns how many blocks were lost and written as zeros, which takes `allows_gaps`. If it fails,
 // there's no file at `out`.
 pub fn write(edit sources: Sources, recording: Recording, out: Path, allows_gaps: Bool) -> Size {
+  claim if fails Lost or (succeeds and result > 0) { rebuild.has_found_a_loss() }
+
   if io.exists(out) { fail io.error(out, :exists) }
   block_size = sources.shelf.catalog.block_size
   wanted = sources.shelf.catalog.blocks_of(recording)
@@ -18,7 +20,7 @@ pub fn write(edit sources: Sources, recording: Recording, out: Path, allows_gaps
 
   var hash = xxh.Xxh64.new(), left = recording.size, gaps = 0
   io.save_with(out, add => {
-    sources.each_block(
+    gaps = sources.each_block(
       wanted,
       count => if not allows_gaps { fail Lost { count } },
       (_, bytes) => {
@@ -26,7 +28,6 @@ pub fn write(edit sources: Sources, recording: Recording, out: Path, allows_gaps
         add(piece)
         hash.add(piece)
         left -= piece.size
-        gaps += Int(bytes is none)
       },
     )
 

@@ -186,9 +186,8 @@ fn repair_cards(folder: Path, names: [Text]) -> Exit {
   _lock = home.lock(folder)
   saved = home.load(folder)
   cards = named_cards(saved.catalog, names)
-  var sources = rebuild.gather(folder, saved, cards), exit = Exit.done
-  repair.repair(edit sources, cards, (card, outcome) => {
-    if outcome is not :sound | :rebuilt(0) { exit = :lost }
+  var sources = rebuild.gather(folder, saved, cards)
+  is_whole = repair.repair(edit sources, cards, (card, outcome) => {
     Console.print(match outcome {
       :sound => "{card.name()} is sound"
       :rebuilt(0) => "rebuilt {card.name()}"
@@ -197,12 +196,12 @@ fn repair_cards(folder: Path, names: [Text]) -> Exit {
     })
   })
 
-  if exit is :done { return exit }
+  if is_whole { return :done }
   for (recording, count) in sources.losses() {
     Console.print("lost {count_blocks(count)} of {printf.replace_control_chars(recording.name)}")
   }
 
-  exit
+  :lost
 }
 
 fn recover_collection(folder: Path, options: Recover) -> Exit {
@@ -218,6 +217,9 @@ fn recover_collection(folder: Path, options: Recover) -> Exit {
 }
 
 fn run(command: Command) -> Exit {
+  // No command reports a loss unless a block that it wanted is out of reach of every chain.
+  claim if succeeds and result is :lost { rebuild.has_found_a_loss() }
+
   match command {
     :init(folder, options) => init(folder.path(), options)
     :add(folder, files, options) => add_recordings(folder.path(), files, options)

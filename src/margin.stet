@@ -9,12 +9,7 @@ import ./peel { Origin, count_gaps, has_one_gap, is_finished, is_gap, parity_bef
 
 // Every block is in reach if the chain ends are available, and no more than five cards are lost or
 // damaged. Without the ends, it's three.
-pub proof fn five_cards_can_be_lost(
-  collection: Catalog,
-  available: [Bool],
-  away: [Card],
-  lost: [Card],
-) {
+pub proof fn all_is_in_reach(collection: Catalog, available: [Bool], away: [Card], lost: [Card]) {
   require available.size == 4 * collection.knots()
   require every block in 0..available.size {
     available[block] or is_on_any(collection, away, block) or is_on_any(collection, lost, block)

@@ -36,9 +36,7 @@ pub fn make(collection: Catalog, available: [Bool], away: [Card], wanted: [Block
   }
 
   // With nothing to fetch, it says how to get every block that isn't lost.
-  claim if result.fetch.is_empty() {
-    every block in wanted { is_gap(result.origins, block) == result.lost.has(block) }
-  }
+  claim if result.fetch.is_empty() { result.gives_all_but_the_lost(wanted) }
 
   claim peel.is_grounded(result.origins)
 
@@ -329,6 +327,10 @@ pub fn Step.inputs(self, origins: [Origin]) -> List<Block> {
     :rebuild(block) => peel.pair_for(origins, block) else panic("only a rebuilt block is scheduled")
     :deliver(block) => [block]
   }
+}
+
+pub spec fn Plan.gives_all_but_the_lost(self, wanted: [Block]) -> Bool {
+  every block in wanted { is_gap(@origins, block) == @lost.has(block) }
 }
 
 pub spec fn Step.takes(self, origins: [Origin], input: Int) -> Bool {

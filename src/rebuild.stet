@@ -3,6 +3,7 @@ import io
 import ./catalog { Card, Recording, Saved }
 import ./holding { Holding }
 import ./lattice { Block }
+import ./margin
 import ./peel { Origin }
 import ./plan { Plan }
 import ./shelf { Mixup, Shelf }
@@ -14,11 +15,24 @@ pub data NeedsCards { cards: List<Card>, mixups: List<Mixup> }
 // A block that the plan counted on turned out to be damaged.
 data Damaged { block: Block }
 
+// `gaps` counts the blocks that were delivered as lost.
+type Progress { delivered: Size = 0, gaps: Size = 0 }
+
 pub type Sources { pub shelf: Shelf, ends: Ends?, away: List<Card>, suspects: Set<Card> = Set() }
 
 // Any card that's neither at hand nor among `lost_cards` may be asked for.
 pub fn gather(home: Path, take saved: Saved, lost_cards: [Card]) -> Sources {
   proved require saved.catalog.is_in_order()
+
+  // A card that isn't here is away, until it's named as lost.
+  claim if succeeds {
+    every card: Card {
+      result.away.has(card)
+        == (saved.catalog.cards().has(card)
+          and not result.shelf.at_hand.has(card)
+          and not lost_cards.has(card))
+    }
+  }
 
   cards = shelf.survey(home, saved.catalog)
   away =
@@ -28,31 +42,41 @@ pub fn gather(home: Path, take saved: Saved, lost_cards: [Card]) -> Sources {
 
 // Passes each wanted block to `deliver` in turn, or none for one that's lost. `on_lost` hears first
 // how many are lost, and can call the work off before any cards are asked for. If damage turns up,
-// that can happen part of the way through, and so can a failure with `NeedsCards`.
+// that can happen part of the way through, and so can a failure with `NeedsCards`. Returns how
+// many times it passed none.
 pub fn Sources.each_block<E>(
   edit self,
   wanted: [Block],
   on_lost: fn(Size) fails E,
   deliver: fn(Block, [u8]?) fails io.Error,
-) {
-  var delivered: Size = 0
-  while delivered < wanted.size {
-    rest = wanted[delivered..]
+) -> Size {
+  claim if succeeds and result > 0 { has_found_a_loss() }
+
+  var progress = Progress {}
+  while progress.delivered < wanted.size {
+    invariant progress.gaps == 0 or has_found_a_loss()
+
+    rest = wanted[progress.delivered..]
     made = @plan_for(rest)
     if not made.lost.is_empty() { on_lost(made.lost.size) }
     if not made.fetch.is_empty() { fail NeedsCards { cards: made.fetch, mixups: @shelf.mixups } }
-    @follow(made, rest, (block, bytes) => {
-      deliver(block, bytes)
-      delivered += 1
-    }) catch Damaged(damage) {
-      @look_around(damage.block)
-    }
+    @follow(made, rest, edit progress, deliver) catch Damaged(damage) { @look_around(damage.block) }
   }
+
+  progress.gaps
 }
 
 // A card that was named as lost is asked for only if it's in another's folder, and nothing else
 // will do.
 pub fn Sources.plan_for(self, wanted: [Block]) -> Plan {
+  claim every block: Block {
+    result.lost.has(block) == (wanted.has(block) and @is_lost(block))
+  }
+
+  claim if result.fetch.is_empty() { result.gives_all_but_the_lost(wanted) }
+  claim peel.is_grounded(result.origins)
+
+  proof plan.more_cards_reach_more(@shelf.catalog, @at_hand(), @away, @elsewhere())
   made = plan.make(@shelf.catalog, @available(), @away, wanted)
   if made.lost.is_empty() or @shelf.mixups.is_empty() { return made }
   plan.make(@shelf.catalog, @available(), @away_or_misplaced(), wanted)
@@ -60,6 +84,10 @@ pub fn Sources.plan_for(self, wanted: [Block]) -> Plan {
 
 // Returns each recording that can't be rebuilt in full, and how many of its blocks are lost.
 pub fn Sources.losses(self) -> List<(Recording, Size)> {
+  claim every loss in result {
+    any block in @shelf.catalog.blocks_of(loss.0) { @is_lost(block) }
+  }
+
   is_lost = plan.find_lost(@shelf.catalog, @available(), @away_or_misplaced())
   @shelf.catalog.recordings.filter_map(recording => {
     count = @shelf.catalog.blocks_of(recording).count(block => is_lost[block])
@@ -70,9 +98,19 @@ pub fn Sources.losses(self) -> List<(Recording, Size)> {
 fn Sources.away_or_misplaced(self) -> List<Card> { @away + @shelf.mixups.map(mixup => mixup.holds) }
 
 fn Sources.available(self) -> List<Bool> {
+  claim result == @at_hand()
+
   var available = copy @shelf.on_card
   if @ends is not none {
-    for block in lattice.end_blocks(@shelf.catalog.knots()) { available[block] = true }
+    ends = lattice.end_blocks(@shelf.catalog.knots())
+    for at, block in ends {
+      invariant available.size == @shelf.on_card.size
+      invariant every other in 0..available.size {
+        available[other] == (@shelf.on_card[other] or ends[..at].has(other))
+      }
+
+      available[block] = true
+    }
   }
 
   available
@@ -82,8 +120,15 @@ fn Sources.follow(
   edit self,
   made: Plan,
   wanted: [Block],
+  edit progress: Progress,
   deliver: fn(Block, [u8]?) fails io.Error,
 ) {
+  proved require made.gives_all_but_the_lost(wanted)
+
+  // A block is given up on just if the plan calls it lost.
+  claim before Progress.pass_on(_, block, bytes, _) { (bytes is none) == made.lost.has(block) }
+  claim progress.gaps == old progress.gaps or not made.lost.is_empty()
+
   origins = made.origins
   steps = plan.schedule(origins, wanted)
   var use_counts = Map<Block, Int>()
@@ -96,16 +141,27 @@ fn Sources.follow(
   var held = Holding.new(@shelf.home, @shelf.catalog.block_size, holding.usual_memory, use_counts)
   for step in steps {
     if step is :deliver(block) and origins[block] is :missing {
-      deliver(block, none)
+      progress.pass_on(block, none, deliver)
       continue
     }
 
     bytes = @xor_of(step.inputs(origins), origins, edit held)
     match step {
       :rebuild(block) => held.keep(block, bytes)
-      :deliver(block) => deliver(block, bytes)
+      :deliver(block) => progress.pass_on(block, bytes, deliver)
     }
   }
+}
+
+fn Progress.pass_on(
+  edit self,
+  block: Block,
+  bytes: [u8]?,
+  deliver: fn(Block, [u8]?) fails io.Error,
+) {
+  deliver(block, bytes)
+  @delivered += 1
+  @gaps += Int(bytes is none)
 }
 
 fn Sources.xor_of(edit self, blocks: [Block], origins: [Origin], edit held: Holding) -> List<u8> {
@@ -137,4 +193,38 @@ fn Sources.look_around(edit self, block: Block) {
 
   @suspects.add(card)
   _ = @shelf.count_damaged(blocks)
+}
+
+// Whether no chain of pairs leads to a block, even with every card that's away or in another's
+// folder.
+pub spec fn Sources.is_lost(self, block: Block) -> Bool {
+  not plan.is_in_reach(@shelf.catalog, @at_hand(), @elsewhere(), block)
+}
+
+// Says of each block whether it's on a card that's here, or is a chain end that's been kept.
+spec fn Sources.at_hand(self) -> [Bool] {
+  range_list(0, @shelf.on_card.size).map(
+    block => @shelf.on_card[block]
+      or (@ends is not none and lattice.is_end(block, @shelf.catalog.knots()))
+  )
+}
+
+spec fn Sources.elsewhere(self) -> [Card] { @away + @shelf.mixups.map(mixup => mixup.holds) }
+
+// Whether any block that was wanted has turned out to be lost, in that sense.
+pub spec fn has_found_a_loss() -> Bool {
+  any Sources.plan_for(_, _) returned made { not made.lost.is_empty() }
+}
+
+// Nothing is lost while all but five cards are sound, whether they're here or away. If the chain
+// ends are gone too, it's all but three.
+pub proof fn any_five_cards_can_be_lost(sources: Sources, lost: [Card]) {
+  require lost.size <= if sources.ends is none { 3 } else { 5 }
+  require every block, is_here in sources.shelf.on_card {
+    is_here or plan.is_on_any(sources.shelf.catalog, sources.away + lost, block)
+  }
+
+  claim every block in 0..sources.shelf.on_card.size { not sources.is_lost(block) }
+
+  margin.all_is_in_reach(sources.shelf.catalog, sources.at_hand(), sources.elsewhere(), lost)
 }

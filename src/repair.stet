@@ -12,7 +12,10 @@ pub type Outcome = sound | rebuilt(gaps: Size) | beyond_repair
 
 // Calls `report` as each card is finished. If cards have to be fetched, they're named before
 // anything is written, unless it takes damage that's found later to make them necessary.
-pub fn repair(edit sources: Sources, cards: [Card], report: fn(Card, Outcome)) {
+// Returns false if any of their blocks are lost.
+pub fn repair(edit sources: Sources, cards: [Card], report: fn(Card, Outcome)) -> Bool {
+  claim if succeeds { result or rebuild.has_found_a_loss() }
+
   mixups = sources.shelf.mixups.filter(mixup => cards.has(mixup.place))
   if not mixups.is_empty() { fail WrongCards { mixups } }
 
@@ -25,21 +28,35 @@ pub fn repair(edit sources: Sources, cards: [Card], report: fn(Card, Outcome)) {
   }
 
   lost = Set.of(plan.lost)
-
+  var is_whole = true
   for card in cards {
-    absent = missing_from(sources, card)
-    is_here = sources.shelf.at_hand.has(card)
-    is_spoiled =
-      is_here and home.has_spoiled_copy(shelf.folder(sources.shelf.home, card), collection)
-    flaws = absent.size + Int(is_spoiled)
-    if flaws == 0 and is_here {
-      shelf.sync(sources.shelf.home)
-      report(card, :sound)
-    } else if flaws > 0 and absent.count(block => lost.has(block)) == flaws {
-      report(card, :beyond_repair)
-    } else {
-      report(card, replace_card(edit sources, card, flaws))
-    }
+    invariant is_whole or rebuild.has_found_a_loss()
+
+    outcome = repair_card(edit sources, card, lost)
+    if outcome is not :sound | :rebuilt(0) { is_whole = false }
+    report(card, outcome)
+  }
+
+  is_whole
+}
+
+fn repair_card(edit sources: Sources, card: Card, lost: Set<Block>) -> Outcome {
+  claim if succeeds and result is not :sound | :rebuilt(0) {
+    not lost.is_empty() or rebuild.has_found_a_loss()
+  }
+
+  absent = missing_from(sources, card)
+  is_here = sources.shelf.at_hand.has(card)
+  is_spoiled =
+    is_here and home.has_spoiled_copy(shelf.folder(sources.shelf.home, card), sources.shelf.catalog)
+  flaws = absent.size + Int(is_spoiled)
+  if flaws == 0 and is_here {
+    shelf.sync(sources.shelf.home)
+    :sound
+  } else if flaws > 0 and absent.count(block => lost.has(block)) == flaws {
+    :beyond_repair
+  } else {
+    replace_card(edit sources, card, flaws)
   }
 }
 
@@ -73,7 +90,7 @@ fn replace_card(edit sources: Sources, card: Card, flaws: Size) -> Outcome {
 
 fn write_blocks(edit sources: Sources, card: Card, folder: Path) -> Size {
   collection = copy sources.shelf.catalog
-  var file = List<u8>(), gaps = 0
+  var file = List<u8>()
   for batch in collection.batches_on(card) {
     if batch.blocks_in(card.lane).is_empty() {
       io.save("{folder}/{block_file.name(batch)}", [], durable: false)
@@ -89,7 +106,6 @@ fn write_blocks(edit sources: Sources, card: Card, folder: Path) -> Size {
         block_file.append(edit file, batch, block, bytes)
       } else {
         block_file.append_gap(edit file, batch, block, collection.block_size)
-        gaps += 1
       }
 
       if file.size == block_file.size_of(batch, card.lane, collection.block_size) {
@@ -98,8 +114,6 @@ fn write_blocks(edit sources: Sources, card: Card, folder: Path) -> Size {
       }
     },
   )
-
-  gaps
 }
 
 // A folder that's already there is kept, in damaged/.
