@@ -5,7 +5,7 @@ import ./holding { Holding }
 import ./lattice { Block }
 import ./margin
 import ./peel { Origin }
-import ./plan { Plan }
+import ./plan { Plan, Step }
 import ./shelf { Mixup, Shelf }
 import ./weave { Ends }
 
@@ -123,11 +123,24 @@ fn Sources.follow(
   edit progress: Progress,
   deliver: fn(Block, [u8]?) fails io.Error,
 ) {
-  proved require made.gives_all_but_the_lost(wanted)
+  proved require made.gives_all_but_the_lost(wanted), peel.has_pairs(made.origins)
 
   // A block is given up on just if the plan calls it lost.
   claim before Progress.pass_on(_, block, bytes, _) { (bytes is none) == made.lost.has(block) }
   claim progress.gaps == old progress.gaps or not made.lost.is_empty()
+
+  // A rebuilt block is kept before it's used, and each block goes on with its own bytes.
+  claim before Holding.use(_, used) { Holding.keep(block: used) returned _ }
+  claim before Holding.keep(_, block, bytes) {
+    last Sources.bytes_for(step: step) returned found and step.block() == block and found == bytes
+  }
+
+  claim before Progress.pass_on(_, block, bytes, _) {
+    bytes is none
+      or (last Sources.bytes_for(step: step) returned found
+        and step.block() == block
+        and bytes == found)
+  }
 
   origins = made.origins
   steps = plan.schedule(origins, wanted)
@@ -139,13 +152,17 @@ fn Sources.follow(
   }
 
   var held = Holding.new(@shelf.home, @shelf.catalog.block_size, holding.usual_memory, use_counts)
-  for step in steps {
+  for at, step in steps {
+    invariant every done: Block {
+      if steps[..at].has(:rebuild(done)) { Holding.keep(block: done) returned _ }
+    }
+
     if step is :deliver(block) and origins[block] is :missing {
       progress.pass_on(block, none, deliver)
       continue
     }
 
-    bytes = @xor_of(step.inputs(origins), origins, edit held)
+    bytes = @bytes_for(step, origins, edit held)
     match step {
       :rebuild(block) => held.keep(block, bytes)
       :deliver(block) => progress.pass_on(block, bytes, deliver)
@@ -164,14 +181,31 @@ fn Progress.pass_on(
   @gaps += Int(bytes is none)
 }
 
-fn Sources.xor_of(edit self, blocks: [Block], origins: [Origin], edit held: Holding) -> List<u8> {
-  var sum = List<u8>()
-  for at, block in blocks {
-    bytes = if origins[block] is :stored { @read(block) } else { held.use(block) }
-    if at == 0 { sum = bytes } else { weave.xor_into(edit sum, bytes) }
+fn Sources.bytes_for(edit self, step: Step, origins: [Origin], edit held: Holding) -> List<u8> {
+  proved require peel.has_pairs(origins)
+
+  // If its inputs come back as they were woven, so does the step's block.
+  claim every braid: List<List<u8>> {
+    if succeeds
+        and braid.size == origins.size
+        and weave.is_braid(braid, old @shelf.catalog.block_size)
+        and inputs_match(braid) {
+      braid.get(step.block()) == result
+    }
   }
 
+  inputs = step.inputs(origins)
+  var sum = @input(inputs[0], origins, edit held)
+  if inputs.get(1) is some(other) { weave.xor_into(edit sum, @input(other, origins, edit held)) }
   sum
+}
+
+fn Sources.input(edit self, block: Block, origins: [Origin], edit held: Holding) -> List<u8> {
+  if origins[block] is :stored { @read(block) } else { held.use(block) }
+}
+
+spec fn inputs_match(braid: [List<u8>]) -> Bool {
+  every Sources.input(_, block, _, _) returned bytes { braid.get(block) == bytes }
 }
 
 fn Sources.read(edit self, block: Block) -> List<u8> {
