@@ -2,7 +2,7 @@
 // makes it part of the collection.
 import io
 import xxh
-import ./block_file
+import ./block_file { Draft }
 import ./catalog { Batch, Card, Catalog, Recording, Saved }
 import ./home { Refused }
 import ./lattice
@@ -19,6 +19,7 @@ type OpenCard { card: Card, files: Map<Text, Int>, used: Int }
 pub fn add(folder: Path, source: Path, name: Str) -> List<Event> {
   // No stored block is changed: `save_new` can't replace a file, and `home.save` only a catalog.
   claim never uses files except [files.read, io.save_new, io.make_folders, io.sync, home.save]
+  claim never uses io.save_new except [OpenCard.store]
 
   // A recording's blocks are all stored before any catalog lists it.
   claim before io.save_new(_, _, _) { home.save never called }
@@ -38,22 +39,12 @@ pub fn add(folder: Path, source: Path, name: Str) -> List<Event> {
     return [:already_added]
   }
 
-  var after = before, events: List<Event> = [:added]
   var new_ends = ends else fail Refused { message: "the chain ends are missing. Run recover" }
-  var cards = List<OpenCard>()
-  for lane in 0..lattice.lanes { cards.push(open_lane(folder, before, lane, edit events)) }
-  card_size = before.card_size
-  file.fail_if_changed(
-    () => weave_recording(edit after, edit new_ends, file, name, (lane, file_name, bytes) => {
-      while not cards[lane].store(folder, file_name, bytes, card_size) {
-        events.push(:full(cards[lane].card))
-        cards[lane] = open_card(folder, before, cards[lane].card.next())
-      }
-
-      cards[lane].card
-    })
+  var events: List<Event> = [:added]
+  after = file.fail_if_changed(
+    () => store_recording(folder, before, edit new_ends, file, name, edit events)
   )
-
+  prove after.is_in_order()
   shelf.sync(folder)
   home.save(folder, Saved { catalog: after, ends: new_ends })
   copy_catalog(folder, after)
@@ -63,6 +54,8 @@ pub fn add(folder: Path, source: Path, name: Str) -> List<Event> {
 // Leaves a copy of the catalog on each card that the newest recording went to. The chain ends stay
 // behind, since they'd be on the same card as their neighbors.
 fn copy_catalog(folder: Path, collection: Catalog) {
+  proved require collection.is_in_order()
+
   newest = collection.recordings.last() else return
   var file_on = Map<Card, Text>()
   for batch in collection.batches.filter(each => each.first >= newest.first) {
@@ -72,7 +65,7 @@ fn copy_catalog(folder: Path, collection: Catalog) {
   saved = Saved { catalog: collection, ends: none }
   for card, file_name in file_on {
     card_folder = shelf.folder(folder, card)
-    if not io.exists("{card_folder}/{file_name}") { continue }
+    if not io.exists(shelf.file_path(folder, card, file_name)) { continue }
     if not is_behind(home.load_if_sound(card_folder), collection) {
       io.sync(card_folder)
     } else if shelf.find_mixup(folder, collection, card, shelf.block_files(folder, card)) is none {
@@ -92,48 +85,111 @@ fn digest_of(file: io.File) -> u64 {
   hash.digest()
 }
 
-// Weaves the file a batch at a time. `store` puts one lane's file on a card, and says which.
-fn weave_recording<E>(
-  edit collection: Catalog,
+// Weaves the file and stores it on the cards, a batch at a time. Returns a catalog that lists it.
+fn store_recording(
+  folder: Path,
+  before: Catalog,
   edit ends: Ends,
   file: io.File,
   name: Str,
-  store: fn(lattice.Lane, Str, [u8]) -> Card fails E | io.Error,
-) {
-  size = file.size()
-  block_size = collection.block_size
-  start = collection.knots()
-  end = start + max(size.ceil_div(block_size), 1)  // Even an empty recording has a knot.
-  step = knots_per_batch(collection)
+  edit events: List<Event>,
+) -> Catalog {
+  proved require before.is_in_order()
 
-  var hash = xxh.Xxh64.new()
+  claim if succeeds {
+    result.is_in_order() and before.batches.is_prefix_of(result.batches)
+  }
+
+  // Each new batch has a file on every card that the catalog names for it.
+  claim if succeeds {
+    every batch in result.batches[before.batches.size..] { is_stored(batch, lattice.lanes) }
+  }
+
+  var cards = List<OpenCard>(), drafts = List<Draft>()
+  for lane in 0..lattice.lanes {
+    invariant are_in_lane_order(cards, drafts) and cards.size == lane
+
+    cards.push(open_lane(folder, before, lane, edit events))
+    drafts.push(Draft.new(lane))
+  }
+
+  size = file.size()
+  block_size = before.block_size
+  start = before.knots()
+  end = start + max(size.ceil_div(block_size), 1)  // Even an empty recording has a knot.
+  step = knots_per_batch(before)
+
+  var after = before, hash = xxh.Xxh64.new()
   var buffer = List.filled(min(step, end - start) * block_size, u8(0))
-  var lanes = List.filled(lattice.lanes, List<u8>())
-  for first in start..end by step {
+  while after.knots() < end {
+    invariant are_in_lane_order(cards, drafts) and cards.size == lattice.lanes
+    invariant after.is_in_order() and before.batches.is_prefix_of(after.batches)
+    invariant every batch in after.batches[before.batches.size..] {
+      is_stored(batch, lattice.lanes)
+    }
+
+    first = after.knots()
     offset = (first - start) * block_size
     length = min(size - offset, buffer.size)
     if file.read_at(offset, edit buffer[..length]) < length { fail file.error(:changed) }
     buffer[length..].fill(0)
     hash.add(buffer[..length])
 
-    tag = xxh.xxh64(hash.digest().le_bytes(), collection.batches.last()?.tag else collection.id)
+    tag = xxh.xxh64(hash.digest().le_bytes(), after.batches.last()?.tag else after.id)
     var batch = Batch { first, end: min(first + step, end), tag, cards: [1; lattice.lanes] }
-    for edit lane in lanes { lane.clear() }
-    for knot in batch.first..batch.end {
-      at = (knot - first) * block_size
-      ends.weave(knot, buffer[at..at + block_size], (block, bytes) => {
-        block_file.append(edit lanes[lattice.lane_of(block)], batch, block, bytes)
-      })
-    }
-
-    for lane, bytes in lanes {
-      batch.cards[lane] = store(lane, block_file.name(batch), bytes).number
-    }
-
-    collection.batches.push(batch)
+    weave_batch(edit ends, batch, buffer, block_size, edit drafts)
+    store_batch(folder, before, edit batch, drafts, edit cards, edit events)
+    after.batches.push(batch)
   }
 
-  collection.recordings.push(Recording { name, size, digest: hash.digest(), first: start, end })
+  after.recordings.push(Recording { name, size, digest: hash.digest(), first: start, end })
+  after
+}
+
+// Puts each of a batch's blocks in its lane's draft.
+fn weave_batch(edit ends: Ends, batch: Batch, data: [u8], block_size: Size, edit drafts: [Draft]) {
+  proved require every lane, draft in drafts { draft.lane == lane }
+
+  claim every lane, draft in drafts { draft.lane == lane }
+
+  for edit draft in drafts { draft.clear() }
+  for knot in batch.first..batch.end {
+    at = (knot - batch.first) * block_size
+    ends.weave(knot, data[at..at + block_size], (block, bytes) => {
+      drafts[lattice.lane_of(block)].append(batch, block, bytes)
+    })
+  }
+}
+
+// Stores each draft on its lane's card, or the next that has room, and notes which in the batch.
+fn store_batch(
+  folder: Path,
+  collection: Catalog,
+  edit batch: Batch,
+  drafts: [Draft],
+  edit cards: [OpenCard],
+  edit events: List<Event>,
+) {
+  proved require are_in_lane_order(cards, drafts), cards.size == lattice.lanes
+
+  claim are_in_lane_order(cards, drafts)
+  claim batch == Batch { ..old batch, cards: batch.cards }
+  claim if succeeds { is_stored(batch, lattice.lanes) }
+
+  name = block_file.name(batch)
+  for lane, draft in drafts {
+    invariant are_in_lane_order(cards, drafts) and is_stored(batch, lane)
+    invariant batch == Batch { ..old batch, cards: batch.cards }
+
+    while not cards[lane].store(folder, name, draft, collection.card_size) {
+      invariant are_in_lane_order(cards, drafts)
+
+      events.push(:full(cards[lane].card))
+      cards[lane] = open_card(folder, collection, cards[lane].card.next())
+    }
+
+    batch.cards[lane] = cards[lane].card.number
+  }
 }
 
 // A file never spans two cards, so a batch is kept small enough to waste little at the end of one.
@@ -174,19 +230,43 @@ fn open_card(folder: Path, collection: Catalog, card: Card) -> OpenCard {
 }
 
 // Returns false if the card can't take the file.
-fn OpenCard.store(edit self, folder: Path, name: Str, bytes: [u8], card_size: Size) -> Bool {
+fn OpenCard.store(edit self, folder: Path, name: Str, draft: Draft, card_size: Size) -> Bool {
+  // A block is only written to a card of its own lane.
+  proved require draft.lane == @card.lane
+  claim before io.save_new(path, saved, _) {
+    path == shelf.file_path(folder, old @card, name) and saved == draft.bytes
+  }
+
+  claim @card == old @card
+
+  bytes = draft.bytes
   card_folder = shelf.folder(folder, @card)
+  path = shelf.file_path(folder, @card, name)
   if @files.has(name) {
     // An interrupted add of the same recording got this far.
-    if io.read("{card_folder}/{name}") != bytes { return false }
+    if io.read(path) != bytes { return false }
     io.sync(card_folder)
     return true
   }
 
   if @used + bytes.size > card_size { return false }
   if @files.is_empty() { io.make_folders(card_folder) }
-  io.save_new("{card_folder}/{name}", bytes)
+  io.save_new(path, bytes)
   @files[name] = bytes.size
   @used += bytes.size
   true
+}
+
+spec fn are_in_lane_order(cards: [OpenCard], drafts: [Draft]) -> Bool {
+  cards.size == drafts.size
+    and every lane in 0..cards.size { cards[lane].card.lane == lane and drafts[lane].lane == lane }
+}
+
+// Whether a batch's cards in the first few lanes have taken its file.
+spec fn is_stored(batch: Batch, lanes: Int) -> Bool {
+  every lane in 0..min(lanes, lattice.lanes) {
+    any OpenCard.store(open, _, name, _, _) returned true {
+      open.card == batch.card(lane) and name == block_file.name(batch)
+    }
+  }
 }

@@ -11,16 +11,23 @@ pub const extension = ".blocks"
 // The tag keeps the name apart from any that an interrupted add has left behind.
 pub fn name(batch: Batch) -> Text { "{batch.first.zero_pad(10)}-{batch.tag.hex(16)}{extension}" }
 
-pub inline fn append(edit file: List<u8>, batch: Batch, block: Block, bytes: [u8]) {
-  file.extend(bytes)
-  file.put_le64(checksum(batch, block, bytes))
+// A file that's being put together. A claim in main.stet keeps it to blocks of its own lane.
+pub type Draft { pub readonly lane: Lane, pub readonly bytes: List<u8> }
+
+pub fn Draft.new(lane: Lane) -> Draft { Draft { lane, bytes: [] } }
+
+pub fn Draft.clear(edit self) { @bytes.clear() }
+
+pub inline fn Draft.append(edit self, batch: Batch, block: Block, bytes: [u8]) {
+  @bytes.extend(bytes)
+  @bytes.put_le64(checksum(batch, block, bytes))
 }
 
 // Fills the place of a block that's lost, with a checksum that can't match.
-pub fn append_gap(edit file: List<u8>, batch: Batch, block: Block, block_size: Size) {
+pub fn Draft.append_gap(edit self, batch: Batch, block: Block, block_size: Size) {
   zeros = List.filled(block_size, u8(0))
-  file.extend(zeros)
-  file.put_le64(~checksum(batch, block, zeros))
+  @bytes.extend(zeros)
+  @bytes.put_le64(~checksum(batch, block, zeros))
 }
 
 pub fn size_of(batch: Batch, lane: Lane, block_size: Size) -> Size {

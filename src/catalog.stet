@@ -35,7 +35,12 @@ Saved is Bytes { is_saved = true }
 const lane_letters = "ABCDEFG"
 const file_header = "braid catalog 1\n"
 
-pub fn Card.name(self) -> Text { "{Char(lane_letters[@lane])}{@number}" }
+pub fn Card.name(self) -> Text {
+  // So no two cards share a folder.
+  claim result[0] == 'A' + @lane, result.bytes[1..] == signed_decimal(@number)
+
+  "{Char(lane_letters[@lane])}{@number}"
+}
 
 pub fn Card.next(self) -> Card { Card { lane: @lane, number: @number + 1 } }
 

@@ -53,6 +53,7 @@ pub fn has_spoiled_copy(card_folder: Path, collection: Catalog) -> Bool {
 
 // Replaces the catalog file in the collection's folder or on a card, in one step.
 pub fn save(folder: Path, saved: Saved) {
+  proved require saved.catalog.is_in_order()  // Otherwise it wouldn't read back.
   claim never uses files except [io.save]
   claim before io.save(path, _, _) { path == catalog_path(folder) }
 

@@ -9,10 +9,14 @@ import ./block_file
 import ./catalog { BlockSize, Card, Catalog }
 import ./get { Lost }
 import ./home { Refused }
+import ./lattice
 import ./rebuild { NeedsCards }
 import ./recover
 import ./repair
 import ./shelf { WrongCards }
+
+// A file of blocks is only ever given those of its own lane.
+claim before block_file.Draft.append(draft, _, block, _) { lattice.lane_of(block) == draft.lane }
 
 // Protects a growing collection of recordings with three chains of parity, spread over cards.
 type Command =

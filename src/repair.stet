@@ -67,6 +67,10 @@ fn missing_from(sources: Sources, card: Card) -> List<Block> {
 // The new card is written to one side, so that a half-made one is never taken for the real one.
 // `flaws` counts the old one's missing blocks, and its copy of the catalog if that's spoiled.
 fn replace_card(edit sources: Sources, card: Card, flaws: Size) -> Outcome {
+  claim before put_in_place(_, from, placed) {
+    placed == card and write_blocks(_, card, from) returned _
+  }
+
   folder = copy sources.shelf.home
   draft: Path = "{folder}/draft"
   io.remove_tree(draft)
@@ -89,8 +93,13 @@ fn replace_card(edit sources: Sources, card: Card, flaws: Size) -> Outcome {
 }
 
 fn write_blocks(edit sources: Sources, card: Card, folder: Path) -> Size {
+  // A new card is given only the blocks that belong on it.
+  claim before block_file.Draft.append(_, _, block, _) {
+    (old sources).shelf.catalog.puts_on(card, block)
+  }
+
   collection = copy sources.shelf.catalog
-  var file = List<u8>()
+  var file = block_file.Draft.new(card.lane)
   for batch in collection.batches_on(card) {
     if batch.blocks_in(card.lane).is_empty() {
       io.save("{folder}/{block_file.name(batch)}", [], durable: false)
@@ -103,13 +112,13 @@ fn write_blocks(edit sources: Sources, card: Card, folder: Path) -> Size {
     (block, found) => {
       batch = collection.batch_of(block)
       if found is some(bytes) {
-        block_file.append(edit file, batch, block, bytes)
+        file.append(batch, block, bytes)
       } else {
-        block_file.append_gap(edit file, batch, block, collection.block_size)
+        file.append_gap(batch, block, collection.block_size)
       }
 
-      if file.size == block_file.size_of(batch, card.lane, collection.block_size) {
-        io.save("{folder}/{block_file.name(batch)}", file, durable: false)
+      if file.bytes.size == block_file.size_of(batch, card.lane, collection.block_size) {
+        io.save("{folder}/{block_file.name(batch)}", file.bytes, durable: false)
         file.clear()
       }
     },

@@ -31,6 +31,8 @@ pub fn Mixup.notice(self) -> Text { "the folder {@place.name()} holds card {@hol
 
 pub fn folder(home: Path, card: Card) -> Path { "{home}/cards/{card.name()}" }
 
+pub fn file_path(home: Path, card: Card, name: Str) -> Path { "{folder(home, card)}/{name}" }
+
 // A repair that was killed may have put a card in place without making that durable.
 pub fn sync(home: Path) { io.sync("{home}/cards") }
 
@@ -157,7 +159,7 @@ fn Shelf.read_from_file(edit self, block: Block) -> List<u8>? {
   key = (card, batch.first)
   if not @open_files.has(key) {
     if @open_files.size == max_open_files { @open_files.clear() }
-    @open_files[key] = io.open("{folder(@home, card)}/{block_file.name(batch)}")
+    @open_files[key] = io.open(file_path(@home, card, block_file.name(batch)))
   }
 
   block_file.read_block(@open_files[key], batch, block, @catalog.block_size)
