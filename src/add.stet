@@ -25,6 +25,13 @@ pub fn add(folder: Path, source: Path, name: Str) -> List<Event> {
   claim before io.save_new(_, _, _) { home.save never called }
   claim before home.save(_, _) { io.save_new never failed }
 
+  // It writes to no card's folder that it hasn't found to be free of the wrong card.
+  claim before OpenCard.store(open, to, _, _, _) { to == folder and is_cleared(folder, open.card) }
+  claim before home.save(to, _) { to == folder or is_cleared_path(folder, to) }
+  claim before shelf.find_mixup(at, _, place, files) {
+    last shelf.block_files(at, place) returned listed and identical(listed, files)
+  }
+
   Saved { catalog: before, ends } = home.load(folder)
   file = io.open(source)
   if before.find(name) is some(recording) {
@@ -100,7 +107,10 @@ fn store_recording(
     result.is_in_order() and before.batches.is_prefix_of(result.batches)
   }
 
+  claim before OpenCard.store(open, to, _, _, _) { to == folder and is_cleared(folder, open.card) }
+
   // Each new batch has a file on every card that the catalog names for it.
+  claim if succeeds { io.save_new never failed }
   claim if succeeds {
     every batch in result.batches[before.batches.size..] { is_stored(batch, lattice.lanes) }
   }
@@ -108,6 +118,7 @@ fn store_recording(
   var cards = List<OpenCard>(), drafts = List<Draft>()
   for lane in 0..lattice.lanes {
     invariant are_in_lane_order(cards, drafts) and cards.size == lane
+    invariant every open in cards { is_cleared(folder, open.card) }
 
     cards.push(open_lane(folder, before, lane, edit events))
     drafts.push(Draft.new(lane))
@@ -123,6 +134,7 @@ fn store_recording(
   var buffer = List.filled(min(step, end - start) * block_size, u8(0))
   while after.knots() < end {
     invariant are_in_lane_order(cards, drafts) and cards.size == lattice.lanes
+    invariant every open in cards { is_cleared(folder, open.card) }
     invariant after.is_in_order() and before.batches.is_prefix_of(after.batches)
     invariant every batch in after.batches[before.batches.size..] {
       is_stored(batch, lattice.lanes)
@@ -173,16 +185,32 @@ fn store_batch(
   proved require are_in_lane_order(cards, drafts), cards.size == lattice.lanes
 
   claim are_in_lane_order(cards, drafts)
+  claim every lane, open in cards {
+    open.card == (old cards)[lane].card or is_cleared(folder, open.card)
+  }
+
+  claim before OpenCard.store(open, to, _, _, _) {
+    to == folder
+      and ((any first in old cards { first.card == open.card }) or is_cleared(folder, open.card))
+  }
+
   claim batch == Batch { ..old batch, cards: batch.cards }
   claim if succeeds { is_stored(batch, lattice.lanes) }
 
   name = block_file.name(batch)
   for lane, draft in drafts {
     invariant are_in_lane_order(cards, drafts) and is_stored(batch, lane)
+    invariant every at, open in cards {
+      open.card == (old cards)[at].card or is_cleared(folder, open.card)
+    }
+
     invariant batch == Batch { ..old batch, cards: batch.cards }
 
     while not cards[lane].store(folder, name, draft, collection.card_size) {
       invariant are_in_lane_order(cards, drafts)
+      invariant every at, open in cards {
+        open.card == (old cards)[at].card or is_cleared(folder, open.card)
+      }
 
       events.push(:full(cards[lane].card))
       cards[lane] = open_card(folder, collection, cards[lane].card.next())
@@ -214,6 +242,8 @@ fn open_lane(
 }
 
 fn open_card(folder: Path, collection: Catalog, card: Card) -> OpenCard {
+  claim if succeeds { result.card == card and is_cleared(folder, card) }
+
   files = shelf.block_files(folder, card)
   if shelf.find_mixup(folder, collection, card, files) is some(mixup) {
     fail WrongCards { mixups: [mixup] }
@@ -268,5 +298,15 @@ spec fn is_stored(batch: Batch, lanes: Int) -> Bool {
     any OpenCard.store(open, _, name, _, _) returned true {
       open.card == batch.card(lane) and name == block_file.name(batch)
     }
+  }
+}
+
+spec fn is_cleared(folder: Path, card: Card) -> Bool {
+  shelf.find_mixup(folder, _, card, _) returned none
+}
+
+spec fn is_cleared_path(folder: Path, path: Path) -> Bool {
+  any shelf.folder(at, card) returned found {
+    at == folder and found == path and is_cleared(folder, card)
   }
 }

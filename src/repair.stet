@@ -16,6 +16,12 @@ pub type Outcome = sound | rebuilt(gaps: Size) | beyond_repair
 pub fn repair(edit sources: Sources, cards: [Card], report: fn(Card, Outcome)) -> Bool {
   claim if succeeds { result or rebuild.has_found_a_loss() }
 
+  // It leaves alone a folder that holds the wrong card.
+  claim never uses files except [files.read, shelf.sync, replace_card, report]
+  claim before replace_card(_, card, _) {
+    every mixup in (old sources).shelf.mixups { mixup.place != card }
+  }
+
   mixups = sources.shelf.mixups.filter(mixup => cards.has(mixup.place))
   if not mixups.is_empty() { fail WrongCards { mixups } }
 

@@ -52,13 +52,40 @@ pub fn block_files(home: Path, card: Card) -> Map<Text, Int> {
 //
 // If no block is sound and the disk failed to read some, it could be any card, so this fails.
 pub fn find_mixup(home: Path, collection: Catalog, place: Card, files: Map<Text, Int>) -> Mixup? {
+  // A folder passes only with a sound block of its own, or when no other card's is to be found.
+  claim if succeeds and result is none and not files.is_empty() {
+    (any Probe.finds_block(_, batch, lane) returned true { batch.card(lane) == place })
+      or (every batch in collection.batches {
+        every lane in 0..lattice.lanes {
+          if files.has(block_file.name(batch)) and batch.card(lane) != place {
+            Probe.finds_block(_, batch, lane) returned false
+          }
+        }
+      })
+  }
+
+  claim if succeeds and result is some(mixup) {
+    mixup.place == place
+      and mixup.holds != place
+      and any Probe.finds_block(_, batch, lane) returned true { batch.card(lane) == mixup.holds }
+  }
+
   if files.is_empty() { return none }
   var probe = Probe { folder: folder(home, place), block_size: collection.block_size }
   for batch in collection.batches_on(place) {
     if files.has(block_file.name(batch)) and probe.finds_block(batch, place.lane) { return none }
   }
 
-  for batch in collection.batches.filter(each => files.has(block_file.name(each))) {
+  for at, batch in collection.batches {
+    invariant every earlier in collection.batches[..at] {
+      every lane in 0..lattice.lanes {
+        if files.has(block_file.name(earlier)) and earlier.card(lane) != place {
+          Probe.finds_block(_, earlier, lane) returned false
+        }
+      }
+    }
+
+    if not files.has(block_file.name(batch)) { continue }
     for lane in 0..lattice.lanes {
       holds = batch.card(lane)
       if holds != place and probe.finds_block(batch, lane) { return Mixup { place, holds } }
@@ -73,6 +100,16 @@ type Probe { folder: Path, block_size: Size, disk_failure: io.Error? = none }
 
 // Whether the folder's file for this batch has any sound block of this lane.
 fn Probe.finds_block(edit self, batch: Batch, lane: lattice.Lane) -> Bool {
+  claim if succeeds and result {
+    any block_file.read_block(_, batch_read, block, _) returned some(_) {
+      batch_read == batch and lattice.lane_of(block) == lane
+    }
+  }
+
+  claim if succeeds and not result and @disk_failure is none {
+    every block in batch.blocks_in(lane) { block_file.read_block(_, batch, block, _) returned none }
+  }
+
   file = io.open("{@folder}/{block_file.name(batch)}") catch e {
     @note(e)
     return false
