@@ -15,6 +15,9 @@ pub type Event = added | already_added | full(Card) | away(Card)
 // The card that a lane is filling. Files that an interrupted add left on it count as used.
 type OpenCard { card: Card, files: Map<Text, Int>, used: Int }
 
+// A recording that's being read. The buffer has one batch's data, padded with zeros.
+type Reading { offset: Size, left: Size, buffer: List<u8>, hash: xxh.Xxh64 }
+
 // The caller holds the collection's lock.
 pub fn add(folder: Path, source: Path, name: Str) -> List<Event> {
   // No stored block is changed: `save_new` can't replace a file, and `home.save` only a catalog.
@@ -25,59 +28,120 @@ pub fn add(folder: Path, source: Path, name: Str) -> List<Event> {
   claim before io.save_new(_, _, _) { home.save never called }
   claim before home.save(_, _) { io.save_new never failed }
 
-  // It writes to no card's folder that it hasn't found to be free of the wrong card.
+  // It writes to a card's folder only after looking for another card there, and finding none.
   claim before OpenCard.store(open, to, _, _, _) { to == folder and is_cleared(folder, open.card) }
   claim before home.save(to, _) { to == folder or is_cleared_path(folder, to) }
-  claim before shelf.find_mixup(at, _, place, files) {
-    last shelf.block_files(at, place) returned listed and identical(listed, files)
+  claim never uses shelf.find_mixup except [open_card, leave_copy]
+
+  // Besides what `add_again` and `add_new` read, it reads only the catalog and the recording.
+  claim never uses files except [home.load, io.open, add_again, add_new]
+  claim before home.load(from) { from == folder }
+  claim before add_new(_, _, _, _, _) {
+    every io.open(path) returned _ { path == source }
   }
 
   Saved { catalog: before, ends } = home.load(folder)
   file = io.open(source)
   if before.find(name) is some(recording) {
-    if digest_of(file) != recording.digest {
-      fail Refused {
-        message: "a different recording is called {name}, so rename this one with --as",
-      }
-    }
-
-    io.sync(folder)  // The run that added it may have been killed before it could.
-    copy_catalog(folder, before)
+    add_again(folder, before, file, recording)
     return [:already_added]
   }
 
-  var new_ends = ends else fail Refused { message: "the chain ends are missing. Run recover" }
-  var events: List<Event> = [:added]
+  known_ends = ends else fail Refused { message: "the chain ends are missing. Run recover" }
+  add_new(folder, before, known_ends, file, name)
+}
+
+// Finishes what an earlier add of the same recording may have left undone.
+fn add_again(folder: Path, collection: Catalog, file: io.File, recording: Recording) {
+  proved require collection.is_in_order()
+
+  claim never uses io.save_new
+
+  if digest_of(file) != recording.digest {
+    fail Refused {
+      message: "a different recording is called {recording.name}, so rename this one with --as",
+    }
+  }
+
+  io.sync(folder)  // The run that added it may have been killed before it could.
+  newest = collection.recordings.last() else panic("it has this recording")
+  copy_catalog(folder, collection, collection.batches.filter(batch => batch.first >= newest.first))
+}
+
+fn add_new(
+  folder: Path,
+  before: Catalog,
+  take ends: Ends,
+  file: io.File,
+  name: Str,
+) -> List<Event> {
+  proved require before.is_in_order()
+
+  // It needs only the chain ends. It reads the recording, and the cards that are passed to the
+  // last three functions in this list. None of those is a card that its lane has finished with.
+  claim never uses files except [
+    io.File.fail_if_changed,
+    io.File.size,
+    io.File.read_at,
+    shelf.sync,
+    home.save,
+    open_card,
+    OpenCard.store,
+    leave_copy,
+  ]
+  claim before open_card(_, _, card) { not before.has_finished(card) }
+  claim before OpenCard.store(open, _, _, _, _) { not before.has_finished(open.card) }
+  claim before leave_copy(_, card, _, _) { not before.has_finished(card) }
+
+  // The catalog that's saved lists just what was stored.
+  claim before home.save(_, saved) { has_grown(before, saved.catalog.batches) }
+
+  var new_ends = ends, events: List<Event> = [:added]
   after = file.fail_if_changed(
     () => store_recording(folder, before, edit new_ends, file, name, edit events)
   )
   prove after.is_in_order()
   shelf.sync(folder)
   home.save(folder, Saved { catalog: after, ends: new_ends })
-  copy_catalog(folder, after)
+  copy_catalog(folder, after, after.batches[before.batches.size..])
   events
 }
 
-// Leaves a copy of the catalog on each card that the newest recording went to. The chain ends stay
-// behind, since they'd be on the same card as their neighbors.
-fn copy_catalog(folder: Path, collection: Catalog) {
+// Leaves a copy of the catalog on each card that these batches went to. The chain ends stay behind,
+// since they'd be on the same card as their neighbors.
+fn copy_catalog(folder: Path, collection: Catalog, batches: [Batch]) {
   proved require collection.is_in_order()
 
-  newest = collection.recordings.last() else return
+  claim before leave_copy(_, card, _, _) {
+    any batch in batches { batch.card(card.lane) == card }
+  }
+
   var file_on = Map<Card, Text>()
-  for batch in collection.batches.filter(each => each.first >= newest.first) {
+  for batch in batches {
+    invariant every card, _ in file_on {
+      any each in batches { each.card(card.lane) == card }
+    }
+
     for lane in 0..lattice.lanes { file_on[batch.card(lane)] = block_file.name(batch) }
   }
 
   saved = Saved { catalog: collection, ends: none }
-  for card, file_name in file_on {
-    card_folder = shelf.folder(folder, card)
-    if not io.exists(shelf.file_path(folder, card, file_name)) { continue }
-    if not is_behind(home.load_if_sound(card_folder), collection) {
-      io.sync(card_folder)
-    } else if shelf.find_mixup(folder, collection, card, shelf.block_files(folder, card)) is none {
-      home.save(card_folder, saved)
-    }
+  for card, file_name in file_on { leave_copy(folder, card, file_name, saved) }
+}
+
+// Passes over a card that isn't at hand, which is one without this file of blocks.
+fn leave_copy(folder: Path, card: Card, file_name: Str, saved: Saved) {
+  proved require saved.catalog.is_in_order()
+
+  claim before shelf.folder(_, named) { named == card }
+  claim before shelf.find_mixup(at, _, place, listed) { are_its_files(at, place, listed) }
+
+  card_folder = shelf.folder(folder, card)
+  if not io.exists(shelf.file_path(folder, card, file_name)) { return }
+  if not is_behind(home.load_if_sound(card_folder), saved.catalog) {
+    io.sync(card_folder)
+  } else if shelf.find_mixup(folder, saved.catalog, card, shelf.block_files(folder, card)) is none {
+    home.save(card_folder, saved)
   }
 }
 
@@ -103,66 +167,90 @@ fn store_recording(
 ) -> Catalog {
   proved require before.is_in_order()
 
-  claim if succeeds {
-    result.is_in_order() and before.batches.is_prefix_of(result.batches)
+  claim before open_card(_, _, card) { not before.has_finished(card) }
+  claim before OpenCard.store(open, to, _, _, _) {
+    to == folder and may_use(folder, before, open.card)
   }
 
-  claim before OpenCard.store(open, to, _, _, _) { to == folder and is_cleared(folder, open.card) }
+  claim if succeeds { io.save_new never failed }
 
   // Each new batch has a file on every card that the catalog names for it.
-  claim if succeeds { io.save_new never failed }
-  claim if succeeds {
-    every batch in result.batches[before.batches.size..] { is_stored(batch, lattice.lanes) }
-  }
+  claim if succeeds { result.is_in_order() and has_grown(before, result.batches) }
 
-  var cards = List<OpenCard>(), drafts = List<Draft>()
-  for lane in 0..lattice.lanes {
-    invariant are_in_lane_order(cards, drafts) and cards.size == lane
-    invariant every open in cards { is_cleared(folder, open.card) }
-
-    cards.push(open_lane(folder, before, lane, edit events))
-    drafts.push(Draft.new(lane))
-  }
-
-  size = file.size()
-  block_size = before.block_size
-  start = before.knots()
-  end = start + max(size.ceil_div(block_size), 1)  // Even an empty recording has a knot.
-  step = knots_per_batch(before)
-
-  var after = before, hash = xxh.Xxh64.new()
-  var buffer = List.filled(min(step, end - start) * block_size, u8(0))
+  var cards = open_lanes(folder, before, edit events)
+  var drafts = List.filled_by(lattice.lanes, lane => Draft.new(lane))
+  var reading = Reading.start(file, before), after = before
+  size = reading.left
+  end = before.knots() + count_knots(size, before.block_size)
   while after.knots() < end {
-    invariant are_in_lane_order(cards, drafts) and cards.size == lattice.lanes
-    invariant every open in cards { is_cleared(folder, open.card) }
-    invariant after.is_in_order() and before.batches.is_prefix_of(after.batches)
-    invariant every batch in after.batches[before.batches.size..] {
-      is_stored(batch, lattice.lanes)
-    }
+    invariant has_card_per_lane(cards) and has_draft_per_lane(drafts)
+    invariant every open in cards { may_use(folder, before, open.card) }
+    invariant after.is_in_order() and has_grown(before, after.batches)
+    invariant io.save_new never failed
 
-    first = after.knots()
-    offset = (first - start) * block_size
-    length = min(size - offset, buffer.size)
-    if file.read_at(offset, edit buffer[..length]) < length { fail file.error(:changed) }
-    buffer[length..].fill(0)
-    hash.add(buffer[..length])
-
-    tag = xxh.xxh64(hash.digest().le_bytes(), after.batches.last()?.tag else after.id)
-    var batch = Batch { first, end: min(first + step, end), tag, cards: [1; lattice.lanes] }
-    weave_batch(edit ends, batch, buffer, block_size, edit drafts)
+    var batch = reading.next_batch(file, after)
+    weave_batch(edit ends, batch, reading.buffer, before.block_size, edit drafts)
     store_batch(folder, before, edit batch, drafts, edit cards, edit events)
+    prove avoids_finished_cards(before, batch)
     after.batches.push(batch)
   }
 
-  after.recordings.push(Recording { name, size, digest: hash.digest(), first: start, end })
+  after.recordings.push(Recording {
+    name,
+    size,
+    digest: reading.hash.digest(),
+    first: before.knots(),
+    end,
+  })
+
   after
 }
 
-// Puts each of a batch's blocks in its lane's draft.
-fn weave_batch(edit ends: Ends, batch: Batch, data: [u8], block_size: Size, edit drafts: [Draft]) {
-  proved require every lane, draft in drafts { draft.lane == lane }
+// Even an empty recording has a knot.
+fn count_knots(bytes: Size, block_size: catalog.BlockSize) -> Size {
+  max(bytes.ceil_div(block_size), 1)
+}
 
-  claim every lane, draft in drafts { draft.lane == lane }
+fn Reading.start(file: io.File, collection: Catalog) -> Reading {
+  size = file.size()
+  knots = min(knots_per_batch(collection), count_knots(size, collection.block_size))
+  Reading {
+    offset: 0,
+    left: size,
+    buffer: List.filled(knots * collection.block_size, u8(0)),
+    hash: xxh.Xxh64.new(),
+  }
+}
+
+// Reads the data of the batch that comes after the catalog's last. Its cards aren't chosen yet.
+fn Reading.next_batch(edit self, file: io.File, collection: Catalog) -> Batch {
+  claim if succeeds {
+    result.first == collection.knots() and result.first < result.end
+  }
+
+  length = min(@left, @buffer.size)
+  if file.read_at(@offset, edit @buffer[..length]) < length { fail file.error(:changed) }
+  @buffer[length..].fill(0)
+  @hash.add(@buffer[..length])
+  @offset += length
+  @left -= length
+
+  first = collection.knots()
+  tag = xxh.xxh64(@hash.digest().le_bytes(), collection.batches.last()?.tag else collection.id)
+  Batch {
+    first,
+    end: first + count_knots(length, collection.block_size),
+    tag,
+    cards: [1; lattice.lanes],
+  }
+}
+
+// Puts each of a batch's blocks in its lane's draft.
+fn weave_batch(edit ends: Ends, batch: Batch, data: [u8], block_size: Size, edit drafts: [Draft])
+    uses nothing {
+  proved require has_draft_per_lane(drafts)
+
+  claim has_draft_per_lane(drafts)
 
   for edit draft in drafts { draft.clear() }
   for knot in batch.first..batch.end {
@@ -182,35 +270,32 @@ fn store_batch(
   edit cards: [OpenCard],
   edit events: List<Event>,
 ) {
-  proved require are_in_lane_order(cards, drafts), cards.size == lattice.lanes
+  proved require has_card_per_lane(cards), has_draft_per_lane(drafts)
 
-  claim are_in_lane_order(cards, drafts)
-  claim every lane, open in cards {
-    open.card == (old cards)[lane].card or is_cleared(folder, open.card)
-  }
-
+  claim before open_card(_, _, card) { card.number > (old cards)[card.lane].card.number }
   claim before OpenCard.store(open, to, _, _, _) {
-    to == folder
-      and ((any first in old cards { first.card == open.card }) or is_cleared(folder, open.card))
+    to == folder and is_same_or_later(folder, open.card, old cards)
   }
 
+  claim has_card_per_lane(cards)
+  claim every open in cards { is_same_or_later(folder, open.card, old cards) }
   claim batch == Batch { ..old batch, cards: batch.cards }
-  claim if succeeds { is_stored(batch, lattice.lanes) }
+  claim if succeeds { is_stored(batch, lattice.lanes) and io.save_new never failed }
+  claim if succeeds {
+    every lane in 0..lattice.lanes { batch.card(lane) == cards[lane].card }
+  }
 
   name = block_file.name(batch)
   for lane, draft in drafts {
-    invariant are_in_lane_order(cards, drafts) and is_stored(batch, lane)
-    invariant every at, open in cards {
-      open.card == (old cards)[at].card or is_cleared(folder, open.card)
-    }
-
+    invariant has_card_per_lane(cards) and is_stored(batch, lane)
+    invariant every open in cards { is_same_or_later(folder, open.card, old cards) }
+    invariant every at in 0..lane { batch.card(at) == cards[at].card }
     invariant batch == Batch { ..old batch, cards: batch.cards }
 
     while not cards[lane].store(folder, name, draft, collection.card_size) {
-      invariant are_in_lane_order(cards, drafts)
-      invariant every at, open in cards {
-        open.card == (old cards)[at].card or is_cleared(folder, open.card)
-      }
+      invariant has_card_per_lane(cards)
+      invariant every open in cards { is_same_or_later(folder, open.card, old cards) }
+      invariant every at in 0..lane { batch.card(at) == cards[at].card }
 
       events.push(:full(cards[lane].card))
       cards[lane] = open_card(folder, collection, cards[lane].card.next())
@@ -224,6 +309,26 @@ fn store_batch(
 fn knots_per_batch(collection: Catalog) -> Size {
   bytes = min(catalog.max_batch_bytes, collection.card_size / 8)
   max(bytes / (collection.block_size + block_file.checksum_size), 1)
+}
+
+fn open_lanes(folder: Path, collection: Catalog, edit events: List<Event>) -> List<OpenCard> {
+  claim before open_card(_, _, card) { not collection.has_finished(card) }
+  claim if succeeds { has_card_per_lane(result) }
+  claim if succeeds {
+    every open in result { may_use(folder, collection, open.card) }
+  }
+
+  var cards = List<OpenCard>()
+  for lane in 0..lattice.lanes {
+    invariant cards.size == lane
+    invariant every at, open in cards {
+      open.card.lane == at and may_use(folder, collection, open.card)
+    }
+
+    cards.push(open_lane(folder, collection, lane, edit events))
+  }
+
+  cards
 }
 
 // Only a lane's newest card is ever added to. If that isn't at hand, the next one takes over.
@@ -243,6 +348,8 @@ fn open_lane(
 
 fn open_card(folder: Path, collection: Catalog, card: Card) -> OpenCard {
   claim if succeeds { result.card == card and is_cleared(folder, card) }
+  claim before shelf.folder(_, named) { named == card }
+  claim before shelf.find_mixup(at, _, place, listed) { are_its_files(at, place, listed) }
 
   files = shelf.block_files(folder, card)
   if shelf.find_mixup(folder, collection, card, files) is some(mixup) {
@@ -267,7 +374,13 @@ fn OpenCard.store(edit self, folder: Path, name: Str, draft: Draft, card_size: S
     path == shelf.file_path(folder, old @card, name) and saved == draft.bytes
   }
 
+  claim before io.read(path, _) { path == shelf.file_path(folder, old @card, name) }
   claim @card == old @card
+
+  // It says that the card has the file only once it's been written, or read back.
+  claim if succeeds and result {
+    io.save_new returned _ or any io.read(_, _) returned found { found == draft.bytes }
+  }
 
   bytes = draft.bytes
   card_folder = shelf.folder(folder, @card)
@@ -287,9 +400,14 @@ fn OpenCard.store(edit self, folder: Path, name: Str, draft: Draft, card_size: S
   true
 }
 
-spec fn are_in_lane_order(cards: [OpenCard], drafts: [Draft]) -> Bool {
-  cards.size == drafts.size
-    and every lane in 0..cards.size { cards[lane].card.lane == lane and drafts[lane].lane == lane }
+// The rest of this file has the terms that its claims use.
+
+spec fn has_card_per_lane(cards: [OpenCard]) -> Bool {
+  cards.size == lattice.lanes and every lane in 0..cards.size { cards[lane].card.lane == lane }
+}
+
+spec fn has_draft_per_lane(drafts: [Draft]) -> Bool {
+  drafts.size == lattice.lanes and every lane in 0..drafts.size { drafts[lane].lane == lane }
 }
 
 // Whether a batch's cards in the first few lanes have taken its file.
@@ -301,6 +419,28 @@ spec fn is_stored(batch: Batch, lanes: Int) -> Bool {
   }
 }
 
+// Whether these are a catalog's batches, and then only new ones that have been stored.
+spec fn has_grown(before: Catalog, batches: [Batch]) -> Bool {
+  before.batches.is_prefix_of(batches) and every at in before.batches.size..batches.size {
+    is_stored(batches[at], lattice.lanes) and avoids_finished_cards(before, batches[at])
+  }
+}
+
+spec fn avoids_finished_cards(before: Catalog, batch: Batch) -> Bool {
+  every lane in 0..lattice.lanes { not before.has_finished(batch.card(lane)) }
+}
+
+spec fn may_use(folder: Path, collection: Catalog, card: Card) -> Bool {
+  is_cleared(folder, card) and not collection.has_finished(card)
+}
+
+// Whether this is the card that its lane had open, or a later one that has been cleared since.
+spec fn is_same_or_later(folder: Path, card: Card, cards: [OpenCard]) -> Bool {
+  cards.get(card.lane) is some(open)
+    and (card == open.card or (card.number > open.card.number and is_cleared(folder, card)))
+}
+
+// Whether a card's folder has been looked at, and wasn't found to hold another.
 spec fn is_cleared(folder: Path, card: Card) -> Bool {
   shelf.find_mixup(folder, _, card, _) returned none
 }
@@ -309,4 +449,8 @@ spec fn is_cleared_path(folder: Path, path: Path) -> Bool {
   any shelf.folder(at, card) returned found {
     at == folder and found == path and is_cleared(folder, card)
   }
+}
+
+spec fn are_its_files(folder: Path, card: Card, files: Map<Text, Int>) -> Bool {
+  last shelf.block_files(folder, card) returned listed and identical(listed, files)
 }

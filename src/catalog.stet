@@ -155,6 +155,11 @@ pub spec fn Catalog.puts_on(self, card: Card, block: Block) -> Bool {
     and any batch in @batches { batch.spans(block) and batch.cards[card.lane] == card.number }
 }
 
+// Whether a card's lane has gone on to a later one.
+pub spec fn Catalog.has_finished(self, card: Card) -> Bool {
+  @batches.last() is some(last) and card.number < last.cards[card.lane]
+}
+
 pub proof fn batches_are_in_order(collection: Catalog) {
   claim if collection.is_in_order() {
     every later in 0..collection.batches.size {
