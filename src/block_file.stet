@@ -46,6 +46,12 @@ fn size_before(batch: Batch, lane: Lane, knot: Size, block_size: Size) -> Size {
 
 // Returns none if the file ends too soon, or the block doesn't match its checksum.
 pub fn read_block(file: io.File, batch: Batch, block: Block, block_size: Size) -> List<u8>? {
+  claim if succeeds and result is some(bytes) {
+    any io.File.read_exact(_, _, _) returned some(found) {
+      found[..block_size] == bytes and found.le64(block_size) == checksum(batch, block, bytes)
+    }
+  }
+
   size = block_size + checksum_size
   var bytes = try file.read_exact(end_of(batch, block, block_size) - size, size)
   if bytes.load_le64(block_size) != checksum(batch, block, bytes[..block_size]) { return none }

@@ -94,6 +94,8 @@ pub fn Catalog.cards(self) -> List<Card> {
     result.has(card) == any batch in @batches { batch.card(card.lane) == card }
   }
 
+  claim every later in 0..result.size { not result[..later].has(result[later]) }
+
   var cards = Set<Card>()
   for at, batch in @batches {
     invariant every card: Card {

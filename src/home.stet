@@ -42,6 +42,11 @@ pub fn load_if_sound(folder: Path) -> Saved? {
 // Whether a card has a catalog file that's of no use to this collection. An interrupted add can
 // leave one that's older, or none, so neither is damage.
 pub fn has_spoiled_copy(card_folder: Path, collection: Catalog) -> Bool {
+  claim if succeeds and not result {
+    io.read failed io.Error { reason: :missing, .. }
+      or any catalog.decode(_) returned some(saved) { saved.catalog.id == collection.id }
+  }
+
   file = io.read(catalog_path(card_folder)) catch e {
     if e.reason is not :other | :missing { fail e }
     return e.reason is :other

@@ -168,19 +168,16 @@ fn check(folder: Path) -> Exit {
     }
 
     if not cards.at_hand.has(card) { continue }
-    blocks = cards.catalog.blocks_on(card)
-    damaged = cards.count_damaged(blocks)
-    if damaged > 0 {
-      Console.print(
-        "{card.name()} is damaged: {damaged} of {count_blocks(blocks.size)} can't be read"
-      )
-      exit = :damaged
-    } else if home.has_spoiled_copy(shelf.folder(folder, card), cards.catalog) {
-      Console.print("{card.name()} is damaged: its copy of the catalog can't be read")
-      exit = :damaged
-    } else {
-      Console.print("{card.name()} is sound")
-    }
+    condition = cards.examine(card)
+    if condition is not :sound { exit = :damaged }
+    Console.print(match condition {
+      :sound => "{card.name()} is sound"
+      :damaged(count) => {
+        all = count_blocks(cards.catalog.blocks_on(card).size)
+        "{card.name()} is damaged: {count} of {all} can't be read"
+      }
+      :spoiled_copy => "{card.name()} is damaged: its copy of the catalog can't be read"
+    })
   }
 
   exit

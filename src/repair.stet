@@ -16,6 +16,15 @@ pub type Outcome = sound | rebuilt(gaps: Size) | beyond_repair
 pub fn repair(edit sources: Sources, cards: [Card], report: fn(Card, Outcome)) -> Bool {
   claim if succeeds { result or rebuild.has_found_a_loss() }
 
+  // It reads all of a card before it judges it.
+  claim before repair_card(_, card, _) {
+    any shelf.Shelf.count_damaged(_, blocks) returned _ {
+      every block: Block {
+        blocks.has(block) == (old sources).shelf.catalog.puts_on(card, block)
+      }
+    }
+  }
+
   // It leaves alone a folder that holds the wrong card.
   claim never uses files except [files.read, shelf.sync, replace_card, report]
   claim before replace_card(_, card, _) {
@@ -49,6 +58,14 @@ pub fn repair(edit sources: Sources, cards: [Card], report: fn(Card, Outcome)) -
 fn repair_card(edit sources: Sources, card: Card, lost: Set<Block>) -> Outcome {
   claim if succeeds and result is not :sound | :rebuilt(0) {
     not lost.is_empty() or rebuild.has_found_a_loss()
+  }
+
+  // A card is called sound only if none of its blocks is crossed off, and its copy isn't spoiled.
+  claim if succeeds and result is :sound {
+    shelf.has_sound_copy(sources.shelf.home, card)
+      and every block in 0..sources.shelf.on_card.size {
+        if sources.shelf.catalog.puts_on(card, block) { sources.shelf.on_card[block] }
+      }
   }
 
   absent = missing_from(sources, card)

@@ -2,6 +2,7 @@
 import io
 import ./block_file
 import ./catalog { Batch, Card, Catalog }
+import ./home { has_spoiled_copy }
 import ./lattice { Block }
 
 // Reading goes through a few files at a time, so this many save nearly every open.
@@ -20,6 +21,14 @@ pub type Shelf {
 }
   claim @catalog.is_in_order()
   claim @on_card.size == 4 * @catalog.knots()
+  // A block that's been crossed off stays so.
+  claim every method {
+    @on_card.size == old @on_card.size and every block in 0..@on_card.size {
+      if @on_card[block] { (old @on_card)[block] }
+    }
+  }
+
+pub type Condition = sound | damaged(blocks: Size) | spoiled_copy
 
 // The folder that's named for `place` has a sound block of the card `holds`, and none of its own.
 pub data Mixup { place: Card, holds: Card }
@@ -140,9 +149,28 @@ fn is_damage(failure: io.Error) -> Bool { failure.reason is :other | :missing }
 pub fn survey(home: Path, take collection: Catalog) -> Shelf {
   proved require collection.is_in_order()
 
+  // A card is at hand only if its folder was looked at, and wasn't found to hold another.
+  claim if succeeds {
+    every card in result.at_hand { find_mixup(place: card) called }
+  }
+
+  claim if succeeds {
+    every find_mixup(_, _, place, _) returned found {
+      if found is some(mixup) { result.mixups.has(mixup) and not result.at_hand.has(place) }
+    }
+  }
+
   var at_hand = Set<Card>(), on_card = List.filled(collection.knots() * lattice.roles, false)
   var mixups = List<Mixup>()
-  for card in collection.cards() {
+  cards = collection.cards()
+  for at, card in cards {
+    invariant every here in at_hand { cards[..at].has(here) and find_mixup(place: here) called }
+    invariant every find_mixup(_, _, place, _) returned found {
+      if found is some(mixup) {
+        cards[..at].has(place) and mixups.has(mixup) and not at_hand.has(place)
+      }
+    }
+
     files = block_files(home, card)
     if files.is_empty() { continue }
     found = find_mixup(home, collection, card, files) catch e {
@@ -152,19 +180,32 @@ pub fn survey(home: Path, take collection: Catalog) -> Shelf {
 
     if found is some(mixup) {
       mixups.push(mixup)
-      continue
-    }
-
-    for batch in collection.batches_on(card) {
-      size = files.get(block_file.name(batch)) else continue
+    } else if mark_blocks(collection, card, files, edit on_card) {
       at_hand.add(card)
-      for block in batch.blocks_in(card.lane) {
-        on_card[block] = block_file.end_of(batch, block, collection.block_size) <= size
-      }
     }
   }
 
   Shelf { home, catalog: collection, at_hand, mixups, on_card, open_files: Map() }
+}
+
+// Marks the blocks that a card's files are long enough for. Returns false if none of them is its
+// own.
+fn mark_blocks(
+  collection: Catalog,
+  card: Card,
+  files: Map<Text, Int>,
+  edit on_card: [Bool],
+) -> Bool {
+  var has_file = false
+  for batch in collection.batches_on(card) {
+    size = files.get(block_file.name(batch)) else continue
+    has_file = true
+    for block in batch.blocks_in(card.lane) {
+      on_card[block] = block_file.end_of(batch, block, collection.block_size) <= size
+    }
+  }
+
+  has_file
 }
 
 pub fn Shelf.mixup_at(self, place: Card) -> Mixup? {
@@ -173,6 +214,14 @@ pub fn Shelf.mixup_at(self, place: Card) -> Mixup? {
 
 // Returns none, and crosses the block off, if it's damaged.
 pub fn Shelf.read(edit self, block: Block) -> List<u8>? {
+  // It crosses off no other block, and leaves this one only if it reads back.
+  claim every other in 0..@on_card.size {
+    other == block or @on_card[other] == (old @on_card)[other]
+  }
+
+  claim if succeeds { @on_card[block] == (result is not none) }
+  claim if succeeds and result is not none { has_read_back(block) }
+
   if not @on_card[block] { return none }
   bytes = @read_from_file(block) catch e {
     if not is_damage(e) { fail e }
@@ -185,9 +234,38 @@ pub fn Shelf.read(edit self, block: Block) -> List<u8>? {
 
 // Reads these blocks, and returns how many of them are damaged or missing.
 pub fn Shelf.count_damaged(edit self, blocks: [Block]) -> Size {
-  var damaged = 0
-  for block in blocks { damaged += Int(@read(block) is none) }
+  claim if succeeds {
+    every block in blocks { not @on_card[block] or has_read_back(block) }
+  }
+
+  claim if succeeds and result == 0 {
+    every block in blocks { has_read_back(block) }
+  }
+
+  var damaged: Size = 0
+  for at, block in blocks {
+    invariant every done in blocks[..at] {
+      done < @on_card.size and ((damaged > 0 and not @on_card[done]) or has_read_back(done))
+    }
+
+    damaged += Int(@read(block) is none)
+  }
+
   damaged
+}
+
+// Reads the whole of a card that's at hand.
+pub fn Shelf.examine(edit self, card: Card) -> Condition {
+  // A card that's called sound has no spoiled block or catalog.
+  claim if succeeds and result is :sound {
+    has_sound_copy(@home, card) and every block: Block {
+      if @catalog.puts_on(card, block) { has_read_back(block) }
+    }
+  }
+
+  damaged = @count_damaged(@catalog.blocks_on(card))
+  if damaged > 0 { return :damaged(damaged) }
+  if has_spoiled_copy(folder(@home, card), @catalog) { :spoiled_copy } else { :sound }
 }
 
 fn Shelf.read_from_file(edit self, block: Block) -> List<u8>? {
@@ -200,4 +278,12 @@ fn Shelf.read_from_file(edit self, block: Block) -> List<u8>? {
   }
 
   block_file.read_block(@open_files[key], batch, block, @catalog.block_size)
+}
+
+spec fn has_read_back(block: Block) -> Bool {
+  block_file.read_block(_, _, block, _) returned some(_)
+}
+
+pub spec fn has_sound_copy(home: Path, card: Card) -> Bool {
+  any has_spoiled_copy(path, _) returned false { folder(home, card) returned path }
 }
