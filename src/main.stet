@@ -8,6 +8,7 @@ import ./add
 import ./block_file
 import ./catalog { BlockSize, Card, Catalog }
 import ./get { Lost }
+import ./holding
 import ./home { Refused }
 import ./lattice
 import ./rebuild { NeedsCards }
@@ -110,12 +111,12 @@ fn add_recordings(folder: Path, files: Files, options: Add) -> Exit {
 
 fn file_name(path: Str) -> Str { path.cut_last('/').1 else path }
 
-fn get_recording(folder: Path, name: Str, out: Path, options: Get) -> Exit {
+fn get_recording(folder: Path, name: Str, out: Path, options: Get, memory: Size) -> Exit {
   _lock = home.lock(folder)
   saved = home.load(folder)
   recording = copy saved.catalog.find(name)
     else fail Refused { message: "no recording is called {name}" }
-  var sources = rebuild.gather(folder, saved, named_cards(saved.catalog, options.lost))
+  var sources = rebuild.gather(folder, saved, named_cards(saved.catalog, options.lost), memory)
   gaps = get.write(edit sources, recording, out, options.partial) catch Lost(lost) {
     Console.print("{count_blocks(lost.count)} can't be rebuilt. --partial writes the rest")
     return :lost
@@ -183,11 +184,11 @@ fn check(folder: Path) -> Exit {
   exit
 }
 
-fn repair_cards(folder: Path, names: [Text]) -> Exit {
+fn repair_cards(folder: Path, names: [Text], memory: Size) -> Exit {
   _lock = home.lock(folder)
   saved = home.load(folder)
   cards = named_cards(saved.catalog, names)
-  var sources = rebuild.gather(folder, saved, cards)
+  var sources = rebuild.gather(folder, saved, cards, memory)
   is_whole = repair.repair(edit sources, cards, (card, outcome) => {
     Console.print(match outcome {
       :sound => "{card.name()} is sound"
@@ -205,31 +206,33 @@ fn repair_cards(folder: Path, names: [Text]) -> Exit {
   :lost
 }
 
-fn recover_collection(folder: Path, options: Recover) -> Exit {
+fn recover_collection(folder: Path, options: Recover, memory: Size) -> Exit {
   _lock = home.lock(folder)
   saved = recover.restore_catalog(folder)
   if saved.catalog.recordings.last() is some(newest) {
     Console.print("the catalog goes up to {printf.replace_control_chars(newest.name)}")
   }
 
-  if recover.restore_ends(folder, saved, named_cards(saved.catalog, options.lost)) { return :done }
+  lost_cards = named_cards(saved.catalog, options.lost)
+  if recover.restore_ends(folder, saved, lost_cards, memory) { return :done }
   Console.print("the chain ends are lost, so start a new collection for new recordings")
   :lost
 }
 
-fn run(command: Command) -> Exit {
+fn run(command: Command, memory: Size) -> Exit {
   // No command reports a loss unless a block that it wanted is out of reach of every chain.
   claim if succeeds and result is :lost { rebuild.has_found_a_loss() }
 
   match command {
     :init(folder, options) => init(folder.path(), options)
     :add(folder, files, options) => add_recordings(folder.path(), files, options)
-    :get(folder, name, out, options) => get_recording(folder.path(), name, out.path(), options)
+    :get(folder, name, out, options) =>
+      get_recording(folder.path(), name, out.path(), options, memory)
     :list(folder) => list(folder.path())
     :cards(folder) => list_cards(folder.path())
     :check(folder) => check(folder.path())
-    :repair(folder, cards) => repair_cards(folder.path(), cards)
-    :recover(folder, options) => recover_collection(folder.path(), options)
+    :repair(folder, cards) => repair_cards(folder.path(), cards, memory)
+    :recover(folder, options) => recover_collection(folder.path(), options, memory)
   }
 }
 
@@ -237,9 +240,12 @@ fn report(exit: Exit, message: Str) -> u8 {
   io.report(exit.code, "braid: {system.unquoted_line(message)}")
 }
 
-fn main() -> u8 {
+fn main() -> u8 { run_with_memory(holding.usual_memory) }
+
+// `memory` is how many bytes of rebuilt blocks can be held before they go to the scratch file.
+pub fn run_with_memory(memory: Size) -> u8 {
   command = cli.read<Command>("braid") catch e { return cli.report(e) }
-  exit = run(command) catch e {
+  exit = run(command, memory) catch e {
     return match e {
       BadUsage(usage) => report(:bad_usage, usage.message)
       NeedsCards(needs) => {

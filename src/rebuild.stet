@@ -18,10 +18,17 @@ data Damaged { block: Block }
 // `gaps` counts the blocks that were delivered as lost.
 type Progress { delivered: Size = 0, gaps: Size = 0 }
 
-pub type Sources { pub shelf: Shelf, ends: Ends?, away: List<Card>, suspects: Set<Card> = Set() }
+pub type Sources {
+  pub shelf: Shelf,
+  ends: Ends?,
+  away: List<Card>,
+  memory: Size,
+  suspects: Set<Card> = Set(),
+}
 
-// Any card that's neither at hand nor among `lost_cards` may be asked for.
-pub fn gather(home: Path, take saved: Saved, lost_cards: [Card]) -> Sources {
+// Any card that's neither at hand nor among `lost_cards` may be asked for. Up to `memory`
+// bytes of rebuilt blocks are held in memory.
+pub fn gather(home: Path, take saved: Saved, lost_cards: [Card], memory: Size) -> Sources {
   proved require saved.catalog.is_in_order()
 
   // A card that isn't here is away, until it's named as lost.
@@ -37,7 +44,7 @@ pub fn gather(home: Path, take saved: Saved, lost_cards: [Card]) -> Sources {
   cards = shelf.survey(home, saved.catalog)
   away =
     cards.catalog.cards().filter(card => not cards.at_hand.has(card) and not lost_cards.has(card))
-  Sources { shelf: cards, ends: saved.ends, away }
+  Sources { shelf: cards, ends: saved.ends, away, memory }
 }
 
 // Passes each wanted block to `deliver` in turn, or none for one that's lost. `on_lost` hears first
@@ -151,7 +158,7 @@ fn Sources.follow(
     }
   }
 
-  var held = Holding.new(@shelf.home, @shelf.catalog.block_size, holding.usual_memory, use_counts)
+  var held = Holding.new(@shelf.home, @shelf.catalog.block_size, @memory, use_counts)
   for at, step in steps {
     invariant every done: Block {
       if steps[..at].has(:rebuild(done)) { Holding.keep(block: done) returned _ }

@@ -1,0 +1,81 @@
+// What happens when rebuilt blocks don't fit in memory.
+import io
+import random
+import server/scenarios { check_all_or_nothing, main_host, remove_file, run_command, write_file }
+import ./main { run_with_memory }
+import ./scenes {
+  add_noise, cards_at_hand, contents, expect_back, files_in, ok, put_away, refusal,
+  start_collection,
+}
+
+fn with_room_for(blocks: Size, scene: fn()) {
+  scenarios.run(() => run_with_memory(blocks * 8), autostart: false, scene)
+}
+
+// Leaves only the lanes D and G, from which a repair runs backward and holds the most blocks.
+fn lose_five_lanes() {
+  put_away(cards_at_hand().filter(card => card[0] is not 'D' | 'G'))
+}
+
+// A command removes this file when it first needs one, which shows that it did.
+fn leave_old_scratch_file() { write_file("q/scratch", "left by a run that was killed") }
+
+test "get, repair and recover each reach the scratch file, and stop if it can't be made"
+    with scenarios {
+  with_room_for(2, () => {
+    start_collection()
+    _ = add_noise("a", 28 * 8)
+    lose_five_lanes()
+    command = each("get q a out", "repair q A1", "recover q")
+    if command == "recover q" { write_file("q/catalog", contents("q/cards/D1/catalog")) }
+    main_host().run_function(() => io.make_folders("q/scratch"))
+
+    before = files_in("")
+    result = run_command(command)
+    expect (result.exit_code, result.stderr) == (1, refusal("q/scratch: it's a folder").stderr)
+    expect files_in("") == before
+  })
+}
+
+test "a recording and its cards come back through the scratch file" (seed: u32, size: u8)
+    with scenarios {
+  with_room_for(2, () => {
+    start_collection()
+    _ = add_noise("a", 100 + Int(size))
+    before = files_in("q/")
+    var letters = "ABCDEFG".char_list(), rng = random.new(seed)
+    rng.shuffle(edit letters)
+    lost = cards_at_hand().filter(card => letters[..5].has(Char(card[0])))
+    put_away(lost)
+
+    leave_old_scratch_file()
+    expect_back("a")
+    expect ok("repair q {lost.join(" ")}").count("rebuilt") == lost.size
+    expect files_in("q/") == before
+  })
+}
+
+test "the chain ends come back through the scratch file" with scenarios {
+  with_room_for(0, () => {
+    start_collection()
+    _ = add_noise("a", 28 * 8)
+    put_away(["A1", "B1", "C1"])
+    before = files_in("q/")
+    remove_file("q/catalog")
+    leave_old_scratch_file()
+    _ = ok("recover q")
+    expect files_in("q/") == before
+  })
+}
+
+test "a repair that uses the scratch file happens completely or not at all" with scenarios {
+  set_time_limit(300s)
+  with_room_for(1, () => {
+    _ = ok("init q --block-size 8")
+    _ = add_noise("a", 7 * 8)
+    lose_five_lanes()
+    leave_old_scratch_file()
+    check_all_or_nothing("repair q A1", reads: ["check q"])
+    expect not files_in("q/").has("q/scratch")
+  })
+}
