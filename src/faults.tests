@@ -2,6 +2,7 @@
 import server/scenarios {
   check_all_or_nothing, check_concurrent, remove_file, run_command, write_file,
 }
+import sim
 import ./scenes {
   add_noise, block_files, cards_at_hand, contents, expect_back, files_in, flip_a_bit, noise, ok,
   put_away, start_collection, with_tool,
@@ -15,13 +16,29 @@ fn nearly_fill_cards() {
   write_file("c", noise(5))
 }
 
-test "a recording is added completely or not at all" with scenarios {
-  set_time_limit(300s)
+fn check_adding(except: [sim.FaultKind]) {
   with_tool(() => {
     nearly_fill_cards()
-    check_all_or_nothing("add q b", reads: ["list q", "check q"])
+    check_all_or_nothing("add q b", reads: ["list q", "check q"], except: except)
     expect_back("a")
   })
+}
+
+// This has more faults than one simulation tries, so it's reported as partly tested. The next two
+// try every one between them, but only this one follows a failing disk with a power cut.
+test "a recording is added completely or not at all" with scenarios {
+  set_time_limit(300s)
+  check_adding([])
+}
+
+test "adding survives each kill and each power cut" with scenarios {
+  set_time_limit(300s)
+  check_adding([:error])
+}
+
+test "adding survives each kill and each failure of the disk" with scenarios {
+  set_time_limit(300s)
+  check_adding([:power_loss])
 }
 
 test "a lost card is rebuilt completely or not at all" with scenarios {
