@@ -49,6 +49,8 @@
 - `repair` rebuilds a card with a spoiled copy even if none of its damaged blocks can be rebuilt.
 - `repair` never writes to an old card. It uses a damaged card's sound blocks, and moves its folder to
   FOLDER/damaged. It builds the new card in FOLDER, so that needs room for one.
+- On a disk that can't swap two folders, a stopped `repair` may leave the new card in FOLDER/ready-CARD.
+  The next `repair` that names the card first puts it in place, if that's free.
 - A card that can only be partly rebuilt has gaps, which `check` reports as damage. Repairing it again
   fills them if more cards have turned up.
 - A block or a copy that can't be read because its disk fails counts as damaged. Any other failure,

@@ -1,6 +1,6 @@
 // What happens when the power or a disk fails during a command, or two commands run at once.
 import server/scenarios {
-  check_all_or_nothing, check_concurrent, remove_file, run_command, write_file,
+  check_all_or_nothing, check_concurrent, main_host, remove_file, run_command, write_file,
 }
 import sim
 import ./scenes {
@@ -70,6 +70,30 @@ test "a damaged card is replaced completely or not at all, and is never thrown a
 
     check_all_or_nothing("repair q C1", reads: ["check q"], ignored_files: set_aside)
     expect files_in("q/").values().has(damaged)
+  })
+}
+
+test "a damaged card's sound blocks outlast a stopped repair, even if the disk can't swap folders"
+    with scenarios {
+  set_time_limit(300s)
+  supports_swaps = each(true, false)
+  with_tool(() => {
+    main_host().edit_disk(disk => disk.supports_swaps = supports_swaps)
+    _ = ok("init q --block-size 8")
+    _ = add_noise("a", 28 * 8)
+    lost = "A1 B1 C1 E1 F1"
+    put_away(lost.words().map(card => "{card}"))
+    path = block_files("D1")[0]
+    sound = contents(path)
+    flip_a_bit(path, 0)
+    damaged = contents(path)
+
+    // G1 isn't enough to rebuild D1 from.
+    simulate(() => _ = run_command("repair q D1"))
+    _ = ok("repair q D1 {lost}")
+    expect contents(path) == sound and files_in("q/damaged/").values().has(damaged)
+    expect not files_in("q/").keys().any(name => name.starts_with("q/ready"))
+    expect_back("a")
   })
 }
 

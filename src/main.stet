@@ -188,6 +188,7 @@ fn repair_cards(folder: Path, names: [Text], memory: Size) -> Exit {
   _lock = home.lock(folder)
   saved = home.load(folder)
   cards = named_cards(saved.catalog, names)
+  repair.finish_interrupted(folder, cards)
   var sources = rebuild.gather(folder, saved, cards, memory)
   is_whole = repair.repair(edit sources, cards, (card, outcome) => {
     Console.print(match outcome {

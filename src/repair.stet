@@ -164,8 +164,22 @@ fn put_in_place(folder: Path, draft: Path, card: Card) {
   io.rename_new(draft, aside)
   if io.swap(aside, place) { return }
 
-  // This disk can't swap two folders in one step.
-  io.rename_new(aside, draft)
+  // This disk can't swap two folders in one step, so for a moment neither card is in its place.
+  ready = ready_path(folder, card)
+  io.remove_tree(ready)
+  io.rename_new(aside, ready)
   io.rename_new(place, aside)
-  io.rename_new(draft, place)
+  io.rename_new(ready, place)
 }
+
+// Puts a new card in its place, if an earlier repair was stopped just after it moved the old one
+// out. Otherwise both would be overlooked, and their blocks could be called lost.
+pub fn finish_interrupted(folder: Path, cards: [Card]) {
+  for card in cards {
+    ready = ready_path(folder, card)
+    place = shelf.folder(folder, card)
+    if io.exists(ready) and not io.exists(place) { io.rename_new(ready, place) }
+  }
+}
+
+fn ready_path(folder: Path, card: Card) -> Path { "{folder}/ready-{card.name()}" }
