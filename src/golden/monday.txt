@@ -1,0 +1,1 @@
+allin p'unchay, wayqey, imaynalla kashanki

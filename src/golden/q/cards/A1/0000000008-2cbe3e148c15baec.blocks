@@ -1,0 +1,1 @@
+w)}%Uám´ÿ"F_o|JI7ï…‰$¥ÉG

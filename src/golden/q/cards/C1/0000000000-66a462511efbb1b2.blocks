@@ -1,0 +1,1 @@
+alliL$“ф>mњunch]”VhТNЬccvpибьюєэG-@I5ґЌтђЮ =OB9Цwp3х

@@ -1,0 +1,1 @@
+shan|Ä&kØoŞ

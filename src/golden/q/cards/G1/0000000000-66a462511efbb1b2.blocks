@@ -1,0 +1,1 @@
+n p'wCëÿ+)¤-unch‹2Ù“A´µïl:*wã¡¹½ÑV=Þimay€Ù±ÿ`-

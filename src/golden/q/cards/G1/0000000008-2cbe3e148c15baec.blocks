@@ -1,0 +1,1 @@
+k.|h¶*—òE¶Q>	Ç«:„s³Ø
