@@ -1,6 +1,7 @@
 // What happens when the power or a disk fails during a command, or two commands run at once.
 import server/scenarios {
-  check_all_or_nothing, check_concurrent, main_host, remove_file, run_command, write_file,
+  check_all_or_nothing, check_concurrent, main_host, read_file_bytes, remove_file, run_command,
+  write_file,
 }
 import sim
 import ./scenes {
@@ -94,6 +95,21 @@ test "a damaged card's sound blocks outlast a stopped repair, even if the disk c
     expect contents(path) == sound and files_in("q/damaged/").values().has(damaged)
     expect not files_in("q/").keys().any(name => name.starts_with("q/ready"))
     expect_back("a")
+  })
+}
+
+test "whatever fails, get leaves the whole recording or no file, and calls nothing lost"
+    with scenarios {
+  set_time_limit(300s)
+  with_tool(() => {
+    start_collection()
+    _ = add_noise("a", 7 * 8)
+    put_away(["A1", "C1"])
+    result = simulate(() => run_command("get q a out --lost A1 --lost C1"))
+    expect result.stdout == ""
+    if result.exit_code == 0 or read_file_bytes("out") is not none {
+      expect contents("out") == contents("a")
+    }
   })
 }
 

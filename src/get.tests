@@ -1,5 +1,10 @@
+import file_details
 import random
-import server/scenarios { CommandResult, read_file_bytes, remove_file, run_command, write_file }
+import server/scenarios {
+  CommandResult, main_host, read_file_bytes, remove_file, run_command, write_file,
+}
+import ./catalog
+import ./weave
 import ./scenes {
   add_noise, expect_back, with_tool, block_files, cards_at_hand, contents, fetch, fill_three_sets,
   flip_a_bit, noise, ok, put_away, refusal, start_collection,
@@ -96,5 +101,37 @@ test "what's lost is said to be, and the rest can still be had" with scenarios {
       exit_code: 4,
       stdout: "{gaps} blocks can't be rebuilt, so there are zeros there\n",
     }
+  })
+}
+
+test "bytes that don't add up to the recording are never handed over" with scenarios {
+  with_tool(() => {
+    start_collection()
+    _ = add_noise("a", 28 * 8)
+    put_away(["A1", "B1", "C1", "E1", "F1"])
+
+    // Wrong chain ends under a right checksum spoil what's rebuilt, though every block is sound.
+    var saved = catalog.decode(contents("q/catalog")) else panic("the catalog is sound")
+    saved.ends = weave.Ends.new(8)
+    write_file("q/catalog", saved.encode())
+    expect run_command("get q a out{each("", " --partial")}")
+      == refusal("the blocks don't add up to the recording that was added")
+    expect read_file_bytes("out") is none
+  })
+}
+
+test "a file that's denied ends the command, and isn't called damaged or lost" with scenarios {
+  with_tool(() => {
+    start_collection()
+    _ = add_noise("a", 28 * 8)
+    put_away(["A1", "B1", "C1", "E1", "F1"])
+
+    // The first file is read to tell which card this is, and the next only for its blocks.
+    path = block_files("D1")[each(0, 2)]
+    name = path.trim_prefix("q/cards/D1/")
+    main_host().run_function(() => file_details.chmod("q/cards/D1/{name}", 0))
+    lost = as_lost(["A1", "B1", "C1", "E1", "F1"])
+    command = each("get q a out {lost}", "check q", "repair q D1", "repair q A1 B1 C1 E1 F1")
+    expect run_command(command) == refusal("{path}: access is denied")
   })
 }
