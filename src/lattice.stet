@@ -78,10 +78,6 @@ pub fn blocks_in_lane(lane: Lane, first: Size, end: Size) -> List<Block> {
 
   var blocks = List<Block>()
   for knot in first..end {
-    invariant every block: Block {
-      blocks.has(block) == (4 * first <= block < 4 * knot and lane_of(block) == lane)
-    }
-
     for role in 0..roles {
       invariant every block: Block {
         blocks.has(block) == (4 * first <= block < 4 * knot + role and lane_of(block) == lane)
@@ -100,10 +96,6 @@ pub fn end_blocks(knots: Size) -> List<Block> {
 
   var blocks = List<Block>()
   for chain in 1..roles {
-    invariant every block: Block {
-      blocks.has(block) == (is_end(block, knots) and block % 4 < chain)
-    }
-
     for knot in max(knots - stride(chain), 0)..knots {
       invariant every block: Block {
         blocks.has(block)

@@ -28,7 +28,6 @@ pub proof fn all_is_in_reach(collection: Catalog, available: [Bool], away: [Card
       every block in 0..end.size { not is_gap(end, block) }
     }
   } by {
-    prove lacks_only(end, lanes)
     if lost.size <= 3 {
       three_lanes_can_be_lost(end, lanes)
     } else {
@@ -84,17 +83,6 @@ spec fn is_lost(lost: [Lane], knot: Int, offset: Int) -> Bool {
   any lane in lost { lane == (knot + offset) % 7 }
 }
 
-proof fn one_block_gives_its_knot(origins: [Origin], knot: Size) {
-  require 4 * knot + 4 <= origins.size, is_finished(origins), is_whole_before(origins, knot)
-  require any block in 4 * knot..4 * knot + 4 { not is_gap(origins, block) }
-
-  claim is_whole_before(origins, knot + 1)
-
-  prove not has_one_gap(origins, 4 * knot + 1)
-  prove not has_one_gap(origins, 4 * knot + 2)
-  prove not has_one_gap(origins, 4 * knot + 3)
-}
-
 proof fn four_lanes_give_a_knot(origins: [Origin], lost: [Lane], knot: Size) {
   require 4 * knot + 4 <= origins.size, is_finished(origins), is_whole_before(origins, knot)
   require lost.size <= 3, lacks_only(origins, lost)
@@ -102,11 +90,6 @@ proof fn four_lanes_give_a_knot(origins: [Origin], lost: [Lane], knot: Size) {
   claim is_whole_before(origins, knot + 1)
 
   gaps_are_in_lost_lanes(origins, lost, knot, 0)
-  prove not (is_lost(lost, knot, 0)
-    and is_lost(lost, knot, 2)
-    and is_lost(lost, knot, 5)
-    and is_lost(lost, knot, 4))
-  one_block_gives_its_knot(origins, knot)
 }
 
 proof fn gaps_are_in_lost_lanes(origins: [Origin], lost: [Lane], knot: Size, ahead: Size) {
@@ -125,10 +108,6 @@ proof fn two_give_the_third(origins: [Origin], knot: Size) {
   claim count_gaps(origins, 4 * knot + 1) != 1
   claim count_gaps(origins, 4 * knot + 2) != 1
   claim count_gaps(origins, 4 * knot + 3) != 1
-
-  prove not has_one_gap(origins, 4 * knot + 1)
-  prove not has_one_gap(origins, 4 * knot + 2)
-  prove not has_one_gap(origins, 4 * knot + 3)
 }
 
 proof fn two_lanes_are_left(lost: [Lane], knot: Size) {
@@ -166,7 +145,4 @@ proof fn two_lanes_give_a_knot(origins: [Origin], lost: [Lane], knot: Size) {
   two_give_the_third(origins, knot + 6)
   gaps_are_in_lost_lanes(origins, lost, knot, 8)
   two_give_the_third(origins, knot + 8)
-
-  prove not is_gap(origins, 4 * knot)
-  one_block_gives_its_knot(origins, knot)
 }

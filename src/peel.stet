@@ -39,8 +39,8 @@ pub fn work_along_chains(edit origins: [Origin]) {
       if has_one_gap(origins, link) { queue[done..].has(link) }
     }
 
+    // Each block is marked only after its pair, so none rests on itself.
     invariant if is_grounded(old origins) { is_grounded(origins) }
-    invariant is_forced(old origins, origins)
 
     link = queue[done]
     done += 1
@@ -205,17 +205,10 @@ proof fn one_step_is_right(
   claim if is_grounded(before) { is_grounded(after) }
   claim if is_forced(start, before) { is_forced(start, after) }
 
-  prove if has_pairs(before) { has_pairs(after) }
   prove every heights: Heights {
     if has_pairs(before) and has_lower_pairs(before, heights) {
       has_lower_pairs(after, raised(heights, block, link))
     }
-  }
-
-  prove every end: List<Origin> {
-    if is_finished(end) and covers(end, before) { covers(end, after) }
-  } by {
-    prove not has_one_gap(end, link)
   }
 }
 

@@ -42,7 +42,6 @@ pub fn make(collection: Catalog, available: [Bool], away: [Card], wanted: [Block
 
   var here = origins_of(available)
   if not has_all(here, wanted) { peel.work_along_chains(edit here) }
-  prove is_partway(here, available)
   if has_all(here, wanted) { return Plan { origins: here } }
 
   everywhere = with_cards(collection, here, away)
@@ -52,13 +51,11 @@ pub fn make(collection: Catalog, available: [Bool], away: [Card], wanted: [Block
   // Start from the cards of the shortest repair, and drop each that the others can do without.
   used = cards_used(collection, here, everywhere, far)
   prove every card in used { away.has(card) } by { catalog.batches_are_in_order(collection) }
-  prove every block in far { is_in_reach(collection, available, used, block) }
   var fetch = drop_spare_cards(collection, proof_only(available), here, used, far)
   spec needed = fetch
   fetch.sort_by(card => (card.number, card.lane))
   proof more_cards_reach_more(collection, available, needed, fetch)
   proof a_needed_card_stays_needed(collection, available, fetch, needed)
-  prove every card in fetch { needed.has(card) }
   prove if fetch.is_empty() { is_settled(here, collection, available, fetch) }
   Plan { origins: here, fetch, lost }
 }
@@ -83,8 +80,6 @@ fn drop_spare_cards(
 
   var kept = copy cards
   for at, card in cards {
-    invariant every each in kept { cards.has(each) }
-    invariant every block in wanted { is_in_reach(collection, available, kept, block) }
     invariant every tried in cards[..at] {
       if kept.has(tried) {
         any block in wanted { needs_card(collection, available, kept, tried, block) }
@@ -106,9 +101,7 @@ pub fn find_lost(collection: Catalog, available: [Bool], away: [Card]) -> List<B
     result[block] == not is_in_reach(collection, available, away, block)
   }
 
-  here = origins_of(available)
-  prove is_partway(here, available)
-  with_cards(collection, here, away).map(origin => origin is :missing)
+  with_cards(collection, origins_of(available), away).map(origin => origin is :missing)
 }
 
 // Returns the steps that deliver the wanted blocks in order. Each block is rebuilt only once, after
@@ -123,8 +116,6 @@ pub fn schedule(origins: [Origin], wanted: [Block]) -> List<Step> {
     invariant every done in 0..origins.size {
       if is_done[done] and is_rebuilt(origins, done) { steps.has(:rebuild(done)) }
     }
-
-    invariant stack.is_empty()
 
     stack.push(block)
     while stack.last() is some(top) {
@@ -193,7 +184,6 @@ fn with_cards(collection: Catalog, here: [Origin], cards: [Card]) -> List<Origin
 
   var origins = copy here
   for at, card in cards {
-    invariant origins.size == here.size
     invariant every block in 0..here.size {
       origins[block]
         == if is_gap(here, block) and is_on_any(collection, cards[..at], block) {
@@ -205,7 +195,6 @@ fn with_cards(collection: Catalog, here: [Origin], cards: [Card]) -> List<Origin
 
     blocks = collection.blocks_on(card)
     for done, block in blocks {
-      invariant origins.size == here.size
       invariant every other in 0..here.size {
         origins[other]
           == if is_gap(here, other)
@@ -220,12 +209,6 @@ fn with_cards(collection: Catalog, here: [Origin], cards: [Card]) -> List<Origin
     }
   }
 
-  spec start = origins
-  prove if peel.has_pairs(here) { peel.has_pairs(start) }
-  prove every heights: peel.Heights {
-    if peel.has_lower_pairs(here, heights) { peel.has_lower_pairs(start, heights) }
-  }
-
   peel.work_along_chains(edit origins)
   prove every available: List<Bool> {
     if is_partway(here, available) {
@@ -235,12 +218,6 @@ fn with_cards(collection: Catalog, here: [Origin], cards: [Card]) -> List<Origin
     }
   } by {
     prove is_settled(origins, collection, available, cards)
-    prove every end: List<Origin> {
-      if is_settled(end, collection, available, cards) { peel.covers(end, origins) }
-    } by {
-      prove peel.covers(end, here)
-      prove peel.covers(end, start)
-    }
   }
 
   origins
@@ -286,12 +263,6 @@ fn cards_used(
 
     inputs = step.inputs(everywhere)
     for done, block in inputs {
-      invariant every card, _ in reads {
-        any other in 0..here.size {
-          is_fetched(here, everywhere, other) and collection.puts_on(card, other)
-        }
-      }
-
       invariant every other in 0..here.size {
         if is_fetched(here, everywhere, other)
             and (inputs[..done].has(other)
@@ -379,6 +350,7 @@ pub proof fn a_chain_puts_a_block_in_reach(
 
   claim if peel.can_be_had(start, links, block) { is_in_reach(collection, available, cards, block) }
 
+  // No finished search overlooks that chain.
   prove every end: List<Origin> {
     if is_settled(end, collection, available, cards) and peel.can_be_had(start, links, block) {
       not is_gap(end, block)

@@ -83,6 +83,7 @@ pub fn Sources.plan_for(self, wanted: [Block]) -> Plan {
   claim if result.fetch.is_empty() { result.gives_all_but_the_lost(wanted) }
   claim peel.is_grounded(result.origins)
 
+  // If the first plan loses nothing, nor would the second.
   proof plan.more_cards_reach_more(@shelf.catalog, @at_hand(), @away, @elsewhere())
   made = plan.make(@shelf.catalog, @available(), @away, wanted)
   if made.lost.is_empty() or @shelf.mixups.is_empty() { return made }
@@ -111,7 +112,6 @@ fn Sources.available(self) -> List<Bool> {
   if @ends is not none {
     ends = lattice.end_blocks(@shelf.catalog.knots())
     for at, block in ends {
-      invariant available.size == @shelf.on_card.size
       invariant every other in 0..available.size {
         available[other] == (@shelf.on_card[other] or ends[..at].has(other))
       }

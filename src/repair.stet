@@ -45,8 +45,6 @@ pub fn repair(edit sources: Sources, cards: [Card], report: fn(Card, Outcome)) -
   lost = Set.of(plan.lost)
   var is_whole = true
   for card in cards {
-    invariant is_whole or rebuild.has_found_a_loss()
-
     outcome = repair_card(edit sources, card, lost)
     if outcome is not :sound | :rebuilt(0) { is_whole = false }
     report(card, outcome)

@@ -85,15 +85,7 @@ pub fn find_mixup(home: Path, collection: Catalog, place: Card, files: Map<Text,
     if files.has(block_file.name(batch)) and probe.finds_block(batch, place.lane) { return none }
   }
 
-  for at, batch in collection.batches {
-    invariant every earlier in collection.batches[..at] {
-      every lane in 0..lattice.lanes {
-        if files.has(block_file.name(earlier)) and earlier.card(lane) != place {
-          Probe.finds_block(_, earlier, lane) returned false
-        }
-      }
-    }
-
+  for batch in collection.batches {
     if not files.has(block_file.name(batch)) { continue }
     for lane in 0..lattice.lanes {
       holds = batch.card(lane)

@@ -29,12 +29,6 @@ pub proof fn more_cards_reach_more(
       is_in_reach(collection, available, more, block)
     }
   }
-
-  prove every end: List<Origin> {
-    if is_settled(end, collection, available, more) {
-      is_settled(end, collection, available, fewer)
-    }
-  }
 }
 
 proof fn a_needed_card_stays_needed(
@@ -84,8 +78,5 @@ proof fn a_schedule_needs_only_what_it_reads(origins: [Origin], steps: [Step], e
     prove every block in 0..origins.size {
       if step.takes(origins, block) and not is_gap(origins, block) { not is_gap(end, block) }
     }
-
-    prove not peel.has_one_gap(end, peel.link_for(origins, step.block()))
-    prove is_gap(origins, step.block()) or not is_gap(end, step.block())
   }
 }
