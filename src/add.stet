@@ -177,6 +177,14 @@ fn store_recording(
   // Each new batch has a file on every card that the catalog names for it.
   claim if succeeds { result.is_in_order() and has_grown(before, result.batches) }
 
+  // It lists the earlier recordings as they were, and then this one, whose knots are all stored.
+  claim if succeeds {
+    result.recordings.last() is some(added)
+      and result.recordings == before.recordings + [added]
+      and added.name == name
+      and before.knots() == added.first < added.end <= result.knots()
+  }
+
   var cards = open_lanes(folder, before, edit events)
   var drafts = List.filled_by(lattice.lanes, lane => Draft.new(lane))
   var reading = Reading.start(file, before), after = before

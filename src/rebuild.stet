@@ -58,6 +58,9 @@ pub fn Sources.each_block<E>(
   deliver: fn(Block, [u8]?) fails io.Error,
 ) -> Size {
   claim if succeeds and result > 0 { has_found_a_loss() }
+  claim before Sources.plan_for(_, asked) {
+    every block in asked { wanted.has(block) }
+  }
 
   var progress = Progress {}
   while progress.delivered < wanted.size {
