@@ -93,8 +93,10 @@ fn add_new(
   claim before OpenCard.store(open, _, _, _, _) { not before.has_finished(open.card) }
   claim before leave_copy(_, card, _, _) { not before.has_finished(card) }
 
-  // The catalog that's saved lists just what was stored.
+  // The catalog that's saved names only cards that took its new files, and keeps the earlier
+  // recordings.
   claim before home.save(_, saved) { has_grown(before, saved.catalog.batches) }
+  claim before home.save(_, saved) { before.recordings.is_prefix_of(saved.catalog.recordings) }
 
   var new_ends = ends, events: List<Event> = [:added]
   after = file.fail_if_changed(

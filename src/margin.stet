@@ -3,9 +3,9 @@
 // Both proofs go forward a knot at a time. The parities that lead into a knot are known by then, so
 // any one of its four blocks gives the other three.
 import ./catalog { Card, Catalog }
-import ./plan { is_in_reach, is_on_any, is_settled }
 import ./lattice { Lane }
-import ./peel { Origin, count_gaps, has_one_gap, is_finished, is_gap, parity_before }
+import ./peel { Origin, count_gaps, is_finished, is_gap, parity_before }
+import ./plan { is_in_reach, is_on_any, is_settled }
 
 // Every block is in reach if the chain ends are available, and no more than five cards are lost or
 // damaged. Without the ends, it's three.
