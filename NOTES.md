@@ -9,6 +9,10 @@
   sound blocks of A1, so `add` will refuse the folder A2 until it's emptied.
 - **Is a card that's named as lost still lost if it's in another's folder?** It's asked for, but only
   if blocks would otherwise be called lost. That puts rule 10 ahead of `--lost`.
+- **Should `add` and `recover` pass over a card's copy of the catalog if the disk fails to read it?**
+  They stop with an error, since it may be newer than any other. `check` and `repair` count it as damage.
+- **Is a card that's unplugged during a command away?** Not until the next one. Its remaining blocks
+  count as damaged, so with many other cards lost, that run could report a loss which the next doesn't.
 
 ## What must always hold
 1. Adding a recording never changes a block that's already stored.
@@ -53,7 +57,8 @@
   The next `repair` that names the card first puts it in place, if that's free.
 - A card that can only be partly rebuilt has gaps, which `check` reports as damage. Repairing it again
   fills them if more cards have turned up.
-- A block or a copy that can't be read because its disk fails counts as damaged. Any other failure,
-  such as a lack of permission, ends the command, and nothing is declared lost.
+- A block that can't be read because its disk fails counts as damaged, and so does a copy in `check`
+  and `repair`. Any other failure, such as a lack of permission, ends the command, and nothing is
+  declared lost.
 - If the chain ends are lost for good, the collection can still be read and repaired, but not added to.
 - `add`, `get`, `repair` and `recover` wait for each other.

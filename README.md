@@ -53,26 +53,60 @@ card is mounted under. The seven cards that are being filled hold the only copie
 recordings, so don't keep them all in one bag.
 
 ## What's proved
-- Adding can only create files and folders, and replace files named `catalog`. So it never changes a
+These say what can't go wrong. That the commands succeed when they should, and how they turn a result
+into words and an exit code, are only tested.
+
+**Adding**
+- It can only create files and folders, and replace files named `catalog`. So it never changes a
   stored block. It writes no block after it has saved a catalog, and saves none after a failed write.
-- The search never leaves a block missing if some series of available pairs would rebuild it. Finding
-  out which blocks are available, and rebuilding their bytes, are only tested.
-- A data block and its six parity neighbors are assigned to seven different series, and the catalog
-  looks for a block only on a card of its series. That the files are written to match is only tested.
+- A new catalog keeps the earlier recordings, and names only cards that took the new files.
+- The chain ends are enough to weave the next parities, and those are the right XORs. That the files
+  hold the recording's bytes and all of those parities, and that the ends are saved, is only tested.
+- Adding a new recording reads the recording and the catalog, and otherwise only in three small
+  functions that each take one card. They never name a finished one. That they stay in that card's
+  folder is only tested, and so is adding the same recording again.
+- It writes to a card's folder only after it has looked for another card there and found none. A
+  folder passes only if it has no files of blocks, or a sound block of its own, or if no other card's
+  block can be read from it. That it stops when the disk fails during that look is only tested.
+
+**Neighbors**
+- A data block and its six parity neighbors are assigned to seven different series. `add` writes a
+  block only to a card of its series, and `repair` gives a new card only the blocks that belong on it.
+  That takes each folder to be a card of its own. The last step of `repair`, which moves the new card
+  to its folder, is only tested.
+
+**Losses**
+- A command reports a loss only if a block that it asked for can't be reached by any chain of pairs,
+  even with every card that's away or in another's folder. No other block is given up on, and only
+  recordings that have one are listed as hurt. Which blocks each command asks for is only tested.
+- A card that isn't at hand is away unless it's named as lost, and one whose folder was found to hold
+  another isn't at hand. Finding out which blocks the cards at hand have is only tested.
+- However large the collection, no block is out of reach while at most five cards are lost or
+  damaged, or three if the chain ends are gone too.
+- The cards that a plan says to fetch are enough for every block that isn't lost, and none could be
+  left out. That's if they're sound and nothing more turns out damaged. A shorter list may exist. That
+  a command passes the list on is only tested.
+
+**Rebuilding**
+- Each rebuilt block has a pair that comes before it. If the pair is read back as it was woven, its XOR
+  is that block. Reading from a card, the chain ends or the scratch file is only tested.
+- `check` calls a card sound only if each of its blocks matched its checksum, and its copy of the
+  catalog is absent or is a readable one of this collection. `repair` does so only after it has been
+  through all of the card's blocks, crossed none off, and found the same of its copy.
+- `repair` doesn't replace a card whose folder it found to hold another.
 
 ## What's only tested
-- Parities and repairs match plain versions, and recordings and cards come back byte for byte.
-- Every choice of five series can be lost, or of three along with the chain ends. That's tried for
-  each collection of up to 70 blocks, and the first also for one of 1,000.
-- The cards to fetch are enough, and none could be left out. A shorter list may exist.
-- With cards in the wrong folders, `add` changes none of them and nothing is called lost. That's for
-  cards with at least one sound block, since a card is known only by its blocks.
-- A card is called sound only if no block is damaged and its copy of the catalog isn't spoiled.
-- `add`, `repair` and `recover` survive a kill, a power cut or a failing disk, in simulation, and
-  other commands can run during an `add`.
+- Recordings and cards come back byte for byte, and through the scratch file too.
+- The format hasn't changed: src/golden has a small collection that an earlier build wrote.
+- With cards in the wrong folders, whole commands change none of them and call nothing lost. That's
+  for cards with at least one sound block, since a card is known only by its blocks.
+- `add`, `get`, `repair` and `recover` survive a kill, a power cut or a failing disk, in simulation,
+  and other commands can run during an `add`. One `add` that fills cards gets every single fault, in
+  two halves. The test that has them all together only takes a sample, and the gate says so.
 
-Each block's checksum is checked whenever it's read, and a whole recording's in `get`. They catch
-accidents, not forgery.
+## What's checked as it runs
+Each block's checksum is checked whenever it's read, and a whole recording's in `get`. A catalog is
+checked by its checksum, and by the order of its entries. These catch accidents, not forgery.
 
 slow/large.sh times the program. Adding 2 GB took 22 s, nearly all of it in writing 8 GB. With five
 series gone, getting it back took 10 s and under 300 MB of memory.
