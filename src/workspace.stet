@@ -1,0 +1,29 @@
+// Where commands keep their unfinished work. That's in the collection's folder, which may have the
+// user's files too, so each name includes the collection's random id. package.stet lets only this
+// module remove anything, or write to a file in place.
+import io
+import ./catalog { Card }
+
+pub data Workspace { home: Path, id: u64 }
+
+// A card that's being built, one that's waiting to be moved into place, or the scratch file.
+pub type Work = draft | ready(Card) | scratch
+
+pub fn Workspace.path(self, work: Work) -> Path {
+  name = match work {
+    :draft => "draft"
+    :ready(card) => "ready-{card.name()}"
+    :scratch => "scratch"
+  }
+
+  "{@home}/{name}-{@id.hex(16)}"
+}
+
+pub fn Workspace.discard(self, work: Work) { io.remove_tree(@path(work)) }
+
+// The name is removed at once, so the space comes back however the program ends.
+pub fn Workspace.open_scratch(self) -> io.File {
+  file = io.open_to_write(@path(:scratch), durable: false)
+  io.remove(@path(:scratch), durable: false)
+  file
+}
