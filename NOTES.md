@@ -53,8 +53,10 @@
 - `repair` rebuilds a card with a spoiled copy even if none of its damaged blocks can be rebuilt.
 - `repair` never writes to an old card. It uses a damaged card's sound blocks, and moves its folder to
   FOLDER/damaged. It builds the new card in FOLDER, so that needs room for one.
-- On a disk that can't swap two folders, a stopped `repair` may leave the new card in FOLDER/ready-CARD.
-  The next `repair` that names the card first puts it in place, if that's free.
+- On a disk that can't swap two folders, a stopped `repair` may leave the new card in
+  FOLDER/ready-CARD-ID. The next `repair` that names the card first puts it in place, if that's free.
+- FOLDER may have the user's own files too. Unfinished work there is named draft-ID, scratch-ID or
+  ready-CARD-ID, where ID is the collection's random id, and nothing else is ever removed.
 - A card that can only be partly rebuilt has gaps, which `check` reports as damage. Repairing it again
   fills them if more cards have turned up.
 - A block that can't be read because its disk fails counts as damaged, and so does a copy in `check`

@@ -2,11 +2,12 @@
 // need as many as a card has, so those that don't fit in memory go to a scratch file.
 import io
 import ./lattice { Block }
+import ./workspace { Workspace }
 
 pub const usual_memory = 256 << 20
 
 pub type Holding {
-  home: Path,
+  workspace: Workspace,
   block_size: Size,
   memory: Size,
   uses_left: Map<Block, Int>,
@@ -18,12 +19,12 @@ pub type Holding {
 
 // `use_counts` says how many times each block will be asked for.
 pub fn Holding.new(
-  home: Path,
+  workspace: Workspace,
   block_size: Size,
   memory: Size,
   take use_counts: Map<Block, Int>,
 ) -> Holding {
-  Holding { home, block_size, memory, uses_left: use_counts }
+  Holding { workspace, block_size, memory, uses_left: use_counts }
 }
 
 pub fn Holding.keep(edit self, block: Block, take bytes: List<u8>) {
@@ -32,7 +33,7 @@ pub fn Holding.keep(edit self, block: Block, take bytes: List<u8>) {
     return
   }
 
-  if @scratch is none { @scratch = open_scratch(@home) }
+  if @scratch is none { @scratch = @workspace.open_scratch() }
   offset = @free_offsets.pop() else @offsets.size * @block_size
   @scratch_file().write_at(offset, bytes)
   @offsets[block] = offset
@@ -56,10 +57,3 @@ pub fn Holding.use(edit self, block: Block) -> List<u8> {
 }
 
 fn Holding.scratch_file(self) -> read io.File { @scratch else panic("the scratch file is open") }
-
-// The name is removed at once, so the space comes back however the program ends.
-fn open_scratch(home: Path) -> io.File {
-  file = io.open_to_write("{home}/scratch", durable: false)
-  io.remove("{home}/scratch", durable: false)
-  file
-}

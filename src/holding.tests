@@ -7,7 +7,7 @@ test "a block reads back whether or not it fit in memory" (steps: List<Slot>, ro
     with Fs, Disk, FileInfo, FileControl = FakeDisk.new() {
   var use_counts = Map<Block, Int>()
   for block in 0..6 * (steps.size + 1) { use_counts[block] = 2 }
-  var holding = Holding.new(".", 8, room * 8, use_counts), turns = [0; 6]
+  var holding = Holding.new(Workspace { home: ".", id: 1 }, 8, room * 8, use_counts), turns = [0; 6]
   for slot in steps {
     block = turns[slot] / 3 * 6 + slot
     bytes = u64(block).le_bytes()
@@ -24,5 +24,5 @@ test "a block reads back whether or not it fit in memory" (steps: List<Slot>, ro
     expect holding.offsets.size + holding.free_offsets.size <= 6
   }
 
-  expect not io.exists("scratch")
+  expect io.list_names(".").is_empty()
 }

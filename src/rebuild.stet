@@ -8,6 +8,7 @@ import ./peel { Origin }
 import ./plan { Plan, Step }
 import ./shelf { Mixup, Shelf }
 import ./weave { Ends }
+import ./workspace { Workspace }
 
 // The work can go on once these cards are at hand. Some may be in the folders of `mixups`.
 pub data NeedsCards { cards: List<Card>, mixups: List<Mixup> }
@@ -106,6 +107,8 @@ pub fn Sources.losses(self) -> List<(Recording, Size)> {
   })
 }
 
+pub fn Sources.workspace(self) -> Workspace { Workspace.of(@shelf.home, @shelf.catalog) }
+
 fn Sources.away_or_misplaced(self) -> List<Card> { @away + @shelf.mixups.map(mixup => mixup.holds) }
 
 fn Sources.available(self) -> List<Bool> {
@@ -161,7 +164,7 @@ fn Sources.follow(
     }
   }
 
-  var held = Holding.new(@shelf.home, @shelf.catalog.block_size, @memory, use_counts)
+  var held = Holding.new(@workspace(), @shelf.catalog.block_size, @memory, use_counts)
   for at, step in steps {
     invariant every done: Block {
       if steps[..at].has(:rebuild(done)) { Holding.keep(block: done) returned _ }

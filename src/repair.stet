@@ -6,6 +6,7 @@ import ./home
 import ./lattice { Block }
 import ./rebuild { NeedsCards, Sources }
 import ./shelf { WrongCards }
+import ./workspace { Workspace }
 
 // `rebuilt` has the number of blocks that are lost, whose places on the new card are left as gaps.
 pub type Outcome = sound | rebuilt(gaps: Size) | beyond_repair
@@ -92,24 +93,24 @@ fn replace_card(edit sources: Sources, card: Card, flaws: Size) -> Outcome {
     placed == card and write_blocks(_, card, from) returned _
   }
 
-  folder = copy sources.shelf.home
-  draft: Path = "{folder}/draft"
-  io.remove_tree(draft)
+  work = sources.workspace()
+  draft = work.path(:draft)
+  work.discard(:draft)
   io.make_folders(draft)
   gaps = write_blocks(edit sources, card, draft) catch e {
-    io.remove_tree(draft)
+    work.discard(:draft)
     fail e
   }
 
   // Damage on other cards, which is only found as they're read, may have left nothing to gain.
   if gaps > 0 and gaps >= flaws {
-    io.remove_tree(draft)
+    work.discard(:draft)
     return :beyond_repair
   }
 
   home.save(draft, Saved { catalog: sources.shelf.catalog, ends: none })
   io.sync_tree(draft)
-  put_in_place(folder, draft, card)
+  put_in_place(work, draft, card)
   :rebuilt(gaps)
 }
 
@@ -147,7 +148,8 @@ fn write_blocks(edit sources: Sources, card: Card, folder: Path) -> Size {
 }
 
 // A folder that's already there is kept, in damaged/.
-fn put_in_place(folder: Path, draft: Path, card: Card) {
+fn put_in_place(work: Workspace, draft: Path, card: Card) {
+  folder = work.home
   place = shelf.folder(folder, card)
   io.make_folders("{folder}/cards")
   if not io.exists(place) { return io.rename_new(draft, place) }
@@ -163,8 +165,8 @@ fn put_in_place(folder: Path, draft: Path, card: Card) {
   if io.swap(aside, place) { return }
 
   // This disk can't swap two folders in one step, so for a moment neither card is in its place.
-  ready = ready_path(folder, card)
-  io.remove_tree(ready)
+  ready = work.path(:ready(card))
+  work.discard(:ready(card))
   io.rename_new(aside, ready)
   io.rename_new(place, aside)
   io.rename_new(ready, place)
@@ -172,12 +174,10 @@ fn put_in_place(folder: Path, draft: Path, card: Card) {
 
 // Puts a new card in its place, if an earlier repair was stopped just after it moved the old one
 // out. Otherwise both would be overlooked, and their blocks could be called lost.
-pub fn finish_interrupted(folder: Path, cards: [Card]) {
+pub fn finish_interrupted(work: Workspace, cards: [Card]) {
   for card in cards {
-    ready = ready_path(folder, card)
-    place = shelf.folder(folder, card)
+    ready = work.path(:ready(card))
+    place = shelf.folder(work.home, card)
     if io.exists(ready) and not io.exists(place) { io.rename_new(ready, place) }
   }
 }
-
-fn ready_path(folder: Path, card: Card) -> Path { "{folder}/ready-{card.name()}" }

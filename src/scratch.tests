@@ -2,6 +2,7 @@
 import io
 import random
 import server/scenarios { check_all_or_nothing, main_host, remove_file, run_command, write_file }
+import ./catalog
 import ./main { run_with_memory }
 import ./scenes {
   add_noise, cards_at_hand, contents, expect_back, files_in, ok, put_away, refusal,
@@ -17,8 +18,15 @@ fn lose_five_lanes() {
   put_away(cards_at_hand().filter(card => card[0] is not 'D' | 'G'))
 }
 
+fn scratch_name() -> Text {
+  saved = catalog.decode(contents("q/catalog")) else panic("the catalog is sound")
+  "scratch-{saved.catalog.id.hex(16)}"
+}
+
 // A command removes this file when it first needs one, which shows that it did.
-fn leave_old_scratch_file() { write_file("q/scratch", "left by a run that was killed") }
+fn leave_old_scratch_file() {
+  write_file("q/{scratch_name()}", "left by a run that was killed")
+}
 
 test "get, repair and recover each reach the scratch file, and stop if it can't be made"
     with scenarios {
@@ -28,11 +36,12 @@ test "get, repair and recover each reach the scratch file, and stop if it can't 
     lose_five_lanes()
     command = each("get q a out", "repair q A1", "recover q")
     if command == "recover q" { write_file("q/catalog", contents("q/cards/D1/catalog")) }
-    main_host().run_function(() => io.make_folders("q/scratch"))
+    name = scratch_name()
+    main_host().run_function(() => io.make_folders("q/{name}"))
 
     before = files_in("")
     result = run_command(command)
-    expect (result.exit_code, result.stderr) == (1, refusal("q/scratch: it's a folder").stderr)
+    expect (result.exit_code, result.stderr) == (1, refusal("q/{name}: it's a folder").stderr)
     expect files_in("") == before
   })
 }
@@ -61,8 +70,8 @@ test "the chain ends come back through the scratch file" with scenarios {
     _ = add_noise("a", 28 * 8)
     put_away(["A1", "B1", "C1"])
     before = files_in("q/")
-    remove_file("q/catalog")
     leave_old_scratch_file()
+    remove_file("q/catalog")
     _ = ok("recover q")
     expect files_in("q/") == before
   })
@@ -76,6 +85,6 @@ test "a repair that uses the scratch file happens completely or not at all" with
     lose_five_lanes()
     leave_old_scratch_file()
     check_all_or_nothing("repair q A1", reads: ["check q"])
-    expect not files_in("q/").has("q/scratch")
+    expect not files_in("q/").has("q/{scratch_name()}")
   })
 }

@@ -2,12 +2,16 @@
 // user's files too, so each name includes the collection's random id. package.stet lets only this
 // module remove anything, or write to a file in place.
 import io
-import ./catalog { Card }
+import ./catalog { Card, Catalog }
 
 pub data Workspace { home: Path, id: u64 }
 
 // A card that's being built, one that's waiting to be moved into place, or the scratch file.
 pub type Work = draft | ready(Card) | scratch
+
+pub fn Workspace.of(home: Path, collection: Catalog) -> Workspace {
+  Workspace { home, id: collection.id }
+}
 
 pub fn Workspace.path(self, work: Work) -> Path {
   name = match work {
