@@ -2,7 +2,7 @@ import random
 import server/scenarios { CommandResult, run_command, write_file }
 import ./scenes {
   add_noise, block_files, cards_at_hand, contents, expect_back, fetch, files_in, fill_three_sets,
-  flip_a_bit, ok, put_away, start_collection, with_tool,
+  flip_a_bit, ok, put_away, refusal, start_collection, with_tool,
 }
 
 fn blocks_at_hand() -> Map<Text, List<u8>> {
@@ -92,5 +92,44 @@ test "repair names the recordings that are hurt, and finishes if a card turns up
     expect ok("repair q B2 C2 D2 E2 F2").count("rebuilt") == 5
     expect blocks_at_hand() == before
     expect_back("b")
+  })
+}
+
+test "a catalog from an old backup doesn't take newer recordings off the cards" with scenarios {
+  with_tool(() => {
+    start_collection()
+    _ = add_noise("a", 7 * 8)
+    backup = contents("q/catalog")
+    _ = add_noise("b", 7 * 8, 1)
+    write_file("q/catalog", backup)
+    cards = cards_at_hand()
+    for at, card in cards { flip_a_bit(block_files(card)[at % 2], 0) }
+
+    before = files_in("q/")
+    expect run_command("repair q {cards.join(" ")}")
+      == refusal("card A1 has recordings that the catalog doesn't. Run recover")
+    expect files_in("q/") == before
+
+    _ = ok("recover q")
+    expect ok("repair q {cards.join(" ")}").count("rebuilt") == 7
+    expect_back("b")
+  })
+}
+
+test "another collection's card isn't set aside as damaged" with scenarios {
+  with_tool(() => {
+    start_collection()
+    _ = add_noise("a", 20)
+    _ = ok("init other --block-size 8")
+    _ = ok("add other a")
+    put_away(["B1"])
+    for path, bytes in files_in("other/cards/B1/") {
+      write_file(path.replace("other/", "q/"), bytes)
+    }
+
+    before = files_in("q/")
+    expect run_command("repair q B1") == refusal("the folder B1 holds another collection's card")
+    expect files_in("q/") == before
+    expect ok("repair q A1") == "A1 is sound\n"
   })
 }
