@@ -133,3 +133,39 @@ test "another collection's card isn't set aside as damaged" with scenarios {
     expect ok("repair q A1") == "A1 is sound\n"
   })
 }
+
+type Mishap = flipped(file: u8) | spoiled_copy | lost
+
+test "however old the catalog, a card that's called rebuilt has all the blocks that it had" (
+  sizes: [u8; 3],
+  backup_day: u8,
+  mishaps: [Mishap; 2],
+) with scenarios {
+  with_tool(() => {
+    _ = ok("init q --block-size 8")
+    var backups = List<List<u8>>()
+    for day, size in sizes {
+      _ = add_noise("day{day}", 7 * 8 + Int(size), day)
+      backups.push(contents("q/catalog"))
+    }
+
+    before = blocks_at_hand()
+    write_file("q/catalog", backups[Int(backup_day) % 3])
+    for at, card in ["A1", "B1"] {
+      match mishaps[at] {
+        :flipped(file) => flip_a_bit(block_files(card)[Int(file) % 3], 0)
+        :spoiled_copy => write_file("q/cards/{card}/catalog", "junk")
+        :lost => put_away([card])
+      }
+    }
+
+    untouched = files_in("q/")
+    if run_command("repair q A1 B1").exit_code != 0 {
+      expect contents("q/catalog") != backups[2] and files_in("q/") == untouched
+      _ = ok("recover q")
+      _ = ok("repair q A1 B1")
+    }
+
+    expect blocks_at_hand() == before
+  })
+}
