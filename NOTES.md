@@ -48,6 +48,9 @@
   they take up room, and are never removed.
 - Each card has a copy of the catalog, without the chain ends. `add` replaces it on the cards that it
   writes to, and refuses a card whose copy has recordings that the collection's catalog lacks.
+- `repair` refuses to start if any card that's here has a newer copy than the collection's catalog, or
+  a named one has a copy that has parted ways with it. It also refuses a named card's folder that has
+  another collection's copy and none of that card's files.
 - A copy is spoiled if it's there but can't be read, or is another collection's. One that's older,
   newer or absent isn't. If blocks are damaged too, `check` reports only those.
 - `repair` rebuilds a card with a spoiled copy even if none of its damaged blocks can be rebuilt.

@@ -368,9 +368,7 @@ fn open_card(folder: Path, collection: Catalog, card: Card) -> OpenCard {
 
   on_card = home.load_if_sound(shelf.folder(folder, card))
   if on_card is some(saved) and not collection.continues(saved.catalog) {
-    fail Refused {
-      message: "card {card.name()} has recordings that the catalog doesn't. Run recover",
-    }
+    fail home.out_of_date(card)
   }
 
   OpenCard { card, used: files.values().sum(), files }

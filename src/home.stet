@@ -1,10 +1,14 @@
 // The collection's own folder, which has the catalog and the chain ends.
 import io
-import ./catalog { BlockSize, Catalog, Saved }
+import ./catalog { BlockSize, Card, Catalog, Saved }
 import ./weave { Ends }
 
 // A command can't go on, for a reason that its user can mend.
 pub data Refused { message: Text }
+
+pub fn out_of_date(card: Card) -> Refused {
+  Refused { message: "card {card.name()} has recordings that the catalog doesn't. Run recover" }
+}
 
 pub fn create(home: Path, block_size: BlockSize, card_size: Size) {
   io.make_folders(home)

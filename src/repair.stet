@@ -2,10 +2,10 @@
 import io
 import ./block_file
 import ./catalog { Card, Saved }
-import ./home
+import ./home { Refused }
 import ./lattice { Block }
 import ./rebuild { NeedsCards, Sources }
-import ./shelf { WrongCards }
+import ./shelf { Shelf, WrongCards }
 import ./workspace { Workspace }
 
 // `rebuilt` has the number of blocks that are lost, whose places on the new card are left as gaps.
@@ -19,7 +19,7 @@ pub fn repair(edit sources: Sources, cards: [Card], report: fn(Card, Outcome)) -
 
   // It reads all of a card before it judges it.
   claim before repair_card(_, card, _) {
-    any shelf.Shelf.count_damaged(_, blocks) returned _ {
+    any Shelf.count_damaged(_, blocks) returned _ {
       every block: Block {
         blocks.has(block) == (old sources).shelf.catalog.puts_on(card, block)
       }
@@ -34,6 +34,7 @@ pub fn repair(edit sources: Sources, cards: [Card], report: fn(Card, Outcome)) -
 
   mixups = sources.shelf.mixups.filter(mixup => cards.has(mixup.place))
   if not mixups.is_empty() { fail WrongCards { mixups } }
+  refuse_unlisted_recordings(sources.shelf, cards)
 
   collection = copy sources.shelf.catalog
   for card in cards { _ = sources.shelf.count_damaged(collection.blocks_on(card)) }
@@ -52,6 +53,31 @@ pub fn repair(edit sources: Sources, cards: [Card], report: fn(Card, Outcome)) -
   }
 
   is_whole
+}
+
+// A new card gets only the blocks that the catalog lists, so this fails if the copy on a card shows
+// that there may be others.
+fn refuse_unlisted_recordings(here: Shelf, named: [Card]) {
+  for card in here.catalog.cards() {
+    is_here = here.at_hand.has(card)
+    if not is_here and not named.has(card) { continue }
+    found = home.load_if_sound(
+      shelf.folder(here.home, card)
+    ) catch io.Error { reason: :other, .. } {
+      none
+    }
+
+    Saved { catalog: on_card, .. } = found else continue
+    if on_card.id != here.catalog.id {
+      // Beside this collection's own files, it's just a spoiled copy.
+      if is_here { continue }
+      fail Refused { message: "the folder {card.name()} holds another collection's card" }
+    }
+
+    // A card that has parted ways with the catalog can still be read from, though not replaced.
+    if here.catalog.continues(on_card) { continue }
+    if named.has(card) or on_card.continues(here.catalog) { fail home.out_of_date(card) }
+  }
 }
 
 fn repair_card(edit sources: Sources, card: Card, lost: Set<Block>) -> Outcome {

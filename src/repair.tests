@@ -169,3 +169,22 @@ test "however old the catalog, a card that's called rebuilt has all the blocks t
     expect blocks_at_hand() == before
   })
 }
+
+test "a card that has parted ways with the catalog is read from, but isn't replaced"
+    with scenarios {
+  with_tool(() => {
+    start_collection()
+    _ = add_noise("a", 7 * 8)
+    backup = contents("q/catalog")
+    _ = add_noise("b", 8)
+    cards = cards_at_hand()
+    put_away(cards)
+    write_file("q/catalog", backup)
+    _ = add_noise("c", 9)
+
+    fetch(cards[1..])
+    expect ok("repair q A1") == "rebuilt A1\n"
+    expect run_command("repair q B1")
+      == refusal("card B1 has recordings that the catalog doesn't. Run recover")
+  })
+}
