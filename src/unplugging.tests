@@ -1,7 +1,7 @@
 // What happens when a card is taken out while a command is running.
 import sim
 import server/scenarios { CommandResult, remove_file, run_command, write_file }
-import ./scenes { add_noise, files_in, ok, put_away, with_tool }
+import ./scenes { add_noise, contents, fetch, files_in, ok, put_away, with_tool }
 
 // Runs a command, and calls `meddle` just before one of its file operations, if it has that many.
 fn run_with_meddling(command: Str, operation: Int, meddle: concurrent fn()) -> CommandResult {
@@ -18,6 +18,8 @@ fn move_files(from: Str, to: Str) {
 
 fn unplug(card: Str) { move_files("q/cards/{card}", "away/{card}") }
 
+const five_lost = "--lost A1 --lost B1 --lost C1 --lost E1 --lost F1"
+
 // Leaves just D1 and G1, so that both are needed. Each has three files.
 fn lose_five_cards() {
   _ = ok("init q --block-size 8")
@@ -28,8 +30,50 @@ fn lose_five_cards() {
 test "get asks for a card that's unplugged as it's being read" with scenarios {
   with_tool(() => {
     lose_five_cards()
-    command = "get q a out --lost A1 --lost B1 --lost C1 --lost E1 --lost F1"
-    expect run_with_meddling(command, 30, () => unplug("D1"))
+    expect run_with_meddling("get q a out {five_lost}", 30, () => unplug("D1"))
       == CommandResult { exit_code: 3, stdout: "fetch D1\n" }
+  })
+}
+
+// `operations` is more than the command makes.
+table Reading | operations: Int | command: Text {
+  get         | 60              | "get q a out {five_lost}"
+  partial     | 60              | "get q c out --partial {five_lost}"
+  repair      | 750             | "repair q A1 B1 C1 E1 F1"
+  recover     | 110             | "recover q --lost A1 --lost B1 --lost C1 --lost E1"
+  check       | 60              | "check q"
+}
+
+test "whenever a card is taken out, nothing is called lost or damaged" with scenarios {
+  set_time_limit(300s)
+  reading = each(Reading.all)
+  is_swapped = each(false, true)
+  operation = each(1..=reading.operations)
+  with_tool(() => {
+    lose_five_cards()
+    sound = files_in("away/")
+    if reading is :recover {
+      fetch(["F1"])
+      remove_file("q/catalog")
+    }
+
+    result = run_with_meddling(reading.command, operation, () => {
+      expect operation < reading.operations
+      unplug("D1")
+      if is_swapped { move_files("away/B1", "q/cards/D1") }
+    })
+
+    // Only a card that was in the wrong folder from the start makes `check` fail.
+    is_noticed = reading is :check and result.stdout.contains("the folder D1 holds card B1")
+    expect result.exit_code == if is_noticed { 5 } else { Int(result.stdout.contains("fetch")) * 3 }
+    expect not result.stdout.contains("damaged")
+
+    for path, bytes in files_in("q/cards/") {
+      if sound.get(path.replace("q/cards", "away")) is some(woven) { expect bytes == woven }
+    }
+
+    if result.exit_code == 0 and reading is :get | :partial {
+      expect contents("out") == contents(if reading is :get { "a" } else { "c" })
+    }
   })
 }
