@@ -11,8 +11,6 @@
   if blocks would otherwise be called lost. That puts rule 10 ahead of `--lost`.
 - **Should `add` and `recover` pass over a card's copy of the catalog if the disk fails to read it?**
   They stop with an error, since it may be newer than any other. `check` and `repair` count it as damage.
-- **Is a card that's unplugged during a command away?** Not until the next one. Its remaining blocks
-  count as damaged, so with many other cards lost, that run could report a loss which the next doesn't.
 
 ## What must always hold
 1. Adding a recording never changes a block that's already stored.
@@ -37,6 +35,9 @@
   gets there when a card fills, it leaves files like an interrupted `add`. It also fails if the disk
   can't read some of a folder's blocks and none is sound, since that could be any card.
 - `repair` fails before it changes anything, with a notice for each named card that has such a folder.
+  It looks again just before it puts each new card in place.
+- A card that's taken out or swapped while it's being read is away from then on, even if it was named
+  as lost. `check` says so, and doesn't count that as damage.
 - `get`, `repair` and `recover` print the notices only just before a `fetch` line. Notices come in the
   order of `cards`, and only `add` looks at the folder of a card that it doesn't list.
 - If the card that a series is filling isn't here, `add` says so and starts the next one. The old one

@@ -240,6 +240,13 @@ fn Sources.look_around(edit self, block: Block) {
 
   @suspects.add(card)
   _ = @shelf.count_damaged(blocks)
+  @look_again(card)
+}
+
+// This has to follow any failure to read a card. One that has left is away, even if it was named as
+// lost, since it was here a moment ago.
+pub fn Sources.look_again(edit self, card: Card) {
+  if @shelf.has_left(card) { @away.push(card) }
 }
 
 // Whether no chain of pairs leads to a block, even with every card that's away or in another's

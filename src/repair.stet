@@ -37,7 +37,10 @@ pub fn repair(edit sources: Sources, cards: [Card], report: fn(Card, Outcome)) -
   refuse_unlisted_recordings(sources.shelf, cards)
 
   collection = copy sources.shelf.catalog
-  for card in cards { _ = sources.shelf.count_damaged(collection.blocks_on(card)) }
+  for card in cards {
+    if sources.shelf.count_damaged(collection.blocks_on(card)) > 0 { sources.look_again(card) }
+  }
+
   missing = cards.flat_map(card => missing_from(sources, card))
   plan = sources.plan_for(missing)
   if not plan.fetch.is_empty() {
@@ -136,6 +139,14 @@ fn replace_card(edit sources: Sources, card: Card, flaws: Size) -> Outcome {
 
   home.save(draft, Saved { catalog: sources.shelf.catalog, ends: none })
   io.sync_tree(draft)
+
+  // That took a while, and another card may have been plugged in meanwhile.
+  files = shelf.block_files(work.home, card)
+  if shelf.find_evident_mixup(work.home, sources.shelf.catalog, card, files) is some(mixup) {
+    work.discard(:draft)
+    fail WrongCards { mixups: [mixup] }
+  }
+
   put_in_place(work, draft, card)
   :rebuilt(gaps)
 }

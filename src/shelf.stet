@@ -9,8 +9,8 @@ import ./lattice { Block }
 const max_open_files = 32
 
 // `on_card` says of each block whether a card at hand has it. It starts from the files' sizes, and
-// a block is crossed off when it turns out to be damaged. `mixups` is in the order of the catalog's
-// cards.
+// a block is crossed off when it turns out to be damaged, or its card has left. `mixups` is in the
+// order of the catalog's cards.
 pub type Shelf {
   pub readonly home: Path,
   pub readonly catalog: Catalog,
@@ -28,7 +28,7 @@ pub type Shelf {
     }
   }
 
-pub type Condition = sound | damaged(blocks: Size) | spoiled_copy
+pub type Condition = sound | damaged(blocks: Size) | spoiled_copy | left
 
 // The folder that's named for `place` has a sound block of the card `holds`, and none of its own.
 pub data Mixup { place: Card, holds: Card }
@@ -95,6 +95,19 @@ pub fn find_mixup(home: Path, collection: Catalog, place: Card, files: Map<Text,
 
   if probe.disk_failure is some(failure) { fail failure }
   none
+}
+
+// Gives a folder that the disk can't read the benefit of the doubt, as a damaged card.
+pub inline fn find_evident_mixup(
+  home: Path,
+  collection: Catalog,
+  place: Card,
+  files: Map<Text, Int>,
+) -> Mixup? {
+  find_mixup(home, collection, place, files) catch e {
+    if not is_damage(e) { fail e }
+    none
+  }
 }
 
 type Probe { folder: Path, block_size: Size, disk_failure: io.Error? = none }
@@ -165,12 +178,7 @@ pub fn survey(home: Path, take collection: Catalog) -> Shelf {
 
     files = block_files(home, card)
     if files.is_empty() { continue }
-    found = find_mixup(home, collection, card, files) catch e {
-      if not is_damage(e) { fail e }
-      none
-    }
-
-    if found is some(mixup) {
+    if find_evident_mixup(home, collection, card, files) is some(mixup) {
       mixups.push(mixup)
     } else if mark_blocks(collection, card, files, edit on_card) {
       at_hand.add(card)
@@ -256,8 +264,21 @@ pub fn Shelf.examine(edit self, card: Card) -> Condition {
   }
 
   damaged = @count_damaged(@catalog.blocks_on(card))
-  if damaged > 0 { return :damaged(damaged) }
-  if has_spoiled_copy(folder(@home, card), @catalog) { :spoiled_copy } else { :sound }
+  if damaged == 0 and not has_spoiled_copy(folder(@home, card), @catalog) { return :sound }
+  if @has_left(card) { :left } else if damaged > 0 { :damaged(damaged) } else { :spoiled_copy }
+}
+
+// A card that's been unplugged, or swapped for another, reads like a damaged one. So this looks at
+// its folder again, and if it's gone, no longer counts it as at hand.
+pub fn Shelf.has_left(edit self, card: Card) -> Bool {
+  if not @at_hand.has(card) { return false }
+  files = block_files(@home, card)
+  has_file = @catalog.batches_on(card).any(batch => files.has(block_file.name(batch)))
+  if has_file and find_evident_mixup(@home, @catalog, card, files) is none { return false }
+
+  _ = @at_hand.swap_remove(card)
+  for block in @catalog.blocks_on(card) { @on_card[block] = false }
+  true
 }
 
 fn Shelf.read_from_file(edit self, block: Block) -> List<u8>? {

@@ -1,7 +1,9 @@
 // What happens when a card is taken out while a command is running.
 import sim
 import server/scenarios { CommandResult, remove_file, run_command, write_file }
-import ./scenes { add_noise, contents, fetch, files_in, ok, put_away, with_tool }
+import ./scenes {
+  add_noise, block_files, contents, fetch, files_in, flip_a_bit, ok, put_away, refusal, with_tool,
+}
 
 // Runs a command, and calls `meddle` just before one of its file operations, if it has that many.
 fn run_with_meddling(command: Str, operation: Int, meddle: concurrent fn()) -> CommandResult {
@@ -75,5 +77,32 @@ test "whenever a card is taken out, nothing is called lost or damaged" with scen
     if result.exit_code == 0 and reading is :get | :partial {
       expect contents("out") == contents(if reading is :get { "a" } else { "c" })
     }
+  })
+}
+
+test "check says that a card was taken out, and goes on" with scenarios {
+  with_tool(() => {
+    lose_five_cards()
+    expect run_with_meddling("check q", 25, () => unplug("D1"))
+      == CommandResult { stdout: "D1 was taken out while it was being read\nG1 is sound\n" }
+  })
+}
+
+test "a damaged card that's taken out during its own repair is asked for" with scenarios {
+  with_tool(() => {
+    lose_five_cards()
+    flip_a_bit(block_files("D1")[0], 0)
+    expect run_with_meddling("repair q D1 A1 B1 C1 E1 F1", 25, () => unplug("D1"))
+      == CommandResult { exit_code: 3, stdout: "fetch D1\n" }
+  })
+}
+
+test "a card that's plugged in at a lost one's folder during its repair is left there"
+    with scenarios {
+  with_tool(() => {
+    lose_five_cards()
+    expect run_with_meddling("repair q A1", 40, () => move_files("away/B1", "q/cards/A1"))
+      == refusal("the folder A1 holds card B1")
+    expect block_files("A1").size == 3 and files_in("q/damaged/").is_empty()
   })
 }
