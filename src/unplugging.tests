@@ -2,7 +2,8 @@
 import sim
 import server/scenarios { CommandResult, remove_file, run_command, write_file }
 import ./scenes {
-  add_noise, block_files, contents, fetch, files_in, flip_a_bit, ok, put_away, refusal, with_tool,
+  add_noise, block_files, contents, fetch, files_in, flip_a_bit, noise, ok, put_away, refusal,
+  start_collection, with_tool,
 }
 
 // Runs a command, and calls `meddle` just before one of its file operations, if it has that many.
@@ -104,5 +105,25 @@ test "a card that's plugged in at a lost one's folder during its repair is left 
     expect run_with_meddling("repair q A1", 40, () => move_files("away/B1", "q/cards/A1"))
       == refusal("the folder A1 holds card B1")
     expect block_files("A1").size == 3 and files_in("q/damaged/").is_empty()
+  })
+}
+
+fn swap_files(one: Str, other: Str) {
+  move_files("q/cards/{one}", "spare")
+  move_files("q/cards/{other}", "q/cards/{one}")
+  move_files("spare", "q/cards/{other}")
+}
+
+test "add stops if two cards are swapped while it's writing to them" with scenarios {
+  with_tool(() => {
+    start_collection()
+    _ = add_noise("a", 4 * 8)
+    write_file("b", noise(6 * 8))
+    expect run_with_meddling("add q b", 130, () => swap_files("A1", "B1"))
+      == refusal("card A1 was taken out, so the recording wasn't added")
+
+    swap_files("A1", "B1")
+    expect ok("add q b") == "added b\n"
+    expect ok("check q").count("is sound") == 7
   })
 }
