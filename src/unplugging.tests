@@ -127,3 +127,50 @@ test "add stops if two cards are swapped while it's writing to them" with scenar
     expect ok("check q").count("is sound") == 7
   })
 }
+
+type Meddling = unplugged | swapped | replaced_while_new
+
+test "whenever a card is taken out, a recording that's listed has each block on the right card"
+    with scenarios {
+  set_time_limit(300s)
+  meddling = each(Meddling.all)
+  operation = each(1..=450)
+  with_tool(() => {
+    start_collection()
+    _ = add_noise("a", 7 * 8)
+    write_file("b", noise(4 * 8))
+    put_away(["A1"])  // So A2 starts out new.
+    (result, meddled) = sim.pause_at_file_operation(
+      operation,
+      1m,
+      () => run_command("add q b"),
+      _ => match meddling {
+        :unplugged => unplug("B1")
+        :swapped => swap_files("B1", "C1")
+        :replaced_while_new => {
+          unplug("A2")
+          move_files("away/A1", "q/cards/A2")
+        }
+      },
+    )
+
+    if meddled is not none {
+      expect operation < 450  // So no operation was left out.
+      match meddling {
+        :unplugged => plug_back_in("B1")
+        :swapped => swap_files("B1", "C1")
+        :replaced_while_new => plug_back_in("A2")
+      }
+    }
+
+    if meddled is none or result.exit_code == 0 { expect ok("list q") == "56\ta\n32\tb\n" }
+    cards = ok("cards q").lines().map(line => "{line.cut('\t').0}").filter(card => card != "A1")
+    expect ok("check q") == cards.map(card => "{card} is sound\n").join("")
+  })
+}
+
+// Whatever was written to the folder meanwhile isn't on this card.
+fn plug_back_in(card: Str) {
+  move_files("q/cards/{card}", "elsewhere")
+  move_files("away/{card}", "q/cards/{card}")
+}
