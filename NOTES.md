@@ -34,6 +34,9 @@
 - `add` fails where it would use such a folder, and doesn't start the next card instead. If it only
   gets there when a card fills, it leaves files like an interrupted `add`. It also fails if the disk
   can't read some of a folder's blocks and none is sound, since that could be any card.
+- `add` fails if a card is taken out or swapped while it's being filled. It looks before and after
+  each file, so one stray file may be left. It also fails if the disk can't read what it looks at,
+  which is the end of one of the card's files.
 - `repair` fails before it changes anything, with a notice for each named card that has such a folder.
   It looks again just before it puts each new card in place.
 - A card that's taken out or swapped while it's being read is away from then on, even if it was named

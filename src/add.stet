@@ -6,6 +6,7 @@ import ./block_file { Draft }
 import ./catalog { Batch, Card, Catalog, Recording, Saved }
 import ./home { Refused }
 import ./lattice
+import ./mark { Mark }
 import ./shelf { WrongCards }
 import ./weave { Ends }
 
@@ -13,7 +14,7 @@ import ./weave { Ends }
 pub type Event = added | already_added | full(Card) | away(Card)
 
 // The card that a lane is filling. Files that an interrupted add left on it count as used.
-type OpenCard { card: Card, files: Map<Text, Int>, used: Int }
+type OpenCard { card: Card, files: Map<Text, Int>, used: Int, mark: Mark? }
 
 // A recording that's being read. The buffer has one batch's data, padded with zeros.
 type Reading { offset: Size, left: Size, buffer: List<u8>, hash: xxh.Xxh64 }
@@ -361,7 +362,9 @@ fn open_card(folder: Path, collection: Catalog, card: Card) -> OpenCard {
   claim before shelf.folder(_, named) { named == card }
   claim before shelf.find_mixup(at, _, place, listed) { are_its_files(at, place, listed) }
 
+  // The mark comes first, so that it can't be of a card that arrives after the look for a mixup.
   files = shelf.block_files(folder, card)
+  first_mark = Mark.read(shelf.folder(folder, card), files)
   if shelf.find_mixup(folder, collection, card, files) is some(mixup) {
     fail WrongCards { mixups: [mixup] }
   }
@@ -371,7 +374,7 @@ fn open_card(folder: Path, collection: Catalog, card: Card) -> OpenCard {
     fail home.out_of_date(card)
   }
 
-  OpenCard { card, used: files.values().sum(), files }
+  OpenCard { card, used: files.values().sum(), files, mark: first_mark }
 }
 
 // Returns false if the card can't take the file.
@@ -393,6 +396,7 @@ fn OpenCard.store(edit self, folder: Path, name: Str, draft: Draft, card_size: S
   bytes = draft.bytes
   card_folder = shelf.folder(folder, @card)
   path = shelf.file_path(folder, @card, name)
+  @fail_if_taken_out(folder)
   if @files.has(name) {
     // An interrupted add of the same recording got this far.
     if io.read(path) != bytes { return false }
@@ -405,7 +409,23 @@ fn OpenCard.store(edit self, folder: Path, name: Str, draft: Draft, card_size: S
   io.save_new(path, bytes)
   @files[name] = bytes.size
   @used += bytes.size
+  @fail_if_taken_out(folder)
+  if @mark is none { @mark = Mark.of(name, bytes) }
   true
+}
+
+// Otherwise blocks could go to another card, or into a bare mount point. A card with no blocks yet
+// is known only by its list of files.
+fn OpenCard.fail_if_taken_out(self, folder: Path) {
+  is_in_place = if @mark is some(known) {
+    known.is_in(shelf.folder(folder, @card))
+  } else {
+    shelf.block_files(folder, @card) == @files
+  }
+
+  if not is_in_place {
+    fail Refused { message: "card {@card.name()} was taken out, so the recording wasn't added" }
+  }
 }
 
 // The rest of this file has the terms that its claims use.

@@ -37,9 +37,9 @@ test "adding survives each kill and each power cut" with scenarios {
   check_adding([:error])
 }
 
-test "adding survives each kill and each failure of the disk" with scenarios {
+test "adding survives each failure of the disk" with scenarios {
   set_time_limit(300s)
-  check_adding([:power_loss])
+  check_adding([:power_loss, :crash])
 }
 
 test "a lost card is rebuilt completely or not at all" with scenarios {
