@@ -1,6 +1,19 @@
 # Notes
 
 ## Open questions
+- **Should `repair` write to a blank card that's linked at the folder?** It puts an ordinary folder in
+  the link's place, and the real card stays as it was. Someone who reads "rebuilt" and puts that card
+  away has a blank or damaged one. If FOLDER/cards itself leads to another disk, `repair` fails.
+- **Should `add` refuse to start new cards after a `recover`, until it's told to?** If the catalog is
+  out of date and the newer cards are away, nothing shows that. The collection then parts ways with
+  them, `recover` refuses to join the two, and the same name can be given to two cards.
+- **Should `check` fail on a folder that it can't vouch for?** It prints nothing, and exits with 0, for
+  another collection's card or one that has lost all its files of blocks. With an out-of-date catalog,
+  it calls a card sound without reading the newer blocks, which falls short of rule 11.
+- **Should adding a recording again mend it?** It says "already added" even if the blocks are lost, so
+  it's no sign that the original can be deleted. `--as` stores it afresh.
+- **Should `add` refuse two folders that lead to the same card?** It usually fails once, and then calls
+  one of them full. It can't tell at all that two different folders are on one card.
 - **Should `add` go on with a card that already has another's blocks as well as its own?** It does,
   since such a card is an ordinary damaged one. But the stray blocks may be neighbors of the new ones
   until it's repaired.
@@ -8,9 +21,14 @@
   them. But say that they're left on the unused A2, and the recording is then added to A1. They're now
   sound blocks of A1, so `add` will refuse the folder A2 until it's emptied.
 - **Is a card that's named as lost still lost if it's in another's folder?** It's asked for, but only
-  if blocks would otherwise be called lost. That puts rule 10 ahead of `--lost`.
+  if blocks would otherwise be called lost. That puts rule 10 ahead of `--lost`. In a folder that the
+  catalog doesn't list, it isn't seen, so it stays lost.
+- **Should a card say which it is?** One with no blocks can't be told from any other. In A1's folder,
+  it makes A1 count as damaged and not as away, and `add` goes on to fill it as A1.
 - **Should `add` and `recover` pass over a card's copy of the catalog if the disk fails to read it?**
   They stop with an error, since it may be newer than any other. `check` and `repair` count it as damage.
+- **Should a card whose folder can't be listed count as damaged?** If the disk fails there, any command
+  that looks at the card stops, even with `--lost`. It has to be taken out, with all its sound blocks.
 
 ## What must always hold
 1. Adding a recording never changes a block that's already stored.

@@ -50,7 +50,8 @@ all of a card to be sure that none of its blocks belongs there.
 
 A card's folder may be a link to a real card, if the variable `BRAID_MEDIA` names the folder that the
 card is mounted under. The seven cards that are being filled hold the only copies of the newest
-recordings, so don't keep them all in one bag.
+recordings, so don't keep them all in one bag. `repair` never writes through such a link. It leaves the
+rebuilt card in an ordinary folder in the link's place, so **copy that to a real card yourself**.
 
 ## What's proved
 These say what can't go wrong. That the commands succeed when they should, and how they turn a result
@@ -67,7 +68,8 @@ into words and an exit code, are only tested.
   folder is only tested, and so is adding the same recording again.
 - It writes to a card's folder only after it has looked for another card there and found none. A
   folder passes only if it has no files of blocks, or a sound block of its own, or if no other card's
-  block can be read from it. That it stops when the disk fails during that look is only tested.
+  block can be read from it. That it stops when the disk fails during that look, or the card is taken
+  out afterward, is only tested.
 
 **Neighbors**
 - A data block and its six parity neighbors are assigned to seven different series. `add` writes a
@@ -79,8 +81,10 @@ into words and an exit code, are only tested.
 - A command reports a loss only if a block that it asked for can't be reached by any chain of pairs,
   even with every card that's away or in another's folder. No other block is given up on, and only
   recordings that have one are listed as hurt. Which blocks each command asks for is only tested.
+  A block counts as sound until it's read, so more may be lost than is reported. `check` reads them all.
 - A card that isn't at hand is away unless it's named as lost, and one whose folder was found to hold
-  another isn't at hand. Finding out which blocks the cards at hand have is only tested.
+  another isn't at hand. Finding out which blocks the cards at hand have, and noticing that one has
+  been taken out, are only tested.
 - However large the collection, no block is out of reach while at most five cards are lost or
   damaged, or three if the chain ends are gone too.
 - The cards that a plan says to fetch are enough for every block that isn't lost, and none could be
@@ -90,23 +94,29 @@ into words and an exit code, are only tested.
 **Rebuilding**
 - Each rebuilt block has a pair that comes before it. If the pair is read back as it was woven, its XOR
   is that block. Reading from a card, the chain ends or the scratch file is only tested.
-- `check` calls a card sound only if each of its blocks matched its checksum, and its copy of the
-  catalog is absent or is a readable one of this collection. `repair` does so only after it has been
-  through all of the card's blocks, crossed none off, and found the same of its copy.
-- `repair` doesn't replace a card whose folder it found to hold another.
+- `check` calls a card sound only if each block that the catalog puts on it matched its checksum, and
+  its copy of the catalog is absent or is a readable one of this collection. `repair` does so only after
+  it has been through all of those blocks, crossed none off, and found the same of its copy.
+- `repair` doesn't replace a card whose folder it found, when it started, to hold another of this
+  collection. That it looks again at the end, and refuses another collection's card or an out-of-date
+  catalog, is only tested.
 
 ## What's only tested
 - Recordings and cards come back byte for byte, and through the scratch file too.
 - The format hasn't changed: src/golden has a small collection that an earlier build wrote.
 - With cards in the wrong folders, whole commands change none of them and call nothing lost. That's
   for cards with at least one sound block, since a card is known only by its blocks.
+- If a card is taken out during a command, nothing is called lost, and no recording is added with
+  blocks on the wrong card.
+- The user's own files in the collection's folder are left alone, and `get` replaces no file.
 - `add`, `get`, `repair` and `recover` survive a kill, a power cut or a failing disk, in simulation,
   and other commands can run during an `add`. One `add` that fills cards gets every single fault, in
   two halves. The test that has them all together only takes a sample, and the gate says so.
 
 ## What's checked as it runs
-Each block's checksum is checked whenever it's read, and a whole recording's in `get`. A catalog is
-checked by its checksum, and by the order of its entries. These catch accidents, not forgery.
+Each block's checksum is checked whenever it's read from a card, though not from the scratch file. `get`
+checks a whole recording's too, unless it has gaps. A catalog is checked by its checksum, and by the
+order of its entries. These catch accidents, not forgery.
 
 slow/large.sh times the program. Adding 2 GB took 22 s, nearly all of it in writing 8 GB. With five
 series gone, getting it back took 10 s and under 300 MB of memory.
