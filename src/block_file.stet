@@ -6,10 +6,13 @@ import ./catalog { Batch }
 import ./lattice { Block, Lane }
 
 pub const checksum_size = 8
-pub const extension = ".blocks"
+const extension = ".blocks"
 
 // The tag keeps the name apart from any that an interrupted add has left behind.
 pub fn name(batch: Batch) -> Text { "{batch.first.zero_pad(10)}-{batch.tag.hex(16)}{extension}" }
+
+// A hidden file is the system's, such as the `._NAME` that a Mac puts beside each file on a card.
+pub fn is_name(text: Str) -> Bool { text.ends_with(extension) and not text.starts_with(".") }
 
 // A file that's being put together. A claim in main.stet keeps it to blocks of its own lane.
 pub type Draft { pub readonly lane: Lane, pub readonly bytes: List<u8> }

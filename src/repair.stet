@@ -64,12 +64,8 @@ fn refuse_unlisted_recordings(here: Shelf, named: [Card]) {
   for card in here.catalog.cards() {
     is_here = here.at_hand.has(card)
     if not is_here and not named.has(card) { continue }
-    found = home.load_if_sound(
-      shelf.folder(here.home, card)
-    ) catch io.Error { reason: :other, .. } {
-      none
-    }
-
+    place = shelf.folder(here.home, card)
+    found = home.load_if_sound(place) catch io.Error { reason: :other, .. } { none }
     Saved { catalog: on_card, .. } = found else continue
     if on_card.id != here.catalog.id {
       // Beside this collection's own files, it's just a spoiled copy.

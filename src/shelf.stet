@@ -50,7 +50,7 @@ pub fn block_files(home: Path, card: Card) -> Map<Text, Int> {
   var files = Map<Text, Int>()
   entries = io.list(folder(home, card)) catch io.Error { reason: :missing, .. } { return files }
   for entry in entries {
-    if entry.name.ends_with(block_file.extension) { files[entry.name] = entry.stat.size }
+    if block_file.is_name(entry.name) { files[entry.name] = entry.stat.size }
   }
 
   files

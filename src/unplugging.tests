@@ -174,3 +174,14 @@ fn plug_back_in(card: Str) {
   move_files("q/cards/{card}", "elsewhere")
   move_files("away/{card}", "q/cards/{card}")
 }
+
+// A Mac keeps a file's attributes in one of these, on a card that's formatted as FAT or exFAT.
+test "a hidden file that appears on a new card doesn't make it another" with scenarios {
+  with_tool(() => {
+    start_collection()
+    write_file("a", noise(4 * 8))
+    hidden = "q/cards/G1/._0000000000-0000000000000000.blocks"
+    expect run_with_meddling("add q a", 50, () => write_file(hidden, "attributes"))
+      == CommandResult { stdout: "added a\n" }
+  })
+}
