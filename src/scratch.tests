@@ -1,6 +1,8 @@
 // What happens when rebuilt blocks don't fit in memory.
+import file_details
 import io
 import random
+import sim
 import server/scenarios { check_all_or_nothing, main_host, remove_file, run_command, write_file }
 import ./catalog
 import ./main { run_with_memory }
@@ -86,5 +88,38 @@ test "a repair that uses the scratch file happens completely or not at all" with
     leave_old_scratch_file()
     check_all_or_nothing("repair q A1", reads: ["check q"])
     expect not files_in("q/").has("q/{scratch_name()}")
+  })
+}
+
+// The scratch file loses its name as soon as it's open, so this gives it another beforehand.
+fn link_scratch_file() {
+  write_file("spy", "")
+  name = scratch_name()
+  main_host().run_function(() => file_details.make_hard_link("spy", "q/{name}"))
+}
+
+// Flips a bit in each block that the scratch file has so far.
+fn spoil_scratch_file() {
+  main_host().edit_disk(disk => {
+    for at in 0..disk.files["spy"].size by 8 { disk.files["spy"][at] ^= 1 }
+  })
+}
+
+test "repair fails if a block comes back changed from the scratch file" with scenarios {
+  with_room_for(0, () => {
+    _ = ok("init q --block-size 8")
+    _ = add_noise("a", 14 * 8)
+    lose_five_lanes()
+    before = files_in("q/")
+    link_scratch_file()
+    (result, _) = sim.pause_at_file_operation(
+      50,
+      1m,
+      () => run_command("repair q A1"),
+      _ => spoil_scratch_file(),
+    )
+
+    expect result == refusal("q/{scratch_name()}: it has changed since it was read")
+    expect files_in("q/") == before
   })
 }
