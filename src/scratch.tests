@@ -123,3 +123,49 @@ test "repair fails if a block comes back changed from the scratch file" with sce
     expect files_in("q/") == before
   })
 }
+
+// `operations` is more than the command makes.
+table Rebuilding | operations: Int | command: Str {
+  get            | 130             | "get q a out"
+  repair         | 200             | "repair q A1"
+  recover        | 130             | "recover q"
+}
+
+test "whenever the scratch file is spoiled, a command writes the original bytes or nothing"
+    with scenarios {
+  set_time_limit(300s)
+  rebuilding = each(Rebuilding.all)
+  operation = each(1..=rebuilding.operations)
+  with_room_for(0, () => {
+    _ = ok("init q --block-size 8")
+    _ = add_noise("a", 7 * 8)
+    var original = files_in("q/")
+    original["out"] = contents("a")
+    if rebuilding is :recover {
+      put_away(["A1", "B1", "C1"])
+      write_file("q/catalog", contents("q/cards/D1/catalog"))
+    } else {
+      lose_five_lanes()
+    }
+
+    before = files_in("q/")
+    link_scratch_file()
+    (result, _) = sim.pause_at_file_operation(
+      operation,
+      1m,
+      () => run_command(rebuilding.command),
+      _ => {
+        expect operation < rebuilding.operations
+        spoil_scratch_file()
+      },
+    )
+
+    if result.exit_code == 0 {
+      for path, bytes in files_in("q/") { expect bytes == original[path] }
+      if rebuilding is :get { expect contents("out") == original["out"] }
+    } else {
+      expect result.exit_code == 1 and result.stderr.ends_with("has changed since it was read\n")
+      expect files_in("q/") == before and files_in("out").is_empty()
+    }
+  })
+}
