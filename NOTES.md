@@ -44,6 +44,7 @@
 9. Wherever I plug in a card with sound blocks, no other card's are written to it.
 10. Nothing is called lost because sound cards are in the wrong places.
 11. A card that's called sound has no spoiled block or catalog.
+12. A block that `repair` stores as sound has exactly its original bytes.
 
 ## Other rules
 - A folder holds the wrong card if it has a sound block of another card of this collection, and none of
@@ -87,5 +88,6 @@
 - A block that can't be read because its disk fails counts as damaged, and so does a copy in `check`
   and `repair`. Any other failure, such as a lack of permission, ends the command, and nothing is
   declared lost.
+- A block that comes back changed from the scratch file ends the command, with exit code 1.
 - If the chain ends are lost for good, the collection can still be read and repaired, but not added to.
 - `add`, `get`, `repair` and `recover` wait for each other.

@@ -114,7 +114,7 @@ into words and an exit code, are only tested.
   two halves. The test that has them all together only takes a sample, and the gate says so.
 
 ## What's checked as it runs
-Each block's checksum is checked whenever it's read from a card, though not from the scratch file. `get`
+Each block's checksum is checked whenever it's read from a card or from the scratch file. `get`
 checks a whole recording's too, unless it has gaps. A catalog is checked by its checksum, and by the
 order of its entries. These catch accidents, not forgery.
 

@@ -20,8 +20,8 @@ test "a block reads back whether or not it fit in memory" (steps: List<Slot>, ro
     turns[slot] += 1
 
     expect holding.in_memory.size <= room
-    expect holding.in_memory.size + holding.offsets.size == turns.count(turn => turn % 3 != 0)
-    expect holding.offsets.size + holding.free_offsets.size <= 6
+    expect holding.in_memory.size + holding.spilled.size == turns.count(turn => turn % 3 != 0)
+    expect holding.spilled.size + holding.free_offsets.size <= 6
   }
 
   expect io.list_names(".").is_empty()
