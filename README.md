@@ -79,8 +79,9 @@ into words and an exit code, are only tested.
 
 **Losses**
 - A command reports a loss only if a block that it asked for can't be reached by any chain of pairs,
-  even with every card that's away or in another's folder. No other block is given up on, and only
-  recordings that have one are listed as hurt. Which blocks each command asks for is only tested.
+  even with every card that's away or in another's folder. No other block is given up on. The list of
+  hurt recordings has just those with such blocks, and the count for each. Which blocks each command
+  asks for, and that `repair` prints that list, are only tested.
   A block counts as sound until it's read, so more may be lost than is reported. `check` reads them all.
 - A card that isn't at hand is away unless it's named as lost, and one whose folder was found to hold
   another isn't at hand. Finding out which blocks the cards at hand have, and noticing that one has

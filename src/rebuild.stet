@@ -100,6 +100,13 @@ pub fn Sources.losses(self) -> List<(Recording, Size)> {
     any block in @shelf.catalog.blocks_of(loss.0) { @is_lost(block) }
   }
 
+  // None is left out, and each has its full count.
+  claim every recording in @shelf.catalog.recordings {
+    @count_lost(recording) == 0 or any loss in result { loss.0 == recording }
+  }
+
+  claim every loss in result { loss.1 == @count_lost(loss.0) }
+
   is_lost = plan.find_lost(@shelf.catalog, @available(), @away_or_misplaced())
   @shelf.catalog.recordings.filter_map(recording => {
     count = @shelf.catalog.blocks_of(recording).count(block => is_lost[block])
@@ -253,6 +260,10 @@ pub fn Sources.look_again(edit self, card: Card) {
 // folder.
 pub spec fn Sources.is_lost(self, block: Block) -> Bool {
   not plan.is_in_reach(@shelf.catalog, @at_hand(), @elsewhere(), block)
+}
+
+spec fn Sources.count_lost(self, recording: Recording) -> Int {
+  @shelf.catalog.blocks_of(recording).count(block => @is_lost(block))
 }
 
 // Says of each block whether it's on a card that's here, or is a chain end that's been kept.

@@ -188,3 +188,33 @@ test "a card that has parted ways with the catalog is read from, but isn't repla
       == refusal("card B1 has recordings that the catalog doesn't. Run recover")
   })
 }
+
+test "with every card lost, repair lists each recording and how many blocks it has lost"
+    with scenarios {
+  with_tool(() => {
+    write_file("yes.txt", "ari\n")
+    write_file("monday.txt", "allin p'unchay, wayqey\n")
+    write_file("bye.txt", "tupananchiskama\n")
+    expect ok("init q --block-size 4") == ""
+    expect ok("add q yes.txt monday.txt bye.txt q/catalog")
+      == "added yes.txt\nadded monday.txt\nadded bye.txt\nadded catalog\n"
+    write_file("p/notes.txt", "a backup of the catalog, with no cards\n")
+    expect ok("get q catalog p/catalog") == ""
+    expect run_command("repair p A1 B1 C1 D1 E1 F1 G1") == CommandResult {
+      exit_code: 4,
+      stdout: """
+        rebuilt A1, but for 5 blocks
+        rebuilt B1, but for 5 blocks
+        nothing more of C1 can be rebuilt
+        rebuilt D1, but for 5 blocks
+        rebuilt E1, but for 5 blocks
+        rebuilt F1, but for 5 blocks
+        rebuilt G1, but for 5 blocks
+        lost 1 block of yes.txt
+        lost 6 blocks of monday.txt
+        lost 4 blocks of bye.txt
+
+        """,
+    }
+  })
+}
