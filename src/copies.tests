@@ -161,3 +161,22 @@ test "a card is called sound just if nothing on it is spoiled, and repair makes 
     for card in damaged { expect contents("q/cards/{card}/catalog") == current }
   })
 }
+
+fn unlisted_line(card: Str) -> Text { "{card} has recordings that the catalog doesn't\n" }
+
+test "with an old catalog, a card whose newer block is spoiled isn't called sound" with scenarios {
+  with_tool(() => {
+    _ = ok("init q --block-size 8")
+    _ = add_noise("a", 7 * 8)
+    backup = contents("q/catalog")
+    _ = add_noise("b", 7 * 8, 1)
+    write_file("q/catalog", backup)
+    put_away(cards_at_hand()[2..])
+    flip_a_bit(block_files("A1")[0], 0)
+    flip_a_bit(block_files("B1")[1], 0)
+    expect run_command("check q") == CommandResult {
+      exit_code: 5,
+      stdout: "A1 is damaged: 1 of 4 blocks can't be read\n{unlisted_line("B1")}",
+    }
+  })
+}
