@@ -1,8 +1,10 @@
 // What happens when the copy of the catalog on a card is spoiled.
 import file_details
-import server/scenarios { CommandResult, main_host, remove_file, run_command, write_file }
+import server/scenarios {
+  CommandResult, check_concurrent, main_host, remove_file, run_command, write_file,
+}
 import ./scenes {
-  add_noise, block_files, cards_at_hand, contents, expect_back, files_in, fill_three_sets,
+  add_noise, block_files, cards_at_hand, contents, expect_back, fetch, files_in, fill_three_sets,
   flip_a_bit, ok, put_away, refusal, with_tool,
 }
 
@@ -178,5 +180,65 @@ test "with an old catalog, a card whose newer block is spoiled isn't called soun
       exit_code: 5,
       stdout: "A1 is damaged: 1 of 4 blocks can't be read\n{unlisted_line("B1")}",
     }
+  })
+}
+
+type Day = Int where 0 <= it < 3
+
+test "whichever catalog is in use, a card is called sound just if that knows all that's on it" (
+  backup_day: Day,
+  parts_ways: Bool,
+  spoiled_days: [Day?; 3],
+) with scenarios {
+  with_tool(() => {
+    _ = ok("init q --block-size 8")
+    var backups = List<List<u8>>()
+    for day in 0..3 {
+      _ = add_noise("day{day}", 7 * 8, day)
+      backups.push(contents("q/catalog"))
+    }
+
+    cards = cards_at_hand()
+    put_away(cards)
+    write_file("q/catalog", backups[backup_day])
+    if parts_ways {
+      _ = add_noise("other", 7 * 8, 3)
+      put_away(cards_at_hand())
+    }
+
+    fetch(cards[..3])
+    var checked = ""
+    for at, card in cards[..3] {
+      if spoiled_days[at] is some(day) { flip_a_bit(block_files(card)[day], 0) }
+      checked.add(
+        if spoiled_days[at] is some(day) and day <= backup_day {
+          "{card} is damaged: 1 of {4 * (backup_day + 1)} blocks can't be read\n"
+        } else if backup_day < 2 {
+          unlisted_line(card)
+        } else {
+          "{card} is sound\n"
+        }
+      )
+    }
+
+    expect run_command("check q") == CommandResult {
+      exit_code: if checked.count("sound") == 3 { 0 } else { 5 },
+      stdout: checked,
+    }
+  })
+}
+
+// faults.tests has `check` and `add` at once, which must leave the cards sound.
+test "a card's newer blocks aren't overlooked if the catalog is recovered during check"
+    with scenarios {
+  with_tool(() => {
+    _ = ok("init q --block-size 8")
+    _ = add_noise("a", 7 * 8)
+    backup = contents("q/catalog")
+    _ = add_noise("b", 7 * 8, 1)
+    write_file("q/catalog", backup)
+    put_away(cards_at_hand()[1..])
+    flip_a_bit(block_files("A1")[1], 0)
+    check_concurrent("check q", "recover q", reads: ["check q"])
   })
 }
