@@ -8,8 +8,7 @@
   out of date and the newer cards are away, nothing shows that. The collection then parts ways with
   them, `recover` refuses to join the two, and the same name can be given to two cards.
 - **Should `check` fail on a folder that it can't vouch for?** It prints nothing, and exits with 0, for
-  another collection's card or one that has lost all its files of blocks. With an out-of-date catalog,
-  it calls a card sound without reading the newer blocks, which falls short of rule 11.
+  another collection's card or one that has lost all its files of blocks.
 - **Should adding a recording again mend it?** It says "already added" even if the blocks are lost, so
   it's no sign that the original can be deleted. `--as` stores it afresh.
 - **Should `add` refuse two folders that lead to the same card?** It usually fails once, and then calls
@@ -76,6 +75,9 @@
   another collection's copy and none of that card's files.
 - A copy is spoiled if it's there but can't be read, or is another collection's. One that's older,
   newer or absent isn't. If blocks are damaged too, `check` reports only those.
+- If a card's copy is newer than the catalog or has parted ways with it, `check` says that it has
+  recordings that the catalog doesn't, unless it's damaged. It waits for no other command, so if the
+  catalog has caught up with the copy meanwhile, it reads the card again by the new catalog.
 - `repair` rebuilds a card with a spoiled copy even if none of its damaged blocks can be rebuilt.
 - `repair` never writes to an old card. It uses a damaged card's sound blocks, and moves its folder to
   FOLDER/damaged. It builds the new card in FOLDER, so that needs room for one.

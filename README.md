@@ -36,12 +36,12 @@ If one is lost, `repair` says which cards to fetch, and rebuilds it once they're
 | `add FOLDER FILE...` | Adds recordings under their files' names, or one under `--as NAME`. |
 | `get FOLDER NAME OUT` | Writes a recording to a new file. It won't ask for a card that's given as `--lost CARD`, unless it has to and sees that card in another's folder. `--partial` writes zeros for lost blocks. |
 | `list FOLDER`, `cards FOLDER` | List the recordings with their sizes, and the cards. |
-| `check FOLDER` | Reads every card that's here, and reports damaged blocks, spoiled copies of the catalog and cards in the wrong folder. |
+| `check FOLDER` | Reads every card that's here, and reports damaged blocks, spoiled copies of the catalog, recordings that the catalog lacks and cards in the wrong folder. |
 | `repair FOLDER CARD...` | Rebuilds lost or damaged cards. Name all that are lost, so that it doesn't ask for them. |
 | `recover FOLDER` | Restores FOLDER/catalog, with the chain ends, from the cards in FOLDER/cards. Bring the newest cards, and see that it names your last recording before you add another. It takes `--lost` too. |
 
 The exit code is 1 for a failure, 2 for a wrong command line, 3 if cards have to be fetched, 4 if
-something is lost for good, and 5 if `check` finds damage or a wrong card.
+something is lost for good, and 5 if `check` finds something wrong.
 
 If cards are plugged in at each other's folders, you'll see a notice such as `the folder A1 holds card
 B1`. `add` and `repair` refuse to touch that folder, and otherwise A1 counts as away. Put the cards back
@@ -96,8 +96,9 @@ into words and an exit code, are only tested.
 - Each rebuilt block has a pair that comes before it. If the pair is read back as it was woven, its XOR
   is that block. Reading from a card, the chain ends or the scratch file is only tested.
 - `check` calls a card sound only if each block that the catalog puts on it matched its checksum, and
-  its copy of the catalog is absent or is a readable one of this collection. `repair` does so only after
-  it has been through all of those blocks, crossed none off, and found the same of its copy.
+  its copy of the catalog is absent, or is a readable one of this collection with no recording that the
+  catalog lacks. `repair` does so only after it has been through all of those blocks, crossed none
+  off, and found the same of its copy.
 - `repair` doesn't replace a card whose folder it found, when it started, to hold another of this
   collection. That it looks again at the end, and refuses another collection's card or an out-of-date
   catalog, is only tested.

@@ -43,21 +43,24 @@ pub fn load_if_sound(folder: Path) -> Saved? {
   catalog.decode(file)
 }
 
-// Whether a card has a catalog file that's of no use to this collection. An interrupted add can
-// leave one that's older, or none, so neither is damage.
-pub fn has_spoiled_copy(card_folder: Path, collection: Catalog) -> Bool {
-  claim if succeeds and not result {
-    io.read failed io.Error { reason: :missing, .. }
-      or any catalog.decode(_) returned some(saved) { saved.catalog.id == collection.id }
+// A card's copy of the catalog is spoiled if it's of no use to this collection. An interrupted add
+// can leave one that's older, or none, so neither is damage.
+pub type CardCopy = absent | spoiled | readable(Catalog)
+
+pub fn read_copy(card_folder: Path, collection: Catalog) -> CardCopy {
+  claim if succeeds and result is :absent { io.read failed io.Error { reason: :missing, .. } }
+  claim if succeeds and result is :readable(on_card) {
+    on_card.id == collection.id
+      and any catalog.decode(_) returned some(saved) { saved.catalog == on_card }
   }
 
   file = io.read(catalog_path(card_folder)) catch e {
     if e.reason is not :other | :missing { fail e }
-    return e.reason is :other
+    return if e.reason is :other { :spoiled } else { :absent }
   }
 
-  saved = catalog.decode(file) else return true
-  saved.catalog.id != collection.id
+  saved = catalog.decode(file) else return :spoiled
+  if saved.catalog.id == collection.id { :readable(saved.catalog) } else { :spoiled }
 }
 
 // Replaces the catalog file in the collection's folder or on a card, in one step.

@@ -170,8 +170,8 @@ fn check(folder: Path) -> Exit {
     }
 
     if not cards.at_hand.has(card) { continue }
-    condition = cards.examine(card)
-    if condition is :damaged(_) | :spoiled_copy { exit = :damaged }
+    condition = shelf.examine(edit cards, card)
+    if condition is :damaged(_) | :spoiled_copy | :unlisted { exit = :damaged }
     Console.print(match condition {
       :sound => "{card.name()} is sound"
       :damaged(count) => {
@@ -179,6 +179,7 @@ fn check(folder: Path) -> Exit {
         "{card.name()} is damaged: {count} of {all} can't be read"
       }
       :spoiled_copy => "{card.name()} is damaged: its copy of the catalog can't be read"
+      :unlisted => "{card.name()} has recordings that the catalog doesn't"
       :left => "{card.name()} was taken out while it was being read"
     })
   }

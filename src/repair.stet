@@ -2,7 +2,7 @@
 import io
 import ./block_file
 import ./catalog { Card, Saved }
-import ./home { Refused }
+import ./home { CardCopy, Refused }
 import ./lattice { Block }
 import ./rebuild { NeedsCards, Sources }
 import ./shelf { Shelf, WrongCards }
@@ -84,9 +84,9 @@ fn repair_card(edit sources: Sources, card: Card, lost: Set<Block>) -> Outcome {
     not lost.is_empty() or rebuild.has_found_a_loss()
   }
 
-  // A card is called sound only if none of its blocks is crossed off, and its copy isn't spoiled.
+  // A card is called sound only if none of its blocks is crossed off, and its copy is sound.
   claim if succeeds and result is :sound {
-    shelf.has_sound_copy(sources.shelf.home, card)
+    shelf.has_sound_copy(sources.shelf.home, card, sources.shelf.catalog)
       and every block in 0..sources.shelf.on_card.size {
         if sources.shelf.catalog.puts_on(card, block) { sources.shelf.on_card[block] }
       }
@@ -94,9 +94,15 @@ fn repair_card(edit sources: Sources, card: Card, lost: Set<Block>) -> Outcome {
 
   absent = missing_from(sources, card)
   is_here = sources.shelf.at_hand.has(card)
-  is_spoiled =
-    is_here and home.has_spoiled_copy(shelf.folder(sources.shelf.home, card), sources.shelf.catalog)
-  flaws = absent.size + Int(is_spoiled)
+  place = shelf.folder(sources.shelf.home, card)
+  its_copy = if is_here { home.read_copy(place, sources.shelf.catalog) } else { CardCopy.absent }
+
+  // The disk may have failed to read this copy when the repair began.
+  if its_copy is :readable(on_card) and not sources.shelf.catalog.continues(on_card) {
+    fail home.out_of_date(card)
+  }
+
+  flaws = absent.size + Int(its_copy is :spoiled)
   if flaws == 0 and is_here {
     shelf.sync(sources.shelf.home)
     :sound

@@ -2,7 +2,7 @@
 import io
 import ./block_file
 import ./catalog { Batch, Card, Catalog }
-import ./home { has_spoiled_copy }
+import ./home { load, read_copy }
 import ./lattice { Block }
 
 // Reading goes through a few files at a time, so this many save nearly every open.
@@ -28,7 +28,8 @@ pub type Shelf {
     }
   }
 
-pub type Condition = sound | damaged(blocks: Size) | spoiled_copy | left
+// A card is `unlisted` if its copy of the catalog has recordings that the collection's doesn't.
+pub type Condition = sound | damaged(blocks: Size) | spoiled_copy | unlisted | left
 
 // The folder that's named for `place` has a sound block of the card `holds`, and none of its own.
 pub data Mixup { place: Card, holds: Card }
@@ -254,18 +255,41 @@ pub fn Shelf.count_damaged(edit self, blocks: [Block]) -> Size {
   damaged
 }
 
-// Reads the whole of a card that's at hand.
-pub fn Shelf.examine(edit self, card: Card) -> Condition {
-  // A card that's called sound has no spoiled block or catalog.
+// Reads the whole of a card that's at hand. If the collection has grown since `cards` was surveyed,
+// as it does during an add, that may be replaced with a new survey.
+pub fn examine(edit cards: Shelf, card: Card) -> Condition {
+  // A card that's called sound has no spoiled block or catalog, and no recording that's unlisted.
   claim if succeeds and result is :sound {
-    has_sound_copy(@home, card) and every block: Block {
-      if @catalog.puts_on(card, block) { has_read_back(block) }
-    }
+    has_sound_copy(cards.home, card, cards.catalog) and has_read_all(cards.catalog, card)
+  }
+
+  if cards.find_damage(card) is some(condition) { return condition }
+  on_card = match read_copy(folder(cards.home, card), cards.catalog) {
+    :absent => return :sound
+    :spoiled => return if cards.has_left(card) { :left } else { :spoiled_copy }
+    :readable(found) => found
+  }
+
+  if cards.catalog.continues(on_card) { return :sound }
+
+  // An add saves the catalog before any copy, so by now that has all that a copy of its making has.
+  latest = load(cards.home).catalog
+  if not latest.continues(on_card) or not latest.continues(cards.catalog) {
+    return if cards.has_left(card) { :left } else { :unlisted }
+  }
+
+  cards = survey(cards.home, latest)
+  if not cards.at_hand.has(card) { return :left }
+  cards.find_damage(card) else :sound
+}
+
+fn Shelf.find_damage(edit self, card: Card) -> Condition? {
+  claim if succeeds {
+    if result is none { has_read_all(@catalog, card) } else { result is not some(:sound) }
   }
 
   damaged = @count_damaged(@catalog.blocks_on(card))
-  if damaged == 0 and not has_spoiled_copy(folder(@home, card), @catalog) { return :sound }
-  if @has_left(card) { :left } else if damaged > 0 { :damaged(damaged) } else { :spoiled_copy }
+  if damaged == 0 { none } else if @has_left(card) { :left } else { :damaged(damaged) }
 }
 
 // A card that's been unplugged, or swapped for another, reads like a damaged one. So this looks at
@@ -297,6 +321,16 @@ spec fn has_read_back(block: Block) -> Bool {
   block_file.read_block(_, _, block, _) returned some(_)
 }
 
-pub spec fn has_sound_copy(home: Path, card: Card) -> Bool {
-  any has_spoiled_copy(path, _) returned false { folder(home, card) returned path }
+spec fn has_read_all(collection: Catalog, card: Card) -> Bool {
+  every block: Block {
+    if collection.puts_on(card, block) { has_read_back(block) }
+  }
+}
+
+// Whether a card's copy of the catalog was found to be absent, or to have nothing that this lacks.
+pub spec fn has_sound_copy(home: Path, card: Card, collection: Catalog) -> Bool {
+  any read_copy(path, _) returned found {
+    folder(home, card) returned path
+      and (found is :absent or (found is :readable(on_card) and collection.continues(on_card)))
+  }
 }
