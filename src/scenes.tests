@@ -1,4 +1,5 @@
 // Helpers for the tests that run the real main on a simulated machine. The collection is always q.
+import file_details
 import io
 import random
 import server/scenarios {
@@ -58,6 +59,15 @@ pub fn move_card(from: Str, to: Str) {
   main_host().run_function(() => io.rename_new("q/cards/{from}", "q/cards/{to}"))
 }
 
+// Makes a card's folder a link to a real card, which is a folder in /here/media.
+pub fn link(real_card: Path, card: Str) {
+  main_host().run_function(() => {
+    io.make_folders("media")
+    io.make_folders("q/cards")
+    file_details.make_symlink(real_card, "q/cards/{card}")
+  })
+}
+
 pub fn swap_cards(one: Str, other: Str) {
   move_card(one, "spare")
   move_card(other, one)
@@ -77,7 +87,9 @@ pub fn flip_a_bit(path: Str, at: Int) {
   write_file(path, bytes)
 }
 
-pub fn with_tool(scene: fn()) { scenarios.run(main.main, autostart: false, scene) }
+pub fn with_tool(scene: fn()) {
+  scenarios.run(main.main, autostart: false, settings: ["BRAID_MEDIA=/here/media"], scene)
+}
 
 pub fn expect_back(name: Str, options: Str = "") {
   expect ok("get q {name} out {options}".trim()) == ""
