@@ -7,8 +7,8 @@
 - **Should `add` refuse to start new cards after a `recover`, until it's told to?** If the catalog is
   out of date and the newer cards are away, nothing shows that. The collection then parts ways with
   them, `recover` refuses to join the two, and the same name can be given to two cards.
-- **Should `check` fail on a folder that it can't vouch for?** It prints nothing, and exits with 0, for
-  another collection's card or one that has lost all its files of blocks.
+- **What should `add` say of a card that has its own files, and another collection's catalog?** It
+  says to run `recover`, which refuses that catalog. `check` calls the card damaged, and `repair` mends it.
 - **Should adding a recording again mend it?** It says "already added" even if the blocks are lost, so
   it's no sign that the original can be deleted. `--as` stores it afresh.
 - **Should `add` refuse two folders that lead to the same card?** It usually fails once, and then calls
@@ -49,7 +49,12 @@
 - A folder holds the wrong card if it has a sound block of another card of this collection, and none of
   its own. A card with no sound blocks is never the wrong one, even if that's because the recordings
   were too short to give it any. If a folder has blocks of several others, the oldest names the card.
-- `add` fails where it would use such a folder, and doesn't start the next card instead. If it only
+- A folder is blank if it has no catalog and no file of blocks.
+- If a listed card's folder has none of its files and isn't the wrong card, the card is away. `check`
+  says that the folder holds another collection's card, if it has such a catalog, and otherwise that it
+  has none of its card's files. It exits with 5, unless the folder is blank. A folder that doesn't
+  exist, or a link that leads nowhere, gets no line.
+- `add` fails where it would use a folder with the wrong card or another collection's, and doesn't start the next card instead. If it only
   gets there when a card fills, it leaves files like an interrupted `add`. It also fails if the disk
   can't read some of a folder's blocks and none is sound, since that could be any card.
 - `add` fails if a card is taken out or swapped while it's being filled. It looks before and after

@@ -371,6 +371,10 @@ fn open_card(folder: Path, collection: Catalog, card: Card) -> OpenCard {
 
   on_card = home.load_if_sound(shelf.folder(folder, card))
   if on_card is some(saved) and not collection.continues(saved.catalog) {
+    if saved.catalog.id != collection.id and not shelf.has_own_file(collection, card, files) {
+      fail Refused { message: home.other_collection_notice(card) }
+    }
+
     fail home.out_of_date(card)
   }
 

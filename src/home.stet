@@ -10,6 +10,10 @@ pub fn out_of_date(card: Card) -> Refused {
   Refused { message: "card {card.name()} has recordings that the catalog doesn't. Run recover" }
 }
 
+pub fn other_collection_notice(card: Card) -> Text {
+  "the folder {card.name()} holds another collection's card"
+}
+
 pub fn create(home: Path, block_size: BlockSize, card_size: Size) {
   io.make_folders(home)
   _lock = lock(home)
@@ -42,6 +46,8 @@ pub fn load_if_sound(folder: Path) -> Saved? {
 
   catalog.decode(file)
 }
+
+pub fn has_catalog(folder: Path) -> Bool { io.exists(catalog_path(folder)) }
 
 // A card's copy of the catalog is spoiled if it's of no use to this collection. An interrupted add
 // can leave one that's older, or none, so neither is damage.

@@ -167,9 +167,20 @@ fn check(folder: Path) -> Exit {
     if cards.mixup_at(card) is some(mixup) {
       Console.print(mixup.notice())
       exit = :damaged
+      continue
     }
 
-    if not cards.at_hand.has(card) { continue }
+    if not cards.at_hand.has(card) {
+      occupant = shelf.find_occupant(folder, cards.catalog, card) else continue
+      if occupant is not :blank { exit = :damaged }
+      Console.print(match occupant {
+        :other_collection => home.other_collection_notice(card)
+        :blank | :unknown => "the folder {card.name()} has none of its card's files"
+      })
+
+      continue
+    }
+
     condition = shelf.examine(edit cards, card)
     if condition is :damaged(_) | :spoiled_copy | :unlisted { exit = :damaged }
     Console.print(match condition {

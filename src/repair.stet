@@ -70,7 +70,7 @@ fn refuse_unlisted_recordings(here: Shelf, named: [Card]) {
     if on_card.id != here.catalog.id {
       // Beside this collection's own files, it's just a spoiled copy.
       if is_here { continue }
-      fail Refused { message: "the folder {card.name()} holds another collection's card" }
+      fail Refused { message: home.other_collection_notice(card) }
     }
 
     // A card that has parted ways with the catalog can still be read from, though not replaced.

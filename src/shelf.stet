@@ -2,7 +2,7 @@
 import io
 import ./block_file
 import ./catalog { Batch, Card, Catalog }
-import ./home { load, read_copy }
+import ./home { has_catalog, load, load_if_sound, read_copy }
 import ./lattice { Block }
 
 // Reading goes through a few files at a time, so this many save nearly every open.
@@ -31,6 +31,9 @@ pub type Shelf {
 // A card is `unlisted` if its copy of the catalog has recordings that the collection's doesn't.
 pub type Condition = sound | damaged(blocks: Size) | spoiled_copy | unlisted | left
 
+// What's in a card's folder, if that has none of the card's files.
+pub type Occupant = blank | other_collection | unknown
+
 // The folder that's named for `place` has a sound block of the card `holds`, and none of its own.
 pub data Mixup { place: Card, holds: Card }
 
@@ -55,6 +58,33 @@ pub fn block_files(home: Path, card: Card) -> Map<Text, Int> {
   }
 
   files
+}
+
+// Whether any of these files has the name of one that the catalog puts on the card.
+pub fn has_own_file(collection: Catalog, card: Card, files: Map<Text, Int>) -> Bool {
+  collection.batches_on(card).any(batch => files.has(block_file.name(batch)))
+}
+
+// Whether a card's folder is there, but has no catalog and no file of blocks.
+pub fn is_blank(home: Path, card: Card) -> Bool {
+  place = folder(home, card)
+  io.stat(place) is not none and not has_catalog(place) and block_files(home, card).is_empty()
+}
+
+// Returns none if the card's folder doesn't exist, or has one of its files.
+pub fn find_occupant(home: Path, collection: Catalog, card: Card) -> Occupant? {
+  if is_blank(home, card) { return :blank }
+  place = folder(home, card)
+  if io.stat(place) is none or has_own_file(collection, card, block_files(home, card)) {
+    return none
+  }
+
+  found = load_if_sound(place) catch io.Error { reason: :other, .. } { none }
+  if found is some(saved) and saved.catalog.id != collection.id {
+    :other_collection
+  } else {
+    :unknown
+  }
 }
 
 // Finds out whether a folder with these `files` holds the wrong card. Only the blocks can tell,
@@ -297,7 +327,7 @@ fn Shelf.find_damage(edit self, card: Card) -> Condition? {
 pub fn Shelf.has_left(edit self, card: Card) -> Bool {
   if not @at_hand.has(card) { return false }
   files = block_files(@home, card)
-  has_file = @catalog.batches_on(card).any(batch => files.has(block_file.name(batch)))
+  has_file = has_own_file(@catalog, card, files)
   if has_file and find_evident_mixup(@home, @catalog, card, files) is none { return false }
 
   _ = @at_hand.swap_remove(card)
