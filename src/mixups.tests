@@ -6,7 +6,7 @@ import server/scenarios {
 }
 import ./scenes {
   add_noise, block_files, cards_at_hand, contents, expect_back, fetch, files_in, move_card, noise,
-  ok, put_away, refusal, start_collection, swap_cards, with_tool,
+  ok, put_away, refusal, refusal_to_start, start_collection, swap_cards, with_tool,
 }
 
 test "add refuses two cards that are in each other's places" with scenarios {
@@ -49,6 +49,27 @@ test "add refuses a wrong card that it comes to when another fills" with scenari
     expect run_command("add q wednesday") == refusal("the folder A3 holds card A1")
     expect files_in("q/cards/A3/") == before and files_in("q/cards/A4/").is_empty()
     expect ok("list q") == "224\tmonday\n64\ttuesday\n"
+  })
+}
+
+test "add says what to do with a card that only a stopped add had begun" with scenarios {
+  with_tool(() => {
+    start_collection()
+    _ = add_noise("monday", 8 * 8)
+    catalogs = files_in("q/").filter((path, _) => path.ends_with("catalog"))
+    put_away(["A1"])
+    _ = add_noise("tuesday", 8 * 8, 1)
+
+    // That add was stopped just before it saved any catalog.
+    fetch(["A1"])
+    remove_file("q/cards/A2/catalog")
+    for path, bytes in catalogs { write_file(path, bytes) }
+    expect ok("add q tuesday") == "added tuesday\n"
+
+    write_file("wednesday", noise(28 * 8, 2))
+    expect run_command("add q wednesday") == refusal_to_start("A2", notice("A2", "A1"))
+    put_away(["A2"])
+    expect ok("add q wednesday").starts_with("added wednesday\n")
   })
 }
 

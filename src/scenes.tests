@@ -11,6 +11,11 @@ pub fn refusal(message: Str, exit_code: Int = 1) -> CommandResult {
   CommandResult { exit_code, stderr: "braid: {message}\n" }
 }
 
+// How `add` refuses the folder of a card that the catalog doesn't list.
+pub fn refusal_to_start(card: Str, notice: Str) -> CommandResult {
+  refusal("{notice}\nbraid: {card} has to start as a blank card")
+}
+
 // Runs a command that has to succeed, and returns what it printed.
 pub fn ok(arguments: Str) -> Text {
   result = run_command(arguments)
