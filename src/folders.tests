@@ -1,7 +1,9 @@
 // What happens when a card's folder has none of that card's files.
 import io
 import server/scenarios { CommandResult, main_host, run_command, write_file }
-import ./scenes { add_noise, cards_at_hand, files_in, link, ok, put_away, refusal, with_tool }
+import ./scenes {
+  add_noise, cards_at_hand, files_in, link, ok, put_away, refusal, refusal_to_start, with_tool,
+}
 
 // The collection r has a catalog that lists A1 to G1, but none of those cards.
 fn lose_every_card() {
@@ -37,6 +39,16 @@ test "add says that a folder holds another collection's card" with scenarios {
     write_file("tuesday.txt", "imaynalla\n")
     expect run_command("add r tuesday.txt")
       == refusal("the folder A1 holds another collection's card")
+  })
+}
+
+test "another collection's card can't be the start of a new one" with scenarios {
+  with_tool(() => {
+    _ = ok("init q")
+    _ = ok("init q/cards/B1")
+    write_file("a", "ari")
+    expect run_command("add q a")
+      == refusal_to_start("B1", "the folder B1 holds another collection's card")
   })
 }
 

@@ -33,7 +33,8 @@ test "add refuses a finished card in the place of an unused one" with scenarios 
     put_away(["A2"])
     move_card("B1", "A3")
     before = files_in("q/")
-    expect run_command("add q monday --as wednesday") == refusal("the folder A3 holds card B1")
+    expect run_command("add q monday --as wednesday")
+      == refusal_to_start("A3", "the folder A3 holds card B1")
     expect files_in("q/") == before
   })
 }
@@ -46,7 +47,7 @@ test "add refuses a wrong card that it comes to when another fills" with scenari
     move_card("A1", "A3")
     write_file("wednesday", noise(28 * 8, 1))
     before = files_in("q/cards/A3/")
-    expect run_command("add q wednesday") == refusal("the folder A3 holds card A1")
+    expect run_command("add q wednesday") == refusal_to_start("A3", "the folder A3 holds card A1")
     expect files_in("q/cards/A3/") == before and files_in("q/cards/A4/").is_empty()
     expect ok("list q") == "224\tmonday\n64\ttuesday\n"
   })
@@ -233,6 +234,7 @@ test "wherever the cards are plugged in, add changes none that's in another's pl
     for day in 0..2 { _ = add_noise("day{day}", sizes[day], day) }
     write_file("day2", noise(sizes[2], 2))
     listed = ok("list q")
+    used = cards_at_hand()
     filling = ok("cards q")
       .lines()
       .filter(line => line.ends_with("filling"))
@@ -254,7 +256,8 @@ test "wherever the cards are plugged in, add changes none that's in another's pl
       // Only a folder that a series is filling, or will fill, is a reason to refuse.
       expect not is_repeat and ok("list q") == listed
       expect wrong.any((folder, card) => {
-        result == refusal(notice(folder, card))
+        line = notice(folder, card)
+        result == (if used.has(folder) { refusal(line) } else { refusal_to_start(folder, line) })
           and filling.any(open => open[0] == folder[0] and number_of(open) <= number_of(folder))
       })
     }

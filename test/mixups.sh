@@ -85,5 +85,5 @@ mv q/cards/A2 away
 mv q/cards/B1 q/cards/A3
 cp -R q/cards/A3 before
 braid 1 add q wednesday.wav
-echo 'braid: the folder A3 holds card B1' | expect_lines err
+printf 'braid: %s\n' 'the folder A3 holds card B1' 'A3 has to start as a blank card' | expect_lines err
 diff -r before q/cards/A3
