@@ -16,9 +16,6 @@
 - **Should `add` go on with a card that already has another's blocks as well as its own?** It does,
   since such a card is an ordinary damaged one. But the stray blocks may be neighbors of the new ones
   until it's repaired.
-- **Do an interrupted add's files make a folder the wrong card?** Not while the catalog doesn't list
-  them. But say that they're left on the unused A2, and the recording is then added to A1. They're now
-  sound blocks of A1, so `add` will refuse the folder A2 until it's emptied.
 - **Is a card that's named as lost still lost if it's in another's folder?** It's asked for, but only
   if blocks would otherwise be called lost. That puts rule 10 ahead of `--lost`. In a folder that the
   catalog doesn't list, it isn't seen, so it stays lost.
@@ -57,6 +54,9 @@
 - `add` fails where it would use a folder with the wrong card or another collection's, and doesn't start the next card instead. If it only
   gets there when a card fills, it leaves files like an interrupted `add`. It also fails if the disk
   can't read some of a folder's blocks and none is sound, since that could be any card.
+- If the catalog doesn't list that folder's card yet, `add` also says that it has to start as a blank
+  card. An interrupted add's files can bring that about: if they're left on the unused A2, and the
+  recording is then added to A1, they've become sound blocks of A1.
 - `add` fails if a card is taken out or swapped while it's being filled. It looks before and after
   each file, so one stray file may be left. It also fails if the disk can't read what it looks at,
   which is the end of one of the card's files.

@@ -366,19 +366,26 @@ fn open_card(folder: Path, collection: Catalog, card: Card) -> OpenCard {
   files = shelf.block_files(folder, card)
   first_mark = Mark.read(shelf.folder(folder, card), files)
   if shelf.find_mixup(folder, collection, card, files) is some(mixup) {
-    fail WrongCards { mixups: [mixup] }
+    fail wrong_card(collection, card, mixup.notice())
   }
 
   on_card = home.load_if_sound(shelf.folder(folder, card))
   if on_card is some(saved) and not collection.continues(saved.catalog) {
     if saved.catalog.id != collection.id and not shelf.has_own_file(collection, card, files) {
-      fail Refused { message: home.other_collection_notice(card) }
+      fail wrong_card(collection, card, home.other_collection_notice(card))
     }
 
     fail home.out_of_date(card)
   }
 
   OpenCard { card, used: files.values().sum(), files, mark: first_mark }
+}
+
+// If the catalog doesn't list a card yet, there's no right one to put back in its folder.
+fn wrong_card(collection: Catalog, card: Card, take notice: Text) -> WrongCards {
+  var notices: List<Text> = [notice]
+  if not collection.cards().has(card) { notices.push("{card.name()} has to start as a blank card") }
+  WrongCards { notices }
 }
 
 // Returns false if the card can't take the file.

@@ -270,7 +270,7 @@ pub fn run_with_memory(memory: Size) -> u8 {
       }
       Refused(refusal) => report(:failed, refusal.message)
       WrongCards(wrong) => {
-        for mixup in wrong.mixups { _ = report(:failed, mixup.notice()) }
+        for notice in wrong.notices { _ = report(:failed, notice) }
         Exit.failed.code
       }
       io.Error(error) => report(:failed, error.unquoted())

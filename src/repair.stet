@@ -33,7 +33,10 @@ pub fn repair(edit sources: Sources, cards: [Card], report: fn(Card, Outcome)) -
   }
 
   mixups = sources.shelf.mixups.filter(mixup => cards.has(mixup.place))
-  if not mixups.is_empty() { fail WrongCards { mixups } }
+  if not mixups.is_empty() {
+    fail WrongCards { notices: mixups.map(mixup => mixup.notice()) }
+  }
+
   refuse_unlisted_recordings(sources.shelf, cards)
 
   collection = copy sources.shelf.catalog
@@ -146,7 +149,7 @@ fn replace_card(edit sources: Sources, card: Card, flaws: Size) -> Outcome {
   files = shelf.block_files(work.home, card)
   if shelf.find_evident_mixup(work.home, sources.shelf.catalog, card, files) is some(mixup) {
     work.discard(:draft)
-    fail WrongCards { mixups: [mixup] }
+    fail WrongCards { notices: [mixup.notice()] }
   }
 
   put_in_place(work, draft, card)
