@@ -73,6 +73,12 @@ pub fn link(real_card: Path, card: Str) {
   })
 }
 
+// Links a card's folder to a real card that's blank, or to one that's already there.
+pub fn plug_in(real_card: Path, card: Str) {
+  main_host().run_function(() => io.make_folders(real_card))
+  link(real_card, card)
+}
+
 pub fn swap_cards(one: Str, other: Str) {
   move_card(one, "spare")
   move_card(other, one)
