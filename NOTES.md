@@ -11,8 +11,6 @@
   says to run `recover`, which refuses that catalog. `check` calls the card damaged, and `repair` mends it.
 - **Should adding a recording again mend it?** It says "already added" even if the blocks are lost, so
   it's no sign that the original can be deleted. `--as` stores it afresh.
-- **Should `add` refuse two folders that lead to the same card?** It usually fails once, and then calls
-  one of them full. It can't tell at all that two different folders are on one card.
 - **Should `add` go on with a card that already has another's blocks as well as its own?** It does,
   since such a card is an ordinary damaged one. But the stray blocks may be neighbors of the new ones
   until it's repaired.
@@ -57,6 +55,9 @@
 - If the catalog doesn't list that folder's card yet, `add` also says that it has to start as a blank
   card. An interrupted add's files can bring that about: if they're left on the unused A2, and the
   recording is then added to A1, they've become sound blocks of A1.
+- `add` refuses two folders that it would fill, and `repair` two that are named, if they lead to one
+  card. If that card already makes one of them the wrong card, that notice is given instead. Other
+  folders aren't compared, so a new card can take the slot of one that's been put away.
 - `add` fails if a card is taken out or swapped while it's being filled. It looks before and after
   each file, so one stray file may be left. It also fails if the disk can't read what it looks at,
   which is the end of one of the card's files.

@@ -63,7 +63,7 @@ into words and an exit code, are only tested.
 - A new catalog keeps the earlier recordings, and names only cards that took the new files.
 - The chain ends are enough to weave the next parities, and those are the right XORs. That the files
   hold the recording's bytes and all of those parities, and that the ends are saved, is only tested.
-- Adding a new recording reads the recording and the catalog, and otherwise only in three small
+- Adding a new recording reads the recording and the catalog, and otherwise only in four small
   functions that each take one card. They never name a finished one. That they stay in that card's
   folder is only tested, and so is adding the same recording again.
 - It writes to a card's folder only after it has looked for another card there and found none. A

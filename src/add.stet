@@ -5,6 +5,7 @@ import xxh
 import ./block_file { Draft }
 import ./catalog { Batch, Card, Catalog, Recording, Saved }
 import ./home { Refused }
+import ./in_use { InUse }
 import ./lattice
 import ./mark { Mark }
 import ./shelf { WrongCards }
@@ -30,7 +31,10 @@ pub fn add(folder: Path, source: Path, name: Str) -> List<Event> {
   claim before home.save(_, _) { io.save_new never failed }
 
   // It writes to a card's folder only after looking for another card there, and finding none.
-  claim before OpenCard.store(open, to, _, _, _) { to == folder and is_cleared(folder, open.card) }
+  claim before OpenCard.store(open, to, _, _, _, _) {
+    to == folder and is_cleared(folder, open.card)
+  }
+
   claim before home.save(to, _) { to == folder or is_cleared_path(folder, to) }
   claim never uses shelf.find_mixup except [open_card, leave_copy]
 
@@ -79,7 +83,7 @@ fn add_new(
   proved require before.is_in_order()
 
   // It needs only the chain ends. It reads the recording, and the cards that are passed to the
-  // last three functions in this list. None of those is a card that its lane has finished with.
+  // last four functions in this list. None of those is a card that its lane has finished with.
   claim never uses files except [
     io.File.fail_if_changed,
     io.File.size,
@@ -87,11 +91,13 @@ fn add_new(
     shelf.sync,
     home.save,
     open_card,
+    InUse.admit,
     OpenCard.store,
     leave_copy,
   ]
   claim before open_card(_, _, card) { not before.has_finished(card) }
-  claim before OpenCard.store(open, _, _, _, _) { not before.has_finished(open.card) }
+  claim before InUse.admit(_, _, card) { not before.has_finished(card) }
+  claim before OpenCard.store(open, _, _, _, _, _) { not before.has_finished(open.card) }
   claim before leave_copy(_, card, _, _) { not before.has_finished(card) }
 
   // The catalog that's saved names only cards that took its new files, and keeps the earlier
@@ -171,7 +177,8 @@ fn store_recording(
   proved require before.is_in_order()
 
   claim before open_card(_, _, card) { not before.has_finished(card) }
-  claim before OpenCard.store(open, to, _, _, _) {
+  claim before InUse.admit(_, _, card) { not before.has_finished(card) }
+  claim before OpenCard.store(open, to, _, _, _, _) {
     to == folder and may_use(folder, before, open.card)
   }
 
@@ -188,7 +195,9 @@ fn store_recording(
       and before.knots() == added.first < added.end <= result.knots()
   }
 
-  var cards = open_lanes(folder, before, edit events)
+  var cards = open_lanes(folder, before, edit events), in_use = InUse.new()
+  for open in cards { in_use.admit(folder, open.card) }
+
   var drafts = List.filled_by(lattice.lanes, lane => Draft.new(lane))
   var reading = Reading.start(file, before), after = before
   size = reading.left
@@ -201,7 +210,7 @@ fn store_recording(
 
     var batch = reading.next_batch(file, after)
     weave_batch(edit ends, batch, reading.buffer, before.block_size, edit drafts)
-    store_batch(folder, before, edit batch, drafts, edit cards, edit events)
+    store_batch(folder, before, edit batch, drafts, edit cards, edit in_use, edit events)
     prove avoids_finished_cards(before, batch)
     after.batches.push(batch)
   }
@@ -279,12 +288,14 @@ fn store_batch(
   edit batch: Batch,
   drafts: [Draft],
   edit cards: [OpenCard],
+  edit in_use: InUse,
   edit events: List<Event>,
 ) {
   proved require has_card_per_lane(cards), has_draft_per_lane(drafts)
 
   claim before open_card(_, _, card) { card.number > (old cards)[card.lane].card.number }
-  claim before OpenCard.store(open, to, _, _, _) {
+  claim before InUse.admit(_, _, card) { card.number >= (old cards)[card.lane].card.number }
+  claim before OpenCard.store(open, to, _, _, _, _) {
     to == folder and is_same_or_later(folder, open.card, old cards)
   }
 
@@ -303,13 +314,14 @@ fn store_batch(
     invariant every at in 0..lane { batch.card(at) == cards[at].card }
     invariant batch == Batch { ..old batch, cards: batch.cards }
 
-    while not cards[lane].store(folder, name, draft, collection.card_size) {
+    while not cards[lane].store(folder, name, draft, collection.card_size, edit in_use) {
       invariant has_card_per_lane(cards)
       invariant every open in cards { is_same_or_later(folder, open.card, old cards) }
       invariant every at in 0..lane { batch.card(at) == cards[at].card }
 
       events.push(:full(cards[lane].card))
       cards[lane] = open_card(folder, collection, cards[lane].card.next())
+      in_use.admit(folder, cards[lane].card)
     }
 
     batch.cards[lane] = cards[lane].card.number
@@ -389,7 +401,14 @@ fn wrong_card(collection: Catalog, card: Card, take notice: Text) -> WrongCards 
 }
 
 // Returns false if the card can't take the file.
-fn OpenCard.store(edit self, folder: Path, name: Str, draft: Draft, card_size: Size) -> Bool {
+fn OpenCard.store(
+  edit self,
+  folder: Path,
+  name: Str,
+  draft: Draft,
+  card_size: Size,
+  edit in_use: InUse,
+) -> Bool {
   // A block is only written to a card of its own lane.
   proved require draft.lane == @card.lane
   claim before io.save_new(path, saved, _) {
@@ -397,6 +416,7 @@ fn OpenCard.store(edit self, folder: Path, name: Str, draft: Draft, card_size: S
   }
 
   claim before io.read(path, _) { path == shelf.file_path(folder, old @card, name) }
+  claim before InUse.admit(_, _, card) { card == old @card }
   claim @card == old @card
 
   // It says that the card has the file only once it's been written, or read back.
@@ -407,6 +427,11 @@ fn OpenCard.store(edit self, folder: Path, name: Str, draft: Draft, card_size: S
   bytes = draft.bytes
   card_folder = shelf.folder(folder, @card)
   path = shelf.file_path(folder, @card, name)
+  if @files.is_empty() {
+    io.make_folders(card_folder)
+    in_use.admit(folder, @card)  // Its folder may not have existed when it was opened.
+  }
+
   @fail_if_taken_out(folder)
   if @files.has(name) {
     // An interrupted add of the same recording got this far.
@@ -416,7 +441,6 @@ fn OpenCard.store(edit self, folder: Path, name: Str, draft: Draft, card_size: S
   }
 
   if @used + bytes.size > card_size { return false }
-  if @files.is_empty() { io.make_folders(card_folder) }
   io.save_new(path, bytes)
   @files[name] = bytes.size
   @used += bytes.size
@@ -452,7 +476,7 @@ spec fn has_draft_per_lane(drafts: [Draft]) -> Bool {
 // Whether a batch's cards in the first few lanes have taken its file.
 spec fn is_stored(batch: Batch, lanes: Int) -> Bool {
   every lane in 0..min(lanes, lattice.lanes) {
-    any OpenCard.store(open, _, name, _, _) returned true {
+    any OpenCard.store(open, _, name, _, _, _) returned true {
       open.card == batch.card(lane) and name == block_file.name(batch)
     }
   }

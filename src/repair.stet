@@ -3,6 +3,7 @@ import io
 import ./block_file
 import ./catalog { Card, Saved }
 import ./home { CardCopy, Refused }
+import ./in_use { InUse }
 import ./lattice { Block }
 import ./rebuild { NeedsCards, Sources }
 import ./shelf { Shelf, WrongCards }
@@ -38,6 +39,8 @@ pub fn repair(edit sources: Sources, cards: [Card], report: fn(Card, Outcome)) -
   }
 
   refuse_unlisted_recordings(sources.shelf, cards)
+  var in_use = InUse.new()
+  for card in cards { in_use.admit(sources.shelf.home, card) }
 
   collection = copy sources.shelf.catalog
   for card in cards {

@@ -1,0 +1,27 @@
+// The folders that a command is going to write to. No two may lead to one card, since that would
+// put neighbors together.
+import io
+import ./catalog { Card }
+import ./shelf { WrongCards }
+
+// Each card is filed under its folder's device and inode.
+pub type InUse { cards: Map<(Int, Int), Card> = Map() }
+
+pub fn InUse.new() -> InUse { InUse {} }
+
+// Fails if the card's folder is one that another has been given. A missing one is passed over.
+pub fn InUse.admit(edit self, home: Path, card: Card) {
+  place = shelf.folder(home, card)
+  stat = io.stat(place) else return
+  identity = (stat.device, stat.inode)
+
+  // An inode may be used again, if a full card's folder has been moved to another disk.
+  if @cards.get(identity) is some(other)
+      and other != card
+      and io.is_same_file(shelf.folder(home, other), place) {
+    names = [other, card].sorted_by(each => (each.number, each.lane)).map(each => each.name())
+    fail WrongCards { notices: ["the folders {names[0]} and {names[1]} lead to the same card"] }
+  }
+
+  @cards[identity] = card
+}
