@@ -1,4 +1,5 @@
 // What `repair` does where a card's folder is blank, is a link, or is on another disk.
+import file_details
 import io
 import server/scenarios { CommandResult, main_host, run_command, write_file }
 import ./scenes {
@@ -35,5 +36,73 @@ test "a blank card that's linked in is rebuilt where it is" with scenarios {
     make_another_disk("media/sd")
     expect ok("repair q C1") == "rebuilt C1\n"
     expect card_in("media/sd") == card_in("away/C1") and is_link("q/cards/C1")
+  })
+}
+
+type Content = nothing | blank | damaged | only_junk_catalog
+type Way = in_place | mounted | linked | linked_to_another_disk | cards_on_another_disk
+
+// Sets up C1's folder, and returns where it really is.
+fn set_up(content: Content, way: Way) -> Path {
+  if way is :cards_on_another_disk {
+    main_host().run_function(() => {
+      io.make_folders("media")
+      io.rename("q/cards", "media/cards")
+      file_details.make_symlink("/here/media/cards", "q/cards")
+    })
+
+    make_another_disk("media/cards")
+  }
+
+  if way is :linked | :linked_to_another_disk { link("/here/media/sd", "C1") }
+  real: Path = match way {
+    :in_place | :mounted => "q/cards/C1"
+    :linked | :linked_to_another_disk => "media/sd"
+    :cards_on_another_disk => "media/cards/C1"
+  }
+
+  if content is :nothing { return real }
+  main_host().run_function(() => io.make_folders(real))
+  if way is :mounted | :linked_to_another_disk { make_another_disk("{real}") }
+  write_file("{real}/DCIM/photo.jpg", "mine")
+  if content is :only_junk_catalog { write_file("{real}/catalog", "junk") }
+  if content is :damaged {
+    for name, bytes in card_in("away/C1") { write_file("{real}/{name}", bytes) }
+    flip_a_bit("{real}/{names_in(real)[0]}", 0)
+  }
+
+  real
+}
+
+test "a card that's called rebuilt is where it was plugged in, or repair says where it is"
+    with scenarios {
+  (content, way, supports_swaps) = (each(Content.all), each(Way.all), each(true, false))
+  with_tool(() => {
+    main_host().edit_disk(disk => disk.supports_swaps = supports_swaps)
+    lose_c1()
+    real = set_up(content, way)
+    (sound, before, all_before) = (card_in("away/C1"), card_in("{real}"), files_in(""))
+    was_link = is_link("q/cards/C1")
+    result = run_command("repair q C1")
+
+    if content is :blank {
+      var filled = copy before
+      for name, bytes in sound { filled[name] = bytes }
+      expect result == CommandResult { stdout: "rebuilt C1\n" }
+      expect card_in("{real}") == filled and names_in(real).size == sound.size + 1
+      expect is_link("q/cards/C1") == was_link and names_in("q") == ["cards", "catalog"]
+    } else if way is :cards_on_another_disk or (way is :mounted and content is not :nothing) {
+      expect result
+        == refusal("a new C1 can't be moved to another disk, so put a blank folder at cards/C1")
+      expect files_in("") == all_before and names_in("q") == ["cards", "catalog"]
+    } else {
+      expect result
+        == CommandResult { stdout: "rebuilt C1\n{if was_link { unlinked_line } else { "" }}" }
+      expect card_in("q/cards/C1") == sound
+      expect card_in(if was_link { "media/sd" } else { "q/damaged/C1-1" }) == before
+      expect names_in("q").all(name => name is "cards" | "catalog" | "damaged")
+    }
+
+    if result.exit_code == 0 { expect ok("repair q C1") == "C1 is sound\n" }
   })
 }
