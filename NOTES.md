@@ -1,9 +1,6 @@
 # Notes
 
 ## Open questions
-- **Should `repair` write to a blank card that's linked at the folder?** It puts an ordinary folder in
-  the link's place, and the real card stays as it was. Someone who reads "rebuilt" and puts that card
-  away has a blank or damaged one. If FOLDER/cards itself leads to another disk, `repair` fails.
 - **Should `add` refuse to start new cards after a `recover`, until it's told to?** If the catalog is
   out of date and the newer cards are away, nothing shows that. The collection then parts ways with
   them, `recover` refuses to join the two, and the same name can be given to two cards.
@@ -39,6 +36,7 @@
 10. Nothing is called lost because sound cards are in the wrong places.
 11. A card that's called sound has no spoiled block or catalog.
 12. A block that `repair` stores as sound has exactly its original bytes.
+13. When a blank card that I've linked in is called rebuilt, its blocks are on that card.
 
 ## Other rules
 - A folder holds the wrong card if it has a sound block of another card of this collection, and none of
@@ -86,10 +84,15 @@
   catalog has caught up with the copy meanwhile, it reads the card again by the new catalog.
 - `repair` rebuilds a card with a spoiled copy even if none of its damaged blocks can be rebuilt.
 - `repair` never writes to an old card. It uses a damaged card's sound blocks, and moves its folder to
-  FOLDER/damaged. It builds the new card in FOLDER, so that needs room for one.
+  FOLDER/damaged. It builds the new card in FOLDER, so that needs room for one, unless the card's
+  folder is blank. Then it builds the card in there, and keeps any link and any other files.
+- `repair` fails if a card's folder becomes blank, or stops being so, while it's making that card.
+- A stopped `repair` may leave its work on a blank card, with some files in place and the rest in
+  ready-CARD-ID. Until the next `repair` that names the card finishes it, that counts as damaged. If
+  a card that was left blank is used for another, the unfinished work on it may stay, and take up room.
 - On a disk that can't swap two folders, a stopped `repair` may leave the new card in
   FOLDER/ready-CARD-ID. The next `repair` that names the card first puts it in place, if that's free.
-- FOLDER may have the user's own files too. Unfinished work there is named draft-ID, scratch-ID or
+- FOLDER or a blank card may have the user's own files too. Unfinished work there is named draft-ID, scratch-ID or
   ready-CARD-ID, where ID is the collection's random id, and nothing else is ever removed.
 - A card that can only be partly rebuilt has gaps, which `check` reports as damage. Repairing it again
   fills them if more cards have turned up.

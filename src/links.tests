@@ -1,9 +1,13 @@
 // What `repair` does where a card's folder is blank, is a link, or is on another disk.
 import file_details
 import io
-import server/scenarios { CommandResult, main_host, run_command, write_file }
+import sim
+import server/scenarios {
+  CommandResult, main_host, power_loss, remove_file, run_command, write_file,
+}
+import ./catalog
 import ./scenes {
-  add_noise, block_files, files_in, flip_a_bit, link, ok, plug_in, put_away, refusal, with_tool,
+  add_noise, contents, files_in, flip_a_bit, link, ok, plug_in, put_away, refusal, with_tool,
 }
 
 // Each card has two files of blocks, and C1 is in away/.
@@ -104,5 +108,120 @@ test "a card that's called rebuilt is where it was plugged in, or repair says wh
     }
 
     if result.exit_code == 0 { expect ok("repair q C1") == "C1 is sound\n" }
+  })
+}
+
+test "if a repair on a blank card is stopped, the next one finishes that card" with scenarios {
+  set_time_limit(300s)
+  with_tool(() => {
+    lose_c1()
+    _ = set_up(:blank, :linked_to_another_disk)
+    var filled = card_in("away/C1")
+    filled["DCIM/photo.jpg"] = copy "mine".bytes
+
+    first = simulate(() => run_command("repair q C1"))
+    if first.stdout != "" { expect card_in("media/sd") == filled }
+    expect ok("repair q C1") is "rebuilt C1\n" | "C1 is sound\n"
+    power_loss()
+    expect card_in("media/sd") == filled and is_link("q/cards/C1")
+
+    // That may have brought back the empty folder that the files were moved out of.
+    expect ok("repair q C1") == "C1 is sound\n"
+    expect names_in("media/sd").size == filled.size
+  })
+}
+
+// Leaves a whole new C1 on the blank card, but not yet in place. Returns the folder that has it.
+fn stop_before_moving() -> Text {
+  plug_in("/here/media/sd", "C1")
+  saved = catalog.decode(contents("q/catalog")) else panic("the catalog is sound")
+  ready = "media/sd/ready-C1-{saved.catalog.id.hex(16)}"
+  for name, bytes in card_in("away/C1") { write_file("{ready}/{name}", bytes) }
+  ready
+}
+
+test "a stopped repair isn't finished on a card that has been used for another since"
+    with scenarios {
+  with_tool(() => {
+    lose_c1()
+    _ = stop_before_moving()
+    put_away(["D1"])
+    plug_in("/here/media/sd", "D1")
+    expect ok("repair q D1") == "rebuilt D1\n"
+
+    before = files_in("")
+    expect run_command("repair q C1") == refusal("the folder C1 holds card D1")
+    expect files_in("") == before
+  })
+}
+
+test "a recording that's added to a card before its repair is finished stays listed on it"
+    with scenarios {
+  with_tool(() => {
+    lose_c1()
+    ready = stop_before_moving()
+    for path, bytes in files_in("{ready}/0") {
+      remove_file(path)
+      write_file(path.replace(ready, "media/sd"), bytes)
+    }
+
+    expect add_noise("c", 4 * 8, 2) == "added c\n"
+    expect ok("repair q C1") == "C1 is sound\n"
+    expect contents("media/sd/catalog") == contents("q/cards/A1/catalog")
+    expect names_in("media/sd").size == 4
+  })
+}
+
+// Takes out whatever is mounted at media/sd, and mounts a card with these files.
+fn change_real_card(files: Map<Text, List<u8>>) {
+  main_host().edit_disk(disk => {
+    disk.files.retain((path, _) => not path.starts_with("media/sd/"))
+    disk.folders.retain((path, _) => not path.starts_with("media/sd/"))
+    disk.folders["media/sd"] = true
+    for name, bytes in files { disk.files["media/sd/{name}"] = bytes }
+  })
+}
+
+test "whenever an old card takes a blank one's place, it isn't written to" with scenarios {
+  set_time_limit(300s)
+  operation = each(1..=260)
+  with_tool(() => {
+    lose_c1()
+    put_away(["D1"])
+    plug_in("/here/media/sd", "C1")
+    var old_card = card_in("away/D1")
+    _ = old_card.swap_remove("catalog")
+    (result, taken_out) = sim.pause_at_file_operation(
+      operation,
+      1m,
+      () => run_command("repair q C1"),
+      _ => {
+        expect operation < 260  // So no operation was left out.
+        card = card_in("media/sd")
+        change_real_card(old_card)
+        card
+      },
+    )
+
+    once_blank = taken_out else return
+    expect card_in("media/sd") == old_card and is_link("q/cards/C1")
+    if result.stdout != "" { expect once_blank == card_in("away/C1") }
+  })
+}
+
+test "a blank card that's plugged in during the repair isn't passed over" with scenarios {
+  with_tool(() => {
+    lose_c1()
+    link("/here/media/sd", "C1")
+    (result, _) = sim.pause_at_file_operation(
+      80,
+      1m,
+      () => run_command("repair q C1"),
+      _ => change_real_card(Map()),
+    )
+
+    expect result == refusal("the folder C1 changed during the repair, so run it again")
+    expect names_in("q") == ["cards", "catalog"]
+    expect ok("repair q C1") == "rebuilt C1\n" and card_in("media/sd") == card_in("away/C1")
   })
 }

@@ -15,7 +15,6 @@ import ./rebuild { NeedsCards }
 import ./recover
 import ./repair
 import ./shelf { WrongCards }
-import ./workspace { Workspace }
 
 // A file of blocks is only ever given those of its own lane.
 claim before block_file.Draft.append(draft, _, block, _) { lattice.lane_of(block) == draft.lane }
@@ -202,7 +201,7 @@ fn repair_cards(folder: Path, names: [Text], memory: Size) -> Exit {
   _lock = home.lock(folder)
   saved = home.load(folder)
   cards = named_cards(saved.catalog, names)
-  repair.finish_interrupted(Workspace.of(folder, saved.catalog), cards)
+  repair.finish_interrupted(folder, saved.catalog, cards)
   var sources = rebuild.gather(folder, saved, cards, memory)
   is_whole = repair.repair(edit sources, cards, (card, outcome) => {
     Console.print(match outcome {

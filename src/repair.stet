@@ -1,7 +1,7 @@
 // Makes new cards in place of those that are lost or damaged. It never writes to an old one.
 import io
 import ./block_file
-import ./catalog { Card, Saved }
+import ./catalog { Card, Catalog, Saved }
 import ./home { CardCopy, Refused }
 import ./in_use { InUse }
 import ./lattice { Block }
@@ -127,36 +127,79 @@ fn missing_from(sources: Sources, card: Card) -> List<Block> {
 // `flaws` counts the old one's missing blocks, and its copy of the catalog if that's spoiled.
 fn replace_card(edit sources: Sources, card: Card, flaws: Size) -> Outcome {
   claim before put_in_place(_, from, placed) {
-    placed == card and write_blocks(_, card, from) returned _
+    placed == card and write_draft(_, card, from, _, _) returned some(_)
   }
 
-  work = sources.workspace()
+  // A blank folder is filled and never replaced, and any other is never filled.
+  claim before put_in_place(_, _, _) { last shelf.is_blank(_, card) returned false }
+  claim before fill_blank(_, from, placed) {
+    placed == card
+      and write_draft(_, card, from, _, _) returned some(_)
+      and last shelf.is_blank(_, card) returned true
+  }
+
+  sources.workspace().discard(:draft)
+
+  // A blank card may be another disk, so its draft is made on it. If that's taken out, the draft
+  // goes with it, and so nothing can be written to the next card that's plugged in there.
+  is_blank = shelf.is_blank(sources.shelf.home, card)
+  work = if is_blank {
+    Workspace.of(shelf.folder(sources.shelf.home, card), sources.shelf.catalog)
+  } else {
+    sources.workspace()
+  }
+
+  if is_blank { work.discard(:draft) }
   draft = work.path(:draft)
-  work.discard(:draft)
-  io.make_folders(draft)
-  gaps = write_blocks(edit sources, card, draft) catch e {
+  written = write_draft(edit sources, card, draft, flaws, is_blank) catch e {
     work.discard(:draft)
     fail e
   }
 
-  // Damage on other cards, which is only found as they're read, may have left nothing to gain.
-  if gaps > 0 and gaps >= flaws {
+  gaps = written else {
     work.discard(:draft)
     return :beyond_repair
   }
 
+  if is_blank { fill_blank(work, draft, card) } else { put_in_place(work, draft, card) }
+  :rebuilt(gaps)
+}
+
+// Returns how many gaps the new card has, or none if it's no better than the old one.
+fn write_draft(
+  edit sources: Sources,
+  card: Card,
+  draft: Path,
+  flaws: Size,
+  is_blank: Bool,
+) -> Size? {
+  claim if succeeds and result is not none {
+    write_blocks(_, card, draft) returned _ and last shelf.is_blank(_, card) returned is_blank
+  }
+
+  io.make_folders(draft)
+  if is_blank { refuse_changed_folder(sources.shelf, card, is_blank) }
+  gaps = write_blocks(edit sources, card, draft)
+
+  // Damage on other cards, which is only found as they're read, may have left nothing to gain.
+  if gaps > 0 and gaps >= flaws { return none }
   home.save(draft, Saved { catalog: sources.shelf.catalog, ends: none })
   io.sync_tree(draft)
 
   // That took a while, and another card may have been plugged in meanwhile.
-  files = shelf.block_files(work.home, card)
-  if shelf.find_evident_mixup(work.home, sources.shelf.catalog, card, files) is some(mixup) {
-    work.discard(:draft)
+  refuse_changed_folder(sources.shelf, card, is_blank)
+  gaps
+}
+
+fn refuse_changed_folder(here: Shelf, card: Card, was_blank: Bool) {
+  files = shelf.block_files(here.home, card)
+  if shelf.find_evident_mixup(here.home, here.catalog, card, files) is some(mixup) {
     fail WrongCards { notices: [mixup.notice()] }
   }
 
-  put_in_place(work, draft, card)
-  :rebuilt(gaps)
+  if shelf.is_blank(here.home, card) != was_blank {
+    fail Refused { message: "the folder {card.name()} changed during the repair, so run it again" }
+  }
 }
 
 fn write_blocks(edit sources: Sources, card: Card, folder: Path) -> Size {
@@ -194,7 +237,7 @@ fn write_blocks(edit sources: Sources, card: Card, folder: Path) -> Size {
 
 // A folder that's already there is kept, in damaged/.
 fn put_in_place(work: Workspace, draft: Path, card: Card) {
-  folder = work.home
+  folder = work.folder
   place = shelf.folder(folder, card)
   io.make_folders("{folder}/cards")
   if not io.exists(place) { return io.rename_new(draft, place) }
@@ -217,12 +260,42 @@ fn put_in_place(work: Workspace, draft: Path, card: Card) {
   io.rename_new(ready, place)
 }
 
-// Puts a new card in its place, if an earlier repair was stopped just after it moved the old one
-// out. Otherwise both would be overlooked, and their blocks could be called lost.
-pub fn finish_interrupted(work: Workspace, cards: [Card]) {
+// `work` is the blank card. Its files can only be moved into place one at a time, so the draft is
+// first renamed, to show a later run that it's whole.
+fn fill_blank(work: Workspace, draft: Path, card: Card) {
+  work.discard(:ready(card))
+  io.rename_new(draft, work.path(:ready(card)))
+  unpack(work, card)
+}
+
+// The names are in order, so the newest blocks come last but for the catalog. Until they're in
+// place, `add` takes the card to be away. After that it may leave a newer catalog, which is kept.
+fn unpack(work: Workspace, card: Card) {
+  claim never uses files except [files.read, io.rename_new, io.sync, Workspace.discard]
+
+  ready = work.path(:ready(card))
+  for name in io.list_names(ready) {
+    to: Path = "{work.folder}/{name}"
+    if not io.exists(to) { io.rename_new("{ready}/{name}", to) }
+  }
+
+  io.sync(work.folder)  // An earlier run may have been killed before it could.
+  work.discard(:ready(card))
+}
+
+// Puts a new card in its place, if an earlier repair was stopped while it was doing so. Otherwise
+// the card would be overlooked, and its blocks could be called lost.
+pub fn finish_interrupted(folder: Path, collection: Catalog, cards: [Card]) {
   for card in cards {
-    ready = work.path(:ready(card))
-    place = shelf.folder(work.home, card)
+    ready = Workspace.of(folder, collection).path(:ready(card))
+    place = shelf.folder(folder, card)
     if io.exists(ready) and not io.exists(place) { io.rename_new(ready, place) }
+
+    // Until the first file is moved the card is still blank, so it may have become another since.
+    on_card = Workspace.of(place, collection)
+    if io.exists(on_card.path(:ready(card)))
+        and (shelf.is_blank(folder, card) or shelf.is_in_its_folder(folder, collection, card)) {
+      unpack(on_card, card)
+    }
   }
 }

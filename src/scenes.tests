@@ -70,6 +70,7 @@ pub fn link(real_card: Path, card: Str) {
     io.make_folders("media")
     io.make_folders("q/cards")
     file_details.make_symlink(real_card, "q/cards/{card}")
+    io.sync("q/cards")
   })
 }
 

@@ -65,6 +65,12 @@ pub fn has_own_file(collection: Catalog, card: Card, files: Map<Text, Int>) -> B
   collection.batches_on(card).any(batch => files.has(block_file.name(batch)))
 }
 
+pub fn is_in_its_folder(home: Path, collection: Catalog, card: Card) -> Bool {
+  files = block_files(home, card)
+  has_own_file(collection, card, files)
+    and find_evident_mixup(home, collection, card, files) is none
+}
+
 // Whether a card's folder is there, but has no catalog and no file of blocks.
 pub fn is_blank(home: Path, card: Card) -> Bool {
   place = folder(home, card)
@@ -325,10 +331,7 @@ fn Shelf.find_damage(edit self, card: Card) -> Condition? {
 // A card that's been unplugged, or swapped for another, reads like a damaged one. So this looks at
 // its folder again, and if it's gone, no longer counts it as at hand.
 pub fn Shelf.has_left(edit self, card: Card) -> Bool {
-  if not @at_hand.has(card) { return false }
-  files = block_files(@home, card)
-  has_file = has_own_file(@catalog, card, files)
-  if has_file and find_evident_mixup(@home, @catalog, card, files) is none { return false }
+  if not @at_hand.has(card) or is_in_its_folder(@home, @catalog, card) { return false }
 
   _ = @at_hand.swap_remove(card)
   for block in @catalog.blocks_on(card) { @on_card[block] = false }

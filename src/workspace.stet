@@ -1,16 +1,16 @@
-// Where commands keep their unfinished work. That's in the collection's folder, which may have the
-// user's files too, so each name includes the collection's random id. package.stet lets only this
-// module remove anything, or write to a file in place.
+// Where commands keep their unfinished work. That's in the collection's folder or on a blank card.
+// Either may have the user's files too, so each name includes the collection's random id.
+// package.stet lets only this module remove anything, or write to a file in place.
 import io
 import ./catalog { Card, Catalog }
 
-pub data Workspace { home: Path, id: u64 }
+pub data Workspace { folder: Path, id: u64 }
 
 // A card that's being built, one that's waiting to be moved into place, or the scratch file.
 pub type Work = draft | ready(Card) | scratch
 
-pub fn Workspace.of(home: Path, collection: Catalog) -> Workspace {
-  Workspace { home, id: collection.id }
+pub fn Workspace.of(folder: Path, collection: Catalog) -> Workspace {
+  Workspace { folder, id: collection.id }
 }
 
 pub fn Workspace.path(self, work: Work) -> Path {
@@ -20,7 +20,7 @@ pub fn Workspace.path(self, work: Work) -> Path {
     :scratch => "scratch"
   }
 
-  "{@home}/{name}-{@id.hex(16)}"
+  "{@folder}/{name}-{@id.hex(16)}"
 }
 
 pub fn Workspace.discard(self, work: Work) { io.remove_tree(@path(work)) }
