@@ -86,14 +86,17 @@
 - `repair` never writes to an old card. It uses a damaged card's sound blocks, and moves its folder to
   FOLDER/damaged. It builds the new card in FOLDER, so that needs room for one, unless the card's
   folder is blank. Then it builds the card in there, and keeps any link and any other files.
+- If the folder is a link to an old card, or to nothing, the link is what's moved to FOLDER/damaged,
+  and `repair` says that the card is now an ordinary folder. If it's stopped before it can, the next
+  `repair` of that card does.
 - `repair` fails if a card's folder becomes blank, or stops being so, while it's making that card.
 - A stopped `repair` may leave its work on a blank card, with some files in place and the rest in
   ready-CARD-ID. Until the next `repair` that names the card finishes it, that counts as damaged. If
   a card that was left blank is used for another, the unfinished work on it may stay, and take up room.
 - On a disk that can't swap two folders, a stopped `repair` may leave the new card in
   FOLDER/ready-CARD-ID. The next `repair` that names the card first puts it in place, if that's free.
-- FOLDER or a blank card may have the user's own files too. Unfinished work there is named draft-ID, scratch-ID or
-  ready-CARD-ID, where ID is the collection's random id, and nothing else is ever removed.
+- FOLDER or a blank card may have the user's own files too. Unfinished work there is named draft-ID,
+  scratch-ID, ready-CARD-ID or unlinked-CARD-ID, where ID is the collection's random id, and nothing else is ever removed.
 - A card that can only be partly rebuilt has gaps, which `check` reports as damage. Repairing it again
   fills them if more cards have turned up.
 - A block that can't be read because its disk fails counts as damaged, and so does a copy in `check`

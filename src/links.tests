@@ -225,3 +225,19 @@ test "a blank card that's plugged in during the repair isn't passed over" with s
     expect ok("repair q C1") == "rebuilt C1\n" and card_in("media/sd") == card_in("away/C1")
   })
 }
+
+test "if a repair that replaces a link is stopped, it or the next says so" with scenarios {
+  set_time_limit(300s)
+  supports_swaps = each(true, false)
+  with_tool(() => {
+    main_host().edit_disk(disk => disk.supports_swaps = supports_swaps)
+    lose_c1()
+    _ = set_up(:damaged, :linked_to_another_disk)
+    old_card = card_in("media/sd")
+
+    first = simulate(() => run_command("repair q C1"))
+    second = ok("repair q C1")
+    expect first.stdout.ends_with(unlinked_line) or second.ends_with(unlinked_line)
+    expect card_in("q/cards/C1") == card_in("away/C1") and card_in("media/sd") == old_card
+  })
+}

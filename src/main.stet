@@ -15,6 +15,7 @@ import ./rebuild { NeedsCards }
 import ./recover
 import ./repair
 import ./shelf { WrongCards }
+import ./workspace { Workspace }
 
 // A file of blocks is only ever given those of its own lane.
 claim before block_file.Draft.append(draft, _, block, _) { lattice.lane_of(block) == draft.lane }
@@ -202,6 +203,7 @@ fn repair_cards(folder: Path, names: [Text], memory: Size) -> Exit {
   saved = home.load(folder)
   cards = named_cards(saved.catalog, names)
   repair.finish_interrupted(folder, saved.catalog, cards)
+  work = Workspace.of(folder, saved.catalog)
   var sources = rebuild.gather(folder, saved, cards, memory)
   is_whole = repair.repair(edit sources, cards, (card, outcome) => {
     Console.print(match outcome {
@@ -209,6 +211,10 @@ fn repair_cards(folder: Path, names: [Text], memory: Size) -> Exit {
       :rebuilt(0) => "rebuilt {card.name()}"
       :rebuilt(gaps) => "rebuilt {card.name()}, but for {count_blocks(gaps)}"
       :beyond_repair => "nothing more of {card.name()} can be rebuilt"
+    })
+
+    repair.tell_if_unlinked(work, card, () => {
+      Console.print("{card.name()} is now an ordinary folder, so copy it to a real card")
     })
   })
 

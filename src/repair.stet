@@ -15,7 +15,11 @@ pub type Outcome = sound | rebuilt(gaps: Size) | beyond_repair
 // Calls `report` as each card is finished. If cards have to be fetched, they're named before
 // anything is written, unless it takes damage that's found later to make them necessary.
 // Returns false if any of their blocks are lost.
-pub fn repair(edit sources: Sources, cards: [Card], report: fn(Card, Outcome)) -> Bool {
+pub fn repair(
+  edit sources: Sources,
+  cards: [Card],
+  report: fn(Card, Outcome) fails io.Error,
+) -> Bool {
   claim if succeeds { result or rebuild.has_found_a_loss() }
 
   // It reads all of a card before it judges it.
@@ -242,6 +246,7 @@ fn put_in_place(work: Workspace, draft: Path, card: Card) {
   io.make_folders("{folder}/cards")
   if not io.exists(place) { return io.rename_new(draft, place) }
 
+  if is_link(place) { io.save(work.path(:unlinked(card)), []) }
   io.make_folders("{folder}/damaged")
   var number = 1
   while io.exists("{folder}/damaged/{card.name()}-{number}") { number += 1 }
@@ -259,6 +264,16 @@ fn put_in_place(work: Workspace, draft: Path, card: Card) {
   io.rename_new(place, aside)
   io.rename_new(ready, place)
 }
+
+// Calls `tell` if a card's link has been replaced, and the user has yet to hear of it. That may
+// have been in a repair that was stopped, and "sound" would then be taken to mean the real card.
+pub fn tell_if_unlinked(work: Workspace, card: Card, tell: fn()) {
+  if not io.exists(work.path(:unlinked(card))) { return }
+  if not is_link(shelf.folder(work.folder, card)) { tell() }
+  work.discard(:unlinked(card))
+}
+
+fn is_link(path: Path) -> Bool { io.stat_no_follow(path)?.kind is some(:link) }
 
 // `work` is the blank card. Its files can only be moved into place one at a time, so the draft is
 // first renamed, to show a later run that it's whole.

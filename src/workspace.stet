@@ -6,8 +6,9 @@ import ./catalog { Card, Catalog }
 
 pub data Workspace { folder: Path, id: u64 }
 
-// A card that's being built, one that's waiting to be moved into place, or the scratch file.
-pub type Work = draft | ready(Card) | scratch
+// A card that's being built, one that's waiting to be moved into place, a reminder to say that a
+// card's link has been replaced, or the scratch file.
+pub type Work = draft | ready(Card) | unlinked(Card) | scratch
 
 pub fn Workspace.of(folder: Path, collection: Catalog) -> Workspace {
   Workspace { folder, id: collection.id }
@@ -17,6 +18,7 @@ pub fn Workspace.path(self, work: Work) -> Path {
   name = match work {
     :draft => "draft"
     :ready(card) => "ready-{card.name()}"
+    :unlinked(card) => "unlinked-{card.name()}"
     :scratch => "scratch"
   }
 
