@@ -89,6 +89,9 @@
 - If the folder is a link to an old card, or to nothing, the link is what's moved to FOLDER/damaged,
   and `repair` says that the card is now an ordinary folder. If it's stopped before it can, the next
   `repair` of that card does.
+- If a card's folder isn't blank, and the new card would have to be moved to another disk, `repair`
+  fails before it builds that card, and asks for a blank folder. That's so if FOLDER/cards is on another
+  disk, or if an old card is mounted at its folder or would be set aside on another disk.
 - `repair` fails if a card's folder becomes blank, or stops being so, while it's making that card.
 - A stopped `repair` may leave its work on a blank card, with some files in place and the rest in
   ready-CARD-ID. Until the next `repair` that names the card finishes it, that counts as damaged. If

@@ -153,7 +153,7 @@ fn replace_card(edit sources: Sources, card: Card, flaws: Size) -> Outcome {
     sources.workspace()
   }
 
-  if is_blank { work.discard(:draft) }
+  if is_blank { work.discard(:draft) } else { refuse_another_disk(work.folder, card) }
   draft = work.path(:draft)
   written = write_draft(edit sources, card, draft, flaws, is_blank) catch e {
     work.discard(:draft)
@@ -237,6 +237,24 @@ fn write_blocks(edit sources: Sources, card: Card, folder: Path) -> Size {
       }
     },
   )
+}
+
+// `put_in_place` can only move folders within the disk that has the collection's own.
+fn refuse_another_disk(folder: Path, card: Card) {
+  place = shelf.folder(folder, card)
+  var on_the_way: List<Path> = ["{folder}/cards"]
+  if io.exists(place) { on_the_way.push("{folder}/damaged") }
+  if not is_link(place) { on_the_way.push(place) }  // It may be a mount point.
+
+  device = io.stat(folder)?.device
+  for path in on_the_way {
+    if io.stat(path) is some(stat) and stat.device != device {
+      name = card.name()
+      fail Refused {
+        message: "a new {name} can't be moved to another disk, so put a blank folder at cards/{name}",
+      }
+    }
+  }
 }
 
 // A folder that's already there is kept, in damaged/.

@@ -113,7 +113,7 @@ test "repair fails if a block comes back changed from the scratch file" with sce
     before = files_in("q/")
     link_scratch_file()
     (result, _) = sim.pause_at_file_operation(
-      50,
+      56,  // A block is waiting in the scratch file then.
       1m,
       () => run_command("repair q A1"),
       _ => spoil_scratch_file(),

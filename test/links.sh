@@ -1,0 +1,50 @@
+#!/bin/sh
+# Repairs cards through real links. It runs in an empty folder, and the built program is $PROGRAM.
+set -eu
+
+# Runs the program, saves what it prints in the files out and err, and checks its exit code.
+braid() {
+  expected_code=$1
+  shift
+  code=0
+  "$PROGRAM" "$@" > out 2> err || code=$?
+  if [ "$code" != "$expected_code" ]; then
+    echo "$*: expected exit code $expected_code, but got $code: $(cat out err)"
+    exit 1
+  fi
+}
+
+# Checks that a file has just the lines that are given on standard input.
+expect_lines() { diff -u - "$1"; }
+
+export BRAID_MEDIA="$PWD/media"
+mkdir -p media/sd lost
+head -c 3000000 /dev/urandom > monday.wav
+braid 0 init q --card-size 4M
+
+# Two folders can't be one card.
+mkdir q/cards
+ln -s "$BRAID_MEDIA/sd" q/cards/A1
+ln -s "$BRAID_MEDIA/sd" q/cards/B1
+braid 1 add q monday.wav
+echo 'braid: the folders A1 and B1 lead to the same card' | expect_lines err
+rm q/cards/A1 q/cards/B1
+braid 0 add q monday.wav
+
+# A blank card is filled where it is.
+mv q/cards/C1 lost
+echo mine | tee media/sd/notes.txt > lost/C1/notes.txt
+ln -s "$BRAID_MEDIA/sd" q/cards/C1
+braid 0 repair q C1
+echo 'rebuilt C1' | expect_lines out
+[ -L q/cards/C1 ]
+diff -r lost/C1 media/sd
+
+# A damaged one is left as it is, and its link is replaced.
+echo junk > media/sd/catalog
+cp -R media/sd before
+braid 0 repair q C1
+printf '%s\n' 'rebuilt C1' 'C1 is now an ordinary folder, so copy it to a real card' | expect_lines out
+[ ! -L q/cards/C1 ]
+diff -r before media/sd
+diff -r -x notes.txt lost/C1 q/cards/C1
