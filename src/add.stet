@@ -309,13 +309,13 @@ fn store_batch(
 
   name = block_file.name(batch)
   for lane, draft in drafts {
-    invariant has_card_per_lane(cards) and is_stored(batch, lane)
+    invariant has_card_per_lane(cards) and is_stored(batch, lane) and io.save_new never failed
     invariant every open in cards { is_same_or_later(folder, open.card, old cards) }
     invariant every at in 0..lane { batch.card(at) == cards[at].card }
     invariant batch == Batch { ..old batch, cards: batch.cards }
 
     while not cards[lane].store(folder, name, draft, collection.card_size, edit in_use) {
-      invariant has_card_per_lane(cards)
+      invariant has_card_per_lane(cards) and is_stored(batch, lane) and io.save_new never failed
       invariant every open in cards { is_same_or_later(folder, open.card, old cards) }
       invariant every at in 0..lane { batch.card(at) == cards[at].card }
 

@@ -47,7 +47,13 @@ pub fn repair(
   for card in cards { in_use.admit(sources.shelf.home, card) }
 
   collection = copy sources.shelf.catalog
-  for card in cards {
+  for at, card in cards {
+    invariant every done in cards[..at] {
+      any Shelf.count_damaged(_, blocks) returned _ {
+        every block: Block { blocks.has(block) == collection.puts_on(done, block) }
+      }
+    }
+
     if sources.shelf.count_damaged(collection.blocks_on(card)) > 0 { sources.look_again(card) }
   }
 
