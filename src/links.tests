@@ -140,6 +140,17 @@ fn stop_before_moving() -> Text {
   ready
 }
 
+test "a card that a stopped repair left blank gets sound blocks, whatever was left on it"
+    with scenarios {
+  with_tool(() => {
+    lose_c1()
+    ready = stop_before_moving()
+    flip_a_bit(files_in("{ready}/0").keys()[0], 0)
+    expect ok("repair q C1") == "rebuilt C1\n"
+    expect card_in("media/sd") == card_in("away/C1") and is_link("q/cards/C1")
+  })
+}
+
 test "a stopped repair isn't finished on a card that has been used for another since"
     with scenarios {
   with_tool(() => {

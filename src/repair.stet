@@ -159,7 +159,13 @@ fn replace_card(edit sources: Sources, card: Card, flaws: Size) -> Outcome {
     sources.workspace()
   }
 
-  if is_blank { work.discard(:draft) } else { refuse_another_disk(work.folder, card) }
+  if is_blank {
+    work.discard(:draft)
+    work.discard(:ready(card))
+  } else {
+    refuse_another_disk(work.folder, card)
+  }
+
   draft = work.path(:draft)
   written = write_draft(edit sources, card, draft, flaws, is_blank) catch e {
     work.discard(:draft)
@@ -302,7 +308,6 @@ fn is_link(path: Path) -> Bool { io.stat_no_follow(path)?.kind is some(:link) }
 // `work` is the blank card. Its files can only be moved into place one at a time, so the draft is
 // first renamed, to show a later run that it's whole.
 fn fill_blank(work: Workspace, draft: Path, card: Card) {
-  work.discard(:ready(card))
   io.rename_new(draft, work.path(:ready(card)))
   unpack(work, card)
 }
@@ -330,10 +335,10 @@ pub fn finish_interrupted(folder: Path, collection: Catalog, cards: [Card]) {
     place = shelf.folder(folder, card)
     if io.exists(ready) and not io.exists(place) { io.rename_new(ready, place) }
 
-    // Until the first file is moved the card is still blank, so it may have become another since.
+    // A card that had no file moved is still blank, and is made afresh. Or it's become another
+    // since.
     on_card = Workspace.of(place, collection)
-    if io.exists(on_card.path(:ready(card)))
-        and (shelf.is_blank(folder, card) or shelf.is_in_its_folder(folder, collection, card)) {
+    if io.exists(on_card.path(:ready(card))) and shelf.is_in_its_folder(folder, collection, card) {
       unpack(on_card, card)
     }
   }
