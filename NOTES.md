@@ -1,25 +1,13 @@
 # Notes
 
 ## Open questions
-- **Should `add` refuse to start new cards after a `recover`, until it's told to?** If the catalog is
-  out of date and the newer cards are away, nothing shows that. The collection then parts ways with
-  them, `recover` refuses to join the two, and the same name can be given to two cards.
-- **What should `add` say of a card that has its own files, and another collection's catalog?** It
-  says to run `recover`, which refuses that catalog. `check` calls the card damaged, and `repair` mends it.
-- **Should adding a recording again mend it?** It says "already added" even if the blocks are lost, so
-  it's no sign that the original can be deleted. `--as` stores it afresh.
-- **Should `add` go on with a card that already has another's blocks as well as its own?** It does,
-  since such a card is an ordinary damaged one. But the stray blocks may be neighbors of the new ones
-  until it's repaired.
-- **Is a card that's named as lost still lost if it's in another's folder?** It's asked for, but only
-  if blocks would otherwise be called lost. That puts rule 10 ahead of `--lost`. In a folder that the
-  catalog doesn't list, it isn't seen, so it stays lost.
-- **Should a card say which it is?** One with no blocks can't be told from any other. In A1's folder,
-  it makes A1 count as damaged and not as away, and `add` goes on to fill it as A1.
-- **Should `add` and `recover` pass over a card's copy of the catalog if the disk fails to read it?**
-  They stop with an error, since it may be newer than any other. `check` and `repair` count it as damage.
-- **Should a card whose folder can't be listed count as damaged?** If the disk fails there, any command
-  that looks at the card stops, even with `--lost`. It has to be taken out, with all its sound blocks.
+- **What should `add` say of a card that has its own files, and another collection's catalog?** It says
+  to run `recover`, which refuses that catalog. `check` calls the card damaged, and `repair` mends it.
+- **Should `repair` list losses even if every card that it's given ends up whole?** It lists them only
+  when one doesn't. So another card's damage can hurt a recording, and `repair` still exit with 0.
+- **Should `check` mention files of blocks that no catalog lists?** It doesn't, since an interrupted
+  `add` leaves those. So if the catalog is out of date, and a card's copy is too or is absent, the card
+  is called sound with its newer blocks unread. That falls short of rule 11.
 
 ## What must always hold
 1. Adding a recording never changes a block that's already stored.
@@ -42,14 +30,21 @@
 - A folder holds the wrong card if it has a sound block of another card of this collection, and none of
   its own. A card with no sound blocks is never the wrong one, even if that's because the recordings
   were too short to give it any. If a folder has blocks of several others, the oldest names the card.
+- A card with no blocks can't be told from any other. In A1's folder, it makes A1 count as damaged and
+  not as away, and `add` goes on to fill it as A1.
+- A card with another's blocks as well as its own is an ordinary damaged one, so `add` goes on with it.
+  The stray blocks may be neighbors of the new ones until it's repaired.
+- A card that's named as lost, but is in another's folder, is asked for only if blocks would otherwise
+  be called lost. In a folder that the catalog doesn't list, it isn't seen, so it stays lost.
 - A folder is blank if it has no catalog and no file of blocks.
 - If a listed card's folder has none of its files and isn't the wrong card, the card is away. `check`
   says that the folder holds another collection's card, if it has such a catalog, and otherwise that it
   has none of its card's files. It exits with 5, unless the folder is blank. A folder that doesn't
   exist, or a link that leads nowhere, gets no line.
-- `add` fails where it would use a folder with the wrong card or another collection's, and doesn't start the next card instead. If it only
-  gets there when a card fills, it leaves files like an interrupted `add`. It also fails if the disk
-  can't read some of a folder's blocks and none is sound, since that could be any card.
+- `add` fails where it would use a folder with the wrong card or another collection's, and doesn't
+  start the next card instead. If it only gets there when a card fills, it leaves files like an
+  interrupted `add`. It also fails if the disk can't read some of a folder's blocks and none is sound,
+  since that could be any card.
 - If the catalog doesn't list that folder's card yet, `add` also says that it has to start as a blank
   card. An interrupted add's files can bring that about: if they're left on the unused A2, and the
   recording is then added to A1, they've become sound blocks of A1.
@@ -59,8 +54,8 @@
 - `add` fails if a card is taken out or swapped while it's being filled. It looks before and after
   each file, so one stray file may be left. It also fails if the disk can't read what it looks at,
   which is the end of one of the card's files.
-- `repair` fails before it changes anything, with a notice for each named card that has such a folder.
-  It looks again just before it puts each new card in place.
+- `repair` fails before it changes anything, with a notice for each named card whose folder holds the
+  wrong one. It looks again just before it puts each new card in place.
 - A card that's taken out or swapped while it's being read is away from then on, even if it was named
   as lost. `check` says so, and doesn't count that as damage.
 - `get`, `repair` and `recover` print the notices only just before a `fetch` line. Notices come in the
@@ -94,17 +89,20 @@
   disk, or if an old card is mounted at its folder or would be set aside on another disk.
 - `repair` fails if a card's folder becomes blank, or stops being so, while it's making that card.
 - A stopped `repair` may leave its work on a blank card, with some files in place and the rest in
-  ready-CARD-ID. Until the next `repair` that names the card finishes it, that counts as damaged. If
-  a card that was left blank is used for another, the unfinished work on it may stay, and take up room.
+  ready-CARD-ID. Until the next `repair` that names the card finishes it, that counts as damaged. A
+  card that was left blank is made afresh. If it's used for another, the work on it may stay.
 - On a disk that can't swap two folders, a stopped `repair` may leave the new card in
   FOLDER/ready-CARD-ID. The next `repair` that names the card first puts it in place, if that's free.
 - FOLDER or a blank card may have the user's own files too. Unfinished work there is named draft-ID,
-  scratch-ID, ready-CARD-ID or unlinked-CARD-ID, where ID is the collection's random id, and nothing else is ever removed.
+  scratch-ID, ready-CARD-ID or unlinked-CARD-ID, where ID is the collection's random id, and nothing
+  else is ever removed.
 - A card that can only be partly rebuilt has gaps, which `check` reports as damage. Repairing it again
   fills them if more cards have turned up.
 - A block that can't be read because its disk fails counts as damaged, and so does a copy in `check`
   and `repair`. Any other failure, such as a lack of permission, ends the command, and nothing is
   declared lost.
+- If the disk fails to read a card's copy, `add` and `recover` stop, since it may be the newest. If it
+  fails to list a card's folder, any command that looks at the card stops, even with `--lost`.
 - A block that comes back changed from the scratch file ends the command, with exit code 1.
 - If the chain ends are lost for good, the collection can still be read and repaired, but not added to.
 - `add`, `get`, `repair` and `recover` wait for each other.

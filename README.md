@@ -36,7 +36,7 @@ If one is lost, `repair` says which cards to fetch, and rebuilds it once they're
 | `add FOLDER FILE...` | Adds recordings under their files' names, or one under `--as NAME`. |
 | `get FOLDER NAME OUT` | Writes a recording to a new file. It won't ask for a card that's given as `--lost CARD`, unless it has to and sees that card in another's folder. `--partial` writes zeros for lost blocks. |
 | `list FOLDER`, `cards FOLDER` | List the recordings with their sizes, and the cards. |
-| `check FOLDER` | Reads every card that's here, and reports damaged blocks, spoiled copies of the catalog, recordings that the catalog lacks and cards in the wrong folder. |
+| `check FOLDER` | Reads every card that's here, and reports damaged blocks, spoiled copies of the catalog, recordings that the catalog lacks, cards in the wrong folder and folders with none of their card's files. |
 | `repair FOLDER CARD...` | Rebuilds lost or damaged cards. Name all that are lost, so that it doesn't ask for them. |
 | `recover FOLDER` | Restores FOLDER/catalog, with the chain ends, from the cards in FOLDER/cards. Bring the newest cards, and see that it names your last recording before you add another. It takes `--lost` too. |
 
@@ -50,8 +50,22 @@ all of a card to be sure that none of its blocks belongs there.
 
 A card's folder may be a link to a real card, if the variable `BRAID_MEDIA` names the folder that the
 card is mounted under. The seven cards that are being filled hold the only copies of the newest
-recordings, so don't keep them all in one bag. `repair` never writes through such a link. It leaves the
-rebuilt card in an ordinary folder in the link's place, so **copy that to a real card yourself**.
+recordings, so don't keep them all in one bag.
+
+To rebuild onto a real card, link in a blank one, which is one with no catalog and no file of blocks.
+`repair` builds the card there, and keeps any other files. If it's stopped, run it again. See that the
+card is mounted, since a bare mount point is blank too. An old card is never written to. If one is
+linked in, `repair` puts an ordinary folder in the link's place, and tells you to copy that to a real
+card.
+
+Three things that the program can't do for you:
+- **"Already added" doesn't vouch for the blocks.** It's said even if they're lost, so run `check`
+  before you delete an original. `--as` stores the recording afresh.
+- **Two different folders on one real card can't be detected.** Only two that lead to the very same
+  folder are refused, so give each a card of its own.
+- **Adding with an out-of-date catalog splits a collection,** and nothing shows that while the newer
+  cards are away. The halves can't be joined, and may each have a card of the same name. To read the
+  other half, put its cards in cards/ in a new folder, and run `recover` on that.
 
 ## What's proved
 These say what can't go wrong. That the commands succeed when they should, and how they turn a result
@@ -64,8 +78,8 @@ into words and an exit code, are only tested.
 - The chain ends are enough to weave the next parities, and those are the right XORs. That the files
   hold the recording's bytes and all of those parities, and that the ends are saved, is only tested.
 - Adding a new recording reads the recording and the catalog, and otherwise only in four small
-  functions that each take one card. They never name a finished one. That they stay in that card's
-  folder is only tested, and so is adding the same recording again.
+  functions that each take one card. They're never given a finished one. That they stay in the folders
+  of the cards they're given is only tested, and so is adding the same recording again.
 - It writes to a card's folder only after it has looked for another card there and found none. A
   folder passes only if it has no files of blocks, or a sound block of its own, or if no other card's
   block can be read from it. That it stops when the disk fails during that look, or the card is taken
@@ -74,8 +88,8 @@ into words and an exit code, are only tested.
 **Neighbors**
 - A data block and its six parity neighbors are assigned to seven different series. `add` writes a
   block only to a card of its series, and `repair` gives a new card only the blocks that belong on it.
-  That takes each folder to be a card of its own. The last step of `repair`, which moves the new card
-  to its folder, is only tested.
+  That takes each folder to be a card of its own. Refusing two that lead to one card is only tested,
+  and so is the last step of `repair`, which moves the new card to its folder.
 
 **Losses**
 - A command reports a loss only if a block that it asked for can't be reached by any chain of pairs,
@@ -99,12 +113,18 @@ into words and an exit code, are only tested.
   its copy of the catalog is absent, or is a readable one of this collection with no recording that the
   catalog lacks. `repair` does so only after it has been through all of those blocks, crossed none
   off, and found the same of its copy.
+- `repair` moves a new card's files into a folder only if its last look found that blank, and replaces
+  one only if it didn't. What counts as blank, that the files end up on the linked card, and finishing
+  a repair that was stopped are only tested.
 - `repair` doesn't replace a card whose folder it found, when it started, to hold another of this
   collection. That it looks again at the end, and refuses another collection's card or an out-of-date
   catalog, is only tested.
 
 ## What's only tested
-- Recordings and cards come back byte for byte, and through the scratch file too.
+- Recordings and cards come back byte for byte, and through the scratch file too. If that's spoiled,
+  the command fails, and leaves no wrong block.
+- A blank card that's called rebuilt has its blocks, even on another disk or after a stopped repair,
+  and an old card that takes its place meanwhile isn't written to.
 - The format hasn't changed: src/golden has a small collection that an earlier build wrote.
 - With cards in the wrong folders, whole commands change none of them and call nothing lost. That's
   for cards with at least one sound block, since a card is known only by its blocks.
