@@ -100,6 +100,9 @@ fn add_new(
   claim before OpenCard.store(open, _, _, _, _, _) { not before.has_finished(open.card) }
   claim before leave_copy(_, card, _, _) { not before.has_finished(card) }
 
+  // The blocks are all stored first.
+  claim before io.save_new(_, _, _) { home.save never called }
+
   // The catalog that's saved names only cards that took its new files, and keeps the earlier
   // recordings.
   claim before home.save(_, saved) { has_grown(before, saved.catalog.batches) }
