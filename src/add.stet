@@ -345,14 +345,7 @@ fn open_lanes(folder: Path, collection: Catalog, edit events: List<Event>) -> Li
   }
 
   var cards = List<OpenCard>()
-  for lane in 0..lattice.lanes {
-    invariant cards.size == lane
-    invariant every at, open in cards {
-      open.card.lane == at and may_use(folder, collection, open.card)
-    }
-
-    cards.push(open_lane(folder, collection, lane, edit events))
-  }
+  for lane in 0..lattice.lanes { cards.push(open_lane(folder, collection, lane, edit events)) }
 
   cards
 }

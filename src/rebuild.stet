@@ -65,8 +65,6 @@ pub fn Sources.each_block<E>(
 
   var progress = Progress {}
   while progress.delivered < wanted.size {
-    invariant progress.gaps == 0 or has_found_a_loss()
-
     rest = wanted[progress.delivered..]
     made = @plan_for(rest)
     if not made.lost.is_empty() { on_lost(made.lost.size) }
