@@ -1,13 +1,9 @@
 # Notes
 
 ## Open questions
-- **What should `add` say of a card that has its own files, and another collection's catalog?** It says
-  to run `recover`, which refuses that catalog. `check` calls the card damaged, and `repair` mends it.
-- **Should `repair` list losses even if every card that it's given ends up whole?** It lists them only
-  when one doesn't. So another card's damage can hurt a recording, and `repair` still exit with 0.
-- **Should `check` mention files of blocks that no catalog lists?** It doesn't, since an interrupted
-  `add` leaves those. So if the catalog is out of date, and a card's copy is too or is absent, the card
-  is called sound with its newer blocks unread. That falls short of rule 11.
+- **Should a card that's named as lost, but is seen in another's folder, save a journey?** It doesn't,
+  since it's still asked for only if blocks would otherwise be called lost. So you may be sent to a
+  place for want of a card that's plugged in, though a notice says where that is.
 
 ## What must always hold
 1. Adding a recording never changes a block that's already stored.
@@ -22,9 +18,14 @@
 8. A card that isn't here is away, and may be asked for, until I name it as lost.
 9. Wherever I plug in a card with sound blocks, no other card's are written to it.
 10. Nothing is called lost because sound cards are in the wrong places.
-11. A card that's called sound has no spoiled block or catalog.
+11. A card that's called sound has no spoiled catalog, and no spoiled block that the collection's
+    catalog lists.
 12. A block that `repair` stores as sound has exactly its original bytes.
 13. When a blank card that I've linked in is called rebuilt, its blocks are on that card.
+14. If a place is called safe to lose, losing all its cards at that time costs me no recording, so long
+    as the other cards and the collection's folder are sound.
+15. I'm never sent to a place that isn't needed.
+16. Recording places never changes what's called lost, unless I name a place as lost.
 
 ## Other rules
 - A folder holds the wrong card if it has a sound block of another card of this collection, and none of
@@ -77,6 +78,11 @@
 - If a card's copy is newer than the catalog or has parted ways with it, `check` says that it has
   recordings that the catalog doesn't, unless it's damaged. It waits for no other command, so if the
   catalog has caught up with the copy meanwhile, it reads the card again by the new catalog.
+- `add` refuses a card that has its own files and another collection's catalog, with `card A1 is
+  damaged. Run repair`.
+- `check` doesn't mention files of blocks that no catalog lists, since an interrupted `add` leaves those.
+- `repair` lists losses only if a card that it's given doesn't end up whole. So another card's damage
+  can hurt a recording, and `repair` still exit with 0.
 - `repair` rebuilds a card with a spoiled copy even if none of its damaged blocks can be rebuilt.
 - `repair` never writes to an old card. It uses a damaged card's sound blocks, and moves its folder to
   FOLDER/damaged. It builds the new card in FOLDER, so that needs room for one, unless the card's
@@ -105,4 +111,16 @@
   fails to list a card's folder, any command that looks at the card stops, even with `--lost`.
 - A block that comes back changed from the scratch file ends the command, with exit code 1.
 - If the chain ends are lost for good, the collection can still be read and repaired, but not added to.
-- `add`, `get`, `repair` and `recover` wait for each other.
+- `add`, `get`, `repair`, `recover`, `place` and `unplace` wait for each other.
+- Differing places never make a copy spoiled, newer or parted, so adding a recording again doesn't
+  replace a copy for their sake.
+- `recover` takes each card's latest place, or its lack of one, from the collection's catalog and all
+  the copies at hand, even older ones. A change counts as later than any that its catalog knew of.
+  Between two that knew nothing of each other, the clock decides.
+- A card loses its place even if it's rebuilt with gaps. If `repair` is stopped just after it rebuilds a
+  card, the place goes at the next `repair` that names it, or `recover` that has it at hand.
+- Each `--lost-place` names its cards after those of the one before it. A name that's empty or has a
+  control character exits with 2 there too.
+- One place that's enough is chosen even over one card with no place that would be. If no place is
+  enough, a list with fewer journeys may exist.
+- A card that's seen in another's folder is on no `at` line, even if it has a place.
