@@ -379,11 +379,12 @@ fn open_card(folder: Path, collection: Catalog, card: Card) -> OpenCard {
 
   on_card = home.load_if_sound(shelf.folder(folder, card))
   if on_card is some(saved) and not collection.continues(saved.catalog) {
-    if saved.catalog.id != collection.id and not shelf.has_own_file(collection, card, files) {
-      fail wrong_card(collection, card, home.other_collection_notice(card))
+    if saved.catalog.id == collection.id { fail home.out_of_date(card) }
+    if shelf.has_own_file(collection, card, files) {
+      fail Refused { message: "card {card.name()} is damaged. Run repair" }
     }
 
-    fail home.out_of_date(card)
+    fail wrong_card(collection, card, home.other_collection_notice(card))
   }
 
   OpenCard { card, used: files.values().sum(), files, mark: first_mark }

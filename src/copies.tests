@@ -108,6 +108,21 @@ test "a copy that the disk fails to read is damage, but one that's denied is an 
   })
 }
 
+test "add sends a card with its own files and another collection's catalog to repair"
+    with scenarios {
+  with_tool(() => {
+    _ = ok("init q --block-size 8")
+    _ = add_noise("a", 7 * 8)
+    _ = ok("init other")
+    write_file("q/cards/A1/catalog", contents("other/catalog"))
+    before = files_in("q/")
+    expect run_command("add q a --as b") == refusal("card A1 is damaged. Run repair")
+    expect files_in("q/") == before
+    expect ok("repair q A1") == "rebuilt A1\n"
+    expect ok("add q a --as b") == "added b\n"
+  })
+}
+
 type CopyFate = current | older | absent | flipped(at: u16) | cut(at: u16) | extended(u8) | foreign
 data Fate { catalog: CopyFate, loses_block: Bool }
 
