@@ -8,6 +8,7 @@ import ./home { Refused }
 import ./in_use { InUse }
 import ./lattice
 import ./mark { Mark }
+import ./places { Places }
 import ./shelf { WrongCards }
 import ./weave { Ends }
 
@@ -41,11 +42,11 @@ pub fn add(folder: Path, source: Path, name: Str) -> List<Event> {
   // Besides what `add_again` and `add_new` read, it reads only the catalog and the recording.
   claim never uses files except [home.load, io.open, add_again, add_new]
   claim before home.load(from) { from == folder }
-  claim before add_new(_, _, _, _, _) {
+  claim before add_new(_, _, _, _, _, _) {
     every io.open(path) returned _ { path == source }
   }
 
-  Saved { catalog: before, ends } = home.load(folder)
+  Saved { catalog: before, ends, places } = home.load(folder)
   file = io.open(source)
   if before.find(name) is some(recording) {
     add_again(folder, before, file, recording)
@@ -53,7 +54,7 @@ pub fn add(folder: Path, source: Path, name: Str) -> List<Event> {
   }
 
   known_ends = ends else fail Refused { message: "the chain ends are missing. Run recover" }
-  add_new(folder, before, known_ends, file, name)
+  add_new(folder, before, known_ends, places, file, name)
 }
 
 // Finishes what an earlier add of the same recording may have left undone.
@@ -77,6 +78,7 @@ fn add_new(
   folder: Path,
   before: Catalog,
   take ends: Ends,
+  places: Places,
   file: io.File,
   name: Str,
 ) -> List<Event> {
@@ -114,7 +116,7 @@ fn add_new(
   )
   prove after.is_in_order()
   shelf.sync(folder)
-  home.save(folder, Saved { catalog: after, ends: new_ends })
+  home.save(folder, Saved { catalog: after, ends: new_ends, places })
   copy_catalog(folder, after, after.batches[before.batches.size..])
   events
 }

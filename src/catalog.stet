@@ -2,6 +2,7 @@
 import bytes { Bytes }
 import xxh
 import ./lattice { Block, Lane }
+import ./places { Places }
 import ./weave { Ends }
 
 // A batch is held in memory while it's woven, so a block can't be larger than one.
@@ -28,9 +29,13 @@ pub data Catalog {
 }
 
 // What a catalog file holds. The copies on cards leave out the chain ends.
-pub data Saved { catalog: Catalog, ends: Ends? }
+pub data Saved { catalog: Catalog, ends: Ends?, places: Places = Places.new() }
 
-Saved is Bytes { is_saved = true }
+// The places follow the rest, if any were ever recorded. So a file with none keeps its old format.
+Saved is Bytes {
+  is_saved = true
+  skip places
+}
 
 const lane_letters = "ABCDEFG"
 const file_header = "braid catalog 1\n"
@@ -134,6 +139,7 @@ pub fn Catalog.blocks_of(self, recording: Recording) -> List<Block> {
 
 pub fn Saved.encode(self) -> List<u8> {
   var file = concat([file_header, bytes.encode(self)])
+  if @places != Places.new() { bytes.encode_to(@places, edit file) }
   file.put_le64(xxh.xxh64(file))
   file
 }
@@ -145,7 +151,10 @@ pub fn decode(file: [u8]) -> Saved? {
   checksum = try file.le64(file.size - 8)
   body = file[..file.size - 8]
   if xxh.xxh64(body) != checksum { return none }
-  saved = try bytes.try_decode<Saved>(try body.strip_prefix(file_header))
+  values = try body.strip_prefix(file_header)
+  var at = 0
+  var saved = try bytes.try_decode_at<Saved>(values, edit at)
+  if at < values.size { saved.places = try bytes.try_decode<Places>(values[at..]) }
   if saved.catalog.is_in_order() { saved } else { none }
 }
 

@@ -18,7 +18,11 @@ test "a block is on its lane's card for its batch" {
 }
 
 test "a catalog file reads back, but not once it's changed or cut anywhere" {
-  saved = Saved { catalog: sample(), ends: Ends.new(2) }
+  var saved = Saved { catalog: sample(), ends: Ends.new(2) }
+  if each(false, true) {
+    saved.places.record(Card { lane: 2, number: 1 }, "Cusco", Moment.epoch())
+  }
+
   file = saved.encode()
   expect decode(file) == saved
   for at in 0..file.size {

@@ -123,6 +123,30 @@ test "a catalog is recovered even if the first try is interrupted" with scenario
   })
 }
 
+test "places are recorded or forgotten completely or not at all" with scenarios {
+  command = each("place q Lima A1 B1 C1", "unplace q A1 B1")
+  with_tool(() => {
+    start_collection()
+    _ = add_noise("a", 4 * 8)
+    _ = ok("place q Cusco A1 B1")
+
+    // The catalog has the time of the change, so its bytes differ from run to run.
+    check_all_or_nothing(command, reads: ["cards q", "list q"], ignored_files: ["q/catalog"])
+  })
+}
+
+test "a place that's recorded during another command isn't lost, and nor is that command's work"
+    with scenarios {
+  other = each("add q b", "place q Lima B1 D1", "unplace q A1 B1")
+  with_tool(() => {
+    start_collection()
+    _ = add_noise("a", 8)
+    write_file("b", noise(9))
+    _ = ok("place q Puno A1 C1")
+    check_concurrent("place q Cusco B1 C1", other, reads: ["cards q", "list q"])
+  })
+}
+
 test "what an interrupted add left behind doesn't disturb a different recording" with scenarios {
   with_tool(() => {
     nearly_fill_cards()

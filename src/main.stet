@@ -6,11 +6,12 @@ import settings
 import system
 import ./add
 import ./block_file
-import ./catalog { BlockSize, Card, Catalog }
+import ./catalog { BlockSize, Card, Catalog, Saved }
 import ./get { Lost }
 import ./holding
 import ./home { Refused }
 import ./lattice
+import ./places
 import ./rebuild { NeedsCards }
 import ./recover
 import ./repair
@@ -30,6 +31,8 @@ type Command =
   | check(folder: cli.File)  // read every card that's here, and look for damage
   | repair(folder: cli.File, cards: CardNames)  // rebuild cards that are lost or damaged
   | recover(folder: cli.File, Recover)  // restore the catalog and the chain ends from cards
+  | place(folder: cli.File, place: Text, cards: CardNames)  // record where cards are kept
+  | unplace(folder: cli.File, cards: CardNames)  // forget where cards are kept
 
 data Init {
   card_size: Text = "30G",    // how many bytes of blocks to put on each card
@@ -151,14 +154,50 @@ fn list(folder: Path) -> Exit {
 }
 
 fn list_cards(folder: Path) -> Exit {
-  cards = shelf.survey(folder, home.load(folder).catalog)
+  saved = home.load(folder)
+  cards = shelf.survey(folder, saved.catalog)
   for card in cards.catalog.cards() {
-    place = if cards.at_hand.has(card) { "here" } else { "away" }
+    presence = if cards.at_hand.has(card) { "here" } else { "away" }
     stage = if cards.catalog.open_cards().has(card) { "filling" } else { "finished" }
-    Console.print("{card.name()}\t{place}\t{stage}")
+    kept_at = if saved.places.of(card) is some(place) { "\t{place}" } else { "" }
+    Console.print("{card.name()}\t{presence}\t{stage}{kept_at}")
   }
 
   :done
+}
+
+fn check_place_name(name: Str) {
+  if not places.is_name(name) {
+    fail BadUsage { message: "a place's name can't be empty or have a control character" }
+  }
+}
+
+fn place_cards(folder: Path, place: Str, names: [Text]) -> Exit {
+  check_place_name(place)
+  _ = record_place(folder, place, names)
+  :done
+}
+
+fn unplace_cards(folder: Path, names: [Text]) -> Exit {
+  _ = record_place(folder, none, names)
+  :done
+}
+
+fn record_place(folder: Path, place: Str?, names: [Text]) -> Saved {
+  // It touches no card. Its one write changes nothing in the collection's catalog but the places.
+  claim never uses files except [home.lock, home.load, home.save]
+  claim home.save.calls.size <= 1
+  claim before home.save(to, after) {
+    to == folder
+      and last home.load(folder) returned loaded
+      and (after.catalog, after.ends) == (loaded.catalog, loaded.ends)
+  }
+
+  _lock = home.lock(folder)
+  var saved = home.load(folder)
+  for card in named_cards(saved.catalog, names) { saved.places.record(card, place, Clock.now()) }
+  home.save(folder, saved)
+  saved
 }
 
 fn check(folder: Path) -> Exit {
@@ -253,6 +292,8 @@ fn run(command: Command, memory: Size) -> Exit {
     :check(folder) => check(folder.path())
     :repair(folder, cards) => repair_cards(folder.path(), cards, memory)
     :recover(folder, options) => recover_collection(folder.path(), options, memory)
+    :place(folder, place, cards) => place_cards(folder.path(), place, cards)
+    :unplace(folder, cards) => unplace_cards(folder.path(), cards)
   }
 }
 

@@ -48,7 +48,7 @@ pub fn restore_ends(folder: Path, saved: Saved, lost_cards: [Card], memory: Size
     return false
   }
 
-  home.save(folder, Saved { catalog: saved.catalog, ends })
+  home.save(folder, Saved { ..saved, ends })
   true
 }
 

@@ -49,6 +49,17 @@ pub fn files_in(prefix: Str) -> Map<Text, List<u8>> {
 
 pub fn cards_at_hand() -> List<Text> { main_host().run_function(() => io.list_names("q/cards")) }
 
+// Returns what `cards` says of those that have a place, such as "A1 Cusco, B1 Lima".
+pub fn places_listed() -> Text {
+  ok("cards q")
+    .lines()
+    .filter_map(line => {
+      [card, _, _, place] = line.split('\t').list() else return none
+      "{card} {place}"
+    })
+    .join(", ")
+}
+
 pub fn put_away(cards: [Text]) { move_cards(cards, "q/cards", "away") }
 pub fn fetch(cards: [Text]) { move_cards(cards, "away", "q/cards") }
 

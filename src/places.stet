@@ -1,0 +1,31 @@
+// Where the user keeps each card.
+import bytes { Bytes }
+import ./catalog { Card }
+
+// The last change to a card's place. One that took it away is kept too, so that an older copy of
+// the catalog can't bring it back. The stamp is in microseconds since 1970.
+data Change { place: Text?, stamp: Int }
+
+pub type Places { changes: Map<Card, Change> = Map() }
+
+pub Places is Bytes { is_saved = true }
+
+pub fn Places.new() -> Places { Places {} }
+
+pub fn is_name(text: Str) -> Bool { not text.is_empty() and not text.has_controls() }
+
+pub fn Places.of(self, card: Card) -> Text? { @changes.get(card)?.place }
+
+// The change counts as later than the card's last one, even if the clock has been set back.
+pub fn Places.record(edit self, card: Card, place: Str?, now: Moment) {
+  claim @of(card) == place
+  claim every other: Card { other == card or @of(other) == (old self).of(other) }
+
+  stamp = if @changes.get(card) is some(last) {
+    max(now.micros(), last.stamp + 1)
+  } else {
+    now.micros()
+  }
+
+  @changes[card] = Change { place, stamp }
+}
