@@ -49,7 +49,7 @@ pub fn add(folder: Path, source: Path, name: Str) -> List<Event> {
   Saved { catalog: before, ends, places } = home.load(folder)
   file = io.open(source)
   if before.find(name) is some(recording) {
-    add_again(folder, before, file, recording)
+    add_again(folder, before, places, file, recording)
     return [:already_added]
   }
 
@@ -58,7 +58,13 @@ pub fn add(folder: Path, source: Path, name: Str) -> List<Event> {
 }
 
 // Finishes what an earlier add of the same recording may have left undone.
-fn add_again(folder: Path, collection: Catalog, file: io.File, recording: Recording) {
+fn add_again(
+  folder: Path,
+  collection: Catalog,
+  places: Places,
+  file: io.File,
+  recording: Recording,
+) {
   proved require collection.is_in_order()
 
   claim never uses io.save_new
@@ -71,7 +77,8 @@ fn add_again(folder: Path, collection: Catalog, file: io.File, recording: Record
 
   io.sync(folder)  // The run that added it may have been killed before it could.
   newest = collection.recordings.last() else panic("it has this recording")
-  copy_catalog(folder, collection, collection.batches.filter(batch => batch.first >= newest.first))
+  batches = collection.batches.filter(batch => batch.first >= newest.first)
+  copy_catalog(folder, collection, places, batches)
 }
 
 fn add_new(
@@ -117,13 +124,13 @@ fn add_new(
   prove after.is_in_order()
   shelf.sync(folder)
   home.save(folder, Saved { catalog: after, ends: new_ends, places })
-  copy_catalog(folder, after, after.batches[before.batches.size..])
+  copy_catalog(folder, after, places, after.batches[before.batches.size..])
   events
 }
 
 // Leaves a copy of the catalog on each card that these batches went to. The chain ends stay behind,
 // since they'd be on the same card as their neighbors.
-fn copy_catalog(folder: Path, collection: Catalog, batches: [Batch]) {
+fn copy_catalog(folder: Path, collection: Catalog, places: Places, batches: [Batch]) {
   proved require collection.is_in_order()
 
   claim before leave_copy(_, card, _, _) {
@@ -139,7 +146,7 @@ fn copy_catalog(folder: Path, collection: Catalog, batches: [Batch]) {
     for lane in 0..lattice.lanes { file_on[batch.card(lane)] = block_file.name(batch) }
   }
 
-  saved = Saved { catalog: collection, ends: none }
+  saved = Saved { catalog: collection, ends: none, places }
   for card, file_name in file_on { leave_copy(folder, card, file_name, saved) }
 }
 

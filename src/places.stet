@@ -18,7 +18,7 @@ pub fn Places.of(self, card: Card) -> Text? { @changes.get(card)?.place }
 
 // The change counts as later than the card's last one, even if the clock has been set back.
 pub fn Places.record(edit self, card: Card, place: Str?, now: Moment) {
-  claim @of(card) == place
+  claim @of(card) == place and @is_later(old self, card)
   claim every other: Card { other == card or @of(other) == (old self).of(other) }
 
   stamp = if @changes.get(card) is some(last) {
@@ -28,4 +28,22 @@ pub fn Places.record(edit self, card: Card, place: Str?, now: Moment) {
   }
 
   @changes[card] = Change { place, stamp }
+}
+
+// Takes each change that's later than the one that this has for its card. A catalog from a backup
+// can have some later ones and lack others, so neither side is taken whole.
+pub fn Places.catch_up(edit self, other: Places) {
+  claim every card: Card {
+    @of(card) == if other.is_later(old self, card) { other.of(card) } else { (old self).of(card) }
+  }
+
+  for card, change in other.changes {
+    if other.is_later(self, card) { @changes[card] = change }
+  }
+}
+
+fn Places.is_later(self, other: Places, card: Card) -> Bool {
+  change = @changes.get(card) else return false
+  other_change = other.changes.get(card) else return true
+  change.stamp > other_change.stamp
 }

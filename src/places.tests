@@ -1,6 +1,8 @@
-import server/scenarios { CommandResult, run_command }
+import tasks
+import server/scenarios { CommandResult, remove_file, run_command, write_file }
 import ./scenes {
-  add_noise, fetch, files_in, ok, places_listed, put_away, refusal, start_collection, with_tool,
+  add_noise, contents, fetch, files_in, ok, places_listed, put_away, refusal, start_collection,
+  with_tool,
 }
 
 test "a card has the place that it was last given, wherever it is" with scenarios {
@@ -42,4 +44,99 @@ test "an unknown card or a bad name changes nothing" with scenarios {
     for command in ["place q Lima", "unplace q"] { expect run_command(command).exit_code == 2 }
     expect files_in("q/") == before
   })
+}
+
+test "recover restores the latest places at hand, whichever card has them" with scenarios {
+  with_tool(() => {
+    start_collection()
+    _ = add_noise("a", 7 * 8)
+    _ = ok("place q Cusco A1 B1 C1")
+    _ = add_noise("b", 7 * 8, 1)
+    _ = ok("place q Lima B1")
+    _ = ok("unplace q C1")
+
+    // Only one card gets a copy with those two changes.
+    remove_file("q/cards/{each("A1", "D1", "G1")}/catalog")
+    expect ok("add q b") == "b was already added\n"
+    before = contents("q/catalog")
+    _ = ok("place q Puno D1")
+    remove_file("q/catalog")
+    _ = ok("recover q")
+    expect places_listed() == "A1 Cusco, B1 Lima" and contents("q/catalog") == before
+  })
+}
+
+test "recover undoes no change that was made after the copies" with scenarios {
+  with_tool(() => {
+    start_collection()
+    _ = add_noise("a", 7 * 8)
+    _ = ok("place q Cusco A1 B1")
+    _ = add_noise("b", 7 * 8, 1)
+    _ = ok("place q Lima A1")
+    _ = ok("unplace q B1")
+    before = files_in("q/")
+    expect ok("check q").count("is sound") == 7 and ok("repair q A1") == "A1 is sound\n"
+    expect ok("add q b") == "b was already added\n"
+    _ = ok("recover q")
+    expect files_in("q/") == before
+  })
+}
+
+test "a catalog from a backup gets the places that it missed, and keeps its own later ones"
+    with scenarios {
+  with_tool(() => {
+    start_collection()
+    _ = add_noise("a", 7 * 8)
+    backup = contents("q/catalog")
+    for place in ["Puno", "Tacna", "Cusco"] { _ = ok("place q {place} A1 B1 C1") }
+    _ = add_noise("b", 7 * 8, 1)
+    write_file("q/catalog", backup)
+
+    _ = tasks.sleep(1s)
+    _ = ok("place q Lima B1")
+    _ = ok("unplace q C1")
+    expect ok("recover q") == "the catalog goes up to b\n"
+    expect places_listed() == "A1 Cusco, B1 Lima"
+  })
+}
+
+test "a copy with later places isn't newer, and recover takes them without losing the chain ends"
+    with scenarios {
+  with_tool(() => {
+    start_collection()
+    _ = add_noise("a", 7 * 8)
+    backup = contents("q/catalog")
+    _ = ok("place q Cusco A1")
+    placed = contents("q/catalog")
+    remove_file("q/cards/B1/catalog")
+    _ = ok("add q a")
+    write_file("q/catalog", backup)
+    expect ok("check q").count("is sound") == 7 and ok("repair q B1") == "B1 is sound\n"
+
+    if each(false, true) {
+      expect add_noise("b", 8) == "added b\n"
+    } else {
+      put_away(["A1", "C1", "D1", "E1", "F1", "G1"])
+      _ = ok("recover q")
+      expect contents("q/catalog") == placed
+    }
+  })
+}
+
+test "an earlier copy never undoes a change, whatever the clock said" (
+  steps: List<(Bool, Text?, Moment)>,
+) {
+  cards = [Card { lane: 0, number: 1 }, Card { lane: 0, number: 2 }]
+  var places = Places.new(), copies = List<Places>()
+  for (is_second, place, now) in steps {
+    copies.push(copy places)
+    places.record(cards[Int(is_second)], place, now)
+  }
+
+  for earlier in copies {
+    var ahead = copy places, behind = copy earlier
+    ahead.catch_up(earlier)
+    behind.catch_up(places)
+    expect ahead == places and behind == places
+  }
 }

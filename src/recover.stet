@@ -3,17 +3,21 @@ import io
 import ./catalog { Card, Saved }
 import ./home { Refused }
 import ./lattice
+import ./places { Places }
 import ./rebuild
 import ./weave { Ends }
 
-// Saves the newest catalog that's at hand, if that isn't the collection's own, and returns it.
+// Saves the newest catalog that's at hand with the latest places, if that isn't what the collection
+// has already, and returns it.
 pub fn restore_catalog(folder: Path) -> Saved {
   claim if succeeds { result.catalog.is_in_order() }
 
   var newest = home.load_if_sound(folder), is_copy = false
+  var places = newest?.places else Places.new()
   names = io.list_names("{folder}/cards") catch io.Error { reason: :missing, .. } { [] }
   for name in names {
     found = home.load_if_sound("{folder}/cards/{name}") else continue
+    places.catch_up(found.places)
     if newest is some(best) {
       if best.catalog.continues(found.catalog) { continue }
       if not found.catalog.continues(best.catalog) {
@@ -24,8 +28,9 @@ pub fn restore_catalog(folder: Path) -> Saved {
     (newest, is_copy) = (found, true)
   }
 
-  saved = newest else fail Refused { message: "no card that's here has a catalog" }
-  if is_copy { home.save(folder, saved) } else { io.sync(folder) }
+  chosen = newest else fail Refused { message: "no card that's here has a catalog" }
+  saved = Saved { ..chosen, places }
+  if is_copy or places != chosen.places { home.save(folder, saved) } else { io.sync(folder) }
   saved
 }
 
