@@ -139,7 +139,7 @@ pub fn Catalog.blocks_of(self, recording: Recording) -> List<Block> {
 
 pub fn Saved.encode(self) -> List<u8> {
   var file = concat([file_header, bytes.encode(self)])
-  if @places != Places.new() { bytes.encode_to(@places, edit file) }
+  if not @places.is_unused() { bytes.encode_to(@places, edit file) }
   file.put_le64(xxh.xxh64(file))
   file
 }

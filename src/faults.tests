@@ -6,7 +6,7 @@ import server/scenarios {
 import sim
 import ./scenes {
   add_noise, block_files, cards_at_hand, contents, expect_back, files_in, flip_a_bit, noise, ok,
-  put_away, start_collection, with_tool,
+  places_listed, put_away, start_collection, with_tool,
 }
 
 // The next recording will fill some of the cards.
@@ -135,13 +135,33 @@ test "places are recorded or forgotten completely or not at all" with scenarios 
   })
 }
 
+test "a rebuilt card loses its place and an old one keeps it, even if the repair is stopped"
+    with scenarios {
+  set_time_limit(300s)
+  is_lost = each(true, false)
+  with_tool(() => {
+    start_collection()
+    _ = add_noise("a", 4 * 8)
+    _ = ok("place q Cusco A1 C1")
+    if is_lost { put_away(["C1"]) } else { flip_a_bit(block_files("C1")[0], 0) }
+
+    first = simulate(() => run_command("repair q C1"))
+    if first.exit_code == 0 { expect places_listed() == "A1 Cusco" }
+    was_placed = places_listed() == "A1 Cusco, C1 Cusco"
+    second = ok("repair q C1")
+    expect second == "C1 is sound\n" or was_placed
+    expect places_listed() == "A1 Cusco"
+  })
+}
+
 test "a place that's recorded during another command isn't lost, and nor is that command's work"
     with scenarios {
-  other = each("add q b", "place q Lima B1 D1", "unplace q A1 B1")
+  other = each("add q b", "place q Lima B1 D1", "unplace q A1 B1", "repair q A1")
   with_tool(() => {
     start_collection()
     _ = add_noise("a", 8)
     write_file("b", noise(9))
+    put_away(["A1"])
     _ = ok("place q Puno A1 C1")
     check_concurrent("place q Cusco B1 C1", other, reads: ["cards q", "list q"])
   })

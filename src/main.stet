@@ -239,9 +239,10 @@ fn check(folder: Path) -> Exit {
 
 fn repair_cards(folder: Path, names: [Text], memory: Size) -> Exit {
   _lock = home.lock(folder)
-  saved = home.load(folder)
+  var saved = home.load(folder)
   cards = named_cards(saved.catalog, names)
   repair.finish_interrupted(folder, saved.catalog, cards)
+  repair.forget_stale_places(folder, edit saved, cards)
   work = Workspace.of(folder, saved.catalog)
   var sources = rebuild.gather(folder, saved, cards, memory)
   is_whole = repair.repair(edit sources, cards, (card, outcome) => {

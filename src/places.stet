@@ -14,6 +14,9 @@ pub fn Places.new() -> Places { Places {} }
 
 pub fn is_name(text: Str) -> Bool { not text.is_empty() and not text.has_controls() }
 
+// Whether no place was ever recorded, or even taken away.
+pub fn Places.is_unused(self) -> Bool { @changes.is_empty() }
+
 pub fn Places.of(self, card: Card) -> Text? { @changes.get(card)?.place }
 
 // The change counts as later than the card's last one, even if the clock has been set back.
@@ -30,6 +33,16 @@ pub fn Places.record(edit self, card: Card, place: Str?, now: Moment) {
   @changes[card] = Change { place, stamp }
 }
 
+// Returns the places as they are once a card has been rebuilt. The new one isn't where the old was.
+pub fn Places.after_rebuilding(self, card: Card, now: Moment) -> Places {
+  claim result.of(card) is none
+  claim every other: Card { other == card or result.of(other) == @of(other) }
+
+  var after = copy self
+  if @of(card) is not none { after.record(card, none, now) }
+  after
+}
+
 // Takes each change that's later than the one that this has for its card. A catalog from a backup
 // can have some later ones and lack others, so neither side is taken whole.
 pub fn Places.catch_up(edit self, other: Places) {
@@ -42,7 +55,7 @@ pub fn Places.catch_up(edit self, other: Places) {
   }
 }
 
-fn Places.is_later(self, other: Places, card: Card) -> Bool {
+pub fn Places.is_later(self, other: Places, card: Card) -> Bool {
   change = @changes.get(card) else return false
   other_change = other.changes.get(card) else return true
   change.stamp > other_change.stamp

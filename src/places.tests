@@ -1,8 +1,8 @@
 import tasks
 import server/scenarios { CommandResult, remove_file, run_command, write_file }
 import ./scenes {
-  add_noise, contents, fetch, files_in, ok, places_listed, put_away, refusal, start_collection,
-  with_tool,
+  add_noise, block_files, contents, fetch, files_in, flip_a_bit, ok, places_listed, put_away,
+  refusal, start_collection, with_tool,
 }
 
 test "a card has the place that it was last given, wherever it is" with scenarios {
@@ -120,6 +120,45 @@ test "a copy with later places isn't newer, and recover takes them without losin
       _ = ok("recover q")
       expect contents("q/catalog") == placed
     }
+  })
+}
+
+test "a card loses its place just if repair rebuilds it, and recover doesn't bring that back"
+    with scenarios {
+  with_tool(() => {
+    start_collection()
+    _ = add_noise("a", 7 * 8)
+    _ = ok("place q Cusco A1 B1 C1 D1")
+    _ = add_noise("b", 7 * 8, 1)
+    _ = ok("place q Lima E1")
+    put_away(["B1"])
+    flip_a_bit(block_files("C1")[0], 0)
+    expect ok("repair q A1 B1 C1") == "A1 is sound\nrebuilt B1\nrebuilt C1\n"
+    expect places_listed() == "A1 Cusco, D1 Cusco, E1 Lima"
+    expect add_noise("b", 7 * 8, 1) == "b was already added\n"
+
+    remove_file("q/catalog")
+    _ = ok("recover q")
+    expect places_listed() == "A1 Cusco, D1 Cusco, E1 Lima"
+
+    // A place that it's given afterward stays.
+    _ = ok("place q Puno B1")
+    expect ok("repair q B1") == "B1 is sound\n"
+    expect places_listed() == "A1 Cusco, B1 Puno, D1 Cusco, E1 Lima"
+  })
+}
+
+test "a card with gaps counts as rebuilt, but one that's beyond repair keeps its place"
+    with scenarios {
+  with_tool(() => {
+    _ = ok("init q --block-size 4")
+    _ = add_noise("a", 11 * 4)
+    cards = "A1 B1 C1 D1 E1 F1 G1"
+    _ = run_command("place q Cusco {cards}")
+    put_away(cards.words().map(card => "{card}"))
+    result = run_command("repair q {cards}")
+    expect result.exit_code == 4 and result.stdout.contains("nothing more of C1 can be rebuilt")
+    expect places_listed() == "C1 Cusco"
   })
 }
 

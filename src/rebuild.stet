@@ -5,6 +5,7 @@ import ./holding { Holding }
 import ./lattice { Block }
 import ./margin
 import ./peel { Origin }
+import ./places { Places }
 import ./plan { Plan, Step }
 import ./shelf { Mixup, Shelf }
 import ./weave { Ends }
@@ -21,7 +22,8 @@ type Progress { delivered: Size = 0, gaps: Size = 0 }
 
 pub type Sources {
   pub shelf: Shelf,
-  ends: Ends?,
+  pub readonly ends: Ends?,
+  pub places: Places,
   away: List<Card>,
   memory: Size,
   suspects: Set<Card> = Set(),
@@ -45,7 +47,7 @@ pub fn gather(home: Path, take saved: Saved, lost_cards: [Card], memory: Size) -
   cards = shelf.survey(home, saved.catalog)
   away =
     cards.catalog.cards().filter(card => not cards.at_hand.has(card) and not lost_cards.has(card))
-  Sources { shelf: cards, ends: saved.ends, away, memory }
+  Sources { shelf: cards, ends: saved.ends, places: saved.places, away, memory }
 }
 
 // Passes each wanted block to `deliver` in turn, or none for one that's lost. `on_lost` hears first

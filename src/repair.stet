@@ -32,7 +32,7 @@ pub fn repair(
   }
 
   // It leaves alone a folder that holds the wrong card.
-  claim never uses files except [files.read, shelf.sync, replace_card, report]
+  claim never uses files except [files.read, shelf.sync, replace_card, report, forget_place]
   claim before replace_card(_, card, _) {
     every mixup in (old sources).shelf.mixups { mixup.place != card }
   }
@@ -69,9 +69,24 @@ pub fn repair(
     outcome = repair_card(edit sources, card, lost)
     if outcome is not :sound | :rebuilt(0) { is_whole = false }
     report(card, outcome)
+
+    // This comes last, so that a stopped repair of a whole place still names the card if it's
+    // rerun.
+    if outcome is :rebuilt(_) { forget_place(edit sources, card) }
   }
 
   is_whole
+}
+
+fn forget_place(edit sources: Sources, card: Card) {
+  // It writes to no card.
+  claim never uses files except [home.save]
+  claim before home.save(to, _) { to == (old sources).shelf.home }
+
+  if sources.places.of(card) is none { return }
+  sources.places = sources.places.after_rebuilding(card, Clock.now())
+  saved = Saved { catalog: sources.shelf.catalog, ends: sources.ends, places: sources.places }
+  home.save(sources.shelf.home, saved)
 }
 
 // A new card gets only the blocks that the catalog lists, so this fails if the copy on a card shows
@@ -199,7 +214,8 @@ fn write_draft(
 
   // Damage on other cards, which is only found as they're read, may have left nothing to gain.
   if gaps > 0 and gaps >= flaws { return none }
-  home.save(draft, Saved { catalog: sources.shelf.catalog, ends: none })
+  places = sources.places.after_rebuilding(card, Clock.now())
+  home.save(draft, Saved { catalog: sources.shelf.catalog, ends: none, places })
   io.sync_tree(draft)
 
   // That took a while, and another card may have been plugged in meanwhile.
@@ -340,6 +356,31 @@ pub fn finish_interrupted(folder: Path, collection: Catalog, cards: [Card]) {
     on_card = Workspace.of(place, collection)
     if io.exists(on_card.path(:ready(card))) and shelf.is_in_its_folder(folder, collection, card) {
       unpack(on_card, card)
+    }
+  }
+}
+
+// A repair may also have been stopped before it took away a new card's place. That card's own copy
+// of the catalog then shows it.
+pub fn forget_stale_places(folder: Path, edit saved: Saved, cards: [Card]) {
+  proved require saved.catalog.is_in_order()
+
+  claim saved.catalog == old saved.catalog
+
+  if saved.places.is_unused() { return }
+  io.sync(folder)  // Or it may have saved the catalog, and been killed before it could do this.
+  for card in cards {
+    if saved.places.of(card) is none { continue }
+    found = home.load_if_sound(shelf.folder(folder, card)) catch io.Error { reason: :other, .. } {
+      none
+    }
+
+    on_card = found else continue
+    if on_card.catalog.id == saved.catalog.id
+        and on_card.places.of(card) is none
+        and on_card.places.is_later(saved.places, card) {
+      saved.places = saved.places.after_rebuilding(card, Clock.now())
+      home.save(folder, saved)
     }
   }
 }
