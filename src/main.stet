@@ -16,6 +16,7 @@ import ./rebuild { NeedsCards }
 import ./recover
 import ./repair
 import ./shelf { WrongCards }
+import ./verdict
 import ./workspace { Workspace }
 
 // A file of blocks is only ever given those of its own lane.
@@ -33,6 +34,7 @@ type Command =
   | recover(folder: cli.File, Recover)  // restore the catalog and the chain ends from cards
   | place(folder: cli.File, place: Text, cards: CardNames)  // record where cards are kept
   | unplace(folder: cli.File, cards: CardNames)  // forget where cards are kept
+  | places(folder: cli.File)  // list the places, and say which are safe to lose
 
 data Init {
   card_size: Text = "30G",    // how many bytes of blocks to put on each card
@@ -71,6 +73,7 @@ table Exit    | code: u8 {
   needs_cards | 3
   lost        | 4
   damaged     | 5
+  unsafe      | 5
 }
 
 data BadUsage { message: Text }
@@ -143,6 +146,8 @@ fn named_cards(collection: Catalog, names: [Text]) -> List<Card> {
   named
 }
 
+fn card_list(cards: [Card]) -> Text { cards.map(card => card.name()).join(" ") }
+
 fn count_blocks(count: Size) -> Text { count.with_noun("block", "blocks") }
 
 fn list(folder: Path) -> Exit {
@@ -174,8 +179,7 @@ fn check_place_name(name: Str) {
 
 fn place_cards(folder: Path, place: Str, names: [Text]) -> Exit {
   check_place_name(place)
-  _ = record_place(folder, place, names)
-  :done
+  print_verdicts(record_place(folder, place, names), [place])
 }
 
 fn unplace_cards(folder: Path, names: [Text]) -> Exit {
@@ -198,6 +202,29 @@ fn record_place(folder: Path, place: Str?, names: [Text]) -> Saved {
   for card in named_cards(saved.catalog, names) { saved.places.record(card, place, Clock.now()) }
   home.save(folder, saved)
   saved
+}
+
+fn list_places(folder: Path) -> Exit {
+  saved = home.load(folder)
+  print_verdicts(saved, saved.places.names())
+}
+
+fn print_verdicts(saved: Saved, names: [Text]) -> Exit {
+  var exit = Exit.done
+  for place in names {
+    cards = saved.places.cards_at(saved.catalog, place)
+    words = match verdict.on_losing(saved, cards) {
+      :safe => "safe to lose"
+      :needed(count, to_move) => {
+        exit = :unsafe
+        "needed by {count.with_noun("recording", "recordings")}, so move {card_list(to_move)}"
+      }
+    }
+
+    Console.print("{place}\t{card_list(cards)}\t{words}")
+  }
+
+  exit
 }
 
 fn check(folder: Path) -> Exit {
@@ -295,6 +322,7 @@ fn run(command: Command, memory: Size) -> Exit {
     :recover(folder, options) => recover_collection(folder.path(), options, memory)
     :place(folder, place, cards) => place_cards(folder.path(), place, cards)
     :unplace(folder, cards) => unplace_cards(folder.path(), cards)
+    :places(folder) => list_places(folder.path())
   }
 }
 
@@ -312,7 +340,7 @@ pub fn run_with_memory(memory: Size) -> u8 {
       BadUsage(usage) => report(:bad_usage, usage.message)
       NeedsCards(needs) => {
         for mixup in needs.mixups { Console.print(mixup.notice()) }
-        Console.print("fetch {needs.cards.map(card => card.name()).join(" ")}")
+        Console.print("fetch {card_list(needs.cards)}")
         Exit.needs_cards.code
       }
       Refused(refusal) => report(:failed, refusal.message)

@@ -1,6 +1,7 @@
 // Where the user keeps each card.
 import bytes { Bytes }
-import ./catalog { Card }
+import system
+import ./catalog { Card, Catalog }
 
 // The last change to a card's place. One that took it away is kept too, so that an older copy of
 // the catalog can't bring it back. The stamp is in microseconds since 1970.
@@ -18,6 +19,24 @@ pub fn is_name(text: Str) -> Bool { not text.is_empty() and not text.has_control
 pub fn Places.is_unused(self) -> Bool { @changes.is_empty() }
 
 pub fn Places.of(self, card: Card) -> Text? { @changes.get(card)?.place }
+
+// Returns the places that have cards, sorted by the bytes that were typed.
+pub fn Places.names(self) -> List<Text> {
+  claim every card: Card {
+    if @of(card) is some(place) { result.has(place) }
+  }
+
+  names = Set.of(@changes.filter_map((_, change) => change.place))
+  names.keys().sorted_by(name => system.raw_name_bytes(name))
+}
+
+pub fn Places.cards_at(self, collection: Catalog, place: Str) -> List<Card> {
+  claim every card: Card {
+    result.has(card) == (collection.cards().has(card) and @of(card) == place)
+  }
+
+  collection.cards().filter(card => @of(card) == place)
+}
 
 // The change counts as later than the card's last one, even if the clock has been set back.
 pub fn Places.record(edit self, card: Card, place: Str?, now: Moment) {

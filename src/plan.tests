@@ -1,28 +1,5 @@
 import random
-import ./catalog { Batch }
-import ./model { plain_known }
-
-// Each lane moves on to its next card at times of its own.
-fn random_catalog(edit rng: random.Rng) -> Catalog {
-  var collection = Catalog { id: 0, block_size: 1, card_size: 0 }
-  var cards: [catalog.CardNumber; 7] = [1; 7]
-  for _ in 0..rng.below(9) {
-    first = collection.knots()
-    collection.batches.push(Batch { first, end: first + 1 + rng.below(9), tag: 0, cards })
-    for edit number in cards { number += Int(rng.below(3) == 0) }
-  }
-
-  collection
-}
-
-fn known_with(collection: Catalog, available: [Bool], cards: [Card]) -> List<Bool> {
-  plain_known(
-    List.filled_by(
-      available.size,
-      block => available[block] or cards.has(collection.card_of(block)),
-    )
-  )
-}
+import ./model { known_with, random_catalog }
 
 test "the cards to fetch are enough, each is needed, and only the hopeless is lost" (seed: u32) {
   var rng = random.new(seed)

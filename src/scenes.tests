@@ -125,3 +125,14 @@ pub fn fill_three_sets() {
   start_collection()
   for name in ["a", "b", "c"] { _ = add_noise(name, 28 * 8, name[0]) }
 }
+
+// The collection p has the catalog of three recordings on the cards A1 to G1, which are all away.
+pub fn start_without_cards() {
+  write_file("yes.txt", "ari\n")
+  write_file("monday.txt", "allin p'unchay, wayqey\n")
+  write_file("bye.txt", "tupananchiskama\n")
+  _ = ok("init q --block-size 4")
+  _ = ok("add q yes.txt monday.txt bye.txt q/catalog")
+  write_file("p/notes.txt", "the same collection, with three recordings and every card away\n")
+  _ = ok("get q catalog p/catalog")
+}
