@@ -341,6 +341,7 @@ pub fn run_with_memory(memory: Size) -> u8 {
       NeedsCards(needs) => {
         for mixup in needs.mixups { Console.print(mixup.notice()) }
         Console.print("fetch {card_list(needs.cards)}")
+        for stop in needs.stops { Console.print("at {stop.place}: {card_list(stop.cards)}") }
         Exit.needs_cards.code
       }
       Refused(refusal) => report(:failed, refusal.message)

@@ -8,11 +8,12 @@ import ./peel { Origin }
 import ./places { Places }
 import ./plan { Plan, Step }
 import ./shelf { Mixup, Shelf }
+import ./travel { Stop, Travel }
 import ./weave { Ends }
 import ./workspace { Workspace }
 
 // The work can go on once these cards are at hand. Some may be in the folders of `mixups`.
-pub data NeedsCards { cards: List<Card>, mixups: List<Mixup> }
+pub data NeedsCards { cards: List<Card>, mixups: List<Mixup>, stops: List<Stop> }
 
 // A block that the plan counted on turned out to be damaged.
 data Damaged { block: Block }
@@ -70,7 +71,7 @@ pub fn Sources.each_block<E>(
     rest = wanted[progress.delivered..]
     made = @plan_for(rest)
     if not made.lost.is_empty() { on_lost(made.lost.size) }
-    if not made.fetch.is_empty() { fail NeedsCards { cards: made.fetch, mixups: @shelf.mixups } }
+    if not made.fetch.is_empty() { fail @ask_for(made.fetch) }
     @follow(made, rest, edit progress, deliver) catch Damaged(damage) { @look_around(damage.block) }
   }
 
@@ -89,9 +90,17 @@ pub fn Sources.plan_for(self, wanted: [Block]) -> Plan {
 
   // If the first plan loses nothing, nor would the second.
   proof plan.more_cards_reach_more(@shelf.catalog, @at_hand(), @away, @elsewhere())
-  made = plan.make(@shelf.catalog, @available(), @away, wanted)
+  made = @travel().make_plan(@shelf.catalog, @available(), @away, wanted)
   if made.lost.is_empty() or @shelf.mixups.is_empty() { return made }
-  plan.make(@shelf.catalog, @available(), @away_or_misplaced(), wanted)
+  @travel().make_plan(@shelf.catalog, @available(), @away_or_misplaced(), wanted)
+}
+
+pub fn Sources.ask_for(self, cards: [Card]) -> NeedsCards {
+  NeedsCards { cards, mixups: @shelf.mixups, stops: @travel().stops(cards) }
+}
+
+fn Sources.travel(self) -> Travel {
+  Travel { places: @places, in_sight: @shelf.mixups.map(mixup => mixup.holds) }
 }
 
 // Returns each recording that can't be rebuilt in full, and how many of its blocks are lost.

@@ -5,7 +5,7 @@ import ./catalog { Card, Catalog, Saved }
 import ./home { CardCopy, Refused }
 import ./in_use { InUse }
 import ./lattice { Block }
-import ./rebuild { NeedsCards, Sources }
+import ./rebuild { Sources }
 import ./shelf { Shelf, WrongCards }
 import ./workspace { Workspace }
 
@@ -59,9 +59,7 @@ pub fn repair(
 
   missing = cards.flat_map(card => missing_from(sources, card))
   plan = sources.plan_for(missing)
-  if not plan.fetch.is_empty() {
-    fail NeedsCards { cards: plan.fetch, mixups: sources.shelf.mixups }
-  }
+  if not plan.fetch.is_empty() { fail sources.ask_for(plan.fetch) }
 
   lost = Set.of(plan.lost)
   var is_whole = true

@@ -1,0 +1,143 @@
+import random
+import server/scenarios { CommandResult, remove_file, run_command }
+import ./model { known_with, random_catalog }
+import ./scenes {
+  add_noise, cards_at_hand, expect_back, fetch, fill_three_sets, move_card, ok, put_away,
+  start_collection, start_without_cards, with_tool,
+}
+
+const sorted_names: List<Text> = ["Cusco", "Lima", "Puno", "ayllu"]
+
+test "no journey or card could be left out, and one place is used if that's enough" (seed: u32) {
+  var rng = random.new(seed)
+  for _ in 0..10 {
+    collection = random_catalog(edit rng)
+    (percent_lost, percent_away) = (rng.below(50), 60 + rng.below(41))
+    left = collection.cards().filter(_ => rng.below(100) >= percent_lost)
+    away = left.filter(_ => rng.below(100) < percent_away)
+    in_sight = away.filter(_ => rng.below(12) == 0)
+    blocks = List.filled_by(collection.knots() * 4, block => Block(block))
+    available = blocks.map(block => {
+      card = collection.card_of(block)
+      left.has(card) and not away.has(card) and rng.below(20) > 0
+    })
+
+    rarity = 1 + rng.below(20)
+    wanted = blocks.filter(_ => rng.below(rarity) == 0)
+
+    // Each card's journey has the name of its place, or else its own.
+    var places = Places.new(), journey_of = Map<Card, Text>()
+    (percent_placed, place_count) = (rng.below(120), 1 + rng.below(4))
+    for card in collection.cards() {
+      place = sorted_names[rng.below(place_count)]
+      is_placed = rng.below(100) < percent_placed
+      places.record(card, if is_placed { place } else { none }, Moment.epoch())
+      if not in_sight.has(card) {
+        journey_of[card] = if is_placed { place } else { card.name() }
+      }
+    }
+
+    result = Travel { places, in_sight }.make_plan(collection, available, away, wanted)
+    without_places = plan.make(collection, available, away, wanted)
+    expect result.lost == without_places.lost
+    if collection.cards().all(card => places.of(card) is none) {
+      expect result == without_places
+      continue
+    }
+
+    needed = wanted.filter(block => not result.lost.has(block))
+    expect result.fetch.all(card => away.has(card))
+    expect gives(collection, available, result.fetch, needed)
+    journeys = Set.of(result.fetch.filter_map(card => copy journey_of.get(card))).keys()
+    for card in result.fetch {
+      expect not gives(collection, available, result.fetch.filter(other => other != card), needed)
+    }
+
+    for journey in journeys {
+      others = journeys.filter(other => other != journey)
+      cards = away.filter(card => in_sight.has(card) or others.has(journey_of[card]))
+      expect not gives(collection, available, cards, needed)
+    }
+
+    first = sorted_names.first_where(place => {
+      cards = away.filter(card => in_sight.has(card) or journey_of[card] == place)
+      gives(collection, available, cards, needed)
+    })
+
+    if gives(collection, available, in_sight, needed) {
+      expect journeys.is_empty()
+    } else if first is some(place) {
+      expect journeys == [place]
+    }
+  }
+}
+
+fn gives(collection: Catalog, available: [Bool], cards: [Card], needed: [Block]) -> Bool {
+  known = known_with(collection, available, cards)
+  needed.all(block => known[block])
+}
+
+fn asks(lines: Str) -> CommandResult { CommandResult { exit_code: 3, stdout: "{lines}\n" } }
+
+test "get goes to the first place that's enough, and with no places asks as it used to"
+    with scenarios {
+  with_tool(() => {
+    start_without_cards()
+    before = run_command("get p monday.txt out.txt")
+    _ = run_command("place p Cusco G1 a1 B1 C1 D1 E1 F1")
+    _ = ok("place p 'Ayacucho office' D1 B1")
+    expect run_command("get p monday.txt out.txt") == asks("fetch B1 D1\nat Ayacucho office: B1 D1")
+    _ = ok("unplace p A1 B1 C1 D1 E1 F1 G1")
+    expect run_command("get p monday.txt out.txt") == before
+  })
+}
+
+test "each place to visit has a line, and a card with no place has none" with scenarios {
+  with_tool(() => {
+    fill_three_sets()
+    cards = cards_at_hand()
+    put_away(cards)
+    _ = ok("place q Lima B2")
+    _ = ok("place q Cusco F2")
+    expect run_command("repair q C2") == asks("fetch B2 E2 F2\nat Cusco: F2\nat Lima: B2")
+    fetch(["B2", "E2", "F2"])
+    expect ok("repair q C2") == "rebuilt C2\n"
+  })
+}
+
+test "a card that's seen in another's folder takes no journey" with scenarios {
+  with_tool(() => {
+    start_collection()
+    _ = add_noise("a", 28 * 8)
+    _ = ok("place q Cusco A1 B1 C1")
+    _ = ok("place q Lima F1 G1")
+    _ = ok("place q Puno D1")
+    put_away(["A1", "B1", "C1", "E1", "F1", "G1"])
+    move_card("D1", "A1")
+    notice = "the folder A1 holds card D1"
+    expect run_command("get q a out --lost A1 --lost B1 --lost C1 --lost F1")
+      == asks("{notice}\nfetch D1 G1\nat Lima: G1")
+
+    fetch(["G1"])
+    expect run_command("get q a out") == asks("{notice}\nfetch D1")
+    move_card("A1", "D1")
+    expect_back("a")
+  })
+}
+
+test "recover saves journeys by the places that it has just restored" with scenarios {
+  with_tool(() => {
+    start_collection()
+    _ = add_noise("a", 7 * 8)
+    _ = ok("place q Cusco B1 C1 E1 F1")
+    _ = add_noise("b", 7 * 8, 1)
+    remove_file("q/catalog")
+    put_away(cards_at_hand()[1..])
+    asked = run_command("recover q")
+    [_, fetch_line, at_line] = asked.stdout.lines() else panic("one place is enough")
+    cards = fetch_line.trim_prefix("fetch ")
+    expect asked.exit_code == 3 and at_line == "at Cusco: {cards}"
+    fetch(cards.words().map(card => "{card}"))
+    expect ok("recover q") == "the catalog goes up to b\n"
+  })
+}
