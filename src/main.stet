@@ -30,7 +30,7 @@ type Command =
   | list(folder: cli.File)  // list the recordings
   | cards(folder: cli.File)  // list the cards, and say which are here
   | check(folder: cli.File)  // read every card that's here, and look for damage
-  | repair(folder: cli.File, cards: CardNames)  // rebuild cards that are lost or damaged
+  | repair(folder: cli.File, cards: List<Text>, Repair)  // rebuild cards that are lost or damaged
   | recover(folder: cli.File, Recover)  // restore the catalog and the chain ends from cards
   | place(folder: cli.File, place: Text, cards: CardNames)  // record where cards are kept
   | unplace(folder: cli.File, cards: CardNames)  // forget where cards are kept
@@ -49,17 +49,24 @@ data Add {
 }
 
 data Get {
-  lost: List<Text>,  // a card that can't be fetched
-  partial: Bool,     // write zeros for any blocks that are lost
+  lost: List<Text>,         // a card that can't be fetched
+  lost_places: List<Text>,  // a place whose cards can't be fetched
+  partial: Bool,            // write zeros for any blocks that are lost
+}
+
+data Repair {
+  lost_places: List<Text>,  // a place whose cards are all to be rebuilt
 }
 
 data Recover {
-  lost: List<Text>,  // a card that can't be fetched
+  lost: List<Text>,         // a card that can't be fetched
+  lost_places: List<Text>,  // a place whose cards can't be fetched
 }
 
 Command is cli.Cli
-Recover is cli.Cli { lost as "--lost CARD" }
-Get is cli.Cli { lost as "--lost CARD" }
+Repair is cli.Cli { lost_places as "--lost-place PLACE" }
+Recover is cli.Cli { lost as "--lost CARD", lost_places as "--lost-place PLACE" }
+Get is cli.Cli { lost as "--lost CARD", lost_places as "--lost-place PLACE" }
 Add is cli.Cli { name as "--as NAME" }
 
 Init is cli.Cli {
@@ -119,11 +126,13 @@ fn add_recordings(folder: Path, files: Files, options: Add) -> Exit {
 fn file_name(path: Str) -> Str { path.cut_last('/').1 else path }
 
 fn get_recording(folder: Path, name: Str, out: Path, options: Get, memory: Size) -> Exit {
+  check_place_names(options.lost_places)
   _lock = home.lock(folder)
   saved = home.load(folder)
   recording = copy saved.catalog.find(name)
     else fail Refused { message: "no recording is called {name}" }
-  var sources = rebuild.gather(folder, saved, named_cards(saved.catalog, options.lost), memory)
+  lost_cards = named_as_lost(saved, options.lost, options.lost_places)
+  var sources = rebuild.gather(folder, saved, lost_cards, memory)
   gaps = get.write(edit sources, recording, out, options.partial) catch Lost(lost) {
     Console.print("{count_blocks(lost.count)} can't be rebuilt. --partial writes the rest")
     return :lost
@@ -141,6 +150,26 @@ fn named_cards(collection: Catalog, names: [Text]) -> List<Card> {
     card = cards.first_where(each => each.name() == name.upper_ascii())
       else fail Refused { message: "no card is called {name}" }
     named.push_unique(card)
+  }
+
+  named
+}
+
+fn named_as_lost(saved: Saved, names: [Text], lost_places: [Text]) -> List<Card> {
+  // A card's place makes it lost only if that place is named.
+  claim if succeeds {
+    every card: Card {
+      result.has(card)
+        == ((any named_cards(_, _) returned cards { cards.has(card) })
+          or any place in lost_places { saved.places.cards_at(saved.catalog, place).has(card) })
+    }
+  }
+
+  var named = named_cards(saved.catalog, names)
+  for place in lost_places {
+    cards = saved.places.cards_at(saved.catalog, place)
+    if cards.is_empty() { fail Refused { message: "no card is kept at {place}" } }
+    for card in cards { named.push_unique(card) }
   }
 
   named
@@ -171,14 +200,14 @@ fn list_cards(folder: Path) -> Exit {
   :done
 }
 
-fn check_place_name(name: Str) {
-  if not places.is_name(name) {
+fn check_place_names(names: [Text]) {
+  if not names.all(name => places.is_name(name)) {
     fail BadUsage { message: "a place's name can't be empty or have a control character" }
   }
 }
 
 fn place_cards(folder: Path, place: Str, names: [Text]) -> Exit {
-  check_place_name(place)
+  check_place_names([place])
   print_verdicts(record_place(folder, place, names), [place])
 }
 
@@ -264,10 +293,15 @@ fn check(folder: Path) -> Exit {
   exit
 }
 
-fn repair_cards(folder: Path, names: [Text], memory: Size) -> Exit {
+fn repair_cards(folder: Path, names: [Text], options: Repair, memory: Size) -> Exit {
+  if names.is_empty() and options.lost_places.is_empty() {
+    fail BadUsage { message: "repair takes the cards to rebuild, or --lost-place" }
+  }
+
+  check_place_names(options.lost_places)
   _lock = home.lock(folder)
   var saved = home.load(folder)
-  cards = named_cards(saved.catalog, names)
+  cards = named_as_lost(saved, names, options.lost_places)
   repair.finish_interrupted(folder, saved.catalog, cards)
   repair.forget_stale_places(folder, edit saved, cards)
   work = Workspace.of(folder, saved.catalog)
@@ -294,13 +328,14 @@ fn repair_cards(folder: Path, names: [Text], memory: Size) -> Exit {
 }
 
 fn recover_collection(folder: Path, options: Recover, memory: Size) -> Exit {
+  check_place_names(options.lost_places)
   _lock = home.lock(folder)
   saved = recover.restore_catalog(folder)
   if saved.catalog.recordings.last() is some(newest) {
     Console.print("the catalog goes up to {printf.replace_control_chars(newest.name)}")
   }
 
-  lost_cards = named_cards(saved.catalog, options.lost)
+  lost_cards = named_as_lost(saved, options.lost, options.lost_places)
   if recover.restore_ends(folder, saved, lost_cards, memory) { return :done }
   Console.print("the chain ends are lost, so start a new collection for new recordings")
   :lost
@@ -318,7 +353,7 @@ fn run(command: Command, memory: Size) -> Exit {
     :list(folder) => list(folder.path())
     :cards(folder) => list_cards(folder.path())
     :check(folder) => check(folder.path())
-    :repair(folder, cards) => repair_cards(folder.path(), cards, memory)
+    :repair(folder, cards, options) => repair_cards(folder.path(), cards, options, memory)
     :recover(folder, options) => recover_collection(folder.path(), options, memory)
     :place(folder, place, cards) => place_cards(folder.path(), place, cards)
     :unplace(folder, cards) => unplace_cards(folder.path(), cards)
