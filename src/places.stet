@@ -70,6 +70,15 @@ pub fn Places.catch_up(edit self, other: Places) {
   }
 
   for card, change in other.changes {
+    invariant every each: Card {
+      @changes.get(each)
+        == if not _rest.has(each) and other.is_later(old self, each) {
+          other.changes.get(each)
+        } else {
+          (old @changes).get(each)
+        }
+    }
+
     if other.is_later(self, card) { @changes[card] = change }
   }
 }

@@ -399,7 +399,7 @@ pub spec fn needs_card(
   not is_in_reach(collection, available, without(cards, card), block)
 }
 
-spec fn without(cards: [Card], card: Card) -> [Card] { cards.filter(other => other != card) }
+pub spec fn without(cards: [Card], card: Card) -> [Card] { cards.filter(other => other != card) }
 
 pub spec fn Step.block(self) -> Block {
   match self {

@@ -285,6 +285,13 @@ spec fn Sources.at_hand(self) -> [Bool] {
 
 spec fn Sources.elsewhere(self) -> [Card] { @away + @shelf.mixups.map(mixup => mixup.holds) }
 
+// Whether every block is sound, here or away, unless it's on one of these cards.
+pub spec fn Sources.lacks_only(self, lost: [Card]) -> Bool {
+  every block, is_here in @shelf.on_card {
+    is_here or plan.is_on_any(@shelf.catalog, @away + lost, block)
+  }
+}
+
 // Whether any block that was wanted has turned out to be lost, in that sense.
 pub spec fn has_found_a_loss() -> Bool {
   any Sources.plan_for(_, _) returned made { not made.lost.is_empty() }
@@ -294,9 +301,7 @@ pub spec fn has_found_a_loss() -> Bool {
 // ends are gone too, it's all but three.
 pub proof fn any_five_cards_can_be_lost(sources: Sources, lost: [Card]) {
   require lost.size <= if sources.ends is none { 3 } else { 5 }
-  require every block, is_here in sources.shelf.on_card {
-    is_here or plan.is_on_any(sources.shelf.catalog, sources.away + lost, block)
-  }
+  require sources.lacks_only(lost)
 
   claim every block in 0..sources.shelf.on_card.size { not sources.is_lost(block) }
 

@@ -20,6 +20,13 @@ pub fn Travel.journey_for(self, card: Card) -> Journey? {
 }
 
 pub fn Travel.stops(self, fetch: [Card]) -> List<Stop> {
+  // Each stop is for some of these cards, which are kept there and aren't in sight.
+  claim every stop in result {
+    not stop.cards.is_empty() and every card in stop.cards {
+      fetch.has(card) and @places.of(card) == stop.place and not @in_sight.has(card)
+    }
+  }
+
   @places.names().filter_map(place => {
     cards = fetch.filter(card => @journey_for(card) == :to_place(place))
     if cards.is_empty() { none } else { Stop { place, cards } }
@@ -42,6 +49,24 @@ pub fn Travel.make_plan(
       == (wanted.has(block) and not is_in_reach(collection, available, away, block))
   }
 
+  // The cards to fetch are away, they're enough for all the rest, and each one is needed.
+  claim every card in result.fetch { away.has(card) }
+  claim every block in wanted {
+    result.lost.has(block) or is_in_reach(collection, available, result.fetch, block)
+  }
+
+  claim every card in result.fetch {
+    any block in wanted {
+      not result.lost.has(block)
+        and plan.needs_card(collection, available, result.fetch, card, block)
+    }
+  }
+
+  claim if not @places.names().is_empty() {
+    needed = wanted.filter(block => not result.lost.has(block))
+    Errand { travel: self, collection, available, away, needed }.saves_journeys(result.fetch)
+  }
+
   claim if result.fetch.is_empty() { result.gives_all_but_the_lost(wanted) }
   claim peel.is_grounded(result.origins)
 
@@ -50,47 +75,175 @@ pub fn Travel.make_plan(
 
   lost = Set.of(made.lost)
   needed = wanted.filter(block => not lost.has(block))
-  journeys = @choose_journeys(collection, available, away, needed, made.fetch)
-  Plan { ..made, fetch: plan.make(collection, available, @bring(away, journeys), needed).fetch }
+  fetch = Errand { travel: self, collection, available, away, needed }.choose_cards(made.fetch)
+  proof plan.more_cards_reach_more(
+    collection,
+    available,
+    [],
+    plan.without(made.fetch, made.fetch[0]),
+  )
+  prove not fetch.is_empty()
+  Plan { ..made, fetch }
 }
 
-// `cards` are enough for the needed blocks, but may take more journeys than they have to.
-fn Travel.choose_journeys(
-  self,
-  collection: Catalog,
+// The blocks that are needed, and all that there is to get them from.
+type Errand {
+  travel: read Travel,
+  collection: read Catalog,
   available: [Bool],
   away: [Card],
   needed: [Block],
-  cards: [Card],
-) -> List<Journey> {
-  if is_enough(collection, available, @bring(away, []), needed) { return [] }
-  for place in @places.names() {
-    journeys: List<Journey> = [:to_place(place)]
-    if is_enough(collection, available, @bring(away, journeys), needed) { return journeys }
+}
+
+// `start` is enough, but may take more journeys than it has to.
+fn Errand.choose_cards(self, start: [Card]) -> List<Card> {
+  proved require @collection.is_in_order()
+  proved require @is_met_by(start), every card in start { @away.has(card) }
+
+  claim @is_met_by(result), every card in result { @away.has(card) }
+  claim every card in result {
+    any block in @needed {
+      plan.needs_card(@collection, @available, result, card, block)
+    }
+  }
+
+  claim @saves_journeys(result)
+
+  journeys = @choose_journeys(start)
+  fetch = plan.make(@collection, @available, @bring(journeys), @needed).fetch
+  spec taken = @journeys_for(fetch)
+  prove every journey in taken { journeys.has(journey) }
+  proof a_needed_journey_stays_needed(self, taken, journeys)
+  fetch
+}
+
+fn Errand.choose_journeys(self, start: [Card]) -> List<Journey> {
+  proved require @is_met_by(start), every card in start { @away.has(card) }
+
+  claim @can_be_done(result)
+  claim every journey in result { @needs_journey(result, journey) }
+  claim @keeps_to_the_first_place(result)
+
+  if @are_enough([]) { return [] }
+  names = @travel.places.names()
+  for at, place in names {
+    invariant every earlier in names[..at] { not @can_be_done([:to_place(earlier)]) }
+
+    if @are_enough([:to_place(place)]) {
+      proof more_journeys_reach_more(self, without([:to_place(place)], :to_place(place)), [])
+      return [:to_place(place)]
+    }
   }
 
   // Journeys for one card are tried first, since a place can stand in for several of those.
-  candidates = Set.of(cards.filter_map(card => @journey_for(card)))
+  journeys = Set.of(start.filter_map(card => @travel.journey_for(card)))
     .keys()
     .sorted_by(journey => journey is :to_place(_))
-  var kept = copy candidates
-  for journey in candidates {
+  proof plan.more_cards_reach_more(@collection, @available, start, @cards_on(journeys))
+  @drop_spare_journeys(journeys)
+}
+
+fn Errand.drop_spare_journeys(self, journeys: [Journey]) -> List<Journey> {
+  proved require @can_be_done(journeys)
+
+  claim @can_be_done(result)
+  claim every journey in result { @needs_journey(result, journey) }
+
+  var kept = copy journeys
+  for at, journey in journeys {
+    invariant @can_be_done(kept), every each in kept { journeys.has(each) }
+    invariant every tried in journeys[..at] {
+      if kept.has(tried) { @needs_journey(kept, tried) }
+    }
+
     others = kept.filter(other => other != journey)
-    if is_enough(collection, available, @bring(away, others), needed) { kept = others }
+    proof a_needed_journey_stays_needed(self, others, kept)
+    if @are_enough(others) { kept = others }
   }
 
   kept
 }
 
+fn Errand.are_enough(self, journeys: [Journey]) -> Bool {
+  claim result == @can_be_done(journeys)
+
+  is_lost = plan.find_lost(@collection, @available, @bring(journeys))
+  @needed.all(block => not is_lost[block])
+}
+
 // Returns all the cards that these journeys could bring, and those that take none.
-fn Travel.bring(self, away: [Card], journeys: [Journey]) -> List<Card> {
-  away.filter(card => {
-    journey = @journey_for(card) else return true
+fn Errand.bring(self, journeys: [Journey]) -> List<Card> {
+  claim result == @cards_on(journeys)
+
+  @away.filter(card => {
+    journey = @travel.journey_for(card) else return true
     journeys.has(journey)
   })
 }
 
-fn is_enough(collection: Catalog, available: [Bool], cards: [Card], needed: [Block]) -> Bool {
-  is_lost = plan.find_lost(collection, available, cards)
-  needed.all(block => not is_lost[block])
+// The rest of this file has the terms that its claims use, and their lemmas.
+
+// Whether each journey for these cards is needed, whatever else is brought from the others, and
+// it's to the first place that's enough, if any is.
+spec fn Errand.saves_journeys(self, fetch: [Card]) -> Bool {
+  journeys = @journeys_for(fetch)
+  @keeps_to_the_first_place(journeys)
+    and every journey in journeys { @needs_journey(journeys, journey) }
+}
+
+spec fn Errand.keeps_to_the_first_place(self, journeys: [Journey]) -> Bool {
+  names = @travel.places.names()
+  every at, place in names {
+    if @can_be_done([:to_place(place)])
+        and every earlier in names[..at] { not @can_be_done([:to_place(earlier)]) } {
+      every journey in journeys { journey == :to_place(place) }
+    }
+  }
+}
+
+spec fn Errand.needs_journey(self, journeys: [Journey], journey: Journey) -> Bool {
+  not @can_be_done(without(journeys, journey))
+}
+
+spec fn Errand.can_be_done(self, journeys: [Journey]) -> Bool { @is_met_by(@cards_on(journeys)) }
+
+spec fn Errand.is_met_by(self, cards: [Card]) -> Bool {
+  every block in @needed { is_in_reach(@collection, @available, cards, block) }
+}
+
+spec fn Errand.cards_on(self, journeys: [Journey]) -> [Card] {
+  @away.filter(card => {
+    if @travel.journey_for(card) is some(journey) { journeys.has(journey) } else { true }
+  })
+}
+
+spec fn Errand.journeys_for(self, cards: [Card]) -> [Journey] {
+  cards.filter_map(card => @travel.journey_for(card))
+}
+
+spec fn without(journeys: [Journey], journey: Journey) -> [Journey] {
+  journeys.filter(other => other != journey)
+}
+
+proof fn more_journeys_reach_more(errand: Errand, fewer: [Journey], more: [Journey]) {
+  require every journey in fewer { more.has(journey) }
+
+  claim if errand.can_be_done(fewer) { errand.can_be_done(more) }
+
+  plan.more_cards_reach_more(
+    errand.collection,
+    errand.available,
+    errand.cards_on(fewer),
+    errand.cards_on(more),
+  )
+}
+
+proof fn a_needed_journey_stays_needed(errand: Errand, fewer: [Journey], more: [Journey]) {
+  require every journey in fewer { more.has(journey) }
+
+  claim every journey in fewer {
+    if errand.needs_journey(more, journey) { errand.needs_journey(fewer, journey) }
+  } by {
+    more_journeys_reach_more(errand, without(fewer, journey), without(more, journey))
+  }
 }
