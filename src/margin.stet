@@ -137,7 +137,7 @@ proof fn two_lanes_give_a_knot(origins: [Origin], lost: [Lane], knot: Size) {
   two_give_the_third(origins, knot)
   gaps_are_in_lost_lanes(origins, lost, knot, 1)
   two_give_the_third(origins, knot + 1)
-  gaps_are_in_lost_lanes(origins, lost, knot, 2)
+  gaps_are_in_lost_lanes(origins, lost, knot, 2)  // Each knot on the way takes the same two steps.
   two_give_the_third(origins, knot + 2)
   gaps_are_in_lost_lanes(origins, lost, knot, 4)
   two_give_the_third(origins, knot + 4)

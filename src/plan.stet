@@ -356,7 +356,7 @@ pub proof fn a_chain_puts_a_block_in_reach(
       not is_gap(end, block)
     }
   } by {
-    peel.no_chain_is_overlooked(start, end, links, block)
+    peel.no_chain_is_overlooked(start, end, links, block)  // This is by induction on the chain.
   }
 }
 

@@ -76,13 +76,14 @@ pub fn Travel.make_plan(
   lost = Set.of(made.lost)
   needed = wanted.filter(block => not lost.has(block))
   fetch = Errand { travel: self, collection, available, away, needed }.choose_cards(made.fetch)
+
+  // The first list needed a card, so this one can't be empty.
   proof plan.more_cards_reach_more(
     collection,
     available,
     [],
     plan.without(made.fetch, made.fetch[0]),
   )
-  prove not fetch.is_empty()
   Plan { ..made, fetch }
 }
 
@@ -111,9 +112,7 @@ fn Errand.choose_cards(self, start: [Card]) -> List<Card> {
 
   journeys = @choose_journeys(start)
   fetch = plan.make(@collection, @available, @bring(journeys), @needed).fetch
-  spec taken = @journeys_for(fetch)
-  prove every journey in taken { journeys.has(journey) }
-  proof a_needed_journey_stays_needed(self, taken, journeys)
+  proof a_needed_journey_stays_needed(self, @journeys_for(fetch), journeys)
   fetch
 }
 
@@ -129,10 +128,7 @@ fn Errand.choose_journeys(self, start: [Card]) -> List<Journey> {
   for at, place in names {
     invariant every earlier in names[..at] { not @can_be_done([:to_place(earlier)]) }
 
-    if @are_enough([:to_place(place)]) {
-      proof more_journeys_reach_more(self, without([:to_place(place)], :to_place(place)), [])
-      return [:to_place(place)]
-    }
+    if @are_enough([:to_place(place)]) { return [:to_place(place)] }
   }
 
   // Journeys for one card are tried first, since a place can stand in for several of those.

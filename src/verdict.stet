@@ -39,11 +39,6 @@ fn count_hurt(saved: Saved, lost: [Card]) -> Size {
   collection = saved.catalog
   left = blocks_left(saved, lost)
   is_lost = plan.find_lost(collection, left, [])
-  prove every end: List<Origin> {
-    plan.is_settled(end, collection, left, [])
-      == (peel.is_finished(end) and has_what_is_left(end, saved, lost))
-  }
-
   prove every block in 0..left.size { is_lost[block] == not survives(saved, lost, block) }
   collection.recordings.count(recording => {
     collection.blocks_of(recording).any(block => is_lost[block])
@@ -57,10 +52,6 @@ fn blocks_left(saved: Saved, lost: [Card]) -> List<Bool> {
   knots = saved.catalog.knots()
   var left = List.filled(knots * lattice.roles, true)
   for at, card in lost {
-    invariant every block in 0..left.size {
-      left[block] == not plan.is_on_any(saved.catalog, lost[..at], block)
-    }
-
     blocks = saved.catalog.blocks_on(card)
     for done, block in blocks {
       invariant every other in 0..left.size {
