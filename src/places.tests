@@ -148,6 +148,21 @@ test "a card loses its place just if repair rebuilds it, and recover doesn't bri
   })
 }
 
+test "a repair that refuses an out-of-date catalog takes no place away" with scenarios {
+  with_tool(() => {
+    start_collection()
+    _ = add_noise("a", 7 * 8)
+    _ = ok("place q Cusco A1")
+    backup = contents("q/catalog")
+    _ = ok("unplace q A1")
+    _ = add_noise("b", 7 * 8, 1)
+    write_file("q/catalog", backup)
+    expect run_command("repair q A1")
+      == refusal("card A1 has recordings that the catalog doesn't. Run recover")
+    expect contents("q/catalog") == backup
+  })
+}
+
 test "a card with gaps counts as rebuilt, but one that's beyond repair keeps its place"
     with scenarios {
   with_tool(() => {

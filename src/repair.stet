@@ -374,7 +374,7 @@ pub fn forget_stale_places(folder: Path, edit saved: Saved, cards: [Card]) {
     }
 
     on_card = found else continue
-    if on_card.catalog.id == saved.catalog.id
+    if saved.catalog.continues(on_card.catalog)
         and on_card.places.of(card) is none
         and on_card.places.is_later(saved.places, card) {
       saved.places = saved.places.after_rebuilding(card, Clock.now())
