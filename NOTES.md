@@ -78,8 +78,8 @@
 - If a card's copy is newer than the catalog or has parted ways with it, `check` says that it has
   recordings that the catalog doesn't, unless it's damaged. It waits for no other command, so if the
   catalog has caught up with the copy meanwhile, it reads the card again by the new catalog.
-- `add` refuses a card that has its own files and another collection's catalog, with `card A1 is
-  damaged. Run repair`.
+- `add` refuses a card that has its own files and another collection's catalog, and says
+  `card A1 is damaged. Run repair`.
 - `check` doesn't mention files of blocks that no catalog lists, since an interrupted `add` leaves those.
 - `repair` lists losses only if a card that it's given doesn't end up whole. So another card's damage
   can hurt a recording, and `repair` still exit with 0.
@@ -118,9 +118,11 @@
   the copies at hand, even older ones. A change counts as later than any that its catalog knew of.
   Between two that knew nothing of each other, the clock decides.
 - A card loses its place even if it's rebuilt with gaps. If `repair` is stopped just after it rebuilds a
-  card, the place goes at the next `repair` that names it, or `recover` that has it at hand.
+  card, the place goes at the next `repair` that names it, or `recover` that has it at hand. They go by
+  the card's copy of the catalog, so the place stays if an `add` has replaced that first.
 - Each `--lost-place` names its cards after those of the one before it. A name that's empty or has a
   control character exits with 2 there too.
 - One place that's enough is chosen even over one card with no place that would be. If no place is
   enough, a list with fewer journeys may exist.
 - A card that's seen in another's folder is on no `at` line, even if it has a place.
+- A byte of a place's name that isn't UTF-8 is kept, but is printed as a stand-in character.

@@ -35,13 +35,20 @@ If one is lost, `repair` says which cards to fetch, and rebuilds it once they're
 | `init FOLDER` | Starts a collection. `--card-size` counts only blocks, so leave room to spare. `--block-size` is 64Ki by default. |
 | `add FOLDER FILE...` | Adds recordings under their files' names, or one under `--as NAME`. |
 | `get FOLDER NAME OUT` | Writes a recording to a new file. It won't ask for a card that's given as `--lost CARD`, unless it has to and sees that card in another's folder. `--partial` writes zeros for lost blocks. |
-| `list FOLDER`, `cards FOLDER` | List the recordings with their sizes, and the cards. |
+| `list FOLDER`, `cards FOLDER` | List the recordings with their sizes, and the cards with their places. |
+| `place FOLDER PLACE CARD...` | Records where cards are kept, and says whether that place is safe to lose. |
+| `unplace FOLDER CARD...` | Forgets where they're kept. |
+| `places FOLDER` | Lists each place with its cards, and says whether it's safe to lose. |
 | `check FOLDER` | Reads every card that's here, and reports damaged blocks, spoiled copies of the catalog, recordings that the catalog lacks, cards in the wrong folder and folders with none of their card's files. |
 | `repair FOLDER CARD...` | Rebuilds lost or damaged cards. Name all that are lost, so that it doesn't ask for them. |
-| `recover FOLDER` | Restores FOLDER/catalog, with the chain ends, from the cards in FOLDER/cards. Bring the newest cards, and see that it names your last recording before you add another. It takes `--lost` too. |
+| `recover FOLDER` | Restores FOLDER/catalog, with the chain ends and the places, from the cards in FOLDER/cards. Bring the newest cards, and see that it names your last recording before you add another. It takes `--lost` too. |
 
 The exit code is 1 for a failure, 2 for a wrong command line, 3 if cards have to be fetched, 4 if
-something is lost for good, and 5 if `check` finds something wrong.
+something is lost for good, and 5 if `check` finds something wrong, or `place` or `places` prints a
+place that's needed.
+
+`check` reads only the blocks that the catalog lists, so "sound" covers only those. If the catalog is
+out of date, and a card's copy is too or is missing, nothing shows that the card has newer ones.
 
 If cards are plugged in at each other's folders, you'll see a notice such as `the folder A1 holds card
 B1`. `add` and `repair` refuse to touch that folder, and otherwise A1 counts as away. Put the cards back
@@ -66,6 +73,32 @@ Three things that the program can't do for you:
 - **Adding with an out-of-date catalog splits a collection,** and nothing shows that while the newer
   cards are away. The halves can't be joined, and may each have a card of the same name. To read the
   other half, put its cards in cards/ in a new folder, and run `recover` on that.
+
+## Places
+Say where you keep each card, and `braid` says whether you could do without that place.
+
+    ./braid place quechua Cusco A1 B1 C1 D1 E1 F1 G1  # ... needed by 1 recording, so move F1 G1
+    ./braid place quechua Lima F1 G1                  # ... safe to lose
+
+**The verdict reads no card.** It supposes that all other cards are sound, and counts on the chain ends
+if the collection has them. Those are in the collection's folder, so the verdict doesn't cover losing
+that along with the place. It's for one place at a time, and for the recordings that the catalog has
+now, so run `places` again after you add more. Cards that you're told to move have to go somewhere that
+stays safe with them, which `place` will tell you.
+
+Once any card has a place, `get`, `repair` and `recover` save journeys. Each place is one, and so is each
+card with no place, but a card that's seen in another's folder takes none. If one place is enough,
+you're sent to the first such by name. A line such as `at Lima: F1 G1` follows the `fetch` line for each
+place to visit. Those three commands also take `--lost-place PLACE`, which names all its cards as lost.
+
+    ./braid repair quechua --lost-place Cusco
+
+A card keeps its place while it's plugged in, and loses it when `repair` rebuilds it. `place` and
+`unplace` write only to the collection's folder. The places reach the cards in the copies of the catalog
+that `add` and `repair` write, so `recover` can't restore a change that was made since the last of those.
+
+Once a place has been recorded, a build from before there were places takes the catalog, and the copies
+that are written from then on, for damaged.
 
 ## What's proved
 These say what can't go wrong. That the commands succeed when they should, and how they turn a result
@@ -106,6 +139,20 @@ into words and an exit code, are only tested.
   left out. That's if they're sound and nothing more turns out damaged. A shorter list may exist. That
   a command passes the list on is only tested.
 
+**Places**
+- Cards are called safe to lose just if every recording can be rebuilt from the other cards and any
+  chain ends. Then no block of a recording is out of a command's reach, while those are sound.
+  Otherwise the count of recordings is right, and the cards that stay are safe to lose. That no more
+  are moved than going through them in order takes is only tested.
+- Once any card has a place, none of a plan's journeys could be left out, even by bringing more cards
+  from the others, and it goes only to the first place that's enough, if one is. Each `at` line has
+  only cards from the list that are kept at that place. The order of the names, which cards count as
+  seen in another's folder, and that no `at` line is missing are only tested.
+- The places have no say in which blocks a plan calls lost, and make a card count as lost only if its
+  place is named.
+- `place` and `unplace` write at most once, to the collection's own catalog, and keep its recordings
+  and chain ends. That places are saved, copied, restored and taken from a rebuilt card is only tested.
+
 **Rebuilding**
 - Each rebuilt block has a pair that comes before it. If the pair is read back as it was woven, its XOR
   is that block. Reading from a card, the chain ends or the scratch file is only tested.
@@ -131,9 +178,10 @@ into words and an exit code, are only tested.
 - If a card is taken out during a command, nothing is called lost, and no recording is added with
   blocks on the wrong card.
 - The user's own files in the collection's folder are left alone, and `get` replaces no file.
-- `add`, `get`, `repair` and `recover` survive a kill, a power cut or a failing disk, in simulation,
-  and other commands can run during an `add`. One `add` that fills cards gets every single fault, in
-  two halves. The test that has them all together only takes a sample, and the gate says so.
+- `add`, `get`, `repair`, `recover`, `place` and `unplace` survive a kill, a power cut or a failing
+  disk, in simulation, and other commands can run during an `add`. One `add` that fills cards gets
+  every single fault, in two halves. The test that has them all together only takes a sample, and the
+  gate says so.
 
 ## What's checked as it runs
 Each block's checksum is checked whenever it's read from a card or from the scratch file. `get`
@@ -141,4 +189,5 @@ checks a whole recording's too, unless it has gaps. A catalog is checked by its 
 order of its entries. These catch accidents, not forgery.
 
 slow/large.sh times the program. Adding 2 GB took 22 s, nearly all of it in writing 8 GB. With five
-series gone, getting it back took 10 s and under 300 MB of memory.
+series gone, getting it back took 10 s and under 300 MB of memory. With as many blocks as 260 GB would
+have, and all 35 cards at one place, its verdict took 10 s, and a list to fetch them all back 22 s.
