@@ -1,9 +1,11 @@
 # Notes
 
 ## Open questions
-- **Should a card that's named as lost, but is seen in another's folder, save a journey?** It doesn't,
-  since it's still asked for only if blocks would otherwise be called lost. So you may be sent to a
-  place for want of a card that's plugged in, though a notice says where that is.
+- **What should happen when an avoided place can't be done without?** The ticket chooses the cards from
+  those that aren't kept there, but rules 2, 6 and 8 forbid calling a block lost, or giving a list that
+  isn't enough, because a road is shut. So the command exits with 3, and its list goes there after all.
+  It says `the cards outside the avoided places aren't enough` on standard error. `get --partial` and
+  `repair` wait for those cards too, and leave no gaps for want of them.
 
 ## What must always hold
 1. Adding a recording never changes a block that's already stored.
@@ -26,6 +28,8 @@
     as the other cards and the collection's folder are sound.
 15. I'm never sent to a place that isn't needed.
 16. Recording places never changes what's called lost, unless I name a place as lost.
+17. Avoiding a place never makes `repair` rebuild a card that I didn't name.
+18. Without `--avoid`, every answer is as it was before there was that option.
 
 ## Other rules
 - A folder holds the wrong card if it has a sound block of another card of this collection, and none of
@@ -36,7 +40,8 @@
 - A card with another's blocks as well as its own is an ordinary damaged one, so `add` goes on with it.
   The stray blocks may be neighbors of the new ones until it's repaired.
 - A card that's named as lost, but is in another's folder, is asked for only if blocks would otherwise
-  be called lost. In a folder that the catalog doesn't list, it isn't seen, so it stays lost.
+  be called lost. So it doesn't save a journey, even to an avoided place. In a folder that the catalog
+  doesn't list, it isn't seen, so it stays lost.
 - A folder is blank if it has no catalog and no file of blocks.
 - If a listed card's folder has none of its files and isn't the wrong card, the card is away. `check`
   says that the folder holds another collection's card, if it has such a catalog, and otherwise that it
@@ -124,5 +129,10 @@
   control character exits with 2 there too.
 - One place that's enough is chosen even over one card with no place that would be. If no place is
   enough, a list with fewer journeys may exist.
+- If the avoided places can't all be done without, the list goes only to those that it would have gone to
+  without `--avoid`, less any that cards from elsewhere can stand in for. The order of the options
+  doesn't matter.
+- `--avoid` is checked even if there's nothing to fetch. `recover` checks it against the places that it
+  has just restored.
 - A card that's seen in another's folder is on no `at` line, even if it has a place.
 - A byte of a place's name that isn't UTF-8 is kept, but is printed as a stand-in character.
