@@ -1,4 +1,4 @@
-// Chooses the cards to fetch so as to save journeys.
+// Chooses the cards to fetch so as to save journeys, and to keep clear of the avoided places.
 import ./catalog { Card, Catalog }
 import ./lattice { Block }
 import ./peel
@@ -11,12 +11,17 @@ pub type Journey = to_place(Text) | to_card(Card)
 pub data Stop { place: Text, cards: List<Card> }
 
 // `in_sight` has the cards that were seen in another's folder.
-pub data Travel { places: Places, in_sight: List<Card> }
+pub data Travel { places: Places, in_sight: List<Card>, avoided: List<Text> = [] }
 
 // Returns none for a card that takes no journey.
 pub fn Travel.journey_for(self, card: Card) -> Journey? {
   if @in_sight.has(card) { return none }
   if @places.of(card) is some(place) { :to_place(place) } else { :to_card(card) }
+}
+
+// Whether it would take a journey to an avoided place to fetch this card.
+pub fn Travel.avoids(self, card: Card) -> Bool {
+  @journey_for(card) is some(:to_place(place)) and @avoided.has(place)
 }
 
 pub fn Travel.stops(self, fetch: [Card]) -> List<Stop> {
@@ -43,7 +48,7 @@ pub fn Travel.make_plan(
 ) -> Plan {
   proved require collection.is_in_order()
 
-  // The places have no say in what's lost.
+  // The places have no say in what's lost, even if they're avoided.
   claim every block: Block {
     result.lost.has(block)
       == (wanted.has(block) and not is_in_reach(collection, available, away, block))
@@ -62,20 +67,28 @@ pub fn Travel.make_plan(
     }
   }
 
+  // If the cards outside the avoided places are enough, as they are if there are none, the list
+  // is chosen from those.
   claim if not @places.names().is_empty() {
     needed = wanted.filter(block => not result.lost.has(block))
-    Errand { travel: self, collection, available, away, needed }.saves_journeys(result.fetch)
+    open = away.filter(card => not @avoids(card))
+    errand = Errand { travel: self, collection, available, away: open, needed }
+    if errand.is_met_by(open) {
+      errand.saves_journeys(result.fetch) and every card in result.fetch { not @avoids(card) }
+    }
   }
 
   claim if result.fetch.is_empty() { result.gives_all_but_the_lost(wanted) }
   claim peel.is_grounded(result.origins)
 
-  made = plan.make(collection, available, away, wanted)
+  allowed = @steer(collection, available, away, wanted)
+  made = plan.make(collection, available, allowed, wanted)
   if made.fetch.is_empty() or @places.names().is_empty() { return made }
 
   lost = Set.of(made.lost)
   needed = wanted.filter(block => not lost.has(block))
-  fetch = Errand { travel: self, collection, available, away, needed }.choose_cards(made.fetch)
+  errand = Errand { travel: self, collection, available, away: allowed, needed }
+  fetch = errand.choose_cards(made.fetch)
 
   // The first list needed a card, so this one can't be empty.
   proof plan.more_cards_reach_more(
@@ -85,6 +98,31 @@ pub fn Travel.make_plan(
     plan.without(made.fetch, made.fetch[0]),
   )
   Plan { ..made, fetch }
+}
+
+// Returns the cards to choose from. Those at an avoided place are among them only if a block would
+// otherwise be called lost.
+fn Travel.steer(
+  self,
+  collection: Catalog,
+  available: [Bool],
+  away: [Card],
+  wanted: [Block],
+) -> List<Card> {
+  proved require collection.is_in_order()
+
+  if not away.any(card => @avoids(card)) { return away }
+  is_lost = plan.find_lost(collection, available, away)
+  needed = wanted.filter(block => not is_lost[block])
+  errand = Errand { travel: self, collection, available, away, needed }
+
+  // Here only the journeys to avoided places count, as if every other card were in sight.
+  only_avoided = Travel { ..self, in_sight: away.filter(card => not @avoids(card)) }
+  last_resort = Errand { ..errand, travel: only_avoided }
+  if last_resort.are_enough([]) { return last_resort.bring([]) }
+
+  usual = errand.choose_journeys(plan.make(collection, available, away, needed).fetch)
+  last_resort.bring(last_resort.drop_spare_journeys(usual))
 }
 
 // The blocks that are needed, and all that there is to get them from.

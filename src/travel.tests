@@ -8,36 +8,51 @@ import ./scenes {
 
 const sorted_names: List<Text> = ["Cusco", "Lima", "Puno", "ayllu"]
 
+// In `journey_of`, each card's journey has the name of its place, or else its own.
+data Trial {
+  collection: Catalog,
+  available: List<Bool>,
+  away: List<Card>,
+  wanted: List<Block>,
+  travel: Travel,
+  journey_of: Map<Card, Text>,
+}
+
+fn random_trial(edit rng: random.Rng) -> Trial {
+  collection = random_catalog(edit rng)
+  (percent_lost, percent_away) = (rng.below(50), 60 + rng.below(41))
+  left = collection.cards().filter(_ => rng.below(100) >= percent_lost)
+  away = left.filter(_ => rng.below(100) < percent_away)
+  in_sight = away.filter(_ => rng.below(12) == 0)
+  blocks = List.filled_by(collection.knots() * 4, block => Block(block))
+  available = blocks.map(block => {
+    card = collection.card_of(block)
+    left.has(card) and not away.has(card) and rng.below(20) > 0
+  })
+
+  rarity = 1 + rng.below(20)
+  wanted = blocks.filter(_ => rng.below(rarity) == 0)
+
+  var places = Places.new(), journey_of = Map<Card, Text>()
+  (percent_placed, place_count) = (rng.below(120), 1 + rng.below(4))
+  for card in collection.cards() {
+    place = sorted_names[rng.below(place_count)]
+    is_placed = rng.below(100) < percent_placed
+    places.record(card, if is_placed { place } else { none }, Moment.epoch())
+    if not in_sight.has(card) {
+      journey_of[card] = if is_placed { place } else { card.name() }
+    }
+  }
+
+  Trial { collection, available, away, wanted, travel: Travel { places, in_sight }, journey_of }
+}
+
 test "no journey or card could be left out, and one place is used if that's enough" (seed: u32) {
   var rng = random.new(seed)
   for _ in 0..10 {
-    collection = random_catalog(edit rng)
-    (percent_lost, percent_away) = (rng.below(50), 60 + rng.below(41))
-    left = collection.cards().filter(_ => rng.below(100) >= percent_lost)
-    away = left.filter(_ => rng.below(100) < percent_away)
-    in_sight = away.filter(_ => rng.below(12) == 0)
-    blocks = List.filled_by(collection.knots() * 4, block => Block(block))
-    available = blocks.map(block => {
-      card = collection.card_of(block)
-      left.has(card) and not away.has(card) and rng.below(20) > 0
-    })
-
-    rarity = 1 + rng.below(20)
-    wanted = blocks.filter(_ => rng.below(rarity) == 0)
-
-    // Each card's journey has the name of its place, or else its own.
-    var places = Places.new(), journey_of = Map<Card, Text>()
-    (percent_placed, place_count) = (rng.below(120), 1 + rng.below(4))
-    for card in collection.cards() {
-      place = sorted_names[rng.below(place_count)]
-      is_placed = rng.below(100) < percent_placed
-      places.record(card, if is_placed { place } else { none }, Moment.epoch())
-      if not in_sight.has(card) {
-        journey_of[card] = if is_placed { place } else { card.name() }
-      }
-    }
-
-    result = Travel { places, in_sight }.make_plan(collection, available, away, wanted)
+    Trial { collection, available, away, wanted, travel, journey_of } = random_trial(edit rng)
+    Travel { places, in_sight, .. } = travel
+    result = travel.make_plan(collection, available, away, wanted)
     without_places = plan.make(collection, available, away, wanted)
     expect result.lost == without_places.lost
     if collection.cards().all(card => places.of(card) is none) {
@@ -68,6 +83,38 @@ test "no journey or card could be left out, and one place is used if that's enou
       expect journeys.is_empty()
     } else if first is some(place) {
       expect journeys == [place]
+    }
+  }
+}
+
+test "an avoided place is visited only if it has to be, and costs no block" (seed: u32) {
+  var rng = random.new(seed)
+  for _ in 0..20 {
+    Trial { collection, available, away, wanted, travel, journey_of } = random_trial(edit rng)
+    avoided = sorted_names.filter(_ => rng.below(3) > 0)
+    usual = travel.make_plan(collection, available, away, wanted)
+    result = Travel { ..travel, avoided }.make_plan(collection, available, away, wanted)
+    expect result.lost == usual.lost
+
+    // If the other cards are enough, it's as if there were only those.
+    needed = wanted.filter(block => not result.lost.has(block))
+    open = away.filter(card => travel.in_sight.has(card) or not avoided.has(journey_of[card]))
+    if gives(collection, available, open, needed) {
+      expect result == travel.make_plan(collection, available, open, wanted)
+      continue
+    }
+
+    expect result.fetch.all(card => away.has(card))
+    expect gives(collection, available, result.fetch, needed)
+    journeys = result.fetch.filter_map(card => copy journey_of.get(card))
+    for journey in journeys {
+      others = journeys.filter(other => other != journey)
+      free = if avoided.has(journey) { copy open } else { copy travel.in_sight }
+      cards = away.filter(card => free.has(card) or others.has(journey_of[card]))
+      expect not gives(collection, available, cards, needed)
+      if avoided.has(journey) {
+        expect usual.fetch.any(card => journey_of.get(card) == journey)
+      }
     }
   }
 }
