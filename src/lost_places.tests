@@ -1,9 +1,9 @@
 // What happens when a whole place is named as lost.
 import random
-import server/scenarios { CommandResult, main_host, run_command, write_file }
+import server/scenarios { CommandResult, run_command, write_file }
 import ./scenes {
   add_noise, contents, files_in, ok, places_listed, put_away, refusal, start_collection,
-  start_without_cards, with_tool,
+  start_without_cards, try_command, with_tool,
 }
 
 test "repair asks for what it takes to rebuild a place" with scenarios {
@@ -57,14 +57,6 @@ test "a lost place has to have cards and a proper name, and repair needs somethi
 }
 
 type Reading = get | repair | recover
-
-// Runs a command, and then puts every file back as it was.
-fn try_command(command: Str) -> CommandResult {
-  (files, folders) = main_host().edit_disk(disk => (copy disk.files, copy disk.folders))
-  result = run_command(command)
-  main_host().edit_disk(disk => { (disk.files, disk.folders) = (copy files, copy folders) })
-  result
-}
 
 test "a lost place is the same as its cards, and no other place changes what's lost" (
   seed: u32,

@@ -51,22 +51,35 @@ data Add {
 data Get {
   lost: List<Text>,         // a card that can't be fetched
   lost_places: List<Text>,  // a place whose cards can't be fetched
+  avoided: List<Text>,      // a place to fetch no cards from, if the others are enough
   partial: Bool,            // write zeros for any blocks that are lost
 }
 
 data Repair {
   lost_places: List<Text>,  // a place whose cards are all to be rebuilt
+  avoided: List<Text>,      // a place to fetch no cards from, if the others are enough
 }
 
 data Recover {
   lost: List<Text>,         // a card that can't be fetched
   lost_places: List<Text>,  // a place whose cards can't be fetched
+  avoided: List<Text>,      // a place to fetch no cards from, if the others are enough
 }
 
 Command is cli.Cli
-Repair is cli.Cli { lost_places as "--lost-place PLACE" }
-Recover is cli.Cli { lost as "--lost CARD", lost_places as "--lost-place PLACE" }
-Get is cli.Cli { lost as "--lost CARD", lost_places as "--lost-place PLACE" }
+
+Repair is cli.Cli {
+  lost_places as "--lost-place PLACE", avoided as "--avoid PLACE"
+}
+
+Recover is cli.Cli {
+  lost as "--lost CARD", lost_places as "--lost-place PLACE", avoided as "--avoid PLACE"
+}
+
+Get is cli.Cli {
+  lost as "--lost CARD", lost_places as "--lost-place PLACE", avoided as "--avoid PLACE"
+}
+
 Add is cli.Cli { name as "--as NAME" }
 
 Init is cli.Cli {
@@ -126,13 +139,14 @@ fn add_recordings(folder: Path, files: Files, options: Add) -> Exit {
 fn file_name(path: Str) -> Str { path.cut_last('/').1 else path }
 
 fn get_recording(folder: Path, name: Str, out: Path, options: Get, memory: Size) -> Exit {
-  check_place_names(options.lost_places)
+  check_place_names(options.lost_places + options.avoided)
   _lock = home.lock(folder)
   saved = home.load(folder)
   recording = copy saved.catalog.find(name)
     else fail Refused { message: "no recording is called {name}" }
   lost_cards = named_as_lost(saved, options.lost, options.lost_places)
-  var sources = rebuild.gather(folder, saved, lost_cards, memory)
+  check_places_have_cards(saved, options.avoided)
+  var sources = rebuild.gather(folder, saved, lost_cards, options.avoided, memory)
   gaps = get.write(edit sources, recording, out, options.partial) catch Lost(lost) {
     Console.print("{count_blocks(lost.count)} can't be rebuilt. --partial writes the rest")
     return :lost
@@ -166,13 +180,20 @@ fn named_as_lost(saved: Saved, names: [Text], lost_places: [Text]) -> List<Card>
   }
 
   var named = named_cards(saved.catalog, names)
+  check_places_have_cards(saved, lost_places)
   for place in lost_places {
-    cards = saved.places.cards_at(saved.catalog, place)
-    if cards.is_empty() { fail Refused { message: "no card is kept at {place}" } }
-    for card in cards { named.push_unique(card) }
+    for card in saved.places.cards_at(saved.catalog, place) { named.push_unique(card) }
   }
 
   named
+}
+
+fn check_places_have_cards(saved: Saved, names: [Text]) {
+  for place in names {
+    if saved.places.cards_at(saved.catalog, place).is_empty() {
+      fail Refused { message: "no card is kept at {place}" }
+    }
+  }
 }
 
 fn card_list(cards: [Card]) -> Text { cards.map(card => card.name()).join(" ") }
@@ -298,14 +319,15 @@ fn repair_cards(folder: Path, names: [Text], options: Repair, memory: Size) -> E
     fail BadUsage { message: "repair takes the cards to rebuild, or --lost-place" }
   }
 
-  check_place_names(options.lost_places)
+  check_place_names(options.lost_places + options.avoided)
   _lock = home.lock(folder)
   var saved = home.load(folder)
   cards = named_as_lost(saved, names, options.lost_places)
+  check_places_have_cards(saved, options.avoided)
   repair.finish_interrupted(folder, saved.catalog, cards)
   repair.forget_stale_places(folder, edit saved, cards)
   work = Workspace.of(folder, saved.catalog)
-  var sources = rebuild.gather(folder, saved, cards, memory)
+  var sources = rebuild.gather(folder, saved, cards, options.avoided, memory)
   is_whole = repair.repair(edit sources, cards, (card, outcome) => {
     Console.print(match outcome {
       :sound => "{card.name()} is sound"
@@ -328,7 +350,7 @@ fn repair_cards(folder: Path, names: [Text], options: Repair, memory: Size) -> E
 }
 
 fn recover_collection(folder: Path, options: Recover, memory: Size) -> Exit {
-  check_place_names(options.lost_places)
+  check_place_names(options.lost_places + options.avoided)
   _lock = home.lock(folder)
   saved = recover.restore_catalog(folder)
   if saved.catalog.recordings.last() is some(newest) {
@@ -336,7 +358,8 @@ fn recover_collection(folder: Path, options: Recover, memory: Size) -> Exit {
   }
 
   lost_cards = named_as_lost(saved, options.lost, options.lost_places)
-  if recover.restore_ends(folder, saved, lost_cards, memory) { return :done }
+  check_places_have_cards(saved, options.avoided)
+  if recover.restore_ends(folder, saved, lost_cards, options.avoided, memory) { return :done }
   Console.print("the chain ends are lost, so start a new collection for new recordings")
   :lost
 }
@@ -377,7 +400,11 @@ pub fn run_with_memory(memory: Size) -> u8 {
         for mixup in needs.mixups { Console.print(mixup.notice()) }
         Console.print("fetch {card_list(needs.cards)}")
         for stop in needs.stops { Console.print("at {stop.place}: {card_list(stop.cards)}") }
-        Exit.needs_cards.code
+        if needs.goes_to_avoided {
+          report(:needs_cards, "the cards outside the avoided places aren't enough")
+        } else {
+          Exit.needs_cards.code
+        }
       }
       Refused(refusal) => report(:failed, refusal.message)
       WrongCards(wrong) => {

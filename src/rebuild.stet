@@ -13,7 +13,12 @@ import ./weave { Ends }
 import ./workspace { Workspace }
 
 // The work can go on once these cards are at hand. Some may be in the folders of `mixups`.
-pub data NeedsCards { cards: List<Card>, mixups: List<Mixup>, stops: List<Stop> }
+pub data NeedsCards {
+  cards: List<Card>,
+  mixups: List<Mixup>,
+  stops: List<Stop>,
+  goes_to_avoided: Bool,
+}
 
 // A block that the plan counted on turned out to be damaged.
 data Damaged { block: Block }
@@ -26,13 +31,20 @@ pub type Sources {
   pub readonly ends: Ends?,
   pub places: Places,
   away: List<Card>,
+  avoided: List<Text>,
   memory: Size,
   suspects: Set<Card> = Set(),
 }
 
-// Any card that's neither at hand nor among `lost_cards` may be asked for. Up to `memory`
-// bytes of rebuilt blocks are held in memory.
-pub fn gather(home: Path, take saved: Saved, lost_cards: [Card], memory: Size) -> Sources {
+// Any card that's neither at hand nor among `lost_cards` may be asked for, though one at an
+// `avoided` place only if it has to be. Up to `memory` bytes of rebuilt blocks are held in memory.
+pub fn gather(
+  home: Path,
+  take saved: Saved,
+  lost_cards: [Card],
+  avoided: [Text],
+  memory: Size,
+) -> Sources {
   proved require saved.catalog.is_in_order()
 
   // A card that isn't here is away, until it's named as lost.
@@ -48,7 +60,7 @@ pub fn gather(home: Path, take saved: Saved, lost_cards: [Card], memory: Size) -
   cards = shelf.survey(home, saved.catalog)
   away =
     cards.catalog.cards().filter(card => not cards.at_hand.has(card) and not lost_cards.has(card))
-  Sources { shelf: cards, ends: saved.ends, places: saved.places, away, memory }
+  Sources { shelf: cards, ends: saved.ends, places: saved.places, away, avoided, memory }
 }
 
 // Passes each wanted block to `deliver` in turn, or none for one that's lost. `on_lost` hears first
@@ -96,11 +108,12 @@ pub fn Sources.plan_for(self, wanted: [Block]) -> Plan {
 }
 
 pub fn Sources.ask_for(self, cards: [Card]) -> NeedsCards {
-  NeedsCards { cards, mixups: @shelf.mixups, stops: @travel().stops(cards) }
+  goes_to_avoided = cards.any(card => @travel().avoids(card))
+  NeedsCards { cards, mixups: @shelf.mixups, stops: @travel().stops(cards), goes_to_avoided }
 }
 
 fn Sources.travel(self) -> Travel {
-  Travel { places: @places, in_sight: @shelf.mixups.map(mixup => mixup.holds) }
+  Travel { places: @places, in_sight: @shelf.mixups.map(mixup => mixup.holds), avoided: @avoided }
 }
 
 // Returns each recording that can't be rebuilt in full, and how many of its blocks are lost.

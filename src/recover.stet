@@ -35,12 +35,18 @@ pub fn restore_catalog(folder: Path) -> Saved {
 }
 
 // Returns false if the ends are lost, so that nothing more can be added.
-pub fn restore_ends(folder: Path, saved: Saved, lost_cards: [Card], memory: Size) -> Bool {
+pub fn restore_ends(
+  folder: Path,
+  saved: Saved,
+  lost_cards: [Card],
+  avoided: [Text],
+  memory: Size,
+) -> Bool {
   proved require saved.catalog.is_in_order()
   claim if succeeds { result or rebuild.has_found_a_loss() }
 
   if saved.ends is not none { return true }
-  var sources = rebuild.gather(folder, saved, lost_cards, memory)
+  var sources = rebuild.gather(folder, saved, lost_cards, avoided, memory)
   var ends = Ends.new(saved.catalog.block_size)
   wanted = lattice.end_blocks(saved.catalog.knots())
   _ = sources.each_block(

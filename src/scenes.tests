@@ -11,6 +11,8 @@ pub fn refusal(message: Str, exit_code: Int = 1) -> CommandResult {
   CommandResult { exit_code, stderr: "braid: {message}\n" }
 }
 
+pub fn asks(lines: Str) -> CommandResult { CommandResult { exit_code: 3, stdout: "{lines}\n" } }
+
 // How `add` refuses the folder of a card that the catalog doesn't list.
 pub fn refusal_to_start(card: Str, notice: Str) -> CommandResult {
   refusal("{notice}\nbraid: {card} has to start as a blank card")
@@ -21,6 +23,14 @@ pub fn ok(arguments: Str) -> Text {
   result = run_command(arguments)
   expect (result.exit_code, result.stderr) == (0, "")
   result.stdout
+}
+
+// Runs a command, and then puts every file back as it was.
+pub fn try_command(command: Str) -> CommandResult {
+  (files, folders) = main_host().edit_disk(disk => (copy disk.files, copy disk.folders))
+  result = run_command(command)
+  main_host().edit_disk(disk => { (disk.files, disk.folders) = (copy files, copy folders) })
+  result
 }
 
 // Each card holds 16 blocks of 8 bytes, which is a lane's share of 28 knots.

@@ -1,8 +1,8 @@
 import random
-import server/scenarios { CommandResult, remove_file, run_command }
+import server/scenarios { remove_file, run_command }
 import ./model { known_with, random_catalog }
 import ./scenes {
-  add_noise, cards_at_hand, expect_back, fetch, fill_three_sets, move_card, ok, put_away,
+  add_noise, asks, cards_at_hand, expect_back, fetch, fill_three_sets, move_card, ok, put_away,
   start_collection, start_without_cards, with_tool,
 }
 
@@ -123,8 +123,6 @@ fn gives(collection: Catalog, available: [Bool], cards: [Card], needed: [Block])
   known = known_with(collection, available, cards)
   needed.all(block => known[block])
 }
-
-fn asks(lines: Str) -> CommandResult { CommandResult { exit_code: 3, stdout: "{lines}\n" } }
 
 test "get goes to the first place that's enough, and with no places asks as it used to"
     with scenarios {
