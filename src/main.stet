@@ -315,6 +315,11 @@ fn check(folder: Path) -> Exit {
 }
 
 fn repair_cards(folder: Path, names: [Text], options: Repair, memory: Size) -> Exit {
+  // Only the cards and places that are named as lost are repaired, whatever is avoided.
+  claim before repair.repair(_, cards, _) {
+    named_as_lost(_, names, options.lost_places) returned cards
+  }
+
   if names.is_empty() and options.lost_places.is_empty() {
     fail BadUsage { message: "repair takes the cards to rebuild, or --lost-place" }
   }

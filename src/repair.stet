@@ -31,6 +31,9 @@ pub fn repair(
     }
   }
 
+  // It rebuilds no card but those that it's given.
+  claim before replace_card(_, card, _) { cards.has(card) }
+
   // It leaves alone a folder that holds the wrong card.
   claim never uses files except [files.read, shelf.sync, replace_card, report, forget_place]
   claim before replace_card(_, card, _) {

@@ -1,4 +1,6 @@
 // Chooses the cards to fetch so as to save journeys, and to keep clear of the avoided places.
+part proofs/travel
+
 import ./catalog { Card, Catalog }
 import ./lattice { Block }
 import ./peel
@@ -21,6 +23,8 @@ pub fn Travel.journey_for(self, card: Card) -> Journey? {
 
 // Whether it would take a journey to an avoided place to fetch this card.
 pub fn Travel.avoids(self, card: Card) -> Bool {
+  claim result == (not @in_sight.has(card) and any place in @avoided { @places.of(card) == place })
+
   @journey_for(card) is some(:to_place(place)) and @avoided.has(place)
 }
 
@@ -78,6 +82,14 @@ pub fn Travel.make_plan(
     }
   }
 
+  // Even if they aren't, no journey is spare, and no cards from elsewhere would save one to an
+  // avoided place.
+  claim if not @places.names().is_empty() {
+    needed = wanted.filter(block => not result.lost.has(block))
+    errand = Errand { travel: self, collection, available, away, needed }
+    errand.has_no_spare_journey(result.fetch) and errand.avoids_all_it_can(result.fetch)
+  }
+
   claim if result.fetch.is_empty() { result.gives_all_but_the_lost(wanted) }
   claim peel.is_grounded(result.origins)
 
@@ -97,6 +109,12 @@ pub fn Travel.make_plan(
     [],
     plan.without(made.fetch, made.fetch[0]),
   )
+  spec whole = Errand { ..errand, away }
+  spec open = away.filter(card => not @avoids(card))
+  proof an_avoided_place_stays_needed(whole, fetch, allowed)
+  proof other_places_have_no_say(errand, whole, fetch)
+  proof none_is_avoided_if_the_rest_are_enough(whole, open, allowed)
+  proof the_same_cards_save_the_same_journeys(errand, Errand { ..errand, away: open }, fetch)
   Plan { ..made, fetch }
 }
 
@@ -111,18 +129,45 @@ fn Travel.steer(
 ) -> List<Card> {
   proved require collection.is_in_order()
 
+  claim every card in result { away.has(card) }
+  claim every block in wanted {
+    is_in_reach(collection, available, result, block)
+      == is_in_reach(collection, available, away, block)
+  }
+
+  claim if @avoided.is_empty() { result == away }
+  claim @keeps_whole_places(away, result)
+  claim {
+    needed = wanted.filter(block => is_in_reach(collection, available, away, block))
+    Errand { travel: self, collection, available, away, needed }.avoids_all_it_can(result)
+  }
+
   if not away.any(card => @avoids(card)) { return away }
+  open = away.filter(card => not @avoids(card))
   is_lost = plan.find_lost(collection, available, away)
   needed = wanted.filter(block => not is_lost[block])
   errand = Errand { travel: self, collection, available, away, needed }
 
   // Here only the journeys to avoided places count, as if every other card were in sight.
-  only_avoided = Travel { ..self, in_sight: away.filter(card => not @avoids(card)) }
+  only_avoided = Travel { ..self, in_sight: open }
   last_resort = Errand { ..errand, travel: only_avoided }
-  if last_resort.are_enough([]) { return last_resort.bring([]) }
+  proof plan.more_cards_reach_more(collection, available, open, away)
+  proof plan.more_cards_reach_more(collection, available, last_resort.cards_on([]), open)
+  proof plan.more_cards_reach_more(collection, available, open, last_resort.cards_on([]))
+  if last_resort.are_enough([]) { return open }
 
   usual = errand.choose_journeys(plan.make(collection, available, away, needed).fetch)
-  last_resort.bring(last_resort.drop_spare_journeys(usual))
+  proof plan.more_cards_reach_more(
+    collection,
+    available,
+    errand.cards_on(usual),
+    last_resort.cards_on(usual),
+  )
+  kept = last_resort.drop_spare_journeys(usual)
+  allowed = last_resort.bring(kept)
+  proof plan.more_cards_reach_more(collection, available, allowed, away)
+  proof a_kept_place_is_needed(errand, last_resort, kept)
+  allowed
 }
 
 // The blocks that are needed, and all that there is to get them from.
@@ -223,6 +268,28 @@ spec fn Errand.saves_journeys(self, fetch: [Card]) -> Bool {
   journeys = @journeys_for(fetch)
   @keeps_to_the_first_place(journeys)
     and every journey in journeys { @needs_journey(journeys, journey) }
+}
+
+spec fn Errand.has_no_spare_journey(self, fetch: [Card]) -> Bool {
+  journeys = @journeys_for(fetch)
+  every journey in journeys { @needs_journey(journeys, journey) }
+}
+
+// Whether each avoided place that these cards are kept at is needed, even with all the cards of
+// their other places, and all that aren't avoided.
+spec fn Errand.avoids_all_it_can(self, cards: [Card]) -> Bool {
+  every card in cards {
+    if @travel.avoids(card) { not @is_met_by(@stand_ins(cards, card)) }
+  }
+}
+
+spec fn Errand.stand_ins(self, cards: [Card], card: Card) -> [Card] {
+  places = @travel.places
+  @away.filter(other => {
+    not @travel.avoids(other)
+      or (places.of(other) != places.of(card)
+        and any each in cards { @travel.avoids(each) and places.of(each) == places.of(other) })
+  })
 }
 
 spec fn Errand.keeps_to_the_first_place(self, journeys: [Journey]) -> Bool {
