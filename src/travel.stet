@@ -153,7 +153,6 @@ fn Travel.steer(
   last_resort = Errand { ..errand, travel: only_avoided }
   proof plan.more_cards_reach_more(collection, available, open, away)
   proof plan.more_cards_reach_more(collection, available, last_resort.cards_on([]), open)
-  proof plan.more_cards_reach_more(collection, available, open, last_resort.cards_on([]))
   if last_resort.are_enough([]) { return open }
 
   usual = errand.choose_journeys(plan.make(collection, available, away, needed).fetch)
