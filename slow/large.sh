@@ -27,6 +27,15 @@ try_size() {
   mv q/cards drawer
   timed 3 get q long.wav copy.wav
   grep -q '^at Cusco: ' out
+
+  # It takes longest when the avoided place can't be done without.
+  timed 3 get q long.wav copy.wav --avoid Cusco
+  grep -q '^at Cusco: ' out
+  timed 0 place q Lima $(ls drawer | grep '^[FG]')
+  timed 3 get q long.wav copy.wav --avoid Cusco
+  [ "$(grep '^at ' out | cut -d: -f1)" = 'at Lima' ]
+  timed 3 repair q A1 --avoid Cusco
+  [ "$(grep '^at ' out | cut -d: -f1)" = 'at Lima' ]
   mv drawer q/cards
 
   # With these five lanes gone, the repair runs backward from the chain ends.
