@@ -93,6 +93,16 @@ place to visit. Those three commands also take `--lost-place PLACE`, which names
 
     ./braid repair quechua --lost-place Cusco
 
+If a place is only out of reach for now, give them `--avoid PLACE`, once for each such place. The cards to
+fetch are then chosen from the rest, by the same rules. It lasts for that run, and records nothing.
+
+    ./braid repair quechua C1 --avoid Cusco
+
+An avoided place's cards aren't lost, so `repair` rebuilds one only if you name it, or name its place as
+lost. One that's plugged in is used as usual, and one that's seen in another's folder may still be asked
+for. **If the other cards aren't enough, the list goes to an avoided place after all,** and a line on
+standard error says so. Nothing is called lost for that, so run the command again once you can get there.
+
 A card keeps its place while it's plugged in, and loses it when `repair` rebuilds it. `place` and
 `unplace` write only to the collection's folder. The places reach the cards in the copies of the catalog
 that `add` and `repair` write, so `recover` can't restore a change that was made since the last of those.
@@ -145,11 +155,16 @@ into words and an exit code, are only tested.
   Otherwise the count of recordings is right, and the cards that stay are safe to lose. That no more
   are moved than going through them in order takes is only tested.
 - Once any card has a place, none of a plan's journeys could be left out, even by bringing more cards
-  from the others, and it goes only to the first place that's enough, if one is. Each `at` line has
-  only cards from the list that are kept at that place. The order of the names, which cards count as
-  seen in another's folder, and that no `at` line is missing are only tested.
-- The places have no say in which blocks a plan calls lost, and make a card count as lost only if its
-  place is named.
+  from the others, and it goes only to the first place that's enough and isn't avoided, if there's one.
+  Each `at` line has only cards from the list that are kept at that place. The order of the names, which
+  cards count as seen in another's folder, and that no `at` line is missing are only tested.
+- A plan goes to no avoided place if the other cards are enough. If it goes to one, it couldn't do
+  without it, even with every card that isn't avoided and all from the other places that it goes to.
+  With no place avoided, it chooses from all the cards that are away. Which avoided places it picks when
+  it has a choice, that the commands pass `--avoid` on, and the line on standard error are only tested.
+- The places have no say in which blocks a plan calls lost, even if they're avoided, and make a card
+  count as lost only if its place is named as lost. `repair` rebuilds only cards that are named, or
+  whose place is named as lost.
 - `place` and `unplace` write at most once, to the collection's own catalog, and keep its recordings
   and chain ends. That places are saved, copied, restored and taken from a rebuilt card is only tested.
 
@@ -190,4 +205,5 @@ order of its entries. These catch accidents, not forgery.
 
 slow/large.sh times the program. Adding 2 GB took 22 s, nearly all of it in writing 8 GB. With five
 series gone, getting it back took 10 s and under 300 MB of memory. With as many blocks as 260 GB would
-have, and all 35 cards at one place, its verdict took 10 s, and a list to fetch them all back 22 s.
+have, and all 35 cards at one place, its verdict took 10 s, and a list to fetch them all back 22 s, or
+34 s if that place was avoided.
