@@ -111,22 +111,24 @@ Once a place has been recorded, a build from before there were places takes the 
 that are written from then on, for damaged.
 
 ## What's proved
-These say what can't go wrong. That the commands succeed when they should, and how they turn a result
-into words and an exit code, are only tested.
+These say what can't go wrong. They go by the collection's catalog, so they say nothing of the cards and
+recordings that an out-of-date one lacks. They all rely on these jobs, which are only tested:
+- Acting on the cards, places and options that you typed, and giving the right words and exit code.
+- Knowing which blocks make up a recording, and which of them the cards that are here have.
+- Reading a catalog back as it was saved, and telling whether a card's copy is newer.
+- Succeeding when a command should.
 
 **Adding**
-- It can only create files and folders, and replace files named `catalog`. So it never changes a
-  stored block. It writes no block after it has saved a catalog, and saves none after a failed write.
+- It only creates files and folders, and replaces files named `catalog`. So it never changes a stored
+  block. It saves a catalog only after the recording's last block, and never after a failed write.
 - A new catalog keeps the earlier recordings, and names only cards that took the new files.
 - The chain ends are enough to weave the next parities, and those are the right XORs. That the files
   hold the recording's bytes and all of those parities, and that the ends are saved, is only tested.
-- Adding a new recording reads the recording and the catalog, and otherwise only in four small
-  functions that each take one card. They're never given a finished one. That they stay in the folders
-  of the cards they're given is only tested, and so is adding the same recording again.
-- It writes to a card's folder only after it has looked for another card there and found none. A
-  folder passes only if it has no files of blocks, or a sound block of its own, or if no other card's
-  block can be read from it. That it stops when the disk fails during that look, or the card is taken
-  out afterward, is only tested.
+- Adding a new recording never turns to a finished card. That it reads nothing outside a card's folder
+  while it works on that card is only tested, and so is adding the same recording again.
+- It writes to a card's folder only after it has looked there for the catalog's other cards, and found
+  none, or found a sound block of the right one. That it refuses another collection's card, and stops
+  if the disk fails during that look or the card is taken out later, is only tested.
 
 **Neighbors**
 - A data block and its six parity neighbors are assigned to seven different series. `add` writes a
@@ -135,49 +137,49 @@ into words and an exit code, are only tested.
   and so is the last step of `repair`, which moves the new card to its folder.
 
 **Losses**
-- A command reports a loss only if a block that it asked for can't be reached by any chain of pairs,
-  even with every card that's away or in another's folder. No other block is given up on. The list of
-  hurt recordings has just those with such blocks, and the count for each. Which blocks each command
-  asks for, and that `repair` prints that list, are only tested.
-  A block counts as sound until it's read, so more may be lost than is reported. `check` reads them all.
-- A card that isn't at hand is away unless it's named as lost, and one whose folder was found to hold
-  another isn't at hand. Finding out which blocks the cards at hand have, and noticing that one has
-  been taken out, are only tested.
+- A command reports a loss only if a block that it needs can't be reached by any chain of pairs, even
+  with every card that's away or in another's folder. No other block is given up on. Which blocks each
+  command needs is only tested.
+- `repair`'s list of losses has every recording with such blocks and no other, with the count for each.
+  A block counts as sound until it's read, so more may be lost than is reported. `check` reads all of
+  those that are here.
+- A card that isn't here is away unless it's named as lost. A card isn't here if its folder was found to
+  hold another. Noticing that one has been taken out is only tested.
 - However large the collection, no block is out of reach while at most five cards are lost or
   damaged, or three if the chain ends are gone too.
-- The cards that a plan says to fetch are enough for every block that isn't lost, and none could be
-  left out. That's if they're sound and nothing more turns out damaged. A shorter list may exist. That
-  a command passes the list on is only tested.
+- The cards to fetch are enough for every block that isn't lost, and none could be left out. That's if
+  they're sound and nothing more turns out damaged. A shorter list may exist. That a command prints the
+  list that was worked out is only tested.
 
 **Places**
-- Cards are called safe to lose just if every recording can be rebuilt from the other cards and any
-  chain ends. Then no block of a recording is out of a command's reach, while those are sound.
-  Otherwise the count of recordings is right, and the cards that stay are safe to lose. That no more
-  are moved than going through them in order takes is only tested.
-- Once any card has a place, none of a plan's journeys could be left out, even by bringing more cards
-  from the others, and it goes only to the first place that's enough and isn't avoided, if there's one.
-  Each `at` line has only cards from the list that are kept at that place. The order of the names, which
-  cards count as seen in another's folder, and that no `at` line is missing are only tested.
-- A plan goes to no avoided place if the other cards are enough. If it goes to one, it couldn't do
-  without it, even with every card that isn't avoided and all from the other places that it goes to.
-  With no place avoided, it chooses from all the cards that are away. Which avoided places it picks when
-  it has a choice, that the commands pass `--avoid` on, and the line on standard error are only tested.
-- The places have no say in which blocks a plan calls lost, even if they're avoided, and make a card
-  count as lost only if its place is named as lost. `repair` rebuilds only cards that are named, or
-  whose place is named as lost.
+- Cards are called safe to lose if, and only if, every recording can be rebuilt from the other cards and
+  any chain ends. Losing them then costs no recording, so long as those are sound.
+- If they aren't safe, the count of recordings is right, and the cards that you're not told to move are
+  safe to lose. That none of the others could safely stay with them is only tested.
+- Once any card has a place, no journey could be left out, even by bringing more cards from the others.
+  If one place is enough and isn't avoided, you're sent only to the first such. The order of the names,
+  and counting the journeys for cards that have no place or are in another's folder, are only tested.
+- An `at` line has only cards from the list that are kept at that place. That no place or card is left
+  off those lines is only tested.
+- You're sent to no avoided place if the other cards are enough. If you're sent to one, you couldn't do
+  without it, even with every card that isn't avoided and all from the other places on the list. Which
+  avoided places are picked when there's a choice is only tested.
+- Where cards are kept, and which places are avoided, have no say in which blocks are lost, given the
+  cards that count as lost. That `--avoid` makes no card count as lost is only tested.
+- `repair` rebuilds only cards that are named, or whose place is named as lost.
 - `place` and `unplace` write at most once, to the collection's own catalog, and keep its recordings
   and chain ends. That places are saved, copied, restored and taken from a rebuilt card is only tested.
 
 **Rebuilding**
-- Each rebuilt block has a pair that comes before it. If the pair is read back as it was woven, its XOR
-  is that block. Reading from a card, the chain ends or the scratch file is only tested.
-- `check` calls a card sound only if each block that the catalog puts on it matched its checksum, and
-  its copy of the catalog is absent, or is a readable one of this collection with no recording that the
-  catalog lacks. `repair` does so only after it has been through all of those blocks, crossed none
-  off, and found the same of its copy.
-- `repair` moves a new card's files into a folder only if its last look found that blank, and replaces
-  one only if it didn't. What counts as blank, that the files end up on the linked card, and finishing
-  a repair that was stopped are only tested.
+- A block is rebuilt from a pair that's stored or already rebuilt, and if those two read back as they
+  were made, it has its original bytes. Reading them from a card, the chain ends or the scratch file is
+  only tested.
+- `check` and `repair` call a card sound only if each block that the catalog puts on it matched its
+  checksum. Its copy of the catalog, if it has one, also has to be readable, be this collection's, and
+  have no recording that the catalog lacks.
+- `repair` fills a card's folder only if its last look found that blank, and replaces the folder only if
+  it didn't. What counts as blank, that the files end up on the linked card, and finishing a repair that
+  was stopped are only tested.
 - `repair` doesn't replace a card whose folder it found, when it started, to hold another of this
   collection. That it looks again at the end, and refuses another collection's card or an out-of-date
   catalog, is only tested.
