@@ -114,3 +114,115 @@ README.md or NOTES.md names or allows each of these. I saw each happen, and each
   gap on each, and exits with 4.
 - **A failed `add` uses up cards for good.** After one of 200 MB on cards of 20M, the next `add` called 41
   cards "full, and can be put away", most of them with nothing but the failed one's files.
+
+## 2027-01-07, at 54456a4
+A second look at the same code, where the review above didn't go. Its four bugs are still open, so the
+numbers go on from there. Tried on the built program, again with no real card:
+- Cards that fail, leave or come back during a command, linked files of blocks, and the user's own odd
+  files on a card.
+- `recover` with another collection's card or catalog, names that aren't UTF-8 or that look like options,
+  and a `BRAID_MEDIA` folder that's gone.
+- 10,000 short recordings, and as many blocks as 1 TB would have, on 154 cards.
+- About 3,600 random histories of 30 steps: adding, putting away, damaging, repairing, placing and
+  recovering, with kills and full, read-only or failing disks. None changed a stored block, gave wrong
+  bytes or panicked. 31 stopped at the false notice of bug 10.
+
+### Bug 5: `repair` calls blocks lost that the card it has just rebuilt would give
+Here a surviving card fails partway through the command, just after the first card is rebuilt.
+
+    rec m.wav 300000000; braid init q; braid add q m.wav; rm -r q/cards/[A-E]1
+    braid repair q A1 B1 C1 D1 E1 | { read l; echo $l; truncate -s 1M q/cards/F1/*.blocks; cat; }
+    braid get q m.wav out.wav                  # exit 0, and the bytes are right
+
+**Right answer:** all five are rebuilt whole. The new A1 and G1 are here and sound, and those two are
+enough, as the `get` shows. SPEC.md says that a block is never declared lost while a chain can rebuild it.
+
+**What it did:** printed `rebuilt A1`, then `rebuilt B1, but for 2,469 blocks` and the like for the other
+three, then `lost 3,704 blocks of m.wav`, and exited with 4. Those four cards are nearly all gaps. A
+second `repair` fills them, but nothing says to try one. If F1 is taken out at that moment instead, it
+says `fetch F1`, which breaks rule 6: the same command, run again without F1, rebuilds them all.
+
+### Bug 6: sound files of blocks that are reached through links are called lost
+`cp -rs`, git-annex and some tools that remove duplicates leave files like these.
+
+    rec m.wav 3000000; braid init q; braid add q m.wav
+    for c in q/cards/*; do (cd $c; mkdir store; mv *.blocks store; ln -s store/* .); done
+    braid check q                              # A1 is damaged: 27 of 27 blocks can't be read, ...
+    braid get q m.wav out.wav                  # 46 blocks can't be rebuilt, exit 4
+    braid repair q A1                          # rebuilt A1, but for 25 blocks; lost 46 blocks of m.wav
+
+**Right answer:** the recording comes back, since every file reads correctly under its own name. Or, if
+such links aren't allowed, the command fails and says so. By rule 2, nothing is lost.
+
+**What it did:** said that the whole recording was lost for good, and didn't mention links. `repair` moved
+the sound A1 to q/damaged, and put a card of gaps in its place. `check` and `get` say the same when the
+links lead into `BRAID_MEDIA`.
+
+### Bug 7: `recover` blames the sound cards for one that doesn't belong
+
+    rec m.wav 500000; rec o.wav 500000
+    braid init q; braid add q m.wav; braid init other; braid add other o.wav
+    mkdir drawer; mv q/cards/A1 drawer; cp -r other/cards/A1 q/cards; rm q/catalog
+    braid recover q                            # the catalog on card B1 doesn't belong with the others
+
+**Right answer:** it names A1, or both sides. B1 agrees with five of the six others.
+
+**What it did:** named B1, and once that was taken out C1, and so on to G1. With only A1 left, it made the
+other collection's catalog q's. With q's seven cards back, `recover` then blames A1, and `check` says that
+each is another collection's card. That lasts until q/catalog is removed by hand, which nothing suggests.
+
+It takes only one collection, too. Lose the folder, run `braid init q` to make it again, and put the cards
+in q/cards. `recover` blames A1, and then B1, though all seven agree, and only the new, empty catalog differs.
+
+### Bug 8: adding many short recordings takes time that grows with the square of their number
+These could be the words of a dictionary, and come to 400 MB.
+
+    mkdir c; for i in $(seq 10000); do rec c/$i.wav 40000; done
+    braid init q; braid add q c/*.wav
+
+**Right answer:** about a minute, at the rate of the first hundred. Adding needs only the chain ends.
+
+**What it did:** took 22 minutes. The first 100 took 0.6 s, 1,000 took 17 s, and 5,000 took 319 s. Other
+trials shared the machine for part of that, but with it idle, one more clip took 0.26 s. That one looked
+up 140,000 files, and rewrote a catalog of 1 MB in eight places. Real cards are far slower.
+
+### Bug 9: a card that's out for a moment is called damaged, and its blocks lost
+This stands for a loose contact. It depends on timing, so try it a few times.
+
+    rec m.wav 1000000000; braid init q; braid add q m.wav; mkdir drawer
+    (sleep 0.05; mv q/cards/A1 drawer; sleep 0.005; mv drawer/A1 q/cards) & braid check q
+
+**Right answer:** `A1 is sound`, or `A1 was taken out while it was being read`. NOTES.md says that `check`
+doesn't count that as damage, and README.md that nothing is called lost if a card is taken out.
+
+**What it did:** in five runs of six, said `A1 is damaged: 4958 of 8,720 blocks can't be read`, or the like.
+I also added 12,000,000 bytes with `--block-size 16 --card-size 11M`, lost C1 to G1, and took A1 out for
+20 ms, 0.6 s into a `get` that named those five as `--lost`. Five runs of ten exited with 4, as in `22,019
+blocks can't be rebuilt`. The card has to be back very soon, so this may be rare with real ones.
+
+### Bug 10: a stopped `add` can make one card pass for another, so fetch lists go wrong
+This is narrow. It needs a card with no sound block of its own, as B1 is after one very short recording.
+
+    rec hi.wav 30000; rec m.wav 1000000000; braid init q; braid add q hi.wav
+    timeout -s INT 0.5 braid add q m.wav       # stopped once it has written a few files
+    mkdir drawer; mv q/cards/B1 drawer; braid add q m.wav; mv drawer/B1 q/cards
+    braid place q Cusco B2; braid place q Lima C1 D1 E1 F1 G1
+    mv q/cards/B2 q/cards/[C-G]1 drawer
+    braid get q m.wav out.wav --avoid Cusco
+
+**Right answer:** `fetch D1` and `at Lima: D1`, as it says with B1 out and named as lost. No card was ever
+in another's folder, and the ticket says to choose from the cards that aren't at an avoided place.
+
+**What it did:** printed `the folder B1 holds card B2` and `fetch B2`, with no `at` line and no warning,
+though B2 is at Cusco. With both places named as lost, `get --partial` still asks for B2, and writes
+nothing. `check` exits with 5 whenever B1 is here, and `repair q B1` refuses. The notice follows the
+definition of a wrong card in NOTES.md, so that may have to change too.
+
+### For the owner to decide
+- **At 1 TB, some answers take minutes before any card is read.** README.md times only 260 GB. With 154
+  cards, `repair --lost-place` for a place with 63 took 102 s to print its fetch list, and the verdict on a
+  place with 147 took 97 s. Lists for one card or one recording took 2 to 7 s.
+- **A folder called `catalog` on one card stops `check`, `recover` and the `repair` of any card,** with
+  `it's a folder`. NOTES.md allows that, but `check` then says nothing of the later cards.
+- **A name that isn't UTF-8, or has a control character, can't be copied from `list` to `get`.** Two Latin-1
+  names that differ only in an accented letter are listed alike, and `get` takes only the original bytes.
