@@ -1,11 +1,7 @@
 # Notes
 
 ## Open questions
-- **What should happen when an avoided place can't be done without?** The ticket chooses the cards from
-  those that aren't kept there, but rules 2, 6 and 8 forbid calling a block lost, or giving a list that
-  isn't enough, because a road is shut. So the command exits with 3, and its list goes there after all.
-  It says `the cards outside the avoided places aren't enough` on standard error. `get --partial` and
-  `repair` wait for those cards too, and leave no gaps for want of them.
+None.
 
 ## What must always hold
 1. Adding a recording never changes a block that's already stored.
@@ -129,6 +125,8 @@
   control character exits with 2 there too.
 - One place that's enough is chosen even over one card with no place that would be. If no place is
   enough, a list with fewer journeys may exist.
+- `get --partial` and `repair` wait for an avoided place that can't be done without, and leave no gaps
+  for want of it.
 - If the avoided places can't all be done without, the list goes only to those that it would have gone to
   without `--avoid`, less any that cards from elsewhere can stand in for. The order of the options
   doesn't matter.
