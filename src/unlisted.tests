@@ -1,8 +1,9 @@
 // What happens when a card is here that the catalog doesn't list.
-import server/scenarios { CommandResult, run_command, write_file }
+import server/scenarios { CommandResult, check_concurrent, main_host, run_command, write_file }
+import ./catalog
 import ./scenes {
-  add_noise, cards_at_hand, contents, expect_back, fetch, files_in, ok, put_away, refusal,
-  with_tool,
+  add_noise, cards_at_hand, contents, expect_back, fetch, files_in, link, move_card, ok, put_away,
+  refusal, with_tool,
 }
 
 fn ahead(card: Str) -> Text { "{card} has recordings that the catalog doesn't" }
@@ -68,4 +69,114 @@ test "a newer card is noticed even if it isn't the next in its series" with scen
 
 fn full(cards: Str) -> Text {
   cards.words().map(card => "card {card} is full, and can be put away\n").join("")
+}
+
+// How the catalog in a folder compares with the collection's.
+type Kinship = older | same | newer | parted | foreign
+type Folder = missing | blank | junk | file | dangling_link | has_subfolder | card(Kinship)
+
+// Leaves a catalog of each kinship in copies/. Of the listed cards, only A1 and G1 are here.
+fn make_copies() {
+  _ = ok("init other")
+  _ = ok("init q --block-size 8")
+  _ = add_noise("mon", 7 * 8)
+  _ = ok("add other mon")
+  write_file("copies/foreign", contents("other/cards/A1/catalog"))
+  write_file("copies/older", contents("q/cards/A1/catalog"))
+  write_file("p/catalog", contents("q/catalog"))
+  _ = ok("add p mon --as elsewhere")
+  write_file("copies/parted", contents("p/cards/A2/catalog"))
+  _ = ok("add q mon --as tue")
+  write_file("copies/same", contents("q/cards/A1/catalog"))
+  write_file("r/catalog", contents("q/catalog"))
+  _ = ok("add r mon --as wed")
+  write_file("copies/newer", contents("r/cards/A2/catalog"))
+  put_away(cards_at_hand()[1..6])
+}
+
+fn fill_folder(name: Str, folder: Folder) {
+  path = "q/cards/{name}"
+  match folder {
+    :missing => {}
+    :blank => write_file("{path}/notes.txt", "mine")
+    :junk => write_file("{path}/catalog", "junk")
+    :file => write_file(path, "mine")
+    :dangling_link => link("/here/media/unplugged", name)
+    :has_subfolder => write_file("{path}/catalog/notes.txt", "mine")
+    :card(kinship) => write_file("{path}/catalog", contents("copies/{kinship.name}"))
+  }
+}
+
+test "check names each unlisted card with other recordings, and a newer one stops all changes" (
+  folders: [Folder; 4],
+) with scenarios {
+  with_tool(() => {
+    make_copies()
+    for name in ["A0", "A03", "A+3", "A3.old", "H3", "a3", "3", "A", "ñ3"] {
+      fill_folder(name, :card(:newer))  // No card has such a name.
+    }
+
+    var expected = CommandResult { stdout: "A1 is sound\nG1 is sound\n" }, newer = List<Text>()
+    for at, card in ["B3", "G3", "A9", "A10"] {
+      fill_folder(card, folders[at])
+      if folders[at] is :card(:newer) { newer.push(card) }
+      if folders[at] is :card(:newer | :parted) {
+        expected.stdout.add("{ahead(card)}\n")
+        expected.exit_code = 5
+      }
+    }
+
+    expect run_command("check q") == expected
+    for command in ["repair q C1", "add q mon --as thu"] {
+      if newer.first() is some(card) { expect_refusal(command, card) } else { _ = ok(command) }
+    }
+  })
+}
+
+test "whichever read fails, nothing is added beside a newer card" with scenarios {
+  with_tool(() => {
+    restore_old_catalog()
+    put_away(cards_at_hand().filter(card => card.ends_with("2") and card != "G2"))
+    before = files_in("q/")
+    for call in 0..=200 {
+      main_host().edit_disk(disk => disk.failing_calls = [call])
+      result = run_command("add q mon --as wed")
+      expect result.exit_code == 1 and files_in("q/") == before
+
+      // So no call was left out.
+      if call == 200 {
+        expect main_host().edit_disk(disk => not disk.failing_calls.is_empty())
+      }
+    }
+  })
+}
+
+test "a repair that's refused doesn't finish an earlier one" with scenarios {
+  with_tool(() => {
+    restore_old_catalog()
+    saved = catalog.decode(contents("q/catalog")) else panic("it's sound")
+    move_card("C1", "spare")
+    for path, bytes in files_in("q/cards/spare/") {
+      write_file(path.replace("cards/spare", "ready-C1-{saved.catalog.id.hex(16)}"), bytes)
+    }
+
+    expect_refusal("repair q C1", "A2")
+  })
+}
+
+test "a listed card with a newer copy is named before an unlisted one" with scenarios {
+  with_tool(() => {
+    restore_old_catalog()
+    write_file("q/cards/G1/catalog", contents("q/cards/A2/catalog"))
+    expect_refusal("repair q C1", "G1")
+    expect_refusal("add q mon --as wed", "G1")
+  })
+}
+
+test "a newer card isn't overlooked if the catalog is recovered during check" with scenarios {
+  with_tool(() => {
+    restore_old_catalog()
+    put_away(cards_at_hand()[2..])
+    check_concurrent("check q", "recover q", reads: ["check q"])
+  })
 }
