@@ -1,7 +1,9 @@
 # Notes
 
 ## Open questions
-None.
+- **What if an unlisted card's copy can't be read, for lack of permission or because its disk fails?**
+  Other unlisted folders are passed over, but this one may be newer (rule 19). So `check`, `repair` and
+  `add` of a new recording name the file, and exit with 1.
 
 ## What must always hold
 1. Adding a recording never changes a block that's already stored.
@@ -26,6 +28,7 @@ None.
 16. Recording places never changes what's called lost, unless I name a place as lost.
 17. Avoiding a place never makes `repair` rebuild a card that I didn't name.
 18. Without `--avoid`, every answer is as it was before there was that option.
+19. Nothing is added while an unlisted card that's here has a newer catalog.
 
 ## Other rules
 - A folder holds the wrong card if it has a sound block of another card of this collection, and none of
@@ -61,7 +64,7 @@ None.
 - A card that's taken out or swapped while it's being read is away from then on, even if it was named
   as lost. `check` says so, and doesn't count that as damage.
 - `get`, `repair` and `recover` print the notices only just before a `fetch` line. Notices come in the
-  order of `cards`, and only `add` looks at the folder of a card that it doesn't list.
+  order of `cards`, and only `add` looks for a wrong card in a folder that it doesn't list.
 - If the card that a series is filling isn't here, `add` says so and starts the next one. The old one
   is never added to again.
 - Adding a name again with the same bytes succeeds, and stores no more blocks. It passes over a folder
@@ -79,6 +82,10 @@ None.
 - If a card's copy is newer than the catalog or has parted ways with it, `check` says that it has
   recordings that the catalog doesn't, unless it's damaged. It waits for no other command, so if the
   catalog has caught up with the copy meanwhile, it reads the card again by the new catalog.
+- An unlisted card is a folder in cards/ that's named just as a card would be, so A2 but not a2 or A02.
+  Only its copy is read. `check` reports one that's newer or has parted ways after the listed cards, by
+  number and then letter. A newer one stops `repair`, and `add` of a new recording, before any change.
+  They name the first, unless a listed card that they look at has a newer copy too.
 - `add` refuses a card that has its own files and another collection's catalog, and says
   `card A1 is damaged. Run repair`.
 - `check` doesn't mention files of blocks that no catalog lists, since an interrupted `add` leaves those.

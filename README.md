@@ -50,6 +50,10 @@ place that's needed.
 `check` reads only the blocks that the catalog lists, so "sound" covers only those. If the catalog is
 out of date, and a card's copy is too or is missing, nothing shows that the card has newer ones.
 
+**After restoring the catalog from a backup, plug in your newest cards and run `check`.** It names each
+card that has recordings that the catalog doesn't, even one that the catalog doesn't list. If there are
+any, run `recover`. `repair` and `add` refuse such a catalog too, but `add` doesn't look at finished cards.
+
 If cards are plugged in at each other's folders, you'll see a notice such as `the folder A1 holds card
 B1`. `add` and `repair` refuse to touch that folder, and otherwise A1 counts as away. Put the cards back
 in their places, and try again. While two are swapped, commands can be slow, since it takes reading

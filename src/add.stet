@@ -10,6 +10,7 @@ import ./lattice
 import ./mark { Mark }
 import ./places { Places }
 import ./shelf { WrongCards }
+import ./unlisted
 import ./weave { Ends }
 
 // What the user should hear about, once the recording is safe.
@@ -38,6 +39,11 @@ pub fn add(folder: Path, source: Path, name: Str) -> List<Event> {
 
   claim before home.save(to, _) { to == folder or is_cleared_path(folder, to) }
   claim never uses shelf.find_mixup except [open_card, leave_copy]
+
+  // No block is stored until the unlisted cards have been looked at, and none was newer.
+  claim before io.save_new(_, _, _) {
+    any home.load(_) returned loaded { unlisted.refuse_newer(folder, loaded.catalog, _) returned _ }
+  }
 
   // Besides what `add_again` and `add_new` read, it reads only the catalog and the recording.
   claim never uses files except [home.load, io.open, add_again, add_new]
@@ -91,14 +97,16 @@ fn add_new(
 ) -> List<Event> {
   proved require before.is_in_order()
 
-  // It needs only the chain ends. It reads the recording, and the cards that are passed to the
-  // last four functions in this list. None of those is a card that its lane has finished with.
+  // It needs only the chain ends. It reads the recording, the copies on unlisted cards, and the
+  // cards that are passed to the last five functions in this list. None of those is a card that its
+  // lane has finished with.
   claim never uses files except [
     io.File.fail_if_changed,
     io.File.size,
     io.File.read_at,
     shelf.sync,
     home.save,
+    unlisted.refuse_newer,
     open_card,
     InUse.admit,
     OpenCard.store,
@@ -108,6 +116,9 @@ fn add_new(
   claim before InUse.admit(_, _, card) { not before.has_finished(card) }
   claim before OpenCard.store(open, _, _, _, _, _) { not before.has_finished(open.card) }
   claim before leave_copy(_, card, _, _) { not before.has_finished(card) }
+  claim before unlisted.refuse_newer(_, _, listed) {
+    every card in listed { not before.has_finished(card) }
+  }
 
   // The blocks are all stored first.
   claim before io.save_new(_, _, _) { home.save never called }
@@ -117,6 +128,7 @@ fn add_new(
   claim before home.save(_, saved) { has_grown(before, saved.catalog.batches) }
   claim before home.save(_, saved) { before.recordings.is_prefix_of(saved.catalog.recordings) }
 
+  unlisted.refuse_newer(folder, before, before.open_cards())
   var new_ends = ends, events: List<Event> = [:added]
   after = file.fail_if_changed(
     () => store_recording(folder, before, edit new_ends, file, name, edit events)

@@ -47,6 +47,12 @@ pub fn Card.name(self) -> Text {
   "{Char(lane_letters[@lane])}{@number}"
 }
 
+pub fn Card.from_name(name: Str) -> Card? {
+  lane = try lane_letters.bytes.find(try name.get(0))
+  card = Card { lane, number: try CardNumber.of(try name.bytes[1..].to_int()) }
+  if card.name() == name { card } else { none }
+}
+
 pub fn Card.next(self) -> Card { Card { lane: @lane, number: @number + 1 } }
 
 pub fn Batch.card(self, lane: Lane) -> Card { Card { lane, number: @cards[lane] } }
@@ -73,6 +79,10 @@ pub fn Catalog.continues(self, earlier: Catalog) -> Bool {
   @id == earlier.id
     and @recordings.first_items(earlier.recordings.size) == earlier.recordings
     and @batches.first_items(earlier.batches.size) == earlier.batches
+}
+
+pub fn Catalog.is_newer_than(self, other: Catalog) -> Bool {
+  @continues(other) and not other.continues(self)
 }
 
 pub fn Catalog.batch_of(self, block: Block) -> Batch {

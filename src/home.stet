@@ -7,7 +7,11 @@ import ./weave { Ends }
 pub data Refused { message: Text }
 
 pub fn out_of_date(card: Card) -> Refused {
-  Refused { message: "card {card.name()} has recordings that the catalog doesn't. Run recover" }
+  Refused { message: "card {out_of_date_notice(card)}. Run recover" }
+}
+
+pub fn out_of_date_notice(card: Card) -> Text {
+  "{card.name()} has recordings that the catalog doesn't"
 }
 
 pub fn other_collection_notice(card: Card) -> Text {

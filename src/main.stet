@@ -15,7 +15,8 @@ import ./places
 import ./rebuild { NeedsCards }
 import ./recover
 import ./repair
-import ./shelf { WrongCards }
+import ./shelf { Shelf, WrongCards }
+import ./unlisted
 import ./verdict
 import ./workspace { Workspace }
 
@@ -279,7 +280,21 @@ fn print_verdicts(saved: Saved, names: [Text]) -> Exit {
 
 fn check(folder: Path) -> Exit {
   var cards = shelf.survey(folder, home.load(folder).catalog), exit = Exit.done
-  for card in cards.catalog.cards() {
+  listed = cards.catalog.cards()
+  check_cards(edit cards, listed, edit exit)
+  ahead = unlisted.with_other_recordings(edit cards)
+
+  // The catalog may have caught up with some cards meanwhile.
+  newly_listed = cards.catalog.cards().filter(card => not listed.has(card))
+  check_cards(edit cards, newly_listed, edit exit)
+  for card in ahead { Console.print(home.out_of_date_notice(card)) }
+  if ahead.is_empty() { exit } else { :damaged }
+}
+
+fn check_cards(edit cards: Shelf, listed: [Card], edit exit: Exit) {
+  claim exit == old exit or exit is :damaged
+
+  for card in listed {
     if cards.mixup_at(card) is some(mixup) {
       Console.print(mixup.notice())
       exit = :damaged
@@ -287,7 +302,7 @@ fn check(folder: Path) -> Exit {
     }
 
     if not cards.at_hand.has(card) {
-      occupant = shelf.find_occupant(folder, cards.catalog, card) else continue
+      occupant = shelf.find_occupant(cards.home, cards.catalog, card) else continue
       if occupant is not :blank { exit = :damaged }
       Console.print(match occupant {
         :other_collection => home.other_collection_notice(card)
@@ -306,12 +321,10 @@ fn check(folder: Path) -> Exit {
         "{card.name()} is damaged: {count} of {all} can't be read"
       }
       :spoiled_copy => "{card.name()} is damaged: its copy of the catalog can't be read"
-      :unlisted => "{card.name()} has recordings that the catalog doesn't"
+      :unlisted => home.out_of_date_notice(card)
       :left => "{card.name()} was taken out while it was being read"
     })
   }
-
-  exit
 }
 
 fn repair_cards(folder: Path, names: [Text], options: Repair, memory: Size) -> Exit {
@@ -329,6 +342,7 @@ fn repair_cards(folder: Path, names: [Text], options: Repair, memory: Size) -> E
   var saved = home.load(folder)
   cards = named_as_lost(saved, names, options.lost_places)
   check_places_have_cards(saved, options.avoided)
+  unlisted.refuse_newer(folder, saved.catalog, saved.catalog.cards())
   repair.finish_interrupted(folder, saved.catalog, cards)
   repair.forget_stale_places(folder, edit saved, cards)
   work = Workspace.of(folder, saved.catalog)

@@ -5,6 +5,7 @@ import ./home { Refused }
 import ./lattice
 import ./places { Places }
 import ./rebuild
+import ./shelf
 import ./weave { Ends }
 
 // Saves the newest catalog that's at hand with the latest places, if that isn't what the collection
@@ -14,8 +15,7 @@ pub fn restore_catalog(folder: Path) -> Saved {
 
   var newest = home.load_if_sound(folder), is_copy = false
   var places = newest?.places else Places.new()
-  names = io.list_names("{folder}/cards") catch io.Error { reason: :missing, .. } { [] }
-  for name in names {
+  for name in shelf.folder_names(folder) {
     found = home.load_if_sound("{folder}/cards/{name}") else continue
     places.catch_up(found.places)
     if newest is some(best) {

@@ -46,6 +46,11 @@ pub fn folder(home: Path, card: Card) -> Path { "{home}/cards/{card.name()}" }
 
 pub fn file_path(home: Path, card: Card, name: Str) -> Path { "{folder(home, card)}/{name}" }
 
+// Returns every name in cards/, whether or not it's a card's.
+pub fn folder_names(home: Path) -> List<Text> {
+  io.list_names("{home}/cards") catch io.Error { reason: :missing, .. } { [] }
+}
+
 // A repair that was killed may have put a card in place without making that durable.
 pub fn sync(home: Path) { io.sync("{home}/cards") }
 

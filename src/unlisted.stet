@@ -1,0 +1,56 @@
+// The cards that are here, but that the catalog doesn't list. If that's from a backup, their copies
+// may be the only sign that it's out of date.
+import ./catalog { Card, Catalog }
+import ./home
+import ./shelf { Shelf }
+
+// Fails if one has a newer copy than the collection's catalog. If one of the `listed` cards has
+// too, that's named instead, since it comes first in `check`.
+pub fn refuse_newer(folder: Path, collection: Catalog, listed: [Card]) {
+  // It turns to no other card of the catalog's.
+  claim before shelf.folder(_, card) { listed.has(card) or not collection.cards().has(card) }
+
+  for card in cards_in(folder, collection) {
+    if not has_newer_copy(folder, collection, card) { continue }
+    earlier = listed.filter(other => has_newer_copy(folder, collection, other))
+    fail home.out_of_date(earlier.first() else card)
+  }
+}
+
+// Returns those whose copies are newer than the catalog, or have parted ways with it. If the
+// collection has grown since `cards` was surveyed, that may be replaced with a new survey.
+pub fn with_other_recordings(edit cards: Shelf) -> List<Card> {
+  loop {
+    found = cards_in(cards.home, cards.catalog).filter(card => {
+      copy_on(cards.home, cards.catalog, card) is some(on_card)
+        and not cards.catalog.continues(on_card)
+    })
+
+    if found.is_empty() { return found }
+    latest = home.load(cards.home).catalog
+    if not latest.is_newer_than(cards.catalog) { return found }
+    cards = shelf.survey(cards.home, latest)
+  }
+}
+
+fn has_newer_copy(folder: Path, collection: Catalog, card: Card) -> Bool {
+  copy_on(folder, collection, card) is some(on_card) and on_card.is_newer_than(collection)
+}
+
+// They're sorted by number, and then by letter.
+fn cards_in(folder: Path, collection: Catalog) -> List<Card> {
+  listed = collection.cards()
+  here = shelf.folder_names(folder).filter_map(name => Card.from_name(name))
+  here.filter(card => not listed.has(card)).sorted_by(card => (card.number, card.lane))
+}
+
+// Returns none unless the card has a sound copy of this collection's catalog. A file that can't be
+// read may be the newest, so that's a failure.
+fn copy_on(folder: Path, collection: Catalog, card: Card) -> Catalog? {
+  found = home.load_if_sound(shelf.folder(folder, card)) catch e {
+    if e.reason is not :is_folder | :not_file | :invalid { fail e }
+    none
+  }
+
+  if found is some(saved) and saved.catalog.id == collection.id { saved.catalog } else { none }
+}
