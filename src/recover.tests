@@ -113,3 +113,25 @@ test "a full card is never written to again, even when it's back at hand" with s
     }
   })
 }
+
+test "a recording that needs an old catalog's chain ends still comes back after recover"
+    with scenarios {
+  with_tool(() => {
+    _ = ok("init q --block-size 8")
+    _ = add_noise("mon", 46 * 8)
+    backup = contents("q/catalog")
+    _ = add_noise("tue", 2 * 8)
+    before = files_in("q/cards/")
+    write_file("q/catalog", backup)
+    cards: List<Text> = ["A1", "B1", "D1", "F1", "G1"]
+    put_away(cards)
+    lost = "--lost {cards.join(" --lost ")}"
+    expect_back("mon", lost)
+
+    recovered = run_command("recover q {each("", lost, "--lost Z9")}".trim())
+    expect recovered.stdout.starts_with("the catalog goes up to tue\n")
+    expect_back("mon", lost)
+    expect ok("repair q {cards.join(" ")}") == cards.map(card => "rebuilt {card}\n").join("")
+    expect files_in("q/cards/") == before
+  })
+}
