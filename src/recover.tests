@@ -135,3 +135,71 @@ test "a recording that needs an old catalog's chain ends still comes back after 
     expect files_in("q/cards/") == before
   })
 }
+
+type Knots = Int where 1 <= it <= 16
+
+// Returns the numbers of a recording's blocks that come back right without these cards.
+fn blocks_given(name: Str, lost: [Text]) -> Set<Int> {
+  here = lost.filter(card => cards_at_hand().has(card))
+  put_away(here)
+  result = run_command("get q {name} out --partial --lost {lost.join(" --lost ")}")
+  fetch(here)
+  (given, original) = (contents("out"), contents(name))
+  remove_file("out")
+  expect result.exit_code == if given == original { 0 } else { 4 }
+  var blocks = Set<Int>()
+  for at in 0..original.size by 8 {
+    if given[at..at + 8] == original[at..at + 8] { blocks.add(at / 8) }
+  }
+
+  blocks
+}
+
+test "each block that some cards gave before recover, they give ever after" (
+  sizes: [Knots; 3],
+  survivors: [lattice.Lane; 2],
+  recovers_from_all: Bool,
+) with scenarios {
+  with_tool(() => {
+    _ = ok("init q --block-size 8")
+    var backups = List<List<u8>>()
+    for day, size in sizes {
+      _ = add_noise("day{day}", size * 8, day)
+      backups.push(contents("q/catalog"))
+    }
+
+    lost = cards_at_hand().filter(card => not survivors.has(card[0] - 'A'))
+    var given = List<(Text, Set<Int>)>()
+    for day, backup in backups {
+      write_file("q/catalog", backup)
+      for earlier in 0..=day {
+        given.push(("day{earlier}", blocks_given("day{earlier}", lost)))
+      }
+
+      if not recovers_from_all { put_away(lost) }
+      _ = run_command("recover q")
+      if not recovers_from_all { fetch(lost) }
+      for (name, blocks) in given { expect blocks_given(name, lost).has_all(blocks) }
+    }
+
+    _ = ok("place q Cusco A1")
+    remove_file("q/catalog")
+    _ = ok("recover q")
+    for (name, blocks) in given { expect blocks_given(name, lost).has_all(blocks) }
+  })
+}
+
+test "wherever recover is stopped, it costs no recording" with scenarios {
+  set_time_limit(300s)
+  with_tool(() => {
+    _ = ok("init q --block-size 8")
+    _ = add_noise("mon", 11 * 8)
+    backup = contents("q/catalog")
+    _ = add_noise("tue", 2 * 8)
+    write_file("q/catalog", backup)
+    lost: List<Text> = ["A1", "B1", "D1", "F1", "G1"]
+    put_away(lost)
+    simulate(() => _ = run_command("recover q"))
+    expect blocks_given("mon", lost).size == 11
+  })
+}
