@@ -29,6 +29,7 @@
 17. Avoiding a place never makes `repair` rebuild a card that I didn't name.
 18. Without `--avoid`, every answer is as it was before there was that option.
 19. Nothing is added while an unlisted card that's here has a newer catalog.
+20. What my cards gave back before `recover`, they give back after it.
 
 ## Other rules
 - A folder holds the wrong card if it has a sound block of another card of this collection, and none of
@@ -118,6 +119,9 @@
 - If the disk fails to read a card's copy, `add` and `recover` stop, since it may be the newest. If it
   fails to list a card's folder, any command that looks at the card stops, even with `--lost`.
 - A block that comes back changed from the scratch file ends the command, with exit code 1.
+- Before `recover` replaces a catalog that has recordings and chain ends, it copies it to FOLDER/ends-ID.
+  Nothing there is ever removed. A file there is passed over if it's damaged, if the disk fails to read
+  it, or if the collection's catalog hasn't grown from it.
 - If the chain ends are lost for good, the collection can still be read and repaired, but not added to.
 - `add`, `get`, `repair`, `recover`, `place` and `unplace` wait for each other.
 - Differing places never make a copy spoiled, newer or parted, so adding a recording again doesn't

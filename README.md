@@ -53,6 +53,8 @@ out of date, and a card's copy is too or is missing, nothing shows that the card
 **After restoring the catalog from a backup, plug in your newest cards and run `check`.** It names each
 card that has recordings that the catalog doesn't, even one that the catalog doesn't list. If there are
 any, run `recover`. `repair` and `add` refuse such a catalog too, but `add` doesn't look at finished cards.
+`recover` keeps the old catalog's chain ends in FOLDER/ends-ID. Leave that folder there, since `get`,
+`repair` and `recover` may need it if many cards are lost.
 
 If cards are plugged in at each other's folders, you'll see a notice such as `the folder A1 holds card
 B1`. `add` and `repair` refuse to touch that folder, and otherwise A1 counts as away. Put the cards back
@@ -86,7 +88,8 @@ Say where you keep each card, and `braid` says whether you could do without that
 
 **The verdict reads no card.** It supposes that all other cards are sound, and counts on the chain ends
 if the collection has them. Those are in the collection's folder, so the verdict doesn't cover losing
-that along with the place. It's for one place at a time, and for the recordings that the catalog has
+that along with the place. It doesn't count on any in FOLDER/ends-ID.
+It's for one place at a time, and for the recordings that the catalog has
 now, so run `places` again after you add more. Cards that you're told to move have to go somewhere that
 stays safe with them, which `place` will tell you.
 
@@ -157,7 +160,7 @@ recordings that an out-of-date one lacks. They all rely on these jobs, which are
 
 **Places**
 - Cards are called safe to lose if, and only if, every recording can be rebuilt from the other cards and
-  any chain ends. Losing them then costs no recording, so long as those are sound.
+  the catalog's chain ends. Losing them then costs no recording, so long as those are sound.
 - If they aren't safe, the count of recordings is right, and the cards that you're not told to move are
   safe to lose. That none of the others could safely stay with them is only tested.
 - Once any card has a place, no journey could be left out, even by bringing more cards from the others.

@@ -1,6 +1,7 @@
 // Delivers the bytes of any blocks, reading those that are at hand and rebuilding the others.
 import io
 import ./catalog { Card, Recording, Saved }
+import ./earlier_ends
 import ./holding { Holding }
 import ./lattice { Block }
 import ./margin
@@ -30,6 +31,7 @@ pub type Sources {
   pub shelf: Shelf,
   pub readonly ends: Ends?,
   pub places: Places,
+  earlier_ends: Map<Block, List<u8>>,
   away: List<Card>,
   avoided: List<Text>,
   memory: Size,
@@ -60,7 +62,16 @@ pub fn gather(
   cards = shelf.survey(home, saved.catalog)
   away =
     cards.catalog.cards().filter(card => not cards.at_hand.has(card) and not lost_cards.has(card))
-  Sources { shelf: cards, ends: saved.ends, places: saved.places, away, avoided, memory }
+  kept = earlier_ends.load(home, cards.catalog)
+  Sources {
+    shelf: cards,
+    ends: saved.ends,
+    places: saved.places,
+    earlier_ends: kept,
+    away,
+    avoided,
+    memory,
+  }
 }
 
 // Passes each wanted block to `deliver` in turn, or none for one that's lost. `on_lost` hears first
@@ -154,6 +165,8 @@ fn Sources.available(self) -> List<Bool> {
       available[block] = true
     }
   }
+
+  for block, _ in @earlier_ends { available[block] = true }
 
   available
 }
@@ -254,6 +267,7 @@ fn Sources.read(edit self, block: Block) -> List<u8> {
   is_end =
     lattice.is_parity(block) and lattice.knot_of(lattice.next(block)) >= @shelf.catalog.knots()
   if is_end and @ends is some(ends) { return ends.strands[weave.strand_of(block)] }
+  if @earlier_ends.get(block) is some(bytes) { return bytes }
   @shelf.read(block) else fail Damaged { block }
 }
 
@@ -292,6 +306,7 @@ spec fn Sources.count_lost(self, recording: Recording) -> Int {
 spec fn Sources.at_hand(self) -> [Bool] {
   range_list(0, @shelf.on_card.size).map(
     block => @shelf.on_card[block]
+      or @earlier_ends.has(block)
       or (@ends is not none and lattice.is_end(block, @shelf.catalog.knots()))
   )
 }

@@ -1,6 +1,7 @@
 // Brings back a collection's catalog from the copies on its cards, and then its chain ends.
 import io
 import ./catalog { Card, Saved }
+import ./earlier_ends
 import ./home { Refused }
 import ./lattice
 import ./places { Places }
@@ -13,9 +14,24 @@ import ./weave { Ends }
 pub fn restore_catalog(folder: Path) -> Saved {
   claim if succeeds { result.catalog.is_in_order() }
 
-  var newest = home.load_if_sound(folder), is_copy = false
+  // No chain ends are thrown away.
+  claim never uses files except [files.read, io.sync, home.save, earlier_ends.keep]
+  claim before home.save(_, after) {
+    any home.load_if_sound(from) returned found {
+      from == folder
+        and if found is some(was) {
+          (after.catalog, after.ends) == (was.catalog, was.ends)
+            or earlier_ends.keep(folder, was) returned _
+        }
+    }
+  }
+
+  own = home.load_if_sound(folder)
+  var newest = own, is_copy = false
   var places = newest?.places else Places.new()
   for name in shelf.folder_names(folder) {
+    invariant is_copy or identical(newest, own)
+
     found = home.load_if_sound("{folder}/cards/{name}") else continue
     places.catch_up(found.places)
     if newest is some(best) {
@@ -30,6 +46,7 @@ pub fn restore_catalog(folder: Path) -> Saved {
 
   chosen = newest else fail Refused { message: "no card that's here has a catalog" }
   saved = Saved { ..chosen, places }
+  if is_copy and own is some(replaced) { earlier_ends.keep(folder, replaced) }
   if is_copy or places != chosen.places { home.save(folder, saved) } else { io.sync(folder) }
   saved
 }

@@ -203,3 +203,29 @@ test "wherever recover is stopped, it costs no recording" with scenarios {
     expect blocks_given("mon", lost).size == 11
   })
 }
+
+test "kept chain ends aren't used if they're damaged, or from the other half of a split"
+    with scenarios {
+  with_tool(() => {
+    _ = ok("init q --block-size 8")
+    empty = contents("q/catalog")
+    _ = add_noise("mon", 7 * 8)
+    backup = contents("q/catalog")
+    _ = add_noise("tue", 8)
+    write_file("q/catalog", backup)
+    _ = ok("recover q")
+    [kept] = files_in("q/ends-").keys() else panic("one catalog was replaced")
+    if each(true, false) {
+      flip_a_bit(kept, backup.size - 12)
+    } else {
+      for path, _ in files_in("q/cards/") { remove_file(path) }
+      write_file("q/catalog", empty)
+      _ = add_noise("other", 9 * 8)
+    }
+
+    before = files_in("q/cards/")
+    put_away(["A1", "B1", "C1"])
+    _ = ok("repair q A1 B1 C1")
+    expect files_in("q/cards/") == before
+  })
+}
