@@ -229,3 +229,39 @@ test "kept chain ends aren't used if they're damaged, or from the other half of 
     expect files_in("q/cards/") == before
   })
 }
+
+test "the cards' catalog replaces one that has no recordings" with scenarios {
+  with_tool(() => {
+    start_collection()
+    _ = add_noise("a", 7 * 8)
+    before = files_in("q/")
+    _ = ok("init again")
+    write_file("q/catalog", contents("again/catalog"))
+    expect run_command("recover q") == CommandResult { stdout: "the catalog goes up to a\n" }
+    expect files_in("q/") == before
+  })
+}
+
+fn disagreement(sides: [Text]) -> CommandResult {
+  var message = "these catalogs don't belong together, so move away all but one side"
+  for at, side in sides { message.add("\nbraid: side {at + 1}: {side}") }
+  refusal(message)
+}
+
+test "recover doesn't blame my cards for another collection's A1" with scenarios {
+  with_tool(() => {
+    start_collection()
+    _ = add_noise("a", 7 * 8)
+    _ = ok("init other")
+    _ = ok("add other a")
+    put_away(["A1"])
+    for path, bytes in files_in("other/cards/A1/") {
+      write_file(path.replace("other/", "q/"), bytes)
+    }
+
+    remove_file("q/catalog")
+    before = files_in("q/")
+    expect run_command("recover q") == disagreement(["A1", "B1, C1, D1, E1, F1, G1"])
+    expect files_in("q/") == before
+  })
+}
