@@ -265,3 +265,81 @@ test "recover doesn't blame my cards for another collection's A1" with scenarios
     expect files_in("q/") == before
   })
 }
+
+// A catalog's history is a letter for its collection, and then one for each recording.
+table History | letters: Str {
+  x           | "x"
+  xa          | "xa"
+  xab         | "xab"
+  xabc        | "xabc"
+  xad         | "xad"
+  xe          | "xe"
+  y           | "y"
+  ya          | "ya"
+}
+
+// Returns a catalog file with this history. Its chain ends are there, so no blocks are needed.
+fn catalog_with(history: Str) -> List<u8> {
+  var collection = catalog.Catalog {
+    id: history[0],
+    block_size: history[0],
+    card_size: 1000 + Int(history[0]),
+  }
+
+  for first, letter in history.bytes[1..] {
+    end = first + 1
+    collection.batches.push(catalog.Batch { first, end, tag: letter, cards: [1; 7] })
+    collection.recordings.push(catalog.Recording {
+      name: "{Char(letter)}",
+      size: 1,
+      digest: 0,
+      first,
+      end,
+    })
+  }
+
+  Saved { catalog: collection, ends: Ends.new(collection.block_size) }.encode()
+}
+
+test "recover takes the newest catalog if they all agree, and otherwise names every side" (
+  own: History?,
+  on_cards: [History?; 4],
+) with scenarios {
+  with_tool(() => {
+    write_file("q/notes.txt", "mine")
+    var holders = List<(Text, Text)>()
+    for at, card in ["A1", "B1", "C1", "D1"] {
+      history = on_cards[at] else continue
+      write_file("q/cards/{card}/catalog", catalog_with(history.letters))
+      holders.push((card, history.letters))
+    }
+
+    if own is some(history) {
+      write_file("q/catalog", catalog_with(history.letters))
+      if history.letters.size > 1
+          or holders.is_empty()
+          or holders.any(holder => holder.1.starts_with(history.letters)) {
+        holders.insert(0, ("the folder's own catalog", history.letters))
+      }
+    }
+
+    histories = Set.of(holders.map(holder => holder.1)).keys()
+    newest = histories.filter(one => histories.count(other => other.starts_with(one)) == 1)
+    before = files_in("q/")
+    result = run_command("recover q")
+    if newest is [only] {
+      expect (result.exit_code, result.stderr) == (0, "")
+      expect contents("q/catalog") == catalog_with(only)
+      return
+    }
+
+    expect result.exit_code == 1 and files_in("q/") == before
+    holders.retain(holder => not newest.all(side => side.starts_with(holder.1)))
+    sides = newest.map(side => {
+      holders.filter(holder => side.starts_with(holder.1)).map(holder => holder.0).join(", ")
+    })
+
+    named = result.stderr.lines()[1..].map(line => "{line.split_text(": ").list()[2]}")
+    expect named.sorted() == sides.sorted()
+  })
+}
