@@ -119,6 +119,9 @@
 - If the disk fails to read a card's copy, `add` and `recover` stop, since it may be the newest. If it
   fails to list a card's folder, any command that looks at the card stops, even with `--lost`.
 - A block that comes back changed from the scratch file ends the command, with exit code 1.
+- In `recover`, a side is a catalog that no other at hand has grown from, with those that it has grown
+  from. A card is named on each side that it agrees with, unless that's all of them, and so is the
+  folder's own catalog. If that has no recordings, it's never a side by itself.
 - Before `recover` replaces a catalog that has recordings and chain ends, it copies it to FOLDER/ends-ID.
   Nothing there is ever removed. A file there is passed over if it's damaged, if the disk fails to read
   it, or if the collection's catalog hasn't grown from it.

@@ -56,6 +56,11 @@ any, run `recover`. `repair` and `add` refuse such a catalog too, but `add` does
 `recover` keeps the old catalog's chain ends in FOLDER/ends-ID. Leave that folder there, since `get`,
 `repair` and `recover` may need it if many cards are lost.
 
+If you've made a lost folder again with `init`, `recover` replaces its empty catalog with the cards', and
+takes their block and card sizes. If the catalogs at hand don't belong together, it changes nothing, and
+lists the cards on each side. Move away all but the side that you want, including FOLDER/catalog if
+that's on another, and run it again.
+
 If cards are plugged in at each other's folders, you'll see a notice such as `the folder A1 holds card
 B1`. `add` and `repair` refuse to touch that folder, and otherwise A1 counts as away. Put the cards back
 in their places, and try again. While two are swapped, commands can be slow, since it takes reading

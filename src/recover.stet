@@ -1,16 +1,16 @@
 // Brings back a collection's catalog from the copies on its cards, and then its chain ends.
 import io
-import ./catalog { Card, Saved }
+import ./catalog { Card, Catalog, Saved }
 import ./earlier_ends
 import ./home { Refused }
 import ./lattice
 import ./places { Places }
 import ./rebuild
-import ./shelf
+import ./shelf { WrongCards }
 import ./weave { Ends }
 
 // Saves the newest catalog that's at hand with the latest places, if that isn't what the collection
-// has already, and returns it.
+// has already, and returns it. If the catalogs don't all belong together, it changes nothing.
 pub fn restore_catalog(folder: Path) -> Saved {
   claim if succeeds { result.catalog.is_in_order() }
 
@@ -27,28 +27,52 @@ pub fn restore_catalog(folder: Path) -> Saved {
   }
 
   own = home.load_if_sound(folder)
-  var newest = own, is_copy = false
-  var places = newest?.places else Places.new()
+  var places = own?.places else Places.new()
+
+  // A side is a catalog that no other has grown from. The folder's own gives way to any card's if
+  // it has no recordings.
+  var sides = List<Saved>()
+  if own is some(kept) and not kept.catalog.recordings.is_empty() { sides.push(kept) }
   for name in shelf.folder_names(folder) {
-    invariant is_copy or identical(newest, own)
-
-    found = home.load_if_sound("{folder}/cards/{name}") else continue
+    found = copy_in(folder, name) else continue
     places.catch_up(found.places)
-    if newest is some(best) {
-      if best.catalog.continues(found.catalog) { continue }
-      if not found.catalog.continues(best.catalog) {
-        fail Refused { message: "the catalog on card {name} doesn't belong with the others" }
-      }
-    }
-
-    (newest, is_copy) = (found, true)
+    if sides.any(side => side.catalog.continues(found.catalog)) { continue }
+    sides.retain(side => not found.catalog.continues(side.catalog))
+    sides.push(found)
   }
 
-  chosen = newest else fail Refused { message: "no card that's here has a catalog" }
+  if sides.size > 1 { fail disagreement(folder, own, sides) }
+  chosen = sides.pop() else own else fail Refused { message: "no card that's here has a catalog" }
   saved = Saved { ..chosen, places }
-  if is_copy and own is some(replaced) { earlier_ends.keep(folder, replaced) }
-  if is_copy or places != chosen.places { home.save(folder, saved) } else { io.sync(folder) }
+  if own is some(replaced) and replaced != chosen { earlier_ends.keep(folder, replaced) }
+  if own != saved { home.save(folder, saved) } else { io.sync(folder) }
   saved
+}
+
+fn copy_in(folder: Path, name: Str) -> Saved? { home.load_if_sound("{folder}/cards/{name}") }
+
+// This reads the copies again, since there may be too many to hold in memory.
+fn disagreement(folder: Path, own: Saved?, sides: [Saved]) -> WrongCards {
+  var names = List.filled(sides.size, List<Text>())
+  if own is some(saved) {
+    take_sides("the folder's own catalog", saved.catalog, sides, edit names)
+  }
+
+  for name in shelf.folder_names(folder) {
+    if copy_in(folder, name) is some(saved) { take_sides(name, saved.catalog, sides, edit names) }
+  }
+
+  var notices: List<Text> = ["these catalogs don't belong together, so move away all but one side"]
+  for at, on_side in names { notices.push("side {at + 1}: {on_side.join(", ")}") }
+  WrongCards { notices }
+}
+
+// Adds a catalog's name to each side that it agrees with, unless that's all of them.
+fn take_sides(name: Str, collection: Catalog, sides: [Saved], edit names: [List<Text>]) {
+  if sides.all(side => side.catalog.continues(collection)) { return }
+  for at, side in sides {
+    if side.catalog.continues(collection) { names[at].push(name) }
+  }
 }
 
 // Returns false if the ends are lost, so that nothing more can be added.

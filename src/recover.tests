@@ -92,7 +92,7 @@ test "a card from another collection is never mixed in" with scenarios {
 
     before = files_in("q/")
     expect run_command("recover q")
-      == refusal("the catalog on card B1 doesn't belong with the others")
+      == refusal_to_choose(["the folder's own catalog, A1, C1, D1, E1, F1, G1", "B1"])
     expect run_command("add q a --as b").exit_code == 1
     expect ok("cards q").contains("B1\taway")
     expect files_in("q/") == before
@@ -242,7 +242,7 @@ test "the cards' catalog replaces one that has no recordings" with scenarios {
   })
 }
 
-fn disagreement(sides: [Text]) -> CommandResult {
+fn refusal_to_choose(sides: [Text]) -> CommandResult {
   var message = "these catalogs don't belong together, so move away all but one side"
   for at, side in sides { message.add("\nbraid: side {at + 1}: {side}") }
   refusal(message)
@@ -261,7 +261,7 @@ test "recover doesn't blame my cards for another collection's A1" with scenarios
 
     remove_file("q/catalog")
     before = files_in("q/")
-    expect run_command("recover q") == disagreement(["A1", "B1, C1, D1, E1, F1, G1"])
+    expect run_command("recover q") == refusal_to_choose(["A1", "B1, C1, D1, E1, F1, G1"])
     expect files_in("q/") == before
   })
 }
@@ -280,7 +280,7 @@ table History | letters: Str {
 
 // Returns a catalog file with this history. Its chain ends are there, so no blocks are needed.
 fn catalog_with(history: Str) -> List<u8> {
-  var collection = catalog.Catalog {
+  var collection = Catalog {
     id: history[0],
     block_size: history[0],
     card_size: 1000 + Int(history[0]),

@@ -37,7 +37,7 @@ pub type Occupant = blank | other_collection | unknown
 // The folder that's named for `place` has a sound block of the card `holds`, and none of its own.
 pub data Mixup { place: Card, holds: Card }
 
-// A command would have changed folders that hold the wrong cards. Each notice is a line.
+// A command can't go on with the cards that are in these folders. Each notice is a line.
 pub data WrongCards { notices: List<Text> }
 
 pub fn Mixup.notice(self) -> Text { "the folder {@place.name()} holds card {@holds.name()}" }
