@@ -1,4 +1,4 @@
-// What happens when a card is taken out while a command is running.
+// What happens when a card is taken out, or fails, while a command is running.
 import sim
 import server/scenarios { CommandResult, remove_file, run_command, write_file }
 import ./scenes {
@@ -105,6 +105,36 @@ test "a card that's plugged in at a lost one's folder during its repair is left 
     expect run_with_meddling("repair q A1", 40, () => move_files("away/B1", "q/cards/A1"))
       == refusal("the folder A1 holds card B1")
     expect block_files("A1").size == 3 and files_in("q/damaged/").is_empty()
+  })
+}
+
+type Mishap = cut_short | taken_out
+
+fn befall(card: Str, mishap: Mishap) {
+  match mishap {
+    :cut_short => for path in block_files(card) { write_file(path, contents(path)[..16]) }
+    :taken_out => unplug(card)
+  }
+}
+
+const repair_five = "repair q A1 B1 C1 E1 F1"
+
+fn expect_five_whole(result: CommandResult) {
+  expect result
+    == CommandResult { stdout: "rebuilt A1\nrebuilt B1\nrebuilt C1\nrebuilt E1\nrebuilt F1\n" }
+  for path, bytes in files_in("away/") {
+    if not path.contains("D1") { expect contents(path.replace("away", "q/cards")) == bytes }
+  }
+}
+
+test "a card that's just been rebuilt stands in for one that then fails" with scenarios {
+  mishap = each(Mishap.all)
+  with_tool(() => {
+    lose_five_cards()
+    expect_five_whole(run_with_meddling(repair_five, 175, () => {
+      expect block_files("A1").size == 3 and block_files("B1").is_empty()
+      befall("D1", mishap)
+    }))
   })
 }
 
