@@ -1,8 +1,12 @@
 // What happens when a card is taken out, or fails, while a command is running.
 import sim
-import server/scenarios { CommandResult, remove_file, run_command, write_file }
+import server/scenarios { CommandResult, read_file_bytes, remove_file, run_command, write_file }
+import ./block_file
+import ./catalog { Catalog }
+import ./lattice
+import ./model
 import ./scenes {
-  add_noise, block_files, contents, fetch, files_in, flip_a_bit, noise, ok, put_away, refusal,
+  add_noise, asks, block_files, contents, fetch, files_in, flip_a_bit, noise, ok, put_away, refusal,
   start_collection, with_tool,
 }
 
@@ -135,6 +139,65 @@ test "a card that's just been rebuilt stands in for one that then fails" with sc
       expect block_files("A1").size == 3 and block_files("B1").is_empty()
       befall("D1", mishap)
     }))
+  })
+}
+
+// Says of each block whether a chain of pairs leads to it from the chain ends and the cards that
+// are here. It compares their bytes with the `woven` ones, and uses the plain version of repair.
+fn blocks_in_reach(collection: Catalog, woven: Map<Text, List<u8>>) -> List<Bool> {
+  ends = lattice.end_blocks(collection.knots())
+  model.plain_known(List.filled_by(4 * collection.knots(), block => {
+    batch = collection.batch_of(block)
+    path = "q/cards/{collection.card_of(block).name()}/{block_file.name(batch)}"
+    end = block_file.end_of(batch, block, 8)
+    ends.has(block)
+      or (read_file_bytes(path) is some(file)
+        and file.slice(end - 16, end) == woven[path][end - 16..end])
+  }))
+}
+
+test "whenever a card fails, repair gives up on just the blocks that the cards here can't give"
+    with scenarios {
+  set_time_limit(300s)
+  mishap = each(Mishap.all)
+  operation = each(1..=800)
+  with_tool(() => {
+    lose_five_cards()
+    var woven = files_in("q/cards/")
+    for path, bytes in files_in("away/") { woven[path.replace("away", "q/cards")] = bytes }
+    (result, had_new_card) = sim.pause_at_file_operation(
+      operation,
+      1m,
+      () => run_command(repair_five),
+      _ => {
+        expect operation < 800  // So no operation was left out.
+        befall("D1", mishap)
+        not block_files("A1").is_empty()
+      },
+    )
+
+    if had_new_card is not some(false) or result.exit_code == 0 { return expect_five_whole(result) }
+    if mishap is :taken_out {
+      expect result == asks("fetch D1")
+      return
+    }
+
+    saved = catalog.decode(contents("q/catalog")) else panic("it's sound")
+    in_reach = blocks_in_reach(saved.catalog, woven)
+    var expected = CommandResult { exit_code: 4 }
+    for card in saved.catalog.cards().filter(card => repair_five.contains(card.name())) {
+      gaps = saved.catalog.blocks_on(card).count(block => not in_reach[block])
+      expected.stdout.add("rebuilt {card.name()}, but for {gaps.with_noun("block", "blocks")}\n")
+    }
+
+    for recording in saved.catalog.recordings {
+      lost = saved.catalog.blocks_of(recording).count(block => not in_reach[block])
+      if lost > 0 {
+        expected.stdout.add("lost {lost.with_noun("block", "blocks")} of {recording.name}\n")
+      }
+    }
+
+    expect result == expected
   })
 }
 
