@@ -30,6 +30,7 @@
 18. Without `--avoid`, every answer is as it was before there was that option.
 19. Nothing is added while an unlisted card that's here has a newer catalog.
 20. What my cards gave back before `recover`, they give back after it.
+21. No block is called lost while the cards that are here, rebuilt ones too, can give it.
 
 ## Other rules
 - A folder holds the wrong card if it has a sound block of another card of this collection, and none of
@@ -111,6 +112,8 @@
 - FOLDER or a blank card may have the user's own files too. Unfinished work there is named draft-ID,
   scratch-ID, ready-CARD-ID or unlinked-CARD-ID, where ID is the collection's random id, and nothing
   else is ever removed.
+- If a card fails while `repair` is making another, the part that's been made is used to fill its own
+  gaps. But if that failure makes `repair` ask for a card, the half-made one is dropped.
 - A card that can only be partly rebuilt has gaps, which `check` reports as damage. Repairing it again
   fills them if more cards have turned up.
 - A block that can't be read because its disk fails counts as damaged, and so does a copy in `check`

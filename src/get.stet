@@ -43,11 +43,11 @@ fn pass_bytes(
     },
   )
 
-  if gaps == 0 and hash.digest() != recording.digest {
+  if gaps.is_empty() and hash.digest() != recording.digest {
     fail Refused { message: "the blocks don't add up to the recording that was added" }
   }
 
-  gaps
+  gaps.size
 }
 
 // Like `io.save_with`, but it fails if the name has been taken by the time that the file is ready.

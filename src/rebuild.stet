@@ -24,8 +24,8 @@ pub data NeedsCards {
 // A block that the plan counted on turned out to be damaged.
 data Damaged { block: Block }
 
-// `gaps` counts the blocks that were delivered as lost.
-type Progress { delivered: Size = 0, gaps: Size = 0 }
+// `gaps` has the blocks that were delivered as lost.
+type Progress { delivered: Size = 0, gaps: List<Block> = [] }
 
 pub type Sources {
   pub shelf: Shelf,
@@ -76,15 +76,15 @@ pub fn gather(
 
 // Passes each wanted block to `deliver` in turn, or none for one that's lost. `on_lost` hears first
 // how many are lost, and can call the work off before any cards are asked for. If damage turns up,
-// that can happen part of the way through, and so can a failure with `NeedsCards`. Returns how
-// many times it passed none.
+// that can happen part of the way through, and so can a failure with `NeedsCards`. Returns the
+// blocks that it passed none for.
 pub fn Sources.each_block<E>(
   edit self,
   wanted: [Block],
   on_lost: fn(Size) fails E,
   deliver: fn(Block, [u8]?) fails io.Error,
-) -> Size {
-  claim if succeeds and result > 0 { has_found_a_loss() }
+) -> List<Block> {
+  claim if succeeds and not result.is_empty() { has_found_a_loss() }
   claim before Sources.plan_for(_, asked) {
     every block in asked { wanted.has(block) }
   }
@@ -145,6 +145,26 @@ pub fn Sources.losses(self) -> List<(Recording, Size)> {
     count = @shelf.catalog.blocks_of(recording).count(block => is_lost[block])
     if count > 0 { (copy recording, count) } else { none }
   })
+}
+
+// From now on, a card that's just been put in its folder is used like any other that's here.
+pub fn Sources.add_new_card(edit self, card: Card, gaps: [Block]) {
+  @shelf = @shelf.with_new_card(card, gaps, none)
+  @away.retain(other => other != card)
+}
+
+// Returns just what's here, with a draft in place of its card. That asks for no card that's away,
+// since the draft wouldn't be kept until it came.
+pub fn Sources.with_draft(self, card: Card, gaps: [Block], draft: Path) -> Sources {
+  Sources {
+    shelf: @shelf.with_new_card(card, gaps, draft),
+    ends: @ends,
+    places: @places,
+    earlier_ends: @earlier_ends,
+    away: [],
+    avoided: @avoided,
+    memory: @memory,
+  }
 }
 
 pub fn Sources.workspace(self) -> Workspace { Workspace.of(@shelf.home, @shelf.catalog) }
@@ -233,7 +253,7 @@ fn Progress.pass_on(
 ) {
   deliver(block, bytes)
   @delivered += 1
-  @gaps += Int(bytes is none)
+  if bytes is none { @gaps.push(block) }
 }
 
 fn Sources.bytes_for(edit self, step: Step, origins: [Origin], edit held: Holding) -> List<u8> {

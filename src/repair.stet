@@ -194,33 +194,52 @@ fn replace_card(edit sources: Sources, card: Card, flaws: Size) -> Outcome {
   }
 
   if is_blank { fill_blank(work, draft, card) } else { put_in_place(work, draft, card) }
-  :rebuilt(gaps)
+  sources.add_new_card(card, gaps)
+  :rebuilt(gaps.size)
 }
 
-// Returns how many gaps the new card has, or none if it's no better than the old one.
+// Returns the new card's gaps, or none if it's no better than the old one.
 fn write_draft(
   edit sources: Sources,
   card: Card,
   draft: Path,
   flaws: Size,
   is_blank: Bool,
-) -> Size? {
+) -> List<Block>? {
   claim if succeeds and result is not none {
     write_blocks(_, card, draft) returned _ and last shelf.is_blank(_, card) returned is_blank
   }
 
   io.make_folders(draft)
   if is_blank { refuse_changed_folder(sources.shelf, card, is_blank) }
-  gaps = write_blocks(edit sources, card, draft)
+  first_gaps = write_blocks(edit sources, card, draft)
+  gaps = fill_gaps(sources, card, draft, first_gaps)
 
   // Damage on other cards, which is only found as they're read, may have left nothing to gain.
-  if gaps > 0 and gaps >= flaws { return none }
+  if not gaps.is_empty() and gaps.size >= flaws { return none }
   places = sources.places.after_rebuilding(card, Clock.now())
   home.save(draft, Saved { catalog: sources.shelf.catalog, ends: none, places })
   io.sync_tree(draft)
 
   // That took a while, and another card may have been plugged in meanwhile.
   refuse_changed_folder(sources.shelf, card, is_blank)
+  gaps
+}
+
+// If a card failed while the draft was being written, that may have the only copies of some blocks,
+// and they may unlock others. Returns the gaps that are left.
+fn fill_gaps(sources: Sources, card: Card, draft: Path, take gaps: List<Block>) -> List<Block> {
+  // So leaving out the cards that are away never makes a whole card count as a loss.
+  claim if succeeds and (old gaps).is_empty() { result.is_empty() }
+
+  while not gaps.is_empty() {
+    var here = sources.with_draft(card, gaps, draft)
+    if here.plan_for(gaps).lost.size == gaps.size { break }
+    left = write_blocks(edit here, card, draft)
+    if left.size >= gaps.size { return left }
+    gaps = left
+  }
+
   gaps
 }
 
@@ -235,7 +254,8 @@ fn refuse_changed_folder(here: Shelf, card: Card, was_blank: Bool) {
   }
 }
 
-fn write_blocks(edit sources: Sources, card: Card, folder: Path) -> Size {
+// Returns the blocks that were left as gaps.
+fn write_blocks(edit sources: Sources, card: Card, folder: Path) -> List<Block> {
   // A new card is given only the blocks that belong on it.
   claim before block_file.Draft.append(_, _, block, _) {
     (old sources).shelf.catalog.puts_on(card, block)

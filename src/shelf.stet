@@ -10,14 +10,15 @@ const max_open_files = 32
 
 // `on_card` says of each block whether a card at hand has it. It starts from the files' sizes, and
 // a block is crossed off when it turns out to be damaged, or its card has left. `mixups` is in the
-// order of the catalog's cards.
+// order of the catalog's cards. `drafts` has the folder of any new card that isn't in place yet.
 pub type Shelf {
   pub readonly home: Path,
   pub readonly catalog: Catalog,
   pub readonly at_hand: Set<Card>,
   pub readonly mixups: List<Mixup>,
   pub readonly on_card: List<Bool>,
-  open_files: Map<(Card, Size), io.File>,
+  drafts: Map<Card, Path> = Map(),
+  open_files: Map<(Card, Size), io.File> = Map(),
 }
   claim @catalog.is_in_order()
   claim @on_card.size == 4 * @catalog.knots()
@@ -227,7 +228,7 @@ pub fn survey(home: Path, take collection: Catalog) -> Shelf {
     }
   }
 
-  Shelf { home, catalog: collection, at_hand, mixups, on_card, open_files: Map() }
+  Shelf { home, catalog: collection, at_hand, mixups, on_card }
 }
 
 // Marks the blocks that a card's files are long enough for. Returns false if none of them is its
@@ -248,6 +249,31 @@ fn mark_blocks(
   }
 
   has_file
+}
+
+// Returns the cards as they are with one that's just been made, and lacks only `gaps`. It's in its
+// folder, unless it's still a `draft`.
+pub fn Shelf.with_new_card(self, card: Card, gaps: [Block], draft: Path?) -> Shelf {
+  claim (result.home, result.catalog, result.mixups) == (@home, @catalog, @mixups)
+  claim every block in 0..@on_card.size {
+    result.on_card[block]
+      == ((@on_card[block] or @catalog.puts_on(card, block)) and not gaps.has(block))
+  }
+
+  var at_hand = copy @at_hand, on_card = copy @on_card, drafts = Map<Card, Path>()
+  at_hand.add(card)
+  set_all(edit on_card, @catalog.blocks_on(card), true)
+  set_all(edit on_card, gaps, false)
+  if draft is some(path) { drafts[card] = path }
+  Shelf { home: @home, catalog: @catalog, at_hand, mixups: @mixups, on_card, drafts }
+}
+
+fn set_all(edit on_card: [Bool], blocks: [Block], value: Bool) {
+  claim every block in 0..on_card.size {
+    on_card[block] == if blocks.has(block) { value } else { (old on_card)[block] }
+  }
+
+  for block in blocks { on_card[block] = value }
 }
 
 pub fn Shelf.mixup_at(self, place: Card) -> Mixup? {
@@ -336,7 +362,8 @@ fn Shelf.find_damage(edit self, card: Card) -> Condition? {
 // A card that's been unplugged, or swapped for another, reads like a damaged one. So this looks at
 // its folder again, and if it's gone, no longer counts it as at hand.
 pub fn Shelf.has_left(edit self, card: Card) -> Bool {
-  if not @at_hand.has(card) or is_in_its_folder(@home, @catalog, card) { return false }
+  if not @at_hand.has(card) or @drafts.has(card) { return false }
+  if is_in_its_folder(@home, @catalog, card) { return false }
 
   _ = @at_hand.swap_remove(card)
   for block in @catalog.blocks_on(card) { @on_card[block] = false }
@@ -349,7 +376,8 @@ fn Shelf.read_from_file(edit self, block: Block) -> List<u8>? {
   key = (card, batch.first)
   if not @open_files.has(key) {
     if @open_files.size == max_open_files { @open_files.clear() }
-    @open_files[key] = io.open(file_path(@home, card, block_file.name(batch)))
+    card_folder = @drafts.get(card) else folder(@home, card)
+    @open_files[key] = io.open("{card_folder}/{block_file.name(batch)}")
   }
 
   block_file.read_block(@open_files[key], batch, block, @catalog.block_size)
