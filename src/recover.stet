@@ -42,7 +42,9 @@ pub fn restore_catalog(folder: Path) -> Saved {
   }
 
   if sides.size > 1 { fail disagreement(folder, own, sides) }
-  chosen = sides.pop() else own else fail Refused { message: "no card that's here has a catalog" }
+  chosen = sides.pop()
+    else copy own
+    else fail Refused { message: "no card that's here has a catalog" }
   saved = Saved { ..chosen, places }
   if own is some(replaced) and replaced != chosen { earlier_ends.keep(folder, replaced) }
   if own != saved { home.save(folder, saved) } else { io.sync(folder) }
