@@ -48,3 +48,20 @@ printf '%s\n' 'rebuilt C1' 'C1 is now an ordinary folder, so copy it to a real c
 [ ! -L q/cards/C1 ]
 diff -r before media/sd
 diff -r -x notes.txt lost/C1 q/cards/C1
+
+# A file of blocks may be a link too. If that can't be followed, it's named, and nothing is lost.
+file=$(echo q/cards/A1/*.blocks)
+mv "$file" media/blocks
+cp media/blocks outside
+mkfifo media/pipe
+for target in media/gone outside media/pipe media "$file"; do
+  ln -s "$PWD/$target" "$file"
+  for command in 'check q' 'get q monday.wav copy.wav' 'repair q A1' 'add q outside'; do
+    braid 1 $command
+    grep -qF "braid: $file: " err
+    [ ! -s out ]
+  done
+  rm "$file"
+done
+ln -s "$BRAID_MEDIA/blocks" "$file"
+braid 0 check q
