@@ -43,6 +43,9 @@
 - A card that's named as lost, but is in another's folder, is asked for only if blocks would otherwise
   be called lost. So it doesn't save a journey, even to an avoided place. In a folder that the catalog
   doesn't list, it isn't seen, so it stays lost.
+- If a file of blocks is a link that doesn't lead to a file that may be read, any command that lists that
+  card's files names it and exits with 1, even if the card is named as lost or isn't needed. Such a link
+  is passed over if the catalog lists no file of its name.
 - A folder is blank if it has no catalog and no file of blocks.
 - If a listed card's folder has none of its files and isn't the wrong card, the card is away. `check`
   says that the folder holds another collection's card, if it has such a catalog, and otherwise that it

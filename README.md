@@ -70,6 +70,11 @@ A card's folder may be a link to a real card, if the variable `BRAID_MEDIA` name
 card is mounted under. The seven cards that are being filled hold the only copies of the newest
 recordings, so don't keep them all in one bag.
 
+A card's files of blocks may be links too, to anywhere in the collection's folder or under `BRAID_MEDIA`.
+If one leads nowhere or elsewhere, the command names it and exits with 1. If its file is really gone,
+remove the link, and repair the card. Keep each file on its own card, since nothing checks that links
+don't put neighbors on one disk.
+
 To rebuild onto a real card, link in a blank one, which is one with no catalog and no file of blocks.
 `repair` builds the card there, and keeps any other files. If it's stopped, run it again. See that the
 card is mounted, since a bare mount point is blank too. An old card is never written to. If one is

@@ -4,3 +4,4 @@ stet 55 sha384:26ddffcae810c9e652173bd82c143449b901fbec22662ef3d37be99e9c436ea6b
 limits src/main.stet
   may edit args including $BRAID_MEDIA
   only src/workspace may use io.remove, io.remove_tree, io.open_to_write
+  only src/block_file may use system.Path.any_links

@@ -171,11 +171,10 @@ fn leave_copy(folder: Path, card: Card, file_name: Str, saved: Saved) {
 
   card_folder = shelf.folder(folder, card)
   if not io.exists(shelf.file_path(folder, card, file_name)) { return }
-  if not is_behind(home.load_if_sound(card_folder), saved.catalog) {
-    io.sync(card_folder)
-  } else if shelf.find_mixup(folder, saved.catalog, card, shelf.block_files(folder, card)) is none {
-    home.save(card_folder, saved)
-  }
+  if not is_behind(home.load_if_sound(card_folder), saved.catalog) { return io.sync(card_folder) }
+
+  files = shelf.block_files(folder, saved.catalog, card)
+  if shelf.find_mixup(folder, saved.catalog, card, files) is none { home.save(card_folder, saved) }
 }
 
 fn is_behind(on_card: Saved?, collection: Catalog) -> Bool {
@@ -338,7 +337,7 @@ fn store_batch(
     invariant every at in 0..lane { batch.card(at) == cards[at].card }
     invariant batch == Batch { ..old batch, cards: batch.cards }
 
-    while not cards[lane].store(folder, name, draft, collection.card_size, edit in_use) {
+    while not cards[lane].store(folder, name, draft, collection, edit in_use) {
       invariant has_card_per_lane(cards) and is_stored(batch, lane) and io.save_new never failed
       invariant every open in cards { is_same_or_later(folder, open.card, old cards) }
       invariant every at in 0..lane { batch.card(at) == cards[at].card }
@@ -392,7 +391,7 @@ fn open_card(folder: Path, collection: Catalog, card: Card) -> OpenCard {
   claim before shelf.find_mixup(at, _, place, listed) { are_its_files(at, place, listed) }
 
   // The mark comes first, so that it can't be of a card that arrives after the look for a mixup.
-  files = shelf.block_files(folder, card)
+  files = shelf.block_files(folder, collection, card)
   first_mark = Mark.read(shelf.folder(folder, card), files)
   if shelf.find_mixup(folder, collection, card, files) is some(mixup) {
     fail wrong_card(collection, card, mixup.notice())
@@ -424,7 +423,7 @@ fn OpenCard.store(
   folder: Path,
   name: Str,
   draft: Draft,
-  card_size: Size,
+  collection: Catalog,
   edit in_use: InUse,
 ) -> Bool {
   // A block is only written to a card of its own lane.
@@ -433,7 +432,10 @@ fn OpenCard.store(
     path == shelf.file_path(folder, old @card, name) and saved == draft.bytes
   }
 
-  claim before io.read(path, _) { path == shelf.file_path(folder, old @card, name) }
+  claim before io.read(path, _) {
+    path == block_file.path_to_read(shelf.folder(folder, old @card), name)
+  }
+
   claim before InUse.admit(_, _, card) { card == old @card }
   claim @card == old @card
 
@@ -450,30 +452,30 @@ fn OpenCard.store(
     in_use.admit(folder, @card)  // Its folder may not have existed when it was opened.
   }
 
-  @fail_if_taken_out(folder)
+  @fail_if_taken_out(folder, collection)
   if @files.has(name) {
     // An interrupted add of the same recording got this far.
-    if io.read(path) != bytes { return false }
+    if io.read(block_file.path_to_read(card_folder, name)) != bytes { return false }
     io.sync(card_folder)
     return true
   }
 
-  if @used + bytes.size > card_size { return false }
+  if @used + bytes.size > collection.card_size { return false }
   io.save_new(path, bytes)
   @files[name] = bytes.size
   @used += bytes.size
-  @fail_if_taken_out(folder)
+  @fail_if_taken_out(folder, collection)
   if @mark is none { @mark = Mark.of(name, bytes) }
   true
 }
 
 // Otherwise blocks could go to another card, or into a bare mount point. A card with no blocks yet
 // is known only by its list of files.
-fn OpenCard.fail_if_taken_out(self, folder: Path) {
+fn OpenCard.fail_if_taken_out(self, folder: Path, collection: Catalog) {
   is_in_place = if @mark is some(known) {
     known.is_in(shelf.folder(folder, @card))
   } else {
-    shelf.block_files(folder, @card) == @files
+    shelf.block_files(folder, collection, @card) == @files
   }
 
   if not is_in_place {
@@ -533,5 +535,5 @@ spec fn is_cleared_path(folder: Path, path: Path) -> Bool {
 }
 
 spec fn are_its_files(folder: Path, card: Card, files: Map<Text, Int>) -> Bool {
-  last shelf.block_files(folder, card) returned listed and identical(listed, files)
+  last shelf.block_files(folder, _, card) returned listed and identical(listed, files)
 }

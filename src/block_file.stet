@@ -14,6 +14,12 @@ pub fn name(batch: Batch) -> Text { "{batch.first.zero_pad(10)}-{batch.tag.hex(1
 // A hidden file is the system's, such as the `._NAME` that a Mac puts beside each file on a card.
 pub fn is_name(text: Str) -> Bool { text.ends_with(extension) and not text.starts_with(".") }
 
+// A file may be a link that leads out of its card, to anywhere that package.stet allows.
+pub fn path_to_read(folder: Path, file_name: Str) -> Path {
+  path: Path = "{folder}/{file_name}"
+  path.any_links()
+}
+
 // A file that's being put together. A claim in main.stet keeps it to blocks of its own lane.
 pub type Draft { pub readonly lane: Lane, pub readonly bytes: List<u8> }
 

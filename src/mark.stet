@@ -26,6 +26,7 @@ pub fn Mark.is_in(self, folder: Path) -> Bool {
 }
 
 fn read_checksum(folder: Path, file_name: Str, offset: Size) -> List<u8>? {
-  file = io.open("{folder}/{file_name}") catch io.Error { reason: :missing, .. } { return none }
+  path = block_file.path_to_read(folder, file_name)
+  file = io.open(path) catch io.Error { reason: :missing, .. } { return none }
   file.read_exact(offset, checksum_size)
 }

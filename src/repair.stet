@@ -244,7 +244,7 @@ fn fill_gaps(sources: Sources, card: Card, draft: Path, take gaps: List<Block>) 
 }
 
 fn refuse_changed_folder(here: Shelf, card: Card, was_blank: Bool) {
-  files = shelf.block_files(here.home, card)
+  files = shelf.block_files(here.home, here.catalog, card)
   if shelf.find_evident_mixup(here.home, here.catalog, card, files) is some(mixup) {
     fail WrongCards { notices: [mixup.notice()] }
   }

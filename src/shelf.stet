@@ -56,14 +56,33 @@ pub fn folder_names(home: Path) -> List<Text> {
 pub fn sync(home: Path) { io.sync("{home}/cards") }
 
 // Returns the name and size of each file of blocks on a card. There are none if it isn't at hand.
-pub fn block_files(home: Path, card: Card) -> Map<Text, Int> {
+//
+// If a link can't be followed, nothing is known of its blocks. So this fails, unless the catalog
+// lists no such file.
+pub fn block_files(home: Path, collection: Catalog, card: Card) -> Map<Text, Int> {
   var files = Map<Text, Int>()
-  entries = io.list(folder(home, card)) catch io.Error { reason: :missing, .. } { return files }
-  for entry in entries {
-    if block_file.is_name(entry.name) { files[entry.name] = entry.stat.size }
+  for entry in block_entries(home, card) {
+    files[entry.name] = size_of(folder(home, card), entry) catch e {
+      if not io.exists(file_path(home, card, entry.name)) { continue }  // Its card has just left.
+      if collection.batches.any(batch => block_file.name(batch) == entry.name) { fail e }
+      0
+    }
   }
 
   files
+}
+
+fn block_entries(home: Path, card: Card) -> List<io.Entry> {
+  entries = io.list(folder(home, card)) catch io.Error { reason: :missing, .. } { return [] }
+  entries.filter(entry => block_file.is_name(entry.name))
+}
+
+fn size_of(card_folder: Path, entry: io.Entry) -> Int {
+  if entry.stat.kind is not :link { return entry.stat.size }
+  path = block_file.path_to_read(card_folder, entry.name)
+  target = io.stat(path) else fail io.error(path, :missing)
+  if target.kind is not :file { fail io.error(path, :not_file) }
+  target.size
 }
 
 // Whether any of these files has the name of one that the catalog puts on the card.
@@ -72,7 +91,7 @@ pub fn has_own_file(collection: Catalog, card: Card, files: Map<Text, Int>) -> B
 }
 
 pub fn is_in_its_folder(home: Path, collection: Catalog, card: Card) -> Bool {
-  files = block_files(home, card)
+  files = block_files(home, collection, card)
   has_own_file(collection, card, files)
     and find_evident_mixup(home, collection, card, files) is none
 }
@@ -80,14 +99,14 @@ pub fn is_in_its_folder(home: Path, collection: Catalog, card: Card) -> Bool {
 // Whether a card's folder is there, but has no catalog and no file of blocks.
 pub fn is_blank(home: Path, card: Card) -> Bool {
   place = folder(home, card)
-  io.stat(place) is not none and not has_catalog(place) and block_files(home, card).is_empty()
+  io.stat(place) is not none and not has_catalog(place) and block_entries(home, card).is_empty()
 }
 
 // Returns none if the card's folder doesn't exist, or has one of its files.
 pub fn find_occupant(home: Path, collection: Catalog, card: Card) -> Occupant? {
   if is_blank(home, card) { return :blank }
   place = folder(home, card)
-  if io.stat(place) is none or has_own_file(collection, card, block_files(home, card)) {
+  if io.stat(place) is none or has_own_file(collection, card, block_files(home, collection, card)) {
     return none
   }
 
@@ -167,7 +186,7 @@ fn Probe.finds_block(edit self, batch: Batch, lane: lattice.Lane) -> Bool {
     every block in batch.blocks_in(lane) { block_file.read_block(_, batch, block, _) returned none }
   }
 
-  file = io.open("{@folder}/{block_file.name(batch)}") catch e {
+  file = io.open(block_file.path_to_read(@folder, block_file.name(batch))) catch e {
     @note(e)
     return false
   }
@@ -219,7 +238,7 @@ pub fn survey(home: Path, take collection: Catalog) -> Shelf {
       }
     }
 
-    files = block_files(home, card)
+    files = block_files(home, collection, card)
     if files.is_empty() { continue }
     if find_evident_mixup(home, collection, card, files) is some(mixup) {
       mixups.push(mixup)
@@ -377,7 +396,7 @@ fn Shelf.read_from_file(edit self, block: Block) -> List<u8>? {
   if not @open_files.has(key) {
     if @open_files.size == max_open_files { @open_files.clear() }
     card_folder = @drafts.get(card) else folder(@home, card)
-    @open_files[key] = io.open("{card_folder}/{block_file.name(batch)}")
+    @open_files[key] = io.open(block_file.path_to_read(card_folder, block_file.name(batch)))
   }
 
   block_file.read_block(@open_files[key], batch, block, @catalog.block_size)

@@ -50,7 +50,7 @@ diff -r before media/sd
 diff -r -x notes.txt lost/C1 q/cards/C1
 
 # A file of blocks may be a link too. If that can't be followed, it's named, and nothing is lost.
-file=$(echo q/cards/A1/*.blocks)
+file=$(ls q/cards/A1/*.blocks | tail -1)
 mv "$file" media/blocks
 cp media/blocks outside
 mkfifo media/pipe
