@@ -73,7 +73,8 @@ recordings, so don't keep them all in one bag.
 A card's files of blocks may be links too, to anywhere in the collection's folder or under `BRAID_MEDIA`.
 If one leads nowhere or elsewhere, the command names it and exits with 1. If its file is really gone,
 remove the link, and repair the card. Keep each file on its own card, since nothing checks that links
-don't put neighbors on one disk.
+don't put neighbors on one disk. Don't link the catalog of a card that's being filled, since `add`
+can't replace that.
 
 To rebuild onto a real card, link in a blank one, which is one with no catalog and no file of blocks.
 `repair` builds the card there, and keeps any other files. If it's stopped, run it again. See that the
@@ -98,10 +99,9 @@ Say where you keep each card, and `braid` says whether you could do without that
 
 **The verdict reads no card.** It supposes that all other cards are sound, and counts on the chain ends
 if the collection has them. Those are in the collection's folder, so the verdict doesn't cover losing
-that along with the place. It doesn't count on any in FOLDER/ends-ID.
-It's for one place at a time, and for the recordings that the catalog has
-now, so run `places` again after you add more. Cards that you're told to move have to go somewhere that
-stays safe with them, which `place` will tell you.
+that along with the place. It doesn't count on any in FOLDER/ends-ID. It's for one place at a time,
+and for the recordings that the catalog has now, so run `places` again after you add more. Cards that
+you're told to move have to go somewhere that stays safe with them, which `place` will tell you.
 
 Once any card has a place, `get`, `repair` and `recover` save journeys. Each place is one, and so is each
 card with no place, but a card that's seen in another's folder takes none. If one place is enough,
@@ -141,8 +141,10 @@ recordings that an out-of-date one lacks. They all rely on these jobs, which are
 - A new catalog keeps the earlier recordings, and names only cards that took the new files.
 - The chain ends are enough to weave the next parities, and those are the right XORs. That the files
   hold the recording's bytes and all of those parities, and that the ends are saved, is only tested.
-- Adding a new recording never turns to a finished card. That it reads nothing outside a card's folder
-  while it works on that card is only tested, and so is adding the same recording again.
+- Adding a new recording never turns to a finished card that the catalog lists. That it reads only a
+  card's own files while it works on it is only tested, and so is adding the same recording again.
+- It stores no block until it has looked for an unlisted card with a newer catalog. That the look finds
+  each such card is only tested.
 - It writes to a card's folder only after it has looked there for the catalog's other cards, and found
   none, or found a sound block of the right one. That it refuses another collection's card, and stops
   if the disk fails during that look or the card is taken out later, is only tested.
@@ -201,7 +203,15 @@ recordings that an out-of-date one lacks. They all rely on these jobs, which are
   collection. That it looks again at the end, and refuses another collection's card or an out-of-date
   catalog, is only tested.
 
+**Recovering**
+- If the folder's catalog is sound, and has recordings and chain ends, `recover` saves a copy of it
+  before it changes either. That later commands find those ends and use them is only tested, and so is
+  choosing the newest catalog.
+
 ## What's only tested
+- Each block that some cards gave before `recover`, they give after it, even if it's stopped.
+- If a card fails during `repair`, nothing is called lost that the cards it has made can give.
+- Files of blocks that are links give the same answers as any others.
 - Recordings and cards come back byte for byte, and through the scratch file too. If that's spoiled,
   the command fails, and leaves no wrong block.
 - A blank card that's called rebuilt has its blocks, even on another disk or after a stopped repair,

@@ -1,4 +1,5 @@
 # Reviews
+Bugs 1, 2, 5, 6 and 7 have been fixed since, and the open question about `--avoid` is settled.
 
 ## 2027-01-07, at df716d3
 Tried on the built program, with folders and links for cards, and no real card:
