@@ -50,7 +50,7 @@ test "get, repair and recover each reach the scratch file, and stop if it can't 
 
 test "a recording and its cards come back through the scratch file" (seed: u32, size: u8)
     with scenarios {
-  with_room_for(2, () => {
+  with_room_for(1, () => {
     start_collection()
     _ = add_noise("a", 100 + Int(size))
     before = files_in("q/")
