@@ -2,7 +2,7 @@
 import server/scenarios { CommandResult, read_file_bytes, remove_file, run_command, write_file }
 import ./scenes {
   add_noise, block_files, cards_at_hand, contents, files_in, flip_a_bit, ok, put_away, refusal,
-  start_collection,
+  refusal_to_choose, start_collection,
 }
 
 fn with_tool(scene: fn()) { scenarios.run(main, autostart: false, scene) }
@@ -54,6 +54,47 @@ test "a name is used once, and adding the same recording again changes nothing" 
 
     expect ok("add q day2/rimay.wav --as reply") == "added reply\n"
     expect ok("list q") == "11\trimay.wav\n0\tsilence\n10\treply\n"
+  })
+}
+
+test "add stops at the first file that fails, and the catalog is enough to go on elsewhere"
+    with scenarios {
+  with_tool(() => {
+    write_file("yes.txt", "ari\n")
+    write_file("monday.txt", "allin p'unchay, wayqey\n")
+    write_file("bye.txt", "tupananchiskama\n")
+    write_file("silence.txt", "")
+    write_file("day2/yes.txt", "ari, ari\n")
+    write_file("tuesday.txt", "imaynalla\n")
+    expect ok("init q --block-size 4") == ""
+    added = ["yes.txt", "monday.txt", "bye.txt", "catalog", "silence.txt"]
+    expect run_command(
+      "add q yes.txt monday.txt bye.txt q/catalog silence.txt yes.txt day2/yes.txt tuesday.txt"
+    )
+      == CommandResult {
+        ..refusal("a different recording is called yes.txt, so rename this one with --as"),
+        stdout: added.map(name => "added {name}\n").join("") + "yes.txt was already added\n",
+      }
+
+    write_file("p/notes.txt", "the same collection, with three recordings and every card away\n")
+    expect ok("get q catalog p/catalog") == ""
+    lanes = "ABCDEFG".char_list()
+    lost = lanes.map(lane => "--lost {lane}1").join(" ")
+    expect run_command("get p monday.txt out.txt --partial {lost}") == CommandResult {
+      exit_code: 4,
+      stdout: "6 blocks can't be rebuilt, so there are zeros there\n",
+    }
+
+    expect contents("out.txt") == List.filled(23, u8(0))
+    takeovers = lanes.map(lane => "card {lane}1 isn't here, so {lane}2 takes over\n")
+    expect ok("add p tuesday.txt") == "added tuesday.txt\n{takeovers.join("")}"
+    finished = lanes.map(lane => "{lane}1\taway\tfinished\n")
+    filling = lanes.map(lane => "{lane}2\there\tfilling\n")
+    expect ok("cards p") == (finished + filling).join("")
+
+    expect ok("init p/cards/A3") == ""
+    expect run_command("recover p")
+      == refusal_to_choose(["the folder's own catalog, A2, B2, C2, D2, E2, F2, G2", "A3"])
   })
 }
 

@@ -1,7 +1,7 @@
 import server/scenarios { CommandResult, remove_file, run_command, write_file }
 import ./scenes {
   add_noise, cards_at_hand, contents, expect_back, fetch, files_in, fill_three_sets, flip_a_bit, ok,
-  put_away, refusal, start_collection, with_tool,
+  put_away, refusal, refusal_to_choose, start_collection, with_tool,
 }
 
 test "a catalog that's gone or damaged comes back exactly, with its chain ends" (size: u8)
@@ -240,12 +240,6 @@ test "the cards' catalog replaces one that has no recordings" with scenarios {
     expect run_command("recover q") == CommandResult { stdout: "the catalog goes up to a\n" }
     expect files_in("q/") == before
   })
-}
-
-fn refusal_to_choose(sides: [Text]) -> CommandResult {
-  var message = "these catalogs don't belong together, so move away all but one side"
-  for at, side in sides { message.add("\nbraid: side {at + 1}: {side}") }
-  refusal(message)
 }
 
 test "recover doesn't blame my cards for another collection's A1" with scenarios {

@@ -18,6 +18,13 @@ pub fn refusal_to_start(card: Str, notice: Str) -> CommandResult {
   refusal("{notice}\nbraid: {card} has to start as a blank card")
 }
 
+// How `recover` refuses catalogs that disagree.
+pub fn refusal_to_choose(sides: [Text]) -> CommandResult {
+  var message = "these catalogs don't belong together, so move away all but one side"
+  for at, side in sides { message.add("\nbraid: side {at + 1}: {side}") }
+  refusal(message)
+}
+
 // Runs a command that has to succeed, and returns what it printed.
 pub fn ok(arguments: Str) -> Text {
   result = run_command(arguments)
