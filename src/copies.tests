@@ -1,11 +1,11 @@
-// What happens when the copy of the catalog on a card is spoiled.
+// What happens when the copy of the catalog on a card is spoiled, or differs from the collection's.
 import file_details
 import server/scenarios {
   CommandResult, check_concurrent, main_host, remove_file, run_command, write_file,
 }
 import ./scenes {
   add_noise, block_files, cards_at_hand, contents, expect_back, fetch, files_in, fill_three_sets,
-  flip_a_bit, ok, put_away, refusal, with_tool,
+  flip_a_bit, make_copies, ok, put_away, refusal, try_command, with_tool,
 }
 
 fn spoiled_line(card: Str) -> Text { "{card} is damaged: its copy of the catalog can't be read\n" }
@@ -255,5 +255,43 @@ test "a card's newer blocks aren't overlooked if the catalog is recovered during
     put_away(cards_at_hand()[1..])
     flip_a_bit(block_files("A1")[1], 0)
     check_concurrent("check q", "recover q", reads: ["check q"])
+  })
+}
+
+const commands = ["check q", "add q mon --as thu", "repair q G1", "repair q A1", "recover q"]
+
+// The exit code of each of those commands, with such a copy on G1, or on the unlisted G3.
+table Planted | on_listed: Str | on_unlisted: Str {
+  absent      | "0 0 0 0 0"    | "0 0 0 0 0"
+  junk        | "5 0 0 0 0"    | "0 0 0 0 0"
+  older       | "0 0 0 0 0"    | "0 0 0 0 0"
+  same        | "0 0 0 0 0"    | "0 0 0 0 0"
+  newer       | "5 1 1 1 3"    | "5 1 1 1 3"
+  parted      | "5 1 1 0 1"    | "5 0 0 0 1"
+  foreign     | "5 1 0 0 1"    | "0 0 0 0 1"
+  subfolder   | "1 1 1 1 1"    | "0 0 0 0 1"
+  denied      | "1 1 1 1 1"    | "1 1 1 1 1"
+}
+
+test "each command makes what it should of each kind of copy" with scenarios {
+  (planted, card) = (each(Planted.all), each("G1", "G3"))
+  with_tool(() => {
+    make_copies()
+    path = "q/cards/{card}/catalog"
+    write_file(path, "junk")
+    match planted {
+      :junk => {}
+      :absent => remove_file(path)
+      :denied => main_host().run_function(() => file_details.chmod("q/cards/{card}/catalog", 0))
+      :subfolder => {
+        remove_file(path)
+        write_file("{path}/notes.txt", "mine")
+      }
+      :older | :same | :newer | :parted | :foreign =>
+        write_file(path, contents("copies/{planted.name}"))
+    }
+
+    codes = commands.map(command => "{try_command(command).exit_code}").join(" ")
+    expect codes == if card == "G1" { planted.on_listed } else { planted.on_unlisted }
   })
 }

@@ -143,6 +143,26 @@ pub fn fill_three_sets() {
   for name in ["a", "b", "c"] { _ = add_noise(name, 28 * 8, name[0]) }
 }
 
+// Starts a collection, and leaves catalogs called older, same, newer, parted and foreign in
+// copies/. Of the listed cards, only A1 and G1 are here.
+pub fn make_copies() {
+  _ = ok("init other")
+  _ = ok("init q --block-size 8")
+  _ = add_noise("mon", 7 * 8)
+  _ = ok("add other mon")
+  write_file("copies/foreign", contents("other/cards/A1/catalog"))
+  write_file("copies/older", contents("q/cards/A1/catalog"))
+  write_file("p/catalog", contents("q/catalog"))
+  _ = ok("add p mon --as elsewhere")
+  write_file("copies/parted", contents("p/cards/A2/catalog"))
+  _ = ok("add q mon --as tue")
+  write_file("copies/same", contents("q/cards/A1/catalog"))
+  write_file("r/catalog", contents("q/catalog"))
+  _ = ok("add r mon --as wed")
+  write_file("copies/newer", contents("r/cards/A2/catalog"))
+  put_away(cards_at_hand()[1..6])
+}
+
 // The collection p has the catalog of three recordings on the cards A1 to G1, which are all away.
 pub fn start_without_cards() {
   write_file("yes.txt", "ari\n")

@@ -2,8 +2,8 @@
 import server/scenarios { CommandResult, check_concurrent, main_host, run_command, write_file }
 import ./catalog
 import ./scenes {
-  add_noise, cards_at_hand, contents, expect_back, fetch, files_in, link, move_card, ok, put_away,
-  refusal, with_tool,
+  add_noise, cards_at_hand, contents, expect_back, fetch, files_in, link, make_copies, move_card,
+  ok, put_away, refusal, with_tool,
 }
 
 fn ahead(card: Str) -> Text { "{card} has recordings that the catalog doesn't" }
@@ -74,25 +74,6 @@ fn full(cards: Str) -> Text {
 // How the catalog in a folder compares with the collection's.
 type Kinship = older | same | newer | parted | foreign
 type Folder = missing | blank | junk | file | dangling_link | has_subfolder | card(Kinship)
-
-// Leaves a catalog of each kinship in copies/. Of the listed cards, only A1 and G1 are here.
-fn make_copies() {
-  _ = ok("init other")
-  _ = ok("init q --block-size 8")
-  _ = add_noise("mon", 7 * 8)
-  _ = ok("add other mon")
-  write_file("copies/foreign", contents("other/cards/A1/catalog"))
-  write_file("copies/older", contents("q/cards/A1/catalog"))
-  write_file("p/catalog", contents("q/catalog"))
-  _ = ok("add p mon --as elsewhere")
-  write_file("copies/parted", contents("p/cards/A2/catalog"))
-  _ = ok("add q mon --as tue")
-  write_file("copies/same", contents("q/cards/A1/catalog"))
-  write_file("r/catalog", contents("q/catalog"))
-  _ = ok("add r mon --as wed")
-  write_file("copies/newer", contents("r/cards/A2/catalog"))
-  put_away(cards_at_hand()[1..6])
-}
 
 fn fill_folder(name: Str, folder: Folder) {
   path = "q/cards/{name}"
