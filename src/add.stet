@@ -4,6 +4,7 @@ import io
 import xxh
 import ./block_file { Draft }
 import ./catalog { Batch, Card, Catalog, Recording, Saved }
+import ./copies
 import ./home { Refused }
 import ./in_use { InUse }
 import ./lattice
@@ -171,15 +172,11 @@ fn leave_copy(folder: Path, card: Card, file_name: Str, saved: Saved) {
 
   card_folder = shelf.folder(folder, card)
   if not io.exists(shelf.file_path(folder, card, file_name)) { return }
-  if not is_behind(home.load_if_sound(card_folder), saved.catalog) { return io.sync(card_folder) }
+  standing = copies.read(card_folder, :freshness).standing(saved.catalog)
+  if standing is not :absent | :unreadable | :older { return io.sync(card_folder) }
 
   files = shelf.block_files(folder, saved.catalog, card)
   if shelf.find_mixup(folder, saved.catalog, card, files) is none { home.save(card_folder, saved) }
-}
-
-fn is_behind(on_card: Saved?, collection: Catalog) -> Bool {
-  saved = on_card else return true
-  collection.continues(saved.catalog) and collection != saved.catalog
 }
 
 fn digest_of(file: io.File) -> u64 {
@@ -397,14 +394,13 @@ fn open_card(folder: Path, collection: Catalog, card: Card) -> OpenCard {
     fail wrong_card(collection, card, mixup.notice())
   }
 
-  on_card = home.load_if_sound(shelf.folder(folder, card))
-  if on_card is some(saved) and not collection.continues(saved.catalog) {
-    if saved.catalog.id == collection.id { fail home.out_of_date(card) }
-    if shelf.has_own_file(collection, card, files) {
-      fail Refused { message: "card {card.name()} is damaged. Run repair" }
+  match copies.read(shelf.folder(folder, card), :freshness).standing(collection) {
+    :absent | :unreadable | :older | :same => {}
+    :newer | :parted => fail home.out_of_date(card)
+    :foreign if shelf.has_own_file(collection, card, files) => fail Refused {
+      message: "card {card.name()} is damaged. Run repair",
     }
-
-    fail wrong_card(collection, card, home.other_collection_notice(card))
+    :foreign => fail wrong_card(collection, card, home.other_collection_notice(card))
   }
 
   OpenCard { card, used: files.values().sum(), files, mark: first_mark }

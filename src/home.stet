@@ -42,7 +42,7 @@ pub fn load(home: Path) -> Saved {
   catalog.decode(file) else fail Refused { message: "the catalog is damaged. Run recover" }
 }
 
-// Returns the catalog file in the collection's folder or on a card, unless it's missing or damaged.
+// Returns the collection's own catalog, unless it's missing or damaged.
 pub fn load_if_sound(folder: Path) -> Saved? {
   file = io.read(catalog_path(folder)) catch io.Error { reason: :missing | :not_folder, .. } {
     return none
@@ -53,26 +53,6 @@ pub fn load_if_sound(folder: Path) -> Saved? {
 
 pub fn has_catalog(folder: Path) -> Bool { io.exists(catalog_path(folder)) }
 
-// A card's copy of the catalog is spoiled if it's of no use to this collection. An interrupted add
-// can leave one that's older, or none, so neither is damage.
-pub type CardCopy = absent | spoiled | readable(Catalog)
-
-pub fn read_copy(card_folder: Path, collection: Catalog) -> CardCopy {
-  claim if succeeds and result is :absent { io.read failed io.Error { reason: :missing, .. } }
-  claim if succeeds and result is :readable(on_card) {
-    on_card.id == collection.id
-      and any catalog.decode(_) returned some(saved) { saved.catalog == on_card }
-  }
-
-  file = io.read(catalog_path(card_folder)) catch e {
-    if e.reason is not :other | :missing { fail e }
-    return if e.reason is :other { :spoiled } else { :absent }
-  }
-
-  saved = catalog.decode(file) else return :spoiled
-  if saved.catalog.id == collection.id { :readable(saved.catalog) } else { :spoiled }
-}
-
 // Replaces the catalog file in the collection's folder or on a card, in one step.
 pub fn save(folder: Path, saved: Saved) {
   proved require saved.catalog.is_in_order()  // Otherwise it wouldn't read back.
@@ -82,4 +62,4 @@ pub fn save(folder: Path, saved: Saved) {
   io.save(catalog_path(folder), saved.encode())
 }
 
-fn catalog_path(folder: Path) -> Path { "{folder}/catalog" }
+pub fn catalog_path(folder: Path) -> Path { "{folder}/catalog" }

@@ -1,6 +1,7 @@
 // Brings back a collection's catalog from the copies on its cards, and then its chain ends.
 import io
 import ./catalog { Card, Catalog, Saved }
+import ./copies { CardCopy }
 import ./earlier_ends
 import ./home { Refused }
 import ./lattice
@@ -34,7 +35,7 @@ pub fn restore_catalog(folder: Path) -> Saved {
   var sides = List<Saved>()
   if own is some(kept) and not kept.catalog.recordings.is_empty() { sides.push(kept) }
   for name in shelf.folder_names(folder) {
-    found = copy_in(folder, name) else continue
+    :readable(found) = copy_in(folder, name) else continue
     places.catch_up(found.places)
     if sides.any(side => side.catalog.continues(found.catalog)) { continue }
     sides.retain(side => not found.catalog.continues(side.catalog))
@@ -51,7 +52,8 @@ pub fn restore_catalog(folder: Path) -> Saved {
   saved
 }
 
-fn copy_in(folder: Path, name: Str) -> Saved? { home.load_if_sound("{folder}/cards/{name}") }
+// There may be no catalog to judge a copy by, so the copies are compared with each other.
+fn copy_in(folder: Path, name: Str) -> CardCopy { copies.read("{folder}/cards/{name}", :freshness) }
 
 // This reads the copies again, since there may be too many to hold in memory.
 fn disagreement(folder: Path, own: Saved?, sides: [Saved]) -> WrongCards {
@@ -61,7 +63,9 @@ fn disagreement(folder: Path, own: Saved?, sides: [Saved]) -> WrongCards {
   }
 
   for name in shelf.folder_names(folder) {
-    if copy_in(folder, name) is some(saved) { take_sides(name, saved.catalog, sides, edit names) }
+    if copy_in(folder, name) is :readable(saved) {
+      take_sides(name, saved.catalog, sides, edit names)
+    }
   }
 
   var notices: List<Text> = ["these catalogs don't belong together, so move away all but one side"]

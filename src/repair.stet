@@ -2,7 +2,8 @@
 import io
 import ./block_file
 import ./catalog { Card, Catalog, Saved }
-import ./home { CardCopy, Refused }
+import ./copies { CardCopy }
+import ./home { Refused }
 import ./in_use { InUse }
 import ./lattice { Block }
 import ./rebuild { Sources }
@@ -96,18 +97,14 @@ fn refuse_unlisted_recordings(here: Shelf, named: [Card]) {
   for card in here.catalog.cards() {
     is_here = here.at_hand.has(card)
     if not is_here and not named.has(card) { continue }
-    place = shelf.folder(here.home, card)
-    found = home.load_if_sound(place) catch io.Error { reason: :other, .. } { none }
-    Saved { catalog: on_card, .. } = found else continue
-    if on_card.id != here.catalog.id {
+    match copies.read(shelf.folder(here.home, card), :clue).standing(here.catalog) {
+      :absent | :unreadable | :older | :same => {}
+      :newer => fail home.out_of_date(card)
+      // Such a card can still be read from, though not replaced.
+      :parted => if named.has(card) { fail home.out_of_date(card) }
       // Beside this collection's own files, it's just a spoiled copy.
-      if is_here { continue }
-      fail Refused { message: home.other_collection_notice(card) }
+      :foreign => if not is_here { fail Refused { message: home.other_collection_notice(card) } }
     }
-
-    // A card that has parted ways with the catalog can still be read from, though not replaced.
-    if here.catalog.continues(on_card) { continue }
-    if named.has(card) or on_card.continues(here.catalog) { fail home.out_of_date(card) }
   }
 }
 
@@ -127,14 +124,14 @@ fn repair_card(edit sources: Sources, card: Card, lost: Set<Block>) -> Outcome {
   absent = missing_from(sources, card)
   is_here = sources.shelf.at_hand.has(card)
   place = shelf.folder(sources.shelf.home, card)
-  its_copy = if is_here { home.read_copy(place, sources.shelf.catalog) } else { CardCopy.absent }
-
-  // The disk may have failed to read this copy when the repair began.
-  if its_copy is :readable(on_card) and not sources.shelf.catalog.continues(on_card) {
-    fail home.out_of_date(card)
+  its_copy = if is_here { copies.read(place, :verdict) } else { CardCopy.absent }
+  flaws = match its_copy.standing(sources.shelf.catalog) {
+    :absent | :older | :same => absent.size
+    :unreadable | :foreign => absent.size + 1
+    // The disk may have failed to read this copy when the repair began.
+    :newer | :parted => fail home.out_of_date(card)
   }
 
-  flaws = absent.size + Int(its_copy is :spoiled)
   if flaws == 0 and is_here {
     shelf.sync(sources.shelf.home)
     :sound
@@ -392,12 +389,9 @@ pub fn forget_stale_places(folder: Path, edit saved: Saved, cards: [Card]) {
   io.sync(folder)  // Or it may have saved the catalog, and been killed before it could do this.
   for card in cards {
     if saved.places.of(card) is none { continue }
-    found = home.load_if_sound(shelf.folder(folder, card)) catch io.Error { reason: :other, .. } {
-      none
-    }
-
-    on_card = found else continue
-    if saved.catalog.continues(on_card.catalog)
+    its_copy = copies.read(shelf.folder(folder, card), :clue)
+    if its_copy is :readable(on_card)
+        and its_copy.standing(saved.catalog) is :older | :same
         and on_card.places.of(card) is none
         and on_card.places.is_later(saved.places, card) {
       saved.places = saved.places.after_rebuilding(card, Clock.now())

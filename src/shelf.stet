@@ -2,7 +2,8 @@
 import io
 import ./block_file
 import ./catalog { Batch, Card, Catalog }
-import ./home { has_catalog, load, load_if_sound, read_copy }
+import ./copies
+import ./home { has_catalog, load }
 import ./lattice { Block }
 
 // Reading goes through a few files at a time, so this many save nearly every open.
@@ -110,12 +111,8 @@ pub fn find_occupant(home: Path, collection: Catalog, card: Card) -> Occupant? {
     return none
   }
 
-  found = load_if_sound(place) catch io.Error { reason: :other, .. } { none }
-  if found is some(saved) and saved.catalog.id != collection.id {
-    :other_collection
-  } else {
-    :unknown
-  }
+  standing = copies.read(place, :clue).standing(collection)
+  if standing is :foreign { :other_collection } else { :unknown }
 }
 
 // Finds out whether a folder with these `files` holds the wrong card. Only the blocks can tell,
@@ -350,17 +347,16 @@ pub fn examine(edit cards: Shelf, card: Card) -> Condition {
   }
 
   if cards.find_damage(card) is some(condition) { return condition }
-  on_card = match read_copy(folder(cards.home, card), cards.catalog) {
-    :absent => return :sound
-    :spoiled => return if cards.has_left(card) { :left } else { :spoiled_copy }
-    :readable(found) => found
+  its_copy = copies.read(folder(cards.home, card), :verdict)
+  match its_copy.standing(cards.catalog) {
+    :absent | :older | :same => return :sound
+    :unreadable | :foreign => return if cards.has_left(card) { :left } else { :spoiled_copy }
+    :newer | :parted => {}
   }
-
-  if cards.catalog.continues(on_card) { return :sound }
 
   // An add saves the catalog before any copy, so by now that has all that a copy of its making has.
   latest = load(cards.home).catalog
-  if not latest.continues(on_card) or not latest.continues(cards.catalog) {
+  if its_copy.standing(latest) is not :older | :same or not latest.continues(cards.catalog) {
     return if cards.has_left(card) { :left } else { :unlisted }
   }
 
@@ -414,8 +410,7 @@ spec fn has_read_all(collection: Catalog, card: Card) -> Bool {
 
 // Whether a card's copy of the catalog was found to be absent, or to have nothing that this lacks.
 pub spec fn has_sound_copy(home: Path, card: Card, collection: Catalog) -> Bool {
-  any read_copy(path, _) returned found {
-    folder(home, card) returned path
-      and (found is :absent or (found is :readable(on_card) and collection.continues(on_card)))
+  any copies.read(path, purpose) returned found {
+    purpose is :verdict and folder(home, card) returned path and found.is_sound(collection)
   }
 }

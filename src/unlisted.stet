@@ -1,6 +1,7 @@
 // The cards that are here, but that the catalog doesn't list. If that's from a backup, their copies
 // may be the only sign that it's out of date.
 import ./catalog { Card, Catalog }
+import ./copies { Standing }
 import ./home
 import ./shelf { Shelf }
 
@@ -21,11 +22,8 @@ pub fn refuse_newer(folder: Path, collection: Catalog, listed: [Card]) {
 // collection has grown since `cards` was surveyed, that may be replaced with a new survey.
 pub fn with_other_recordings(edit cards: Shelf) -> List<Card> {
   loop {
-    found = cards_in(cards.home, cards.catalog).filter(card => {
-      copy_on(cards.home, cards.catalog, card) is some(on_card)
-        and not cards.catalog.continues(on_card)
-    })
-
+    found = cards_in(cards.home, cards.catalog)
+      .filter(card => standing_of(cards.home, cards.catalog, card) is :newer | :parted)
     if found.is_empty() { return found }
     latest = home.load(cards.home).catalog
     if not latest.is_newer_than(cards.catalog) { return found }
@@ -34,7 +32,7 @@ pub fn with_other_recordings(edit cards: Shelf) -> List<Card> {
 }
 
 fn has_newer_copy(folder: Path, collection: Catalog, card: Card) -> Bool {
-  copy_on(folder, collection, card) is some(on_card) and on_card.is_newer_than(collection)
+  standing_of(folder, collection, card) is :newer
 }
 
 // They're sorted by number, and then by letter.
@@ -44,13 +42,6 @@ fn cards_in(folder: Path, collection: Catalog) -> List<Card> {
   here.filter(card => not listed.has(card)).sorted_by(card => (card.number, card.lane))
 }
 
-// Returns none unless the card has a sound copy of this collection's catalog. A file that can't be
-// read may be the newest, so that's a failure.
-fn copy_on(folder: Path, collection: Catalog, card: Card) -> Catalog? {
-  found = home.load_if_sound(shelf.folder(folder, card)) catch e {
-    if e.reason is not :is_folder | :not_file | :invalid { fail e }
-    none
-  }
-
-  if found is some(saved) and saved.catalog.id == collection.id { saved.catalog } else { none }
+fn standing_of(folder: Path, collection: Catalog, card: Card) -> Standing {
+  copies.read(shelf.folder(folder, card), :unlisted).standing(collection)
 }
