@@ -179,7 +179,7 @@ test "a card is called sound just if nothing on it is spoiled, and repair makes 
   })
 }
 
-fn unlisted_line(card: Str) -> Text { "{card} has recordings that the catalog doesn't\n" }
+fn other_recordings_line(card: Str) -> Text { "{card} has recordings that the catalog doesn't\n" }
 
 test "with an old catalog, a card whose newer block is spoiled isn't called sound" with scenarios {
   with_tool(() => {
@@ -193,7 +193,7 @@ test "with an old catalog, a card whose newer block is spoiled isn't called soun
     flip_a_bit(block_files("B1")[1], 0)
     expect run_command("check q") == CommandResult {
       exit_code: 5,
-      stdout: "A1 is damaged: 1 of 4 blocks can't be read\n{unlisted_line("B1")}",
+      stdout: "A1 is damaged: 1 of 4 blocks can't be read\n{other_recordings_line("B1")}",
     }
   })
 }
@@ -229,7 +229,7 @@ test "whichever catalog is in use, a card is called sound just if that knows all
         if spoiled_days[at] is some(day) and day <= backup_day {
           "{card} is damaged: 1 of {4 * (backup_day + 1)} blocks can't be read\n"
         } else if backup_day < 2 {
-          unlisted_line(card)
+          other_recordings_line(card)
         } else {
           "{card} is sound\n"
         }

@@ -52,7 +52,7 @@ test "another collection's card can't be the start of a new one" with scenarios 
   })
 }
 
-type Blocks = own | gone | foreign | unlisted
+type Blocks = own | gone | foreign | stray
 type CatalogFile = own | gone | foreign | junk
 type Folder = missing | dangling_link | present(Blocks, CatalogFile, has_notes: Bool)
 
@@ -74,7 +74,7 @@ fn fill_folder(card: Str, folder: Folder) {
   :present(blocks, catalog, has_notes) = folder else return
   main_host().run_function(() => io.make_folders("q/cards/{card}"))
   if has_notes { write_file("q/cards/{card}/notes.txt", "mine") }
-  if blocks is :unlisted {
+  if blocks is :stray {
     write_file("q/cards/{card}/0000000007-0000000000000000.blocks", "")
   }
 

@@ -313,7 +313,7 @@ fn check_cards(edit cards: Shelf, listed: [Card], edit exit: Exit) {
     }
 
     condition = shelf.examine(edit cards, card)
-    if condition is :damaged(_) | :spoiled_copy | :unlisted { exit = :damaged }
+    if condition is :damaged(_) | :spoiled_copy | :other_recordings { exit = :damaged }
     Console.print(match condition {
       :sound => "{card.name()} is sound"
       :damaged(count) => {
@@ -321,7 +321,7 @@ fn check_cards(edit cards: Shelf, listed: [Card], edit exit: Exit) {
         "{card.name()} is damaged: {count} of {all} can't be read"
       }
       :spoiled_copy => "{card.name()} is damaged: its copy of the catalog can't be read"
-      :unlisted => home.out_of_date_notice(card)
+      :other_recordings => home.out_of_date_notice(card)
       :left => "{card.name()} was taken out while it was being read"
     })
   }

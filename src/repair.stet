@@ -46,7 +46,7 @@ pub fn repair(
     fail WrongCards { notices: mixups.map(mixup => mixup.notice()) }
   }
 
-  refuse_unlisted_recordings(sources.shelf, cards)
+  refuse_other_recordings(sources.shelf, cards)
   var in_use = InUse.new()
   for card in cards { in_use.admit(sources.shelf.home, card) }
 
@@ -93,7 +93,7 @@ fn forget_place(edit sources: Sources, card: Card) {
 
 // A new card gets only the blocks that the catalog lists, so this fails if the copy on a card shows
 // that there may be others.
-fn refuse_unlisted_recordings(here: Shelf, named: [Card]) {
+fn refuse_other_recordings(here: Shelf, named: [Card]) {
   for card in here.catalog.cards() {
     is_here = here.at_hand.has(card)
     if not is_here and not named.has(card) { continue }

@@ -30,8 +30,8 @@ pub type Shelf {
     }
   }
 
-// A card is `unlisted` if its copy of the catalog has recordings that the collection's doesn't.
-pub type Condition = sound | damaged(blocks: Size) | spoiled_copy | unlisted | left
+// A card has `other_recordings` if its copy of the catalog has any that the collection's doesn't.
+pub type Condition = sound | damaged(blocks: Size) | spoiled_copy | other_recordings | left
 
 // What's in a card's folder, if that has none of the card's files.
 pub type Occupant = blank | other_collection | unknown
@@ -341,7 +341,8 @@ pub fn Shelf.count_damaged(edit self, blocks: [Block]) -> Size {
 // Reads the whole of a card that's at hand. If the collection has grown since `cards` was surveyed,
 // as it does during an add, that may be replaced with a new survey.
 pub fn examine(edit cards: Shelf, card: Card) -> Condition {
-  // A card that's called sound has no spoiled block or catalog, and no recording that's unlisted.
+  // A card that's called sound has no spoiled block or copy, and no recording that the catalog
+  // lacks.
   claim if succeeds and result is :sound {
     has_sound_copy(cards.home, card, cards.catalog) and has_read_all(cards.catalog, card)
   }
@@ -357,7 +358,7 @@ pub fn examine(edit cards: Shelf, card: Card) -> Condition {
   // An add saves the catalog before any copy, so by now that has all that a copy of its making has.
   latest = load(cards.home).catalog
   if its_copy.standing(latest) is not :older | :same or not latest.continues(cards.catalog) {
-    return if cards.has_left(card) { :left } else { :unlisted }
+    return if cards.has_left(card) { :left } else { :other_recordings }
   }
 
   cards = survey(cards.home, latest)
