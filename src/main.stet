@@ -15,10 +15,12 @@ import ./places
 import ./rebuild { NeedsCards }
 import ./recover
 import ./repair
+import ./repair/installing
 import ./shelf { Shelf, WrongCards }
 import ./unlisted
 import ./verdict
 import ./workspace { Workspace }
+import ./repair/stale_places
 
 // A file of blocks is only ever given those of its own lane.
 claim before block_file.Draft.append(draft, _, block, _) { lattice.lane_of(block) == draft.lane }
@@ -343,8 +345,8 @@ fn repair_cards(folder: Path, names: [Text], options: Repair, memory: Size) -> E
   cards = named_as_lost(saved, names, options.lost_places)
   check_places_have_cards(saved, options.avoided)
   unlisted.refuse_newer(folder, saved.catalog, saved.catalog.cards())
-  repair.finish_interrupted(folder, saved.catalog, cards)
-  repair.forget_stale_places(folder, edit saved, cards)
+  installing.finish_interrupted(folder, saved.catalog, cards)
+  stale_places.finish_interrupted(folder, edit saved, cards)
   work = Workspace.of(folder, saved.catalog)
   var sources = rebuild.gather(folder, saved, cards, options.avoided, memory)
   is_whole = repair.repair(edit sources, cards, (card, outcome) => {
@@ -355,7 +357,7 @@ fn repair_cards(folder: Path, names: [Text], options: Repair, memory: Size) -> E
       :beyond_repair => "nothing more of {card.name()} can be rebuilt"
     })
 
-    repair.tell_if_unlinked(work, card, () => {
+    installing.tell_if_unlinked(work, card, () => {
       Console.print("{card.name()} is now an ordinary folder, so copy it to a real card")
     })
   })

@@ -7,8 +7,10 @@ import ./home { Refused }
 import ./in_use { InUse }
 import ./lattice { Block }
 import ./rebuild { Sources }
+import ./repair/installing
 import ./shelf { Shelf, WrongCards }
 import ./workspace { Workspace }
+import ./repair/stale_places
 
 // `rebuilt` has the number of blocks that are lost, whose places on the new card are left as gaps.
 pub type Outcome = sound | rebuilt(gaps: Size) | beyond_repair
@@ -36,7 +38,7 @@ pub fn repair(
   claim before replace_card(_, card, _) { cards.has(card) }
 
   // It leaves alone a folder that holds the wrong card.
-  claim never uses files except [files.read, shelf.sync, replace_card, report, forget_place]
+  claim never uses files except [files.read, shelf.sync, replace_card, report, stale_places.forget]
   claim before replace_card(_, card, _) {
     every mixup in (old sources).shelf.mixups { mixup.place != card }
   }
@@ -74,21 +76,10 @@ pub fn repair(
 
     // This comes last, so that a stopped repair of a whole place still names the card if it's
     // rerun.
-    if outcome is :rebuilt(_) { forget_place(edit sources, card) }
+    if outcome is :rebuilt(_) { stale_places.forget(edit sources, card) }
   }
 
   is_whole
-}
-
-fn forget_place(edit sources: Sources, card: Card) {
-  // It writes to no card.
-  claim never uses files except [home.save]
-  claim before home.save(to, _) { to == (old sources).shelf.home }
-
-  if sources.places.of(card) is none { return }
-  sources.places = sources.places.after_rebuilding(card, Clock.now())
-  saved = Saved { catalog: sources.shelf.catalog, ends: sources.ends, places: sources.places }
-  home.save(sources.shelf.home, saved)
 }
 
 // A new card gets only the blocks that the catalog lists, so this fails if the copy on a card shows
@@ -149,13 +140,13 @@ fn missing_from(sources: Sources, card: Card) -> List<Block> {
 // The new card is written to one side, so that a half-made one is never taken for the real one.
 // `flaws` counts the old one's missing blocks, and its copy of the catalog if that's spoiled.
 fn replace_card(edit sources: Sources, card: Card, flaws: Size) -> Outcome {
-  claim before put_in_place(_, from, placed) {
+  claim before installing.put_in_place(_, from, placed) {
     placed == card and write_draft(_, card, from, _, _) returned some(_)
   }
 
   // A blank folder is filled and never replaced, and any other is never filled.
-  claim before put_in_place(_, _, _) { last shelf.is_blank(_, card) returned false }
-  claim before fill_blank(_, from, placed) {
+  claim before installing.put_in_place(_, _, _) { last shelf.is_blank(_, card) returned false }
+  claim before installing.fill_blank(_, from, placed) {
     placed == card
       and write_draft(_, card, from, _, _) returned some(_)
       and last shelf.is_blank(_, card) returned true
@@ -176,7 +167,7 @@ fn replace_card(edit sources: Sources, card: Card, flaws: Size) -> Outcome {
     work.discard(:draft)
     work.discard(:ready(card))
   } else {
-    refuse_another_disk(work.folder, card)
+    installing.refuse_another_disk(work.folder, card)
   }
 
   draft = work.path(:draft)
@@ -190,7 +181,12 @@ fn replace_card(edit sources: Sources, card: Card, flaws: Size) -> Outcome {
     return :beyond_repair
   }
 
-  if is_blank { fill_blank(work, draft, card) } else { put_in_place(work, draft, card) }
+  if is_blank {
+    installing.fill_blank(work, draft, card)
+  } else {
+    installing.put_in_place(work, draft, card)
+  }
+
   sources.add_new_card(card, gaps)
   :rebuilt(gaps.size)
 }
@@ -208,7 +204,10 @@ fn write_draft(
   }
 
   io.make_folders(draft)
-  if is_blank { refuse_changed_folder(sources.shelf, card, is_blank) }
+  if is_blank {
+    installing.refuse_changed_folder(sources.shelf, card, is_blank)
+  }
+
   first_gaps = write_blocks(edit sources, card, draft)
   gaps = fill_gaps(sources, card, draft, first_gaps)
 
@@ -219,7 +218,7 @@ fn write_draft(
   io.sync_tree(draft)
 
   // That took a while, and another card may have been plugged in meanwhile.
-  refuse_changed_folder(sources.shelf, card, is_blank)
+  installing.refuse_changed_folder(sources.shelf, card, is_blank)
   gaps
 }
 
@@ -238,17 +237,6 @@ fn fill_gaps(sources: Sources, card: Card, draft: Path, take gaps: List<Block>) 
   }
 
   gaps
-}
-
-fn refuse_changed_folder(here: Shelf, card: Card, was_blank: Bool) {
-  files = shelf.block_files(here.home, here.catalog, card)
-  if shelf.find_evident_mixup(here.home, here.catalog, card, files) is some(mixup) {
-    fail WrongCards { notices: [mixup.notice()] }
-  }
-
-  if shelf.is_blank(here.home, card) != was_blank {
-    fail Refused { message: "the folder {card.name()} changed during the repair, so run it again" }
-  }
 }
 
 // Returns the blocks that were left as gaps.
@@ -283,119 +271,4 @@ fn write_blocks(edit sources: Sources, card: Card, folder: Path) -> List<Block> 
       }
     },
   )
-}
-
-// `put_in_place` can only move folders within the disk that has the collection's own.
-fn refuse_another_disk(folder: Path, card: Card) {
-  place = shelf.folder(folder, card)
-  var on_the_way: List<Path> = ["{folder}/cards"]
-  if io.exists(place) { on_the_way.push("{folder}/damaged") }
-  if not is_link(place) { on_the_way.push(place) }  // It may be a mount point.
-
-  device = io.stat(folder)?.device
-  for path in on_the_way {
-    if io.stat(path) is some(stat) and stat.device != device {
-      name = card.name()
-      fail Refused {
-        message: "a new {name} can't be moved to another disk, so put a blank folder at cards/{name}",
-      }
-    }
-  }
-}
-
-// A folder that's already there is kept, in damaged/.
-fn put_in_place(work: Workspace, draft: Path, card: Card) {
-  folder = work.folder
-  place = shelf.folder(folder, card)
-  io.make_folders("{folder}/cards")
-  if not io.exists(place) { return io.rename_new(draft, place) }
-
-  if is_link(place) { io.save(work.path(:unlinked(card)), []) }
-  io.make_folders("{folder}/damaged")
-  var number = 1
-  while io.exists("{folder}/damaged/{card.name()}-{number}") { number += 1 }
-  aside: Path = "{folder}/damaged/{card.name()}-{number}"
-
-  // The old card must never be at the draft's name, where the next run would remove it. The worst
-  // that a crash can leave this way is a spare copy of the new card in damaged/.
-  io.rename_new(draft, aside)
-  if io.swap(aside, place) { return }
-
-  // This disk can't swap two folders in one step, so for a moment neither card is in its place.
-  ready = work.path(:ready(card))
-  work.discard(:ready(card))
-  io.rename_new(aside, ready)
-  io.rename_new(place, aside)
-  io.rename_new(ready, place)
-}
-
-// Calls `tell` if a card's link has been replaced, and the user has yet to hear of it. That may
-// have been in a repair that was stopped, and "sound" would then be taken to mean the real card.
-pub fn tell_if_unlinked(work: Workspace, card: Card, tell: fn()) {
-  if not io.exists(work.path(:unlinked(card))) { return }
-  if not is_link(shelf.folder(work.folder, card)) { tell() }
-  work.discard(:unlinked(card))
-}
-
-fn is_link(path: Path) -> Bool { io.stat_no_follow(path)?.kind is some(:link) }
-
-// `work` is the blank card. Its files can only be moved into place one at a time, so the draft is
-// first renamed, to show a later run that it's whole.
-fn fill_blank(work: Workspace, draft: Path, card: Card) {
-  io.rename_new(draft, work.path(:ready(card)))
-  unpack(work, card)
-}
-
-// The names are in order, so the newest blocks come last but for the catalog. Until they're in
-// place, `add` takes the card to be away. After that it may leave a newer catalog, which is kept.
-fn unpack(work: Workspace, card: Card) {
-  claim never uses files except [files.read, io.rename_new, io.sync, Workspace.discard]
-
-  ready = work.path(:ready(card))
-  for name in io.list_names(ready) {
-    to: Path = "{work.folder}/{name}"
-    if not io.exists(to) { io.rename_new("{ready}/{name}", to) }
-  }
-
-  io.sync(work.folder)  // An earlier run may have been killed before it could.
-  work.discard(:ready(card))
-}
-
-// Puts a new card in its place, if an earlier repair was stopped while it was doing so. Otherwise
-// the card would be overlooked, and its blocks could be called lost.
-pub fn finish_interrupted(folder: Path, collection: Catalog, cards: [Card]) {
-  for card in cards {
-    ready = Workspace.of(folder, collection).path(:ready(card))
-    place = shelf.folder(folder, card)
-    if io.exists(ready) and not io.exists(place) { io.rename_new(ready, place) }
-
-    // A card that had no file moved is still blank, and is made afresh. Or it's become another
-    // since.
-    on_card = Workspace.of(place, collection)
-    if io.exists(on_card.path(:ready(card))) and shelf.is_in_its_folder(folder, collection, card) {
-      unpack(on_card, card)
-    }
-  }
-}
-
-// A repair may also have been stopped before it took away a new card's place. That card's own copy
-// of the catalog then shows it.
-pub fn forget_stale_places(folder: Path, edit saved: Saved, cards: [Card]) {
-  proved require saved.catalog.is_in_order()
-
-  claim saved.catalog == old saved.catalog
-
-  if saved.places.is_unused() { return }
-  io.sync(folder)  // Or it may have saved the catalog, and been killed before it could do this.
-  for card in cards {
-    if saved.places.of(card) is none { continue }
-    its_copy = copies.read(shelf.folder(folder, card), :clue)
-    if its_copy is :readable(on_card)
-        and its_copy.standing(saved.catalog) is :older | :same
-        and on_card.places.of(card) is none
-        and on_card.places.is_later(saved.places, card) {
-      saved.places = saved.places.after_rebuilding(card, Clock.now())
-      home.save(folder, saved)
-    }
-  }
 }
