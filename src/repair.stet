@@ -1,16 +1,16 @@
 // Makes new cards in place of those that are lost or damaged. It never writes to an old one.
 import io
-import ./block_file
 import ./catalog { Card, Catalog, Saved }
 import ./copies { CardCopy }
 import ./home { Refused }
 import ./in_use { InUse }
 import ./lattice { Block }
 import ./rebuild { Sources }
+import ./repair/drafting
 import ./repair/installing
+import ./repair/stale_places
 import ./shelf { Shelf, WrongCards }
 import ./workspace { Workspace }
-import ./repair/stale_places
 
 // `rebuilt` has the number of blocks that are lost, whose places on the new card are left as gaps.
 pub type Outcome = sound | rebuilt(gaps: Size) | beyond_repair
@@ -137,138 +137,61 @@ fn missing_from(sources: Sources, card: Card) -> List<Block> {
   sources.shelf.catalog.blocks_on(card).filter(block => not sources.shelf.on_card[block])
 }
 
-// The new card is written to one side, so that a half-made one is never taken for the real one.
-// `flaws` counts the old one's missing blocks, and its copy of the catalog if that's spoiled.
+// `flaws` counts the old card's missing blocks, and its copy of the catalog if that's spoiled.
 fn replace_card(edit sources: Sources, card: Card, flaws: Size) -> Outcome {
   claim before installing.put_in_place(_, from, placed) {
-    placed == card and write_draft(_, card, from, _, _) returned some(_)
+    placed == card and drafting.write(_, card, from, _) returned some(_)
   }
 
   // A blank folder is filled and never replaced, and any other is never filled.
   claim before installing.put_in_place(_, _, _) { last shelf.is_blank(_, card) returned false }
   claim before installing.fill_blank(_, from, placed) {
     placed == card
-      and write_draft(_, card, from, _, _) returned some(_)
+      and drafting.write(_, card, from, _) returned some(_)
       and last shelf.is_blank(_, card) returned true
   }
 
   sources.workspace().discard(:draft)
-
-  // A blank card may be another disk, so its draft is made on it. If that's taken out, the draft
-  // goes with it, and so nothing can be written to the next card that's plugged in there.
-  is_blank = shelf.is_blank(sources.shelf.home, card)
-  work = if is_blank {
-    Workspace.of(shelf.folder(sources.shelf.home, card), sources.shelf.catalog)
+  built = if shelf.is_blank(sources.shelf.home, card) {
+    build_on_blank_card(edit sources, card, flaws)
   } else {
-    sources.workspace()
+    build_at_home(edit sources, card, flaws)
   }
 
-  if is_blank {
-    work.discard(:draft)
-    work.discard(:ready(card))
-  } else {
-    installing.refuse_another_disk(work.folder, card)
-  }
-
-  draft = work.path(:draft)
-  written = write_draft(edit sources, card, draft, flaws, is_blank) catch e {
-    work.discard(:draft)
-    fail e
-  }
-
-  gaps = written else {
-    work.discard(:draft)
-    return :beyond_repair
-  }
-
-  if is_blank {
-    installing.fill_blank(work, draft, card)
-  } else {
-    installing.put_in_place(work, draft, card)
-  }
-
+  gaps = built else return :beyond_repair
   sources.add_new_card(card, gaps)
   :rebuilt(gaps.size)
 }
 
-// Returns the new card's gaps, or none if it's no better than the old one.
-fn write_draft(
-  edit sources: Sources,
-  card: Card,
-  draft: Path,
-  flaws: Size,
-  is_blank: Bool,
-) -> List<Block>? {
-  claim if succeeds and result is not none {
-    write_blocks(_, card, draft) returned _ and last shelf.is_blank(_, card) returned is_blank
-  }
+// A blank card may be another disk, so its draft is made on it. If that's taken out, the draft goes
+// with it, and so nothing can be written to the next card that's plugged in there.
+fn build_on_blank_card(edit sources: Sources, card: Card, flaws: Size) -> List<Block>? {
+  work = Workspace.of(shelf.folder(sources.shelf.home, card), sources.shelf.catalog)
+  work.discard(:draft)
+  work.discard(:ready(card))
+  draft = work.path(:draft)
+  gaps = try drafting.with_folder(work, () => {
+    installing.refuse_changed_folder(sources.shelf, card, was_blank: true)
+    written = try drafting.write(edit sources, card, draft, flaws)
+    installing.refuse_changed_folder(sources.shelf, card, was_blank: true)
+    written
+  })
 
-  io.make_folders(draft)
-  if is_blank {
-    installing.refuse_changed_folder(sources.shelf, card, is_blank)
-  }
-
-  first_gaps = write_blocks(edit sources, card, draft)
-  gaps = fill_gaps(sources, card, draft, first_gaps)
-
-  // Damage on other cards, which is only found as they're read, may have left nothing to gain.
-  if not gaps.is_empty() and gaps.size >= flaws { return none }
-  places = sources.places.after_rebuilding(card, Clock.now())
-  home.save(draft, Saved { catalog: sources.shelf.catalog, ends: none, places })
-  io.sync_tree(draft)
-
-  // That took a while, and another card may have been plugged in meanwhile.
-  installing.refuse_changed_folder(sources.shelf, card, is_blank)
+  installing.fill_blank(work, draft, card)
   gaps
 }
 
-// If a card failed while the draft was being written, that may have the only copies of some blocks,
-// and they may unlock others. Returns the gaps that are left.
-fn fill_gaps(sources: Sources, card: Card, draft: Path, take gaps: List<Block>) -> List<Block> {
-  // So leaving out the cards that are away never makes a whole card count as a loss.
-  claim if succeeds and (old gaps).is_empty() { result.is_empty() }
+// Makes the draft in the collection's folder, and then puts it in the place of any old card.
+fn build_at_home(edit sources: Sources, card: Card, flaws: Size) -> List<Block>? {
+  installing.refuse_another_disk(sources.shelf.home, card)
+  work = sources.workspace()
+  draft = work.path(:draft)
+  gaps = try drafting.with_folder(work, () => {
+    written = try drafting.write(edit sources, card, draft, flaws)
+    installing.refuse_changed_folder(sources.shelf, card, was_blank: false)
+    written
+  })
 
-  while not gaps.is_empty() {
-    var here = sources.with_draft(card, gaps, draft)
-    if here.plan_for(gaps).lost.size == gaps.size { break }
-    left = write_blocks(edit here, card, draft)
-    if left.size >= gaps.size { return left }
-    gaps = left
-  }
-
+  installing.put_in_place(work, draft, card)
   gaps
-}
-
-// Returns the blocks that were left as gaps.
-fn write_blocks(edit sources: Sources, card: Card, folder: Path) -> List<Block> {
-  // A new card is given only the blocks that belong on it.
-  claim before block_file.Draft.append(_, _, block, _) {
-    (old sources).shelf.catalog.puts_on(card, block)
-  }
-
-  collection = copy sources.shelf.catalog
-  var file = block_file.Draft.new(card.lane)
-  for batch in collection.batches_on(card) {
-    if batch.blocks_in(card.lane).is_empty() {
-      io.save("{folder}/{block_file.name(batch)}", [], durable: false)
-    }
-  }
-
-  sources.each_block(
-    collection.blocks_on(card),
-    _ => {},
-    (block, found) => {
-      batch = collection.batch_of(block)
-      if found is some(bytes) {
-        file.append(batch, block, bytes)
-      } else {
-        file.append_gap(batch, block, collection.block_size)
-      }
-
-      if file.bytes.size == block_file.size_of(batch, card.lane, collection.block_size) {
-        io.save("{folder}/{block_file.name(batch)}", file.bytes, durable: false)
-        file.clear()
-      }
-    },
-  )
 }
