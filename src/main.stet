@@ -15,12 +15,9 @@ import ./places
 import ./rebuild { NeedsCards }
 import ./recover
 import ./repair
-import ./repair/installing
 import ./shelf { Shelf, WrongCards }
 import ./unlisted
 import ./verdict
-import ./workspace { Workspace }
-import ./repair/stale_places
 
 // A file of blocks is only ever given those of its own lane.
 claim before block_file.Draft.append(draft, _, block, _) { lattice.lane_of(block) == draft.lane }
@@ -331,7 +328,7 @@ fn check_cards(edit cards: Shelf, listed: [Card], edit exit: Exit) {
 
 fn repair_cards(folder: Path, names: [Text], options: Repair, memory: Size) -> Exit {
   // Only the cards and places that are named as lost are repaired, whatever is avoided.
-  claim before repair.repair(_, cards, _) {
+  claim before repair.repair(_, _, cards, _, _, _) {
     named_as_lost(_, names, options.lost_places) returned cards
   }
 
@@ -344,30 +341,23 @@ fn repair_cards(folder: Path, names: [Text], options: Repair, memory: Size) -> E
   var saved = home.load(folder)
   cards = named_as_lost(saved, names, options.lost_places)
   check_places_have_cards(saved, options.avoided)
-  unlisted.refuse_newer(folder, saved.catalog, saved.catalog.cards())
-  installing.finish_interrupted(folder, saved.catalog, cards)
-  stale_places.finish_interrupted(folder, edit saved, cards)
-  work = Workspace.of(folder, saved.catalog)
-  var sources = rebuild.gather(folder, saved, cards, options.avoided, memory)
-  is_whole = repair.repair(edit sources, cards, (card, outcome) => {
-    Console.print(match outcome {
-      :sound => "{card.name()} is sound"
-      :rebuilt(0) => "rebuilt {card.name()}"
-      :rebuilt(gaps) => "rebuilt {card.name()}, but for {count_blocks(gaps)}"
-      :beyond_repair => "nothing more of {card.name()} can be rebuilt"
-    })
-
-    installing.tell_if_unlinked(work, card, () => {
-      Console.print("{card.name()} is now an ordinary folder, so copy it to a real card")
-    })
+  is_whole = repair.repair(folder, saved, cards, options.avoided, memory, event => {
+    Console.print(repair_line(event))
   })
 
-  if is_whole { return :done }
-  for (recording, count) in sources.losses() {
-    Console.print("lost {count_blocks(count)} of {printf.replace_control_chars(recording.name)}")
-  }
+  if is_whole { :done } else { :lost }
+}
 
-  :lost
+fn repair_line(event: repair.Event) -> Text {
+  match event {
+    :finished(card, :sound) => "{card.name()} is sound"
+    :finished(card, :rebuilt(0)) => "rebuilt {card.name()}"
+    :finished(card, :rebuilt(gaps)) => "rebuilt {card.name()}, but for {count_blocks(gaps)}"
+    :finished(card, :beyond_repair) => "nothing more of {card.name()} can be rebuilt"
+    :unlinked(card) => "{card.name()} is now an ordinary folder, so copy it to a real card"
+    :hurt(recording, count) =>
+      "lost {count_blocks(count)} of {printf.replace_control_chars(recording.name)}"
+  }
 }
 
 fn recover_collection(folder: Path, options: Recover, memory: Size) -> Exit {

@@ -1,28 +1,72 @@
 // Makes new cards in place of those that are lost or damaged. It never writes to an old one.
-import io
-import ./catalog { Card, Catalog, Saved }
-import ./copies { CardCopy }
-import ./home { Refused }
-import ./in_use { InUse }
+// This has the steps in order, and repair/ has the work of each.
+import ./catalog { Card, Recording, Saved }
 import ./lattice { Block }
 import ./rebuild { Sources }
 import ./repair/drafting
 import ./repair/installing
+import ./repair/judging
 import ./repair/stale_places
-import ./shelf { Shelf, WrongCards }
+import ./shelf { Shelf }
+import ./unlisted
 import ./workspace { Workspace }
 
 // `rebuilt` has the number of blocks that are lost, whose places on the new card are left as gaps.
 pub type Outcome = sound | rebuilt(gaps: Size) | beyond_repair
 
-// Calls `report` as each card is finished. If cards have to be fetched, they're named before
-// anything is written, unless it takes damage that's found later to make them necessary.
-// Returns false if any of their blocks are lost.
+// What the user should hear about. A card is `unlinked` if a folder has replaced its link.
+pub type Event = finished(Card, Outcome) | unlinked(Card) | hurt(Recording, lost_blocks: Size)
+
+// Calls `report` as each card is finished. Returns false if any of their blocks are lost. The
+// caller holds the collection's lock.
 pub fn repair(
-  edit sources: Sources,
+  folder: Path,
+  take saved: Saved,
   cards: [Card],
-  report: fn(Card, Outcome) fails io.Error,
+  avoided: [Text],
+  memory: Size,
+  report: fn(Event),
 ) -> Bool {
+  proved require saved.catalog.is_in_order()
+
+  claim if succeeds { result or rebuild.has_found_a_loss() }
+
+  // It rebuilds no card but those that it's given.
+  claim before replace_card(_, card, _) { cards.has(card) }
+
+  // It leaves alone a folder that holds the wrong card.
+  claim never uses files except [
+    files.read,
+    shelf.sync,
+    replace_card,
+    installing.finish_interrupted,
+    installing.tell_if_unlinked,
+    stale_places.finish_interrupted,
+    stale_places.forget,
+  ]
+  claim before replace_card(_, card, _) {
+    any rebuild.gather(_, _, _, _, _) returned gathered {
+      every mixup in gathered.shelf.mixups { mixup.place != card }
+    }
+  }
+
+  // An out-of-date catalog is refused in two steps. Finishing a stopped repair has no effect on the
+  // unlisted cards, so they're looked at before anything changes. But it may bring back a listed
+  // card, or its copy of the catalog, so those are only surveyed and judged afterward.
+  unlisted.refuse_newer(folder, saved.catalog, saved.catalog.cards())
+  installing.finish_interrupted(folder, saved.catalog, cards)
+  stale_places.finish_interrupted(folder, edit saved, cards)
+  var sources = rebuild.gather(folder, saved, cards, avoided, memory)
+  judging.refuse_if_unsafe(sources.shelf, cards)
+
+  if repair_cards(edit sources, cards, report) { return true }
+  for (recording, count) in sources.losses() { report(:hurt(recording, count)) }
+  false
+}
+
+// If cards have to be fetched, they're named before anything is written, unless it takes damage
+// that's found later to make them necessary.
+fn repair_cards(edit sources: Sources, cards: [Card], report: fn(Event)) -> Bool {
   claim if succeeds { result or rebuild.has_found_a_loss() }
 
   // It reads all of a card before it judges it.
@@ -33,24 +77,6 @@ pub fn repair(
       }
     }
   }
-
-  // It rebuilds no card but those that it's given.
-  claim before replace_card(_, card, _) { cards.has(card) }
-
-  // It leaves alone a folder that holds the wrong card.
-  claim never uses files except [files.read, shelf.sync, replace_card, report, stale_places.forget]
-  claim before replace_card(_, card, _) {
-    every mixup in (old sources).shelf.mixups { mixup.place != card }
-  }
-
-  mixups = sources.shelf.mixups.filter(mixup => cards.has(mixup.place))
-  if not mixups.is_empty() {
-    fail WrongCards { notices: mixups.map(mixup => mixup.notice()) }
-  }
-
-  refuse_other_recordings(sources.shelf, cards)
-  var in_use = InUse.new()
-  for card in cards { in_use.admit(sources.shelf.home, card) }
 
   collection = copy sources.shelf.catalog
   for at, card in cards {
@@ -63,7 +89,7 @@ pub fn repair(
     if sources.shelf.count_damaged(collection.blocks_on(card)) > 0 { sources.look_again(card) }
   }
 
-  missing = cards.flat_map(card => missing_from(sources, card))
+  missing = cards.flat_map(card => judging.missing_from(sources.shelf, card))
   plan = sources.plan_for(missing)
   if not plan.fetch.is_empty() { fail sources.ask_for(plan.fetch) }
 
@@ -72,7 +98,8 @@ pub fn repair(
   for card in cards {
     outcome = repair_card(edit sources, card, lost)
     if outcome is not :sound | :rebuilt(0) { is_whole = false }
-    report(card, outcome)
+    report(:finished(card, outcome))
+    installing.tell_if_unlinked(sources.workspace(), card, () => report(:unlinked(card)))
 
     // This comes last, so that a stopped repair of a whole place still names the card if it's
     // rerun.
@@ -82,62 +109,23 @@ pub fn repair(
   is_whole
 }
 
-// A new card gets only the blocks that the catalog lists, so this fails if the copy on a card shows
-// that there may be others.
-fn refuse_other_recordings(here: Shelf, named: [Card]) {
-  for card in here.catalog.cards() {
-    is_here = here.at_hand.has(card)
-    if not is_here and not named.has(card) { continue }
-    match copies.read(shelf.folder(here.home, card), :clue).standing(here.catalog) {
-      :absent | :unreadable | :older | :same => {}
-      :newer => fail home.out_of_date(card)
-      // Such a card can still be read from, though not replaced.
-      :parted => if named.has(card) { fail home.out_of_date(card) }
-      // Beside this collection's own files, it's just a spoiled copy.
-      :foreign => if not is_here { fail Refused { message: home.other_collection_notice(card) } }
-    }
-  }
-}
-
 fn repair_card(edit sources: Sources, card: Card, lost: Set<Block>) -> Outcome {
   claim if succeeds and result is not :sound | :rebuilt(0) {
     not lost.is_empty() or rebuild.has_found_a_loss()
   }
 
-  // A card is called sound only if none of its blocks is crossed off, and its copy is sound.
-  claim if succeeds and result is :sound {
-    shelf.has_sound_copy(sources.shelf.home, card, sources.shelf.catalog)
-      and every block in 0..sources.shelf.on_card.size {
-        if sources.shelf.catalog.puts_on(card, block) { sources.shelf.on_card[block] }
-      }
-  }
+  claim if succeeds and result is :sound { judging.is_sound(sources.shelf, card) }
 
-  absent = missing_from(sources, card)
-  is_here = sources.shelf.at_hand.has(card)
-  place = shelf.folder(sources.shelf.home, card)
-  its_copy = if is_here { copies.read(place, :verdict) } else { CardCopy.absent }
-  flaws = match its_copy.standing(sources.shelf.catalog) {
-    :absent | :older | :same => absent.size
-    :unreadable | :foreign => absent.size + 1
-    // The disk may have failed to read this copy when the repair began.
-    :newer | :parted => fail home.out_of_date(card)
-  }
-
-  if flaws == 0 and is_here {
-    shelf.sync(sources.shelf.home)
-    :sound
-  } else if flaws > 0 and absent.count(block => lost.has(block)) == flaws {
-    :beyond_repair
-  } else {
-    replace_card(edit sources, card, flaws)
+  match judging.judge(sources.shelf, card, lost) {
+    :sound => {
+      shelf.sync(sources.shelf.home)
+      :sound
+    }
+    :beyond_repair => :beyond_repair
+    :mendable(flaws) => replace_card(edit sources, card, flaws)
   }
 }
 
-fn missing_from(sources: Sources, card: Card) -> List<Block> {
-  sources.shelf.catalog.blocks_on(card).filter(block => not sources.shelf.on_card[block])
-}
-
-// `flaws` counts the old card's missing blocks, and its copy of the catalog if that's spoiled.
 fn replace_card(edit sources: Sources, card: Card, flaws: Size) -> Outcome {
   claim before installing.put_in_place(_, from, placed) {
     placed == card and drafting.write(_, card, from, _) returned some(_)
