@@ -2,8 +2,9 @@
 // does that here, and then decides for itself what to do about each standing.
 import io
 import system { FsError }
-import ./catalog { Catalog, Saved }
+import ./catalog { Card, Catalog, Saved }
 import ./home
+import ./shelf
 
 pub type CardCopy = absent | unreadable | readable(Saved)
 
@@ -68,4 +69,11 @@ pub fn CardCopy.standing(self, collection: Catalog) -> Standing {
 // Whether a copy is absent, or has nothing that the collection's catalog lacks.
 pub spec fn CardCopy.is_sound(self, collection: Catalog) -> Bool {
   self is :absent or (self is :readable(saved) and collection.continues(saved.catalog))
+}
+
+// Whether a card's copy of the catalog was found to be absent, or to have nothing that this lacks.
+pub spec fn was_found_sound(home: Path, card: Card, collection: Catalog) -> Bool {
+  any read(path, purpose) returned found {
+    purpose is :verdict and shelf.folder(home, card) returned path and found.is_sound(collection)
+  }
 }

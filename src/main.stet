@@ -7,6 +7,7 @@ import system
 import ./add
 import ./block_file
 import ./catalog { BlockSize, Card, Catalog, Saved }
+import ./check
 import ./get { Lost }
 import ./holding
 import ./home { Refused }
@@ -15,8 +16,7 @@ import ./places
 import ./rebuild { NeedsCards }
 import ./recover
 import ./repair
-import ./shelf { Shelf, WrongCards }
-import ./unlisted
+import ./shelf { WrongCards }
 import ./verdict
 
 // A file of blocks is only ever given those of its own lane.
@@ -277,52 +277,26 @@ fn print_verdicts(saved: Saved, names: [Text]) -> Exit {
   exit
 }
 
-fn check(folder: Path) -> Exit {
-  var cards = shelf.survey(folder, home.load(folder).catalog), exit = Exit.done
-  listed = cards.catalog.cards()
-  check_cards(edit cards, listed, edit exit)
-  ahead = unlisted.with_other_recordings(edit cards)
+fn check_cards(folder: Path) -> Exit {
+  var has_problem = false
+  check.check(folder, (card, finding) => {
+    Console.print(check_line(card, finding))
+    if check.is_problem(finding) { has_problem = true }
+  })
 
-  // The catalog may have caught up with some cards meanwhile.
-  newly_listed = cards.catalog.cards().filter(card => not listed.has(card))
-  check_cards(edit cards, newly_listed, edit exit)
-  for card in ahead { Console.print(home.out_of_date_notice(card)) }
-  if ahead.is_empty() { exit } else { :damaged }
+  if has_problem { :damaged } else { :done }
 }
 
-fn check_cards(edit cards: Shelf, listed: [Card], edit exit: Exit) {
-  claim exit == old exit or exit is :damaged
-
-  for card in listed {
-    if cards.mixup_at(card) is some(mixup) {
-      Console.print(mixup.notice())
-      exit = :damaged
-      continue
-    }
-
-    if not cards.at_hand.has(card) {
-      occupant = shelf.find_occupant(cards.home, cards.catalog, card) else continue
-      if occupant is not :blank { exit = :damaged }
-      Console.print(match occupant {
-        :other_collection => home.other_collection_notice(card)
-        :blank | :unknown => "the folder {card.name()} has none of its card's files"
-      })
-
-      continue
-    }
-
-    condition = shelf.examine(edit cards, card)
-    if condition is :damaged(_) | :spoiled_copy | :other_recordings { exit = :damaged }
-    Console.print(match condition {
-      :sound => "{card.name()} is sound"
-      :damaged(count) => {
-        all = count_blocks(cards.catalog.blocks_on(card).size)
-        "{card.name()} is damaged: {count} of {all} can't be read"
-      }
-      :spoiled_copy => "{card.name()} is damaged: its copy of the catalog can't be read"
-      :other_recordings => home.out_of_date_notice(card)
-      :left => "{card.name()} was taken out while it was being read"
-    })
+fn check_line(card: Card, finding: check.Finding) -> Text {
+  match finding {
+    :sound => "{card.name()} is sound"
+    :damaged(count, all) => "{card.name()} is damaged: {count} of {count_blocks(all)} can't be read"
+    :spoiled_copy => "{card.name()} is damaged: its copy of the catalog can't be read"
+    :other_recordings => home.out_of_date_notice(card)
+    :left => "{card.name()} was taken out while it was being read"
+    :wrong_card(mixup) => mixup.notice()
+    :other_collection => home.other_collection_notice(card)
+    :blank | :unknown => "the folder {card.name()} has none of its card's files"
   }
 }
 
@@ -386,7 +360,7 @@ fn run(command: Command, memory: Size) -> Exit {
       get_recording(folder.path(), name, out.path(), options, memory)
     :list(folder) => list(folder.path())
     :cards(folder) => list_cards(folder.path())
-    :check(folder) => check(folder.path())
+    :check(folder) => check_cards(folder.path())
     :repair(folder, cards, options) => repair_cards(folder.path(), cards, options, memory)
     :recover(folder, options) => recover_collection(folder.path(), options, memory)
     :place(folder, place, cards) => place_cards(folder.path(), place, cards)

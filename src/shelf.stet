@@ -2,8 +2,7 @@
 import io
 import ./block_file
 import ./catalog { Batch, Card, Catalog }
-import ./copies
-import ./home { has_catalog, load }
+import ./home { has_catalog }
 import ./lattice { Block }
 
 // Reading goes through a few files at a time, so this many save nearly every open.
@@ -29,12 +28,6 @@ pub type Shelf {
       if @on_card[block] { (old @on_card)[block] }
     }
   }
-
-// A card has `other_recordings` if its copy of the catalog has any that the collection's doesn't.
-pub type Condition = sound | damaged(blocks: Size) | spoiled_copy | other_recordings | left
-
-// What's in a card's folder, if that has none of the card's files.
-pub type Occupant = blank | other_collection | unknown
 
 // The folder that's named for `place` has a sound block of the card `holds`, and none of its own.
 pub data Mixup { place: Card, holds: Card }
@@ -101,18 +94,6 @@ pub fn is_in_its_folder(home: Path, collection: Catalog, card: Card) -> Bool {
 pub fn is_blank(home: Path, card: Card) -> Bool {
   place = folder(home, card)
   io.stat(place) is not none and not has_catalog(place) and block_entries(home, card).is_empty()
-}
-
-// Returns none if the card's folder doesn't exist, or has one of its files.
-pub fn find_occupant(home: Path, collection: Catalog, card: Card) -> Occupant? {
-  if is_blank(home, card) { return :blank }
-  place = folder(home, card)
-  if io.stat(place) is none or has_own_file(collection, card, block_files(home, collection, card)) {
-    return none
-  }
-
-  standing = copies.read(place, :clue).standing(collection)
-  if standing is :foreign { :other_collection } else { :unknown }
 }
 
 // Finds out whether a folder with these `files` holds the wrong card. Only the blocks can tell,
@@ -338,43 +319,6 @@ pub fn Shelf.count_damaged(edit self, blocks: [Block]) -> Size {
   damaged
 }
 
-// Reads the whole of a card that's at hand. If the collection has grown since `cards` was surveyed,
-// as it does during an add, that may be replaced with a new survey.
-pub fn examine(edit cards: Shelf, card: Card) -> Condition {
-  // A card that's called sound has no spoiled block or copy, and no recording that the catalog
-  // lacks.
-  claim if succeeds and result is :sound {
-    has_sound_copy(cards.home, card, cards.catalog) and has_read_all(cards.catalog, card)
-  }
-
-  if cards.find_damage(card) is some(condition) { return condition }
-  its_copy = copies.read(folder(cards.home, card), :verdict)
-  match its_copy.standing(cards.catalog) {
-    :absent | :older | :same => return :sound
-    :unreadable | :foreign => return if cards.has_left(card) { :left } else { :spoiled_copy }
-    :newer | :parted => {}
-  }
-
-  // An add saves the catalog before any copy, so by now that has all that a copy of its making has.
-  latest = load(cards.home).catalog
-  if its_copy.standing(latest) is not :older | :same or not latest.continues(cards.catalog) {
-    return if cards.has_left(card) { :left } else { :other_recordings }
-  }
-
-  cards = survey(cards.home, latest)
-  if not cards.at_hand.has(card) { return :left }
-  cards.find_damage(card) else :sound
-}
-
-fn Shelf.find_damage(edit self, card: Card) -> Condition? {
-  claim if succeeds {
-    if result is none { has_read_all(@catalog, card) } else { result is not some(:sound) }
-  }
-
-  damaged = @count_damaged(@catalog.blocks_on(card))
-  if damaged == 0 { none } else if @has_left(card) { :left } else { :damaged(damaged) }
-}
-
 // A card that's been unplugged, or swapped for another, reads like a damaged one. So this looks at
 // its folder again, and if it's gone, no longer counts it as at hand.
 pub fn Shelf.has_left(edit self, card: Card) -> Bool {
@@ -399,19 +343,6 @@ fn Shelf.read_from_file(edit self, block: Block) -> List<u8>? {
   block_file.read_block(@open_files[key], batch, block, @catalog.block_size)
 }
 
-spec fn has_read_back(block: Block) -> Bool {
+pub spec fn has_read_back(block: Block) -> Bool {
   block_file.read_block(_, _, block, _) returned some(_)
-}
-
-spec fn has_read_all(collection: Catalog, card: Card) -> Bool {
-  every block: Block {
-    if collection.puts_on(card, block) { has_read_back(block) }
-  }
-}
-
-// Whether a card's copy of the catalog was found to be absent, or to have nothing that this lacks.
-pub spec fn has_sound_copy(home: Path, card: Card, collection: Catalog) -> Bool {
-  any copies.read(path, purpose) returned found {
-    purpose is :verdict and folder(home, card) returned path and found.is_sound(collection)
-  }
 }

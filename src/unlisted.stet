@@ -3,7 +3,7 @@
 import ./catalog { Card, Catalog }
 import ./copies { Standing }
 import ./home
-import ./shelf { Shelf }
+import ./shelf
 
 // Fails if one has a newer copy than the collection's catalog. If one of the `listed` cards has
 // too, that's named instead, since it comes first in `check`.
@@ -18,17 +18,10 @@ pub fn refuse_newer(folder: Path, collection: Catalog, listed: [Card]) {
   }
 }
 
-// Returns those whose copies are newer than the catalog, or have parted ways with it. If the
-// collection has grown since `cards` was surveyed, that may be replaced with a new survey.
-pub fn with_other_recordings(edit cards: Shelf) -> List<Card> {
-  loop {
-    found = cards_in(cards.home, cards.catalog)
-      .filter(card => standing_of(cards.home, cards.catalog, card) is :newer | :parted)
-    if found.is_empty() { return found }
-    latest = home.load(cards.home).catalog
-    if not latest.is_newer_than(cards.catalog) { return found }
-    cards = shelf.survey(cards.home, latest)
-  }
+// Returns those whose copies are newer than the catalog, or have parted ways with it.
+pub fn with_other_recordings(folder: Path, collection: Catalog) -> List<Card> {
+  cards_in(folder, collection)
+    .filter(card => standing_of(folder, collection, card) is :newer | :parted)
 }
 
 fn has_newer_copy(folder: Path, collection: Catalog, card: Card) -> Bool {

@@ -73,7 +73,7 @@ pub fn missing_from(here: Shelf, card: Card) -> List<Block> {
 
 // Whether none of a card's blocks is crossed off, and its copy was found to be sound.
 pub spec fn is_sound(here: Shelf, card: Card) -> Bool {
-  shelf.has_sound_copy(here.home, card, here.catalog) and every block in 0..here.on_card.size {
+  copies.was_found_sound(here.home, card, here.catalog) and every block in 0..here.on_card.size {
     if here.catalog.puts_on(card, block) { here.on_card[block] }
   }
 }
