@@ -5,12 +5,13 @@ import xxh
 import ./block_file { Draft }
 import ./catalog { Batch, Card, Catalog, Recording, Saved }
 import ./copies
-import ./home { Refused }
+import ./home
 import ./in_use { InUse }
 import ./lattice
 import ./mark { Mark }
 import ./places { Places }
-import ./shelf { WrongCards }
+import ./refusals { Refused }
+import ./shelf
 import ./unlisted
 import ./weave { Ends }
 
@@ -60,7 +61,7 @@ pub fn add(folder: Path, source: Path, name: Str) -> List<Event> {
     return [:already_added]
   }
 
-  known_ends = ends else fail Refused { message: "the chain ends are missing. Run recover" }
+  known_ends = ends else fail Refused("the chain ends are missing. Run recover")
   add_new(folder, before, known_ends, places, file, name)
 }
 
@@ -77,9 +78,7 @@ fn add_again(
   claim never uses io.save_new
 
   if digest_of(file) != recording.digest {
-    fail Refused {
-      message: "a different recording is called {recording.name}, so rename this one with --as",
-    }
+    fail Refused("a different recording is called {recording.name}, so rename this one with --as")
   }
 
   io.sync(folder)  // The run that added it may have been killed before it could.
@@ -396,21 +395,20 @@ fn open_card(folder: Path, collection: Catalog, card: Card) -> OpenCard {
 
   match copies.read(shelf.folder(folder, card), :freshness).standing(collection) {
     :absent | :unreadable | :older | :same => {}
-    :newer | :parted => fail home.out_of_date(card)
-    :foreign if shelf.has_own_file(collection, card, files) => fail Refused {
-      message: "card {card.name()} is damaged. Run repair",
-    }
-    :foreign => fail wrong_card(collection, card, home.other_collection_notice(card))
+    :newer | :parted => fail refusals.out_of_date(card)
+    :foreign if shelf.has_own_file(collection, card, files) =>
+      fail Refused("card {card.name()} is damaged. Run repair")
+    :foreign => fail wrong_card(collection, card, refusals.other_collection_notice(card))
   }
 
   OpenCard { card, used: files.values().sum(), files, mark: first_mark }
 }
 
 // If the catalog doesn't list a card yet, there's no right one to put back in its folder.
-fn wrong_card(collection: Catalog, card: Card, take notice: Text) -> WrongCards {
-  var notices: List<Text> = [notice]
-  if not collection.cards().has(card) { notices.push("{card.name()} has to start as a blank card") }
-  WrongCards { notices }
+fn wrong_card(collection: Catalog, card: Card, take notice: Text) -> Refused {
+  var lines: List<Text> = [notice]
+  if not collection.cards().has(card) { lines.push("{card.name()} has to start as a blank card") }
+  Refused { lines }
 }
 
 // Returns false if the card can't take the file.
@@ -475,7 +473,7 @@ fn OpenCard.fail_if_taken_out(self, folder: Path, collection: Catalog) {
   }
 
   if not is_in_place {
-    fail Refused { message: "card {@card.name()} was taken out, so the recording wasn't added" }
+    fail Refused("card {@card.name()} was taken out, so the recording wasn't added")
   }
 }
 

@@ -4,8 +4,8 @@ import file_details
 import io
 import xxh
 import ./catalog { Recording }
-import ./home { Refused }
 import ./rebuild { Sources }
+import ./refusals { Refused }
 
 // This many of the recording's blocks can't be rebuilt, whatever is fetched.
 pub data Lost { count: Size }
@@ -44,7 +44,7 @@ fn pass_bytes(
   )
 
   if gaps.is_empty() and hash.digest() != recording.digest {
-    fail Refused { message: "the blocks don't add up to the recording that was added" }
+    fail Refused("the blocks don't add up to the recording that was added")
   }
 
   gaps.size

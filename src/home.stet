@@ -1,28 +1,14 @@
 // The collection's own folder, which has the catalog and the chain ends.
 import io
-import ./catalog { BlockSize, Card, Catalog, Saved }
+import ./catalog { BlockSize, Catalog, Saved }
+import ./refusals { Refused }
 import ./weave { Ends }
-
-// A command can't go on, for a reason that its user can mend.
-pub data Refused { message: Text }
-
-pub fn out_of_date(card: Card) -> Refused {
-  Refused { message: "card {out_of_date_notice(card)}. Run recover" }
-}
-
-pub fn out_of_date_notice(card: Card) -> Text {
-  "{card.name()} has recordings that the catalog doesn't"
-}
-
-pub fn other_collection_notice(card: Card) -> Text {
-  "the folder {card.name()} holds another collection's card"
-}
 
 pub fn create(home: Path, block_size: BlockSize, card_size: Size) {
   io.make_folders(home)
   _lock = lock(home)
   if io.exists(catalog_path(home)) or io.exists("{home}/cards") {
-    fail Refused { message: "there's already a collection in that folder" }
+    fail Refused("there's already a collection in that folder")
   }
 
   id = Random.bytes(8).load_le64(0)
@@ -36,10 +22,10 @@ pub fn load(home: Path) -> Saved {
   claim if succeeds { result.catalog.is_in_order() }
 
   file = io.read(catalog_path(home)) catch io.Error { reason: :missing, .. } {
-    fail Refused { message: "that folder has no catalog. If it has cards, run recover" }
+    fail Refused("that folder has no catalog. If it has cards, run recover")
   }
 
-  catalog.decode(file) else fail Refused { message: "the catalog is damaged. Run recover" }
+  catalog.decode(file) else fail Refused("the catalog is damaged. Run recover")
 }
 
 // Returns the collection's own catalog, unless it's missing or damaged.

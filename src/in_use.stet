@@ -2,7 +2,8 @@
 // put neighbors together.
 import io
 import ./catalog { Card }
-import ./shelf { WrongCards }
+import ./refusals { Refused }
+import ./shelf
 
 // Each card is filed under its folder's device and inode.
 pub type InUse { cards: Map<(Int, Int), Card> = Map() }
@@ -20,7 +21,7 @@ pub fn InUse.admit(edit self, home: Path, card: Card) {
       and other != card
       and io.is_same_file(shelf.folder(home, other), place) {
     names = [other, card].sorted_by(each => (each.number, each.lane)).map(each => each.name())
-    fail WrongCards { notices: ["the folders {names[0]} and {names[1]} lead to the same card"] }
+    fail Refused("the folders {names[0]} and {names[1]} lead to the same card")
   }
 
   @cards[identity] = card

@@ -10,13 +10,14 @@ import ./catalog { BlockSize, Card, Catalog, Saved }
 import ./check
 import ./get { Lost }
 import ./holding
-import ./home { Refused }
+import ./home
 import ./lattice
 import ./places
 import ./rebuild { NeedsCards }
 import ./recover
+import ./refusals { BadUsage, Refused }
 import ./repair
-import ./shelf { WrongCards }
+import ./shelf
 import ./verdict
 
 // A file of blocks is only ever given those of its own lane.
@@ -96,8 +97,6 @@ table Exit    | code: u8 {
   unsafe      | 5
 }
 
-data BadUsage { message: Text }
-
 fn parse_size(text: Str) -> Size? { Size.of(try settings.SizeBase.decimal.parse_size(text)) }
 
 fn init(folder: Path, options: Init) -> Exit {
@@ -142,8 +141,7 @@ fn get_recording(folder: Path, name: Str, out: Path, options: Get, memory: Size)
   check_place_names(options.lost_places + options.avoided)
   _lock = home.lock(folder)
   saved = home.load(folder)
-  recording = copy saved.catalog.find(name)
-    else fail Refused { message: "no recording is called {name}" }
+  recording = copy saved.catalog.find(name) else fail Refused("no recording is called {name}")
   lost_cards = named_as_lost(saved, options.lost, options.lost_places)
   check_places_have_cards(saved, options.avoided)
   var sources = rebuild.gather(folder, saved, lost_cards, options.avoided, memory)
@@ -162,7 +160,7 @@ fn named_cards(collection: Catalog, names: [Text]) -> List<Card> {
   var named = List<Card>()
   for name in names {
     card = cards.first_where(each => each.name() == name.upper_ascii())
-      else fail Refused { message: "no card is called {name}" }
+      else fail Refused("no card is called {name}")
     named.push_unique(card)
   }
 
@@ -191,7 +189,7 @@ fn named_as_lost(saved: Saved, names: [Text], lost_places: [Text]) -> List<Card>
 fn check_places_have_cards(saved: Saved, names: [Text]) {
   for place in names {
     if saved.places.cards_at(saved.catalog, place).is_empty() {
-      fail Refused { message: "no card is kept at {place}" }
+      fail Refused("no card is kept at {place}")
     }
   }
 }
@@ -292,10 +290,10 @@ fn check_line(card: Card, finding: check.Finding) -> Text {
     :sound => "{card.name()} is sound"
     :damaged(count, all) => "{card.name()} is damaged: {count} of {count_blocks(all)} can't be read"
     :spoiled_copy => "{card.name()} is damaged: its copy of the catalog can't be read"
-    :other_recordings => home.out_of_date_notice(card)
+    :other_recordings => refusals.out_of_date_notice(card)
     :left => "{card.name()} was taken out while it was being read"
     :wrong_card(mixup) => mixup.notice()
-    :other_collection => home.other_collection_notice(card)
+    :other_collection => refusals.other_collection_notice(card)
     :blank | :unknown => "the folder {card.name()} has none of its card's files"
   }
 }
@@ -391,9 +389,8 @@ pub fn run_with_memory(memory: Size) -> u8 {
           Exit.needs_cards.code
         }
       }
-      Refused(refusal) => report(:failed, refusal.message)
-      WrongCards(wrong) => {
-        for notice in wrong.notices { _ = report(:failed, notice) }
+      Refused(refusal) => {
+        for line in refusal.lines { _ = report(:failed, line) }
         Exit.failed.code
       }
       io.Error(error) => report(:failed, error.unquoted())

@@ -3,11 +3,12 @@ import io
 import ./catalog { Card, Catalog, Saved }
 import ./copies { CardCopy }
 import ./earlier_ends
-import ./home { Refused }
+import ./home
 import ./lattice
 import ./places { Places }
 import ./rebuild
-import ./shelf { WrongCards }
+import ./refusals { Refused }
+import ./shelf
 import ./weave { Ends }
 
 // Saves the newest catalog that's at hand with the latest places, if that isn't what the collection
@@ -43,9 +44,7 @@ pub fn restore_catalog(folder: Path) -> Saved {
   }
 
   if sides.size > 1 { fail disagreement(folder, own, sides) }
-  chosen = sides.pop()
-    else copy own
-    else fail Refused { message: "no card that's here has a catalog" }
+  chosen = sides.pop() else copy own else fail Refused("no card that's here has a catalog")
   saved = Saved { ..chosen, places }
   if own is some(replaced) and replaced != chosen { earlier_ends.keep(folder, replaced) }
   if own != saved { home.save(folder, saved) } else { io.sync(folder) }
@@ -56,7 +55,7 @@ pub fn restore_catalog(folder: Path) -> Saved {
 fn copy_in(folder: Path, name: Str) -> CardCopy { copies.read("{folder}/cards/{name}", :freshness) }
 
 // This reads the copies again, since there may be too many to hold in memory.
-fn disagreement(folder: Path, own: Saved?, sides: [Saved]) -> WrongCards {
+fn disagreement(folder: Path, own: Saved?, sides: [Saved]) -> Refused {
   var names = List.filled(sides.size, List<Text>())
   if own is some(saved) {
     take_sides("the folder's own catalog", saved.catalog, sides, edit names)
@@ -68,9 +67,9 @@ fn disagreement(folder: Path, own: Saved?, sides: [Saved]) -> WrongCards {
     }
   }
 
-  var notices: List<Text> = ["these catalogs don't belong together, so move away all but one side"]
-  for at, on_side in names { notices.push("side {at + 1}: {on_side.join(", ")}") }
-  WrongCards { notices }
+  var lines: List<Text> = ["these catalogs don't belong together, so move away all but one side"]
+  for at, on_side in names { lines.push("side {at + 1}: {on_side.join(", ")}") }
+  Refused { lines }
 }
 
 // Adds a catalog's name to each side that it agrees with, unless that's all of them.

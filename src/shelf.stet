@@ -32,9 +32,6 @@ pub type Shelf {
 // The folder that's named for `place` has a sound block of the card `holds`, and none of its own.
 pub data Mixup { place: Card, holds: Card }
 
-// A command can't go on with the cards that are in these folders. Each notice is a line.
-pub data WrongCards { notices: List<Text> }
-
 pub fn Mixup.notice(self) -> Text { "the folder {@place.name()} holds card {@holds.name()}" }
 
 pub fn folder(home: Path, card: Card) -> Path { "{home}/cards/{card.name()}" }

@@ -2,7 +2,7 @@
 // may be the only sign that it's out of date.
 import ./catalog { Card, Catalog }
 import ./copies { Standing }
-import ./home
+import ./refusals
 import ./shelf
 
 // Fails if one has a newer copy than the collection's catalog. If one of the `listed` cards has
@@ -14,7 +14,7 @@ pub fn refuse_newer(folder: Path, collection: Catalog, listed: [Card]) {
   for card in cards_in(folder, collection) {
     if not has_newer_copy(folder, collection, card) { continue }
     earlier = listed.filter(other => has_newer_copy(folder, collection, other))
-    fail home.out_of_date(earlier.first() else card)
+    fail refusals.out_of_date(earlier.first() else card)
   }
 }
 

@@ -1,19 +1,19 @@
 // Moves a finished draft into its card's folder, in steps that a later repair can finish.
 import io
 import ../catalog { Card, Catalog }
-import ../home { Refused }
-import ../shelf { Shelf, WrongCards }
+import ../refusals { Refused }
+import ../shelf { Shelf }
 import ../workspace { Workspace }
 
 // Making a card takes a while, and another may have been plugged in at its folder meanwhile.
 pub fn refuse_changed_folder(here: Shelf, card: Card, was_blank: Bool) {
   files = shelf.block_files(here.home, here.catalog, card)
   if shelf.find_evident_mixup(here.home, here.catalog, card, files) is some(mixup) {
-    fail WrongCards { notices: [mixup.notice()] }
+    fail Refused(mixup.notice())
   }
 
   if shelf.is_blank(here.home, card) != was_blank {
-    fail Refused { message: "the folder {card.name()} changed during the repair, so run it again" }
+    fail Refused("the folder {card.name()} changed during the repair, so run it again")
   }
 }
 
@@ -28,9 +28,9 @@ pub fn refuse_another_disk(folder: Path, card: Card) {
   for path in on_the_way {
     if io.stat(path) is some(stat) and stat.device != device {
       name = card.name()
-      fail Refused {
-        message: "a new {name} can't be moved to another disk, so put a blank folder at cards/{name}",
-      }
+      fail Refused(
+        "a new {name} can't be moved to another disk, so put a blank folder at cards/{name}"
+      )
     }
   }
 }

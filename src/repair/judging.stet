@@ -1,10 +1,10 @@
 // Decides whether a repair may go ahead, and what each card needs. It changes nothing.
 import ../catalog { Card }
 import ../copies { CardCopy }
-import ../home { Refused }
 import ../in_use { InUse }
 import ../lattice { Block }
-import ../shelf { Shelf, WrongCards }
+import ../refusals { Refused }
+import ../shelf { Shelf }
 
 // `flaws` counts a card's missing blocks, and its copy of the catalog if that's spoiled.
 pub type Judgment = sound | beyond_repair | mendable(flaws: Size)
@@ -16,9 +16,7 @@ pub fn refuse_if_unsafe(here: Shelf, named: [Card]) {
   }
 
   mixups = here.mixups.filter(mixup => named.has(mixup.place))
-  if not mixups.is_empty() {
-    fail WrongCards { notices: mixups.map(mixup => mixup.notice()) }
-  }
+  if not mixups.is_empty() { fail Refused { lines: mixups.map(mixup => mixup.notice()) } }
 
   refuse_other_recordings(here, named)
   var in_use = InUse.new()
@@ -33,11 +31,11 @@ fn refuse_other_recordings(here: Shelf, named: [Card]) {
     if not is_here and not named.has(card) { continue }
     match copies.read(shelf.folder(here.home, card), :clue).standing(here.catalog) {
       :absent | :unreadable | :older | :same => {}
-      :newer => fail home.out_of_date(card)
+      :newer => fail refusals.out_of_date(card)
       // Such a card can still be read from, though not replaced.
-      :parted => if named.has(card) { fail home.out_of_date(card) }
+      :parted => if named.has(card) { fail refusals.out_of_date(card) }
       // Beside this collection's own files, it's just a spoiled copy.
-      :foreign => if not is_here { fail Refused { message: home.other_collection_notice(card) } }
+      :foreign => if not is_here { fail Refused(refusals.other_collection_notice(card)) }
     }
   }
 }
@@ -55,7 +53,7 @@ pub fn judge(here: Shelf, card: Card, lost: Set<Block>) -> Judgment {
     :absent | :older | :same => absent.size
     :unreadable | :foreign => absent.size + 1
     // The disk may have failed to read this copy when the repair began.
-    :newer | :parted => fail home.out_of_date(card)
+    :newer | :parted => fail refusals.out_of_date(card)
   }
 
   if flaws == 0 and is_here {
