@@ -5,14 +5,14 @@ import printf
 import settings
 import system
 import ./add
+import ./arguments { UnavailableNames }
 import ./block_file
-import ./catalog { BlockSize, Card, Catalog, Saved }
+import ./catalog { BlockSize, Card, Saved }
 import ./check
 import ./get { Lost }
 import ./holding
 import ./home
 import ./lattice
-import ./places
 import ./rebuild { NeedsCards }
 import ./recover
 import ./refusals { BadUsage, Refused }
@@ -138,13 +138,11 @@ fn add_recordings(folder: Path, files: Files, options: Add) -> Exit {
 fn file_name(path: Str) -> Str { path.cut_last('/').1 else path }
 
 fn get_recording(folder: Path, name: Str, out: Path, options: Get, memory: Size) -> Exit {
-  check_place_names(options.lost_places + options.avoided)
+  unavailable = UnavailableNames(options.lost, options.lost_places, options.avoided)
   _lock = home.lock(folder)
   saved = home.load(folder)
   recording = copy saved.catalog.find(name) else fail Refused("no recording is called {name}")
-  lost_cards = named_as_lost(saved, options.lost, options.lost_places)
-  check_places_have_cards(saved, options.avoided)
-  var sources = rebuild.gather(folder, saved, lost_cards, options.avoided, memory)
+  var sources = rebuild.gather(folder, saved, unavailable.look_up(saved), memory)
   gaps = get.write(edit sources, recording, out, options.partial) catch Lost(lost) {
     Console.print("{count_blocks(lost.count)} can't be rebuilt. --partial writes the rest")
     return :lost
@@ -153,45 +151,6 @@ fn get_recording(folder: Path, name: Str, out: Path, options: Get, memory: Size)
   if gaps == 0 { return :done }
   Console.print("{count_blocks(gaps)} can't be rebuilt, so there are zeros there")
   :lost
-}
-
-fn named_cards(collection: Catalog, names: [Text]) -> List<Card> {
-  cards = collection.cards()
-  var named = List<Card>()
-  for name in names {
-    card = cards.first_where(each => each.name() == name.upper_ascii())
-      else fail Refused("no card is called {name}")
-    named.push_unique(card)
-  }
-
-  named
-}
-
-fn named_as_lost(saved: Saved, names: [Text], lost_places: [Text]) -> List<Card> {
-  // A card's place makes it lost only if that place is named.
-  claim if succeeds {
-    every card: Card {
-      result.has(card)
-        == ((any named_cards(_, _) returned cards { cards.has(card) })
-          or any place in lost_places { saved.places.cards_at(saved.catalog, place).has(card) })
-    }
-  }
-
-  var named = named_cards(saved.catalog, names)
-  check_places_have_cards(saved, lost_places)
-  for place in lost_places {
-    for card in saved.places.cards_at(saved.catalog, place) { named.push_unique(card) }
-  }
-
-  named
-}
-
-fn check_places_have_cards(saved: Saved, names: [Text]) {
-  for place in names {
-    if saved.places.cards_at(saved.catalog, place).is_empty() {
-      fail Refused("no card is kept at {place}")
-    }
-  }
 }
 
 fn card_list(cards: [Card]) -> Text { cards.map(card => card.name()).join(" ") }
@@ -219,14 +178,8 @@ fn list_cards(folder: Path) -> Exit {
   :done
 }
 
-fn check_place_names(names: [Text]) {
-  if not names.all(name => places.is_name(name)) {
-    fail BadUsage { message: "a place's name can't be empty or have a control character" }
-  }
-}
-
 fn place_cards(folder: Path, place: Str, names: [Text]) -> Exit {
-  check_place_names([place])
+  arguments.check_place_names([place])
   print_verdicts(record_place(folder, place, names), [place])
 }
 
@@ -247,7 +200,10 @@ fn record_place(folder: Path, place: Str?, names: [Text]) -> Saved {
 
   _lock = home.lock(folder)
   var saved = home.load(folder)
-  for card in named_cards(saved.catalog, names) { saved.places.record(card, place, Clock.now()) }
+  for card in arguments.named_cards(saved.catalog, names) {
+    saved.places.record(card, place, Clock.now())
+  }
+
   home.save(folder, saved)
   saved
 }
@@ -300,20 +256,20 @@ fn check_line(card: Card, finding: check.Finding) -> Text {
 
 fn repair_cards(folder: Path, names: [Text], options: Repair, memory: Size) -> Exit {
   // Only the cards and places that are named as lost are repaired, whatever is avoided.
-  claim before repair.repair(_, _, cards, _, _, _) {
-    named_as_lost(_, names, options.lost_places) returned cards
+  claim before repair.repair(_, _, given, _, _) {
+    any UnavailableNames.look_up(typed, _) returned found {
+      (typed.lost_cards, typed.lost_places, found.lost) == (names, options.lost_places, given.lost)
+    }
   }
 
   if names.is_empty() and options.lost_places.is_empty() {
     fail BadUsage { message: "repair takes the cards to rebuild, or --lost-place" }
   }
 
-  check_place_names(options.lost_places + options.avoided)
+  unavailable = UnavailableNames(names, options.lost_places, options.avoided)
   _lock = home.lock(folder)
-  var saved = home.load(folder)
-  cards = named_as_lost(saved, names, options.lost_places)
-  check_places_have_cards(saved, options.avoided)
-  is_whole = repair.repair(folder, saved, cards, options.avoided, memory, event => {
+  saved = home.load(folder)
+  is_whole = repair.repair(folder, saved, unavailable.look_up(saved), memory, event => {
     Console.print(repair_line(event))
   })
 
@@ -333,16 +289,14 @@ fn repair_line(event: repair.Event) -> Text {
 }
 
 fn recover_collection(folder: Path, options: Recover, memory: Size) -> Exit {
-  check_place_names(options.lost_places + options.avoided)
+  unavailable = UnavailableNames(options.lost, options.lost_places, options.avoided)
   _lock = home.lock(folder)
   saved = recover.restore_catalog(folder)
   if saved.catalog.recordings.last() is some(newest) {
     Console.print("the catalog goes up to {printf.replace_control_chars(newest.name)}")
   }
 
-  lost_cards = named_as_lost(saved, options.lost, options.lost_places)
-  check_places_have_cards(saved, options.avoided)
-  if recover.restore_ends(folder, saved, lost_cards, options.avoided, memory) { return :done }
+  if recover.restore_ends(folder, saved, unavailable.look_up(saved), memory) { return :done }
   Console.print("the chain ends are lost, so start a new collection for new recordings")
   :lost
 }

@@ -21,6 +21,9 @@ pub data NeedsCards {
   goes_to_avoided: Bool,
 }
 
+// The cards that the user says are lost, and the places that they'd rather not go to.
+pub data Unavailable { lost: List<Card>, avoided: List<Text> }
+
 // A block that the plan counted on turned out to be damaged.
 data Damaged { block: Block }
 
@@ -38,15 +41,9 @@ pub type Sources {
   suspects: Set<Card> = Set(),
 }
 
-// Any card that's neither at hand nor among `lost_cards` may be asked for, though one at an
-// `avoided` place only if it has to be. Up to `memory` bytes of rebuilt blocks are held in memory.
-pub fn gather(
-  home: Path,
-  take saved: Saved,
-  lost_cards: [Card],
-  avoided: [Text],
-  memory: Size,
-) -> Sources {
+// Any card that's neither at hand nor lost may be asked for, though one at an avoided place only if
+// it has to be. Up to `memory` bytes of rebuilt blocks are held in memory.
+pub fn gather(home: Path, take saved: Saved, unavailable: Unavailable, memory: Size) -> Sources {
   proved require saved.catalog.is_in_order()
 
   // A card that isn't here is away, until it's named as lost.
@@ -55,13 +52,13 @@ pub fn gather(
       result.away.has(card)
         == (saved.catalog.cards().has(card)
           and not result.shelf.at_hand.has(card)
-          and not lost_cards.has(card))
+          and not unavailable.lost.has(card))
     }
   }
 
   cards = shelf.survey(home, saved.catalog)
-  away =
-    cards.catalog.cards().filter(card => not cards.at_hand.has(card) and not lost_cards.has(card))
+  away = cards.catalog.cards()
+    .filter(card => not cards.at_hand.has(card) and not unavailable.lost.has(card))
   kept = earlier_ends.load(home, cards.catalog)
   Sources {
     shelf: cards,
@@ -69,7 +66,7 @@ pub fn gather(
     places: saved.places,
     earlier_ends: kept,
     away,
-    avoided,
+    avoided: unavailable.avoided,
     memory,
   }
 }

@@ -6,7 +6,7 @@ import ./earlier_ends
 import ./home
 import ./lattice
 import ./places { Places }
-import ./rebuild
+import ./rebuild { Unavailable }
 import ./refusals { Refused }
 import ./shelf
 import ./weave { Ends }
@@ -81,18 +81,12 @@ fn take_sides(name: Str, collection: Catalog, sides: [Saved], edit names: [List<
 }
 
 // Returns false if the ends are lost, so that nothing more can be added.
-pub fn restore_ends(
-  folder: Path,
-  saved: Saved,
-  lost_cards: [Card],
-  avoided: [Text],
-  memory: Size,
-) -> Bool {
+pub fn restore_ends(folder: Path, saved: Saved, unavailable: Unavailable, memory: Size) -> Bool {
   proved require saved.catalog.is_in_order()
   claim if succeeds { result or rebuild.has_found_a_loss() }
 
   if saved.ends is not none { return true }
-  var sources = rebuild.gather(folder, saved, lost_cards, avoided, memory)
+  var sources = rebuild.gather(folder, saved, unavailable, memory)
   var ends = Ends.new(saved.catalog.block_size)
   wanted = lattice.end_blocks(saved.catalog.knots())
   _ = sources.each_block(

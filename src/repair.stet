@@ -2,7 +2,7 @@
 // This has the steps in order, and repair/ has the work of each.
 import ./catalog { Card, Recording, Saved }
 import ./lattice { Block }
-import ./rebuild { Sources }
+import ./rebuild { Sources, Unavailable }
 import ./repair/drafting
 import ./repair/installing
 import ./repair/judging
@@ -17,13 +17,12 @@ pub type Outcome = sound | rebuilt(gaps: Size) | beyond_repair
 // What the user should hear about. A card is `unlinked` if a folder has replaced its link.
 pub type Event = finished(Card, Outcome) | unlinked(Card) | hurt(Recording, lost_blocks: Size)
 
-// Calls `report` as each card is finished. Returns false if any of their blocks are lost. The
-// caller holds the collection's lock.
+// Repairs the cards that are named as lost, and calls `report` as each is finished. Returns false
+// if any of their blocks can't be rebuilt. The caller holds the collection's lock.
 pub fn repair(
   folder: Path,
   take saved: Saved,
-  cards: [Card],
-  avoided: [Text],
+  unavailable: Unavailable,
   memory: Size,
   report: fn(Event),
 ) -> Bool {
@@ -31,8 +30,8 @@ pub fn repair(
 
   claim if succeeds { result or rebuild.has_found_a_loss() }
 
-  // It rebuilds no card but those that it's given.
-  claim before replace_card(_, card, _) { cards.has(card) }
+  // It rebuilds no card but those that are named as lost.
+  claim before replace_card(_, card, _) { unavailable.lost.has(card) }
 
   // It leaves alone a folder that holds the wrong card.
   claim never uses files except [
@@ -45,10 +44,12 @@ pub fn repair(
     stale_places.forget,
   ]
   claim before replace_card(_, card, _) {
-    any rebuild.gather(_, _, _, _, _) returned gathered {
+    any rebuild.gather(_, _, _, _) returned gathered {
       every mixup in gathered.shelf.mixups { mixup.place != card }
     }
   }
+
+  cards = unavailable.lost
 
   // An out-of-date catalog is refused in two steps. Finishing a stopped repair has no effect on the
   // unlisted cards, so they're looked at before anything changes. But it may bring back a listed
@@ -56,7 +57,7 @@ pub fn repair(
   unlisted.refuse_newer(folder, saved.catalog, saved.catalog.cards())
   installing.finish_interrupted(folder, saved.catalog, cards)
   stale_places.finish_interrupted(folder, edit saved, cards)
-  var sources = rebuild.gather(folder, saved, cards, avoided, memory)
+  var sources = rebuild.gather(folder, saved, unavailable, memory)
   judging.refuse_if_unsafe(sources.shelf, cards)
 
   if repair_cards(edit sources, cards, report) { return true }
