@@ -4,8 +4,8 @@ import io
 import xxh
 import ./block_file { Draft }
 import ./catalog { Batch, Card, Catalog, Recording, Saved }
+import ./catalog_file
 import ./copies
-import ./home
 import ./in_use { InUse }
 import ./lattice
 import ./mark { Mark }
@@ -25,54 +25,55 @@ type OpenCard { card: Card, files: Map<Text, Int>, used: Int, mark: Mark? }
 type Reading { offset: Size, left: Size, buffer: List<u8>, hash: xxh.Xxh64 }
 
 // The caller holds the collection's lock.
-pub fn add(folder: Path, source: Path, name: Str) -> List<Event> {
-  // No stored block is changed: `save_new` can't replace a file, and `home.save` only a catalog.
-  claim never uses files except [files.read, io.save_new, io.make_folders, io.sync, home.save]
+pub fn add(home: Path, source: Path, name: Str) -> List<Event> {
+  // No stored block is changed: `save_new` can't replace a file, and `catalog_file.save` only a
+  // catalog.
+  claim never uses files except [
+    files.read,
+    io.save_new,
+    io.make_folders,
+    io.sync,
+    catalog_file.save,
+  ]
   claim never uses io.save_new except [OpenCard.store]
 
   // A recording's blocks are all stored before any catalog lists it.
-  claim before io.save_new(_, _, _) { home.save never called }
-  claim before home.save(_, _) { io.save_new never failed }
+  claim before io.save_new(_, _, _) { catalog_file.save never called }
+  claim before catalog_file.save(_, _) { io.save_new never failed }
 
   // It writes to a card's folder only after looking for another card there, and finding none.
-  claim before OpenCard.store(open, to, _, _, _, _) {
-    to == folder and is_cleared(folder, open.card)
-  }
+  claim before OpenCard.store(open, to, _, _, _, _) { to == home and is_cleared(home, open.card) }
 
-  claim before home.save(to, _) { to == folder or is_cleared_path(folder, to) }
+  claim before catalog_file.save(to, _) { to == home or is_cleared_path(home, to) }
   claim never uses shelf.find_mixup except [open_card, leave_copy]
 
   // No block is stored until the unlisted cards have been looked at, and none was newer.
   claim before io.save_new(_, _, _) {
-    any home.load(_) returned loaded { unlisted.refuse_newer(folder, loaded.catalog, _) returned _ }
+    any catalog_file.load(_) returned loaded {
+      unlisted.refuse_newer(home, loaded.catalog, _) returned _
+    }
   }
 
   // Besides what `add_again` and `add_new` read, it reads only the catalog and the recording.
-  claim never uses files except [home.load, io.open, add_again, add_new]
-  claim before home.load(from) { from == folder }
+  claim never uses files except [catalog_file.load, io.open, add_again, add_new]
+  claim before catalog_file.load(from) { from == home }
   claim before add_new(_, _, _, _, _, _) {
     every io.open(path) returned _ { path == source }
   }
 
-  Saved { catalog: before, ends, places } = home.load(folder)
+  Saved { catalog: before, ends, places } = catalog_file.load(home)
   file = io.open(source)
   if before.find(name) is some(recording) {
-    add_again(folder, before, places, file, recording)
+    add_again(home, before, places, file, recording)
     return [:already_added]
   }
 
   known_ends = ends else fail Refused("the chain ends are missing. Run recover")
-  add_new(folder, before, known_ends, places, file, name)
+  add_new(home, before, known_ends, places, file, name)
 }
 
 // Finishes what an earlier add of the same recording may have left undone.
-fn add_again(
-  folder: Path,
-  collection: Catalog,
-  places: Places,
-  file: io.File,
-  recording: Recording,
-) {
+fn add_again(home: Path, collection: Catalog, places: Places, file: io.File, recording: Recording) {
   proved require collection.is_in_order()
 
   claim never uses io.save_new
@@ -81,14 +82,14 @@ fn add_again(
     fail Refused("a different recording is called {recording.name}, so rename this one with --as")
   }
 
-  io.sync(folder)  // The run that added it may have been killed before it could.
+  io.sync(home)  // The run that added it may have been killed before it could.
   newest = collection.recordings.last() else panic("it has this recording")
   batches = collection.batches.filter(batch => batch.first >= newest.first)
-  copy_catalog(folder, collection, places, batches)
+  copy_catalog(home, collection, places, batches)
 }
 
 fn add_new(
-  folder: Path,
+  home: Path,
   before: Catalog,
   take ends: Ends,
   places: Places,
@@ -105,7 +106,7 @@ fn add_new(
     io.File.size,
     io.File.read_at,
     shelf.sync,
-    home.save,
+    catalog_file.save,
     unlisted.refuse_newer,
     open_card,
     InUse.admit,
@@ -121,28 +122,30 @@ fn add_new(
   }
 
   // The blocks are all stored first.
-  claim before io.save_new(_, _, _) { home.save never called }
+  claim before io.save_new(_, _, _) { catalog_file.save never called }
 
   // The catalog that's saved names only cards that took its new files, and keeps the earlier
   // recordings.
-  claim before home.save(_, saved) { has_grown(before, saved.catalog.batches) }
-  claim before home.save(_, saved) { before.recordings.is_prefix_of(saved.catalog.recordings) }
+  claim before catalog_file.save(_, saved) { has_grown(before, saved.catalog.batches) }
+  claim before catalog_file.save(_, saved) {
+    before.recordings.is_prefix_of(saved.catalog.recordings)
+  }
 
-  unlisted.refuse_newer(folder, before, before.open_cards())
+  unlisted.refuse_newer(home, before, before.open_cards())
   var new_ends = ends, events: List<Event> = [:added]
   after = file.fail_if_changed(
-    () => store_recording(folder, before, edit new_ends, file, name, edit events)
+    () => store_recording(home, before, edit new_ends, file, name, edit events)
   )
   prove after.is_in_order()
-  shelf.sync(folder)
-  home.save(folder, Saved { catalog: after, ends: new_ends, places })
-  copy_catalog(folder, after, places, after.batches[before.batches.size..])
+  shelf.sync(home)
+  catalog_file.save(home, Saved { catalog: after, ends: new_ends, places })
+  copy_catalog(home, after, places, after.batches[before.batches.size..])
   events
 }
 
 // Leaves a copy of the catalog on each card that these batches went to. The chain ends stay behind,
 // since they'd be on the same card as their neighbors.
-fn copy_catalog(folder: Path, collection: Catalog, places: Places, batches: [Batch]) {
+fn copy_catalog(home: Path, collection: Catalog, places: Places, batches: [Batch]) {
   proved require collection.is_in_order()
 
   claim before leave_copy(_, card, _, _) {
@@ -159,23 +162,25 @@ fn copy_catalog(folder: Path, collection: Catalog, places: Places, batches: [Bat
   }
 
   saved = Saved { catalog: collection, ends: none, places }
-  for card, file_name in file_on { leave_copy(folder, card, file_name, saved) }
+  for card, file_name in file_on { leave_copy(home, card, file_name, saved) }
 }
 
 // Passes over a card that isn't at hand, which is one without this file of blocks.
-fn leave_copy(folder: Path, card: Card, file_name: Str, saved: Saved) {
+fn leave_copy(home: Path, card: Card, file_name: Str, saved: Saved) {
   proved require saved.catalog.is_in_order()
 
-  claim before shelf.folder(_, named) { named == card }
+  claim before shelf.folder_of(_, named) { named == card }
   claim before shelf.find_mixup(at, _, place, listed) { are_its_files(at, place, listed) }
 
-  card_folder = shelf.folder(folder, card)
-  if not io.exists(shelf.file_path(folder, card, file_name)) { return }
+  card_folder = shelf.folder_of(home, card)
+  if not io.exists(shelf.file_path(home, card, file_name)) { return }
   standing = copies.read(card_folder, :freshness).standing(saved.catalog)
   if standing is not :absent | :unreadable | :older { return io.sync(card_folder) }
 
-  files = shelf.block_files(folder, saved.catalog, card)
-  if shelf.find_mixup(folder, saved.catalog, card, files) is none { home.save(card_folder, saved) }
+  files = shelf.block_files(home, saved.catalog, card)
+  if shelf.find_mixup(home, saved.catalog, card, files) is none {
+    catalog_file.save(card_folder, saved)
+  }
 }
 
 fn digest_of(file: io.File) -> u64 {
@@ -186,7 +191,7 @@ fn digest_of(file: io.File) -> u64 {
 
 // Weaves the file and stores it on the cards, a batch at a time. Returns a catalog that lists it.
 fn store_recording(
-  folder: Path,
+  home: Path,
   before: Catalog,
   edit ends: Ends,
   file: io.File,
@@ -198,7 +203,7 @@ fn store_recording(
   claim before open_card(_, _, card) { not before.has_finished(card) }
   claim before InUse.admit(_, _, card) { not before.has_finished(card) }
   claim before OpenCard.store(open, to, _, _, _, _) {
-    to == folder and may_use(folder, before, open.card)
+    to == home and may_use(home, before, open.card)
   }
 
   claim if succeeds { io.save_new never failed }
@@ -214,8 +219,8 @@ fn store_recording(
       and before.knots() == added.first < added.end <= result.knots()
   }
 
-  var cards = open_lanes(folder, before, edit events), in_use = InUse.new()
-  for open in cards { in_use.admit(folder, open.card) }
+  var cards = open_lanes(home, before, edit events), in_use = InUse.new()
+  for open in cards { in_use.admit(home, open.card) }
 
   var drafts = List.filled_by(lattice.lanes, lane => Draft.new(lane))
   var reading = Reading.start(file, before), after = before
@@ -223,13 +228,13 @@ fn store_recording(
   end = before.knots() + count_knots(size, before.block_size)
   while after.knots() < end {
     invariant has_card_per_lane(cards) and has_draft_per_lane(drafts)
-    invariant every open in cards { may_use(folder, before, open.card) }
+    invariant every open in cards { may_use(home, before, open.card) }
     invariant after.is_in_order() and has_grown(before, after.batches)
     invariant io.save_new never failed
 
     var batch = reading.next_batch(file, after)
     weave_batch(edit ends, batch, reading.buffer, before.block_size, edit drafts)
-    store_batch(folder, before, edit batch, drafts, edit cards, edit in_use, edit events)
+    store_batch(home, before, edit batch, drafts, edit cards, edit in_use, edit events)
     prove avoids_finished_cards(before, batch)
     after.batches.push(batch)
   }
@@ -302,7 +307,7 @@ fn weave_batch(edit ends: Ends, batch: Batch, data: [u8], block_size: Size, edit
 
 // Stores each draft on its lane's card, or the next that has room, and notes which in the batch.
 fn store_batch(
-  folder: Path,
+  home: Path,
   collection: Catalog,
   edit batch: Batch,
   drafts: [Draft],
@@ -315,11 +320,11 @@ fn store_batch(
   claim before open_card(_, _, card) { card.number > (old cards)[card.lane].card.number }
   claim before InUse.admit(_, _, card) { card.number >= (old cards)[card.lane].card.number }
   claim before OpenCard.store(open, to, _, _, _, _) {
-    to == folder and is_same_or_later(folder, open.card, old cards)
+    to == home and is_same_or_later(home, open.card, old cards)
   }
 
   claim has_card_per_lane(cards)
-  claim every open in cards { is_same_or_later(folder, open.card, old cards) }
+  claim every open in cards { is_same_or_later(home, open.card, old cards) }
   claim batch == Batch { ..old batch, cards: batch.cards }
   claim if succeeds { is_stored(batch, lattice.lanes) and io.save_new never failed }
   claim if succeeds {
@@ -329,18 +334,18 @@ fn store_batch(
   name = block_file.name(batch)
   for lane, draft in drafts {
     invariant has_card_per_lane(cards) and is_stored(batch, lane) and io.save_new never failed
-    invariant every open in cards { is_same_or_later(folder, open.card, old cards) }
+    invariant every open in cards { is_same_or_later(home, open.card, old cards) }
     invariant every at in 0..lane { batch.card(at) == cards[at].card }
     invariant batch == Batch { ..old batch, cards: batch.cards }
 
-    while not cards[lane].store(folder, name, draft, collection, edit in_use) {
+    while not cards[lane].store(home, name, draft, collection, edit in_use) {
       invariant has_card_per_lane(cards) and is_stored(batch, lane) and io.save_new never failed
-      invariant every open in cards { is_same_or_later(folder, open.card, old cards) }
+      invariant every open in cards { is_same_or_later(home, open.card, old cards) }
       invariant every at in 0..lane { batch.card(at) == cards[at].card }
 
       events.push(:full(cards[lane].card))
-      cards[lane] = open_card(folder, collection, cards[lane].card.next())
-      in_use.admit(folder, cards[lane].card)
+      cards[lane] = open_card(home, collection, cards[lane].card.next())
+      in_use.admit(home, cards[lane].card)
     }
 
     batch.cards[lane] = cards[lane].card.number
@@ -353,47 +358,46 @@ fn knots_per_batch(collection: Catalog) -> Size {
   max(bytes / (collection.block_size + block_file.checksum_size), 1)
 }
 
-fn open_lanes(folder: Path, collection: Catalog, edit events: List<Event>) -> List<OpenCard> {
+fn open_lanes(home: Path, collection: Catalog, edit events: List<Event>) -> List<OpenCard> {
   claim before open_card(_, _, card) { not collection.has_finished(card) }
   claim if succeeds { has_card_per_lane(result) }
   claim if succeeds {
-    every open in result { may_use(folder, collection, open.card) }
+    every open in result { may_use(home, collection, open.card) }
   }
 
   var cards = List<OpenCard>()
-  for lane in 0..lattice.lanes { cards.push(open_lane(folder, collection, lane, edit events)) }
+  for lane in 0..lattice.lanes { cards.push(open_lane(home, collection, lane, edit events)) }
 
   cards
 }
 
 // Only a lane's newest card is ever added to. If that isn't at hand, the next one takes over.
 fn open_lane(
-  folder: Path,
+  home: Path,
   collection: Catalog,
   lane: lattice.Lane,
   edit events: List<Event>,
 ) -> OpenCard {
-  last =
-    collection.batches.last() else return open_card(folder, collection, Card { lane, number: 1 })
-  newest = open_card(folder, collection, last.card(lane))
+  last = collection.batches.last() else return open_card(home, collection, Card { lane, number: 1 })
+  newest = open_card(home, collection, last.card(lane))
   if newest.files.has(block_file.name(last)) { return newest }
   events.push(:away(newest.card))
-  open_card(folder, collection, newest.card.next())
+  open_card(home, collection, newest.card.next())
 }
 
-fn open_card(folder: Path, collection: Catalog, card: Card) -> OpenCard {
-  claim if succeeds { result.card == card and is_cleared(folder, card) }
-  claim before shelf.folder(_, named) { named == card }
+fn open_card(home: Path, collection: Catalog, card: Card) -> OpenCard {
+  claim if succeeds { result.card == card and is_cleared(home, card) }
+  claim before shelf.folder_of(_, named) { named == card }
   claim before shelf.find_mixup(at, _, place, listed) { are_its_files(at, place, listed) }
 
   // The mark comes first, so that it can't be of a card that arrives after the look for a mixup.
-  files = shelf.block_files(folder, collection, card)
-  first_mark = Mark.read(shelf.folder(folder, card), files)
-  if shelf.find_mixup(folder, collection, card, files) is some(mixup) {
+  files = shelf.block_files(home, collection, card)
+  first_mark = Mark.read(shelf.folder_of(home, card), files)
+  if shelf.find_mixup(home, collection, card, files) is some(mixup) {
     fail wrong_card(collection, card, mixup.notice())
   }
 
-  match copies.read(shelf.folder(folder, card), :freshness).standing(collection) {
+  match copies.read(shelf.folder_of(home, card), :freshness).standing(collection) {
     :absent | :unreadable | :older | :same => {}
     :newer | :parted => fail refusals.out_of_date(card)
     :foreign if shelf.has_own_file(collection, card, files) =>
@@ -414,7 +418,7 @@ fn wrong_card(collection: Catalog, card: Card, take notice: Text) -> Refused {
 // Returns false if the card can't take the file.
 fn OpenCard.store(
   edit self,
-  folder: Path,
+  home: Path,
   name: Str,
   draft: Draft,
   collection: Catalog,
@@ -423,11 +427,11 @@ fn OpenCard.store(
   // A block is only written to a card of its own lane.
   proved require draft.lane == @card.lane
   claim before io.save_new(path, saved, _) {
-    path == shelf.file_path(folder, old @card, name) and saved == draft.bytes
+    path == shelf.file_path(home, old @card, name) and saved == draft.bytes
   }
 
   claim before io.read(path, _) {
-    path == block_file.path_to_read(shelf.folder(folder, old @card), name)
+    path == block_file.path_to_read(shelf.folder_of(home, old @card), name)
   }
 
   claim before InUse.admit(_, _, card) { card == old @card }
@@ -439,14 +443,14 @@ fn OpenCard.store(
   }
 
   bytes = draft.bytes
-  card_folder = shelf.folder(folder, @card)
-  path = shelf.file_path(folder, @card, name)
+  card_folder = shelf.folder_of(home, @card)
+  path = shelf.file_path(home, @card, name)
   if @files.is_empty() {
     io.make_folders(card_folder)
-    in_use.admit(folder, @card)  // Its folder may not have existed when it was opened.
+    in_use.admit(home, @card)  // Its folder may not have existed when it was opened.
   }
 
-  @fail_if_taken_out(folder, collection)
+  @fail_if_taken_out(home, collection)
   if @files.has(name) {
     // An interrupted add of the same recording got this far.
     if io.read(block_file.path_to_read(card_folder, name)) != bytes { return false }
@@ -458,18 +462,18 @@ fn OpenCard.store(
   io.save_new(path, bytes)
   @files[name] = bytes.size
   @used += bytes.size
-  @fail_if_taken_out(folder, collection)
+  @fail_if_taken_out(home, collection)
   if @mark is none { @mark = Mark.of(name, bytes) }
   true
 }
 
 // Otherwise blocks could go to another card, or into a bare mount point. A card with no blocks yet
 // is known only by its list of files.
-fn OpenCard.fail_if_taken_out(self, folder: Path, collection: Catalog) {
+fn OpenCard.fail_if_taken_out(self, home: Path, collection: Catalog) {
   is_in_place = if @mark is some(known) {
-    known.is_in(shelf.folder(folder, @card))
+    known.is_in(shelf.folder_of(home, @card))
   } else {
-    shelf.block_files(folder, collection, @card) == @files
+    shelf.block_files(home, collection, @card) == @files
   }
 
   if not is_in_place {
@@ -507,27 +511,27 @@ spec fn avoids_finished_cards(before: Catalog, batch: Batch) -> Bool {
   every lane in 0..lattice.lanes { not before.has_finished(batch.card(lane)) }
 }
 
-spec fn may_use(folder: Path, collection: Catalog, card: Card) -> Bool {
-  is_cleared(folder, card) and not collection.has_finished(card)
+spec fn may_use(home: Path, collection: Catalog, card: Card) -> Bool {
+  is_cleared(home, card) and not collection.has_finished(card)
 }
 
 // Whether this is the card that its lane had open, or a later one that has been cleared since.
-spec fn is_same_or_later(folder: Path, card: Card, cards: [OpenCard]) -> Bool {
+spec fn is_same_or_later(home: Path, card: Card, cards: [OpenCard]) -> Bool {
   cards.get(card.lane) is some(open)
-    and (card == open.card or (card.number > open.card.number and is_cleared(folder, card)))
+    and (card == open.card or (card.number > open.card.number and is_cleared(home, card)))
 }
 
 // Whether a card's folder has been looked at, and wasn't found to hold another.
-spec fn is_cleared(folder: Path, card: Card) -> Bool {
-  shelf.find_mixup(folder, _, card, _) returned none
+spec fn is_cleared(home: Path, card: Card) -> Bool {
+  shelf.find_mixup(home, _, card, _) returned none
 }
 
-spec fn is_cleared_path(folder: Path, path: Path) -> Bool {
-  any shelf.folder(at, card) returned found {
-    at == folder and found == path and is_cleared(folder, card)
+spec fn is_cleared_path(home: Path, path: Path) -> Bool {
+  any shelf.folder_of(at, card) returned found {
+    at == home and found == path and is_cleared(home, card)
   }
 }
 
-spec fn are_its_files(folder: Path, card: Card, files: Map<Text, Int>) -> Bool {
-  last shelf.block_files(folder, _, card) returned listed and identical(listed, files)
+spec fn are_its_files(home: Path, card: Card, files: Map<Text, Int>) -> Bool {
+  last shelf.block_files(home, _, card) returned listed and identical(listed, files)
 }

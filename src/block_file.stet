@@ -15,8 +15,8 @@ pub fn name(batch: Batch) -> Text { "{batch.first.zero_pad(10)}-{batch.tag.hex(1
 pub fn is_name(text: Str) -> Bool { text.ends_with(extension) and not text.starts_with(".") }
 
 // A file may be a link that leads out of its card, to anywhere that package.stet allows.
-pub fn path_to_read(folder: Path, file_name: Str) -> Path {
-  path: Path = "{folder}/{file_name}"
+pub fn path_to_read(card_folder: Path, file_name: Str) -> Path {
+  path: Path = "{card_folder}/{file_name}"
   path.any_links()
 }
 

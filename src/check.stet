@@ -2,8 +2,8 @@
 // grow meanwhile.
 import io
 import ./catalog { Card, Catalog }
+import ./catalog_file
 import ./copies { CardCopy }
-import ./home
 import ./lattice { Block }
 import ./shelf { Mixup, Shelf }
 import ./unlisted
@@ -26,14 +26,14 @@ pub table is_problem(finding: Finding) -> Bool {
 }
 
 // Reports on the listed cards in order, and then on the unlisted ones.
-pub fn check(folder: Path, report: fn(Card, Finding)) {
-  var cards = shelf.survey(folder, home.load(folder).catalog)
+pub fn check(home: Path, report: fn(Card, Finding)) {
+  var cards = shelf.survey(home, catalog_file.load(home).catalog)
   listed = cards.catalog.cards()
   check_listed(edit cards, listed, report)
 
-  var ahead = unlisted.with_other_recordings(folder, cards.catalog)
+  var ahead = unlisted.with_other_recordings(home, cards.catalog)
   while not ahead.is_empty() and catch_up(edit cards) {
-    ahead = unlisted.with_other_recordings(folder, cards.catalog)
+    ahead = unlisted.with_other_recordings(home, cards.catalog)
   }
 
   newly_listed = cards.catalog.cards().filter(card => not listed.has(card))
@@ -49,7 +49,7 @@ fn catch_up(edit cards: Shelf, to_cover: CardCopy = :absent) -> Bool {
   claim if succeeds and result { to_cover.is_sound(cards.catalog) }
   claim cards.home == old cards.home
 
-  latest = home.load(cards.home).catalog
+  latest = catalog_file.load(cards.home).catalog
   if not latest.is_newer_than(cards.catalog) { return false }
   if to_cover.standing(latest) is not :absent | :older | :same { return false }
   cards = shelf.survey(cards.home, latest)
@@ -77,7 +77,7 @@ fn examine(edit cards: Shelf, card: Card) -> Finding {
   }
 
   if find_damage(edit cards, card) is some(finding) { return finding }
-  its_copy = copies.read(shelf.folder(cards.home, card), :verdict)
+  its_copy = copies.read(shelf.folder_of(cards.home, card), :verdict)
   match its_copy.standing(cards.catalog) {
     :absent | :older | :same => :sound
     :unreadable | :foreign => if cards.has_left(card) { :left } else { :spoiled_copy }
@@ -106,7 +106,7 @@ fn find_damage(edit cards: Shelf, card: Card) -> Finding? {
 // or has one of the card's files by now.
 fn find_occupant(cards: Shelf, card: Card) -> Finding? {
   if shelf.is_blank(cards.home, card) { return :blank }
-  card_folder = shelf.folder(cards.home, card)
+  card_folder = shelf.folder_of(cards.home, card)
   if io.stat(card_folder) is none { return none }
   files = shelf.block_files(cards.home, cards.catalog, card)
   if shelf.has_own_file(cards.catalog, card, files) { return none }

@@ -3,7 +3,7 @@
 import io
 import system { FsError }
 import ./catalog { Card, Catalog, Saved }
-import ./home
+import ./catalog_file
 import ./shelf
 
 pub type CardCopy = absent | unreadable | readable(Saved)
@@ -45,7 +45,7 @@ pub fn read(card_folder: Path, purpose: Purpose) -> CardCopy {
     any catalog.decode(_) returned some(saved) { saved.catalog == on_card.catalog }
   }
 
-  file = io.read(home.catalog_path(card_folder)) catch e {
+  file = io.read(catalog_file.path_in(card_folder)) catch e {
     return failure_means(e.reason, purpose) else fail e
   }
 
@@ -74,6 +74,6 @@ pub spec fn CardCopy.is_sound(self, collection: Catalog) -> Bool {
 // Whether a card's copy of the catalog was found to be absent, or to have nothing that this lacks.
 pub spec fn was_found_sound(home: Path, card: Card, collection: Catalog) -> Bool {
   any read(path, purpose) returned found {
-    purpose is :verdict and shelf.folder(home, card) returned path and found.is_sound(collection)
+    purpose is :verdict and shelf.folder_of(home, card) returned path and found.is_sound(collection)
   }
 }

@@ -14,7 +14,7 @@ pub fn keep(home: Path, saved: Saved) {
   }
 
   if saved.ends is none or saved.catalog.recordings.is_empty() { return }
-  kept = folder(home, saved.catalog)
+  kept = folder_for(home, saved.catalog)
   file = saved.encode()
   io.make_folders(kept)
   io.save("{kept}/{xxh.xxh64(file).hex(16)}", file)
@@ -24,7 +24,7 @@ pub fn keep(home: Path, saved: Saved) {
 // file that's damaged, or that the disk fails to read, gives none.
 pub fn load(home: Path, collection: Catalog) -> Map<Block, List<u8>> {
   var blocks = Map<Block, List<u8>>()
-  kept = folder(home, collection)
+  kept = folder_for(home, collection)
   names = io.list_names(kept) catch io.Error { reason: :missing, .. } { return blocks }
   for name in names {
     file = io.read("{kept}/{name}") catch io.Error { reason: :other, .. } { continue }
@@ -38,4 +38,4 @@ pub fn load(home: Path, collection: Catalog) -> Map<Block, List<u8>> {
   blocks
 }
 
-fn folder(home: Path, collection: Catalog) -> Path { "{home}/ends-{collection.id.hex(16)}" }
+fn folder_for(home: Path, collection: Catalog) -> Path { "{home}/ends-{collection.id.hex(16)}" }

@@ -7,7 +7,7 @@ test "a block reads back whether or not it fit in memory" (steps: List<Slot>, ro
     with Fs, Disk, FileInfo, FileControl = FakeDisk.new() {
   var use_counts = Map<Block, Int>()
   for block in 0..6 * (steps.size + 1) { use_counts[block] = 2 }
-  var holding = Holding.new(Workspace { folder: ".", id: 1 }, 8, room * 8, use_counts)
+  var holding = Holding.new(Workspace { parent: ".", id: 1 }, 8, room * 8, use_counts)
   var turns = [0; 6]
   for slot in steps {
     block = turns[slot] / 3 * 6 + slot
@@ -35,7 +35,7 @@ test "whatever happens to the scratch file, a block comes back as it was kept or
   spoilings: List<Spoiling>,
 ) with Fs, Disk, FileInfo, FileControl = FakeDisk.new() {
   use_counts = Map.of_pairs(List.filled_by(6, block => (Block(block), 1)))
-  var holding = Holding.new(Workspace { folder: ".", id: 1 }, 8, 0, use_counts)
+  var holding = Holding.new(Workspace { parent: ".", id: 1 }, 8, 0, use_counts)
   for block, word in blocks { holding.keep(block, copy word.le_bytes()[..]) }
 
   var stored = holding.scratch_file().read_exact(0, 48) else panic("it has six blocks"), size = 48

@@ -12,14 +12,14 @@ pub fn InUse.new() -> InUse { InUse {} }
 
 // Fails if the card's folder is one that another has been given. A missing one is passed over.
 pub fn InUse.admit(edit self, home: Path, card: Card) {
-  place = shelf.folder(home, card)
-  stat = io.stat(place) else return
+  card_folder = shelf.folder_of(home, card)
+  stat = io.stat(card_folder) else return
   identity = (stat.device, stat.inode)
 
   // An inode may be used again, if a full card's folder has been moved to another disk.
   if @cards.get(identity) is some(other)
       and other != card
-      and io.is_same_file(shelf.folder(home, other), place) {
+      and io.is_same_file(shelf.folder_of(home, other), card_folder) {
     names = [other, card].sorted_by(each => (each.number, each.lane)).map(each => each.name())
     fail Refused("the folders {names[0]} and {names[1]} lead to the same card")
   }

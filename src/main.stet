@@ -8,10 +8,10 @@ import ./add
 import ./arguments { UnavailableNames }
 import ./block_file
 import ./catalog { BlockSize, Card, Saved }
+import ./catalog_file
 import ./check
 import ./get { Lost }
 import ./holding
-import ./home
 import ./lattice
 import ./rebuild { NeedsCards }
 import ./recover
@@ -99,7 +99,7 @@ table Exit    | code: u8 {
 
 fn parse_size(text: Str) -> Size? { Size.of(try settings.SizeBase.decimal.parse_size(text)) }
 
-fn init(folder: Path, options: Init) -> Exit {
+fn init(home: Path, options: Init) -> Exit {
   block_size = parse_size(options.block_size)
     else fail BadUsage { message: "--block-size has to be a size, such as 64Ki" }
   card_size = parse_size(options.card_size)
@@ -110,19 +110,19 @@ fn init(folder: Path, options: Init) -> Exit {
     fail BadUsage { message: "--card-size has to hold a block and its 8-byte checksum" }
   }
 
-  home.create(folder, checked, card_size)
+  catalog_file.create(home, checked, card_size)
   :done
 }
 
-fn add_recordings(folder: Path, files: Files, options: Add) -> Exit {
+fn add_recordings(home: Path, files: Files, options: Add) -> Exit {
   if options.name is some(name) and (name.is_empty() or files.size > 1) {
     fail BadUsage { message: "--as takes a name for just one recording" }
   }
 
-  _lock = home.lock(folder)
+  _lock = catalog_file.lock(home)
   for file in files {
     name = options.name else file_name(file.text())
-    for event in add.add(folder, file.path(), name) {
+    for event in add.add(home, file.path(), name) {
       Console.print(match event {
         :added => "added {printf.replace_control_chars(name)}"
         :already_added => "{printf.replace_control_chars(name)} was already added"
@@ -137,12 +137,12 @@ fn add_recordings(folder: Path, files: Files, options: Add) -> Exit {
 
 fn file_name(path: Str) -> Str { path.cut_last('/').1 else path }
 
-fn get_recording(folder: Path, name: Str, out: Path, options: Get, memory: Size) -> Exit {
+fn get_recording(home: Path, name: Str, out: Path, options: Get, memory: Size) -> Exit {
   unavailable = UnavailableNames(options.lost, options.lost_places, options.avoided)
-  _lock = home.lock(folder)
-  saved = home.load(folder)
+  _lock = catalog_file.lock(home)
+  saved = catalog_file.load(home)
   recording = copy saved.catalog.find(name) else fail Refused("no recording is called {name}")
-  var sources = rebuild.gather(folder, saved, unavailable.look_up(saved), memory)
+  var sources = rebuild.gather(home, saved, unavailable.look_up(saved), memory)
   gaps = get.write(edit sources, recording, out, options.partial) catch Lost(lost) {
     Console.print("{count_blocks(lost.count)} can't be rebuilt. --partial writes the rest")
     return :lost
@@ -157,17 +157,17 @@ fn card_list(cards: [Card]) -> Text { cards.map(card => card.name()).join(" ") }
 
 fn count_blocks(count: Size) -> Text { count.with_noun("block", "blocks") }
 
-fn list(folder: Path) -> Exit {
-  for recording in home.load(folder).catalog.recordings {
+fn list(home: Path) -> Exit {
+  for recording in catalog_file.load(home).catalog.recordings {
     Console.print("{recording.size}\t{printf.replace_control_chars(recording.name)}")
   }
 
   :done
 }
 
-fn list_cards(folder: Path) -> Exit {
-  saved = home.load(folder)
-  cards = shelf.survey(folder, saved.catalog)
+fn list_cards(home: Path) -> Exit {
+  saved = catalog_file.load(home)
+  cards = shelf.survey(home, saved.catalog)
   for card in cards.catalog.cards() {
     presence = if cards.at_hand.has(card) { "here" } else { "away" }
     stage = if cards.catalog.open_cards().has(card) { "filling" } else { "finished" }
@@ -178,38 +178,38 @@ fn list_cards(folder: Path) -> Exit {
   :done
 }
 
-fn place_cards(folder: Path, place: Str, names: [Text]) -> Exit {
+fn place_cards(home: Path, place: Str, names: [Text]) -> Exit {
   arguments.check_place_names([place])
-  print_verdicts(record_place(folder, place, names), [place])
+  print_verdicts(record_place(home, place, names), [place])
 }
 
-fn unplace_cards(folder: Path, names: [Text]) -> Exit {
-  _ = record_place(folder, none, names)
+fn unplace_cards(home: Path, names: [Text]) -> Exit {
+  _ = record_place(home, none, names)
   :done
 }
 
-fn record_place(folder: Path, place: Str?, names: [Text]) -> Saved {
+fn record_place(home: Path, place: Str?, names: [Text]) -> Saved {
   // It touches no card. Its one write changes nothing in the collection's catalog but the places.
-  claim never uses files except [home.lock, home.load, home.save]
-  claim home.save.calls.size <= 1
-  claim before home.save(to, after) {
-    to == folder
-      and last home.load(folder) returned loaded
+  claim never uses files except [catalog_file.lock, catalog_file.load, catalog_file.save]
+  claim catalog_file.save.calls.size <= 1
+  claim before catalog_file.save(to, after) {
+    to == home
+      and last catalog_file.load(home) returned loaded
       and (after.catalog, after.ends) == (loaded.catalog, loaded.ends)
   }
 
-  _lock = home.lock(folder)
-  var saved = home.load(folder)
+  _lock = catalog_file.lock(home)
+  var saved = catalog_file.load(home)
   for card in arguments.named_cards(saved.catalog, names) {
     saved.places.record(card, place, Clock.now())
   }
 
-  home.save(folder, saved)
+  catalog_file.save(home, saved)
   saved
 }
 
-fn list_places(folder: Path) -> Exit {
-  saved = home.load(folder)
+fn list_places(home: Path) -> Exit {
+  saved = catalog_file.load(home)
   print_verdicts(saved, saved.places.names())
 }
 
@@ -231,9 +231,9 @@ fn print_verdicts(saved: Saved, names: [Text]) -> Exit {
   exit
 }
 
-fn check_cards(folder: Path) -> Exit {
+fn check_cards(home: Path) -> Exit {
   var has_problem = false
-  check.check(folder, (card, finding) => {
+  check.check(home, (card, finding) => {
     Console.print(check_line(card, finding))
     if check.is_problem(finding) { has_problem = true }
   })
@@ -254,7 +254,7 @@ fn check_line(card: Card, finding: check.Finding) -> Text {
   }
 }
 
-fn repair_cards(folder: Path, names: [Text], options: Repair, memory: Size) -> Exit {
+fn repair_cards(home: Path, names: [Text], options: Repair, memory: Size) -> Exit {
   // Only the cards and places that are named as lost are repaired, whatever is avoided.
   claim before repair.repair(_, _, given, _, _) {
     any UnavailableNames.look_up(typed, _) returned found {
@@ -267,9 +267,9 @@ fn repair_cards(folder: Path, names: [Text], options: Repair, memory: Size) -> E
   }
 
   unavailable = UnavailableNames(names, options.lost_places, options.avoided)
-  _lock = home.lock(folder)
-  saved = home.load(folder)
-  is_whole = repair.repair(folder, saved, unavailable.look_up(saved), memory, event => {
+  _lock = catalog_file.lock(home)
+  saved = catalog_file.load(home)
+  is_whole = repair.repair(home, saved, unavailable.look_up(saved), memory, event => {
     Console.print(repair_line(event))
   })
 
@@ -288,15 +288,15 @@ fn repair_line(event: repair.Event) -> Text {
   }
 }
 
-fn recover_collection(folder: Path, options: Recover, memory: Size) -> Exit {
+fn recover_collection(home: Path, options: Recover, memory: Size) -> Exit {
   unavailable = UnavailableNames(options.lost, options.lost_places, options.avoided)
-  _lock = home.lock(folder)
-  saved = recover.restore_catalog(folder)
+  _lock = catalog_file.lock(home)
+  saved = recover.restore_catalog(home)
   if saved.catalog.recordings.last() is some(newest) {
     Console.print("the catalog goes up to {printf.replace_control_chars(newest.name)}")
   }
 
-  if recover.restore_ends(folder, saved, unavailable.look_up(saved), memory) { return :done }
+  if recover.restore_ends(home, saved, unavailable.look_up(saved), memory) { return :done }
   Console.print("the chain ends are lost, so start a new collection for new recordings")
   :lost
 }
@@ -306,18 +306,17 @@ fn run(command: Command, memory: Size) -> Exit {
   claim if succeeds and result is :lost { rebuild.has_found_a_loss() }
 
   match command {
-    :init(folder, options) => init(folder.path(), options)
-    :add(folder, files, options) => add_recordings(folder.path(), files, options)
-    :get(folder, name, out, options) =>
-      get_recording(folder.path(), name, out.path(), options, memory)
-    :list(folder) => list(folder.path())
-    :cards(folder) => list_cards(folder.path())
-    :check(folder) => check_cards(folder.path())
-    :repair(folder, cards, options) => repair_cards(folder.path(), cards, options, memory)
-    :recover(folder, options) => recover_collection(folder.path(), options, memory)
-    :place(folder, place, cards) => place_cards(folder.path(), place, cards)
-    :unplace(folder, cards) => unplace_cards(folder.path(), cards)
-    :places(folder) => list_places(folder.path())
+    :init(home, options) => init(home.path(), options)
+    :add(home, files, options) => add_recordings(home.path(), files, options)
+    :get(home, name, out, options) => get_recording(home.path(), name, out.path(), options, memory)
+    :list(home) => list(home.path())
+    :cards(home) => list_cards(home.path())
+    :check(home) => check_cards(home.path())
+    :repair(home, cards, options) => repair_cards(home.path(), cards, options, memory)
+    :recover(home, options) => recover_collection(home.path(), options, memory)
+    :place(home, place, cards) => place_cards(home.path(), place, cards)
+    :unplace(home, cards) => unplace_cards(home.path(), cards)
+    :places(home) => list_places(home.path())
   }
 }
 

@@ -12,21 +12,21 @@ pub fn Mark.of(file_name: Str, bytes: [u8]) -> Mark? {
 }
 
 // Takes the name and size of each of the folder's files, and returns none if they have no block.
-pub fn Mark.read(folder: Path, files: Map<Text, Int>) -> Mark? {
+pub fn Mark.read(card_folder: Path, files: Map<Text, Int>) -> Mark? {
   for file_name, size in files {
     offset = Size.of(size - checksum_size) else continue
-    return Mark { file_name, offset, checksum: try read_checksum(folder, file_name, offset) }
+    return Mark { file_name, offset, checksum: try read_checksum(card_folder, file_name, offset) }
   }
 
   none
 }
 
-pub fn Mark.is_in(self, folder: Path) -> Bool {
-  read_checksum(folder, @file_name, @offset) == @checksum
+pub fn Mark.is_in(self, card_folder: Path) -> Bool {
+  read_checksum(card_folder, @file_name, @offset) == @checksum
 }
 
-fn read_checksum(folder: Path, file_name: Str, offset: Size) -> List<u8>? {
-  path = block_file.path_to_read(folder, file_name)
+fn read_checksum(card_folder: Path, file_name: Str, offset: Size) -> List<u8>? {
+  path = block_file.path_to_read(card_folder, file_name)
   file = io.open(path) catch io.Error { reason: :missing, .. } { return none }
   file.read_exact(offset, checksum_size)
 }

@@ -20,7 +20,7 @@ pub type Event = finished(Card, Outcome) | unlinked(Card) | hurt(Recording, lost
 // Repairs the cards that are named as lost, and calls `report` as each is finished. Returns false
 // if any of their blocks can't be rebuilt. The caller holds the collection's lock.
 pub fn repair(
-  folder: Path,
+  home: Path,
   take saved: Saved,
   unavailable: Unavailable,
   memory: Size,
@@ -54,10 +54,10 @@ pub fn repair(
   // An out-of-date catalog is refused in two steps. Finishing a stopped repair has no effect on the
   // unlisted cards, so they're looked at before anything changes. But it may bring back a listed
   // card, or its copy of the catalog, so those are only surveyed and judged afterward.
-  unlisted.refuse_newer(folder, saved.catalog, saved.catalog.cards())
-  installing.finish_interrupted(folder, saved.catalog, cards)
-  stale_places.finish_interrupted(folder, edit saved, cards)
-  var sources = rebuild.gather(folder, saved, unavailable, memory)
+  unlisted.refuse_newer(home, saved.catalog, saved.catalog.cards())
+  installing.finish_interrupted(home, saved.catalog, cards)
+  stale_places.finish_interrupted(home, edit saved, cards)
+  var sources = rebuild.gather(home, saved, unavailable, memory)
   judging.refuse_if_unsafe(sources.shelf, cards)
 
   if repair_cards(edit sources, cards, report) { return true }
@@ -155,7 +155,7 @@ fn replace_card(edit sources: Sources, card: Card, flaws: Size) -> Outcome {
 // A blank card may be another disk, so its draft is made on it. If that's taken out, the draft goes
 // with it, and so nothing can be written to the next card that's plugged in there.
 fn build_on_blank_card(edit sources: Sources, card: Card, flaws: Size) -> List<Block>? {
-  work = Workspace.of(shelf.folder(sources.shelf.home, card), sources.shelf.catalog)
+  work = Workspace.of(shelf.folder_of(sources.shelf.home, card), sources.shelf.catalog)
   work.discard(:draft)
   work.discard(:ready(card))
   draft = work.path(:draft)

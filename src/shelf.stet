@@ -2,7 +2,7 @@
 import io
 import ./block_file
 import ./catalog { Batch, Card, Catalog }
-import ./home { has_catalog }
+import ./catalog_file
 import ./lattice { Block }
 
 // Reading goes through a few files at a time, so this many save nearly every open.
@@ -34,9 +34,9 @@ pub data Mixup { place: Card, holds: Card }
 
 pub fn Mixup.notice(self) -> Text { "the folder {@place.name()} holds card {@holds.name()}" }
 
-pub fn folder(home: Path, card: Card) -> Path { "{home}/cards/{card.name()}" }
+pub fn folder_of(home: Path, card: Card) -> Path { "{home}/cards/{card.name()}" }
 
-pub fn file_path(home: Path, card: Card, name: Str) -> Path { "{folder(home, card)}/{name}" }
+pub fn file_path(home: Path, card: Card, name: Str) -> Path { "{folder_of(home, card)}/{name}" }
 
 // Returns every name in cards/, whether or not it's a card's.
 pub fn folder_names(home: Path) -> List<Text> {
@@ -53,7 +53,7 @@ pub fn sync(home: Path) { io.sync("{home}/cards") }
 pub fn block_files(home: Path, collection: Catalog, card: Card) -> Map<Text, Int> {
   var files = Map<Text, Int>()
   for entry in block_entries(home, card) {
-    files[entry.name] = size_of(folder(home, card), entry) catch e {
+    files[entry.name] = size_of(folder_of(home, card), entry) catch e {
       if not io.exists(file_path(home, card, entry.name)) { continue }  // Its card has just left.
       if collection.batches.any(batch => block_file.name(batch) == entry.name) { fail e }
       0
@@ -64,7 +64,7 @@ pub fn block_files(home: Path, collection: Catalog, card: Card) -> Map<Text, Int
 }
 
 fn block_entries(home: Path, card: Card) -> List<io.Entry> {
-  entries = io.list(folder(home, card)) catch io.Error { reason: :missing, .. } { return [] }
+  entries = io.list(folder_of(home, card)) catch io.Error { reason: :missing, .. } { return [] }
   entries.filter(entry => block_file.is_name(entry.name))
 }
 
@@ -89,8 +89,10 @@ pub fn is_in_its_folder(home: Path, collection: Catalog, card: Card) -> Bool {
 
 // Whether a card's folder is there, but has no catalog and no file of blocks.
 pub fn is_blank(home: Path, card: Card) -> Bool {
-  place = folder(home, card)
-  io.stat(place) is not none and not has_catalog(place) and block_entries(home, card).is_empty()
+  card_folder = folder_of(home, card)
+  io.stat(card_folder) is not none
+    and not catalog_file.is_in(card_folder)
+    and block_entries(home, card).is_empty()
 }
 
 // Finds out whether a folder with these `files` holds the wrong card. Only the blocks can tell,
@@ -117,7 +119,7 @@ pub fn find_mixup(home: Path, collection: Catalog, place: Card, files: Map<Text,
   }
 
   if files.is_empty() { return none }
-  var probe = Probe { folder: folder(home, place), block_size: collection.block_size }
+  var probe = Probe { card_folder: folder_of(home, place), block_size: collection.block_size }
   for batch in collection.batches_on(place) {
     if files.has(block_file.name(batch)) and probe.finds_block(batch, place.lane) { return none }
   }
@@ -147,7 +149,7 @@ pub inline fn find_evident_mixup(
   }
 }
 
-type Probe { folder: Path, block_size: Size, disk_failure: io.Error? = none }
+type Probe { card_folder: Path, block_size: Size, disk_failure: io.Error? = none }
 
 // Whether the folder's file for this batch has any sound block of this lane.
 fn Probe.finds_block(edit self, batch: Batch, lane: lattice.Lane) -> Bool {
@@ -161,7 +163,7 @@ fn Probe.finds_block(edit self, batch: Batch, lane: lattice.Lane) -> Bool {
     every block in batch.blocks_in(lane) { block_file.read_block(_, batch, block, _) returned none }
   }
 
-  file = io.open(block_file.path_to_read(@folder, block_file.name(batch))) catch e {
+  file = io.open(block_file.path_to_read(@card_folder, block_file.name(batch))) catch e {
     @note(e)
     return false
   }
@@ -333,7 +335,7 @@ fn Shelf.read_from_file(edit self, block: Block) -> List<u8>? {
   key = (card, batch.first)
   if not @open_files.has(key) {
     if @open_files.size == max_open_files { @open_files.clear() }
-    card_folder = @drafts.get(card) else folder(@home, card)
+    card_folder = @drafts.get(card) else folder_of(@home, card)
     @open_files[key] = io.open(block_file.path_to_read(card_folder, block_file.name(batch)))
   }
 

@@ -4,14 +4,14 @@
 import io
 import ./catalog { Card, Catalog }
 
-pub data Workspace { folder: Path, id: u64 }
+pub data Workspace { parent: Path, id: u64 }
 
 // A card that's being built, one that's waiting to be moved into place, a reminder to say that a
 // card's link has been replaced, or the scratch file.
 pub type Work = draft | ready(Card) | unlinked(Card) | scratch
 
 pub fn Workspace.of(folder: Path, collection: Catalog) -> Workspace {
-  Workspace { folder, id: collection.id }
+  Workspace { parent: folder, id: collection.id }
 }
 
 pub fn Workspace.path(self, work: Work) -> Path {
@@ -22,7 +22,7 @@ pub fn Workspace.path(self, work: Work) -> Path {
     :scratch => "scratch"
   }
 
-  "{@folder}/{name}-{@id.hex(16)}"
+  "{@parent}/{name}-{@id.hex(16)}"
 }
 
 pub fn Workspace.discard(self, work: Work) { io.remove_tree(@path(work)) }

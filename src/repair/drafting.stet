@@ -2,7 +2,7 @@
 import io
 import ../block_file
 import ../catalog { Card, Saved }
-import ../home
+import ../catalog_file
 import ../lattice { Block }
 import ../rebuild { Sources }
 import ../workspace { Workspace }
@@ -31,7 +31,7 @@ pub fn write(edit sources: Sources, card: Card, draft: Path, flaws: Size) -> Lis
   // Damage on other cards, which is only found as they're read, may have left nothing to gain.
   if not gaps.is_empty() and gaps.size >= flaws { return none }
   places = sources.places.after_rebuilding(card, Clock.now())
-  home.save(draft, Saved { catalog: sources.shelf.catalog, ends: none, places })
+  catalog_file.save(draft, Saved { catalog: sources.shelf.catalog, ends: none, places })
   io.sync_tree(draft)
   gaps
 }

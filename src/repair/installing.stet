@@ -18,13 +18,13 @@ pub fn refuse_changed_folder(here: Shelf, card: Card, was_blank: Bool) {
 }
 
 // `put_in_place` can only move folders within the disk that has the collection's own.
-pub fn refuse_another_disk(folder: Path, card: Card) {
-  place = shelf.folder(folder, card)
-  var on_the_way: List<Path> = ["{folder}/cards"]
-  if io.exists(place) { on_the_way.push("{folder}/damaged") }
-  if not is_link(place) { on_the_way.push(place) }  // It may be a mount point.
+pub fn refuse_another_disk(home: Path, card: Card) {
+  card_folder = shelf.folder_of(home, card)
+  var on_the_way: List<Path> = ["{home}/cards"]
+  if io.exists(card_folder) { on_the_way.push("{home}/damaged") }
+  if not is_link(card_folder) { on_the_way.push(card_folder) }  // It may be a mount point.
 
-  device = io.stat(folder)?.device
+  device = io.stat(home)?.device
   for path in on_the_way {
     if io.stat(path) is some(stat) and stat.device != device {
       name = card.name()
@@ -35,37 +35,37 @@ pub fn refuse_another_disk(folder: Path, card: Card) {
   }
 }
 
-// A folder that's already there is kept, in damaged/.
+// `work` is the collection's folder. A card that's already in the way is kept, in damaged/.
 pub fn put_in_place(work: Workspace, draft: Path, card: Card) {
-  folder = work.folder
-  place = shelf.folder(folder, card)
-  io.make_folders("{folder}/cards")
-  if not io.exists(place) { return io.rename_new(draft, place) }
+  home = work.parent
+  card_folder = shelf.folder_of(home, card)
+  io.make_folders("{home}/cards")
+  if not io.exists(card_folder) { return io.rename_new(draft, card_folder) }
 
-  if is_link(place) { io.save(work.path(:unlinked(card)), []) }
-  io.make_folders("{folder}/damaged")
+  if is_link(card_folder) { io.save(work.path(:unlinked(card)), []) }
+  io.make_folders("{home}/damaged")
   var number = 1
-  while io.exists("{folder}/damaged/{card.name()}-{number}") { number += 1 }
-  aside: Path = "{folder}/damaged/{card.name()}-{number}"
+  while io.exists("{home}/damaged/{card.name()}-{number}") { number += 1 }
+  aside: Path = "{home}/damaged/{card.name()}-{number}"
 
   // The old card must never be at the draft's name, where the next run would remove it. The worst
   // that a crash can leave this way is a spare copy of the new card in damaged/.
   io.rename_new(draft, aside)
-  if io.swap(aside, place) { return }
+  if io.swap(aside, card_folder) { return }
 
   // This disk can't swap two folders in one step, so for a moment neither card is in its place.
   ready = work.path(:ready(card))
   work.discard(:ready(card))
   io.rename_new(aside, ready)
-  io.rename_new(place, aside)
-  io.rename_new(ready, place)
+  io.rename_new(card_folder, aside)
+  io.rename_new(ready, card_folder)
 }
 
 // Calls `tell` if a card's link has been replaced, and the user has yet to hear of it. That may
 // have been in a repair that was stopped, and "sound" would then be taken to mean the real card.
 pub fn tell_if_unlinked(work: Workspace, card: Card, tell: fn()) {
   if not io.exists(work.path(:unlinked(card))) { return }
-  if not is_link(shelf.folder(work.folder, card)) { tell() }
+  if not is_link(shelf.folder_of(work.parent, card)) { tell() }
   work.discard(:unlinked(card))
 }
 
@@ -85,26 +85,26 @@ fn unpack(work: Workspace, card: Card) {
 
   ready = work.path(:ready(card))
   for name in io.list_names(ready) {
-    to: Path = "{work.folder}/{name}"
+    to: Path = "{work.parent}/{name}"
     if not io.exists(to) { io.rename_new("{ready}/{name}", to) }
   }
 
-  io.sync(work.folder)  // An earlier run may have been killed before it could.
+  io.sync(work.parent)  // An earlier run may have been killed before it could.
   work.discard(:ready(card))
 }
 
 // Puts a new card in its place, if an earlier repair was stopped while it was doing so. Otherwise
 // the card would be overlooked, and its blocks could be called lost.
-pub fn finish_interrupted(folder: Path, collection: Catalog, cards: [Card]) {
+pub fn finish_interrupted(home: Path, collection: Catalog, cards: [Card]) {
   for card in cards {
-    ready = Workspace.of(folder, collection).path(:ready(card))
-    place = shelf.folder(folder, card)
-    if io.exists(ready) and not io.exists(place) { io.rename_new(ready, place) }
+    ready = Workspace.of(home, collection).path(:ready(card))
+    card_folder = shelf.folder_of(home, card)
+    if io.exists(ready) and not io.exists(card_folder) { io.rename_new(ready, card_folder) }
 
     // A card that had no file moved is still blank, and is made afresh. Or it's become another
     // since.
-    on_card = Workspace.of(place, collection)
-    if io.exists(on_card.path(:ready(card))) and shelf.is_in_its_folder(folder, collection, card) {
+    on_card = Workspace.of(card_folder, collection)
+    if io.exists(on_card.path(:ready(card))) and shelf.is_in_its_folder(home, collection, card) {
       unpack(on_card, card)
     }
   }

@@ -29,7 +29,7 @@ fn refuse_other_recordings(here: Shelf, named: [Card]) {
   for card in here.catalog.cards() {
     is_here = here.at_hand.has(card)
     if not is_here and not named.has(card) { continue }
-    match copies.read(shelf.folder(here.home, card), :clue).standing(here.catalog) {
+    match copies.read(shelf.folder_of(here.home, card), :clue).standing(here.catalog) {
       :absent | :unreadable | :older | :same => {}
       :newer => fail refusals.out_of_date(card)
       // Such a card can still be read from, though not replaced.
@@ -47,8 +47,8 @@ pub fn judge(here: Shelf, card: Card, lost: Set<Block>) -> Judgment {
 
   absent = missing_from(here, card)
   is_here = here.at_hand.has(card)
-  place = shelf.folder(here.home, card)
-  its_copy = if is_here { copies.read(place, :verdict) } else { CardCopy.absent }
+  card_folder = shelf.folder_of(here.home, card)
+  its_copy = if is_here { copies.read(card_folder, :verdict) } else { CardCopy.absent }
   flaws = match its_copy.standing(here.catalog) {
     :absent | :older | :same => absent.size
     :unreadable | :foreign => absent.size + 1
