@@ -120,8 +120,13 @@ pub fn Sources.ask_for(self, cards: [Card]) -> NeedsCards {
   NeedsCards { cards, mixups: @shelf.mixups, stops: @travel().stops(cards), goes_to_avoided }
 }
 
+// A card that's seen in another's folder takes no journey.
 fn Sources.travel(self) -> Travel {
-  Travel { places: @places, in_sight: @shelf.mixups.map(mixup => mixup.holds), avoided: @avoided }
+  Travel {
+    places: @places,
+    without_journey: @shelf.mixups.map(mixup => mixup.holds),
+    avoided: @avoided,
+  }
 }
 
 // Returns each recording that can't be rebuilt in full, and how many of its blocks are lost.

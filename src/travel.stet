@@ -12,27 +12,28 @@ pub type Journey = to_place(Text) | to_card(Card)
 // The cards to bring from one place.
 pub data Stop { place: Text, cards: List<Card> }
 
-// `in_sight` has the cards that were seen in another's folder.
-pub data Travel { places: Places, in_sight: List<Card>, avoided: List<Text> = [] }
+// `without_journey` has the cards that count as taking no journey, wherever they're kept.
+pub data Travel { places: Places, without_journey: List<Card>, avoided: List<Text> = [] }
 
 // Returns none for a card that takes no journey.
 pub fn Travel.journey_for(self, card: Card) -> Journey? {
-  if @in_sight.has(card) { return none }
+  if @without_journey.has(card) { return none }
   if @places.of(card) is some(place) { :to_place(place) } else { :to_card(card) }
 }
 
 // Whether it would take a journey to an avoided place to fetch this card.
 pub fn Travel.avoids(self, card: Card) -> Bool {
-  claim result == (not @in_sight.has(card) and any place in @avoided { @places.of(card) == place })
+  claim result
+    == (not @without_journey.has(card) and any place in @avoided { @places.of(card) == place })
 
   @journey_for(card) is some(:to_place(place)) and @avoided.has(place)
 }
 
 pub fn Travel.stops(self, fetch: [Card]) -> List<Stop> {
-  // Each stop is for some of these cards, which are kept there and aren't in sight.
+  // Each stop is for some of these cards, which are kept there and take a journey.
   claim every stop in result {
     not stop.cards.is_empty() and every card in stop.cards {
-      fetch.has(card) and @places.of(card) == stop.place and not @in_sight.has(card)
+      fetch.has(card) and @places.of(card) == stop.place and not @without_journey.has(card)
     }
   }
 
@@ -75,9 +76,9 @@ pub fn Travel.make_plan(
   // is chosen from those.
   claim if not @places.names().is_empty() {
     needed = wanted.filter(block => not result.lost.has(block))
-    open = away.filter(card => not @avoids(card))
-    errand = Errand { travel: self, collection, available, away: open, needed }
-    if errand.is_met_by(open) {
+    unavoided = away.filter(card => not @avoids(card))
+    errand = Errand { travel: self, collection, available, away: unavoided, needed }
+    if errand.is_met_by(unavoided) {
       errand.saves_journeys(result.fetch) and every card in result.fetch { not @avoids(card) }
     }
   }
@@ -110,11 +111,11 @@ pub fn Travel.make_plan(
     plan.without(made.fetch, made.fetch[0]),
   )
   spec whole = Errand { ..errand, away }
-  spec open = away.filter(card => not @avoids(card))
+  spec unavoided = away.filter(card => not @avoids(card))
   proof an_avoided_place_stays_needed(whole, fetch, allowed)
   proof other_places_have_no_say(errand, whole, fetch)
-  proof none_is_avoided_if_the_rest_are_enough(whole, open, allowed)
-  proof the_same_cards_save_the_same_journeys(errand, Errand { ..errand, away: open }, fetch)
+  proof none_is_avoided_if_the_rest_are_enough(whole, unavoided, allowed)
+  proof the_same_cards_save_the_same_journeys(errand, Errand { ..errand, away: unavoided }, fetch)
   Plan { ..made, fetch }
 }
 
@@ -143,17 +144,17 @@ fn Travel.steer(
   }
 
   if not away.any(card => @avoids(card)) { return away }
-  open = away.filter(card => not @avoids(card))
+  unavoided = away.filter(card => not @avoids(card))
   is_lost = plan.find_lost(collection, available, away)
   needed = wanted.filter(block => not is_lost[block])
   errand = Errand { travel: self, collection, available, away, needed }
 
-  // Here only the journeys to avoided places count, as if every other card were in sight.
-  only_avoided = Travel { ..self, in_sight: open }
+  // Here only the journeys to avoided places count.
+  only_avoided = Travel { ..self, without_journey: unavoided }
   last_resort = Errand { ..errand, travel: only_avoided }
-  proof plan.more_cards_reach_more(collection, available, open, away)
-  proof plan.more_cards_reach_more(collection, available, last_resort.cards_on([]), open)
-  if last_resort.are_enough([]) { return open }
+  proof plan.more_cards_reach_more(collection, available, unavoided, away)
+  proof plan.more_cards_reach_more(collection, available, last_resort.cards_on([]), unavoided)
+  if last_resort.are_enough([]) { return unavoided }
 
   usual = errand.choose_journeys(plan.make(collection, available, away, needed).fetch)
   proof plan.more_cards_reach_more(

@@ -23,7 +23,7 @@ fn random_trial(edit rng: random.Rng) -> Trial {
   (percent_lost, percent_away) = (rng.below(50), 60 + rng.below(41))
   left = collection.cards().filter(_ => rng.below(100) >= percent_lost)
   away = left.filter(_ => rng.below(100) < percent_away)
-  in_sight = away.filter(_ => rng.below(12) == 0)
+  without_journey = away.filter(_ => rng.below(12) == 0)
   blocks = List.filled_by(collection.knots() * 4, block => Block(block))
   available = blocks.map(block => {
     card = collection.card_of(block)
@@ -39,19 +39,26 @@ fn random_trial(edit rng: random.Rng) -> Trial {
     place = sorted_names[rng.below(place_count)]
     is_placed = rng.below(100) < percent_placed
     places.record(card, if is_placed { place } else { none }, Moment.epoch())
-    if not in_sight.has(card) {
+    if not without_journey.has(card) {
       journey_of[card] = if is_placed { place } else { card.name() }
     }
   }
 
-  Trial { collection, available, away, wanted, travel: Travel { places, in_sight }, journey_of }
+  Trial {
+    collection,
+    available,
+    away,
+    wanted,
+    travel: Travel { places, without_journey },
+    journey_of,
+  }
 }
 
 test "no journey or card could be left out, and one place is used if that's enough" (seed: u32) {
   var rng = random.new(seed)
   for _ in 0..10 {
     Trial { collection, available, away, wanted, travel, journey_of } = random_trial(edit rng)
-    Travel { places, in_sight, .. } = travel
+    Travel { places, without_journey, .. } = travel
     result = travel.make_plan(collection, available, away, wanted)
     without_places = plan.make(collection, available, away, wanted)
     expect result.lost == without_places.lost
@@ -70,16 +77,16 @@ test "no journey or card could be left out, and one place is used if that's enou
 
     for journey in journeys {
       others = journeys.filter(other => other != journey)
-      cards = away.filter(card => in_sight.has(card) or others.has(journey_of[card]))
+      cards = away.filter(card => without_journey.has(card) or others.has(journey_of[card]))
       expect not gives(collection, available, cards, needed)
     }
 
     first = sorted_names.first_where(place => {
-      cards = away.filter(card => in_sight.has(card) or journey_of[card] == place)
+      cards = away.filter(card => without_journey.has(card) or journey_of[card] == place)
       gives(collection, available, cards, needed)
     })
 
-    if gives(collection, available, in_sight, needed) {
+    if gives(collection, available, without_journey, needed) {
       expect journeys.is_empty()
     } else if first is some(place) {
       expect journeys == [place]
@@ -98,9 +105,10 @@ test "an avoided place is visited only if it has to be, and costs no block" (see
 
     // If the other cards are enough, it's as if there were only those.
     needed = wanted.filter(block => not result.lost.has(block))
-    open = away.filter(card => travel.in_sight.has(card) or not avoided.has(journey_of[card]))
-    if gives(collection, available, open, needed) {
-      expect result == travel.make_plan(collection, available, open, wanted)
+    unavoided =
+      away.filter(card => travel.without_journey.has(card) or not avoided.has(journey_of[card]))
+    if gives(collection, available, unavoided, needed) {
+      expect result == travel.make_plan(collection, available, unavoided, wanted)
       continue
     }
 
@@ -109,7 +117,7 @@ test "an avoided place is visited only if it has to be, and costs no block" (see
     journeys = result.fetch.filter_map(card => copy journey_of.get(card))
     for journey in journeys {
       others = journeys.filter(other => other != journey)
-      free = if avoided.has(journey) { copy open } else { copy travel.in_sight }
+      free = if avoided.has(journey) { copy unavoided } else { copy travel.without_journey }
       cards = away.filter(card => free.has(card) or others.has(journey_of[card]))
       expect not gives(collection, available, cards, needed)
       if avoided.has(journey) {

@@ -13,7 +13,7 @@ proof fn a_kept_place_is_needed(errand: Errand, last_resort: Errand, kept: [Jour
   require errand.is_like(last_resort), errand.away == last_resort.away
   require identical(errand.travel.places, last_resort.travel.places)
   require every card in errand.away {
-    last_resort.travel.in_sight.has(card) == not errand.travel.avoids(card)
+    last_resort.travel.without_journey.has(card) == not errand.travel.avoids(card)
   }
 
   require every journey in kept { last_resort.needs_journey(kept, journey) }
@@ -54,17 +54,17 @@ proof fn an_avoided_place_stays_needed(errand: Errand, fewer: [Card], more: [Car
   }
 }
 
-proof fn none_is_avoided_if_the_rest_are_enough(errand: Errand, open: [Card], cards: [Card]) {
+proof fn none_is_avoided_if_the_rest_are_enough(errand: Errand, unavoided: [Card], cards: [Card]) {
   require errand.avoids_all_it_can(cards)
-  require every card in open { errand.away.has(card) and not errand.travel.avoids(card) }
+  require every card in unavoided { errand.away.has(card) and not errand.travel.avoids(card) }
 
   claim every card in cards {
-    if errand.is_met_by(open) { not errand.travel.avoids(card) }
+    if errand.is_met_by(unavoided) { not errand.travel.avoids(card) }
   } by {
     plan.more_cards_reach_more(
       errand.collection,
       errand.available,
-      open,
+      unavoided,
       errand.stand_ins(cards, card),
     )
   }
