@@ -4,8 +4,9 @@ import server/scenarios {
   CommandResult, check_concurrent, main_host, remove_file, run_command, write_file,
 }
 import ./scenes {
-  add_noise, block_files, cards_at_hand, contents, expect_back, fetch, files_in, fill_three_sets,
-  flip_a_bit, make_copies, ok, put_away, refusal, try_command, with_tool,
+  add_days_with_backups, add_noise, block_files, cards_at_hand, contents, expect_back, fetch,
+  files_in, fill_three_sets, flip_a_bit, make_copies, ok, put_away, refusal, restore_catalog_after,
+  try_command, with_tool, write_quechua_recordings,
 }
 
 fn spoiled_line(card: Str) -> Text { "{card} is damaged: its copy of the catalog can't be read\n" }
@@ -13,7 +14,7 @@ fn spoiled_line(card: Str) -> Text { "{card} is damaged: its copy of the catalog
 test "a spoiled copy is reported and mended, and the catalog can be recovered from it"
     with scenarios {
   with_tool(() => {
-    write_file("monday.txt", "allin p'unchay, wayqey\n")
+    write_quechua_recordings()
     expect ok("init q --block-size 4") == ""
     expect ok("add q monday.txt") == "added monday.txt\n"
     write_file("q/cards/C1/catalog", "junk\n")
@@ -185,9 +186,7 @@ test "with an old catalog, a card whose newer block is spoiled isn't called soun
   with_tool(() => {
     _ = ok("init q --block-size 8")
     _ = add_noise("a", 7 * 8)
-    backup = contents("q/catalog")
-    _ = add_noise("b", 7 * 8, 1)
-    write_file("q/catalog", backup)
+    restore_catalog_after(() => _ = add_noise("b", 7 * 8, 1))
     put_away(cards_at_hand()[2..])
     flip_a_bit(block_files("A1")[0], 0)
     flip_a_bit(block_files("B1")[1], 0)
@@ -207,12 +206,7 @@ test "whichever catalog is in use, a card is called sound just if that knows all
 ) with scenarios {
   with_tool(() => {
     _ = ok("init q --block-size 8")
-    var backups = List<List<u8>>()
-    for day in 0..3 {
-      _ = add_noise("day{day}", 7 * 8, day)
-      backups.push(contents("q/catalog"))
-    }
-
+    backups = add_days_with_backups([7 * 8; 3])
     cards = cards_at_hand()
     put_away(cards)
     write_file("q/catalog", backups[backup_day])
@@ -249,9 +243,7 @@ test "a card's newer blocks aren't overlooked if the catalog is recovered during
   with_tool(() => {
     _ = ok("init q --block-size 8")
     _ = add_noise("a", 7 * 8)
-    backup = contents("q/catalog")
-    _ = add_noise("b", 7 * 8, 1)
-    write_file("q/catalog", backup)
+    restore_catalog_after(() => _ = add_noise("b", 7 * 8, 1))
     put_away(cards_at_hand()[1..])
     flip_a_bit(block_files("A1")[1], 0)
     check_concurrent("check q", "recover q", reads: ["check q"])

@@ -1,13 +1,10 @@
 import file_details
 import random
-import server/scenarios {
-  CommandResult, main_host, read_file_bytes, remove_file, run_command, write_file,
-}
-import ./catalog
+import server/scenarios { CommandResult, main_host, read_file_bytes, run_command, write_file }
 import ./weave
 import ./scenes {
-  add_noise, expect_back, with_tool, block_files, cards_at_hand, contents, fetch, fill_three_sets,
-  flip_a_bit, noise, ok, put_away, refusal, start_collection,
+  add_noise, block_files, cards_at_hand, contents, expect_back, fetch, fill_three_sets, flip_a_bit,
+  put_away, refusal, saved_catalog, start_collection, with_tool,
 }
 
 fn as_lost(cards: [Text]) -> Text { cards.map(card => "--lost {card}").join(" ") }
@@ -111,7 +108,7 @@ test "bytes that don't add up to the recording are never handed over" with scena
     put_away(["A1", "B1", "C1", "E1", "F1"])
 
     // Wrong chain ends under a right checksum spoil what's rebuilt, though every block is sound.
-    var saved = catalog.decode(contents("q/catalog")) else panic("the catalog is sound")
+    var saved = saved_catalog()
     saved.ends = weave.Ends.new(8)
     write_file("q/catalog", saved.encode())
     expect run_command("get q a out{each("", " --partial")}")

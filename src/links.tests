@@ -5,9 +5,9 @@ import sim
 import server/scenarios {
   CommandResult, main_host, power_loss, remove_file, run_command, write_file,
 }
-import ./catalog
 import ./scenes {
-  add_noise, contents, files_in, flip_a_bit, link, ok, plug_in, put_away, refusal, with_tool,
+  add_noise, collection_id, contents, files_in, flip_a_bit, link, ok, plug_in, put_away, refusal,
+  with_tool,
 }
 
 // Each card has two files of blocks, and C1 is in away/.
@@ -134,8 +134,7 @@ test "if a repair on a blank card is stopped, the next one finishes that card" w
 // Leaves a whole new C1 on the blank card, but not yet in place. Returns the folder that has it.
 fn stop_before_moving() -> Text {
   plug_in("/here/media/sd", "C1")
-  saved = catalog.decode(contents("q/catalog")) else panic("the catalog is sound")
-  ready = "media/sd/ready-C1-{saved.catalog.id.hex(16)}"
+  ready = "media/sd/ready-C1-{collection_id()}"
   for name, bytes in card_in("away/C1") { write_file("{ready}/{name}", bytes) }
   ready
 }

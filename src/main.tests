@@ -2,7 +2,7 @@
 import server/scenarios { CommandResult, read_file_bytes, remove_file, run_command, write_file }
 import ./scenes {
   add_noise, block_files, cards_at_hand, contents, files_in, flip_a_bit, ok, put_away, refusal,
-  refusal_to_choose, start_collection,
+  refusal_to_choose, start_collection, write_quechua_recordings,
 }
 
 fn with_tool(scene: fn()) { scenarios.run(main, autostart: false, scene) }
@@ -60,12 +60,9 @@ test "a name is used once, and adding the same recording again changes nothing" 
 test "add stops at the first file that fails, and the catalog is enough to go on elsewhere"
     with scenarios {
   with_tool(() => {
-    write_file("yes.txt", "ari\n")
-    write_file("monday.txt", "allin p'unchay, wayqey\n")
-    write_file("bye.txt", "tupananchiskama\n")
+    write_quechua_recordings()
     write_file("silence.txt", "")
     write_file("day2/yes.txt", "ari, ari\n")
-    write_file("tuesday.txt", "imaynalla\n")
     expect ok("init q --block-size 4") == ""
     added = ["yes.txt", "monday.txt", "bye.txt", "catalog", "silence.txt"]
     expect run_command(

@@ -1,8 +1,8 @@
 import tasks
-import server/scenarios { CommandResult, remove_file, run_command, write_file }
+import server/scenarios { CommandResult, remove_file, run_command }
 import ./scenes {
   add_noise, block_files, contents, fetch, files_in, flip_a_bit, ok, places_listed, put_away,
-  refusal, start_collection, with_tool,
+  refusal, restore_catalog_after, start_collection, with_tool,
 }
 
 test "a card has the place that it was last given, wherever it is" with scenarios {
@@ -87,10 +87,10 @@ test "a catalog from a backup gets the places that it missed, and keeps its own 
   with_tool(() => {
     start_collection()
     _ = add_noise("a", 7 * 8)
-    backup = contents("q/catalog")
-    for place in ["Puno", "Tacna", "Cusco"] { _ = ok("place q {place} A1 B1 C1") }
-    _ = add_noise("b", 7 * 8, 1)
-    write_file("q/catalog", backup)
+    restore_catalog_after(() => {
+      for place in ["Puno", "Tacna", "Cusco"] { _ = ok("place q {place} A1 B1 C1") }
+      _ = add_noise("b", 7 * 8, 1)
+    })
 
     _ = tasks.sleep(1s)
     _ = ok("place q Lima B1")
@@ -105,12 +105,14 @@ test "a copy with later places isn't newer, and recover takes them without losin
   with_tool(() => {
     start_collection()
     _ = add_noise("a", 7 * 8)
-    backup = contents("q/catalog")
-    _ = ok("place q Cusco A1")
-    placed = contents("q/catalog")
-    remove_file("q/cards/B1/catalog")
-    _ = ok("add q a")
-    write_file("q/catalog", backup)
+    var placed = List<u8>()
+    restore_catalog_after(() => {
+      _ = ok("place q Cusco A1")
+      placed = contents("q/catalog")
+      remove_file("q/cards/B1/catalog")
+      _ = ok("add q a")
+    })
+
     expect ok("check q").count("is sound") == 7 and ok("repair q B1") == "B1 is sound\n"
 
     if each(false, true) {
@@ -153,10 +155,12 @@ test "a repair that refuses an out-of-date catalog takes no place away" with sce
     start_collection()
     _ = add_noise("a", 7 * 8)
     _ = ok("place q Cusco A1")
+    restore_catalog_after(() => {
+      _ = ok("unplace q A1")
+      _ = add_noise("b", 7 * 8, 1)
+    })
+
     backup = contents("q/catalog")
-    _ = ok("unplace q A1")
-    _ = add_noise("b", 7 * 8, 1)
-    write_file("q/catalog", backup)
     expect run_command("repair q A1")
       == refusal("card A1 has recordings that the catalog doesn't. Run recover")
     expect contents("q/catalog") == backup

@@ -1,7 +1,8 @@
 import server/scenarios { CommandResult, remove_file, run_command, write_file }
 import ./scenes {
-  add_noise, cards_at_hand, contents, expect_back, fetch, files_in, fill_three_sets, flip_a_bit, ok,
-  put_away, refusal, refusal_to_choose, start_collection, with_tool,
+  add_days_with_backups, add_noise, cards_at_hand, contents, expect_back, fetch, files_in,
+  fill_three_sets, flip_a_bit, ok, put_away, refusal, refusal_to_choose, restore_catalog_after,
+  start_collection, with_tool,
 }
 
 test "a catalog that's gone or damaged comes back exactly, with its chain ends" (size: u8)
@@ -63,9 +64,7 @@ test "a catalog from an old backup isn't added to until it's brought up to date"
   with_tool(() => {
     start_collection()
     _ = add_noise("a", 20)
-    backup = contents("q/catalog")
-    _ = add_noise("b", 30)
-    write_file("q/catalog", backup)
+    restore_catalog_after(() => _ = add_noise("b", 30))
 
     before = files_in("q/")
     expect run_command("add q a --as c")
@@ -119,10 +118,8 @@ test "a recording that needs an old catalog's chain ends still comes back after 
   with_tool(() => {
     _ = ok("init q --block-size 8")
     _ = add_noise("mon", 46 * 8)
-    backup = contents("q/catalog")
-    _ = add_noise("tue", 2 * 8)
+    restore_catalog_after(() => _ = add_noise("tue", 2 * 8))
     before = files_in("q/cards/")
-    write_file("q/catalog", backup)
     cards: List<Text> = ["A1", "B1", "D1", "F1", "G1"]
     put_away(cards)
     lost = "--lost {cards.join(" --lost ")}"
@@ -162,12 +159,7 @@ test "each block that some cards gave before recover, they give ever after" (
 ) with scenarios {
   with_tool(() => {
     _ = ok("init q --block-size 8")
-    var backups = List<List<u8>>()
-    for day, size in sizes {
-      _ = add_noise("day{day}", size * 8, day)
-      backups.push(contents("q/catalog"))
-    }
-
+    backups = add_days_with_backups(sizes.map(size => size * 8))
     lost = cards_at_hand().filter(card => not survivors.has(card[0] - 'A'))
     var given = List<(Text, Set<Int>)>()
     for day, backup in backups {
@@ -194,9 +186,7 @@ test "wherever recover is stopped, it costs no recording" with scenarios {
   with_tool(() => {
     _ = ok("init q --block-size 8")
     _ = add_noise("mon", 11 * 8)
-    backup = contents("q/catalog")
-    _ = add_noise("tue", 2 * 8)
-    write_file("q/catalog", backup)
+    restore_catalog_after(() => _ = add_noise("tue", 2 * 8))
     lost: List<Text> = ["A1", "B1", "D1", "F1", "G1"]
     put_away(lost)
     simulate(() => _ = run_command("recover q"))
@@ -210,13 +200,11 @@ test "kept chain ends aren't used if they're damaged, or from the other half of 
     _ = ok("init q --block-size 8")
     empty = contents("q/catalog")
     _ = add_noise("mon", 7 * 8)
-    backup = contents("q/catalog")
-    _ = add_noise("tue", 8)
-    write_file("q/catalog", backup)
+    restore_catalog_after(() => _ = add_noise("tue", 8))
     _ = ok("recover q")
     [kept] = files_in("q/ends-").keys() else panic("one catalog was replaced")
     if each(true, false) {
-      flip_a_bit(kept, backup.size - 12)
+      flip_a_bit(kept, contents(kept).size - 12)
     } else {
       for path, _ in files_in("q/cards/") { remove_file(path) }
       write_file("q/catalog", empty)

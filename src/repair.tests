@@ -1,8 +1,9 @@
 import random
 import server/scenarios { CommandResult, run_command, write_file }
 import ./scenes {
-  add_noise, block_files, cards_at_hand, contents, expect_back, fetch, files_in, fill_three_sets,
-  flip_a_bit, ok, put_away, refusal, start_collection, with_tool,
+  add_days_with_backups, add_noise, block_files, cards_at_hand, contents, expect_back, fetch,
+  files_in, fill_three_sets, flip_a_bit, ok, put_away, refusal, restore_catalog_after,
+  start_collection, start_without_cards, with_tool,
 }
 
 fn blocks_at_hand() -> Map<Text, List<u8>> {
@@ -99,9 +100,7 @@ test "a catalog from an old backup doesn't take newer recordings off the cards" 
   with_tool(() => {
     start_collection()
     _ = add_noise("a", 7 * 8)
-    backup = contents("q/catalog")
-    _ = add_noise("b", 7 * 8, 1)
-    write_file("q/catalog", backup)
+    restore_catalog_after(() => _ = add_noise("b", 7 * 8, 1))
     cards = cards_at_hand()
     for at, card in cards { flip_a_bit(block_files(card)[at % 2], 0) }
 
@@ -143,12 +142,7 @@ test "however old the catalog, a card that's called rebuilt has all the blocks t
 ) with scenarios {
   with_tool(() => {
     _ = ok("init q --block-size 8")
-    var backups = List<List<u8>>()
-    for day, size in sizes {
-      _ = add_noise("day{day}", 7 * 8 + Int(size), day)
-      backups.push(contents("q/catalog"))
-    }
-
+    backups = add_days_with_backups(sizes.map(size => 7 * 8 + Int(size)))
     before = blocks_at_hand()
     write_file("q/catalog", backups[Int(backup_day) % 3])
     for at, card in ["A1", "B1"] {
@@ -175,11 +169,9 @@ test "a card that has parted ways with the catalog is read from, but isn't repla
   with_tool(() => {
     start_collection()
     _ = add_noise("a", 7 * 8)
-    backup = contents("q/catalog")
-    _ = add_noise("b", 8)
+    restore_catalog_after(() => _ = add_noise("b", 8))
     cards = cards_at_hand()
     put_away(cards)
-    write_file("q/catalog", backup)
     _ = add_noise("c", 9)
 
     fetch(cards[1..])
@@ -192,14 +184,7 @@ test "a card that has parted ways with the catalog is read from, but isn't repla
 test "with every card lost, repair lists each recording and how many blocks it has lost"
     with scenarios {
   with_tool(() => {
-    write_file("yes.txt", "ari\n")
-    write_file("monday.txt", "allin p'unchay, wayqey\n")
-    write_file("bye.txt", "tupananchiskama\n")
-    expect ok("init q --block-size 4") == ""
-    expect ok("add q yes.txt monday.txt bye.txt q/catalog")
-      == "added yes.txt\nadded monday.txt\nadded bye.txt\nadded catalog\n"
-    write_file("p/notes.txt", "a backup of the catalog, with no cards\n")
-    expect ok("get q catalog p/catalog") == ""
+    start_without_cards()
     expect run_command("repair p A1 B1 C1 D1 E1 F1 G1") == CommandResult {
       exit_code: 4,
       stdout: """

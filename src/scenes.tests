@@ -5,6 +5,7 @@ import random
 import server/scenarios {
   CommandResult, main_host, read_file_bytes, remove_file, run_command, write_file,
 }
+import ./catalog { Saved }
 import ./main
 
 pub fn refusal(message: Str, exit_code: Int = 1) -> CommandResult {
@@ -121,6 +122,31 @@ pub fn block_files(card: Str) -> List<Text> {
 
 pub fn contents(path: Str) -> List<u8> { read_file_bytes(path) else panic("there's no {path}") }
 
+pub fn saved_catalog() -> Saved {
+  catalog.decode(contents("q/catalog")) else panic("the catalog is sound")
+}
+
+// The collection's id, as it's written in the names of unfinished work.
+pub fn collection_id() -> Text { saved_catalog().catalog.id.hex(16) }
+
+// Backs up the catalog, takes these steps, and then restores it, so that it knows nothing of them.
+pub fn restore_catalog_after(steps: fn()) {
+  backup = contents("q/catalog")
+  steps()
+  write_file("q/catalog", backup)
+}
+
+// Adds day0, day1 and so on, with these sizes. Returns the catalog as it was after each.
+pub fn add_days_with_backups(sizes: [Int]) -> List<List<u8>> {
+  var backups = List<List<u8>>()
+  for day, size in sizes {
+    _ = add_noise("day{day}", size, day)
+    backups.push(contents("q/catalog"))
+  }
+
+  backups
+}
+
 pub fn flip_a_bit(path: Str, at: Int) {
   var bytes = contents(path)
   bytes[at] ^= 1
@@ -163,13 +189,20 @@ pub fn make_copies() {
   put_away(cards_at_hand()[1..6])
 }
 
-// The collection p has the catalog of three recordings on the cards A1 to G1, which are all away.
-pub fn start_without_cards() {
+pub fn write_quechua_recordings() {
   write_file("yes.txt", "ari\n")
   write_file("monday.txt", "allin p'unchay, wayqey\n")
   write_file("bye.txt", "tupananchiskama\n")
-  _ = ok("init q --block-size 4")
-  _ = ok("add q yes.txt monday.txt bye.txt q/catalog")
+  write_file("tuesday.txt", "imaynalla\n")
+}
+
+// The collection p has the catalog of the first three of those, on the cards A1 to G1, which are
+// all away.
+pub fn start_without_cards() {
+  write_quechua_recordings()
+  expect ok("init q --block-size 4") == ""
+  expect ok("add q yes.txt monday.txt bye.txt q/catalog")
+    == "added yes.txt\nadded monday.txt\nadded bye.txt\nadded catalog\n"
   write_file("p/notes.txt", "the same collection, with three recordings and every card away\n")
-  _ = ok("get q catalog p/catalog")
+  expect ok("get q catalog p/catalog") == ""
 }

@@ -4,10 +4,9 @@ import io
 import random
 import sim
 import server/scenarios { check_all_or_nothing, main_host, remove_file, run_command, write_file }
-import ./catalog
 import ./main { run_with_memory }
 import ./scenes {
-  add_noise, cards_at_hand, contents, expect_back, files_in, ok, put_away, refusal,
+  add_noise, cards_at_hand, collection_id, contents, expect_back, files_in, ok, put_away, refusal,
   start_collection,
 }
 
@@ -20,10 +19,7 @@ fn lose_five_lanes() {
   put_away(cards_at_hand().filter(card => card[0] is not 'D' | 'G'))
 }
 
-fn scratch_name() -> Text {
-  saved = catalog.decode(contents("q/catalog")) else panic("the catalog is sound")
-  "scratch-{saved.catalog.id.hex(16)}"
-}
+fn scratch_name() -> Text { "scratch-{collection_id()}" }
 
 // A command removes this file when it first needs one, which shows that it did.
 fn leave_old_scratch_file() {

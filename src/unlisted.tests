@@ -1,9 +1,9 @@
 // What happens when a card is here that the catalog doesn't list.
 import server/scenarios { CommandResult, check_concurrent, main_host, run_command, write_file }
-import ./catalog
 import ./scenes {
-  add_noise, cards_at_hand, contents, expect_back, fetch, files_in, link, make_copies, move_card,
-  ok, put_away, refusal, with_tool,
+  add_noise, cards_at_hand, collection_id, contents, expect_back, fetch, files_in, link,
+  make_copies, move_card, ok, put_away, refusal, restore_catalog_after, with_tool,
+  write_quechua_recordings,
 }
 
 fn ahead(card: Str) -> Text { "{card} has recordings that the catalog doesn't" }
@@ -18,12 +18,10 @@ fn expect_refusal(command: Str, card: Str) {
 fn restore_old_catalog() {
   _ = ok("init q --block-size 8")
   _ = add_noise("mon", 7 * 8)
-  backup = contents("q/catalog")
   first_set = cards_at_hand()
   put_away(first_set)
-  _ = add_noise("tue", 7 * 8, 1)
+  restore_catalog_after(() => _ = add_noise("tue", 7 * 8, 1))
   fetch(first_set)
-  write_file("q/catalog", backup)
 }
 
 test "an old catalog doesn't split the collection while the newer cards are here" with scenarios {
@@ -46,10 +44,7 @@ test "an old catalog doesn't split the collection while the newer cards are here
 
 test "a newer card is noticed even if it isn't the next in its series" with scenarios {
   with_tool(() => {
-    write_file("yes.txt", "ari\n")
-    write_file("monday.txt", "allin p'unchay, wayqey\n")
-    write_file("bye.txt", "tupananchiskama\n")
-    write_file("tuesday.txt", "imaynalla\n")
+    write_quechua_recordings()
     expect ok("init q --block-size 1024 --card-size 3096") == ""
     expect ok("add q yes.txt q/catalog monday.txt bye.txt")
       == "added yes.txt\nadded catalog\n{full("A1 C1 F1 B1 D1 E1 G1")}"
@@ -135,10 +130,9 @@ test "whichever read fails, nothing is added beside a newer card" with scenarios
 test "a repair that's refused doesn't finish an earlier one" with scenarios {
   with_tool(() => {
     restore_old_catalog()
-    saved = catalog.decode(contents("q/catalog")) else panic("it's sound")
     move_card("C1", "spare")
     for path, bytes in files_in("q/cards/spare/") {
-      write_file(path.replace("cards/spare", "ready-C1-{saved.catalog.id.hex(16)}"), bytes)
+      write_file(path.replace("cards/spare", "ready-C1-{collection_id()}"), bytes)
     }
 
     expect_refusal("repair q C1", "A2")

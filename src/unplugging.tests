@@ -7,7 +7,7 @@ import ./lattice
 import ./model
 import ./scenes {
   add_noise, asks, block_files, contents, fetch, files_in, flip_a_bit, noise, ok, put_away, refusal,
-  start_collection, with_tool,
+  saved_catalog, start_collection, with_tool,
 }
 
 // Runs a command, and calls `meddle` just before one of its file operations, if it has that many.
@@ -182,7 +182,7 @@ test "whenever a card fails, repair gives up on just the blocks that the cards h
       return
     }
 
-    saved = catalog.decode(contents("q/catalog")) else panic("it's sound")
+    saved = saved_catalog()
     in_reach = blocks_in_reach(saved.catalog, woven)
     var expected = CommandResult { exit_code: 4 }
     for card in saved.catalog.cards().filter(card => repair_five.contains(card.name())) {

@@ -2,7 +2,7 @@ import random
 import server/scenarios { CommandResult, remove_file, run_command }
 import ./model { plain_known, random_catalog }
 import ./scenes {
-  add_noise, cards_at_hand, contents, files_in, ok, put_away, start_collection, start_without_cards,
+  add_noise, cards_at_hand, contents, ok, put_away, start_collection, start_without_cards,
   with_tool,
 }
 import ./weave { Ends }
