@@ -1,9 +1,9 @@
 // What happens when a place is avoided.
 import random
-import server/scenarios { CommandResult, remove_file, run_command, write_file }
+import server/scenarios { CommandResult, remove_file, run_command }
 import ./scenes {
-  add_noise, asks, contents, expect_back, fetch, files_in, move_card, ok, places_listed, put_away,
-  refusal, start_collection, start_without_cards, try_command, with_tool,
+  Rescue, add_noise, asks, cards_listed, expect_back, fetch, files_in, move_card, ok, places_listed,
+  put_away, refusal, start_collection, start_without_cards, try_command, with_tool,
 }
 
 fn asks_after_all(lines: Str) -> CommandResult {
@@ -138,42 +138,24 @@ test "recover avoids a place that it has just restored" with scenarios {
   })
 }
 
-type Reading = get | partial | repair | recover
-
 test "avoiding places changes only which cards are asked for, and those are enough" (
   seed: u32,
   size: u8,
-  reading: Reading,
+  rescue: Rescue,
 ) with scenarios {
   with_tool(() => {
-    start_collection()
-    _ = add_noise("a", Int(size) * 2)
     var rng = random.new(seed)
-    cards = ok("cards q").lines().map(line => "{line.cut('\t').0}")
     (percent_lost, percent_away) = (rng.below(70), 50 + rng.below(51))
-    lost = cards.filter(card => card == "B1" or rng.below(100) < percent_lost)
-    away = cards.filter(card => lost.has(card) or rng.below(100) < percent_away)
-    put_away(away)
-
-    // The copy that a card would have, with no chain ends, so that recover has work to do.
-    if reading is :recover { write_file("q/catalog", contents("away/B1/catalog")) }
+    lost = rescue.scatter_cards(edit rng, Int(size) * 2, percent_lost, percent_away)
     var options = ""
-    for card in cards {
+    for card in cards_listed() {
       place = rng.choice(["Cusco", "Lima", "Puno", ""]) else ""
       if place == "" { continue }
       _ = run_command("place q {place} {card}")
       if place != "Puno" { options.add(" --avoid {place}") }
     }
 
-    flag = if reading is :repair { "" } else { "--lost " }
-    start = match reading {
-      :get => "get q a out"
-      :partial => "get q a out --partial"
-      :repair => "repair q"
-      :recover => "recover q"
-    }
-
-    command = "{start} {lost.map(card => "{flag}{card}").join(" ")}"
+    command = rescue.with_lost(lost)
     avoiding = try_command(command + options)
     expect avoiding.exit_code == try_command(command).exit_code
     if avoiding.stdout.lines().first_where(line => line.starts_with("fetch ")) is some(line) {

@@ -3,11 +3,9 @@ import random
 import server/scenarios { CommandResult, main_host, read_file_bytes, run_command, write_file }
 import ./weave
 import ./scenes {
-  add_noise, block_files, cards_at_hand, contents, expect_back, fetch, fill_three_sets, flip_a_bit,
-  put_away, refusal, saved_catalog, start_collection, with_tool,
+  add_noise, as_lost, block_files, cards_at_hand, contents, expect_back, fetch, fill_three_sets,
+  flip_a_bit, put_away, refusal, saved_catalog, start_collection, with_tool,
 }
-
-fn as_lost(cards: [Text]) -> Text { cards.map(card => "--lost {card}").join(" ") }
 
 test "recordings of any length come back as they were" with scenarios {
   with_tool(() => {

@@ -1,8 +1,8 @@
 // What happens when a whole place is named as lost.
 import random
-import server/scenarios { CommandResult, run_command, write_file }
+import server/scenarios { CommandResult, run_command }
 import ./scenes {
-  add_noise, contents, files_in, ok, places_listed, put_away, refusal, start_collection,
+  Rescue, add_noise, cards_listed, files_in, ok, places_listed, put_away, refusal, start_collection,
   start_without_cards, try_command, with_tool,
 }
 
@@ -56,41 +56,24 @@ test "a lost place has to have cards and a proper name, and repair needs somethi
   })
 }
 
-type Reading = get | repair | recover
-
 test "a lost place is the same as its cards, and no other place changes what's lost" (
   seed: u32,
   size: u8,
-  reading: Reading,
+  rescue: Rescue,
 ) with scenarios {
   with_tool(() => {
-    start_collection()
-    _ = add_noise("a", Int(size) * 2)
     var rng = random.new(seed)
-    cards = ok("cards q").lines().map(line => "{line.cut('\t').0}")
     (percent_lost, percent_away) = (rng.below(101), rng.below(101))
-    lost = cards.filter(card => card == "B1" or rng.below(100) < percent_lost)
-    away = cards.filter(card => lost.has(card) or rng.below(100) < percent_away)
-    put_away(away)
-
-    // The copy that a card would have, with no chain ends, so that recover has work to do.
-    if reading is :recover { write_file("q/catalog", contents("away/B1/catalog")) }
-    command = match reading {
-      :get => "get q a out"
-      :repair => "repair q"
-      :recover => "recover q"
-    }
-
-    flag = if reading is :repair { "" } else { "--lost " }
-    by_cards = "{command} {lost.map(card => "{flag}{card}").join(" ")}"
+    lost = rescue.scatter_cards(edit rng, Int(size) * 2, percent_lost, percent_away)
+    by_cards = rescue.with_lost(lost)
     without_places = try_command(by_cards)
-    for card in cards {
+    for card in cards_listed() {
       place = if lost.has(card) { "Cusco" } else { rng.choice(["Lima", "Puno", ""]) else "" }
       if place != "" { _ = run_command("place q {place} {card}") }
     }
 
     with_places = try_command(by_cards)
-    expect try_command("{command} --lost-place Cusco") == with_places
+    expect try_command("{rescue.command} --lost-place Cusco") == with_places
     expect with_places.exit_code == without_places.exit_code
     if with_places.exit_code != 3 { expect with_places == without_places }
   })

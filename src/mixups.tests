@@ -5,8 +5,9 @@ import server/scenarios {
   CommandResult, main_host, read_file_bytes, remove_file, run_command, write_file,
 }
 import ./scenes {
-  add_noise, block_files, cards_at_hand, contents, expect_back, fetch, files_in, move_card, noise,
-  ok, put_away, refusal, refusal_to_start, start_collection, swap_cards, with_tool,
+  add_noise, as_lost, block_files, cards_at_hand, cards_listed, contents, expect_back, fetch,
+  files_in, move_card, noise, ok, put_away, refusal, refusal_to_start, start_collection, swap_cards,
+  with_tool,
 }
 
 test "add refuses two cards that are in each other's places" with scenarios {
@@ -143,7 +144,7 @@ test "with every card one place along, nothing is lost, even if they're named as
     for at in 0..6 { swap_cards(cards[at], cards[at + 1]) }
     notices = List.filled_by(7, at => notice(cards[at], cards[(at + 1) % 7]))
 
-    options = each("", " --partial", " --lost A1", " --lost {cards.join(" --lost ")}")
+    options = each("", " --partial", " --lost A1", " {as_lost(cards)}")
     asked = run_command("get q monday out{options}")
     expect asked.exit_code == 3 and read_file_bytes("out") is none
     expect asked.stdout.lines()[..7].join("\n") == notices.join("\n")
@@ -235,10 +236,7 @@ test "wherever the cards are plugged in, add changes none that's in another's pl
     write_file("day2", noise(sizes[2], 2))
     listed = ok("list q")
     used = cards_at_hand()
-    filling = ok("cards q")
-      .lines()
-      .filter(line => line.ends_with("filling"))
-      .map(line => "{line.cut('\t').0}")
+    filling = cards_listed("filling")
 
     var rng = random.new(seed)
     for card in cards_at_hand() {
@@ -274,7 +272,7 @@ test "wherever the cards are plugged in, nothing is lost, and the cards to fetch
   with_tool(() => {
     start_collection()
     _ = add_noise("a", Int(size) * 2)
-    cards = ok("cards q").lines().map(line => "{line.cut('\t').0}")
+    cards = cards_listed()
     var rng = random.new(seed)
     wrong = mix_up_cards(edit rng)
     here = cards_at_hand().filter(card => not wrong.has(card))
@@ -294,12 +292,12 @@ test "wherever the cards are plugged in, nothing is lost, and the cards to fetch
       == cards.map(card => here.has(card))
 
     // A card that's plugged in at another's folder isn't lost, whatever the user believes.
-    lost = in_sight.filter(_ => rng.below(2) == 0).map(card => " --lost {card}").join("")
+    lost = as_lost(in_sight.filter(_ => rng.below(2) == 0))
     named = cards[rng.below(cards.size)]
     command = match reading {
-      :get => "get q a out{lost}"
+      :get => "get q a out {lost}"
       :repair => "repair q {named}"
-      :recover => "recover q{lost}"
+      :recover => "recover q {lost}"
     }
 
     if reading is :recover {

@@ -1,6 +1,7 @@
 // Helpers for the tests that compare the code with a plain version.
 import random
 import ./catalog { Batch, Card, Catalog }
+import ./lattice { Block }
 
 // The plain version of repair. It goes over every link again and again, until it learns nothing
 // more.
@@ -33,6 +34,31 @@ pub fn random_catalog(edit rng: random.Rng) -> Catalog {
   }
 
   collection
+}
+
+pub data Losses {
+  collection: Catalog,
+  available: List<Bool>,
+  away: List<Card>,
+  wanted: List<Block>,
+}
+
+// Draws a collection with some cards lost, some of the rest away, and a few blocks damaged. The two
+// numbers are limits on those shares, in percent.
+pub fn random_losses(edit rng: random.Rng, lost_below: Int, away_from: Int) -> Losses {
+  collection = random_catalog(edit rng)
+  (percent_lost, percent_away) = (rng.below(lost_below), away_from + rng.below(101 - away_from))
+  left = collection.cards().filter(_ => rng.below(100) >= percent_lost)
+  away = left.filter(_ => rng.below(100) < percent_away)
+  blocks = List.filled_by(collection.knots() * 4, block => Block(block))
+  available = blocks.map(block => {
+    card = collection.card_of(block)
+    left.has(card) and not away.has(card) and rng.below(20) > 0
+  })
+
+  rarity = 1 + rng.below(20)
+  wanted = blocks.filter(_ => rng.below(rarity) == 0)
+  Losses { collection, available, away, wanted }
 }
 
 pub fn known_with(collection: Catalog, available: [Bool], cards: [Card]) -> List<Bool> {

@@ -1,21 +1,11 @@
 import random
-import ./model { known_with, random_catalog }
+import ./model { Losses, known_with, random_losses }
 
 test "the cards to fetch are enough, each is needed, and only the hopeless is lost" (seed: u32) {
   var rng = random.new(seed)
   for _ in 0..10 {
-    collection = random_catalog(edit rng)
-    (percent_lost, percent_away) = (rng.below(90), rng.below(101))
-    left = collection.cards().filter(_ => rng.below(100) >= percent_lost)
-    away = left.filter(_ => rng.below(100) < percent_away)
-    blocks = List.filled_by(collection.knots() * 4, block => Block(block))
-    available = blocks.map(block => {
-      card = collection.card_of(block)
-      left.has(card) and not away.has(card) and rng.below(20) > 0
-    })
-
-    rarity = 1 + rng.below(20)
-    wanted = blocks.filter(_ => rng.below(rarity) == 0)
+    Losses { collection, available, away, wanted } =
+      random_losses(edit rng, lost_below: 90, away_from: 0)
     result = make(collection, available, away, wanted)
 
     at_best = known_with(collection, available, away)

@@ -1,6 +1,6 @@
 import server/scenarios { CommandResult, remove_file, run_command, write_file }
 import ./scenes {
-  add_days_with_backups, add_noise, cards_at_hand, contents, expect_back, fetch, files_in,
+  add_days_with_backups, add_noise, as_lost, cards_at_hand, contents, expect_back, fetch, files_in,
   fill_three_sets, flip_a_bit, ok, put_away, refusal, refusal_to_choose, restore_catalog_after,
   start_collection, with_tool,
 }
@@ -47,7 +47,7 @@ test "with the ends lost for good, older recordings can still be had" with scena
     remove_file("q/catalog")
     lost: List<Text> = ["B3", "C3", "D3", "E3", "F3", "G3"]
     put_away(lost)
-    expect run_command("recover q --lost {lost.join(" --lost ")}") == CommandResult {
+    expect run_command("recover q {as_lost(lost)}") == CommandResult {
       exit_code: 4,
       stdout: """
         the catalog goes up to c
@@ -122,7 +122,7 @@ test "a recording that needs an old catalog's chain ends still comes back after 
     before = files_in("q/cards/")
     cards: List<Text> = ["A1", "B1", "D1", "F1", "G1"]
     put_away(cards)
-    lost = "--lost {cards.join(" --lost ")}"
+    lost = as_lost(cards)
     expect_back("mon", lost)
 
     recovered = run_command("recover q {each("", lost, "--lost Z9")}".trim())
@@ -139,7 +139,7 @@ type Knots = Int where 1 <= it <= 16
 fn blocks_given(name: Str, lost: [Text]) -> Set<Int> {
   here = lost.filter(card => cards_at_hand().has(card))
   put_away(here)
-  result = run_command("get q {name} out --partial --lost {lost.join(" --lost ")}")
+  result = run_command("get q {name} out --partial {as_lost(lost)}")
   fetch(here)
   (given, original) = (contents("out"), contents(name))
   remove_file("out")

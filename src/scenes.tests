@@ -67,6 +67,13 @@ pub fn files_in(prefix: Str) -> Map<Text, List<u8>> {
 
 pub fn cards_at_hand() -> List<Text> { main_host().run_function(() => io.list_names("q/cards")) }
 
+// Returns the cards that `cards` lists, or just those whose lines have this word.
+pub fn cards_listed(word: Str = "") -> List<Text> {
+  ok("cards q").lines().filter(line => line.contains(word)).map(line => "{line.cut('\t').0}")
+}
+
+pub fn as_lost(cards: [Text]) -> Text { cards.map(card => "--lost {card}").join(" ") }
+
 // Returns what `cards` says of those that have a place, such as "A1 Cusco, B1 Lima".
 pub fn places_listed() -> Text {
   ok("cards q")
@@ -205,4 +212,36 @@ pub fn start_without_cards() {
     == "added yes.txt\nadded monday.txt\nadded bye.txt\nadded catalog\n"
   write_file("p/notes.txt", "the same collection, with three recordings and every card away\n")
   expect ok("get q catalog p/catalog") == ""
+}
+
+// The commands that take cards as lost, and may ask for others.
+pub table Rescue | command: Str {
+  get            | "get q a out"
+  partial        | "get q a out --partial"
+  repair         | "repair q"
+  recover        | "recover q"
+}
+
+pub fn Rescue.with_lost(self, cards: [Text]) -> Text {
+  "{@command} {if self is :repair { cards.join(" ") } else { as_lost(cards) }}"
+}
+
+// Starts a collection with the recording a, and puts away about these shares of its cards. Returns
+// the ones that are to count as lost, which include B1.
+pub fn Rescue.scatter_cards(
+  self,
+  edit rng: random.Rng,
+  size: Size,
+  percent_lost: Int,
+  percent_away: Int,
+) -> List<Text> {
+  start_collection()
+  _ = add_noise("a", size)
+  cards = cards_listed()
+  lost = cards.filter(card => card == "B1" or rng.below(100) < percent_lost)
+  put_away(cards.filter(card => lost.has(card) or rng.below(100) < percent_away))
+
+  // The copy that a card would have, with no chain ends, so that recover has work to do.
+  if self is :recover { write_file("q/catalog", contents("away/B1/catalog")) }
+  lost
 }

@@ -1,6 +1,6 @@
 import random
 import server/scenarios { remove_file, run_command }
-import ./model { known_with, random_catalog }
+import ./model { Losses, known_with, random_losses }
 import ./scenes {
   add_noise, asks, cards_at_hand, expect_back, fetch, fill_three_sets, move_card, ok, put_away,
   start_collection, start_without_cards, with_tool,
@@ -9,33 +9,14 @@ import ./scenes {
 const sorted_names: List<Text> = ["Cusco", "Lima", "Puno", "ayllu"]
 
 // In `journey_of`, each card's journey has the name of its place, or else its own.
-data Trial {
-  collection: Catalog,
-  available: List<Bool>,
-  away: List<Card>,
-  wanted: List<Block>,
-  travel: Travel,
-  journey_of: Map<Card, Text>,
-}
+data Trial { losses: Losses, travel: Travel, journey_of: Map<Card, Text> }
 
 fn random_trial(edit rng: random.Rng) -> Trial {
-  collection = random_catalog(edit rng)
-  (percent_lost, percent_away) = (rng.below(50), 60 + rng.below(41))
-  left = collection.cards().filter(_ => rng.below(100) >= percent_lost)
-  away = left.filter(_ => rng.below(100) < percent_away)
-  without_journey = away.filter(_ => rng.below(12) == 0)
-  blocks = List.filled_by(collection.knots() * 4, block => Block(block))
-  available = blocks.map(block => {
-    card = collection.card_of(block)
-    left.has(card) and not away.has(card) and rng.below(20) > 0
-  })
-
-  rarity = 1 + rng.below(20)
-  wanted = blocks.filter(_ => rng.below(rarity) == 0)
-
+  losses = random_losses(edit rng, lost_below: 50, away_from: 60)
+  without_journey = losses.away.filter(_ => rng.below(12) == 0)
   var places = Places.new(), journey_of = Map<Card, Text>()
   (percent_placed, place_count) = (rng.below(120), 1 + rng.below(4))
-  for card in collection.cards() {
+  for card in losses.collection.cards() {
     place = sorted_names[rng.below(place_count)]
     is_placed = rng.below(100) < percent_placed
     places.record(card, if is_placed { place } else { none }, Moment.epoch())
@@ -44,20 +25,14 @@ fn random_trial(edit rng: random.Rng) -> Trial {
     }
   }
 
-  Trial {
-    collection,
-    available,
-    away,
-    wanted,
-    travel: Travel { places, without_journey },
-    journey_of,
-  }
+  Trial { losses, travel: Travel { places, without_journey }, journey_of }
 }
 
 test "no journey or card could be left out, and one place is used if that's enough" (seed: u32) {
   var rng = random.new(seed)
   for _ in 0..10 {
-    Trial { collection, available, away, wanted, travel, journey_of } = random_trial(edit rng)
+    Trial { losses, travel, journey_of } = random_trial(edit rng)
+    Losses { collection, available, away, wanted } = losses
     Travel { places, without_journey, .. } = travel
     result = travel.make_plan(collection, available, away, wanted)
     without_places = plan.make(collection, available, away, wanted)
@@ -97,7 +72,8 @@ test "no journey or card could be left out, and one place is used if that's enou
 test "an avoided place is visited only if it has to be, and costs no block" (seed: u32) {
   var rng = random.new(seed)
   for _ in 0..20 {
-    Trial { collection, available, away, wanted, travel, journey_of } = random_trial(edit rng)
+    Trial { losses, travel, journey_of } = random_trial(edit rng)
+    Losses { collection, available, away, wanted } = losses
     avoided = sorted_names.filter(_ => rng.below(3) > 0)
     usual = travel.make_plan(collection, available, away, wanted)
     result = Travel { ..travel, avoided }.make_plan(collection, available, away, wanted)

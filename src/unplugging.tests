@@ -6,8 +6,8 @@ import ./catalog { Catalog }
 import ./lattice
 import ./model
 import ./scenes {
-  add_noise, asks, block_files, contents, fetch, files_in, flip_a_bit, noise, ok, put_away, refusal,
-  saved_catalog, start_collection, with_tool,
+  add_noise, asks, block_files, cards_listed, contents, fetch, files_in, flip_a_bit, noise, ok,
+  put_away, refusal, saved_catalog, start_collection, with_tool,
 }
 
 // Runs a command, and calls `meddle` just before one of its file operations, if it has that many.
@@ -257,7 +257,7 @@ test "whenever a card is taken out, a recording that's listed has each block on 
     }
 
     if meddled is none or result.exit_code == 0 { expect ok("list q") == "56\ta\n32\tb\n" }
-    cards = ok("cards q").lines().map(line => "{line.cut('\t').0}").filter(card => card != "A1")
+    cards = cards_listed().filter(card => card != "A1")
     expect ok("check q") == cards.map(card => "{card} is sound\n").join("")
   })
 }

@@ -2,7 +2,7 @@ import random
 import server/scenarios { CommandResult, remove_file, run_command }
 import ./model { plain_known, random_catalog }
 import ./scenes {
-  add_noise, cards_at_hand, contents, ok, put_away, start_collection, start_without_cards,
+  add_noise, as_lost, cards_at_hand, contents, ok, put_away, start_collection, start_without_cards,
   with_tool,
 }
 import ./weave { Ends }
@@ -110,7 +110,7 @@ test "losing a place costs just as many recordings as its verdict says" (seed: u
 
     var hurt = 0
     for day in 0..3 {
-      got = run_command("get q day{day} out{day} --lost {lost.join(" --lost ")}")
+      got = run_command("get q day{day} out{day} {as_lost(lost)}")
       if got.exit_code == 4 {
         hurt += 1
       } else {
