@@ -1,21 +1,7 @@
 #!/bin/sh
 # Repairs cards through real links. It runs in an empty folder, and the built program is $PROGRAM.
 set -eu
-
-# Runs the program, saves what it prints in the files out and err, and checks its exit code.
-braid() {
-  expected_code=$1
-  shift
-  code=0
-  "$PROGRAM" "$@" > out 2> err || code=$?
-  if [ "$code" != "$expected_code" ]; then
-    echo "$*: expected exit code $expected_code, but got $code: $(cat out err)"
-    exit 1
-  fi
-}
-
-# Checks that a file has just the lines that are given on standard input.
-expect_lines() { diff -u - "$1"; }
+. "$(dirname "$0")/helpers.sh"
 
 export BRAID_MEDIA="$PWD/media"
 mkdir -p media/sd lost
