@@ -224,7 +224,7 @@ test "a blank card that's plugged in during the repair isn't passed over" with s
     lose_c1()
     link("/here/media/sd", "C1")
     (result, _) = sim.pause_at_file_operation(
-      80,
+      80,  // It has found no blank card by then, and has yet to look again.
       1m,
       () => run_command("repair q C1"),
       _ => change_real_card(Map()),

@@ -34,10 +34,34 @@ fn lose_five_cards() {
   put_away(["A1", "B1", "C1", "E1", "F1"])
 }
 
+// Where the tests of one moment pause, counted in file operations. If a command gains or loses
+// operations, move its number back to the same stage.
+
+// It has surveyed the cards, and reads D1 until 38.
+const get_is_reading_d1 = 30
+
+// It has listed D1's files by 6, and has judged it by 34.
+const check_is_reading_d1 = 25
+
+// Any sooner, D1 was never here, so it's lost. It's needed until 122.
+const repair_has_seen_d1 = 25
+
+// It has found A1's folder empty, and looks for the last time at 126.
+const repair_is_making_a1 = 40
+
+// Of the five cards, only the first is in place.
+const repair_has_finished_a1 = 175
+
+// From 88 to 158, A1 and B1 have one new file, and need more.
+const add_is_between_files = 130
+
+// From 24 to 170, it knows G1 only by its empty list of files.
+const add_has_yet_to_fill_g1 = 50
+
 test "get asks for a card that's unplugged as it's being read" with scenarios {
   with_tool(() => {
     lose_five_cards()
-    expect run_with_meddling("get q a out {five_lost}", 30, () => unplug("D1"))
+    expect run_with_meddling("get q a out {five_lost}", get_is_reading_d1, () => unplug("D1"))
       == CommandResult { exit_code: 3, stdout: "fetch D1\n" }
   })
 }
@@ -88,7 +112,7 @@ test "whenever a card is taken out, nothing is called lost or damaged" with scen
 test "check says that a card was taken out, and goes on" with scenarios {
   with_tool(() => {
     lose_five_cards()
-    expect run_with_meddling("check q", 25, () => unplug("D1"))
+    expect run_with_meddling("check q", check_is_reading_d1, () => unplug("D1"))
       == CommandResult { stdout: "D1 was taken out while it was being read\nG1 is sound\n" }
   })
 }
@@ -97,7 +121,7 @@ test "a damaged card that's taken out during its own repair is asked for" with s
   with_tool(() => {
     lose_five_cards()
     flip_a_bit(block_files("D1")[0], 0)
-    expect run_with_meddling("repair q D1 A1 B1 C1 E1 F1", 25, () => unplug("D1"))
+    expect run_with_meddling("repair q D1 A1 B1 C1 E1 F1", repair_has_seen_d1, () => unplug("D1"))
       == CommandResult { exit_code: 3, stdout: "fetch D1\n" }
   })
 }
@@ -106,8 +130,11 @@ test "a card that's plugged in at a lost one's folder during its repair is left 
     with scenarios {
   with_tool(() => {
     lose_five_cards()
-    expect run_with_meddling("repair q A1", 40, () => move_files("away/B1", "q/cards/A1"))
-      == refusal("the folder A1 holds card B1")
+    expect run_with_meddling(
+      "repair q A1",
+      repair_is_making_a1,
+      () => move_files("away/B1", "q/cards/A1"),
+    ) == refusal("the folder A1 holds card B1")
     expect block_files("A1").size == 3 and files_in("q/damaged/").is_empty()
   })
 }
@@ -135,7 +162,7 @@ test "a card that's just been rebuilt stands in for one that then fails" with sc
   mishap = each(Mishap.all)
   with_tool(() => {
     lose_five_cards()
-    expect_five_whole(run_with_meddling(repair_five, 175, () => {
+    expect_five_whole(run_with_meddling(repair_five, repair_has_finished_a1, () => {
       expect block_files("A1").size == 3 and block_files("B1").is_empty()
       befall("D1", mishap)
     }))
@@ -212,8 +239,12 @@ test "add stops if two cards are swapped while it's writing to them" with scenar
     start_collection()
     _ = add_noise("a", 4 * 8)
     write_file("b", noise(6 * 8))
-    expect run_with_meddling("add q b", 130, () => swap_files("A1", "B1"))
-      == refusal("card A1 was taken out, so the recording wasn't added")
+    result = run_with_meddling("add q b", add_is_between_files, () => {
+      expect block_files("A1").size == 3 and block_files("B1").size == 3
+      swap_files("A1", "B1")
+    })
+
+    expect result == refusal("card A1 was taken out, so the recording wasn't added")
 
     swap_files("A1", "B1")
     expect ok("add q b") == "added b\n"
@@ -274,7 +305,10 @@ test "a hidden file that appears on a new card doesn't make it another" with sce
     start_collection()
     write_file("a", noise(4 * 8))
     hidden = "q/cards/G1/._0000000000-0000000000000000.blocks"
-    expect run_with_meddling("add q a", 50, () => write_file(hidden, "attributes"))
-      == CommandResult { stdout: "added a\n" }
+    expect run_with_meddling(
+      "add q a",
+      add_has_yet_to_fill_g1,
+      () => write_file(hidden, "attributes"),
+    ) == CommandResult { stdout: "added a\n" }
   })
 }
