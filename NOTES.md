@@ -132,7 +132,9 @@ The known faults under "Limits" in README.md are the cases that fall short of th
 - A card that's named as lost, but is in another's folder, is asked for only if blocks would otherwise
   be called lost. So it doesn't save a journey, even to an avoided place. In a folder that the catalog
   doesn't list, it isn't seen, so it stays lost.
-- A card that's seen in another's folder is on no `at` line, even if it has a place.
+- A card that's seen in another's folder is on no `at` line, even if it has a place. It may be asked
+  for even if that place is avoided.
+- `place` and `unplace` write only to the collection's folder.
 - One place that's enough is chosen even over one card with no place that would be.
 - Each `--lost-place` names its cards after those of the one before it.
 - A place's name that's empty or has a control character exits with 2, wherever it's given. A byte of

@@ -206,9 +206,10 @@ folder, and otherwise A1 counts as away. Put the cards back in their own folders
 ### Links and real cards
 - Two different folders on one real card can't be detected, so give each folder a card of its own.
 - A bare mount point looks like a blank card, so see that the card is mounted before you repair onto it.
-- A card's `catalog` that's a link out of its folder, as after `cp -rs`, stops `check` and `add`, and
-  `repair` and `recover` too. One that stays on the card or leads under `BRAID_MEDIA` can be read, but `add`
-  can't replace it, so it stores the recording and then exits with 1. Make that file an ordinary one.
+- A card's `catalog` that's a link out of its folder, as after `cp -rs`, stops `check`, `repair` and
+  `recover`. It stops `add` too, unless that card is finished. A link that stays on the card or leads under
+  `BRAID_MEDIA` can be read but not replaced, so `add` stores the recording and then exits with 1. In
+  either case, make that file an ordinary one.
 - A card's files of blocks may be links, to anywhere in the collection's folder or under `BRAID_MEDIA`, but
   nothing checks that they keep neighbors on different disks. If one leads nowhere or elsewhere, the
   command names it and exits with 1. If its file is really gone, remove the link, and repair the card.
@@ -221,21 +222,24 @@ have, and all 35 cards at one place, its verdict took 10 s, and a list to fetch 
 all of a card to be sure that none of its blocks belongs there.
 
 ## What's proved
-A proof covers every input, and `stet prove` checks them all. These go by the collection's catalog, and
-by which cards and blocks a command takes to be here. Finding those is only tested, and it's where the
-first three known faults come from. SPEC.md makes three promises:
+A proof covers every input, and `stet prove` checks them all. These go by the collection's catalog, by
+which blocks a command takes itself to need, and by which cards and blocks it takes to be here. Finding
+those is only tested, and the first three known faults come from mistakes about what's here.
+
+SPEC.md makes three promises, and this much of each is proved:
 
 1. **Adding a recording never changes a stored block.** `add` only creates files and folders, and
    replaces files named `catalog`.
 2. **A block is never declared lost while a chain of available pairs can rebuild it.** A command reports
-   a loss only if no chain reaches a block, even with every card that's away or in another's folder.
+   a loss only if no chain reaches a block that it needs, even with every card that's away or in
+   another's folder.
 3. **A block and its parity neighbors are never put on the same card.** They're assigned to seven
    different series, and `add` and `repair` write each block to a file for a card of its series. That
    takes each folder to be a card of its own.
 
 These are proved too:
 - Every block can be reached while at most five cards are lost or damaged, or three without the chain ends.
-- A block that's rebuilt from a sound pair has its original bytes.
+- A rebuilt block has its original bytes, if the pair that it's made from reads back as it was made.
 - The chain ends are enough to weave a new recording, and `add` turns to no finished card for it. It
   saves a catalog only after the last block, and that catalog keeps the earlier recordings.
 - The cards that are chosen to be fetched are enough, if they're sound, and no card or journey could be
@@ -243,7 +247,7 @@ These are proved too:
 - A place is called safe to lose if, and only if, every recording can be rebuilt from the other cards and
   the catalog's chain ends.
 - A card is called sound only if each block that the catalog puts on it matched its checksum, and its
-  copy of the catalog, if it has one, can be read and has nothing that the catalog lacks.
+  copy of the catalog, if it has one, can be read and has no recording that the catalog lacks.
 - `repair` rebuilds only the cards that you name, or whose place you name as lost.
 
 ## What's only tested
@@ -255,8 +259,9 @@ it has been tried on real cards.
 - Commands notice an out-of-date catalog, another collection's card, a card in the wrong folder that has
   a sound block, and a card that's taken out and stays out.
 - `recover` restores the newest catalog and places at hand, and costs no block that the cards gave before.
-- Commands survive a kill, a power cut or a failing disk, and can run during an `add`. For `add`, every
-  single fault is tried, but only a sample of the ways to combine them.
+- `add`, `get`, `repair`, `recover`, `place` and `unplace` survive a kill, a power cut or a failing disk,
+  and other commands can run during an `add`. For `add`, every single fault is tried, but only a sample
+  of the ways to combine them.
 - Your own files in the collection's folder are left alone, and `get` replaces no file.
 
 As it runs, `braid` also checks the checksum of each block and catalog that it reads, and `get` checks a
